@@ -1,0 +1,14 @@
+import ./helpers { at }
+
+test "a difference takes the shorter way around midnight" {
+  expect between(at("09:00:00"), at("09:00:05.250")) == 5250
+  expect between(at("09:00:05"), at("09:00:00")) == -5000
+  expect between(at("23:59:58"), at("00:00:03")) == 5000
+  expect between(at("00:00:03"), at("23:59:58")) == -5000
+}
+
+test "adding the difference leads from one time to the other" (start: TimeOfDay, end: TimeOfDay) {
+  expect start.plus(Duration.from_ms(between(start, end))) == end
+}
+
+expect to_text(at("09:03:07.900")) == "09:03:07"
