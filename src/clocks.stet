@@ -1,0 +1,162 @@
+// Estimates the difference between the camera's clock and the scanner's, from the rhythm of the two
+// logs. At the right difference, each card is scanned in a pause, shortly before a run of shots.
+//
+// Times here are whole seconds from the first line of their own log, and a *shift* is what's added
+// to a card's time to put it among the shots.
+import time { TimeOfDay }
+import ./daytime { Millis }
+
+// A shorter gap between two shots leaves no time for another child to sit down.
+const min_pause = 7
+
+// A card fits a pause if it's at least this far from the shots on both sides.
+const clearance = 2
+
+// A lead is the time from a card to its first shot. Many wrong shifts fit well if any lead is
+// allowed, so the pairings are also judged by prompt leads alone.
+const any_lead = 30
+const prompt_lead = 10
+
+// The logs only narrow the shift to a range. Within that, the quickest child's lead is taken to be
+// this much more than the clearance.
+const usual_slack = 3
+
+// Two shifts that are this close pair the same cards with the same pauses.
+const same_pairing = 10
+
+// Being one child out would give everyone a neighbor's photo, so a shift has to fit at least this
+// many more cards than another to be believed over it.
+const min_advantage = 4
+
+// This many of the latest cards are judged by themselves, to notice a clock that has been changed.
+const recent_cards = 25
+
+pub type Certainty = sure | ambiguous | clock_changed
+
+pub data Estimate { camera_ahead: Millis, certainty: Certainty }
+
+// Returns none while either log is empty.
+pub fn estimate(card_times: [TimeOfDay], shot_times: [TimeOfDay]) -> Estimate? {
+  first_card = try card_times.first()
+  first_shot = try shot_times.first()
+  cards = mark_cards(seconds_since(first_card, card_times))
+  pauses = mark_pauses(seconds_since(first_shot, shot_times))
+
+  whole = judge(cards, pauses)
+  recent = judge(cards.last_items(recent_cards), pauses.last_items(2 * recent_cards))
+  certainty: Certainty = if recent.is_sure and (recent.shift - whole.shift).abs() > same_pairing {
+    :clock_changed
+  } else if whole.is_sure {
+    :sure
+  } else {
+    :ambiguous
+  }
+
+  Estimate {
+    camera_ahead: daytime.shorter_way(daytime.between(first_card, first_shot) + whole.shift * 1000),
+    certainty,
+  }
+}
+
+data Judgment { shift: Int, is_sure: Bool }
+
+fn judge(cards: [Mark], pauses: [Mark]) -> Judgment {
+  best = best_pairing(cards, pauses, any_lead)
+  prompt = best_pairing(cards, pauses, prompt_lead)
+
+  // The first few cards often fit several pairings equally well, and then promptness is all that
+  // there is to go by.
+  if best.advantage <= 0 {
+    is_as_good = count_fits(cards, pauses, any_lead).at(prompt.shift) == best.fits
+    return Judgment { shift: if is_as_good { prompt.shift } else { best.shift }, is_sure: false }
+  }
+
+  is_backed_up = prompt.is_decisive() and (prompt.shift - best.shift).abs() <= same_pairing
+  do_most_fit = 4 * best.fits >= 3 * cards.size
+  Judgment { shift: best.shift, is_sure: do_most_fit and (best.is_decisive() or is_backed_up) }
+}
+
+fn seconds_since(start: TimeOfDay, times: [TimeOfDay]) -> List<Int> {
+  times.map(at => daytime.between(start, at).floor_div(1000)).sorted()
+}
+
+// A card, or a shot that ends a pause. `room` is the longest lead that it allows.
+data Mark { second: Int, room: Int }
+
+// A card's first shot has to come before the next card.
+fn mark_cards(seconds: [Int]) -> List<Mark> {
+  marks = List.filled_by(seconds.size, i => {
+    room = if i + 1 < seconds.size { seconds[i + 1] - seconds[i] - 1 } else { any_lead }
+    Mark { second: seconds[i], room }
+  })
+
+  marks.filter(mark => mark.room >= clearance)
+}
+
+fn mark_pauses(seconds: [Int]) -> List<Mark> {
+  marks = List.filled_by(seconds.size, i => {
+    room = if i > 0 { seconds[i] - seconds[i - 1] - clearance } else { any_lead }
+    Mark { second: seconds[i], room }
+  })
+
+  marks.filter(mark => mark.room + clearance >= min_pause)
+}
+
+// `advantage` is how many more cards fit than with any other way of pairing cards with pauses.
+data Pairing { shift: Int, fits: Int, advantage: Int }
+
+// Chance alone makes some pairings fit better than others, and by more in longer logs.
+fn Pairing.is_decisive(self) -> Bool {
+  @advantage >= min_advantage and @advantage * @advantage >= @fits
+}
+
+fn best_pairing(cards: [Mark], pauses: [Mark], max_lead: Int) -> Pairing {
+  peak = find_peak(count_fits(cards, pauses, max_lead))
+  shift = peak.last_shift - min(peak.width / 2, usual_slack)
+  rival = find_peak(count_fits(cards, pauses, max_lead, without: shift))
+  Pairing { shift, fits: peak.fits, advantage: peak.fits - rival.fits }
+}
+
+// How many cards fit at each shift, starting with `first_shift`. None fit at any other.
+data Fits { first_shift: Int, counts: List<Int> }
+
+fn Fits.at(self, shift: Int) -> Int { @counts.get(shift - @first_shift) else 0 }
+
+// Each card fits each pause over a range of shifts. The pairs that fit at the shift `without` are
+// left out, which shows how well the logs can be explained in some other way.
+fn count_fits(cards: [Mark], pauses: [Mark], max_lead: Int, without: Int? = none) -> Fits {
+  // The last card and the first shot always have room.
+  require not cards.is_empty() and not pauses.is_empty()
+
+  first_shift = pauses[0].second - cards[cards.size - 1].second - max_lead
+  last_shift = pauses[pauses.size - 1].second - cards[0].second
+  var counts = List.filled(last_shift - first_shift + 1, 0)
+  for card in cards {
+    for pause in pauses {
+      low = pause.second - card.second - min(min(card.room, pause.room), max_lead)
+      high = pause.second - card.second - clearance
+      if without is some(shift) and low <= shift <= high { continue }
+
+      // Only the ends of the range are marked here. The running sum below fills it in.
+      counts[low - first_shift] += 1
+      counts[high + 1 - first_shift] -= 1
+    }
+  }
+
+  for i in 1..counts.size { counts[i] += counts[i - 1] }
+  Fits { first_shift, counts }
+}
+
+data Peak { fits: Int = 0, width: Int = 0, last_shift: Int = 0 }
+
+// Finds the widest range of shifts at which the most cards fit.
+fn find_peak(fits: Fits) -> Peak {
+  var best = Peak {}, current = Peak {}
+  for i, count in fits.counts {
+    width = if count == current.fits { current.width + 1 } else { 1 }
+    current = Peak { fits: count, width, last_shift: fits.first_shift + i }
+    if (current.fits, current.width) > (best.fits, best.width) { best = current }
+  }
+
+  best
+}

@@ -1,0 +1,74 @@
+import ./helpers { Simulated, second, simulate_day }
+
+fn estimate_day(day: Simulated) -> Estimate {
+  estimate(day.scans.map(scan => scan.at), day.shots.map(shot => shot.at))
+    else panic("both logs have lines")
+}
+
+fn error_ms(found: Estimate, camera_ahead: Duration) -> Int {
+  daytime.shorter_way(found.camera_ahead - camera_ahead.ms()).abs()
+}
+
+test "there's no estimate until both logs have a line" {
+  expect estimate([], [second(1)]) is none and estimate([second(1)], []) is none
+}
+
+test "one card and one shot give a guess" {
+  expect estimate([second(0)], [second(100)])
+    == Estimate { camera_ahead: 95_000, certainty: :ambiguous }
+}
+
+test "a class is enough to find any difference, even across the camera's midnight" {
+  camera_ahead = each(0s, 187s, -45s, 1h, -9h - 5m, 12h)
+  for seed in 0..20 {
+    found = estimate_day(simulate_day(u64(seed), 25, camera_ahead))
+    expect found.certainty is :sure and error_ms(found, camera_ahead) <= 4000
+  }
+}
+
+test "an estimate that's sure is right, at any point in a day with mishaps" {
+  for seed in 0..200 {
+    for children in [3, 5, 8, 12, 18, 30, 60] {
+      day = simulate_day(u64(seed), children, 187s, mishap_percent: 5)
+      if day.scans.is_empty() or day.shots.is_empty() { continue }
+      found = estimate_day(day)
+      expect found.certainty is not :sure or error_ms(found, 187s) <= 8000
+      expect children < 60 or found.certainty is :sure
+    }
+  }
+}
+
+test "a perfectly steady rhythm could be one child out, so it's never sure" {
+  cards = List.filled_by(50, i => second(30 * i))
+  shots = List.filled_by(100, i => second(30 * (i / 2) + 8 + i % 2 * 3))
+  expect estimate(cards, shots)?.certainty == :ambiguous
+}
+
+test "logs of two different days aren't taken to match" {
+  children = each(10, 25, 200)
+  for seed in 0..100 {
+    shots = simulate_day(u64(seed + 1000), children, 0s).shots
+    mixed = Simulated { scans: simulate_day(u64(seed), children, 0s).scans, shots }
+    expect estimate_day(mixed).certainty is not :sure
+  }
+}
+
+test "a camera whose clock was moved a class ago is noticed" {
+  for seed in 0..20 {
+    var day = simulate_day(u64(seed), 200, 187s)
+    for edit shot in day.shots {
+      if day.subjects[shot.number].to_int() is some(card) and card > 175 {
+        shot.at = shot.at.plus(70s)
+      }
+    }
+
+    expect estimate_day(day).certainty is :clock_changed
+  }
+}
+
+test "any times at all, in any order, can be estimated" (
+  cards: List<TimeOfDay>,
+  shots: List<TimeOfDay>,
+) {
+  expect (estimate(cards, shots) is none) == (cards.is_empty() or shots.is_empty())
+}
