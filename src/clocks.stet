@@ -111,10 +111,26 @@ fn Pairing.is_decisive(self) -> Bool {
 }
 
 fn best_pairing(cards: [Mark], pauses: [Mark], max_lead: Int) -> Pairing {
-  peak = find_peak(count_fits(cards, pauses, max_lead))
-  shift = peak.last_shift - min(peak.width / 2, usual_slack)
-  rival = find_peak(count_fits(cards, pauses, max_lead, without: shift))
-  Pairing { shift, fits: peak.fits, advantage: peak.fits - rival.fits }
+  fits = count_fits(cards, pauses, max_lead)
+  peak = find_peak(fits)
+  rival = find_peak(count_fits(cards, pauses, max_lead, without: peak.last_shift))
+  Pairing { shift: settle(fits, peak), fits: peak.fits, advantage: peak.fits - rival.fits }
+}
+
+// A few cards that were scanned early can pull the peak to where everyone else's first shot is too
+// close to their card. So this picks the last shift near it whose neighbors fit best too.
+fn settle(fits: Fits, peak: Peak) -> Int {
+  var best = peak.last_shift, best_score = 0
+  for shift in peak.last_shift - peak.width - usual_slack..=peak.last_shift {
+    var score = 0
+    for step in -usual_slack..=usual_slack {
+      score += fits.at(shift + step) * (usual_slack + 1 - step.abs())
+    }
+
+    if score >= best_score { (best, best_score) = (shift, score) }
+  }
+
+  best
 }
 
 // How many cards fit at each shift, starting with `first_shift`. None fit at any other.

@@ -1,0 +1,120 @@
+// Everything that's known about the day: the roster, the logs and the decisions, and the sittings
+// that follow from them. There are no ports here, and nothing about the screen.
+import time { TimeOfDay }
+import ./clocks { Estimate }
+import ./daytime { Millis }
+import ./decisions { CardChange, Change, Decisions }
+import ./logs { Scan, Shot }
+import ./matching { TimedCard, TimedShot }
+import ./roster { Roster }
+import ./sittings { Context, Limits, Sitting }
+
+pub type Day {
+  pub readonly roster: Roster,
+  pub readonly limits: Limits,
+  pub readonly decisions: Decisions,
+  pub readonly scans: List<Scan> = [],
+  pub readonly shots: List<Shot> = [],
+  pub readonly estimate: Estimate? = none,
+  pub readonly sittings: List<Sitting> = [],
+  // Shots that are left out, because their number already stands for a shot at another time.
+  pub readonly reused_numbers: List<Shot> = [],
+  pub readonly is_chair_taken: Bool = false,
+  undoing: List<Change> = [],
+}
+
+pub fn Day.new(take roster: Roster, limits: Limits, take decisions: Decisions) -> Day {
+  var day = Day { roster, limits, decisions }
+  day.match_again()
+  day
+}
+
+// Takes in all that the logs now hold.
+pub fn Day.follow(edit self, take scans: List<Scan>, take shots: List<Shot>) {
+  if scans.last() != @scans.last() { @is_chair_taken = true }
+  @scans = scans
+  @shots = shots
+  var cards = copy @scans
+  cards.dedup_by(scan => copy scan.card)
+  @estimate = clocks.estimate(cards.map(scan => scan.at), @shots.map(shot => shot.at))
+  @match_again()
+}
+
+// No card follows the last child of a class, so the caller says when their time is up.
+pub fn Day.free_chair(edit self) {
+  @is_chair_taken = false
+  @match_again()
+}
+
+pub fn Day.apply(edit self, change: Change) {
+  @undoing.push(@decisions.apply(change))
+  @match_again()
+}
+
+// Returns false if there's nothing left to undo.
+pub fn Day.undo(edit self) -> Bool {
+  _ = @decisions.apply(@undoing.pop() else return false)
+  @match_again()
+  true
+}
+
+pub fn Day.is_clock_sure(self) -> Bool {
+  @decisions.camera_ahead is not none or @estimate?.certainty == :sure
+}
+
+// There's no estimate while a log is empty, and then there's nothing to line up either.
+fn Day.camera_ahead(self) -> Millis { @decisions.camera_ahead else @estimate?.camera_ahead else 0 }
+
+fn Day.match_again(edit self) {
+  (shots, reused_numbers) = distinct_shots(@shots, @decisions)
+  changes = card_changes(@scans, @decisions)
+  @reused_numbers = reused_numbers
+  first = changes.first() else return @sittings.clear()
+
+  camera_start =
+    first.at.plus(Duration.from_ms(if first.source is :scan { @camera_ahead() } else { 0 }))
+  scanner_start = camera_start.plus(Duration.from_ms(-@camera_ahead()))
+  cards = changes.map(change => {
+    start = if change.source is :scan { scanner_start } else { camera_start }
+    TimedCard { time: daytime.between(start, change.at), change }
+  })
+
+  timed = shots.map(shot => TimedShot { time: daytime.between(camera_start, shot.at), shot })
+
+  groups = matching.group_shots(
+    cards.sorted_by(card => card.time),
+    timed.sorted_by(shot => (shot.time, shot.shot.number[..])),
+    @limits.margin,
+    @decisions,
+  )
+  @sittings = sittings.judge(groups, Context {
+    roster: @roster,
+    retakes: @decisions.retakes,
+    limits: @limits,
+    is_clock_sure: @is_clock_sure(),
+    is_chair_taken: @is_chair_taken,
+  })
+}
+
+// Returns one shot for each number, and those that had to be left out for that. A decided shot
+// keeps its number, even if it's no longer in the log.
+fn distinct_shots(logged: [Shot], decisions: Decisions) -> (List<Shot>, List<Shot>) {
+  var times = Map<Text, TimeOfDay>(), reused = List<Shot>()
+  for number, decision in decisions.shots { times[number] = decision.at }
+  for shot in logged {
+    if times.get_or_insert(shot.number, shot.at) != shot.at { reused.push(shot) }
+  }
+
+  (times.map((number, at) => Shot { at, number }), reused)
+}
+
+// The scans, and then the splits, and any scans that have confirmed shots but have left the log.
+fn card_changes(scans: [Scan], decisions: Decisions) -> List<CardChange> {
+  var changes =
+    Set.of(scans.map(scan => CardChange { card: scan.card, at: scan.at, source: :scan }))
+  for _, decision in decisions.shots {
+    if decision.verdict is :confirmed(change) { changes.add(change) }
+  }
+
+  changes.keys()
+}

@@ -1,0 +1,106 @@
+import ./decisions { Ruling }
+import ./helpers { follow_simulated, scans_at, second, shots_at, simulate_day, small_day }
+import ./sittings { State }
+
+fn Day.states(self) -> List<State> { @sittings.map(sitting => sitting.state) }
+
+fn Day.numbers(self) -> List<Text> {
+  @sittings.map(sitting => sitting.shots.map(placed => placed.shot.number).join(" "))
+}
+
+fn Day.confirm_shot(edit self, sitting: Size, index: Size) {
+  chosen = @sittings[sitting]
+  @apply(:rule([Ruling { shot: chosen.shots[index].shot, verdict: :confirmed(chosen.change) }]))
+}
+
+test "each kind of doubt is flagged" {
+  today = small_day(
+    [(0, "1"), (30, "2"), (60, "3"), (120, "9"), (150, "4")],
+    [8, 11, 68, 71, 95, 128, 151],
+  )
+  expect today.states() == [:ready, :no_shots, :long, :unknown_card, :undecided]
+  expect today.sittings[2].first_doubt() == 2
+}
+
+test "a sitting is long only past a limit" {
+  expect small_day([(0, "1")], [20, 30, 40, 45]).states() == [:ready]
+  expect small_day([(0, "1")], [20, 30, 40, 46]).states() == [:long]
+  expect small_day([(0, "1")], [21]).states() == [:long]
+  expect small_day([(0, "1")], [5, 16]).states() == [:long]
+}
+
+test "the latest card isn't flagged until its child has had time" {
+  var today = small_day([(0, "1")], [8])
+  today.follow(scans_at([(0, "1"), (30, "2")]), shots_at([8]))
+  expect today.states() == [:ready, :in_chair]
+  today.free_chair()
+  expect today.states() == [:ready, :no_shots]
+}
+
+test "a card with no shots stops being flagged when its child comes back, or is marked" {
+  expect small_day([(0, "1"), (30, "2"), (60, "1")], [38, 68]).states()
+    == [:shot_elsewhere, :ready, :ready]
+  var today = small_day([(0, "1"), (30, "2")], [38])
+  today.apply(:mark_retake("1", true))
+  expect today.states() == [:retake, :ready]
+  expect today.undo() and today.states() == [:no_shots, :ready] and not today.undo()
+}
+
+test "matches are guesses until the clock is known" {
+  var today = small_day([(0, "1"), (30, "2")], [508, 538])
+  today.apply(:set_clock(none))
+  expect today.numbers() == ["s508", "s538"] and today.states() == [:guess, :guess]
+}
+
+test "a new clock difference moves only what isn't confirmed" {
+  var today = small_day([(0, "1"), (30, "2"), (60, "3")], [38, 41, 68])
+  today.confirm_shot(1, 0)
+  today.apply(:set_clock(30_000))
+  expect today.numbers() == ["s41", "s38 s68", ""]
+}
+
+test "a shot that arrives after its sitting was confirmed opens it again" {
+  var today = small_day([(0, "1")], [8])
+  today.confirm_shot(0, 0)
+  expect today.states() == [:confirmed]
+  today.follow(today.scans, shots_at([8, 11]))
+  expect today.states() == [:ready]
+}
+
+test "a confirmed match outlasts its logs" {
+  var today = small_day([(0, "1"), (30, "2")], [8, 38])
+  today.confirm_shot(1, 0)
+  today.follow([], [])
+  expect today.numbers() == ["s38"] and today.sittings[0].child.name == "Ben"
+}
+
+test "a number that the camera uses again isn't given to a second child" {
+  var today = small_day([(0, "1"), (30, "2")], [])
+  again = Shot { at: second(38), number: "s8" }
+  today.follow(today.scans, shots_at([8, 8]) + [again])
+  expect today.numbers() == ["s8", ""] and today.reused_numbers == [again]
+}
+
+test "the scanner's clock can pass midnight" {
+  midnight = 15 * 3600
+  today = small_day([(midnight - 20, "1"), (midnight + 10, "2")], [midnight - 9, midnight + 18])
+  expect today.states() == [:ready, :ready] and today.sittings[0].child.name == "Ann"
+}
+
+test "on made-up days with mishaps, a ready sitting has the right child, and few flags are idle" {
+  var idle_flags = 0
+  for seed in 0..40 {
+    made = simulate_day(u64(seed), 75, -187s, mishap_percent: 4)
+    for sitting in follow_simulated(made, 75).sittings {
+      if sitting.state is :ready {
+        expect sitting.shots.all(placed => made.subjects[placed.shot.number] == sitting.child.card)
+      } else if not made.affected.has(sitting.child.card) {
+        // An estimate that's two seconds out puts the quickest children's shots on the margin.
+        expect sitting.shots.any(placed => placed.status is :waiting(:too_close))
+        idle_flags += 1
+      }
+    }
+  }
+
+  expect idle_flags <= 40 * 75 / 100
+}
