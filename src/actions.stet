@@ -1,0 +1,68 @@
+// The rulings that follow from each of the assistant's actions on a sitting. `Day.apply` records
+// them.
+import ./decisions { CardChange, Ruling, Verdict }
+import ./sittings { Limits, Sitting }
+
+pub table Refusal    | message: Str {
+  shot_waits         | "A shot here is still waiting for you to decide whose it is."
+  nothing_to_confirm | "There's nothing to confirm here."
+}
+
+// A split's card change goes in the middle of the pause before its first shot, but no earlier than
+// this many milliseconds before that.
+const max_split_lead = 5000
+
+// Confirms the shots that are suggested for the sitting.
+pub fn confirm(sitting: Sitting) -> List<Ruling> {
+  if sitting.shots.any(placed => placed.status is :waiting(_)) { fail Refusal.shot_waits }
+  rulings = confirm_suggested(sitting)
+  if rulings.is_empty() { fail Refusal.nothing_to_confirm }
+  rulings
+}
+
+// Confirms each of a class's sittings that there's no doubt about.
+pub fn confirm_ready(all: [Sitting], class: Str) -> List<Ruling> {
+  var rulings = List<Ruling>()
+  for sitting in all {
+    if sitting.child.class == class and sitting.state is :ready {
+      rulings.append(confirm_suggested(sitting))
+    }
+  }
+
+  rulings
+}
+
+fn confirm_suggested(sitting: Sitting) -> List<Ruling> {
+  sitting.shots
+    .filter(placed => placed.status is :suggested)
+    .map(placed => Ruling { shot: placed.shot, verdict: :confirmed(sitting.change) })
+}
+
+// Takes back every decision about the sitting's shots.
+pub fn reopen(sitting: Sitting) -> List<Ruling> {
+  sitting.shots
+    .filter(placed => placed.status is :decided(_))
+    .map(placed => Ruling { shot: placed.shot, verdict: none })
+}
+
+// Starts a sitting for the child with this card, at the shot `first`. That shot is confirmed as
+// theirs, and so are those that follow without a long pause, apart from any that wait or were
+// discarded. Undecided shots after such a pause are only suggested, as they may be a third child's.
+pub fn split(sitting: Sitting, first: Size, card: Str, limits: Limits) -> List<Ruling> {
+  require first < sitting.shots.size
+
+  shot = sitting.shots[first].shot
+  pause = sitting.pause_before(first)
+  lead = if pause > 0 { min(pause / 2, max_split_lead) } else { 0 }
+  change = CardChange { card, at: shot.at.plus(Duration.from_ms(-lead)), source: :split }
+  verdict: Verdict = :confirmed(change)
+
+  var rulings: List<Ruling> = [Ruling { shot, verdict }]
+  for index in first + 1..sitting.shots.size {
+    if sitting.pause_before(index) > limits.long_pause { break }
+    placed = sitting.shots[index]
+    if sittings.is_matched(placed) { rulings.push(Ruling { shot: placed.shot, verdict }) }
+  }
+
+  rulings
+}
