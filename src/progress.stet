@@ -1,0 +1,55 @@
+// How far each class has got.
+import ./day { Day }
+import ./roster { Child }
+
+// A child is in the last of these stages that one of their sittings has reached.
+pub type Stage = not_scanned | no_shots | unconfirmed | confirmed
+
+pub data Attendee { child: Child, stage: Stage }
+
+pub data Class { name: Text, members: List<Attendee> = [], flags: Size = 0 }
+
+pub fn Class.count(self, stage: Stage) -> Size { @members.count(member => member.stage == stage) }
+
+// Everyone on the roster, in its order, and then anyone else whose card was scanned.
+pub fn attendees(today: Day) -> List<Attendee> {
+  var stages = Map<Text, Stage>()
+  for sitting in today.sittings {
+    reached: Stage = if sitting.shots.any(placed => placed.status is :decided(:confirmed(_))) {
+      :confirmed
+    } else if sitting.shots.any(placed => placed.status is :suggested | :waiting(_)) {
+      :unconfirmed
+    } else {
+      :no_shots
+    }
+
+    edit stage = stages.get_or_insert(sitting.child.card, reached)
+    if Int(reached) > Int(stage) { stage = reached }
+  }
+
+  var everyone = today.roster.children.map(child => {
+    Attendee { child, stage: stages.get(child.card) else :not_scanned }
+  })
+
+  for card, stage in stages {
+    if not today.roster.has(card) {
+      everyone.push(Attendee { child: today.roster.child(card), stage })
+    }
+  }
+
+  everyone
+}
+
+pub fn classes(today: Day) -> List<Class> {
+  var by_name = Map<Text, Class>()
+  for attendee in attendees(today) {
+    name = attendee.child.class
+    by_name.get_or_insert(name, Class { name }).members.push(attendee)
+  }
+
+  for sitting in today.sittings {
+    if sitting.state.is_flagged { by_name[sitting.child.class].flags += 1 }
+  }
+
+  by_name.values()
+}
