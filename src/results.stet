@@ -1,0 +1,79 @@
+// The two lists that the day produces: the matches, and the children who need a retake.
+import csv
+import time { TimeOfDay }
+import ./day { Day }
+import ./daytime
+import ./decisions { Decisions }
+import ./progress { Attendee, Stage }
+import ./roster { Child }
+
+pub data Match { number: Text, at: TimeOfDay, card: Text }
+pub data Retake { child: Child, reason: Reason }
+
+pub table Reason | words: Str {
+  marked         | "marked for a retake"
+  not_scanned    | "card not scanned"
+  no_shots       | "no shots"
+  unconfirmed    | "shots not confirmed"
+}
+
+// Only what a person has confirmed is a match.
+pub fn matches(decided: Decisions) -> List<Match> {
+  var found = List<Match>()
+  for number, decision in decided.shots {
+    if decision.verdict is :confirmed(change) {
+      found.push(Match { number, at: decision.at, card: change.card })
+    }
+  }
+
+  found
+}
+
+// This goes by the matches themselves, so that nobody can fall between the two lists.
+pub fn retakes(everyone: [Attendee], matched: [Match], marked: Set<Text>) -> List<Retake> {
+  var photographed = Set<Text>(), found = List<Retake>()
+  for row in matched { photographed.add(row.card) }
+  for attendee in everyone {
+    if marked.has(attendee.child.card) {
+      found.push(Retake { child: attendee.child, reason: :marked })
+    } else if not photographed.has(attendee.child.card) {
+      found.push(Retake { child: attendee.child, reason: reason_for(attendee.stage) })
+    }
+  }
+
+  found
+}
+
+fn reason_for(stage: Stage) -> Reason {
+  match stage {
+    :not_scanned => :not_scanned
+    :no_shots => :no_shots
+    :unconfirmed => :unconfirmed
+    :confirmed => panic("a confirmed shot is always among the matches")
+  }
+}
+
+pub data Lists { matches_csv: Text, retakes_csv: Text, summary: Text }
+
+pub fn lists(today: Day) -> Lists {
+  matched = matches(today.decisions).sorted_by(row => (row.at.ms_since_midnight(), row.number[..]))
+  var matches_csv = csv.Writer.for_people(',')
+  matches_csv.write_row(["shot", "camera_time", "card", "name", "class"])
+  for row in matched {
+    child = today.roster.child(row.card)
+    matches_csv.write_row([row.number, daytime.to_text(row.at), row.card, child.name, child.class])
+  }
+
+  needed = retakes(progress.attendees(today), matched, today.decisions.retakes)
+  var retakes_csv = csv.Writer.for_people(',')
+  retakes_csv.write_row(["card", "name", "class", "reason"])
+  for row in needed.sorted_by(row => row.child.class[..]) {
+    retakes_csv.write_row([row.child.card, row.child.name, row.child.class, row.reason.words])
+  }
+
+  var summary = "{matched.size.with_noun("matched shot", "matched shots")}"
+  summary.add(" and {needed.size.with_noun("retake", "retakes")}")
+  unconfirmed = needed.count(row => row.reason is :unconfirmed)
+  if unconfirmed > 0 { summary.add(" ({unconfirmed} just not confirmed)") }
+  Lists { matches_csv: matches_csv.take_text(), retakes_csv: retakes_csv.take_text(), summary }
+}

@@ -1,0 +1,36 @@
+import ./actions
+import ./helpers { small_day }
+import ./roster
+import ./sittings { Limits }
+
+test "confirmed shots are the matches, and everyone else needs a retake" {
+  var today = small_day([(0, "1"), (30, "2"), (60, "3"), (90, "9")], [8, 11, 68])
+  today.apply(:rule(actions.confirm(today.sittings[0])))
+  saved = lists(today)
+  expect saved.matches_csv.lines()
+    == ["shot,camera_time,card,name,class", "s8,09:00:08,1,Ann,1A", "s11,09:00:11,1,Ann,1A"]
+  expect saved.retakes_csv.lines() == [
+    "card,name,class,reason",
+    "2,Ben,1A,no shots",
+    "3,Cy,1A,shots not confirmed",
+    "4,Di,2B,card not scanned",
+    "9,Card 9,Not on roster,no shots",
+  ]
+  expect saved.summary == "2 matched shots and 4 retakes (1 just not confirmed)"
+}
+
+test "a child who's marked for a retake keeps their matches" {
+  var today = small_day([(0, "1")], [8])
+  today.apply(:rule(actions.confirm(today.sittings[0])))
+  today.apply(:mark_retake("1", true))
+  expect lists(today).matches_csv.contains("Ann")
+  expect lists(today).retakes_csv.contains("1,Ann,1A,marked for a retake")
+}
+
+test "a name can't break a row, or run as a formula" {
+  listed = roster.parse("card,name,class\n1,\"Lee, Ann\",1A\n2,=SUM(A1),1A\n")
+  rows =
+    lists(Day.new(listed, Limits {}, Decisions.new())).retakes_csv.lines().map(line => copy line)
+  expect rows[1..]
+    == [`1,"Lee, Ann",1A,card not scanned`, `"2","'=SUM(A1)","1A","card not scanned"`]
+}
