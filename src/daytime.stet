@@ -18,3 +18,11 @@ pub fn between(start: TimeOfDay, end: TimeOfDay) -> Millis {
 pub fn to_text(at: TimeOfDay) -> Text {
   "{at.hour.zero_pad(2)}:{at.minute.zero_pad(2)}:{at.second.zero_pad(2)}"
 }
+
+// Such as 0:07, 3:07 or 1:00:07, without a sign.
+pub fn length_text(ms: Int) -> Text {
+  seconds = ms.abs() / 1000
+  tail = (seconds % 60).zero_pad(2)
+  if seconds < 3600 { return "{seconds / 60}:{tail}" }
+  "{seconds / 3600}:{(seconds / 60 % 60).zero_pad(2)}:{tail}"
+}

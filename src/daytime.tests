@@ -12,3 +12,6 @@ test "adding the difference leads from one time to the other" (start: TimeOfDay,
 }
 
 expect to_text(at("09:03:07.900")) == "09:03:07"
+
+expect [0, 7900, -187_000, 3_607_000].map(ms => length_text(ms))
+  == ["0:00", "0:07", "3:07", "1:00:07"]

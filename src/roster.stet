@@ -8,10 +8,10 @@ Child is csv.Csv
 
 pub type Roster { pub readonly children: List<Child>, positions: Map<Text, Size> }
 
-pub type Problem = not_utf8 | no_children | invalid(Text) | bad_card(Size) | repeated_card(Size)
+pub type Problem = not_utf8 | no_children | invalid(LogLine) | bad_card(Size) | repeated_card(Size)
 
 Problem is Shown {
-  fn text(self) -> Text {
+  fn text(self) -> LogLine {
     match self {
       :not_utf8 => "it isn't UTF-8 text"
       :no_children => "it lists no children"

@@ -1,0 +1,59 @@
+// Follows the two logs. Each is read whole whenever either changes: a day's log is small, and this
+// way a line that somebody corrects is picked up too.
+import io
+import ./app { App }
+import ./logs { Entries }
+
+// `stats` is how the two files looked just before they were last read.
+pub type Follower { scans: Path, shots: Path, stats: (io.Stat?, io.Stat?)? = none }
+
+pub fn Follower.new(take scans: Path, take shots: Path) -> Follower { Follower { scans, shots } }
+
+// If a log can't be read, what it last held stays on the screen, and the next call tries again.
+pub fn Follower.catch_up(edit self, edit app: App) {
+  // Whatever makes a stat fail is reported by the read below.
+  stats = (io.stat(@scans) catch _ { none }, io.stat(@shots) catch _ { none })
+  if @stats == stats { return }
+  @stats = stats
+
+  var problems = List<Text>()
+  known = copy app.today
+  scans = @read_log("Scans", @scans, logs.read_scans, edit problems) else known.scans
+  shots = @read_log("Shots", @shots, logs.read_shots, edit problems) else known.shots
+  if scans != known.scans or shots != known.shots {
+    app.update((edit today) => today.follow(scans, shots))
+  }
+
+  for shot in app.today.reused_numbers {
+    problems.push("Shots: skipped {shot.number} at {shot.at}, since that number is already used")
+  }
+
+  app.log_problems = problems
+}
+
+fn Follower.read_log<T: Owned>(
+  edit self,
+  title: Str,
+  path: Path,
+  parse: fn([u8]) -> Entries<T>,
+  edit problems: List<Text>,
+) -> List<T>? {
+  contents = read_regular_file(path) catch e {
+    problems.push("{title}: {e}")
+    @stats = none
+    return none
+  }
+
+  entries = parse(contents)
+  for problem in entries.problems {
+    problems.push("{title}, line {problem.line}: {problem.kind.message}")
+  }
+
+  entries.items
+}
+
+// Reading a pipe or a device could freeze the screen.
+fn read_regular_file(path: Path) -> List<u8> {
+  if io.stat(path) is some(stat) and stat.kind is not :file { fail io.error(path, :not_file) }
+  io.read(path)
+}
