@@ -1,5 +1,7 @@
-// The state of the screen: the day, and what's selected in it.
+// The state of the screen, and what the assistant can do to it.
+import ./actions
 import ./day { Day }
+import ./decisions { Ruling, Verdict }
 import ./progress { Class }
 import ./sittings { Sitting }
 
@@ -13,7 +15,11 @@ pub data App {
   shot: Size = 0,
   class: Size = 0,
   log_problems: List<Text> = [],
+  notice: Notice? = none,
 }
+
+// The answer to the last action, which is shown for a few seconds.
+pub type Notice = done(Text) | refused(Text)
 
 pub fn App.new(take today: Day) -> App {
   var app = App {
@@ -65,4 +71,87 @@ pub fn App.update(edit self, change: nonblocking fn(edit Day)) {
     (@row, @shot) = (@today.sittings.size, 0)
     if before.sittings.size != @today.sittings.size { @select_class_of_row() }
   }
+}
+
+pub fn App.select_next_flag(edit self) {
+  count = @today.sittings.size + 1
+  for step in 1..=count {
+    row = (@row + step) % count
+    if @today.sittings.get(row)?.state.is_flagged == true { return @select_row(row) }
+  }
+
+  @notice = :done("Nothing needs checking.")
+}
+
+fn App.rule(edit self, take rulings: List<Ruling>, take notice: Text) {
+  @update((edit today) => today.apply(:rule(rulings)))
+  @notice = :done(notice)
+}
+
+pub fn App.confirm(edit self) {
+  sitting = @selected() else return
+  rulings = actions.confirm(sitting) catch refusal {
+    @shot = sitting.first_doubt()
+    @notice = :refused(refusal.message)
+    return
+  }
+
+  notice = "Confirmed {rulings.size.with_noun("shot", "shots")} for {sitting.child.name}."
+  @rule(rulings, notice)
+}
+
+pub fn App.confirm_class(edit self) {
+  class = copy @classes[@class].name
+  rulings = actions.confirm_ready(@today.sittings, class)
+  if not rulings.is_empty() {
+    notice = "Confirmed {rulings.size.with_noun("shot", "shots")} in {class}."
+    @rule(rulings, notice)
+  } else if @today.is_clock_sure() {
+    @notice = :refused("No sitting in {class} is ready.")
+  } else {
+    @notice = :refused("The clocks aren't lined up yet. Confirm one at a time, or press c.")
+  }
+}
+
+// Confirms the selected shot for the sitting that's `step` rows from the selected one.
+pub fn App.give_shot(edit self, step: Int) {
+  if @selected() is none { return }
+  sitting = @today.sittings.get(@row + step) else {
+    @notice = :refused("There's no sitting {if step < 0 { "before" } else { "after" }} this one.")
+    return
+  }
+
+  @decide_shot(:confirmed(sitting.change), "is confirmed for {sitting.child.name}")
+}
+
+pub fn App.discard_shot(edit self) { @decide_shot(:discarded, "is discarded") }
+
+// Afterward, the next shot in the sitting that waits is selected.
+fn App.decide_shot(edit self, take verdict: Verdict, outcome: Str) {
+  sitting = @selected() else return
+  shot = copy (sitting.shots.get(@shot) else return).shot
+  @rule([Ruling { shot, verdict }], "Shot {shot.number} {outcome}.")
+  if @selected() is some(after) and after.state is :undecided { @shot = after.first_doubt() }
+}
+
+pub fn App.reopen(edit self) {
+  sitting = @selected() else return
+  rulings = actions.reopen(sitting)
+  if not rulings.is_empty() {
+    @rule(rulings, "Reopened the sitting of {sitting.child.name}.")
+  }
+}
+
+pub fn App.toggle_retake(edit self) {
+  child = copy (@selected() else return).child
+  is_marked = not @today.decisions.retakes.has(child.card)
+  @update((edit today) => today.apply(:mark_retake(child.card, is_marked)))
+  @notice =
+    :done("{child.name} is {if is_marked { "now" } else { "no longer" }} marked for a retake.")
+}
+
+pub fn App.undo(edit self) {
+  var was_undone = false
+  @update((edit today) => was_undone = today.undo())
+  @notice = if was_undone { :done("Undone.") } else { :refused("There's nothing to undo.") }
 }

@@ -1,9 +1,13 @@
-// What the screen shows: the clocks at the top, and then the classes beside the sittings.
+// What the screen shows, and what each key does. The clocks are at the top, then the classes beside
+// the sittings, and below those the selected sitting's shots.
+part view_shots
+
 import extra/term_ui as ui
-import extra/tui { Run, Style }
+import extra/tui { Frame, Run, Style }
 import ./app { App }
 import ./day { Day }
 import ./daytime
+import ./matching { PlacedShot }
 import ./progress { Class }
 import ./sittings { Sitting, State }
 
@@ -13,6 +17,7 @@ const doubtful = Style { color: :yellow, bold: true }
 const bad = Style { color: :red, bold: true }
 
 const bar_width = 6
+const notice_time = 5s
 
 const sitting_columns = [
   ui.TableColumn { title: "Time", width: :fixed(5) },
@@ -34,9 +39,37 @@ pub fn show(edit app: App) {
     sitting_list(edit app)
   })
 
+  shots_panel(app)
   if app.log_problems.last() is some(problem) { ui.label(" {problem}", style: bad) }
+  bottom_line(edit app)
+  handle_keys(edit app)
+}
+
+fn handle_keys(edit app: App) {
+  if ui.is_pressed(:char('n'), help: "next flag") { app.select_next_flag() }
+  if ui.is_pressed(:enter, help: "confirm") { app.confirm() }
+  if ui.is_pressed(:char('a'), help: "all ready") { app.confirm_class() }
+  if ui.is_pressed(:left) { app.step_shot(-1) }
+  if ui.is_pressed(:right) { app.step_shot(1) }
+  if ui.is_pressed(:char('[')) { app.give_shot(-1) }
+  if ui.is_pressed(:char('k')) { app.give_shot(0) }
+  if ui.is_pressed(:char(']')) { app.give_shot(1) }
+  if ui.is_pressed(:char('x')) { app.discard_shot() }
+  if ui.is_pressed(:char('r')) { app.toggle_retake() }
+  if ui.is_pressed(:char('o')) { app.reopen() }
+  if ui.is_pressed(:char('u'), help: "undo") { app.undo() }
   if ui.is_pressed(:char('q'), help: "quit") { ui.quit() }
-  ui.key_help()
+}
+
+fn bottom_line(edit app: App) {
+  notice = app.notice else return ui.row(padding: (1, 0), () => ui.key_help())
+  match notice {
+    :done(text) => ui.label(" {text}", style: good)
+    :refused(text) => ui.label(" {text}", style: doubtful)
+  }
+
+  // The timer is named after the notice, so a new one gets its full time.
+  if ui.after("{notice}", notice_time) { app.notice = none }
 }
 
 fn header(today: Day) {

@@ -57,3 +57,68 @@ test "a screen of any size can be drawn" (columns: u8, rows: u8) {
   monitor.session.resize((Int(columns), Int(rows)))
   _ = monitor.press(up)
 }
+
+fn Monitor.owner(self, number: Str) -> Text {
+  match @state.today.decisions.verdict(number) {
+    some(:confirmed(change)) => @state.today.roster.child(change.card).name
+    some(:discarded) => "discarded"
+    none => "undecided"
+  }
+}
+
+test "n goes around the flags, and stops at the shot to look at" {
+  var monitor = Monitor(troubled_day())
+  expect monitor.press("n").contains("No shots follow this card")
+  screen = monitor.press("n")
+  expect has_line(screen, ["s68", "s71", "┆ s95"]) and has_line(screen, ["+0:08", "+0:35"])
+  expect monitor.state.shot == 2
+  expect monitor.press("n").contains("Ben, 1A, card 2")
+}
+
+test "Enter confirms a sitting, o reopens it, and u undoes either" {
+  var monitor = Monitor(small_day([(0, "1")], [8, 11]))
+  expect monitor.press("\rn").contains("Nothing needs checking")
+    and monitor.owner("s8") == "undecided"
+  expect has_line(monitor.press("{up}\r"), ["s8✓", "s11✓"]) and monitor.owner("s8") == "Ann"
+  expect monitor.press("o").contains("ready") and monitor.owner("s8") == "undecided"
+  expect monitor.press("u").contains("Undone") and monitor.owner("s8") == "Ann"
+  expect monitor.press("uu").contains("nothing to undo") and monitor.owner("s8") == "undecided"
+  monitor.session.advance(notice_time)
+  expect monitor.press("").contains("quit")
+}
+
+test "a shot that waits is decided by one key" {
+  (key, owner) = each(("[", "Ann"), ("k", "Ben"), ("]", "Cy"), ("x", "discarded"))
+  var monitor = Monitor(small_day([(0, "1"), (30, "2"), (60, "3")], [8, 31, 40, 68]))
+  screen = monitor.press("n\ra")
+  expect screen.contains("[ Ann  k Ben  ] Cy") and monitor.owner("s31") == "undecided"
+  expect monitor.owner("s40") == "undecided" and monitor.owner("s8") == "Ann"
+  expect monitor.press(key).contains("0 to check") and monitor.owner("s31") == owner
+}
+
+test "test shots are discarded one after another" {
+  var monitor = Monitor(small_day([(0, "1")], [-90, -80, 8]))
+  expect monitor.press("n[").contains("There's no sitting before this one")
+  expect monitor.press("xx\r").contains("Confirmed 1 shot for Ann")
+}
+
+test "r marks a child for a retake, which settles a card with no shots" {
+  var monitor = Monitor(troubled_day())
+  screen = monitor.press("nr")
+  expect has_line(screen, ["Ben", "retake"]) and screen.contains("1 to check")
+  expect monitor.press("r").contains("2 to check")
+}
+
+test "a acts on the class that's selected, and not on a guess" {
+  var monitor = Monitor(troubled_day())
+  expect monitor.press("a").contains("No sitting in 2B is ready")
+  expect monitor.press("\t{up}a").contains("Confirmed 2 shots in 1A")
+  monitor.state.update((edit today) => today.apply(:set_clock(none)))
+  expect monitor.press("a").contains("aren't lined up")
+}
+
+test "the strip scrolls to the selected shot" {
+  var monitor = Monitor(small_day([(0, "1")], List.filled_by(30, i => 10 + i)))
+  expect has_line(monitor.press(up), ["s10", "›"])
+  expect has_line(monitor.press("\x1b[C".repeat(40)), ["‹", "s39"])
+}
