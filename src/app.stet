@@ -3,6 +3,7 @@ import ./actions
 import ./day { Day }
 import ./decisions { Ruling, Verdict }
 import ./progress { Class }
+import ./roster { Child }
 import ./sittings { Sitting }
 
 pub data App {
@@ -16,7 +17,14 @@ pub data App {
   class: Size = 0,
   log_problems: List<Text> = [],
   notice: Notice? = none,
+  dialog: Dialog? = none,
+  // What has been typed and chosen in the dialog.
+  typed: Text = "",
+  choice: Size = 0,
 }
+
+// The logs are still followed under a dialog, so a split names its shot by number.
+pub type Dialog = split(number: Text, candidates: Frozen<List<Child>>)
 
 // The answer to the last action, which is shown for a few seconds.
 pub type Notice = done(Text) | refused(Text)
@@ -154,4 +162,32 @@ pub fn App.undo(edit self) {
   var was_undone = false
   @update((edit today) => was_undone = today.undo())
   @notice = if was_undone { :done("Undone.") } else { :refused("There's nothing to undo.") }
+}
+
+pub fn App.open(edit self, take dialog: Dialog) {
+  (@dialog, @typed, @choice, @notice) = (dialog, "", 0, none)
+}
+
+// A missed scan is most likely a classmate who has no shots, so those are offered first.
+pub fn App.begin_split(edit self) {
+  sitting = @selected() else return
+  placed = sitting.shots.get(@shot) else return
+  likeliest = progress.attendees(@today.value).sorted_by(attendee => {
+    (attendee.stage is :unconfirmed | :confirmed, attendee.child.class != sitting.child.class)
+  })
+
+  @open(:split(placed.shot.number, Frozen.of(likeliest.map(attendee => attendee.child))))
+}
+
+pub fn App.split(edit self, number: Str, child: Child) {
+  @dialog = none
+  today = copy @today
+  for sitting in today.sittings {
+    first = sitting.shots.find_where(placed => placed.shot.number == number) else continue
+    rulings = actions.split(sitting, first, child.card, today.limits)
+    notice = "Split off {rulings.size.with_noun("shot", "shots")} for {child.name}."
+    return @rule(rulings, notice)
+  }
+
+  @notice = :refused("Shot {number} is no longer in the log.")
 }

@@ -1,6 +1,6 @@
 // What the screen shows, and what each key does. The clocks are at the top, then the classes beside
 // the sittings, and below those the selected sitting's shots.
-part view_shots
+part view_dialogs, view_shots
 
 import extra/term_ui as ui
 import extra/tui { Frame, Run, Style }
@@ -9,6 +9,7 @@ import ./day { Day }
 import ./daytime
 import ./matching { PlacedShot }
 import ./progress { Class }
+import ./roster { Child }
 import ./sittings { Sitting, State }
 
 const muted = Style { dim: true }
@@ -43,6 +44,7 @@ pub fn show(edit app: App) {
   if app.log_problems.last() is some(problem) { ui.label(" {problem}", style: bad) }
   bottom_line(edit app)
   handle_keys(edit app)
+  dialog(edit app)
 }
 
 fn handle_keys(edit app: App) {
@@ -55,6 +57,7 @@ fn handle_keys(edit app: App) {
   if ui.is_pressed(:char('k')) { app.give_shot(0) }
   if ui.is_pressed(:char(']')) { app.give_shot(1) }
   if ui.is_pressed(:char('x')) { app.discard_shot() }
+  if ui.is_pressed(:char('s')) { app.begin_split() }
   if ui.is_pressed(:char('r')) { app.toggle_retake() }
   if ui.is_pressed(:char('o')) { app.reopen() }
   if ui.is_pressed(:char('u'), help: "undo") { app.undo() }

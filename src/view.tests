@@ -122,3 +122,28 @@ test "the strip scrolls to the selected shot" {
   expect has_line(monitor.press(up), ["s10", "›"])
   expect has_line(monitor.press("\x1b[C".repeat(40)), ["‹", "s39"])
 }
+
+test "a split offers classmates without shots first" {
+  var monitor = Monitor(small_day([(0, "1"), (90, "2")], [8, 11, 35, 38, 98]))
+  expect monitor.press("ns").contains("Who is in shot s35")
+  screen = monitor.press("\r")
+  expect screen.contains("Split off 2 shots for Cy")
+    and has_line(screen, ["split", "Cy", "confirmed"])
+  expect monitor.owner("s38") == "Cy" and monitor.owner("s11") == "undecided"
+}
+
+test "a split's child can be found by typing or by the arrows, and Escape leaves it" {
+  (keys, owner) =
+    each(("\x1b[B\r", "Di"), ("\x1b[Bbe\r", "Ben"), ("quux\r", "undecided"), ("\x1b", "undecided"))
+  var monitor = Monitor(small_day([(0, "1"), (90, "2")], [8, 11, 35, 38, 98]))
+  _ = monitor.press("ns{keys}")
+  expect monitor.owner("s35") == owner and not monitor.session.has_quit()
+}
+
+test "a split goes by its shot, even if the sittings change under the dialog" {
+  var monitor = Monitor(small_day([(0, "1"), (90, "2")], [8, 35, 98]))
+  _ = monitor.press("ns")
+  monitor.state.update((edit today) => today.apply(:set_clock(-60_000)))
+  _ = monitor.press("cy\r")
+  expect monitor.owner("s35") == "Cy" and monitor.owner("s8") == "undecided"
+}

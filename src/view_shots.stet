@@ -95,12 +95,15 @@ fn advice(app: App, sitting: Sitting) -> (Text, Text) {
     return (finding, keys + "x discard")
   }
 
-  usual = "Enter confirm  ←→ shot  x discard shot  r retake"
+  usual = "Enter confirm  ←→ shot  s split here  x discard shot  r retake"
   match sitting.state {
     :undecided => ("A shot that's marked ? waits for you.", "←→ shot")
     :retake => ("This child is on the list for retakes.", "r unmark")
     :confirmed => ("These shots are confirmed, whatever the clocks do.", "o reopen  r retake")
-    :long => ("This took a long time. Was a card missed?", "Enter it's one child  ←→ shot")
+    :long => (
+      "This took a long time. Was a card missed?",
+      "s split at this shot  ←→ shot  Enter it's all one child",
+    )
     :unknown_card => ("This card isn't on the roster.", usual)
     :in_chair => ("More shots may be on their way.", usual)
     :shot_elsewhere => ("This child has shots in another sitting.", "r retake")
