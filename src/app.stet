@@ -1,6 +1,7 @@
 // The state of the screen, and what the assistant can do to it.
 import ./actions
 import ./day { Day }
+import ./daytime
 import ./decisions { Ruling, Verdict }
 import ./progress { Class }
 import ./roster { Child }
@@ -24,7 +25,7 @@ pub data App {
 }
 
 // The logs are still followed under a dialog, so a split names its shot by number.
-pub type Dialog = split(number: Text, candidates: Frozen<List<Child>>)
+pub type Dialog = split(number: Text, candidates: Frozen<List<Child>>) | clock | problems | keys
 
 // The answer to the last action, which is shown for a few seconds.
 pub type Notice = done(Text) | refused(Text)
@@ -190,4 +191,16 @@ pub fn App.split(edit self, number: Str, child: Child) {
   }
 
   @notice = :refused("Shot {number} is no longer in the log.")
+}
+
+// With nothing typed, this goes back to the estimate.
+pub fn App.set_clock(edit self) {
+  camera_ahead = daytime.parse_difference(@typed.trim())
+  if camera_ahead is none and not @typed.is_blank() {
+    @notice = :refused("That isn't a difference such as 3:07 or -0:45.")
+    return
+  }
+
+  (@dialog, @notice) = (none, none)
+  @update((edit today) => today.apply(:set_clock(camera_ahead)))
 }

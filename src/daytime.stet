@@ -26,3 +26,18 @@ pub fn length_text(ms: Int) -> Text {
   if seconds < 3600 { return "{seconds / 60}:{tail}" }
   "{seconds / 3600}:{(seconds / 60 % 60).zero_pad(2)}:{tail}"
 }
+
+// Reads a difference as a person types it: seconds, M:SS or H:MM:SS, with or without a sign.
+pub fn parse_difference(text: Str) -> Millis? {
+  unsigned = text.strip_prefix("-") else text.trim_prefix("+")
+  parts = unsigned.split(':').list()
+  if parts.size > 3 { return none }
+  var seconds = 0
+  for index, part in parts {
+    number = Int(try u32.of(try part.parse_digits(10)))
+    if index > 0 and (part.size != 2 or number >= 60) { return none }
+    seconds = seconds * 60 + number
+  }
+
+  shorter_way(if text.starts_with("-") { -1000 * seconds } else { 1000 * seconds })
+}

@@ -41,7 +41,13 @@ pub fn show(edit app: App) {
   })
 
   shots_panel(app)
-  if app.log_problems.last() is some(problem) { ui.label(" {problem}", style: bad) }
+  if app.log_problems.last() is some(problem) {
+    ui.row(gap: 2, padding: (1, 0), () => {
+      ui.label(problem, style: bad, width: :fill)
+      ui.label("l lists {app.log_problems.size}", style: muted)
+    })
+  }
+
   bottom_line(edit app)
   handle_keys(edit app)
   dialog(edit app)
@@ -61,6 +67,9 @@ fn handle_keys(edit app: App) {
   if ui.is_pressed(:char('r')) { app.toggle_retake() }
   if ui.is_pressed(:char('o')) { app.reopen() }
   if ui.is_pressed(:char('u'), help: "undo") { app.undo() }
+  if ui.is_pressed(:char('c')) { app.open(:clock) }
+  if ui.is_pressed(:char('l')) { app.open(:problems) }
+  if ui.is_pressed(:char('?'), help: "keys") { app.open(:keys) }
   if ui.is_pressed(:char('q'), help: "quit") { ui.quit() }
 }
 

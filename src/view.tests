@@ -147,3 +147,19 @@ test "a split goes by its shot, even if the sittings change under the dialog" {
   _ = monitor.press("cy\r")
   expect monitor.owner("s35") == "Cy" and monitor.owner("s8") == "undecided"
 }
+
+test "the clock difference can be typed in, and handed back to the estimate" {
+  var monitor = Monitor(small_day([(0, "1"), (30, "2")], [508, 538]))
+  expect monitor.press("c8:2\r").contains("That isn't a difference")
+  screen = monitor.press("0\r")
+  expect screen.contains("Camera 8:20 ahead, set by hand") and has_line(screen, ["Ben", "ready"])
+  expect monitor.press("c\r").contains("Only a guess")
+}
+
+test "the keys and the logs' problems can be listed" {
+  var monitor = Monitor(troubled_day())
+  monitor.state.log_problems = ["First problem", "Second problem"]
+  expect has_line(monitor.press(""), ["Second problem", "l lists 2"])
+  expect monitor.press("l").contains("First problem")
+  expect monitor.press("\x1b?").contains("split the sitting at the shot")
+}

@@ -3,10 +3,30 @@ part of view
 
 const dialog_width: ui.Length = :fixed(66)
 
+const key_list: [(Str, Str); 14] = [
+  ("↑ ↓", "select a sitting, or after Tab a class"),
+  ("← →", "select a shot"),
+  ("n", "go to the next sitting that's flagged"),
+  ("Enter", "confirm the sitting"),
+  ("a", "confirm all that are ready in the class"),
+  ("[ k ]", "give the shot to the previous, this or the next child"),
+  ("x", "discard the shot"),
+  ("s", "split the sitting at the shot"),
+  ("r", "mark or unmark the child for a retake"),
+  ("o", "reopen the sitting, taking back what was decided"),
+  ("u", "undo"),
+  ("c", "set the clock difference by hand"),
+  ("l", "list the problems in the logs"),
+  ("q", "quit"),
+]
+
 fn dialog(edit app: App) {
   match copy app.dialog {
     none => {}
     some(:split(number, candidates)) => split_dialog(edit app, number, candidates.value)
+    some(:clock) => clock_dialog(edit app)
+    some(:problems) => problems_dialog(edit app)
+    some(:keys) => keys_dialog(edit app)
   }
 }
 
@@ -36,6 +56,54 @@ fn split_dialog(edit app: App, number: Str, candidates: [Child]) {
     )
 
     if is_chosen and found.get(app.choice) is some(child) { app.split(number, child) }
+    closing_line(edit app)
+  })
+}
+
+fn clock_dialog(edit app: App) {
+  ui.dialog(
+    "clock",
+    "How far ahead of the scanner is the camera's clock?",
+    width: dialog_width,
+    () => {
+      ui.text(
+        "Type 3:07 if it's ahead by that much, or -0:45 if it's behind. Confirmed shots won't move."
+      )
+      if app.today.estimate is some(estimate) {
+        ui.label("From the logs, it seems to be {difference(estimate.camera_ahead)}.")
+      }
+
+      if ui.text_input(
+        "difference",
+        edit app.typed,
+        placeholder: "Leave this empty to use the estimate",
+      ) {
+        app.set_clock()
+      }
+
+      closing_line(edit app)
+    },
+  )
+}
+
+fn problems_dialog(edit app: App) {
+  ui.dialog("problems", "Problems in the logs", width: dialog_width, () => {
+    problems = app.log_problems
+    if problems.is_empty() { ui.label("There are none.") }
+    ui.scroll_list("lines", problems.size, height: :fixed(10), i => ui.text(problems[i]))
+    closing_line(edit app)
+  })
+}
+
+fn keys_dialog(edit app: App) {
+  ui.dialog("keys", "Keys", width: dialog_width, () => {
+    for (key, meaning) in key_list {
+      ui.row(padding: (1, 0), () => {
+        ui.label(key, style: Style { bold: true }, width: :fixed(7))
+        ui.label(meaning)
+      })
+    }
+
     closing_line(edit app)
   })
 }
