@@ -165,13 +165,14 @@ fn count_fits(cards: [Mark], pauses: [Mark], max_lead: Int, without: Int? = none
 
 data Peak { fits: Int = 0, width: Int = 0, last_shift: Int = 0 }
 
-// Finds the widest range of shifts at which the most cards fit.
+// Finds the widest range of shifts at which the most cards fit. A tie goes to the last, since the
+// latest card often has no shots yet, and the earliest shots are often tests.
 fn find_peak(fits: Fits) -> Peak {
   var best = Peak {}, current = Peak {}
   for i, count in fits.counts {
     width = if count == current.fits { current.width + 1 } else { 1 }
     current = Peak { fits: count, width, last_shift: fits.first_shift + i }
-    if (current.fits, current.width) > (best.fits, best.width) { best = current }
+    if (current.fits, current.width) >= (best.fits, best.width) { best = current }
   }
 
   best

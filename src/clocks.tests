@@ -18,6 +18,11 @@ test "one card and one shot give a guess" {
     == Estimate { camera_ahead: 95_000, certainty: :ambiguous }
 }
 
+test "the first guess allows for test shots, and for a card whose shots are still to come" {
+  expect estimate([second(0), second(47)], [second(100)])?.camera_ahead == 95_000
+  expect estimate([second(0)], [second(20), second(100)])?.camera_ahead == 95_000
+}
+
 test "a class is enough to find any difference, even across the camera's midnight" {
   camera_ahead = each(0s, 187s, -45s, 1h, -9h - 5m, 12h)
   for seed in 0..20 {
