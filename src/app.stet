@@ -17,6 +17,9 @@ pub data App {
   shot: Size = 0,
   class: Size = 0,
   log_problems: List<Text> = [],
+  // Whether the lists have been asked for and not yet saved, and why the last save failed.
+  wants_lists: Bool = false,
+  save_problem: Text? = none,
   notice: Notice? = none,
   dialog: Dialog? = none,
   // What has been typed and chosen in the dialog.

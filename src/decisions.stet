@@ -1,5 +1,6 @@
 // What the assistant has decided. Everything else on the screen is worked out from this and the
 // logs. Nothing here depends on the clock estimate, which is why a confirmed match can't move.
+import json { Json }
 import time { TimeOfDay }
 import ./daytime { Millis }
 import ./logs { Shot }
@@ -23,6 +24,8 @@ pub type Decisions {
   // A clock difference that was typed in, to use in place of the estimate.
   pub readonly camera_ahead: Millis? = none,
 }
+
+pub Decisions is Json { is_saved = true }
 
 // A verdict of none takes back what was decided about the shot.
 pub data Ruling { shot: Shot, verdict: Verdict? }

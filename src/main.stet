@@ -1,26 +1,29 @@
-// picture-day ROSTER SCANS SHOTS
+// picture-day ROSTER SCANS SHOTS RESULTS
 //
 // Pairs name card scans with camera shots, as the two logs grow.
 import cli
 import io
+import json
 import screen_io { ScreenIo }
 import terminal
 import extra/term_ui as ui
 import ./app { App }
 import ./day { Day }
 import ./daytime { Millis }
-import ./decisions { Decisions }
 import ./follower { Follower }
 import ./roster { Roster }
 import ./sittings { Limits }
+import ./store { Store }
 import ./view
 
 // Pairs name card scans with camera shots. ROSTER is CSV with the columns card, name and class.
 // Each line of SCANS is a time and a card, and each line of SHOTS is a time and a shot number.
+// Your decisions, the matches and the list for retakes are saved in the folder RESULTS.
 data Options {
   roster: cli.File,
   scans: cli.File,
   shots: cli.File,
+  results: cli.File,
   margin: Limit = 3s,  // a shot this close to a card change waits for you
   long: Limit = 45s,   // flag a sitting that lasts longer than this
   pause: Limit = 10s,  // flag a sitting with a longer pause between two shots
@@ -28,7 +31,9 @@ data Options {
 
 type Limit = Duration where 0s <= it < 12h, "must be from 0s to under 12h"
 
-Options is cli.Cli { roster as "ROSTER", scans as "SCANS", shots as "SHOTS" }
+Options is cli.Cli {
+  roster as "ROSTER", scans as "SCANS", shots as "SHOTS", results as "RESULTS"
+}
 
 const poll_interval = 250ms
 
@@ -36,23 +41,46 @@ const poll_interval = 250ms
 const time_to_stop = 5s
 
 type Failure { message: LogLine }
-type Monitor { app: App, logs: Follower }
+type Monitor { app: App, logs: Follower, results: Store }
 
 fn load_roster(path: Path) -> Roster {
   contents = io.read(path) catch e { fail Failure { message: "can't read the roster: {e}" } }
   roster.parse(contents) catch e { fail Failure { message: "can't use the roster: {e}" } }
 }
 
-fn Monitor.new(options: Options) -> Monitor {
+fn lock_results(results: Store, options: Options) -> io.Lock {
+  {
+    for input in [options.roster.path(), options.scans.path(), options.shots.path()] {
+      if results.would_replace(input) {
+        fail Failure { message: "the results would replace an input, so choose another folder" }
+      }
+    }
+
+    results.lock()
+  } catch io.Error(e) {
+    if e.reason is :busy {
+      fail Failure { message: "another monitor is using that folder" }
+    }
+
+    fail Failure { message: "can't use the results folder: {e}" }
+  }
+}
+
+fn Monitor.new(options: Options, take children: Roster, take results: Store) -> Monitor {
   limits = Limits {
     margin: Millis(options.margin.ms()),
     long_sitting: Millis(options.long.ms()),
     long_pause: Millis(options.pause.ms()),
   }
 
+  decided = results.load() catch e {
+    fail Failure { message: "can't read the saved decisions: {e}" }
+  }
+
   var monitor = Monitor {
-    app: App.new(Day.new(load_roster(options.roster.path()), limits, Decisions.new())),
+    app: App.new(Day.new(children, limits, decided)),
     logs: Follower.new(options.scans.path(), options.shots.path()),
+    results,
   }
 
   monitor.logs.catch_up(edit monitor.app)
@@ -61,7 +89,10 @@ fn Monitor.new(options: Options) -> Monitor {
 
 fn Monitor.show(edit self) {
   view.show(edit @app)
-  if ui.every("poll", poll_interval) { @logs.catch_up(edit @app) }
+  if ui.every("poll", poll_interval) {
+    @save()
+    @logs.catch_up(edit @app)
+  }
 
   // The timer is named after the latest scan, so each one starts it again.
   if @app.today.is_chair_taken and @app.today.scans.last() is some(scan) {
@@ -71,8 +102,27 @@ fn Monitor.show(edit self) {
   }
 }
 
+// The class won't wait for a full disk, so work goes on after a failure, and the next call tries
+// again.
+fn Monitor.save(edit self) {
+  {
+    @results.save_decisions(@app.today.decisions)
+    if @app.wants_lists {
+      @app.notice = :done("Saved {@results.save_all(@app.today.value)}.")
+      @app.wants_lists = false
+    }
+
+    @app.save_problem = none
+  } catch e {
+    @app.save_problem = "{e}"
+  }
+}
+
 fn run(options: Options) -> ui.Ending {
-  var monitor = Monitor.new(options)
+  children = load_roster(options.roster.path())
+  results = Store.new(options.results.path())
+  _lock = lock_results(results, options)
+  var monitor = Monitor.new(options, children, results)
   (ending, received) = terminal.full_screen(time_to_stop, screen => with ScreenIo = screen.io() {
     ui.run(edit monitor, (edit draft, edit provider) => with ui.View = edit provider {
       draft.show()
@@ -83,6 +133,13 @@ fn run(options: Options) -> ui.Ending {
 
   // If a signal stopped the program, it exits by that signal once main has returned.
   if received is some(signal) { Signals.exit_with_signal(signal) }
+
+  summary = monitor.results.save_all(monitor.app.today.value) catch e {
+    Console.print(json.encode(monitor.app.today.decisions))
+    fail Failure { message: "can't save, so what belongs in decisions.json is printed above: {e}" }
+  }
+
+  Console.print("Saved {summary}.")
   ending
 }
 

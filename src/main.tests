@@ -1,11 +1,12 @@
 // These tests run the real main on a simulated machine, where waiting takes no time.
 import extra/tui
 import server/scenarios {
-  HostProcess, becomes_true, read_file, remove_file, run_command, start_command, wait, write_file,
+  HostProcess, power_loss, set_disk_fault, becomes_true, read_file, remove_file, run_command,
+  start_command, wait, write_file,
 }
 import ./helpers { small_roster }
 
-const arguments = "roster.csv scans.log shots.log"
+const arguments = "roster.csv scans.log shots.log out"
 
 // The camera is about five minutes ahead.
 fn with_logs(scene: fn()) {
@@ -97,5 +98,120 @@ test "it says why it can't start" with scenarios {
     expect refused.exit_code == 1
     expect run_command(arguments).stderr
       == "picture-day: can't use the roster: it lists no children\n"
+  })
+}
+
+// Selects Ann, who is the first, and confirms her shots.
+fn confirm_ann(process: HostProcess) {
+  process.type_text("\x1b[H\r")
+  expect shows(process, "Confirmed 2 shots for Ann")
+}
+
+const anns_matches =
+  "shot,camera_time,card,name,class\r\n0001,09:05:06,1,Ann,1A\r\n0002,09:05:09,1,Ann,1A\r\n"
+
+test "w saves both lists, and so does quitting" with scenarios {
+  with_logs(() => {
+    process = start_monitor()
+    confirm_ann(process)
+    process.type_text("w")
+    expect shows(process, "Saved 2 matched shots and 3 retakes (1 just not confirmed)")
+    expect read_file("out/matches.csv") == anns_matches
+    process.type_text("r")
+    quit(process)
+    expect read_file("out/retakes.csv") is some(text)
+      and text.contains("1,Ann,1A,marked for a retake")
+  })
+}
+
+test "decisions outlast a kill, a signal or a power cut" with scenarios {
+  with_logs(() => {
+    process = start_monitor()
+    confirm_ann(process)
+    wait(500ms)
+    match each("kill", "term", "power") {
+      "kill" => process.signal(:kill)
+      "term" => process.signal(:term)
+      else => power_loss()
+    }
+
+    wait(1s)
+    quit(start_monitor())
+    expect read_file("out/matches.csv") == anns_matches
+  })
+}
+
+test "whatever fails during a save, the earlier decisions are kept" with scenarios {
+  with_logs(() => {
+    first = start_monitor()
+    confirm_ann(first)
+    quit(first)
+
+    simulate(() => {
+      process = start_command(arguments, has_terminal: true)
+      process.type_text("\x1b[Hrw")
+      wait(1s)
+      process.signal(:kill)
+      _ = process.wait_for_exit(1m)
+    })
+
+    quit(start_monitor())
+    expect read_file("out/matches.csv") == anns_matches
+  })
+}
+
+test "a full disk is shown, and the save is tried until it works" with scenarios {
+  with_logs(() => {
+    process = start_monitor()
+    set_disk_fault(:full)
+    confirm_ann(process)
+    process.type_text("w")
+    expect shows(process, "NOT SAVED")
+    set_disk_fault(:ok)
+    expect shows(process, "Saved 2") and not screen(process).contains("NOT SAVED")
+    expect read_file("out/matches.csv") == anns_matches
+    quit(process)
+  })
+}
+
+test "decisions that can't be saved at the end are printed" with scenarios {
+  with_logs(() => {
+    process = start_monitor()
+    set_disk_fault(:full)
+    confirm_ann(process)
+    process.type_text("q")
+    expect process.wait_for_exit(2s) == 1
+    expect process.terminal_output().contains(`"0002":{"at":"09:05:09"`)
+  })
+}
+
+test "a second monitor can't use the same results" with scenarios {
+  with_logs(() => {
+    first = start_monitor()
+    expect run_command(arguments).stderr == "picture-day: another monitor is using that folder\n"
+    quit(first)
+  })
+}
+
+test "neither damaged decisions nor an input are overwritten" with scenarios {
+  with_logs(() => {
+    quit(start_monitor())
+    expect run_command("out/retakes.csv scans.log shots.log out").stderr
+      .contains("replace an input")
+    write_file("out/decisions.json", "\{oops")
+    expect run_command(arguments, has_terminal: true).exit_code == 1
+    expect read_file("out/decisions.json") == "\{oops"
+  })
+}
+
+test "another day's decisions are pointed out" with scenarios {
+  with_logs(() => {
+    first = start_monitor()
+    confirm_ann(first)
+    quit(first)
+    write_file("shots.log", "10:00:00 0001\n")
+    second = start_monitor()
+    expect shows(second, "The log lacks 2 of the decided shots")
+    quit(second)
   })
 }

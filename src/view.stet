@@ -48,6 +48,7 @@ pub fn show(edit app: App) {
     })
   }
 
+  if app.save_problem is some(problem) { ui.label(" NOT SAVED: {problem}", style: bad) }
   bottom_line(edit app)
   handle_keys(edit app)
   dialog(edit app)
@@ -67,6 +68,7 @@ fn handle_keys(edit app: App) {
   if ui.is_pressed(:char('r')) { app.toggle_retake() }
   if ui.is_pressed(:char('o')) { app.reopen() }
   if ui.is_pressed(:char('u'), help: "undo") { app.undo() }
+  if ui.is_pressed(:char('w'), help: "save") { app.wants_lists = true }
   if ui.is_pressed(:char('c')) { app.open(:clock) }
   if ui.is_pressed(:char('l')) { app.open(:problems) }
   if ui.is_pressed(:char('?'), help: "keys") { app.open(:keys) }

@@ -3,7 +3,7 @@ part of view
 
 const dialog_width: ui.Length = :fixed(66)
 
-const key_list: [(Str, Str); 14] = [
+const key_list: [(Str, Str); 15] = [
   ("↑ ↓", "select a sitting, or after Tab a class"),
   ("← →", "select a shot"),
   ("n", "go to the next sitting that's flagged"),
@@ -17,7 +17,8 @@ const key_list: [(Str, Str); 14] = [
   ("u", "undo"),
   ("c", "set the clock difference by hand"),
   ("l", "list the problems in the logs"),
-  ("q", "quit"),
+  ("w", "save the matches and the list for retakes"),
+  ("q", "save those, and quit"),
 ]
 
 fn dialog(edit app: App) {

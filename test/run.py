@@ -16,7 +16,7 @@ class Monitor:
         self.keyboard, self.terminal = pty.openpty()
         fcntl.ioctl(self.terminal, termios.TIOCSWINSZ, struct.pack("4H", 24, 80, 0, 0))
         self.settings = termios.tcgetattr(self.terminal)
-        command = [os.environ["PROGRAM"], "roster.csv", "scans.log", "shots.log"]
+        command = [os.environ["PROGRAM"], "roster.csv", "scans.log", "shots.log", "out"]
         self.process = subprocess.Popen(command, stdin=self.terminal, stdout=self.terminal)
         self.wait_for("Picture Day")
 
@@ -49,9 +49,19 @@ monitor = Monitor()
 with open("scans.log", "a") as log:
     log.write("09:00:47 3\n")
 monitor.wait_for("Cy")
+monitor.press("\x1b[H\r")
+monitor.wait_for("Confirmed 2 shots")
 monitor.process.terminate()
 assert monitor.wait_for_exit() == -15
 
 monitor = Monitor()
 monitor.press("q")
 assert monitor.wait_for_exit() == 0
+assert Path("out/matches.csv").read_text().splitlines()[1:] == [
+    "0001,09:05:06,1,Ann,1A",
+    "0002,09:05:09,1,Ann,1A",
+]
+assert Path("out/retakes.csv").read_text().splitlines()[1:] == [
+    "2,Ben,1A,card not scanned",
+    "3,Cy,2B,no shots",
+]

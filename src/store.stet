@@ -1,0 +1,54 @@
+// The results folder. The decisions are saved there as they're made, and the two lists on request.
+import io
+import json
+import ./day { Day }
+import ./decisions { Decisions }
+import ./results
+
+// `saved` is what the file of decisions holds. That isn't known after a save has failed.
+pub type Store { folder: Path, saved: Frozen<Decisions>? = none }
+
+pub fn Store.new(take folder: Path) -> Store { Store { folder } }
+
+// Fails with `busy` if another monitor has the folder, since each would undo the other's saves.
+pub fn Store.lock(self) -> io.Lock {
+  io.make_folders(@folder)
+  io.lock("{@folder}/", 0s)
+}
+
+// Whether saving would replace this file, as it would if the list for retakes were the roster.
+pub fn Store.would_replace(self, path: Path) -> Bool {
+  for name in ["decisions.json", "matches.csv", "retakes.csv"] {
+    if io.is_same_file(path, "{@folder}/{name}") { return true }
+  }
+
+  false
+}
+
+pub fn Store.load(edit self) -> Decisions {
+  contents = io.read("{@folder}/decisions.json") catch io.Error { reason: :missing, .. } {
+    return Decisions.new()
+  }
+
+  loaded = json.decode_saved<Decisions>(contents)
+  @saved = Frozen.of(loaded)
+  loaded
+}
+
+pub fn Store.save_decisions(edit self, decided: Decisions) {
+  if @saved is some(saved) and saved.value == decided { return }
+  @saved = none
+  io.save("{@folder}/decisions.json", json.encode(decided))
+  @saved = Frozen.of(decided)
+}
+
+// Returns a summary of the lists. The decisions go first, so that the lists can be made again.
+pub fn Store.save_all(edit self, today: Day) -> Text {
+  @save_decisions(today.decisions)
+  lists = results.lists(today)
+  io.save("{@folder}/matches.csv", lists.matches_csv)
+
+  // This one is for the school office, and Excel needs the mark to read accented names.
+  io.save("{@folder}/retakes.csv", "\u{feff}{lists.retakes_csv}")
+  lists.summary
+}
