@@ -215,3 +215,23 @@ test "another day's decisions are pointed out" with scenarios {
     quit(second)
   })
 }
+
+const demo_roster: [u8] = embed "../demo/roster.csv"
+const demo_scans: [u8] = embed "../demo/scans.log"
+const demo_shots: [u8] = embed "../demo/shots.log"
+
+test "the demo goes as README.md says" with scenarios {
+  files: [(Str, [u8])] = [
+    ("roster.csv", demo_roster),
+    ("scans.log", demo_scans),
+    ("shots.log", demo_shots),
+  ]
+
+  scenarios.run(main, autostart: false, files: files, () => {
+    process = start_monitor()
+    expect shows(process, "Camera about 3:08 ahead") and shows(process, "4 to check")
+    process.type_text("nra" + "ns\r" + "nkn[a" + "w")
+    expect shows(process, "0 to check") and shows(process, "Saved 48 matched shots and 12 retakes")
+    quit(process)
+  })
+}
