@@ -14,6 +14,13 @@ const max_split_lead = 5000
 
 // Confirms the shots that are suggested for the sitting.
 pub fn confirm(sitting: Sitting) -> List<Ruling> {
+  claim succeeds
+    == (sitting.shots.any(placed => placed.status is :suggested)
+      and not sitting.shots.any(placed => placed.status is :waiting(_)))
+  claim if succeeds {
+    every ruling in result { confirms_suggestion(ruling, sitting) }
+  }
+
   if sitting.shots.any(placed => placed.status is :waiting(_)) { fail Refusal.shot_waits }
   rulings = confirm_suggested(sitting)
   if rulings.is_empty() { fail Refusal.nothing_to_confirm }
@@ -22,6 +29,12 @@ pub fn confirm(sitting: Sitting) -> List<Ruling> {
 
 // Confirms each of a class's sittings that there's no doubt about.
 pub fn confirm_ready(all: [Sitting], class: Str) -> List<Ruling> {
+  claim every ruling in result {
+    any sitting in all {
+      sitting.state is :ready and confirms_suggestion(ruling, sitting)
+    }
+  }
+
   var rulings = List<Ruling>()
   for sitting in all {
     if sitting.child.class == class and sitting.state is :ready {
@@ -30,6 +43,13 @@ pub fn confirm_ready(all: [Sitting], class: Str) -> List<Ruling> {
   }
 
   rulings
+}
+
+// So the ruling isn't about a shot that waits, or one that's already decided.
+spec fn confirms_suggestion(ruling: Ruling, sitting: Sitting) -> Bool {
+  ruling.verdict is some(:confirmed(change))
+    and change == sitting.change
+    and any placed in sitting.shots { placed.shot == ruling.shot and placed.status is :suggested }
 }
 
 fn confirm_suggested(sitting: Sitting) -> List<Ruling> {

@@ -22,6 +22,8 @@ pub type Day {
   pub readonly is_chair_taken: Bool = false,
   undoing: List<Change> = [],
 }
+  // New lines in the logs, and the new estimate that they bring, change no decision.
+  claim every method except [apply, undo] { identical(@decisions, old @decisions) }
 
 pub fn Day.new(take roster: Roster, limits: Limits, take decisions: Decisions) -> Day {
   var day = Day { roster, limits, decisions }

@@ -38,6 +38,12 @@ pub fn Decisions.verdict(self, number: Str) -> Verdict? { @shots.get(number)?.ve
 
 // Makes a change, and returns the one that would undo it.
 pub fn Decisions.apply(edit self, change: Change) -> Change {
+  // Only a ruling on a shot changes whose it is. Setting the clock, for one, doesn't.
+  claim every number: Text {
+    (change is :rule(rulings) and any ruling in rulings { ruling.shot.number == number })
+      or @shots.get(number) == (old @shots).get(number)
+  }
+
   match change {
     :rule(rulings) => {
       undoing = rulings.map(ruling => Ruling { ..ruling, verdict: @verdict(ruling.shot.number) })

@@ -22,28 +22,41 @@ pub type Doubt =
 pub data PlacedShot { time: Millis, shot: Shot, status: Status }
 pub data Group { card: TimedCard, shots: List<PlacedShot> }
 
-// Both lists are in order of time. There's a group for each card, except that scanning the same
-// card again doesn't start another. A shot that waits is listed under the card that it follows, or
-// else the first.
+// There's a group for each card, except that scanning the same card again doesn't start another. A
+// shot that waits is listed under the card that it follows, or else the first. Shots come in order
+// of time too.
 pub fn group_shots(
   cards: [TimedCard],
   shots: [TimedShot],
   margin: Millis,
   decisions: Decisions,
 ) -> List<Group> {
-  var groups = List<Group>(), positions = Map<CardChange, Size>()
-  for card in cards {
-    if groups.last()?.card.change.card != card.change.card {
-      groups.push(Group { card, shots: [] })
-    }
-
-    positions[card.change] = groups.size - 1
+  proved require every i in 0..cards.size {
+    every j in 0..i { cards[j].time <= cards[i].time }
   }
 
-  if groups.is_empty() { return groups }
-  changes = groups.map(group => group.card.time)
+  claim every group in result {
+    every placed in group.shots {
+      is_rightly_placed(placed, group.card, cards, margin, decisions)
+    }
+  }
+
+  // No shot is lost, or listed twice.
+  claim cards.is_empty() or result.sum(group => group.shots.size) == shots.size
+
+  (starts, positions) = find_starts(cards)
+  if starts.is_empty() { return [] }
+  changes = starts.map(card => card.time)
   is_divided = find_divided_runs(changes, shots, margin)
+  var groups = starts.map(card => Group { card, shots: [] })
   for i, timed in shots {
+    invariant groups.size == starts.size and groups.sum(group => group.shots.size) == i
+    invariant every at, group in groups {
+      group.card == starts[at] and every placed in group.shots {
+        is_rightly_placed(placed, starts[at], cards, margin, decisions)
+      }
+    }
+
     status =
       status_of(timed.time, decisions.verdict(timed.shot.number), changes, margin, is_divided[i])
     position = if status is :decided(:confirmed(change)) {
@@ -56,6 +69,69 @@ pub fn group_shots(
   }
 
   groups
+}
+
+// A shot that's been decided shows as that, and under the child that it was confirmed for, whatever
+// the times are. A shot is only suggested if it follows the card and is clear of every card change.
+spec fn is_rightly_placed(
+  placed: PlacedShot,
+  under: TimedCard,
+  cards: [TimedCard],
+  margin: Int,
+  decisions: Decisions,
+) -> Bool {
+  verdict = decisions.verdict(placed.shot.number)
+  match placed.status {
+    :decided(shown) => verdict == shown
+      and (shown is :discarded
+        or (shown is :confirmed(change) and change.card == under.change.card))
+    :waiting(_) => verdict is none
+    :suggested => verdict is none and under.time <= placed.time and every i in 0..cards.size {
+      if is_card_change(cards, i) {
+        (cards[i].time - placed.time).abs() > margin
+          and (cards[i].time <= under.time or cards[i].time > placed.time)
+      }
+    }
+  }
+}
+
+spec fn is_card_change(cards: [TimedCard], i: Int) -> Bool {
+  0 <= i < cards.size and (i == 0 or cards[i - 1].change.card != cards[i].change.card)
+}
+
+// Returns the cards that start a sitting, and which of those sittings each card is part of.
+fn find_starts(cards: [TimedCard]) -> (List<TimedCard>, Map<CardChange, Size>) {
+  proved require every i in 0..cards.size {
+    every j in 0..i { cards[j].time <= cards[i].time }
+  }
+
+  claim every i in 0..result.0.size {
+    every j in 0..i { result.0[j].time <= result.0[i].time }
+  }
+
+  claim every i in 0..cards.size {
+    if is_card_change(cards, i) { result.0.has(cards[i]) }
+  }
+
+  claim every change, at in result.1 {
+    at < result.0.size and result.0[at].change.card == change.card
+  }
+
+  var starts = List<TimedCard>(), positions = Map<CardChange, Size>()
+  for index, card in cards {
+    invariant if index == 0 {
+      starts.is_empty()
+    } else {
+      not starts.is_empty()
+        and starts[starts.size - 1].change.card == cards[index - 1].change.card
+        and every start in starts { start.time <= cards[index - 1].time }
+    }
+
+    if starts.last()?.change.card != card.change.card { starts.push(card) }
+    positions[card.change] = starts.size - 1
+  }
+
+  (starts, positions)
 }
 
 fn status_of(

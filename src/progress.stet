@@ -13,6 +13,9 @@ pub fn Class.count(self, stage: Stage) -> Size { @members.count(member => member
 
 // Everyone on the roster, in its order, and then anyone else whose card was scanned.
 pub fn attendees(today: Day) -> List<Attendee> {
+  claim result.size >= today.roster.children.size
+  claim every i, child in today.roster.children { result[i].child == child }
+
   var stages = Map<Text, Stage>()
   for sitting in today.sittings {
     reached: Stage = if sitting.shots.any(placed => placed.status is :decided(:confirmed(_))) {

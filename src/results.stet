@@ -19,6 +19,22 @@ pub table Reason | words: Str {
 
 // Only what a person has confirmed is a match.
 pub fn matches(decided: Decisions) -> List<Match> {
+  // No shot is assigned to two children, or even listed twice.
+  claim every i in 0..result.size {
+    every j in 0..i { result[i].number != result[j].number }
+  }
+
+  // The matches are exactly what has been confirmed.
+  claim every row in result {
+    decided.verdict(row.number) is some(:confirmed(change)) and change.card == row.card
+  }
+
+  claim every number, decision in decided.shots {
+    if decision.verdict is :confirmed(_) {
+      any row in result { row.number == number }
+    }
+  }
+
   var found = List<Match>()
   for number, decision in decided.shots {
     if decision.verdict is :confirmed(change) {
@@ -31,9 +47,33 @@ pub fn matches(decided: Decisions) -> List<Match> {
 
 // This goes by the matches themselves, so that nobody can fall between the two lists.
 pub fn retakes(everyone: [Attendee], matched: [Match], marked: Set<Text>) -> List<Retake> {
-  var photographed = Set<Text>(), found = List<Retake>()
-  for row in matched { photographed.add(row.card) }
-  for attendee in everyone {
+  // No child is forgotten,
+  claim every attendee in everyone {
+    (any row in matched { row.card == attendee.child.card })
+      or any row in result { row.child == attendee.child }
+  }
+
+  // and none is called back needlessly.
+  claim every retake in result {
+    marked.has(retake.child.card) or every row in matched { row.card != retake.child.card }
+  }
+
+  photographed = Set.of(matched.map(row => copy row.card))
+  prove every row in matched { photographed.has(row.card) }
+  prove every card in photographed {
+    any row in matched { row.card == card }
+  }
+
+  var found = List<Retake>()
+  for at, attendee in everyone {
+    invariant every done in everyone[..at] {
+      photographed.has(done.child.card) or any row in found { row.child == done.child }
+    }
+
+    invariant every retake in found {
+      marked.has(retake.child.card) or not photographed.has(retake.child.card)
+    }
+
     if marked.has(attendee.child.card) {
       found.push(Retake { child: attendee.child, reason: :marked })
     } else if not photographed.has(attendee.child.card) {

@@ -45,6 +45,12 @@ pub data Context {
 }
 
 pub fn judge(take groups: List<Group>, context: Context) -> List<Sitting> {
+  // Judging a sitting moves no shot.
+  claim result.size == (old groups).size
+  claim every i, sitting in result {
+    sitting.change == (old groups)[i].card.change and sitting.shots == (old groups)[i].shots
+  }
+
   photographed = Set.of(groups.filter_map(group => {
     if group.shots.any(placed => is_matched(placed)) { copy group.card.change.card } else { none }
   }))
@@ -68,6 +74,10 @@ pub fn judge(take groups: List<Group>, context: Context) -> List<Sitting> {
 }
 
 fn state_of(group: Group, context: Context, is_latest: Bool, is_photographed: Bool) -> State {
+  // A guess is never ready to be confirmed in bulk, and a shot that waits always raises a flag.
+  claim if result is :ready { context.is_clock_sure }
+  claim if group.shots.any(placed => placed.status is :waiting(_)) { result.is_flagged }
+
   card = group.card.change.card
   has_shots = group.shots.any(placed => is_matched(placed))
   if group.shots.any(placed => placed.status is :waiting(_)) { return :undecided }
