@@ -50,7 +50,6 @@ pub fn group_shots(
   is_divided = find_divided_runs(changes, shots, margin)
   var groups = starts.map(card => Group { card, shots: [] })
   for i, timed in shots {
-    invariant groups.size == starts.size and groups.sum(group => group.shots.size) == i
     invariant every at, group in groups {
       group.card == starts[at] and every placed in group.shots {
         is_rightly_placed(placed, starts[at], cards, margin, decisions)

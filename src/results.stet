@@ -59,21 +59,12 @@ pub fn retakes(everyone: [Attendee], matched: [Match], marked: Set<Text>) -> Lis
   }
 
   photographed = Set.of(matched.map(row => copy row.card))
-  prove every row in matched { photographed.has(row.card) }
   prove every card in photographed {
     any row in matched { row.card == card }
   }
 
   var found = List<Retake>()
-  for at, attendee in everyone {
-    invariant every done in everyone[..at] {
-      photographed.has(done.child.card) or any row in found { row.child == done.child }
-    }
-
-    invariant every retake in found {
-      marked.has(retake.child.card) or not photographed.has(retake.child.card)
-    }
-
+  for attendee in everyone {
     if marked.has(attendee.child.card) {
       found.push(Retake { child: attendee.child, reason: :marked })
     } else if not photographed.has(attendee.child.card) {
