@@ -87,7 +87,11 @@ fn reason_for(stage: Stage) -> Reason {
 pub data Lists { matches_csv: Text, retakes_csv: Text, summary: Text }
 
 pub fn lists(today: Day) -> Lists {
-  matched = matches(today.decisions).sorted_by(row => (row.at.ms_since_midnight(), row.number[..]))
+  var matched = matches(today.decisions)
+  if matched.first()?.at is some(start) {
+    matched.sort_by(row => (daytime.between(start, row.at), row.number[..]))
+  }
+
   var matches_csv = csv.Writer.for_people(',')
   matches_csv.write_row(["shot", "camera_time", "card", "name", "class"])
   for row in matched {

@@ -34,3 +34,11 @@ test "a name can't break a row, or run as a formula" {
   expect rows[1..]
     == [`1,"Lee, Ann",1A,card not scanned`, `"2","'=SUM(A1)","1A","card not scanned"`]
 }
+
+test "matches are in the order that they were taken, even across the camera's midnight" {
+  midnight = 15 * 3600
+  var today = small_day([(midnight - 20, "1"), (midnight + 10, "2")], [midnight - 9, midnight + 18])
+  for row in [1, 0] { today.apply(:rule(actions.confirm(today.sittings[row]))) }
+  expect lists(today).matches_csv.lines()[1..]
+    == ["s53991,23:59:51,1,Ann,1A", "s54018,00:00:18,2,Ben,1A"]
+}
