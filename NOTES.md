@@ -5,6 +5,7 @@
 - **Where do names and classes come from?** Progress needs to know who hasn't come yet, so there's a third input, a roster in CSV.
 - **How close is too close, and how long is too long?** Within 3 seconds of a card change; over 45 seconds, or with a pause of over 10 (or 20 before the first shot). These are guesses, so each is an option.
 - **Do matches that nobody confirmed get saved?** No. Their children go on the retake list as "not confirmed", since a wrong photo sent home is worse than a second look.
+- **What if the camera uses a shot number twice,** as after a change of memory card? The later shot is skipped and reported, since a number can only go to one child. Its child is then flagged as having no shots.
 
 ## Rules that must always hold
 1. No shot is assigned to two children.
@@ -13,3 +14,21 @@
 4. No child is forgotten: each one has a confirmed shot or is on the retake list.
 5. The monitor says when it's only guessing at the clocks, and never confirms a guess in bulk.
 6. What I've decided is still there after a crash or a restart.
+
+## Other rules
+- A shot also waits if it comes before the first card, or is in a run of shots that a card change falls inside. A run's shots are at most twice the margin apart.
+- A sitting can't be confirmed while one of its shots waits. A shot that arrives after its sitting was confirmed needs confirming too.
+- Scanning the same card twice in a row is one sitting.
+- The latest card isn't flagged for having no shots, or confirmed with its class, until the `--long` time has passed.
+- A card with no shots stops being flagged when its child has shots in another sitting, or is marked for a retake.
+- A child who's marked for a retake stays on that list until unmarked, and keeps any confirmed shots.
+- A card that isn't on the roster is flagged, and goes in a class called "Not on roster". Cards are compared as text, so 07 isn't 7.
+- A split confirms the selected shot, and those that follow without a long pause, for the chosen child. Later undecided shots are only suggested for them.
+- One clock difference applies to the whole day. After a device's clock is changed, confirm the earlier sittings, and then type in the new difference. A typed difference stays until it's cleared, and isn't checked against the logs.
+- Times have no dates. Either clock may pass midnight, but the day has to end within 12 hours of the first scan.
+- A log's blank lines and lines that begin with # are ignored. A damaged line is skipped and reported, and a last line isn't read until it has its line ending.
+- A log that's missing is reported and waited for. One that's rewritten is read afresh, but confirmed matches stay. The roster is read only at the start.
+- Undo goes back to when the program was started.
+- Both lists are also saved after Ctrl-C or a signal. They're saved one after the other, so after a crash, save again.
+- A failed save is shown and tried again. If the last one fails, the decisions are printed.
+- It refuses to start if another monitor has the results folder, the saved decisions are damaged, or a result would replace an input.
