@@ -3,7 +3,8 @@
 ## Open questions about the spec
 - **What do the logs look like?** The spec doesn't say. Each line is a time of day and one word, a card or a shot number. Real devices may need their output converted.
 - **Where do names and classes come from?** Progress needs to know who hasn't come yet, so there's a third input, a roster in CSV.
-- **How close is too close, and how long is too long?** Within 3 seconds of a card change; over 45 seconds, or with a pause of over 10 (or 20 before the first shot). These are guesses, so each is an option.
+- **How close is too close, and how long is too long?** Within 3 seconds of a card change; over 45 seconds, or with a pause of over 10 (or twice the limit before the first shot). These are guesses, so each is an option.
+- **Should the limit on pauses follow the pace?** It does, unless `--pause` is given, since 10 seconds let missed scans through on quick days. That costs some needless flags in a slow class that's next to a quick one.
 - **Do matches that nobody confirmed get saved?** No. Their children go on the retake list as "not confirmed", since a wrong photo sent home is worse than a second look.
 - **What if the camera uses a shot number twice,** as after a change of memory card? The later shot is skipped and reported, since a number can only go to one child. Its child is then flagged as having no shots.
 
@@ -18,6 +19,7 @@
 ## Other rules
 - A shot also waits if it comes before the first card, or is in a run of shots that a card change falls inside. A run's shots are at most twice the margin apart.
 - A sitting can't be confirmed while one of its shots waits. A shot that arrives after its sitting was confirmed needs confirming too.
+- The pace at a sitting is the median of the 12 changes of child before it or the 12 after, whichever is quicker. It isn't used until there have been 5.
 - Scanning the same card twice in a row is one sitting.
 - The latest card isn't flagged for having no shots, or confirmed with its class, until the `--long` time has passed.
 - A card with no shots stops being flagged when its child has shots in another sitting, or is marked for a retake.

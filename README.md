@@ -40,6 +40,8 @@ To see it follow the logs, run `echo "09:19:30 1025" >> tmp/day/scans.log` in an
 
 Decisions are saved within a quarter of a second, so after a crash, run the same command and carry on. `--margin 3s`, `--long 45s` and `--pause 10s` set what counts as too close or too long.
 
+**A missed scan shows only as a pause or a long sitting.** A pause is flagged if it's over 10 seconds, or at least half the usual time from one child's last shot to the next one's first. If a child whose scan was missed sits down faster than that, their shots look like the previous child's, and `a` confirms them for that child. So check who's still "to go" before the class leaves. `--pause` sets a fixed limit whatever the pace, so keep it below the quickest change of child.
+
 ## Keys
 | Key | What it does |
 |-|-|

@@ -1,7 +1,7 @@
 // The rulings that follow from each of the assistant's actions on a sitting. `Day.apply` records
 // them.
 import ./decisions { CardChange, Ruling, Verdict }
-import ./sittings { Limits, Sitting }
+import ./sittings { Sitting }
 
 pub table Refusal    | message: Str {
   shot_waits         | "A shot here is still waiting for you to decide whose it is."
@@ -68,7 +68,7 @@ pub fn reopen(sitting: Sitting) -> List<Ruling> {
 // Starts a sitting for the child with this card, at the shot `first`. That shot is confirmed as
 // theirs, and so are those that follow without a long pause, apart from any that wait or were
 // discarded. Undecided shots after such a pause are only suggested, as they may be a third child's.
-pub fn split(sitting: Sitting, first: Size, card: Str, limits: Limits) -> List<Ruling> {
+pub fn split(sitting: Sitting, first: Size, card: Str) -> List<Ruling> {
   require first < sitting.shots.size
 
   shot = sitting.shots[first].shot
@@ -79,7 +79,7 @@ pub fn split(sitting: Sitting, first: Size, card: Str, limits: Limits) -> List<R
 
   var rulings: List<Ruling> = [Ruling { shot, verdict }]
   for index in first + 1..sitting.shots.size {
-    if sitting.pause_before(index) > limits.long_pause { break }
+    if sitting.pause_before(index) > sitting.long_pause { break }
     placed = sitting.shots[index]
     if sittings.is_matched(placed) { rulings.push(Ruling { shot: placed.shot, verdict }) }
   }

@@ -1,5 +1,6 @@
 import ./day { Day }
-import ./helpers { small_day }
+import ./helpers { Mishap, Pace, empty_day, simulate_day, small_day }
+import ./sittings { Limits }
 
 // Such as "Ann confirmed s8 s11".
 fn summary(today: Day) -> List<Text> {
@@ -10,7 +11,7 @@ fn summary(today: Day) -> List<Text> {
 }
 
 fn split_off(edit today: Day, sitting: Size, first: Size, card: Str) {
-  today.apply(:rule(split(today.sittings[sitting], first, card, today.limits)))
+  today.apply(:rule(split(today.sittings[sitting], first, card)))
 }
 
 test "a sitting is confirmed, and can be reopened" {
@@ -65,4 +66,56 @@ test "a split stays with its shots when the clock difference changes" {
   split_off(edit today, 0, 1, "2")
   today.apply(:set_clock(-30_000))
   expect summary(today) == ["Ann long s8", "Ben long s35 s50", "Cy long s108"]
+}
+
+data Tally { right: Int = 0, wrong: Int = 0 }
+
+// Follows 20 made-up days of 150 children, confirming each class in bulk as it ends, and counts the
+// shots that were confirmed.
+fn confirm_days(paces: [Pace], mishaps: [Mishap], limits: Limits = Limits {}) -> Tally {
+  var tally = Tally {}
+  for seed in 0..20 {
+    made = simulate_day(u64(seed), 150, 187s, 2, mishaps, paces)
+    var today = empty_day(150, limits)
+    for class in 1..=6 {
+      logged = made.until_child(25 * class)
+      today.follow(logged.scans, logged.shots)
+      today.free_chair()
+      today.apply(:rule(confirm_ready(today.sittings, "Class {class}")))
+    }
+
+    for number, decision in today.decisions.shots {
+      is_right = decision.verdict is :confirmed(change) and change.card == made.subjects[number]
+      if is_right { tally.right += 1 } else { tally.wrong += 1 }
+    }
+  }
+
+  tally
+}
+
+test "at any pace, confirming in bulk gives no shot to the wrong child" {
+  set_time_limit(120s)
+  pace = each(Pace.all)
+  tally = confirm_days([pace], Mishap.all)
+
+  // There are about 10,000 shots. At the quick pace, a third of the children start on the margin.
+  expect tally.wrong == 0 and tally.right >= if pace is :quick { 5000 } else { 8500 }
+}
+
+test "nor does it when the pace changes from class to class" {
+  tally = confirm_days([:slow, :quick, :usual], Mishap.all)
+  expect tally.wrong == 0 and tally.right >= 7000
+}
+
+test "on quick days, a fixed limit of 10 seconds lets missed scans through, and the pace doesn't" {
+  expect confirm_days([:quick], [:missed_scan], Limits { long_pause: 10_000 }).wrong > 0
+  expect confirm_days([:quick], [:missed_scan]).wrong == 0
+}
+
+test "at a quick pace, a split stops at a pause that could hide a third child" {
+  cards = List.filled_by(6, i => (10 * i, if i % 2 == 0 { "4" } else { "1" }))
+  var today = small_day(cards, [4, 14, 24, 34, 44, 54, 61, 62, 69])
+  split_off(edit today, 5, 1, "2")
+  expect summary(today)[5..] == ["Ann ready s54", "Ben long s61 s62 s69"]
+  expect today.decisions.shots.keys() == ["s61", "s62"]
 }

@@ -188,7 +188,7 @@ pub fn App.split(edit self, number: Str, child: Child) {
   today = copy @today
   for sitting in today.sittings {
     first = sitting.shots.find_where(placed => placed.shot.number == number) else continue
-    rulings = actions.split(sitting, first, child.card, today.limits)
+    rulings = actions.split(sitting, first, child.card)
     notice = "Split off {rulings.size.with_noun("shot", "shots")} for {child.name}."
     return @rule(rulings, notice)
   }

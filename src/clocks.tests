@@ -1,4 +1,4 @@
-import ./helpers { Simulated, second, simulate_day }
+import ./helpers { Pace, Simulated, second, simulate_day }
 
 fn estimate_day(day: Simulated) -> Estimate {
   estimate(day.scans.map(scan => scan.at), day.shots.map(shot => shot.at))
@@ -39,6 +39,18 @@ test "an estimate that's sure is right, at any point in a day with mishaps" {
       found = estimate_day(day)
       expect found.certainty is not :sure or error_ms(found, 187s) <= 8000
       expect children < 60 or found.certainty is :sure
+    }
+  }
+}
+
+test "an estimate that's sure is right at the other paces too" {
+  pace = each(Pace.brisk, Pace.quick, Pace.slow)
+  for seed in 0..50 {
+    for children in [5, 12, 30, 100] {
+      day = simulate_day(u64(seed), children, 187s, mishap_percent: 5, paces: [pace])
+      found = estimate_day(day)
+      expect found.certainty is not :sure or error_ms(found, 187s) <= 8000
+      expect children < 100 or found.certainty is :sure
     }
   }
 }

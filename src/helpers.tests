@@ -21,28 +21,58 @@ pub data Simulated {
   affected: Set<Text> = Set(),
 }
 
+// What the logs held when that many children had been through.
+pub fn Simulated.until_child(self, count: Int) -> Simulated {
+  cards = Set.of(List.filled_by(count, i => "{i + 1}"))
+  Simulated {
+    ..self,
+    scans: @scans.filter(scan => cards.has(scan.card)),
+    shots: @shots.filter(shot => cards.has(@subjects[shot.number])),
+  }
+}
+
 pub type Mishap = missed_scan | no_shots | early_scan
 
-// Each kind of mishap happens to `mishap_percent` of the children.
+// The least and most seconds from a child's last shot to the next card, from a card to its first
+// shot, and between two shots. However early the card, a child takes `walk` to reach the chair.
+pub table Pace | to_card: (Int, Int) | lead: (Int, Int) | gap: (Int, Int) | walk: Int {
+  usual        | (7, 20)             | (5, 12)          | (1, 5)          | 8
+  brisk        | (5, 14)             | (4, 9)           | (1, 4)          | 5
+  quick        | (4, 9)              | (2, 6)           | (1, 3)          | 4
+  slow         | (10, 40)            | (6, 16)          | (2, 8)          | 10
+}
+
+fn draw(edit rng: random.Rng, range: (Int, Int)) -> Int { rng.between(range.0, range.1) }
+
+// Each of the `mishaps` happens to `mishap_percent` of the children. The classes take turns at the
+// `paces`.
 pub fn simulate_day(
   seed: u64,
   children: Int,
   camera_ahead: Duration,
   mishap_percent: Int = 0,
+  mishaps: [Mishap] = Mishap.all,
+  paces: [Pace] = [:usual],
 ) -> Simulated {
   var rng = random.new(seed), made = Simulated {}, now = 0
   for child in 0..children {
     card = "{child + 1}"
-    mishap = Mishap.all.get(if mishap_percent > 0 { rng.below(100) / mishap_percent } else { -1 })
-    scanned = if mishap == :early_scan { now - rng.between(0, 2) } else { now + rng.between(7, 20) }
+    pace = paces[child / 25 % paces.size]
+    mishap = mishaps.get(if mishap_percent > 0 { rng.below(100) / mishap_percent } else { -1 })
+    scanned = if mishap == :early_scan {
+      now - rng.between(0, 2)
+    } else {
+      now + draw(edit rng, pace.to_card)
+    }
+
     if mishap is not none { made.affected.extend([card, "{child}"]) }
     if made.scans.is_empty() and not made.shots.is_empty() { made.affected.add(card) }
     if mishap != :missed_scan { made.scans.push(Scan { at: second(scanned), card }) }
-    now = max(scanned, now + 8) + rng.between(5, 12)
+    now = max(scanned, now + pace.walk) + draw(edit rng, pace.lead)
     if mishap == :no_shots { continue }
 
     for shot in 0..rng.between(2, 5) {
-      if shot > 0 { now += rng.between(1, 5) }
+      if shot > 0 { now += draw(edit rng, pace.gap) }
       number = (made.shots.size + 1).zero_pad(4)
       made.shots.push(Shot { at: second(now).plus(camera_ahead), number })
       made.subjects[number] = card
@@ -75,11 +105,15 @@ pub fn small_day(cards: [(Int, Str)], shots: [Int]) -> Day {
   today
 }
 
-// Follows a made-up day, whose children are in classes of 25.
-pub fn follow_simulated(made: Simulated, children: Int) -> Day {
+// The start of a made-up day, whose children are in classes of 25.
+pub fn empty_day(children: Int, limits: Limits = Limits {}) -> Day {
   rows = List.filled_by(children, i => "{i + 1},Child {i + 1},Class {i / 25 + 1}\n")
   listed = roster.parse("card,name,class\n{rows.join("")}") catch _ { panic("it's valid") }
-  var today = Day.new(listed, Limits {}, Decisions.new())
+  Day.new(listed, limits, Decisions.new())
+}
+
+pub fn follow_simulated(made: Simulated, children: Int) -> Day {
+  var today = empty_day(children)
   today.follow(made.scans, made.shots)
   today.free_chair()
   today

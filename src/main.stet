@@ -25,8 +25,8 @@ data Options {
   shots: cli.File,
   results: cli.File,
   margin: Limit = 3s,  // a shot this close to a card change waits for you
-  long: Limit = 45s,   // flag a sitting that lasts longer than this
-  pause: Limit = 10s,  // flag a sitting with a longer pause between two shots
+  long: Limit = 45s,  // flag a sitting that lasts longer than this
+  pause: Limit?,  // flag a longer pause between two shots (default: 10s, or less at a quick pace)
 }
 
 type Limit = Duration where 0s <= it < 12h, "must be from 0s to under 12h"
@@ -70,7 +70,7 @@ fn Monitor.new(options: Options, take children: Roster, take results: Store) -> 
   limits = Limits {
     margin: Millis(options.margin.ms()),
     long_sitting: Millis(options.long.ms()),
-    long_pause: Millis(options.pause.ms()),
+    long_pause: options.pause.map(pause => Millis(pause.ms())),
   }
 
   decided = results.load() catch e {

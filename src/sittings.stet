@@ -2,6 +2,7 @@
 import ./daytime { Millis }
 import ./decisions { CardChange }
 import ./matching { Group, PlacedShot }
+import ./pace
 import ./roster { Child, Roster }
 
 pub data Limits {
@@ -9,7 +10,8 @@ pub data Limits {
   margin: Millis = 3000,
   // A sitting that lasts longer than this, or has a longer pause between two shots, may be two.
   long_sitting: Millis = 45_000,
-  long_pause: Millis = 10_000,
+  // With none, each sitting's limit goes by the pace of those around it.
+  long_pause: Millis? = none,
 }
 
 // A sitting is in the first of these states that applies to it.
@@ -31,6 +33,8 @@ pub data Sitting {
   time: Millis,
   child: Child,
   shots: List<PlacedShot>,
+  // A longer pause than this may hide a change of child.
+  long_pause: Millis,
   state: State,
 }
 
@@ -56,16 +60,20 @@ pub fn judge(take groups: List<Group>, context: Context) -> List<Sitting> {
   }))
 
   count = groups.size
+  paced = pace.longest_pauses(groups)
   var sittings = List<Sitting>()
   for group in take groups {
     card = group.card
-    state = state_of(group, context, sittings.size == count - 1, photographed.has(card.change.card))
+    long_pause = context.limits.long_pause else paced[sittings.size]
+    is_latest = sittings.size == count - 1
+    state = state_of(group, context, long_pause, is_latest, photographed.has(card.change.card))
     child = context.roster.child(card.change.card)
     sittings.push(Sitting {
       change: card.change,
       time: card.time,
       child,
       shots: group.shots,
+      long_pause,
       state,
     })
   }
@@ -73,7 +81,13 @@ pub fn judge(take groups: List<Group>, context: Context) -> List<Sitting> {
   sittings
 }
 
-fn state_of(group: Group, context: Context, is_latest: Bool, is_photographed: Bool) -> State {
+fn state_of(
+  group: Group,
+  context: Context,
+  long_pause: Millis,
+  is_latest: Bool,
+  is_photographed: Bool,
+) -> State {
   // A guess is never ready to be confirmed in bulk, and a shot that waits always raises a flag.
   claim if result is :ready { context.is_clock_sure }
   claim if group.shots.any(placed => placed.status is :waiting(_)) { result.is_flagged }
@@ -86,7 +100,7 @@ fn state_of(group: Group, context: Context, is_latest: Bool, is_photographed: Bo
     if has_shots { return :confirmed }
   }
 
-  if is_long(group, context.limits) { return :long }
+  if is_long(group, context.limits.long_sitting, long_pause) { return :long }
   if not context.roster.has(card) { return :unknown_card }
   if is_latest and context.is_chair_taken { return :in_chair }
   if not has_shots {
@@ -101,14 +115,14 @@ pub fn is_matched(placed: PlacedShot) -> Bool {
   placed.status is :suggested | :decided(:confirmed(_))
 }
 
-fn is_long(group: Group, limits: Limits) -> Bool {
+fn is_long(group: Group, long_sitting: Millis, long_pause: Millis) -> Bool {
   times = group.shots.filter_map(placed => if is_matched(placed) { placed.time } else { none })
   last = times.last() else return false
 
   // A child who's slow to the first shot may have left, and the next one's scan been missed.
-  last - group.card.time > limits.long_sitting
-    or times[0] - group.card.time > 2 * limits.long_pause
-    or any i in 1..times.size { times[i] - times[i - 1] > limits.long_pause }
+  last - group.card.time > long_sitting
+    or times[0] - group.card.time > 2 * long_pause
+    or any i in 1..times.size { times[i] - times[i - 1] > long_pause }
 }
 
 pub fn Sitting.matched_count(self) -> Size { @shots.count(placed => is_matched(placed)) }

@@ -15,10 +15,7 @@ fn shots_panel(app: App) {
   if app.today.decisions.retakes.has(child.card) { title.add(", marked for a retake") }
   ui.panel(title, height: :fixed(6), padding: (1, 0), () => {
     cursor = if is_selected { app.shot } else { none }
-    ui.canvas(
-      height: :fixed(2),
-      (edit frame) => draw_strip(edit frame, sitting, cursor, app.today.limits.long_pause),
-    )
+    ui.canvas(height: :fixed(2), (edit frame) => draw_strip(edit frame, sitting, cursor))
     (finding, keys) = if is_selected {
       advice(app, sitting)
     } else {
@@ -35,7 +32,7 @@ fn shots_panel(app: App) {
 
 // Each shot's number is drawn above its time from the card, and a long pause is drawn before it.
 // The strip scrolls to keep the cursor in view, or else the latest shot.
-fn draw_strip(edit frame: Frame, sitting: Sitting, cursor: Size?, long_pause: Int) {
+fn draw_strip(edit frame: Frame, sitting: Sitting, cursor: Size?) {
   if sitting.shots.is_empty() { return frame.put(0, 0, "(no shots)", muted) }
   width = max(sitting.shots.map(placed => placed.shot.number.char_count()).max() else 0, 4) + 5
   room = max((frame.columns - 2) / width, 1)
@@ -44,7 +41,7 @@ fn draw_strip(edit frame: Frame, sitting: Sitting, cursor: Size?, long_pause: In
   for index in first..end {
     placed = sitting.shots[index]
     column = (index - first) * width
-    if index > 0 and sitting.pause_before(index) > long_pause {
+    if index > 0 and sitting.pause_before(index) > sitting.long_pause {
       for row in 0..2 { frame.put(column, row, "┆", doubtful) }
     }
 
