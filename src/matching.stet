@@ -41,8 +41,31 @@ pub fn group_shots(
     }
   }
 
+  // Each group starts at one of the cards, and each card has a group.
+  claim every group in result { cards.has(group.card) }
+  claim every card in cards {
+    any group in result { group.card.change.card == card.change.card }
+  }
+
+  // What's listed is a shot that was given, at the time that was given for it.
+  claim every group in result {
+    every placed in group.shots {
+      shots.has(TimedShot { time: placed.time, shot: placed.shot })
+    }
+  }
+
   // No shot is lost, or listed twice.
   claim cards.is_empty() or result.sum(group => group.shots.size) == shots.size
+  claim cards.is_empty() or every timed in shots {
+    any group in result {
+      any placed in group.shots { placed.shot == timed.shot }
+    }
+  }
+
+  claim cards.is_empty() or every number: Text {
+    result.sum(group => group.shots.count(placed => placed.shot.number == number))
+      == shots.count(timed => timed.shot.number == number)
+  }
 
   (starts, positions) = find_starts(cards)
   if starts.is_empty() { return [] }
@@ -112,6 +135,8 @@ fn find_starts(cards: [TimedCard]) -> (List<TimedCard>, Map<CardChange, Size>) {
     if is_card_change(cards, i) { result.0.has(cards[i]) }
   }
 
+  claim every start in result.0 { cards.has(start) }
+  claim every card in cards { result.1.has(card.change) }
   claim every change, at in result.1 {
     at < result.0.size and result.0[at].change.card == change.card
   }
