@@ -21,9 +21,16 @@ pub type Day {
   pub readonly reused_numbers: List<Shot> = [],
   pub readonly is_chair_taken: Bool = false,
   undoing: List<Change> = [],
+  // The decisions as they were before each change that can still be undone.
+  pub readonly history: ProofOnly<List<Decisions>> = proof_only([]),
 }
   // New lines in the logs, and the new estimate that they bring, change no decision.
-  claim every method except [apply, undo] { identical(@decisions, old @decisions) }
+  claim every method except [apply, undo] {
+    identical(@decisions, old @decisions) and identical(@history, old @history)
+  }
+  claim @undoing.size == @history.size and every i, change in @undoing {
+    decisions.leads_to(@history.get(i + 1) else @decisions, change, @history[i])
+  }
 
 pub fn Day.new(take roster: Roster, limits: Limits, take decisions: Decisions) -> Day {
   var day = Day { roster, limits, decisions }
@@ -49,13 +56,28 @@ pub fn Day.free_chair(edit self) {
 }
 
 pub fn Day.apply(edit self, change: Change) {
+  claim decisions.leads_to(old @decisions, change, @decisions)
+  claim identical(@history, old @history + [old @decisions])
+
+  // A typed difference or a mark for a retake moves no shot.
+  claim change is :rule(_) or decisions.same_verdicts(@decisions, old @decisions)
+
+  @history = proof_only(@history + [@decisions])
   @undoing.push(@decisions.apply(change))
   @match_again()
 }
 
 // Returns false if there's nothing left to undo.
 pub fn Day.undo(edit self) -> Bool {
+  claim result == not (old @history).is_empty()
+  claim if (old @history).last() is some(earlier) {
+    decisions.are_alike(@decisions, earlier) and identical(@history + [earlier], old @history)
+  } else {
+    identical(self, old self)
+  }
+
   _ = @decisions.apply(@undoing.pop() else return false)
+  @history = proof_only(@history[..@history.size - 1])
   @match_again()
   true
 }

@@ -36,6 +36,47 @@ pub fn Decisions.new() -> Decisions { Decisions {} }
 
 pub fn Decisions.verdict(self, number: Str) -> Verdict? { @shots.get(number)?.verdict }
 
+// Whether `after` has what the change asks for, and is otherwise as `before` was.
+pub spec fn leads_to(before: Decisions, change: Change, after: Decisions) -> Bool {
+  match change {
+    :rule(rulings) => follows_rulings(before, rulings, after)
+      and same_marks(before, after)
+      and after.camera_ahead == before.camera_ahead
+    :mark_retake(card, is_marked) => same_verdicts(before, after)
+      and after.camera_ahead == before.camera_ahead
+      and every other: Text {
+        after.retakes.has(other)
+          == if other == card { is_marked } else { before.retakes.has(other) }
+      }
+    :set_clock(camera_ahead) => same_verdicts(before, after)
+      and same_marks(before, after)
+      and after.camera_ahead == camera_ahead
+  }
+}
+
+// Of two rulings on one shot, the later one counts.
+spec fn follows_rulings(before: Decisions, rulings: [Ruling], after: Decisions) -> Bool {
+  every number: Text {
+    after.verdict(number) == match rulings.last_where(ruling => ruling.shot.number == number) {
+      some(ruling) => ruling.verdict
+      none => before.verdict(number)
+    }
+  }
+}
+
+pub spec fn same_verdicts(a: Decisions, b: Decisions) -> Bool {
+  every number: Text { a.verdict(number) == b.verdict(number) }
+}
+
+spec fn same_marks(a: Decisions, b: Decisions) -> Bool {
+  every card: Text { a.retakes.has(card) == b.retakes.has(card) }
+}
+
+// Whether every shot, every mark for a retake and the typed difference are decided alike.
+pub spec fn are_alike(a: Decisions, b: Decisions) -> Bool {
+  same_verdicts(a, b) and same_marks(a, b) and a.camera_ahead == b.camera_ahead
+}
+
 // Makes a change, and returns the one that would undo it.
 pub fn Decisions.apply(edit self, change: Change) -> Change {
   // Only a ruling on a shot changes whose it is. Setting the clock, for one, doesn't.
@@ -43,6 +84,9 @@ pub fn Decisions.apply(edit self, change: Change) -> Change {
     (change is :rule(rulings) and any ruling in rulings { ruling.shot.number == number })
       or @shots.get(number) == (old @shots).get(number)
   }
+
+  claim leads_to(old self, change, self)
+  claim leads_to(self, result, old self)
 
   match change {
     :rule(rulings) => {
