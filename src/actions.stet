@@ -21,6 +21,8 @@ pub fn confirm(sitting: Sitting) -> List<Ruling> {
     every ruling in result { confirms_suggestion(ruling, sitting) }
   }
 
+  claim if succeeds { covers_suggestions(result, sitting) }
+
   if sitting.shots.any(placed => placed.status is :waiting(_)) { fail Refusal.shot_waits }
   rulings = confirm_suggested(sitting)
   if rulings.is_empty() { fail Refusal.nothing_to_confirm }
@@ -31,7 +33,15 @@ pub fn confirm(sitting: Sitting) -> List<Ruling> {
 pub fn confirm_ready(all: [Sitting], class: Str) -> List<Ruling> {
   claim every ruling in result {
     any sitting in all {
-      sitting.state is :ready and confirms_suggestion(ruling, sitting)
+      sitting.child.class == class
+        and sitting.state is :ready
+        and confirms_suggestion(ruling, sitting)
+    }
+  }
+
+  claim every sitting in all {
+    if sitting.child.class == class and sitting.state is :ready {
+      covers_suggestions(result, sitting)
     }
   }
 
@@ -52,6 +62,14 @@ spec fn confirms_suggestion(ruling: Ruling, sitting: Sitting) -> Bool {
     and any placed in sitting.shots { placed.shot == ruling.shot and placed.status is :suggested }
 }
 
+spec fn covers_suggestions(rulings: [Ruling], sitting: Sitting) -> Bool {
+  every placed in sitting.shots {
+    if placed.status is :suggested {
+      any ruling in rulings { ruling.shot == placed.shot }
+    }
+  }
+}
+
 fn confirm_suggested(sitting: Sitting) -> List<Ruling> {
   sitting.shots
     .filter(placed => placed.status is :suggested)
@@ -60,6 +78,16 @@ fn confirm_suggested(sitting: Sitting) -> List<Ruling> {
 
 // Takes back every decision about the sitting's shots.
 pub fn reopen(sitting: Sitting) -> List<Ruling> {
+  claim every ruling in result {
+    ruling.verdict is none and any placed in sitting.shots { placed.shot == ruling.shot }
+  }
+
+  claim every placed in sitting.shots {
+    if placed.status is :decided(_) {
+      any ruling in result { ruling.shot == placed.shot }
+    }
+  }
+
   sitting.shots
     .filter(placed => placed.status is :decided(_))
     .map(placed => Ruling { shot: placed.shot, verdict: none })
@@ -70,6 +98,22 @@ pub fn reopen(sitting: Sitting) -> List<Ruling> {
 // discarded. Undecided shots after such a pause are only suggested, as they may be a third child's.
 pub fn split(sitting: Sitting, first: Size, card: Str) -> List<Ruling> {
   require first < sitting.shots.size
+
+  claim every ruling in result {
+    ruling.verdict is some(:confirmed(start)) and start.card == card and start.source is :split
+  }
+
+  claim every ruling in result {
+    any i, placed in sitting.shots {
+      placed.shot == ruling.shot and is_split_off(sitting, first, i)
+    }
+  }
+
+  claim every i, placed in sitting.shots {
+    if is_split_off(sitting, first, i) {
+      any ruling in result { ruling.shot == placed.shot }
+    }
+  }
 
   shot = sitting.shots[first].shot
   pause = sitting.pause_before(first)
@@ -85,4 +129,14 @@ pub fn split(sitting: Sitting, first: Size, card: Str) -> List<Ruling> {
   }
 
   rulings
+}
+
+// Whether a split at the shot `first` takes the shot at `index`. The only shot that waits which it
+// can take is the one that the person chose.
+pub spec fn is_split_off(sitting: Sitting, first: Int, index: Int) -> Bool {
+  shots = sitting.shots
+  index == first
+    or (0 <= first < index < shots.size
+      and shots[index].status is not :waiting(_) | :decided(:discarded)
+      and every i in first..index { shots[i + 1].time - shots[i].time <= sitting.long_pause })
 }
