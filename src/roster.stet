@@ -7,6 +7,9 @@ pub data Child { card: Text, name: Text, class: Text }
 Child is csv.Csv
 
 pub type Roster { pub readonly children: List<Child>, positions: Map<Text, Size> }
+  // Each card leads to the child who has it, and so no two children share one.
+  claim every card, at in @positions { at < @children.size and @children[at].card == card }
+  claim every at, child in @children { @positions.get(child.card) == at }
 
 pub type Problem = not_utf8 | no_children | invalid(LogLine) | bad_card(Size) | repeated_card(Size)
 
@@ -54,10 +57,19 @@ fn read_rows(text: Str) -> Roster {
   roster
 }
 
-pub fn Roster.has(self, card: Str) -> Bool { @positions.has(card) }
+pub fn Roster.has(self, card: Str) -> Bool {
+  claim result == any child in @children { child.card == card }
+
+  @positions.has(card)
+}
 
 // A card that isn't on the roster still stands for somebody, such as a child who joined last week.
 pub fn Roster.child(self, card: Str) -> Child {
+  claim result.card == card
+  claim every child in @children {
+    if child.card == card { result == child }
+  }
+
   position = @positions.get(card)
     else return Child { card, name: "Card {card}", class: "Not on roster" }
   @children[position]

@@ -52,7 +52,15 @@ pub fn judge(take groups: List<Group>, context: Context) -> List<Sitting> {
   // Judging a sitting moves no shot.
   claim result.size == (old groups).size
   claim every i, sitting in result {
-    sitting.change == (old groups)[i].card.change and sitting.shots == (old groups)[i].shots
+    group = (old groups)[i]
+    sitting.change == group.card.change
+      and sitting.time == group.card.time
+      and sitting.child.card == group.card.change.card
+      and sitting.shots == group.shots
+  }
+
+  claim every sitting in result {
+    is_rightly_judged(sitting.state, sitting.shots, context.is_clock_sure)
   }
 
   photographed = Set.of(groups.filter_map(group => {
@@ -81,6 +89,18 @@ pub fn judge(take groups: List<Group>, context: Context) -> List<Sitting> {
   sittings
 }
 
+// A guess is never ready to be confirmed in bulk, a shot that waits always raises a flag, and a
+// sitting only says that it's confirmed once all its shots are decided.
+pub spec fn is_rightly_judged(state: State, shots: [PlacedShot], is_clock_sure: Bool) -> Bool {
+  (is_clock_sure or state is not :ready) and every placed in shots {
+    match placed.status {
+      :waiting(_) => state is :undecided and state.is_flagged
+      :suggested => state is not :confirmed | :retake
+      :decided(_) => true
+    }
+  }
+}
+
 fn state_of(
   group: Group,
   context: Context,
@@ -88,9 +108,7 @@ fn state_of(
   is_latest: Bool,
   is_photographed: Bool,
 ) -> State {
-  // A guess is never ready to be confirmed in bulk, and a shot that waits always raises a flag.
-  claim if result is :ready { context.is_clock_sure }
-  claim if group.shots.any(placed => placed.status is :waiting(_)) { result.is_flagged }
+  claim is_rightly_judged(result, group.shots, context.is_clock_sure)
 
   card = group.card.change.card
   has_shots = group.shots.any(placed => is_matched(placed))
