@@ -104,3 +104,10 @@ test "on made-up days with mishaps, a ready sitting has the right child, and few
 
   expect idle_flags <= 40 * 75 / 100
 }
+
+test "a shot waits if it's too close to a card that's 12 hours from the first" {
+  // Somebody tried the scanner the evening before, so the timeline's two ends meet at 09:00:30.
+  today = small_day([(30 - 12 * 3600, "4"), (0, "1"), (30, "2")], [8, 28])
+  expect today.sittings.flat_map(sitting => sitting.shots.map(placed => placed.status))
+    == [:suggested, :waiting(:too_close)]
+}

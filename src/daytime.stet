@@ -3,12 +3,13 @@
 import time { TimeOfDay }
 
 const half_day = 43_200_000
+pub const full_day = 2 * half_day
 
 // A difference between two times of day, in milliseconds.
 pub type Millis = Int where -half_day <= it < half_day
 
 // Drops whole days from a difference.
-pub fn shorter_way(ms: Int) -> Millis { (ms + half_day).floor_mod(2 * half_day) - half_day }
+pub fn shorter_way(ms: Int) -> Millis { (ms + half_day).floor_mod(full_day) - half_day }
 
 // This is negative if `end` is the earlier one.
 pub fn between(start: TimeOfDay, end: TimeOfDay) -> Millis {

@@ -1,6 +1,6 @@
 // Puts each shot in a sitting. All times here are on one timeline: milliseconds from the start of
-// the day, by the scanner's clock.
-import ./daytime { Millis }
+// the day, by the scanner's clock. It goes once around the clock, so its two ends meet.
+import ./daytime { Millis, full_day }
 import ./decisions { CardChange, Decisions, Verdict }
 import ./logs { Shot }
 
@@ -110,7 +110,7 @@ spec fn is_rightly_placed(
     :waiting(_) => verdict is none
     :suggested => verdict is none and under.time <= placed.time and every i in 0..cards.size {
       if is_card_change(cards, i) {
-        (cards[i].time - placed.time).abs() > margin
+        margin < (cards[i].time - placed.time).abs() < full_day - margin
           and (cards[i].time <= under.time or cards[i].time > placed.time)
       }
     }
@@ -169,6 +169,7 @@ fn status_of(
   passed = count_until(changes, time)
   is_close = (passed > 0 and time - changes[passed - 1] <= margin)
     or (passed < changes.size and changes[passed] - time <= margin)
+    or (passed > 0 and changes[0] + full_day - time <= margin)
 
   if is_close { return :waiting(:too_close) }
   if passed == 0 { return :waiting(:before_first_card) }
