@@ -1,11 +1,10 @@
 // Everything that's known about the day: the roster, the logs and the decisions, and the sittings
 // that follow from them. There are no ports here, and nothing about the screen.
-import time { TimeOfDay }
 import ./clocks { Estimate }
 import ./daytime { Millis }
-import ./decisions { CardChange, Change, Decisions }
+import ./decisions { Change, Decisions }
+import ./lineup { Evidence }
 import ./logs { Scan, Shot }
-import ./matching { TimedCard, TimedShot }
 import ./roster { Roster }
 import ./sittings { Context, Limits, Sitting }
 
@@ -90,27 +89,15 @@ pub fn Day.is_clock_sure(self) -> Bool {
 fn Day.camera_ahead(self) -> Millis { @decisions.camera_ahead else @estimate?.camera_ahead else 0 }
 
 fn Day.match_again(edit self) {
-  (shots, reused_numbers) = distinct_shots(@shots, @decisions)
-  changes = card_changes(@scans, @decisions)
-  @reused_numbers = reused_numbers
-  first = changes.first() else return @sittings.clear()
-
-  camera_start =
-    first.at.plus(Duration.from_ms(if first.source is :scan { @camera_ahead() } else { 0 }))
-  scanner_start = camera_start.plus(Duration.from_ms(-@camera_ahead()))
-  cards = changes.map(change => {
-    start = if change.source is :scan { scanner_start } else { camera_start }
-    TimedCard { time: daytime.between(start, change.at), change }
+  (groups, reused_numbers) = lineup.line_up(Evidence {
+    scans: @scans,
+    shots: @shots,
+    decisions: @decisions,
+    camera_ahead: @camera_ahead(),
+    margin: @limits.margin,
   })
 
-  timed = shots.map(shot => TimedShot { time: daytime.between(camera_start, shot.at), shot })
-
-  groups = matching.group_shots(
-    cards.sorted_by(card => card.time),
-    timed.sorted_by(shot => (shot.time, shot.shot.number[..])),
-    @limits.margin,
-    @decisions,
-  )
+  @reused_numbers = reused_numbers
   @sittings = sittings.judge(groups, Context {
     roster: @roster,
     retakes: @decisions.retakes,
@@ -118,27 +105,4 @@ fn Day.match_again(edit self) {
     is_clock_sure: @is_clock_sure(),
     is_chair_taken: @is_chair_taken,
   })
-}
-
-// Returns one shot for each number, and those that had to be left out for that. A decided shot
-// keeps its number, even if it's no longer in the log.
-fn distinct_shots(logged: [Shot], decisions: Decisions) -> (List<Shot>, List<Shot>) {
-  var times = Map<Text, TimeOfDay>(), reused = List<Shot>()
-  for number, decision in decisions.shots { times[number] = decision.at }
-  for shot in logged {
-    if times.get_or_insert(shot.number, shot.at) != shot.at { reused.push(shot) }
-  }
-
-  (times.map((number, at) => Shot { at, number }), reused)
-}
-
-// The scans, and then the splits, and any scans that have confirmed shots but have left the log.
-fn card_changes(scans: [Scan], decisions: Decisions) -> List<CardChange> {
-  var changes =
-    Set.of(scans.map(scan => CardChange { card: scan.card, at: scan.at, source: :scan }))
-  for _, decision in decisions.shots {
-    if decision.verdict is :confirmed(change) { changes.add(change) }
-  }
-
-  changes.keys()
 }

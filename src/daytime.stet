@@ -8,6 +8,9 @@ pub const full_day = 2 * half_day
 // A difference between two times of day, in milliseconds.
 pub type Millis = Int where -half_day <= it < half_day
 
+// A length of time of under 12 hours, in milliseconds.
+pub type Span = Int where 0 <= it < half_day
+
 // Drops whole days from a difference.
 pub fn shorter_way(ms: Int) -> Millis { (ms + half_day).floor_mod(full_day) - half_day }
 

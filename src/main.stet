@@ -9,7 +9,7 @@ import terminal
 import extra/term_ui as ui
 import ./app { App }
 import ./day { Day }
-import ./daytime { Millis }
+import ./daytime { Millis, Span }
 import ./follower { Follower }
 import ./roster { Roster }
 import ./sittings { Limits }
@@ -68,7 +68,7 @@ fn lock_results(results: Store, options: Options) -> io.Lock {
 
 fn Monitor.new(options: Options, take children: Roster, take results: Store) -> Monitor {
   limits = Limits {
-    margin: Millis(options.margin.ms()),
+    margin: Span(options.margin.ms()),
     long_sitting: Millis(options.long.ms()),
     long_pause: options.pause.map(pause => Millis(pause.ms())),
   }

@@ -1,6 +1,6 @@
 // Puts each shot in a sitting. All times here are on one timeline: milliseconds from the start of
 // the day, by the scanner's clock. It goes once around the clock, so its two ends meet.
-import ./daytime { Millis, full_day }
+import ./daytime { Millis, Span, full_day }
 import ./decisions { CardChange, Decisions, Verdict }
 import ./logs { Shot }
 
@@ -28,7 +28,7 @@ pub data Group { card: TimedCard, shots: List<PlacedShot> }
 pub fn group_shots(
   cards: [TimedCard],
   shots: [TimedShot],
-  margin: Millis,
+  margin: Span,
   decisions: Decisions,
 ) -> List<Group> {
   proved require every i in 0..cards.size {
@@ -38,6 +38,12 @@ pub fn group_shots(
   claim every group in result {
     every placed in group.shots {
       is_rightly_placed(placed, group.card, cards, margin, decisions)
+    }
+  }
+
+  claim every group in result {
+    every placed in group.shots {
+      placed.status is not :suggested or is_clear_of_others(placed.time, group.card, cards, margin)
     }
   }
 
@@ -79,6 +85,13 @@ pub fn group_shots(
       }
     }
 
+    invariant every at, group in groups {
+      every placed in group.shots {
+        placed.status is not :suggested
+          or is_clear_of_others(placed.time, starts[at], cards, margin)
+      }
+    }
+
     status =
       status_of(timed.time, decisions.verdict(timed.shot.number), changes, margin, is_divided[i])
     position = if status is :decided(:confirmed(change)) {
@@ -117,6 +130,21 @@ spec fn is_rightly_placed(
   }
 }
 
+// Whichever order cards that tie are in, no other child's card comes between `under` and this time,
+// or close after it.
+pub spec fn is_clear_of_others(
+  time: Int,
+  under: TimedCard,
+  cards: [TimedCard],
+  margin: Int,
+) -> Bool {
+  under.time + margin < time and every card in cards {
+    card.change.card == under.change.card
+      or time + margin - full_day < card.time <= under.time
+      or time + margin < card.time
+  }
+}
+
 spec fn is_card_change(cards: [TimedCard], i: Int) -> Bool {
   0 <= i < cards.size and (i == 0 or cards[i - 1].change.card != cards[i].change.card)
 }
@@ -136,6 +164,10 @@ fn find_starts(cards: [TimedCard]) -> (List<TimedCard>, Map<CardChange, Size>) {
   }
 
   claim every start in result.0 { cards.has(start) }
+  claim every card in cards {
+    any at in 0..result.0.size { is_in_sitting(card, result.0, at) }
+  }
+
   claim every card in cards { result.1.has(card.change) }
   claim every change, at in result.1 {
     at < result.0.size and result.0[at].change.card == change.card
@@ -158,11 +190,18 @@ fn find_starts(cards: [TimedCard]) -> (List<TimedCard>, Map<CardChange, Size>) {
   (starts, positions)
 }
 
+spec fn is_in_sitting(card: TimedCard, starts: [TimedCard], at: Int) -> Bool {
+  0 <= at < starts.size
+    and starts[at].change.card == card.change.card
+    and starts[at].time <= card.time
+    and (at + 1 == starts.size or card.time <= starts[at + 1].time)
+}
+
 fn status_of(
   time: Millis,
   verdict: Verdict?,
   changes: [Millis],
-  margin: Millis,
+  margin: Span,
   is_in_divided_run: Bool,
 ) -> Status {
   if verdict is some(decided) { return :decided(decided) }
@@ -184,7 +223,7 @@ fn count_until(changes: [Millis], time: Millis) -> Size {
 // If the next card is scanned while the photographer is still shooting, even shots that are well
 // past it show the previous child. So this marks every shot of a run that has a card change in it.
 // A run goes on while its gaps are too short to hold a card change that's clear of both shots.
-fn find_divided_runs(changes: [Millis], shots: [TimedShot], margin: Millis) -> List<Bool> {
+fn find_divided_runs(changes: [Millis], shots: [TimedShot], margin: Span) -> List<Bool> {
   var is_divided = List.filled(shots.size, false), first = 0
   for last, shot in shots {
     if last + 1 < shots.size and shots[last + 1].time - shot.time <= 2 * margin { continue }

@@ -1,5 +1,5 @@
 // Judges each sitting: whether it's done, can be confirmed as it is, or needs a person to look.
-import ./daytime { Millis }
+import ./daytime { Millis, Span }
 import ./decisions { CardChange }
 import ./matching { Group, PlacedShot }
 import ./pace
@@ -7,7 +7,7 @@ import ./roster { Child, Roster }
 
 pub data Limits {
   // A shot this close to a card change waits for a person.
-  margin: Millis = 3000,
+  margin: Span = 3000,
   // A sitting that lasts longer than this, or has a longer pause between two shots, may be two.
   long_sitting: Millis = 45_000,
   // With none, each sitting's limit goes by the pace of those around it.

@@ -1,0 +1,232 @@
+// Lines up the two logs and the decisions, and puts each shot under a card. The rules here are
+// about the times that the devices logged, so they also cover the timeline that `matching` works
+// on.
+import time { TimeOfDay }
+import ./daytime { Millis, Span, full_day }
+import ./decisions { CardChange, Decisions }
+import ./logs { Scan, Shot }
+import ./matching { Group, PlacedShot, TimedCard, TimedShot }
+
+// What the groups are worked out from.
+pub data Evidence {
+  scans: [Scan],
+  shots: [Shot],
+  decisions: read Decisions,
+  camera_ahead: Millis,
+  margin: Span,
+}
+
+// Returns the groups, and the shots that are left out because their numbers are taken.
+pub fn line_up(evidence: Evidence) -> (List<Group>, List<Shot>) {
+  claim every group in result.0 {
+    every placed in group.shots { is_rightly_listed(placed, group.card.change, evidence) }
+  }
+
+  claim every number: Text {
+    result.0.sum(group => group.shots.count(placed => placed.shot.number == number)) <= 1
+  }
+
+  claim every scan in evidence.scans {
+    any group in result.0 { group.card.change.card == scan.card }
+  }
+
+  claim evidence.scans.is_empty() or every shot in evidence.shots {
+    result.1.has(shot) or any group in result.0 {
+      any placed in group.shots { placed.shot == shot }
+    }
+  }
+
+  claim every shot in result.1 { is_number_taken(shot, evidence.shots, evidence.decisions) }
+  claim every number, decision in evidence.decisions.shots {
+    if decision.verdict is :confirmed(_) {
+      any group in result.0 {
+        any placed in group.shots { placed.shot.number == number }
+      }
+    }
+  }
+
+  (shots, reused_numbers) = distinct_shots(evidence.shots, evidence.decisions)
+  changes = card_changes(evidence.scans, evidence.decisions)
+  first = changes.first() else return ([], reused_numbers)
+
+  start = camera_time(first, evidence.camera_ahead)
+  cards = time_cards(changes, start, evidence.camera_ahead)
+  groups =
+    matching.group_shots(cards, time_shots(shots, start), evidence.margin, evidence.decisions)
+  prove every group in groups {
+    every placed in group.shots {
+      if placed.status is :suggested { is_clearly_after(placed.shot, group.card.change, evidence) }
+    }
+  } by {
+    clear_by_the_clocks(placed, group.card, cards, start, evidence)
+  }
+
+  (groups, reused_numbers)
+}
+
+// A shot that's been decided shows as that, and under the child that it was confirmed for. Any
+// other is in the camera's log, and is only suggested if it's clearly this card's.
+pub spec fn is_rightly_listed(placed: PlacedShot, under: CardChange, evidence: Evidence) -> Bool {
+  verdict = evidence.decisions.verdict(placed.shot.number)
+  match placed.status {
+    :decided(shown) => verdict == shown
+      and (shown is :discarded or (shown is :confirmed(change) and change.card == under.card))
+    :waiting(_) => verdict is none and evidence.shots.has(placed.shot)
+    :suggested => verdict is none
+      and evidence.shots.has(placed.shot)
+      and is_clearly_after(placed.shot, under, evidence)
+  }
+}
+
+// The shot comes more than the margin after the card change `own`. No other child's card comes
+// between the two, or within the margin after the shot.
+pub spec fn is_clearly_after(shot: Shot, own: CardChange, evidence: Evidence) -> Bool {
+  lead = time_since(own, shot, evidence.camera_ahead)
+  is_known(own, evidence.scans, evidence.decisions)
+    and evidence.margin < lead
+    and every other: CardChange {
+      if is_known(other, evidence.scans, evidence.decisions) and other.card != own.card {
+        lead <= time_since(other, shot, evidence.camera_ahead) < full_day - evidence.margin
+      }
+    }
+}
+
+// This goes forward around the clock, so it's nearly a whole day for a change just after the shot.
+spec fn time_since(change: CardChange, shot: Shot, camera_ahead: Int) -> Int {
+  (shot.at.ms_since_midnight() - camera_ms(change, camera_ahead)).floor_mod(full_day)
+}
+
+// What the camera's clock read at the card change, give or take a day.
+spec fn camera_ms(change: CardChange, camera_ahead: Int) -> Int {
+  change.at.ms_since_midnight() + if change.source is :scan { camera_ahead } else { 0 }
+}
+
+spec fn is_on_timeline(time: Int, ms_since_midnight: Int, start: TimeOfDay) -> Bool {
+  (start.ms_since_midnight() + time - ms_since_midnight).floor_mod(full_day) == 0
+}
+
+// Whether the change is in the scanner's log, or has a shot confirmed for it.
+spec fn is_known(change: CardChange, scans: [Scan], decisions: Decisions) -> Bool {
+  (change.source is :scan
+      and any scan in scans { scan.card == change.card and scan.at == change.at })
+    or any _, decision in decisions.shots { decision.verdict == :confirmed(change) }
+}
+
+// Whether the shot's number also stands for a shot at another time.
+spec fn is_number_taken(shot: Shot, logged: [Shot], decisions: Decisions) -> Bool {
+  (decisions.shots.get(shot.number) is some(decision) and decision.at != shot.at)
+    or any other in logged { other.number == shot.number and other.at != shot.at }
+}
+
+fn camera_time(change: CardChange, camera_ahead: Millis) -> TimeOfDay {
+  if change.source is :scan { change.at.plus(Duration.from_ms(camera_ahead)) } else { change.at }
+}
+
+// The timeline starts at `start`, by the camera's clock.
+fn time_cards(changes: [CardChange], start: TimeOfDay, camera_ahead: Millis) -> List<TimedCard> {
+  claim every i in 0..result.size {
+    every j in 0..i { result[j].time <= result[i].time }
+  }
+
+  claim every card in result {
+    changes.has(card.change)
+      and is_on_timeline(card.time, camera_ms(card.change, camera_ahead), start)
+  }
+
+  claim every change in changes {
+    any card in result { card.change == change }
+  }
+
+  changes
+    .map(change => TimedCard {
+      time: daytime.between(start, camera_time(change, camera_ahead)),
+      change,
+    })
+    .sorted_by(card => card.time)
+}
+
+fn time_shots(shots: [Shot], start: TimeOfDay) -> List<TimedShot> {
+  claim every timed in result {
+    shots.has(timed.shot) and is_on_timeline(timed.time, timed.shot.at.ms_since_midnight(), start)
+  }
+
+  claim every shot in shots {
+    any timed in result { timed.shot == shot }
+  }
+
+  claim every number: Text {
+    result.count(timed => timed.shot.number == number) == shots.count(shot => shot.number == number)
+  }
+
+  shots
+    .map(shot => TimedShot { time: daytime.between(start, shot.at), shot })
+    .sorted_by(timed => (timed.time, timed.shot.number[..]))
+}
+
+// Returns one shot for each number, and those that had to be left out for that. A decided shot
+// keeps its number, even if it's no longer in the log.
+fn distinct_shots(logged: [Shot], decisions: Decisions) -> (List<Shot>, List<Shot>) {
+  claim every number: Text { result.0.count(shot => shot.number == number) <= 1 }
+  claim every shot in result.0 { logged.has(shot) or decisions.shots.has(shot.number) }
+  claim every shot in logged { result.0.has(shot) or result.1.has(shot) }
+  claim every shot in result.1 { is_number_taken(shot, logged, decisions) }
+  claim every number, _ in decisions.shots {
+    any shot in result.0 { shot.number == number }
+  }
+
+  var times = Map<Text, TimeOfDay>(), reused = List<Shot>()
+  for number, decision in decisions.shots { times[number] = decision.at }
+  for shot in logged {
+    invariant every number, at in times {
+      decisions.shots.get(number)?.at == at or logged.has(Shot { at, number })
+    }
+
+    invariant every skipped in reused { is_number_taken(skipped, logged, decisions) }
+
+    if times.get_or_insert(shot.number, shot.at) != shot.at { reused.push(shot) }
+  }
+
+  (times.map((number, at) => Shot { at, number }), reused)
+}
+
+// The scans, and then the splits, and any scans that have confirmed shots but have left the log.
+fn card_changes(scans: [Scan], decisions: Decisions) -> List<CardChange> {
+  claim every change: CardChange { result.has(change) == is_known(change, scans, decisions) }
+
+  var changes =
+    Set.of(scans.map(scan => CardChange { card: scan.card, at: scan.at, source: :scan }))
+  for _, decision in decisions.shots {
+    if decision.verdict is :confirmed(change) { changes.add(change) }
+  }
+
+  changes.keys()
+}
+
+// A shot that's clear of the other cards on the timeline is clear of them by the clocks.
+proof fn clear_by_the_clocks(
+  placed: PlacedShot,
+  under: TimedCard,
+  cards: [TimedCard],
+  start: TimeOfDay,
+  evidence: Evidence,
+) {
+  require cards.has(under), is_known(under.change, evidence.scans, evidence.decisions)
+  require matching.is_clear_of_others(placed.time, under, cards, evidence.margin)
+  require is_on_timeline(placed.time, placed.shot.at.ms_since_midnight(), start)
+  require every card in cards {
+    is_on_timeline(card.time, camera_ms(card.change, evidence.camera_ahead), start)
+  }
+
+  require every change: CardChange {
+    if is_known(change, evidence.scans, evidence.decisions) {
+      any card in cards { card.change == change }
+    }
+  }
+
+  claim is_clearly_after(placed.shot, under.change, evidence)
+
+  prove every card in cards {
+    time_since(card.change, placed.shot, evidence.camera_ahead)
+      == placed.time - card.time + if card.time > placed.time { full_day } else { 0 }
+  }
+}
