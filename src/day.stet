@@ -1,7 +1,8 @@
 // Everything that's known about the day: the roster, the logs and the decisions, and the sittings
 // that follow from them. There are no ports here, and nothing about the screen.
+part day_rules
+
 import ./clocks { Estimate }
-import ./daytime { Millis }
 import ./decisions { Change, Decisions }
 import ./lineup { Evidence }
 import ./logs { Scan, Shot }
@@ -23,6 +24,16 @@ pub type Day {
   // The decisions as they were before each change that can still be undone.
   pub readonly history: ProofOnly<List<Decisions>> = proof_only([]),
 }
+  // Whatever has happened, the sittings agree with the logs, the clocks and the decisions.
+  claim lists_rightly(@sittings, evidence_of(@scans, @shots, @decisions, @estimate, @limits))
+  claim lists_no_shot_twice(@sittings)
+  claim leaves_nothing_out(
+    @sittings,
+    @reused_numbers,
+    evidence_of(@scans, @shots, @decisions, @estimate, @limits),
+  )
+  claim judges_rightly(@sittings, is_settled(@decisions, @estimate))
+  claim @estimate == estimate_from(@scans, @shots)
   // New lines in the logs, and the new estimate that they bring, change no decision.
   claim every method except [apply, undo] {
     identical(@decisions, old @decisions) and identical(@history, old @history)
@@ -32,26 +43,30 @@ pub type Day {
   }
 
 pub fn Day.new(take roster: Roster, limits: Limits, take decisions: Decisions) -> Day {
-  var day = Day { roster, limits, decisions }
-  day.match_again()
-  day
+  claim identical(result.decisions, old decisions) and result.history.is_empty()
+
+  estimate = estimate_from([], [])
+  (found, reused_numbers) = work_out(roster, limits, decisions, [], [], estimate, false)
+  Day { roster, limits, decisions, estimate, sittings: found, reused_numbers }
 }
 
 // Takes in all that the logs now hold.
 pub fn Day.follow(edit self, take scans: List<Scan>, take shots: List<Shot>) {
+  claim @scans == old scans and @shots == old shots
+
   if scans.last() != @scans.last() { @is_chair_taken = true }
   @scans = scans
   @shots = shots
-  var cards = copy @scans
-  cards.dedup_by(scan => copy scan.card)
-  @estimate = clocks.estimate(cards.map(scan => scan.at), @shots.map(shot => shot.at))
-  @match_again()
+  @estimate = estimate_from(@scans, @shots)
+  (@sittings, @reused_numbers) =
+    work_out(@roster, @limits, @decisions, @scans, @shots, @estimate, @is_chair_taken)
 }
 
 // No card follows the last child of a class, so the caller says when their time is up.
 pub fn Day.free_chair(edit self) {
   @is_chair_taken = false
-  @match_again()
+  (@sittings, @reused_numbers) =
+    work_out(@roster, @limits, @decisions, @scans, @shots, @estimate, @is_chair_taken)
 }
 
 pub fn Day.apply(edit self, change: Change) {
@@ -63,7 +78,8 @@ pub fn Day.apply(edit self, change: Change) {
 
   @history = proof_only(@history + [@decisions])
   @undoing.push(@decisions.apply(change))
-  @match_again()
+  (@sittings, @reused_numbers) =
+    work_out(@roster, @limits, @decisions, @scans, @shots, @estimate, @is_chair_taken)
 }
 
 // Returns false if there's nothing left to undo.
@@ -77,32 +93,55 @@ pub fn Day.undo(edit self) -> Bool {
 
   _ = @decisions.apply(@undoing.pop() else return false)
   @history = proof_only(@history[..@history.size - 1])
-  @match_again()
+  (@sittings, @reused_numbers) =
+    work_out(@roster, @limits, @decisions, @scans, @shots, @estimate, @is_chair_taken)
   true
 }
 
 pub fn Day.is_clock_sure(self) -> Bool {
-  @decisions.camera_ahead is not none or @estimate?.certainty == :sure
+  claim result == is_settled(@decisions, @estimate)
+
+  is_sure(@decisions, @estimate)
 }
 
-// There's no estimate while a log is empty, and then there's nothing to line up either.
-fn Day.camera_ahead(self) -> Millis { @decisions.camera_ahead else @estimate?.camera_ahead else 0 }
+fn is_sure(decided: Decisions, estimate: Estimate?) -> Bool {
+  decided.camera_ahead is not none or estimate?.certainty == :sure
+}
 
-fn Day.match_again(edit self) {
+fn estimate_from(scans: [Scan], shots: [Shot]) -> Estimate? {
+  var cards = copy scans
+  cards.dedup_by(scan => copy scan.card)
+  clocks.estimate(cards.map(scan => scan.at), shots.map(shot => shot.at))
+}
+
+// Returns the sittings, and the shots whose numbers were reused. This takes a Day's fields, since
+// the Day itself breaks its rules until it has the result.
+fn work_out(
+  roster: Roster,
+  limits: Limits,
+  decided: Decisions,
+  scans: [Scan],
+  shots: [Shot],
+  estimate: Estimate?,
+  is_chair_taken: Bool,
+) -> (List<Sitting>, List<Shot>) {
+  spec known = evidence_of(scans, shots, decided, estimate, limits)
+  claim lists_rightly(result.0, known)
+  claim lists_no_shot_twice(result.0)
+  claim leaves_nothing_out(result.0, result.1, known)
+  claim judges_rightly(result.0, is_settled(decided, estimate))
+
+  // There's no estimate while a log is empty, and then there's nothing to line up either.
+  camera_ahead = decided.camera_ahead else estimate?.camera_ahead else 0
   (groups, reused_numbers) = lineup.line_up(Evidence {
-    scans: @scans,
-    shots: @shots,
-    decisions: @decisions,
-    camera_ahead: @camera_ahead(),
-    margin: @limits.margin,
+    scans,
+    shots,
+    decisions: decided,
+    camera_ahead,
+    margin: limits.margin,
   })
 
-  @reused_numbers = reused_numbers
-  @sittings = sittings.judge(groups, Context {
-    roster: @roster,
-    retakes: @decisions.retakes,
-    limits: @limits,
-    is_clock_sure: @is_clock_sure(),
-    is_chair_taken: @is_chair_taken,
-  })
+  is_clock_sure = is_sure(decided, estimate)
+  context = Context { roster, retakes: decided.retakes, limits, is_clock_sure, is_chair_taken }
+  (sittings.judge(groups, context), reused_numbers)
 }

@@ -113,7 +113,7 @@ spec fn is_known(change: CardChange, scans: [Scan], decisions: Decisions) -> Boo
 }
 
 // Whether the shot's number also stands for a shot at another time.
-spec fn is_number_taken(shot: Shot, logged: [Shot], decisions: Decisions) -> Bool {
+pub spec fn is_number_taken(shot: Shot, logged: [Shot], decisions: Decisions) -> Bool {
   (decisions.shots.get(shot.number) is some(decision) and decision.at != shot.at)
     or any other in logged { other.number == shot.number and other.at != shot.at }
 }

@@ -1,0 +1,61 @@
+// The terms that a Day's rules are stated in.
+part of day
+
+// A typed difference takes the place of the estimate.
+pub spec fn evidence_of(
+  scans: [Scan],
+  shots: [Shot],
+  decided: Decisions,
+  estimate: Estimate?,
+  limits: Limits,
+) -> Evidence {
+  camera_ahead = decided.camera_ahead else estimate?.camera_ahead else 0
+  Evidence { scans, shots, decisions: decided, camera_ahead, margin: limits.margin }
+}
+
+// Whether the clock difference is more than a guess.
+pub spec fn is_settled(decided: Decisions, estimate: Estimate?) -> Bool {
+  decided.camera_ahead is not none or (estimate is some(found) and found.certainty is :sure)
+}
+
+// A confirmed shot is under its own child, and a doubtful one isn't suggested.
+spec fn lists_rightly(all: [Sitting], evidence: Evidence) -> Bool {
+  every sitting in all {
+    sitting.child.card == sitting.change.card and every placed in sitting.shots {
+      lineup.is_rightly_listed(placed, sitting.change, evidence)
+    }
+  }
+}
+
+spec fn lists_no_shot_twice(all: [Sitting]) -> Bool {
+  every number: Text {
+    all.sum(sitting => sitting.shots.count(placed => placed.shot.number == number)) <= 1
+  }
+}
+
+// Each card has a sitting, and each confirmed shot is listed. Once a card has been scanned, so is
+// every shot in the log, unless it's set aside because its number is taken.
+spec fn leaves_nothing_out(all: [Sitting], reused: [Shot], evidence: Evidence) -> Bool {
+  (every scan in evidence.scans {
+    any sitting in all { sitting.child.card == scan.card }
+  })
+    and (every number, decision in evidence.decisions.shots {
+      decision.verdict is :discarded or any sitting in all {
+        any placed in sitting.shots { placed.shot.number == number }
+      }
+    })
+    and (evidence.scans.is_empty() or every shot in evidence.shots {
+      reused.has(shot) or any sitting in all {
+        any placed in sitting.shots { placed.shot == shot }
+      }
+    })
+    and every shot in reused {
+      lineup.is_number_taken(shot, evidence.shots, evidence.decisions)
+    }
+}
+
+spec fn judges_rightly(all: [Sitting], is_clock_sure: Bool) -> Bool {
+  every sitting in all {
+    sittings.is_rightly_judged(sitting.state, sitting.shots, is_clock_sure)
+  }
+}
