@@ -2,30 +2,43 @@
 import ./actions
 import ./day { Day }
 import ./daytime
-import ./decisions { Ruling, Verdict }
+import ./decisions { Decisions, Ruling, Verdict }
 import ./progress { Class }
 import ./roster { Child }
 import ./sittings { Sitting }
 
-pub data App {
+pub type App {
   // These two are frozen because the whole App is copied for each key and timer.
-  today: Frozen<Day>,
-  classes: Frozen<List<Class>>,
+  pub readonly today: Frozen<Day>,
+  pub readonly classes: Frozen<List<Class>>,
   // A sitting, or the row below the last one. Only that row moves on as cards are scanned, so a key
   // never lands on a sitting that arrived a moment before it.
-  row: Size,
-  shot: Size = 0,
-  class: Size = 0,
-  log_problems: List<Text> = [],
+  pub row: Size,
+  pub shot: Size = 0,
+  pub class: Size = 0,
+  pub log_problems: List<Text> = [],
   // Whether the lists have been asked for and not yet saved, and why the last save failed.
-  wants_lists: Bool = false,
-  save_problem: Text? = none,
-  notice: Notice? = none,
-  dialog: Dialog? = none,
+  pub wants_lists: Bool = false,
+  pub save_problem: Text? = none,
+  pub notice: Notice? = none,
+  pub dialog: Dialog? = none,
   // What has been typed and chosen in the dialog.
-  typed: Text = "",
-  choice: Size = 0,
+  pub typed: Text = "",
+  pub choice: Size = 0,
 }
+  // Only these decide whose a shot is. Typing in a clock difference, for one, doesn't.
+  claim every pub method except [
+    update,
+    confirm,
+    confirm_class,
+    give_shot,
+    discard_shot,
+    reopen,
+    split,
+    undo,
+  ] {
+    decisions.same_verdicts(@today.decisions, old @today.decisions)
+  }
 
 // The logs are still followed under a dialog, so a split names its shot by number.
 pub type Dialog = split(number: Text, candidates: Frozen<List<Child>>) | clock | problems | keys
@@ -96,11 +109,15 @@ pub fn App.select_next_flag(edit self) {
 }
 
 fn App.rule(edit self, take rulings: List<Ruling>, take notice: Text) {
+  claim decisions.leads_to(old @today.decisions, :rule(old rulings), @today.decisions)
+
   @update((edit today) => today.apply(:rule(rulings)))
   @notice = :done(notice)
 }
 
 pub fn App.confirm(edit self) {
+  claim day.confirms_only_clear_shots(old @today.value, @today.decisions)
+
   sitting = @selected() else return
   rulings = actions.confirm(sitting) catch refusal {
     @shot = sitting.first_doubt()
@@ -113,6 +130,11 @@ pub fn App.confirm(edit self) {
 }
 
 pub fn App.confirm_class(edit self) {
+  claim day.confirms_only_clear_shots(old @today.value, @today.decisions)
+
+  // A guess is never confirmed in bulk.
+  claim day.is_settled(old @today.decisions, old @today.estimate) or identical(@today, old @today)
+
   class = copy @classes[@class].name
   rulings = actions.confirm_ready(@today.sittings, class)
   if not rulings.is_empty() {
@@ -127,6 +149,8 @@ pub fn App.confirm_class(edit self) {
 
 // Confirms the selected shot for the sitting that's `step` rows from the selected one.
 pub fn App.give_shot(edit self, step: Int) {
+  claim decides_only_selected(old self, @today.decisions)
+
   if @selected() is none { return }
   sitting = @today.sittings.get(@row + step) else {
     @notice = :refused("There's no sitting {if step < 0 { "before" } else { "after" }} this one.")
@@ -136,7 +160,20 @@ pub fn App.give_shot(edit self, step: Int) {
   @decide_shot(:confirmed(sitting.change), "is confirmed for {sitting.child.name}")
 }
 
-pub fn App.discard_shot(edit self) { @decide_shot(:discarded, "is discarded") }
+pub fn App.discard_shot(edit self) {
+  claim decides_only_selected(old self, @today.decisions)
+
+  @decide_shot(:discarded, "is discarded")
+}
+
+spec fn decides_only_selected(before: App, after: Decisions) -> Bool {
+  every number: Text {
+    after.verdict(number) == before.today.decisions.verdict(number)
+      or (before.today.sittings.get(before.row) is some(sitting)
+        and sitting.shots.get(before.shot) is some(placed)
+        and placed.shot.number == number)
+  }
+}
 
 // Afterward, the next shot in the sitting that waits is selected.
 fn App.decide_shot(edit self, take verdict: Verdict, outcome: Str) {
@@ -147,6 +184,13 @@ fn App.decide_shot(edit self, take verdict: Verdict, outcome: Str) {
 }
 
 pub fn App.reopen(edit self) {
+  claim every number: Text {
+    @today.decisions.verdict(number) == (old @today).decisions.verdict(number)
+      or (@today.decisions.verdict(number) is none
+        and (old @today).sittings.get(old @row) is some(sitting)
+        and any placed in sitting.shots { placed.shot.number == number })
+  }
+
   sitting = @selected() else return
   rulings = actions.reopen(sitting)
   if not rulings.is_empty() {
@@ -163,6 +207,8 @@ pub fn App.toggle_retake(edit self) {
 }
 
 pub fn App.undo(edit self) {
+  claim decisions.are_alike(@today.decisions, (old @today).history.last() else old @today.decisions)
+
   var was_undone = false
   @update((edit today) => was_undone = today.undo())
   @notice = if was_undone { :done("Undone.") } else { :refused("There's nothing to undo.") }
@@ -184,6 +230,16 @@ pub fn App.begin_split(edit self) {
 }
 
 pub fn App.split(edit self, number: Str, child: Child) {
+  // Of the shots that wait, only the one that was chosen is decided, and none goes to another
+  // child.
+  claim every other: Text {
+    verdict = @today.decisions.verdict(other)
+    verdict == (old @today).decisions.verdict(other)
+      or (verdict is some(:confirmed(change))
+        and change.card == child.card
+        and (other == number or day.is_matched(old @today.value, other)))
+  }
+
   @dialog = none
   today = copy @today
   for sitting in today.sittings {

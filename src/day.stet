@@ -3,7 +3,7 @@
 part day_rules
 
 import ./clocks { Estimate }
-import ./decisions { Change, Decisions }
+import ./decisions { CardChange, Change, Decisions }
 import ./lineup { Evidence }
 import ./logs { Scan, Shot }
 import ./roster { Roster }

@@ -59,3 +59,31 @@ spec fn judges_rightly(all: [Sitting], is_clock_sure: Bool) -> Bool {
     sittings.is_rightly_judged(sitting.state, sitting.shots, is_clock_sure)
   }
 }
+
+// Whether the camera logged a shot with this number that's clearly of the sitting that `own`
+// starts.
+spec fn is_clear(today: Day, number: Text, own: CardChange) -> Bool {
+  evidence = evidence_of(today.scans, today.shots, today.decisions, today.estimate, today.limits)
+  any shot in today.shots {
+    shot.number == number and lineup.is_clearly_after(shot, own, evidence)
+  }
+}
+
+// Whether the shot is confirmed, or else undecided and clear of doubt.
+pub spec fn is_matched(today: Day, number: Text) -> Bool {
+  match today.decisions.verdict(number) {
+    some(verdict) => verdict is :confirmed(_)
+    none => any sitting in today.sittings { is_clear(today, number, sitting.change) }
+  }
+}
+
+// Whether `after` leaves every decided shot as it was, and confirms others only where they're
+// clear.
+pub spec fn confirms_only_clear_shots(before: Day, after: Decisions) -> Bool {
+  every number: Text {
+    after.verdict(number) == before.decisions.verdict(number)
+      or (before.decisions.verdict(number) is none
+        and after.verdict(number) is some(:confirmed(change))
+        and is_clear(before, number, change))
+  }
+}

@@ -35,6 +35,10 @@ Options is cli.Cli {
   roster as "ROSTER", scans as "SCANS", shots as "SHOTS", results as "RESULTS"
 }
 
+// The decisions only change through these, whose claims say how.
+claim never uses Day.apply except [App.rule, App.toggle_retake, App.set_clock]
+claim never uses Day.undo except [App.undo]
+
 const poll_interval = 250ms
 
 // How long the program has to finish after a signal such as SIGTERM.
