@@ -11,10 +11,18 @@ pub data Class { name: Text, members: List<Attendee> = [], flags: Size = 0 }
 
 pub fn Class.count(self, stage: Stage) -> Size { @members.count(member => member.stage == stage) }
 
-// Everyone on the roster, in its order, and then anyone else whose card was scanned.
+// Everyone on the roster, in its order, and then anyone else whose card was scanned or is marked
+// for a retake.
 pub fn attendees(today: Day) -> List<Attendee> {
   claim result.size >= today.roster.children.size
   claim every i, child in today.roster.children { result[i].child == child }
+  claim every sitting in today.sittings {
+    any attendee in result { attendee.child.card == sitting.child.card }
+  }
+
+  claim every card in today.decisions.retakes {
+    any attendee in result { attendee.child.card == card }
+  }
 
   var stages = Map<Text, Stage>()
   for sitting in today.sittings {
@@ -30,11 +38,21 @@ pub fn attendees(today: Day) -> List<Attendee> {
     if Int(reached) > Int(stage) { stage = reached }
   }
 
+  for card in today.decisions.retakes { _ = stages.get_or_insert(card, :not_scanned) }
+
   var everyone = today.roster.children.map(child => {
     Attendee { child, stage: stages.get(child.card) else :not_scanned }
   })
 
+  prove every sitting in today.sittings { stages.has(sitting.child.card) }
+  prove every card in today.decisions.retakes { stages.has(card) }
   for card, stage in stages {
+    invariant everyone.size >= today.roster.children.size
+    invariant every i, child in today.roster.children { everyone[i].child == child }
+    invariant every done, _ in stages {
+      _rest.has(done) or any attendee in everyone { attendee.child.card == done }
+    }
+
     if not today.roster.has(card) {
       everyone.push(Attendee { child: today.roster.child(card), stage })
     }

@@ -53,6 +53,13 @@ pub fn retakes(everyone: [Attendee], matched: [Match], marked: Set<Text>) -> Lis
       or any row in result { row.child == attendee.child }
   }
 
+  // nor is one who's marked,
+  claim every attendee in everyone {
+    if marked.has(attendee.child.card) {
+      any row in result { row.child == attendee.child }
+    }
+  }
+
   // and none is called back needlessly.
   claim every retake in result {
     marked.has(retake.child.card) or every row in matched { row.card != retake.child.card }
@@ -84,14 +91,48 @@ fn reason_for(stage: Stage) -> Reason {
   }
 }
 
-pub data Lists { matches_csv: Text, retakes_csv: Text, summary: Text }
+// The rows of the two lists, with the matches in the order that they were taken.
+fn list_rows(today: Day) -> (List<Match>, List<Retake>) {
+  // No shot is assigned to two children.
+  claim every i in 0..result.0.size {
+    every j in 0..i { result.0[i].number != result.0[j].number }
+  }
 
-pub fn lists(today: Day) -> Lists {
+  // The matches are exactly what has been confirmed.
+  claim every row in result.0 {
+    today.decisions.verdict(row.number) is some(:confirmed(change)) and change.card == row.card
+  }
+
+  claim every number, decision in today.decisions.shots {
+    if decision.verdict is :confirmed(_) {
+      any row in result.0 { row.number == number }
+    }
+  }
+
+  // Nobody who's on the roster, was scanned or is marked for a retake is forgotten.
+  claim every child in today.roster.children { is_listed(child.card, result.0, result.1) }
+  claim every scan in today.scans { is_listed(scan.card, result.0, result.1) }
+  claim every card in today.decisions.retakes {
+    any row in result.1 { row.child.card == card }
+  }
+
   var matched = matches(today.decisions)
   if matched.first()?.at is some(start) {
     matched.sort_by(row => (daytime.between(start, row.at), row.number[..]))
   }
 
+  needed = retakes(progress.attendees(today), matched, today.decisions.retakes)
+  (matched, needed.sorted_by(row => row.child.class[..]))
+}
+
+spec fn is_listed(card: Text, matched: [Match], needed: [Retake]) -> Bool {
+  (any row in matched { row.card == card }) or any row in needed { row.child.card == card }
+}
+
+pub data Lists { matches_csv: Text, retakes_csv: Text, summary: Text }
+
+pub fn lists(today: Day) -> Lists {
+  (matched, needed) = list_rows(today)
   var matches_csv = csv.Writer.for_people(',')
   matches_csv.write_row(["shot", "camera_time", "card", "name", "class"])
   for row in matched {
@@ -99,10 +140,9 @@ pub fn lists(today: Day) -> Lists {
     matches_csv.write_row([row.number, daytime.to_text(row.at), row.card, child.name, child.class])
   }
 
-  needed = retakes(progress.attendees(today), matched, today.decisions.retakes)
   var retakes_csv = csv.Writer.for_people(',')
   retakes_csv.write_row(["card", "name", "class", "reason"])
-  for row in needed.sorted_by(row => row.child.class[..]) {
+  for row in needed {
     retakes_csv.write_row([row.child.card, row.child.name, row.child.class, row.reason.words])
   }
 

@@ -42,3 +42,10 @@ test "matches are in the order that they were taken, even across the camera's mi
   expect lists(today).matches_csv.lines()[1..]
     == ["s53991,23:59:51,1,Ann,1A", "s54018,00:00:18,2,Ben,1A"]
 }
+
+test "a marked card that isn't on the roster stays on the list when it leaves the log" {
+  var today = small_day([(0, "9")], [])
+  today.apply(:mark_retake("9", true))
+  today.follow([], [])
+  expect lists(today).retakes_csv.contains("9,Card 9,Not on roster,marked for a retake")
+}
