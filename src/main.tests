@@ -4,6 +4,7 @@ import server/scenarios {
   HostProcess, power_loss, set_disk_fault, becomes_true, read_file, remove_file, run_command,
   start_command, wait, write_file,
 }
+import ./decisions { Decisions }
 import ./helpers { small_roster }
 
 const arguments = "roster.csv scans.log shots.log out"
@@ -141,6 +142,35 @@ test "decisions outlast a kill, a signal or a power cut" with scenarios {
   })
 }
 
+test "Ctrl-C or a signal saves both lists, with a decision that was just made" with scenarios {
+  with_logs(() => {
+    process = start_monitor()
+    confirm_ann(process)
+    match each("ctrl-c", "term", "hup") {
+      "ctrl-c" => process.type_text("\x03")
+      "term" => process.signal(:term)
+      else => process.signal(:hup)
+    }
+
+    _ = process.wait_for_exit(2s)
+    expect read_file("out/matches.csv") == anns_matches
+    expect read_file("out/retakes.csv") is some(text) and text.contains("2,Ben,1A")
+  })
+}
+
+test "decisions are saved while a dialog is open" with scenarios {
+  with_logs(() => {
+    process = start_monitor()
+    process.type_text("\x1b[H\r{each("s", "c", "l", "?")}")
+    wait(500ms)
+    expect shows(process, "close")
+    process.signal(:kill)
+    wait(1s)
+    quit(start_monitor())
+    expect read_file("out/matches.csv") == anns_matches
+  })
+}
+
 test "whatever fails during a save, the earlier decisions are kept" with scenarios {
   with_logs(() => {
     first = start_monitor()
@@ -220,18 +250,66 @@ const demo_roster: [u8] = embed "../demo/roster.csv"
 const demo_scans: [u8] = embed "../demo/scans.log"
 const demo_shots: [u8] = embed "../demo/shots.log"
 
-test "the demo goes as README.md says" with scenarios {
+fn with_demo(scene: fn()) {
   files: [(Str, [u8])] = [
     ("roster.csv", demo_roster),
     ("scans.log", demo_scans),
     ("shots.log", demo_shots),
   ]
 
-  scenarios.run(main, autostart: false, files: files, () => {
+  scenarios.run(main, autostart: false, files: files, scene)
+}
+
+test "the demo goes as README.md says" with scenarios {
+  with_demo(() => {
     process = start_monitor()
     expect shows(process, "Camera about 3:08 ahead") and shows(process, "4 to check")
     process.type_text("nra" + "ns\r" + "nkn[a" + "w")
     expect shows(process, "0 to check") and shows(process, "Saved 48 matched shots and 12 retakes")
     quit(process)
   })
+}
+
+table Keys      | text: Str {
+  confirm       | "n\r"
+  confirm_class | "na"
+  give          | "n]"
+  discard       | "nx"
+  split         | "ns\r"
+  retake        | "nr"
+  reopen        | "\x1b[Ho"
+  undo          | "u"
+  set_clock     | "c3:01\r"
+  clear_clock   | "c\r"
+}
+
+type FewKeys = List<Keys> where it.size <= 8
+
+// Two monitors get the same keys, and one quits properly. The other has to end up with the same.
+test "whatever was decided is there after a crash" (presses: FewKeys, is_power_cut: Bool)
+    with scenarios {
+  with_demo(() => {
+    crashing = start_monitor()
+    steady = start_command("roster.csv scans.log shots.log steady", has_terminal: true)
+    expect shows(steady, "Picture Day")
+    for keys in presses {
+      for process in [crashing, steady] { process.type_text(keys.text) }
+      wait(200ms)
+    }
+
+    wait(100ms)
+    quit(steady)
+    if is_power_cut { power_loss() } else { crashing.signal(:kill) }
+    wait(1s)
+    quit(start_monitor())
+    for name in ["matches.csv", "retakes.csv"] {
+      expect read_file("out/{name}") is some(text) and read_file("steady/{name}") == text
+    }
+
+    expect saved_in("out") == saved_in("steady")
+  })
+}
+
+fn saved_in(folder: Str) -> Decisions {
+  json.decode_saved<Decisions>(read_file("{folder}/decisions.json") else panic("it was saved"))
 }

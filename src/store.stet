@@ -36,6 +36,17 @@ pub fn Store.load(edit self) -> Decisions {
 }
 
 pub fn Store.save_decisions(edit self, decided: Decisions) {
+  claim before io.save(_, contents, _) { json.spells(contents, decided) }
+
+  // A save is only skipped if the last one worked, and was of the same decisions.
+  claim if succeeds {
+    @saved is some(now)
+      and now.value == decided
+      and (io.save returned _ or (old @saved is some(was) and was.value == decided))
+  } else {
+    @saved is none
+  }
+
   if @saved is some(saved) and saved.value == decided { return }
   @saved = none
   io.save("{@folder}/decisions.json", json.encode(decided))
@@ -51,4 +62,9 @@ pub fn Store.save_all(edit self, today: Day) -> Text {
   // This one is for the school office, and Excel needs the mark to read accented names.
   io.save("{@folder}/retakes.csv", "\u{feff}{lists.retakes_csv}")
   lists.summary
+}
+
+// What's saved is what the next run reads.
+pub proof fn decisions_read_back(decided: Decisions) {
+  claim json.decode_saved<Decisions>(json.encode(decided)) == decided
 }
