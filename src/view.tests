@@ -1,22 +1,7 @@
-// A Session runs the view with no terminal.
 import ./helpers { scans_at, shots_at, small_day }
-import ./results
+import ./session { Monitor }
 
 const up = "\x1b[A"
-
-type Monitor { state: App, session: ui.Session }
-
-fn Monitor.new(take today: Day) -> Monitor {
-  var monitor = Monitor { state: App.new(today), session: ui.Session.new((80, 24)) }
-  _ = monitor.press("")
-  monitor
-}
-
-// Types the keys, and returns the text on the screen.
-fn Monitor.press(edit self, keys: Str) -> Text {
-  @session.send_keys(keys, uses_alt: false)
-  @session.render((edit provider) => with ui.View = edit provider { show(edit @state) }).text()
-}
 
 fn has_line(screen: Str, parts: [Str]) -> Bool {
   screen.lines().any(line => parts.all(part => line.contains(part)))
@@ -163,85 +148,4 @@ test "the keys and the logs' problems can be listed" {
   expect has_line(monitor.press(""), ["Second problem", "l lists 2"])
   expect monitor.press("l").contains("First problem")
   expect monitor.press("\x1b?").contains("split the sitting at the shot")
-}
-
-table Key       | text: Str {
-  up            | "\x1b[A"
-  down          | "\x1b[B"
-  right         | "\x1b[C"
-  next_flag     | "n"
-  confirm       | "\r"
-  confirm_class | "a"
-  to_previous   | "["
-  keep          | "k"
-  to_next       | "]"
-  discard       | "x"
-  split         | "s\r\x1b"
-  retake        | "r"
-  reopen        | "o"
-  undo          | "u"
-}
-
-type Few = Int where 0 <= it <= 12
-type Step = press(Key) | cut_logs(scans: Few, shots: Few) | set_clock(Few?)
-
-// Returns the card that each shot is confirmed for, going by the rows on the screen.
-fn confirmed_on_screen(today: Day) -> Map<Text, Text> {
-  var owners = Map<Text, Text>(), seen = Set<Text>()
-  for sitting in today.sittings {
-    for placed in sitting.shots {
-      expect seen.add(placed.shot.number)
-      if placed.status is :decided(:confirmed(_)) {
-        owners[placed.shot.number] = sitting.child.card
-      }
-    }
-  }
-
-  expect today.sittings.is_empty() or today.shots.all(shot => seen.has(shot.number))
-  owners
-}
-
-fn csv_rows(text: Str) -> List<List<Text>> {
-  text.lines()[1..].map(line => line.split(',').map(cell => copy cell))
-}
-
-test "the rules hold whatever is pressed, and whatever the logs and clocks do" (steps: List<Step>) {
-  scans = scans_at([(0, "1"), (30, "2"), (31, "2"), (60, "9"), (120, "4"), (150, "1")])
-  shots = shots_at([-20, 8, 11, 28, 33, 41, 68, 95, 98, 149, 158])
-  var monitor = Monitor(small_day([], []))
-  monitor.state.update((edit today) => today.follow(scans, shots))
-  _ = monitor.press("n")
-  for step in steps.first_items(40) {
-    before = copy monitor.state.today.value
-    match step {
-      :press(key) => _ = monitor.press(key.text)
-      :cut_logs(scan_count, shot_count) => monitor.state.update((edit today) => {
-        today.follow(copy scans.first_items(scan_count), copy shots.first_items(shot_count))
-      })
-      :set_clock(tens) => monitor.state.update((edit today) => {
-        today.apply(:set_clock(tens.map(count => daytime.shorter_way((count - 6) * 10_000))))
-      })
-    }
-
-    _ = monitor.press("")
-    after = copy monitor.state.today.value
-    owners = confirmed_on_screen(after)
-    if step is not :press(_) { expect owners == confirmed_on_screen(before) }
-    if step is :press(:confirm | :confirm_class) {
-      for placed in before.sittings.flat_map(sitting => copy sitting.shots) {
-        if before.sittings.any(sitting => (sitting.time - placed.time).abs() <= 3000) {
-          number = placed.shot.number
-          expect after.decisions.verdict(number) == before.decisions.verdict(number)
-        }
-      }
-    }
-
-    lists = results.lists(after)
-    matched = csv_rows(lists.matches_csv)
-    expect matched.size == owners.size and matched.all(row => owners.get(row[0]) == row[2])
-    for child in after.roster.children + after.sittings.map(sitting => sitting.child) {
-      expect matched.any(row => row[2] == child.card)
-        or csv_rows(lists.retakes_csv).any(row => row[0] == child.card)
-    }
-  }
 }

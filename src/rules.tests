@@ -1,0 +1,294 @@
+// Checks the rules in NOTES.md after every step of random keys, log changes and clock changes.
+import json
+import random
+import ./day { Day }
+import ./daytime
+import ./decisions { CardChange, Decisions }
+import ./helpers { Pace, Simulated, empty_day, scans_at, shots_at, simulate_day, small_day }
+import ./logs { Scan, Shot }
+import ./matching { PlacedShot }
+import ./results
+import ./session { Monitor }
+
+table Key       | text: Str {
+  up            | "\x1b[A"
+  down          | "\x1b[B"
+  right         | "\x1b[C"
+  next_flag     | "n"
+  confirm       | "\r"
+  confirm_class | "a"
+  to_previous   | "["
+  keep          | "k"
+  to_next       | "]"
+  discard       | "x"
+  split         | "s\r\x1b"
+  retake        | "r"
+  reopen        | "o"
+  undo          | "u"
+}
+
+type Few = Int where 0 <= it <= 12
+type Step = press(Key) | cut_logs(scans: Few, shots: Few) | set_clock(Few?)
+
+// Returns the card that each shot is confirmed for, going by the rows on the screen.
+fn confirmed_on_screen(today: Day) -> Map<Text, Text> {
+  var owners = Map<Text, Text>(), seen = Set<Text>()
+  for sitting in today.sittings {
+    for placed in sitting.shots {
+      expect seen.add(placed.shot.number)
+      if placed.status is :decided(:confirmed(_)) {
+        owners[placed.shot.number] = sitting.child.card
+      }
+    }
+  }
+
+  expect today.sittings.is_empty() or today.shots.all(shot => seen.has(shot.number))
+  owners
+}
+
+fn csv_rows(text: Str) -> List<List<Text>> {
+  text.lines()[1..].map(line => line.split(',').map(cell => copy cell))
+}
+
+fn check_lists(today: Day) {
+  owners = confirmed_on_screen(today)
+  lists = results.lists(today)
+  matched = csv_rows(lists.matches_csv)
+  retakes = csv_rows(lists.retakes_csv)
+  expect matched.size == owners.size and matched.all(row => owners.get(row[0]) == row[2])
+  for child in today.roster.children + today.sittings.map(sitting => sitting.child) {
+    expect matched.any(row => row[2] == child.card) or retakes.any(row => row[0] == child.card)
+  }
+}
+
+test "the rules hold whatever is pressed, and whatever the logs and clocks do" (steps: List<Step>) {
+  scans = scans_at([(0, "1"), (30, "2"), (31, "2"), (60, "9"), (120, "4"), (150, "1")])
+  shots = shots_at([-20, 8, 11, 28, 33, 41, 68, 95, 98, 149, 158])
+  var monitor = Monitor(small_day([], []))
+  monitor.state.update((edit today) => today.follow(scans, shots))
+  _ = monitor.press("n")
+  for step in steps.first_items(40) {
+    before = copy monitor.state.today.value
+    match step {
+      :press(key) => _ = monitor.press(key.text)
+      :cut_logs(scan_count, shot_count) => monitor.state.update((edit today) => {
+        today.follow(copy scans.first_items(scan_count), copy shots.first_items(shot_count))
+      })
+      :set_clock(tens) => monitor.state.update((edit today) => {
+        today.apply(:set_clock(tens.map(count => daytime.shorter_way((count - 6) * 10_000))))
+      })
+    }
+
+    _ = monitor.press("")
+    after = copy monitor.state.today.value
+    owners = confirmed_on_screen(after)
+    if step is not :press(_) { expect owners == confirmed_on_screen(before) }
+    if step is :press(:confirm | :confirm_class) {
+      for placed in before.sittings.flat_map(sitting => copy sitting.shots) {
+        if before.sittings.any(sitting => (sitting.time - placed.time).abs() <= 3000) {
+          number = placed.shot.number
+          expect after.decisions.verdict(number) == before.decisions.verdict(number)
+        }
+      }
+    }
+
+    check_lists(after)
+  }
+}
+
+const children = 50
+
+// What can happen on a made-up day. A shift rewrites all the times in a device's log.
+type Event =
+  | press(Key)
+  | more_children(Few)
+  | fewer_children(Few)
+  | shift_scanner(seconds: Few)
+  | shift_camera(seconds: Few)
+  | reuse_numbers
+  | type_difference(seconds: Few?)
+  | restart
+
+// How often a run got into each of the situations that are hard to reach.
+data Seen {
+  bulk_confirmations: Int = 0,
+  guesses_refused: Int = 0,
+  sure_estimates_moved: Int = 0,
+  decided_numbers_reused: Int = 0,
+  restarts_with_splits: Int = 0,
+}
+
+type Run {
+  made: Simulated,
+  // The whole day's logs, with what the events have done to them.
+  scans: List<Scan>,
+  shots: List<Shot>,
+  monitor: Monitor,
+  // How many children the logs have got to.
+  arrived: Int = 0,
+  at_start: Decisions = Decisions.new(),
+}
+
+fn Run.new(seed: u64, pace: Pace) -> Run {
+  made = simulate_day(seed, children, 187s, mishap_percent: 5, paces: [pace])
+  Run {
+    scans: made.scans,
+    shots: made.shots,
+    made,
+    monitor: Monitor(empty_day(children - 2)),  // The last two cards aren't on the roster.
+  }
+}
+
+fn Run.follow(edit self) {
+  logged = @made.until_child(@arrived)
+  (scans, shots) = (copy @scans[..logged.scans.size], copy @shots[..logged.shots.size])
+  @monitor.state.update((edit today) => today.follow(scans, shots))
+}
+
+fn Run.carry_out(edit self, event: Event) {
+  match event {
+    :press(key) => _ = @monitor.press(key.text)
+    :more_children(count) => @arrived = min(@arrived + count, children)
+    :fewer_children(count) => @arrived = max(@arrived - count, 0)
+    :shift_scanner(seconds) => for edit scan in @scans { scan.at = scan.at.plus(1s * seconds) }
+    :shift_camera(seconds) => for edit shot in @shots { shot.at = shot.at.plus(1s * seconds) }
+    // The next child's shots get the numbers of the first ones of the day.
+    :reuse_numbers => {
+      first = @made.until_child(@arrived).shots.size
+      for i in first..min(first + 3, @shots.size) {
+        @shots[i].number = copy @made.shots[i - first].number
+      }
+    }
+    :type_difference(seconds) =>
+      _ = @monitor.press("c{seconds.map(count => "{157 + 5 * count}") else ""}\r")
+    :restart => {
+      was = copy @monitor.state.today.value
+      saved = json.decode_saved<Decisions>(json.encode(was.decisions))
+      @monitor = Monitor(Day.new(was.roster, was.limits, saved))
+      @at_start = was.decisions
+    }
+  }
+
+  if event is not :press(_) | :type_difference(_) { @follow() }
+}
+
+// Whether the shot is within the margin of a scan of anybody else's card, going by the logs alone.
+fn is_near_other_card(today: Day, shot: Shot, card: Str) -> Bool {
+  camera_ahead = today.decisions.camera_ahead else today.estimate?.camera_ahead else 0
+  scanner_time = shot.at.plus(Duration.from_ms(-camera_ahead))
+  today.scans.any(
+    scan => scan.card != card and daytime.between(scan.at, scanner_time).abs() <= 3000
+  )
+}
+
+fn Run.check(edit self, event: Event, edit seen: Seen) {
+  before = copy @monitor.state.today.value
+  @carry_out(event)
+  screen = @monitor.press("")
+  after = copy @monitor.state.today.value
+  (was, now) = (confirmed_on_screen(before), confirmed_on_screen(after))
+  check_lists(after)
+
+  // Only a key moves a confirmed match, and Enter and a only add to them.
+  if event is not :press(_) {
+    expect now == was and after.decisions.shots == before.decisions.shots
+  }
+
+  if event is :press(:confirm | :confirm_class) {
+    expect was.all((number, card) => now.get(number) == card)
+    for number, card in now {
+      shot = Shot { at: after.decisions.shots[number].at, number }
+      expect was.has(number)
+        or (before.shots.has(shot) and not is_near_other_card(before, shot, card))
+    }
+  }
+
+  // A guess is shown as one, and isn't confirmed in bulk.
+  is_guess = after.decisions.camera_ahead is none and after.estimate?.certainty != :sure
+  expect is_guess != (screen.contains("Camera about") or screen.contains("set by hand"))
+  if is_guess and event is :press(:confirm_class) { expect after.decisions == before.decisions }
+
+  if event is :restart {
+    expect after.decisions == before.decisions and layout(after) == layout(before)
+  }
+
+  seen.note(event, before, after)
+}
+
+fn layout(today: Day) -> List<(CardChange, List<PlacedShot>)> {
+  today.sittings.map(sitting => (sitting.change, sitting.shots))
+}
+
+fn Seen.note(edit self, event: Event, before: Day, after: Day) {
+  decided = before.decisions
+  if event is :press(:confirm_class) {
+    if after.decisions != decided { @bulk_confirmations += 1 }
+    if before.sittings.any(sitting => sitting.state is :guess) { @guesses_refused += 1 }
+  }
+
+  if decided.camera_ahead is none
+      and not decided.shots.is_empty()
+      and before.estimate != after.estimate {
+    if before.is_clock_sure() and after.is_clock_sure() { @sure_estimates_moved += 1 }
+  }
+
+  is_reused = after.reused_numbers.any(shot => {
+    decided.shots.has(shot.number) and not before.reused_numbers.has(shot)
+  })
+
+  if event is :more_children(_) and is_reused { @decided_numbers_reused += 1 }
+  if event is :restart and before.sittings.any(sitting => sitting.change.source is :split) {
+    @restarts_with_splits += 1
+  }
+}
+
+fn check_day(seed: u64, pace: Pace, events: [Event], edit seen: Seen) {
+  var run = Run(seed, pace)
+  for event in events { run.check(event, edit seen) }
+
+  // Undo goes all the way back to the last start.
+  for _ in events { run.monitor.state.undo() }
+  expect run.monitor.state.today.decisions == run.at_start
+}
+
+test "the rules hold on a made-up day, through restarts and a moving estimate" (
+  seed: u64,
+  pace: Pace,
+  head_start: Few,
+  events: List<Event>,
+) {
+  var seen = Seen {}
+  start: List<Event> = [:more_children(head_start), :more_children(head_start), :press(:up)]
+  check_day(seed, pace, start + events.first_items(30), edit seen)
+}
+
+fn draw_event(edit rng: random.Rng) -> Event {
+  few = Few(rng.between(0, 12))
+  match rng.below(40) {
+    0..=4 => :more_children(few)
+    5 => :fewer_children(few)
+    6 => :shift_scanner(few)
+    7 => :shift_camera(few)
+    8 => :reuse_numbers
+    9 => :type_difference(few)
+    10 | 11 => :type_difference(none)
+    12 | 13 => :restart
+    14..=17 => :press(:confirm_class)
+    else => :press(Key.all[rng.below(Key.all.size)])
+  }
+}
+
+// Generated lists are mostly short, so these runs are drawn by hand, and count what they reached.
+test "the rules hold on long runs, which reach each of the hard cases" {
+  set_time_limit(120s)
+  var seen = Seen {}
+  for seed in 0..16 {
+    var rng = random.new(u64(seed))
+    events = List.filled_by(100, _ => draw_event(edit rng))
+    check_day(u64(seed), Pace.all[seed % Pace.all.size], events, edit seen)
+  }
+
+  expect seen.bulk_confirmations >= 10 and seen.guesses_refused >= 10
+  expect seen.sure_estimates_moved >= 10 and seen.restarts_with_splits >= 10
+  expect seen.decided_numbers_reused >= 5
+}
