@@ -74,6 +74,18 @@ test "a log that goes away is reported, and followed again when it's back" with 
   })
 }
 
+test "a corrected log is read afresh, and confirmed matches stay" with scenarios {
+  with_logs(() => {
+    process = start_monitor()
+    confirm_ann(process)
+    write_file("scans.log", "09:00:00 3\n09:00:47 4\n")
+    expect shows(process, "Di") and shows(process, "✓ confirmed")
+    quit(process)
+    expect read_file("out/matches.csv") == anns_matches
+    expect read_file("out/retakes.csv") is some(text) and text.contains("2,Ben,1A,card not scanned")
+  })
+}
+
 test "the options change what's flagged" with scenarios {
   with_logs(() => {
     process = start_monitor(each(" --margin 8s", " --long 6s", " --pause 1s"))

@@ -1,4 +1,4 @@
-import ./helpers { scans_at, shots_at, small_day }
+import ./helpers { follow_simulated, scans_at, shots_at, simulate_day, small_day }
 import ./session { Monitor }
 
 const up = "\x1b[A"
@@ -26,6 +26,15 @@ test "the header says when the clock is only a guess" {
   today.apply(:set_clock(none))
   var monitor = Monitor(today)
   expect monitor.press("").contains("Camera 1:45 behind? Only a guess")
+}
+
+test "once a clock seems to have been changed, the header says so and a confirms nothing" {
+  var made = simulate_day(1, 200, 187s)
+  for edit shot in made.shots[made.until_child(175).shots.size..] { shot.at = shot.at.plus(70s) }
+  var monitor = Monitor(follow_simulated(made, 200))
+  expect monitor.press("").contains("A clock seems to have been changed")
+  expect monitor.press("\x1b[Ha").contains("aren't lined up")
+  expect monitor.state.today.decisions.shots.is_empty()
 }
 
 test "a new card moves the selection only if that's on the last row" {
@@ -82,6 +91,12 @@ test "a shot that waits is decided by one key" {
   expect monitor.press(key).contains("0 to check") and monitor.owner("s31") == owner
 }
 
+test "the arrows choose which shot a key decides" {
+  var monitor = Monitor(small_day([(0, "1")], [8, 11, 14]))
+  _ = monitor.press("{up}\x1b[C\x1b[C\x1b[Dx")
+  expect monitor.state.today.decisions.shots.keys() == ["s11"]
+}
+
 test "test shots are discarded one after another" {
   var monitor = Monitor(small_day([(0, "1")], [-90, -80, 8]))
   expect monitor.press("n[").contains("There's no sitting before this one")
@@ -132,6 +147,14 @@ test "a split goes by its shot, even if the sittings change under the dialog" {
   monitor.state.update((edit today) => today.apply(:set_clock(-60_000)))
   _ = monitor.press("cy\r")
   expect monitor.owner("s35") == "Cy" and monitor.owner("s8") == "undecided"
+}
+
+test "a split is refused if its shot leaves the log under the dialog" {
+  var monitor = Monitor(small_day([(0, "1")], [8, 35, 38]))
+  _ = monitor.press("ns")
+  monitor.state.update((edit today) => today.follow(today.scans, shots_at([8, 38])))
+  expect monitor.press("\r").contains("Shot s35 is no longer in the log")
+  expect monitor.state.today.decisions.shots.is_empty()
 }
 
 test "the clock difference can be typed in, and handed back to the estimate" {
