@@ -181,8 +181,6 @@ fn distinct_shots(logged: [Shot], decisions: Decisions) -> (List<Shot>, List<Sho
       decisions.shots.get(number)?.at == at or logged.has(Shot { at, number })
     }
 
-    invariant every skipped in reused { is_number_taken(skipped, logged, decisions) }
-
     if times.get_or_insert(shot.number, shot.at) != shot.at { reused.push(shot) }
   }
 

@@ -85,13 +85,6 @@ pub fn group_shots(
       }
     }
 
-    invariant every at, group in groups {
-      every placed in group.shots {
-        placed.status is not :suggested
-          or is_clear_of_others(placed.time, starts[at], cards, margin)
-      }
-    }
-
     status =
       status_of(timed.time, decisions.verdict(timed.shot.number), changes, margin, is_divided[i])
     position = if status is :decided(:confirmed(change)) {

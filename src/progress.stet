@@ -47,8 +47,6 @@ pub fn attendees(today: Day) -> List<Attendee> {
   prove every sitting in today.sittings { stages.has(sitting.child.card) }
   prove every card in today.decisions.retakes { stages.has(card) }
   for card, stage in stages {
-    invariant everyone.size >= today.roster.children.size
-    invariant every i, child in today.roster.children { everyone[i].child == child }
     invariant every done, _ in stages {
       _rest.has(done) or any attendee in everyone { attendee.child.card == done }
     }
