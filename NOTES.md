@@ -23,7 +23,7 @@
 - Scanning the same card twice in a row is one sitting.
 - The latest card isn't flagged for having no shots, or confirmed with its class, until the `--long` time has passed.
 - A card with no shots stops being flagged when its child has shots in another sitting, or is marked for a retake.
-- A child who's marked for a retake stays on that list until unmarked, and keeps any confirmed shots.
+- A child who's marked for a retake stays on that list until unmarked, even if their card leaves the log, and keeps any confirmed shots.
 - A card that isn't on the roster is flagged, and goes in a class called "Not on roster". Cards are compared as text, so 07 isn't 7.
 - A split confirms the selected shot, and those that follow without a long pause, for the chosen child. Later undecided shots are only suggested for them.
 - One clock difference applies to the whole day. After a device's clock is changed, confirm the earlier sittings, and then type in the new difference. A typed difference stays until it's cleared, and isn't checked against the logs.

@@ -40,7 +40,8 @@ To see it follow the logs, run `echo "09:19:30 1025" >> tmp/day/scans.log` in an
 
 Decisions are saved within a quarter of a second, so after a crash, run the same command and carry on. `--margin 3s`, `--long 45s` and `--pause 10s` set what counts as too close or too long.
 
-**A missed scan shows only as a pause or a long sitting.** A pause is flagged if it's over 10 seconds, or at least half the usual time from one child's last shot to the next one's first. If a child whose scan was missed sits down faster than that, their shots look like the previous child's, and `a` confirms them for that child. So check who's still "to go" before the class leaves. `--pause` sets a fixed limit whatever the pace, so keep it below the quickest change of child.
+## Missed scans
+A missed scan shows only as a pause or a long sitting. A pause is flagged if it's over 10 seconds, or at least half the usual time from one child's last shot to the next one's first. If a child whose scan was missed sits down faster than that, their shots look like the previous child's, and `a` confirms them for that child. The same can happen if the previous child had no shots at all. So check who's still "to go" before the class leaves. `--pause` sets a fixed limit whatever the pace, so keep it below the quickest change of child.
 
 ## Keys
 | Key | What it does |
@@ -58,13 +59,20 @@ Decisions are saved within a quarter of a second, so after a crash, run the same
 The estimate comes from the rhythm of the two logs, and usually takes 10 to 25 children to become sure. It takes longer, or never does, if every child takes about as long. Until then sittings say `~ guess`, and you can compare the two clocks and press `c`.
 
 ## What's proved
-- **No shot is assigned to two children.** The list of matches has each confirmed shot once, with the card that it was confirmed for, and nothing else.
-- **A shot too close to a card change waits.** An undecided shot is suggested for a child only if it follows their card and is more than the margin from every card change. Confirming a sitting or a class takes only suggested shots.
-- **A confirmed match never moves.** Neither new log lines, nor a new estimate, nor a typed difference changes a shot's decision, and a confirmed shot is listed under its own child whatever the times are.
-- **No child is forgotten.** Given the matches and the children, each child is in the matches or on the retake list. The children include everyone on the roster.
+The proofs start from the roster and the log entries as they were read, and from the action that a key calls. They end at the sittings that the screen draws, and at the rows of the two lists.
+
+- **No shot is assigned to two children.** No shot number is listed twice in the sittings, or in the matches. The matches are exactly the confirmed shots, each with the card that it was confirmed for. Once a card has been scanned, every logged shot is in a sitting, or is set aside because its number stands for another shot.
+- **A shot too close to a card change waits.** By the logged times and the clock difference in use, a suggested shot is more than the margin after its card, and no other child's card comes between them or within the margin after it. Enter and `a` confirm only such shots. A split takes no other undecided shot, apart from the one that you chose. A sitting with a shot that waits is flagged.
+- **A confirmed match never moves.** New or rewritten logs, a new estimate, a typed difference and a mark for a retake change no shot's decision. Nor do Enter and `a`, once it has one. A confirmed shot is always listed under its own child. `[`, `k`, `]` and `x` change only the selected shot, `o` only the selected sitting's, and `s` gives shots only to the chosen child. `u` brings back the decisions from before the last change.
+- **A guess is never confirmed in bulk.** Until the estimate is sure or a difference is typed in, no sitting is ready and `a` changes nothing. Enter and `s` still work, on one sitting at a time.
+- **No child is forgotten.** Each card on the roster or in the scanner's log is in the matches or on the retake list, and each marked card is on the retake list.
+- **Saved decisions read back as they were.** That's proved of their JSON, and a save is only skipped if the last one worked and nothing has changed.
+
+The proofs are about calls that return, so they don't rule out a crash, and they assume that the clock estimate returns. None of these rules relies on a check at run time.
 
 ## What's only tested
-- The code between those steps: reading the files, putting both clocks on one timeline, the keys, splits, undo, the screen and writing the CSV. One test checks the four rules above after every step of random keys, log changes and clock changes.
-- That a shot which is clear of doubt does get suggested, the flags, and that a guess isn't confirmed in bulk.
-- Saving, under kills, power cuts and disk faults. A day of 2,000 children and 10,000 shots starts in about a tenth of a second.
-- The clock estimate, on simulated days only. It's statistical: of 300 pairs of unrelated logs for a class, it took one for a match. A clock that's changed during the day is noticed only after up to 25 more children.
+- **That a suggested shot really shows that child.** On 20 made-up days at each of four paces, with missed and early scans, `a` gave no shot to the wrong child. A missed scan can still get through, as "Missed scans" explains. At the quickest pace, 2 to 6 seconds from card to first shot, about a third of the sittings have a shot that waits.
+- **The clock estimate,** on simulated days only. It's statistical, so "sure" isn't proved to be right: of 300 pairs of unrelated logs for a class, it took one for a match. A clock that's changed during the day is noticed only after up to 25 more children.
+- Reading the files, which key calls which action, drawing the screen and writing the rows as CSV. The rules are checked after every step of random keys, log changes, clock changes, reused shot numbers and restarts.
+- That a shot which is clear of doubt does get suggested, and that the keys do decide it. So are the flags for long and empty sittings, and holding back a run of shots that a card falls inside.
+- When decisions are saved and loaded, and that they outlast kills, power cuts and disk faults. A day of 2,000 children and 10,000 shots starts in about a tenth of a second.
