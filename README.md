@@ -66,13 +66,13 @@ The proofs start from the roster and the log entries as they were read, and from
 - **A confirmed match never moves.** New or rewritten logs, a new estimate, a typed difference and a mark for a retake change no shot's decision. Nor do Enter and `a`, once it has one. A confirmed shot is always listed under its own child. `[`, `k`, `]` and `x` change only the selected shot, `o` only the selected sitting's, and `s` gives shots only to the chosen child. `u` brings back the decisions from before the last change.
 - **A guess is never confirmed in bulk.** Until the estimate is sure or a difference is typed in, no sitting is ready and `a` changes nothing. Enter and `s` still work, on one sitting at a time.
 - **No child is forgotten.** Each card on the roster or in the scanner's log is in the matches or on the retake list, and each marked card is on the retake list.
-- **Saved decisions read back as they were.** That's proved of their JSON, and a save is only skipped if the last one worked and nothing has changed.
+- **Saved decisions read back as they were.** That's proved of their JSON, and a save is only skipped if the decisions are those that were last loaded or successfully saved.
 
 The proofs are about calls that return, so they don't rule out a crash, and they assume that the clock estimate returns. None of these rules relies on a check at run time.
 
 ## What's only tested
 - **That a suggested shot really shows that child.** On 20 made-up days at each of four paces, with missed and early scans, `a` gave no shot to the wrong child. A missed scan can still get through, as "Missed scans" explains. At the quickest pace, 2 to 6 seconds from card to first shot, about a third of the sittings have a shot that waits.
 - **The clock estimate,** on simulated days only. It's statistical, so "sure" isn't proved to be right: of 300 pairs of unrelated logs for a class, it took one for a match. A clock that's changed during the day is noticed only after up to 25 more children.
-- Reading the files, which key calls which action, drawing the screen and writing the rows as CSV. The rules are checked after every step of random keys, log changes, clock changes, reused shot numbers and restarts.
+- Reading and following the files, which key calls which action, drawing the screen and writing the rows as CSV. The rules are checked after every step of random keys, log changes, clock changes, reused shot numbers and restarts.
 - That a shot which is clear of doubt does get suggested, and that the keys do decide it. So are the flags for long and empty sittings, and holding back a run of shots that a card falls inside.
 - When decisions are saved and loaded, and that they outlast kills, power cuts and disk faults. A day of 2,000 children and 10,000 shots starts in about a tenth of a second.

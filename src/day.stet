@@ -34,6 +34,7 @@ pub type Day {
   )
   claim judges_rightly(@sittings, is_settled(@decisions, @estimate))
   claim @estimate == estimate_from(@scans, @shots)
+  claim every method { identical(@roster, old @roster) and @limits == old @limits }
   // New lines in the logs, and the new estimate that they bring, change no decision.
   claim every method except [apply, undo] {
     identical(@decisions, old @decisions) and identical(@history, old @history)
@@ -44,6 +45,7 @@ pub type Day {
 
 pub fn Day.new(take roster: Roster, limits: Limits, take decisions: Decisions) -> Day {
   claim identical(result.decisions, old decisions) and result.history.is_empty()
+  claim identical(result.roster, old roster) and result.limits == limits
 
   estimate = estimate_from([], [])
   (found, reused_numbers) = work_out(roster, limits, decisions, [], [], estimate, false)

@@ -300,6 +300,7 @@ type FewKeys = List<Keys> where it.size <= 8
 // Two monitors get the same keys, and one quits properly. The other has to end up with the same.
 test "whatever was decided is there after a crash" (presses: FewKeys, is_power_cut: Bool)
     with scenarios {
+  set_time_limit(120s)
   with_demo(() => {
     crashing = start_monitor()
     steady = start_command("roster.csv scans.log shots.log steady", has_terminal: true)

@@ -38,7 +38,7 @@ pub fn Store.load(edit self) -> Decisions {
 pub fn Store.save_decisions(edit self, decided: Decisions) {
   claim before io.save(_, contents, _) { json.spells(contents, decided) }
 
-  // A save is only skipped if the last one worked, and was of the same decisions.
+  // A save is only skipped if the file is known to hold the same decisions.
   claim if succeeds {
     @saved is some(now)
       and now.value == decided
