@@ -1,5 +1,5 @@
 import ./day { Day }
-import ./helpers { Mishap, Pace, empty_day, simulate_day, small_day }
+import ./helpers { Mishap, Pace, empty_day, follow_simulated, simulate_day, small_day }
 import ./sittings { Limits }
 
 // Such as "Ann confirmed s8 s11".
@@ -118,4 +118,10 @@ test "at a quick pace, a split stops at a pause that could hide a third child" {
   split_off(edit today, 5, 1, "2")
   expect summary(today)[5..] == ["Ann ready s54", "Ben long s61 s62 s69"]
   expect today.decisions.shots.keys() == ["s61", "s62"]
+}
+
+test "a clock that was changed after the first class doesn't get that class confirmed wrongly" {
+  var made = simulate_day(1, 100, 187s)
+  for edit shot in made.shots[made.until_child(25).shots.size..] { shot.at = shot.at.plus(70s) }
+  expect confirm_ready(follow_simulated(made, 100).sittings, "Class 1").is_empty()
 }
