@@ -122,6 +122,6 @@ test "at a quick pace, a split stops at a pause that could hide a third child" {
 
 test "a clock that was changed after the first class doesn't get that class confirmed wrongly" {
   var made = simulate_day(1, 100, 187s)
-  for edit shot in made.shots[made.until_child(25).shots.size..] { shot.at = shot.at.plus(70s) }
+  made.change_clock(:camera, 25, 70s)
   expect confirm_ready(follow_simulated(made, 100).sittings, "Class 1").is_empty()
 }

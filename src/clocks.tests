@@ -1,4 +1,5 @@
-import ./helpers { Pace, Simulated, second, simulate_day }
+import ./helpers { Device, Pace, Simulated, second, simulate_day }
+import ./logs { Shot }
 
 fn estimate_day(day: Simulated) -> Estimate {
   estimate(day.scans.map(scan => scan.at), day.shots.map(shot => shot.at))
@@ -80,6 +81,67 @@ test "a camera whose clock was moved a class ago is noticed" {
     }
 
     expect estimate_day(day).certainty is :clock_changed
+  }
+}
+
+test "a difference is hardly ever sure if two classes had another, wherever they come in the day" {
+  set_time_limit(120s)
+  var days = 0, missed = 0
+  for pace in Pace.all {
+    for device in Device.all {
+      for amount in [40s, -70s, 187s, -15m, 1h, -1h] {
+        for first in [0, 100, 200] {
+          days += 1
+          var day = simulate_day(u64(days), 250, 187s, mishap_percent: 2, paces: [pace])
+          day.change_clock(device, first, amount)
+          day.change_clock(device, first + 50, amount * -1)
+          if estimate_day(day).certainty is :sure { missed += 1 }
+        }
+      }
+    }
+  }
+
+  // The rhythm is only evidence, and now and then it doesn't show a change.
+  expect missed <= days / 50
+}
+
+test "a clock that was put back by minutes during a class is noticed, even in the first" {
+  (device, after) = (each(Device.all), each(5, 10, 20))
+  for seed in 0..10 {
+    var day = simulate_day(u64(seed), 100, 187s)
+    day.change_clock(device, after, -5m)
+    expect estimate_day(day).certainty is :clock_changed
+  }
+}
+
+test "lines that are repeated, added late or left from the day before aren't a changed clock" {
+  day = simulate_day(1, 100, 187s)
+  left_over = List.filled_by(5, i => Shot { at: second(9 * 3600 + i), number: "test{i}" })
+  for changed in [
+    Simulated { ..day, scans: day.scans + day.scans, shots: day.shots + day.shots },
+    Simulated {
+      ..day,
+      scans: day.scans[..40] + day.scans[41..60] + [day.scans[40]] + day.scans[60..],
+    },
+    Simulated { ..day, shots: left_over + day.shots },
+  ] {
+    expect estimate_day(changed).certainty is :sure
+  }
+}
+
+test "mishaps, a change of pace and a log with a part missing aren't taken for a changed clock" {
+  set_time_limit(120s)
+  pace = each(Pace.all)
+  for seed in 0..20 {
+    day = simulate_day(u64(seed), 200, 187s, mishap_percent: 5, paces: [pace, :slow, :quick])
+    expect estimate_day(day).certainty is :sure
+
+    first = [0, 90, 185][seed % 3]
+    (before, after) = (day.until_child(first), day.until_child(first + 15))
+    scans = day.scans[..before.scans.size] + day.scans[after.scans.size..]
+    shots = day.shots[..before.shots.size] + day.shots[after.shots.size..]
+    expect estimate_day(Simulated { ..day, scans }).certainty is not :clock_changed
+    expect estimate_day(Simulated { ..day, shots }).certainty is not :clock_changed
   }
 }
 

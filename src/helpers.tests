@@ -31,6 +31,17 @@ pub fn Simulated.until_child(self, count: Int) -> Simulated {
   }
 }
 
+pub type Device = camera | scanner
+
+// Puts a device's clock forward by `amount`, once that many children have been through.
+pub fn Simulated.change_clock(edit self, device: Device, after: Int, amount: Duration) {
+  logged = @until_child(after)
+  match device {
+    :camera => for edit shot in @shots[logged.shots.size..] { shot.at = shot.at.plus(amount) }
+    :scanner => for edit scan in @scans[logged.scans.size..] { scan.at = scan.at.plus(amount) }
+  }
+}
+
 pub type Mishap = missed_scan | no_shots | early_scan
 
 // The least and most seconds from a child's last shot to the next card, from a card to its first
