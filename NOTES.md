@@ -26,7 +26,7 @@
 - A child who's marked for a retake stays on that list until unmarked, even if their card leaves the log, and keeps any confirmed shots.
 - A card that isn't on the roster is flagged, and goes in a class called "Not on roster". Cards are compared as text, so 07 isn't 7.
 - A split confirms the selected shot, and those that follow without a long pause, for the chosen child. Later undecided shots are only suggested for them.
-- One clock difference applies to the whole day. After a device's clock is changed, confirm the earlier sittings, and then type in the new difference. A typed difference stays until it's cleared, and isn't checked against the logs.
+- One clock difference applies to the whole day. If part of the day fits another, or a log goes back and covers the same time again, the estimate stays a guess. After a device's clock is changed, confirm the earlier sittings, and then type in the new difference. A typed difference stays until it's cleared, and isn't checked against the logs.
 - Times have no dates. Either clock may pass midnight, but the day has to end within 12 hours of the first scan.
 - A log's blank lines and lines that begin with # are ignored. A damaged line is skipped and reported, and a last line isn't read until it has its line ending.
 - A log that's missing is reported and waited for. One that's rewritten is read afresh, but confirmed matches stay. The roster is read only at the start.

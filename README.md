@@ -72,7 +72,8 @@ The proofs are about calls that return, so they don't rule out a crash, and they
 
 ## What's only tested
 - **That a suggested shot really shows that child.** On 20 made-up days at each of four paces, with missed and early scans, `a` gave no shot to the wrong child. A missed scan can still get through, as "Missed scans" explains. At the quickest pace, 2 to 6 seconds from card to first shot, about a third of the sittings have a shot that waits.
-- **The clock estimate,** on simulated days only. It's statistical, so "sure" isn't proved to be right: of 300 pairs of unrelated logs for a class, it took one for a match. A clock that's changed during the day is noticed only after up to 25 more children.
+- **The clock estimate,** on simulated days only. It's statistical, so "sure" isn't proved to be right: of 300 pairs of unrelated logs for a class, it took one for a match.
+- **Noticing a changed clock.** That usually takes about 25 children on each side of the change, and until then `a` can confirm wrong shots. With 50 on each side, it's noticed on at least 49 days in 50. A change of under about 30 seconds is missed more often.
 - Reading and following the files, which key calls which action, drawing the screen and writing the rows as CSV. The rules are checked after every step of random keys, log changes, clock changes, reused shot numbers and restarts.
 - That a shot which is clear of doubt does get suggested, and that the keys do decide it. So are the flags for long and empty sittings, and holding back a run of shots that a card falls inside.
 - When decisions are saved and loaded, and that they outlast kills, power cuts and disk faults. A day of 2,000 children and 10,000 shots starts in about a tenth of a second.

@@ -31,6 +31,13 @@ const min_advantage = 4
 // This many of the latest cards are judged by themselves, to notice a clock that has been changed.
 const recent_cards = 25
 
+// So are stretches of these many cards, all through the day. A short one shows a change sooner, and
+// a long one shows a smaller change.
+const stretch_sizes: [Size; 3] = [12, 24, 48]
+
+// Fewer lines than this that are out of order may just be strays, such as a scan added by hand.
+const min_overlap = 3
+
 pub type Certainty = sure | ambiguous | clock_changed
 
 pub data Estimate { camera_ahead: Millis, certainty: Certainty }
@@ -39,12 +46,19 @@ pub data Estimate { camera_ahead: Millis, certainty: Certainty }
 pub fn estimate(card_times: [TimeOfDay], shot_times: [TimeOfDay]) -> Estimate? {
   first_card = try card_times.first()
   first_shot = try shot_times.first()
-  cards = mark_cards(seconds_since(first_card, card_times))
-  pauses = mark_pauses(seconds_since(first_shot, shot_times))
+  card_seconds = seconds_since(first_card, card_times)
+  shot_seconds = seconds_since(first_shot, shot_times)
+  cards = mark_cards(card_seconds.sorted())
+  pauses = mark_pauses(shot_seconds.sorted())
 
   whole = judge(cards, pauses)
   recent = judge(cards.last_items(recent_cards), pauses.last_items(2 * recent_cards))
-  certainty: Certainty = if recent.is_sure and (recent.shift - whole.shift).abs() > same_pairing {
+  has_changed = (recent.is_sure and (recent.shift - whole.shift).abs() > same_pairing)
+    or has_odd_stretch(cards, pauses, whole.shift)
+    or was_put_back(card_seconds)
+    or was_put_back(shot_seconds)
+
+  certainty: Certainty = if has_changed {
     :clock_changed
   } else if whole.is_sure {
     :sure
@@ -72,12 +86,67 @@ fn judge(cards: [Mark], pauses: [Mark]) -> Judgment {
   }
 
   is_backed_up = prompt.is_decisive() and (prompt.shift - best.shift).abs() <= same_pairing
-  do_most_fit = 4 * best.fits >= 3 * cards.size
-  Judgment { shift: best.shift, is_sure: do_most_fit and (best.is_decisive() or is_backed_up) }
+  is_sure = best.fits_most(cards) and (best.is_decisive() or is_backed_up)
+  Judgment { shift: best.shift, is_sure }
+}
+
+// Over half the cards can fit a wrong shift by chance, so one that fits the day as a whole may
+// still be wrong for whole classes. This looks for a stretch of the day that another shift fits
+// better.
+fn has_odd_stretch(cards: [Mark], pauses: [Mark], shift: Int) -> Bool {
+  for size in stretch_sizes {
+    if cards.size < size { break }
+    for start in 0..cards.size by size / 4 {
+      first = min(start, cards.size - size)
+      end = first + size
+
+      // The pauses that the rest of the day accounts for are left out. Otherwise cards that have no
+      // shots would fit some of those by chance.
+      low = if first > 0 { count_until(pauses, cards[first].second + shift) } else { 0 }
+      high = if end < cards.size {
+        count_until(pauses, cards[end].second + shift)
+      } else {
+        pauses.size
+      }
+
+      if low < high and fits_another_shift(cards[first..end], pauses[low..high], shift) {
+        return true
+      }
+    }
+  }
+
+  false
+}
+
+fn count_until(marks: [Mark], second: Int) -> Size {
+  marks.partition_point(mark => mark.second <= second)
+}
+
+fn fits_another_shift(cards: [Mark], pauses: [Mark], shift: Int) -> Bool {
+  fits = count_fits(cards, pauses, any_lead)
+  peak = find_peak(fits)
+  other = Pairing {
+    shift: settle(fits, peak),
+    fits: peak.fits,
+    advantage: peak.fits - fits.at(shift),
+  }
+
+  (other.shift - shift).abs() > same_pairing and other.fits_most(cards) and other.is_decisive()
+}
+
+// Whether the log goes back, and covers the same time again. That mixes two parts of the day.
+fn was_put_back(logged: [Int]) -> Bool {
+  seconds = Set.of(logged).keys()  // Lines that were written twice don't count.
+  any i in 1..seconds.size {
+    seconds[i - 1] - seconds[i] > same_pairing
+      and seconds[i..].count(later => later < seconds[i - 1]) >= min_overlap
+      and seconds[..i].count(earlier => seconds[i] < earlier < seconds[seconds.size - 1])
+        >= min_overlap
+  }
 }
 
 fn seconds_since(start: TimeOfDay, times: [TimeOfDay]) -> List<Int> {
-  times.map(at => daytime.between(start, at).floor_div(1000)).sorted()
+  times.map(at => daytime.between(start, at).floor_div(1000))
 }
 
 // A card, or a shot that ends a pause. `room` is the longest lead that it allows.
@@ -102,8 +171,10 @@ fn mark_pauses(seconds: [Int]) -> List<Mark> {
   marks.filter(mark => mark.room + clearance >= min_pause)
 }
 
-// `advantage` is how many more cards fit than with any other way of pairing cards with pauses.
+// `advantage` is how many more cards fit than with a rival way of pairing cards with pauses.
 data Pairing { shift: Int, fits: Int, advantage: Int }
+
+fn Pairing.fits_most(self, cards: [Mark]) -> Bool { 4 * @fits >= 3 * cards.size }
 
 // Chance alone makes some pairings fit better than others, and by more in longer logs.
 fn Pairing.is_decisive(self) -> Bool {
@@ -141,7 +212,7 @@ fn Fits.at(self, shift: Int) -> Int { @counts.get(shift - @first_shift) else 0 }
 // Each card fits each pause over a range of shifts. The pairs that fit at the shift `without` are
 // left out, which shows how well the logs can be explained in some other way.
 fn count_fits(cards: [Mark], pauses: [Mark], max_lead: Int, without: Int? = none) -> Fits {
-  // The last card and the first shot always have room.
+  // In a whole log, the last card and the first shot always have room.
   require not cards.is_empty() and not pauses.is_empty()
 
   first_shift = pauses[0].second - cards[cards.size - 1].second - max_lead
