@@ -30,11 +30,18 @@ test "the header says when the clock is only a guess" {
 
 test "once a clock seems to have been changed, the header says so and a confirms nothing" {
   var made = simulate_day(1, 200, 187s)
-  for edit shot in made.shots[made.until_child(175).shots.size..] { shot.at = shot.at.plus(70s) }
+  made.change_clock(:camera, 175, 70s)
   var monitor = Monitor(follow_simulated(made, 200))
   expect monitor.press("").contains("A clock seems to have been changed")
   expect monitor.press("\x1b[Ha").contains("aren't lined up")
   expect monitor.state.today.decisions.shots.is_empty()
+}
+
+test "after a clock was changed, c doesn't offer the old difference as the one to type" {
+  var made = simulate_day(1, 200, 187s)
+  made.change_clock(:camera, 175, 70s)
+  var monitor = Monitor(follow_simulated(made, 200))
+  expect not monitor.press("c").contains("it seems to be 3:07 ahead")
 }
 
 test "a new card moves the selection only if that's on the last row" {
