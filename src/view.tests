@@ -44,6 +44,21 @@ test "after a clock was changed, c doesn't offer the old difference as the one t
   expect not monitor.press("c").contains("it seems to be 3:07 ahead")
 }
 
+test "c gives a difference without a warning only if it's the one between the clocks now" {
+  (children, change) = each((2, 0s), (5, 0s), (100, 0s), (100, 70s), (100, -5m))
+  for seed in 0..10 {
+    var made = simulate_day(u64(seed), children, 187s, mishap_percent: 2)
+    made.change_clock(:camera, children * 2 / 3, change)
+    var monitor = Monitor(follow_simulated(made, children))
+    screen = monitor.press("c")
+    offered = monitor.state.today.estimate?.camera_ahead else continue
+    is_right = (offered - (187s + change).ms()).abs() <= 8000
+    is_plain = screen.contains("it seems to be {difference(offered)}.")
+    expect is_right or not is_plain
+    expect is_plain == monitor.state.today.is_clock_sure()
+  }
+}
+
 test "a new card moves the selection only if that's on the last row" {
   var monitor = Monitor(small_day([(0, "1")], [8]))
   monitor.state.update((edit today) => today.follow(scans_at([(0, "1"), (30, "4")]), shots_at([8])))
