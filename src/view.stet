@@ -5,6 +5,7 @@ part view_dialogs, view_shots
 import extra/term_ui as ui
 import extra/tui { Frame, Run, Style }
 import ./app { App }
+import ./clocks { Estimate }
 import ./day { Day }
 import ./daytime
 import ./matching { PlacedShot }

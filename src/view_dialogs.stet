@@ -70,10 +70,7 @@ fn clock_dialog(edit app: App) {
       ui.text(
         "Type 3:07 if it's ahead by that much, or -0:45 if it's behind. Confirmed shots won't move."
       )
-      if app.today.estimate is some(estimate) {
-        ui.label("From the logs, it seems to be {difference(estimate.camera_ahead)}.")
-      }
-
+      if app.today.estimate is some(estimate) { ui.text(estimate_advice(estimate)) }
       if ui.text_input(
         "difference",
         edit app.typed,
@@ -85,6 +82,18 @@ fn clock_dialog(edit app: App) {
       closing_line(edit app)
     },
   )
+}
+
+// A difference that's typed in is trusted, so one that may be wrong isn't offered without a
+// warning.
+fn estimate_advice(estimate: Estimate) -> Text {
+  found = difference(estimate.camera_ahead)
+  match estimate.certainty {
+    :sure => "From the logs, it seems to be {found}."
+    :ambiguous => "The logs' best fit is {found}, but that's only a guess. Compare the two clocks."
+    :clock_changed => "A clock seems to have been changed, so {found} fits only part of the day. "
+      + "Confirm the earlier sittings first, and then compare the two clocks."
+  }
 }
 
 fn problems_dialog(edit app: App) {
