@@ -145,6 +145,13 @@ test "mishaps, a change of pace and a log with a part missing aren't taken for a
   }
 }
 
+test "a test shot at half past nine the evening before doesn't spoil the estimate" {
+  var day = simulate_day(1, 100, 187s)
+  day.shots.insert(0, Shot { at: second(1800 - 12 * 3600), number: "test" })
+  found = estimate_day(day)
+  expect found.certainty is :sure and error_ms(found, 187s) <= 4000
+}
+
 test "any times at all, in any order, can be estimated" (
   cards: List<TimeOfDay>,
   shots: List<TimeOfDay>,
