@@ -1,5 +1,5 @@
 import ./helpers { Device, Pace, Simulated, second, simulate_day }
-import ./logs { Shot }
+import ./logs { Scan, Shot }
 
 fn estimate_day(day: Simulated) -> Estimate {
   estimate(day.scans.map(scan => scan.at), day.shots.map(shot => shot.at))
@@ -148,6 +148,20 @@ test "mishaps, a change of pace and a log with a part missing aren't taken for a
 test "a test shot at half past nine the evening before doesn't spoil the estimate" {
   var day = simulate_day(1, 100, 187s)
   day.shots.insert(0, Shot { at: second(1800 - 12 * 3600), number: "test" })
+  found = estimate_day(day)
+  expect found.certainty is :sure and error_ms(found, 187s) <= 4000
+}
+
+test "one stray line at the top of a log changes nothing, whatever its time" (
+  at: TimeOfDay,
+  device: Device,
+) {
+  var day = simulate_day(1, 200, 187s)
+  match device {
+    :camera => day.shots.insert(0, Shot { at, number: "stray" })
+    :scanner => day.scans.insert(0, Scan { at, card: "stray" })
+  }
+
   found = estimate_day(day)
   expect found.certainty is :sure and error_ms(found, 187s) <= 4000
 }
