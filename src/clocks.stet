@@ -145,8 +145,11 @@ fn was_put_back(logged: [Int]) -> Bool {
   }
 }
 
+// The first line may be a test from the evening before, and the shorter way from there would cut
+// the day in two. So this goes by way of the middle line.
 fn seconds_since(start: TimeOfDay, times: [TimeOfDay]) -> List<Int> {
-  times.map(at => daytime.between(start, at).floor_div(1000))
+  middle = times[times.size / 2]
+  times.map(at => (daytime.between(start, middle) + daytime.between(middle, at)).floor_div(1000))
 }
 
 // A card, or a shot that ends a pause. `room` is the longest lead that it allows.
