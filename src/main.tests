@@ -246,6 +246,18 @@ test "neither damaged decisions nor an input are overwritten" with scenarios {
   })
 }
 
+test "quitting saves the decisions again if their file has gone" with scenarios {
+  with_logs(() => {
+    process = start_monitor()
+    confirm_ann(process)
+    wait(500ms)
+    remove_file("out/decisions.json")
+    quit(process)
+    quit(start_monitor())
+    expect read_file("out/matches.csv") == anns_matches
+  })
+}
+
 test "another day's decisions are pointed out" with scenarios {
   with_logs(() => {
     first = start_monitor()
