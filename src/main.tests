@@ -258,6 +258,30 @@ test "quitting saves the decisions again if their file has gone" with scenarios 
   })
 }
 
+test "whichever result is lost, and whenever, the next run doesn't wipe the matches"
+    with scenarios {
+  with_logs(() => {
+    name = each("decisions.json", "matches.csv", "retakes.csv")
+    (is_running, is_emptied) = (each(true, false), each(true, false))
+    first = start_monitor()
+    confirm_ann(first)
+    first.type_text("w")
+    expect shows(first, "Saved 2")
+    if not is_running { quit(first) }
+    if is_emptied { write_file("out/{name}", "") } else { remove_file("out/{name}") }
+    if is_running { quit(first) }
+
+    // Only the decisions can't be made again, once the monitor that knew them has gone.
+    if name == "decisions.json" and not is_running {
+      expect run_command(arguments).stderr.contains("can't read the saved decisions")
+    } else {
+      quit(start_monitor())
+    }
+
+    expect read_file("out/matches.csv") == anns_matches
+  })
+}
+
 test "another day's decisions are pointed out" with scenarios {
   with_logs(() => {
     first = start_monitor()
