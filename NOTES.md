@@ -32,5 +32,6 @@
 - A log that's missing is reported and waited for. One that's rewritten is read afresh, but confirmed matches stay. The roster is read only at the start.
 - Undo goes back to when the program was started.
 - Both lists are also saved after Ctrl-C or a signal. They're saved one after the other, so after a crash, save again.
+- If `decisions.json` is removed or changed while the monitor runs, the next decision, `w` or `q` writes it again.
 - A failed save is shown and tried again. If the last one fails, the decisions are printed.
-- It refuses to start if another monitor has the results folder, the saved decisions are damaged, or a result would replace an input.
+- It refuses to start if another monitor has the results folder, the saved decisions are damaged, there's a `matches.csv` without them, or a result would replace an input.

@@ -1,11 +1,12 @@
 // The results folder. The decisions are saved there as they're made, and the two lists on request.
+import error
 import io
 import json
 import ./day { Day }
 import ./decisions { Decisions }
 import ./results
 
-// `saved` is what the file of decisions holds. That isn't known after a save has failed.
+// `saved` is what the file of decisions last held. That isn't known after a save has failed.
 pub type Store { folder: Path, saved: Frozen<Decisions>? = none }
 
 pub fn Store.new(take folder: Path) -> Store { Store { folder } }
@@ -26,11 +27,17 @@ pub fn Store.would_replace(self, path: Path) -> Bool {
 }
 
 pub fn Store.load(edit self) -> Decisions {
-  contents = io.read("{@folder}/decisions.json") catch io.Error { reason: :missing, .. } {
+  if not io.exists("{@folder}/decisions.json") {
+    // The decisions are always saved first, so they've been lost, and a save would wipe the
+    // matches.
+    if io.exists("{@folder}/matches.csv") {
+      fail error.other("decisions.json is missing, so put it back or move matches.csv away")
+    }
+
     return Decisions.new()
   }
 
-  loaded = json.decode_saved<Decisions>(contents)
+  loaded = json.decode_saved<Decisions>(io.read("{@folder}/decisions.json"))
   @saved = Frozen.of(loaded)
   loaded
 }
@@ -38,7 +45,7 @@ pub fn Store.load(edit self) -> Decisions {
 pub fn Store.save_decisions(edit self, decided: Decisions) {
   claim before io.save(_, contents, _) { json.spells(contents, decided) }
 
-  // A save is only skipped if the file is known to hold the same decisions.
+  // A save is only skipped if the same decisions were the last to be loaded or saved.
   claim if succeeds {
     @saved is some(now)
       and now.value == decided
@@ -55,6 +62,7 @@ pub fn Store.save_decisions(edit self, decided: Decisions) {
 
 // Returns a summary of the lists. The decisions go first, so that the lists can be made again.
 pub fn Store.save_all(edit self, today: Day) -> Text {
+  @saved = none  // Somebody may have removed the file, or the whole folder, since it was saved.
   @save_decisions(today.decisions)
   lists = results.lists(today)
   io.save("{@folder}/matches.csv", lists.matches_csv)
