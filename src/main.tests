@@ -294,6 +294,19 @@ test "another day's decisions are pointed out" with scenarios {
   })
 }
 
+test "a shot that an undo leaves out again is reported" with scenarios {
+  with_logs(() => {
+    process = start_monitor()
+    confirm_ann(process)
+    process.type_text("o")
+    write_file("shots.log", "09:05:06 0001\n09:05:53 0002\n")
+    wait(500ms)
+    process.type_text("u")
+    expect shows(process, "l lists 2")
+    quit(process)
+  })
+}
+
 const demo_roster: [u8] = embed "../demo/roster.csv"
 const demo_scans: [u8] = embed "../demo/scans.log"
 const demo_shots: [u8] = embed "../demo/shots.log"
