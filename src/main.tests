@@ -307,6 +307,25 @@ test "a shot that an undo leaves out again is reported" with scenarios {
   })
 }
 
+fn problems_shown(process: HostProcess) -> List<Text> {
+  wait(500ms)
+  screen(process).lines().filter(line => line.contains("l lists")).map(line => copy line)
+}
+
+test "after any keys, the problems are those that a fresh start would find" with scenarios {
+  with_logs(() => {
+    process = start_monitor()
+    confirm_ann(process)
+    process.type_text(each("", "o"))
+    write_file("shots.log", each("09:05:06 0001\n", "09:05:06 0001\n09:05:53 0002\n"))
+    wait(500ms)
+    process.type_text(each("o", "u", "ou", "x"))
+    problems = problems_shown(process)
+    quit(process)
+    expect problems_shown(start_monitor()) == problems
+  })
+}
+
 const demo_roster: [u8] = embed "../demo/roster.csv"
 const demo_scans: [u8] = embed "../demo/scans.log"
 const demo_shots: [u8] = embed "../demo/shots.log"
