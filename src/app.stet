@@ -16,7 +16,9 @@ pub type App {
   pub row: Size,
   pub shot: Size = 0,
   pub class: Size = 0,
+  // What's wrong with the logs' lines, and where the logs and the decisions disagree.
   pub log_problems: List<Text> = [],
+  conflicts: List<Text>,
   // Whether the lists have been asked for and not yet saved, and why the last save failed.
   pub wants_lists: Bool = false,
   pub save_problem: Text? = none,
@@ -50,12 +52,30 @@ pub fn App.new(take today: Day) -> App {
   var app = App {
     row: today.sittings.size,
     classes: Frozen.of(progress.classes(today)),
+    conflicts: find_conflicts(today),
     today: Frozen.of(today),
   }
 
   app.select_class_of_row()
   app
 }
+
+fn find_conflicts(today: Day) -> List<Text> {
+  var conflicts = today.reused_numbers.map(shot => {
+    "Shots: skipped {shot.number} at {shot.at}, since that number is already used"
+  })
+
+  logged = Set.of(today.shots.map(shot => (copy shot.number, shot.at)))
+  strays = today.decisions.shots.count((number, decision) => not logged.has((number, decision.at)))
+  if strays > 0 {
+    conflicts.push("The log lacks {strays} of the decided shots. Are these another day's results?")
+  }
+
+  conflicts
+}
+
+// The last of these is always on the screen.
+pub fn App.problems(self) -> List<Text> { @log_problems + @conflicts }
 
 pub fn App.selected(self) -> read Sitting? { @today.sittings.get(@row) }
 
@@ -83,6 +103,7 @@ pub fn App.update(edit self, change: nonblocking fn(edit Day)) {
   before = @today
   @today.edit_value((edit today) => change(edit today))
   @classes = Frozen.of(progress.classes(@today.value))
+  @conflicts = find_conflicts(@today.value)
   @class = min(@class, @classes.size - 1)
 
   if before.sittings.get(@row) is some(was)

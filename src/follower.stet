@@ -26,17 +26,6 @@ pub fn Follower.catch_up(edit self, edit app: App) {
     app.update((edit today) => today.follow(scans, shots))
   }
 
-  for shot in app.today.reused_numbers {
-    problems.push("Shots: skipped {shot.number} at {shot.at}, since that number is already used")
-  }
-
-  logged = Set.of(app.today.shots.map(shot => (copy shot.number, shot.at)))
-  strays =
-    app.today.decisions.shots.count((number, decision) => not logged.has((number, decision.at)))
-  if strays > 0 {
-    problems.push("The log lacks {strays} of the decided shots. Are these another day's results?")
-  }
-
   app.log_problems = problems
 }
 

@@ -42,10 +42,11 @@ pub fn show(edit app: App) {
   })
 
   shots_panel(app)
-  if app.log_problems.last() is some(problem) {
+  problems = app.problems()
+  if problems.last() is some(problem) {
     ui.row(gap: 2, padding: (1, 0), () => {
       ui.label(problem, style: bad, width: :fill)
-      ui.label("l lists {app.log_problems.size}", style: muted)
+      ui.label("l lists {problems.size}", style: muted)
     })
   }
 
