@@ -74,6 +74,16 @@ test "a log that goes away is reported, and followed again when it's back" with 
   })
 }
 
+test "a log that goes away is reported, though the other has a damaged line" with scenarios {
+  with_logs(() => {
+    append("shots.log", "oops\n")
+    process = start_monitor()
+    remove_file("scans.log")
+    expect shows(process, "no such file")
+    quit(process)
+  })
+}
+
 test "a corrected log is read afresh, and confirmed matches stay" with scenarios {
   with_logs(() => {
     process = start_monitor()
