@@ -84,6 +84,22 @@ test "a log that goes away is reported, though the other has a damaged line" wit
   })
 }
 
+test "a log that can't be read is on the screen, whatever else is wrong" with scenarios {
+  with_logs(() => {
+    process = start_monitor()
+    confirm_ann(process)
+    append(
+      each("scans.log", "shots.log"),
+      each("oops\n", "09:07", "08:00:00 3\n", "09:07:00 0001\n"),
+    )
+    wait(500ms)
+    remove_file(each("scans.log", "shots.log"))
+    expect shows(process, "no such file")
+    quit(process)
+    expect shows(start_monitor(), "no such file")
+  })
+}
+
 test "a corrected log is read afresh, and confirmed matches stay" with scenarios {
   with_logs(() => {
     process = start_monitor()
