@@ -16,9 +16,11 @@ pub type App {
   pub row: Size,
   pub shot: Size = 0,
   pub class: Size = 0,
-  // What's wrong with the logs' lines, and where the logs and the decisions disagree.
+  // What's wrong with the logs' lines, where the logs and the decisions disagree, and why a log
+  // can't be read.
   pub log_problems: List<Text> = [],
   conflicts: List<Text>,
+  pub read_failures: List<Text> = [],
   // Whether the lists have been asked for and not yet saved, and why the last save failed.
   pub wants_lists: Bool = false,
   pub save_problem: Text? = none,
@@ -74,8 +76,8 @@ fn find_conflicts(today: Day) -> List<Text> {
   conflicts
 }
 
-// The last of these is always on the screen.
-pub fn App.problems(self) -> List<Text> { @log_problems + @conflicts }
+// Only the last of these is always on the screen, so the most pressing come last.
+pub fn App.problems(self) -> List<Text> { @log_problems + @conflicts + @read_failures }
 
 pub fn App.selected(self) -> read Sitting? { @today.sittings.get(@row) }
 

@@ -18,33 +18,30 @@ pub fn Follower.catch_up(edit self, edit app: App) {
   if @stats == stats { return }
   @stats = stats
 
-  var problems = List<Text>()
+  (app.log_problems, app.read_failures) = ([], [])
   known = copy app.today
-  scans = @read_log("Scans", @scans, logs.read_scans, edit problems) else known.scans
-  shots = @read_log("Shots", @shots, logs.read_shots, edit problems) else known.shots
+  scans = read_log("Scans", @scans, logs.read_scans, edit app) else known.scans
+  shots = read_log("Shots", @shots, logs.read_shots, edit app) else known.shots
+  if not app.read_failures.is_empty() { @stats = none }
   if scans != known.scans or shots != known.shots {
     app.update((edit today) => today.follow(scans, shots))
   }
-
-  app.log_problems = problems
 }
 
-fn Follower.read_log<T: Owned>(
-  edit self,
+fn read_log<T: Owned>(
   title: Str,
   path: Path,
   parse: fn([u8]) -> Entries<T>,
-  edit problems: List<Text>,
+  edit app: App,
 ) -> List<T>? {
   contents = read_regular_file(path) catch e {
-    problems.push("{title}: {e}")
-    @stats = none
+    app.read_failures.push("{title}: {e}")
     return none
   }
 
   entries = parse(contents)
   for problem in entries.problems {
-    problems.push("{title}, line {problem.line}: {problem.kind.message}")
+    app.log_problems.push("{title}, line {problem.line}: {problem.kind.message}")
   }
 
   entries.items
