@@ -138,8 +138,19 @@ fn App.rule(edit self, take rulings: List<Ruling>, take notice: Text) {
   @notice = :done(notice)
 }
 
+// Whether a shot with this number is listed in the sitting.
+spec fn holds(sitting: Sitting, number: Text) -> Bool {
+  any placed in sitting.shots { placed.shot.number == number }
+}
+
 pub fn App.confirm(edit self) {
   claim day.confirms_only_clear_shots(old @today.value, @today.decisions)
+
+  // This works on a guess too, so it has to keep to the sitting that the person is looking at.
+  claim every number: Text {
+    @today.decisions.verdict(number) == (old @today).decisions.verdict(number)
+      or ((old @today).sittings.get(old @row) is some(sitting) and holds(sitting, number))
+  }
 
   sitting = @selected() else return
   rulings = actions.confirm(sitting) catch refusal {
@@ -157,6 +168,16 @@ pub fn App.confirm_class(edit self) {
 
   // A guess is never confirmed in bulk.
   claim day.is_settled(old @today.decisions, old @today.estimate) or identical(@today, old @today)
+
+  // Nor is a sitting that's flagged, or another class's.
+  claim every number: Text {
+    @today.decisions.verdict(number) == (old @today).decisions.verdict(number)
+      or any sitting in (old @today).sittings {
+        sitting.state is :ready
+          and sitting.child.class == (old @classes)[old @class].name
+          and holds(sitting, number)
+      }
+  }
 
   class = copy @classes[@class].name
   rulings = actions.confirm_ready(@today.sittings, class)
@@ -211,7 +232,7 @@ pub fn App.reopen(edit self) {
     @today.decisions.verdict(number) == (old @today).decisions.verdict(number)
       or (@today.decisions.verdict(number) is none
         and (old @today).sittings.get(old @row) is some(sitting)
-        and any placed in sitting.shots { placed.shot.number == number })
+        and holds(sitting, number))
   }
 
   sitting = @selected() else return
@@ -261,6 +282,12 @@ pub fn App.split(edit self, number: Str, child: Child) {
       or (verdict is some(:confirmed(change))
         and change.card == child.card
         and (other == number or day.is_matched(old @today.value, other)))
+  }
+
+  // It keeps to the sitting that the chosen shot is in.
+  claim every other: Text {
+    @today.decisions.verdict(other) == (old @today).decisions.verdict(other)
+      or any sitting in (old @today).sittings { holds(sitting, number) and holds(sitting, other) }
   }
 
   @dialog = none
