@@ -6,7 +6,11 @@
 - **How close is too close, and how long is too long?** Within 3 seconds of a card change; over 45 seconds, or with a pause of over 10 (or twice the limit before the first shot). These are guesses, so each is an option.
 - **Should the limit on pauses follow the pace?** It does, unless `--pause` is given, since 10 seconds let missed scans through on quick days. That costs some needless flags in a slow class that's next to a quick one.
 - **Do matches that nobody confirmed get saved?** No. Their children go on the retake list as "not confirmed", since a wrong photo sent home is worse than a second look.
-- **What if the camera uses a shot number twice,** as after a change of memory card? The later shot is skipped and reported, since a number can only go to one child. Its child is then flagged as having no shots.
+- **What if the camera uses a shot number twice,** as after a change of memory card? The later shot is skipped and reported, since a number can only go to one child. A child whose shots are all skipped is flagged as having no shots. If the camera starts again from 1, that can be every child for hours, and no key can match those shots. The alternative is to know a shot by its number and its time.
+- **Should a typed difference be checked against the logs?** It's trusted, even when the estimate is sure of another. So a slip of the sign lets `a` confirm about one sitting in five with the wrong child's shots. The alternative is to warn, or to hold `a` back, while they disagree.
+- **Should `a` refuse a class that still has children to go?** It doesn't, since somebody is often absent. About one missed scan in 500 raised no flag on made-up days, and then the child who's "to go" is the only sign.
+- **Will anybody change a clock during the day?** It's assumed to be rare. A change in the first or the latest ten or so children is often missed, and `a` can then confirm wrong shots. Afterward, sittings that weren't confirmed before the new difference was typed are matched by the wrong one. The alternative is a difference for each part of the day.
+- **Can the logs hold lines from an earlier day?** They have no dates, so such a shot goes to whoever sat at that time today, and such a scan can be taken for the latest card. Start each day with empty logs, or they'll need dates.
 
 ## Rules that must always hold
 1. No shot is assigned to two children.
@@ -25,11 +29,12 @@
 - A card with no shots stops being flagged when its child has shots in another sitting, or is marked for a retake.
 - A child who's marked for a retake stays on that list until unmarked, even if their card leaves the log, and keeps any confirmed shots.
 - A card that isn't on the roster is flagged, and goes in a class called "Not on roster". Cards are compared as text, so 07 isn't 7.
+- The split dialog's search ignores case, but not accents.
 - A split confirms the selected shot, and those that follow without a long pause, for the chosen child. Later undecided shots are only suggested for them.
-- One clock difference applies to the whole day. If part of the day fits another, or a log goes back and covers the same time again, the estimate stays a guess. After a device's clock is changed, confirm the earlier sittings, and then type in the new difference. A typed difference stays until it's cleared, and isn't checked against the logs.
+- One clock difference applies to the whole day. If part of the day fits another, or a log goes back and covers the same time again, the estimate stays a guess. After a device's clock is changed, confirm the earlier sittings, and then type in the new difference. A typed difference stays until it's cleared.
 - Times have no dates. Either clock may pass midnight, but the day has to end within 12 hours of the first scan.
 - A log's blank lines and lines that begin with # are ignored. A damaged line is skipped and reported, and a last line isn't read until it has its line ending.
-- A log that's missing is reported and waited for. One that's rewritten is read afresh, but confirmed matches stay. The roster is read only at the start.
+- A log that's missing is reported, ahead of any other problem, and waited for. One that's rewritten is read afresh, but confirmed matches stay. The roster is read only at the start.
 - Undo goes back to when the program was started.
 - Both lists are also saved after Ctrl-C or a signal. They're saved one after the other, so after a crash, save again.
 - If `decisions.json` is removed or changed while the monitor runs, the next decision, `w` or `q` writes it again.

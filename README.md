@@ -56,24 +56,24 @@ A missed scan shows only as a pause or a long sitting. A pause is flagged if it'
 | `l`, `?` | List the logs' problems, or the keys |
 | `w`, `q` | Save the lists, or save them and quit |
 
-The estimate comes from the rhythm of the two logs, and usually takes 10 to 25 children to become sure. It takes longer, or never does, if every child takes about as long. Until then sittings say `~ guess`, and you can compare the two clocks and press `c`.
+The estimate comes from the rhythm of the two logs, and usually takes 10 to 25 children to become sure. It takes longer, or never does, if every child takes about as long. Until then sittings say `~ guess`, and you can compare the two clocks and press `c`. What you type is trusted, so check its sign. Set the clocks before the first child, or leave them alone: one difference has to serve the whole day.
 
 ## What's proved
-The proofs start from the roster and the log entries as they were read, and from the action that a key calls. They end at the sittings that the screen draws, and at the rows of the two lists.
+The proofs start from the roster, the log entries and the options as they were read, and from the action that a key calls. They end at the sittings that the screen draws, and at the rows of the two lists.
 
 - **No shot is assigned to two children.** No shot number is listed twice in the sittings, or in the matches. The matches are exactly the confirmed shots, each with the card that it was confirmed for. Once a card has been scanned, every logged shot is in a sitting, or is set aside because its number stands for another shot.
-- **A shot too close to a card change waits.** By the logged times and the clock difference in use, a suggested shot is more than the margin after its card, and no other child's card comes between them or within the margin after it. Enter and `a` confirm only such shots. A split takes no other undecided shot, apart from the one that you chose. A sitting with a shot that waits is flagged.
-- **A confirmed match never moves.** New or rewritten logs, a new estimate, a typed difference and a mark for a retake change no shot's decision. Nor do Enter and `a`, once it has one. A confirmed shot is always listed under its own child. `[`, `k`, `]` and `x` change only the selected shot, `o` only the selected sitting's, and `s` gives shots only to the chosen child. `u` brings back the decisions from before the last change.
-- **A guess is never confirmed in bulk.** Until the estimate is sure or a difference is typed in, no sitting is ready and `a` changes nothing. Enter and `s` still work, on one sitting at a time.
+- **A shot too close to a card change waits.** By the logged times and the clock difference in use, a suggested shot is more than the margin after its card, and no other child's card comes between them or within the margin after it. Enter and `a` confirm only such shots. A split takes no shot that waits, apart from the one that you chose. A sitting with a shot that waits is flagged.
+- **A confirmed match never moves.** New or rewritten logs, a new estimate, a typed difference and a mark for a retake change no shot's decision. Nor do Enter and `a`, once it has one. A confirmed shot is always listed under its own child. `[`, `k`, `]` and `x` change only the selected shot, and `o` only the selected sitting's. `s` takes shots from one sitting, and gives them only to the chosen child. `u` brings back the decisions from before the last change.
+- **A guess is never confirmed in bulk.** Until the estimate is sure or a difference is typed in, no sitting is ready and `a` changes nothing. `a` only ever confirms the ready sittings of the selected class, and Enter only the selected sitting.
 - **No child is forgotten.** Each card on the roster or in the scanner's log is in the matches or on the retake list, and each marked card is on the retake list.
-- **Saved decisions read back as they were.** That's proved of their JSON, and a save is only skipped if the decisions are those that were last loaded or successfully saved.
+- **Saved decisions read back as they were.** That's proved of their JSON. That the file is written, and is still there at the next start, is only tested.
 
 The proofs are about calls that return, so they don't rule out a crash, and they assume that the clock estimate returns. None of these rules relies on a check at run time.
 
 ## What's only tested
 - **That a suggested shot really shows that child.** On 20 made-up days at each of four paces, with missed and early scans, `a` gave no shot to the wrong child. A missed scan can still get through, as "Missed scans" explains. At the quickest pace, 2 to 6 seconds from card to first shot, about a third of the sittings have a shot that waits.
 - **The clock estimate,** on simulated days only. It's statistical, so "sure" isn't proved to be right: of 300 pairs of unrelated logs for a class, it took one for a match.
-- **Noticing a changed clock.** That usually takes about 25 children on each side of the change, and until then `a` can confirm wrong shots. With 50 on each side, it's noticed on at least 49 days in 50. A change of under about 30 seconds is missed more often.
+- **Noticing a changed clock.** That usually takes about 25 children on each side of the change, and with fewer, `a` can confirm wrong shots. With 50 on each side, it's missed on at most 2 of 144 made-up days. A change of under about 30 seconds is missed more often.
 - Reading and following the files, which key calls which action, drawing the screen and writing the rows as CSV. The rules are checked after every step of random keys, log changes, clock changes, reused shot numbers and restarts.
-- That a shot which is clear of doubt does get suggested, and that the keys do decide it. So are the flags for long and empty sittings, and holding back a run of shots that a card falls inside.
+- That a shot which is clear of doubt does get suggested, and that the keys do decide it, for the child that they name. So are the flags for long and empty sittings, and holding back a run of shots that a card falls inside.
 - When decisions are saved and loaded, and that they outlast kills, power cuts and disk faults. A day of 2,000 children and 10,000 shots starts in about a tenth of a second.
