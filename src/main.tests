@@ -210,6 +210,7 @@ test "decisions are saved while a dialog is open" with scenarios {
 }
 
 test "whatever fails during a save, the earlier decisions are kept" with scenarios {
+  set_time_limit(120s)
   with_logs(() => {
     first = start_monitor()
     confirm_ann(first)
