@@ -377,6 +377,80 @@ test "the demo goes as README.md says" with scenarios {
   })
 }
 
+fn top_line(process: HostProcess) -> Text {
+  wait(500ms)
+  screen(process).lines()[0]
+}
+
+const no_matches = "shot,camera_time,card,name,class\r\n"
+
+test "a difference with the wrong sign is warned of, and a confirms nothing" with scenarios {
+  with_demo(() => {
+    first = start_monitor()
+    first.type_text("c-3:08\r")
+    expect top_line(first).contains("Typed 3:08 behind? Logs say 3:08 ahead")
+    for end in ["\x1b[F", "\x1b[H"] {
+      first.type_text(end)
+      wait(500ms)
+      expect not screen(first).contains("· ready")
+    }
+
+    first.type_text("\t" + "a\x1b[B".repeat(3))
+    expect shows(first, "The logs disagree with the typed difference")
+    first.type_text("w")
+    expect shows(first, "Saved 0") and read_file("out/matches.csv") == no_matches
+    quit(first)
+
+    second = start_monitor()
+    expect top_line(second).contains("Typed 3:08 behind? Logs say 3:08 ahead")
+    second.type_text("c\r")
+    expect top_line(second).contains("Camera about 3:08 ahead")
+    quit(second)
+  })
+}
+
+test "a typed difference may be 10 seconds from the estimate, and no more" with scenarios {
+  with_demo(() => {
+    (typed, is_trusted) = each(("3:18", true), ("2:58", true), ("3:19", false), ("2:57", false))
+    process = start_monitor()
+    process.type_text("c{typed}\r")
+    expect top_line(process).contains(
+      if is_trusted {
+        "Camera {typed} ahead, set by hand"
+      } else {
+        "Typed {typed} ahead? Logs say 3:08 ahead"
+      }
+    )
+
+    quit(process)
+  })
+}
+
+fn keep_first_lines(path: Str, count: Size) {
+  whole = read_file(path) else panic("the log exists")
+  write_file(path, whole.lines().first_items(count).join("\n") + "\n")
+}
+
+test "the warning comes when the logs grow sure, and confirmed shots stay" with scenarios {
+  with_demo(() => {
+    keep_first_lines("scans.log", 3)
+    keep_first_lines("shots.log", 10)
+    process = start_monitor()
+    process.type_text("c3:08\raw")
+    expect shows(process, "Saved 6 matched shots")
+    matches = read_file("out/matches.csv") else panic("it was saved")
+    expect matches.count("Amara") == 4 and matches.count("Ben") == 2
+
+    process.type_text("c-3:08\r")
+    expect top_line(process).contains("Camera 3:08 behind, set by hand")
+    write_file("scans.log", demo_scans)
+    write_file("shots.log", demo_shots)
+    expect top_line(process).contains("Typed 3:08 behind? Logs say 3:08 ahead")
+    quit(process)
+    expect read_file("out/matches.csv") == matches
+  })
+}
+
 table Keys      | text: Str {
   confirm       | "n\r"
   confirm_class | "na"
