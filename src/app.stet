@@ -169,6 +169,9 @@ pub fn App.confirm_class(edit self) {
   // A guess is never confirmed in bulk.
   claim day.is_settled(old @today.decisions, old @today.estimate) or identical(@today, old @today)
 
+  // Nor is anything while the logs are sure of another difference, wherever this one came from.
+  claim if day.defies_the_logs(old @today.value) { identical(@today, old @today) }
+
   // Nor is a sitting that's flagged, or another class's.
   claim every number: Text {
     @today.decisions.verdict(number) == (old @today).decisions.verdict(number)

@@ -3,6 +3,7 @@
 part day_rules
 
 import ./clocks { Estimate }
+import ./daytime
 import ./decisions { CardChange, Change, Decisions }
 import ./lineup { Evidence }
 import ./logs { Scan, Shot }

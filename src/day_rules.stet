@@ -18,6 +18,15 @@ pub spec fn is_settled(decided: Decisions, estimate: Estimate?) -> Bool {
   decided.camera_ahead is not none or (estimate is some(found) and found.certainty is :sure)
 }
 
+// Whether the logs are sure of a difference that's more than 10 seconds from the one in use,
+// whichever way you go around the clock.
+pub spec fn defies_the_logs(today: Day) -> Bool {
+  evidence = evidence_of(today.scans, today.shots, today.decisions, today.estimate, today.limits)
+  today.estimate is some(found)
+    and found.certainty is :sure
+    and 10_000 < (evidence.camera_ahead - found.camera_ahead).abs() < daytime.full_day - 10_000
+}
+
 // A confirmed shot is under its own child, and a doubtful one isn't suggested.
 spec fn lists_rightly(all: [Sitting], evidence: Evidence) -> Bool {
   every sitting in all {

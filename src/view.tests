@@ -59,6 +59,28 @@ test "c gives a difference without a warning only if it's the one between the cl
   }
 }
 
+test "whatever is typed, the top line warns and a holds back just if the logs are sure of another" {
+  // The second and third are either side of where a difference turns from ahead to behind.
+  camera_ahead = each(187s, 12h - 4s, 4s - 12h, -3s)
+  today = follow_simulated(simulate_day(1, 50, camera_ahead), 50)
+  estimate = today.estimate else panic("both logs have lines")
+  expect estimate.certainty is :sure
+  for slip in [0, 9, 10, 11, 30, 60, 376, 3600, 12 * 3600 - 11].flat_map(n => [n, -n]) {
+    typed = daytime.shorter_way(estimate.camera_ahead + 1000 * slip)
+    var monitor = Monitor(today)
+    screen = monitor.press("c{typed / 1000}\r")
+    shows_both = has_line(screen, ["Typed {difference(typed)}", difference(estimate.camera_ahead)])
+    expect shows_both == (slip.abs() > 10)
+    if slip.abs() > 10 {
+      expect monitor.state.today.sittings.all(sitting => sitting.state is not :ready)
+      _ = monitor.press("a\t{up}a")
+      expect monitor.state.today.decisions.shots.is_empty()
+    } else {
+      expect monitor.state.today.is_clock_sure()
+    }
+  }
+}
+
 test "a new card moves the selection only if that's on the last row" {
   var monitor = Monitor(small_day([(0, "1")], [8]))
   monitor.state.update((edit today) => today.follow(scans_at([(0, "1"), (30, "4")]), shots_at([8])))
