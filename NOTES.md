@@ -7,7 +7,6 @@
 - **Should the limit on pauses follow the pace?** It does, unless `--pause` is given, since 10 seconds let missed scans through on quick days. That costs some needless flags in a slow class that's next to a quick one.
 - **Do matches that nobody confirmed get saved?** No. Their children go on the retake list as "not confirmed", since a wrong photo sent home is worse than a second look.
 - **What if the camera uses a shot number twice,** as after a change of memory card? The later shot is skipped and reported, since a number can only go to one child. A child whose shots are all skipped is flagged as having no shots. If the camera starts again from 1, that can be every child for hours, and no key can match those shots. The alternative is to know a shot by its number and its time.
-- **Should a typed difference be checked against the logs?** It's trusted, even when the estimate is sure of another. So a slip of the sign lets `a` confirm about one sitting in five with the wrong child's shots. The alternative is to warn, or to hold `a` back, while they disagree.
 - **Should `a` refuse a class that still has children to go?** It doesn't, since somebody is often absent. About one missed scan in 500 raised no flag on made-up days, and then the child who's "to go" is the only sign.
 - **Will anybody change a clock during the day?** It's assumed to be rare. A change in the first or the latest ten or so children is often missed, and `a` can then confirm wrong shots. Afterward, sittings that weren't confirmed before the new difference was typed are matched by the wrong one. The alternative is a difference for each part of the day.
 - **Can the logs hold lines from an earlier day?** They have no dates, so such a shot goes to whoever sat at that time today, and such a scan can be taken for the latest card. Start each day with empty logs, or they'll need dates.
@@ -15,10 +14,11 @@
 ## Rules that must always hold
 1. No shot is assigned to two children.
 2. A shot too close to a card change waits for a person to decide.
-3. A confirmed match never moves when the clock estimate changes, or when the logs do.
+3. A confirmed match never moves when the clock estimate changes, when the logs do, or when they begin or cease to disagree with a typed difference.
 4. No child is forgotten: each one has a confirmed shot or is on the retake list.
 5. The monitor says when it's only guessing at the clocks, and never confirms a guess in bulk.
 6. What I've decided is still there after a crash or a restart.
+7. `a` never confirms anything while the logs are sure of a difference more than 10 seconds from the one in use.
 
 ## Other rules
 - A shot also waits if it comes before the first card, or is in a run of shots that a card change falls inside. A run's shots are at most twice the margin apart.

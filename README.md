@@ -56,7 +56,9 @@ A missed scan shows only as a pause or a long sitting. A pause is flagged if it'
 | `l`, `?` | List the logs' problems, or the keys |
 | `w`, `q` | Save the lists, or save them and quit |
 
-The estimate comes from the rhythm of the two logs, and usually takes 10 to 25 children to become sure. It takes longer, or never does, if every child takes about as long. Until then sittings say `~ guess`, and you can compare the two clocks and press `c`. What you type is trusted, so check its sign. Set the clocks before the first child, or leave them alone: one difference has to serve the whole day.
+The estimate comes from the rhythm of the two logs, and usually takes 10 to 25 children to become sure. It takes longer, or never does, if every child takes about as long. Until then sittings say `~ guess`, and you can compare the two clocks and press `c`. While the estimate isn't sure, what you type is trusted, so check its sign. Whenever the estimate is sure and more than 10 seconds from what you typed, the top line warns and shows both. Your difference then stays in use, but as a guess, so `a` confirms nothing. Shots that you confirmed before the warning came stay where they are, so check them.
+
+Set the clocks before the first child, or leave them alone: one difference has to serve the whole day.
 
 ## What's proved
 The proofs start from the roster, the log entries and the options as they were read, and from the action that a key calls. They end at the sittings that the screen draws, and at the rows of the two lists.
@@ -64,7 +66,7 @@ The proofs start from the roster, the log entries and the options as they were r
 - **No shot is assigned to two children.** No shot number is listed twice in the sittings, or in the matches. The matches are exactly the confirmed shots, each with the card that it was confirmed for. Once a card has been scanned, every logged shot is in a sitting, or is set aside because its number stands for another shot.
 - **A shot too close to a card change waits.** By the logged times and the clock difference in use, a suggested shot is more than the margin after its card, and no other child's card comes between them or within the margin after it. Enter and `a` confirm only such shots. A split takes no shot that waits, apart from the one that you chose. A sitting with a shot that waits is flagged.
 - **A confirmed match never moves.** New or rewritten logs, a new estimate, a typed difference and a mark for a retake change no shot's decision. Nor do Enter and `a`, once it has one. A confirmed shot is always listed under its own child. `[`, `k`, `]` and `x` change only the selected shot, and `o` only the selected sitting's. `s` takes shots from one sitting, and gives them only to the chosen child. `u` brings back the decisions from before the last change.
-- **A guess is never confirmed in bulk.** Until the estimate is sure or a difference is typed in, no sitting is ready and `a` changes nothing. `a` only ever confirms the ready sittings of the selected class, and Enter only the selected sitting.
+- **A guess is never confirmed in bulk.** Until the estimate is sure or a difference is typed in, no sitting is ready and `a` changes nothing. The same goes while the estimate is sure of a difference more than 10 seconds from the typed one. `a` only ever confirms the ready sittings of the selected class, and Enter only the selected sitting.
 - **No child is forgotten.** Each card on the roster or in the scanner's log is in the matches or on the retake list, and each marked card is on the retake list.
 - **Saved decisions read back as they were.** That's proved of their JSON. That the file is written, and is still there at the next start, is only tested.
 

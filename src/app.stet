@@ -189,6 +189,8 @@ pub fn App.confirm_class(edit self) {
     @rule(rulings, notice)
   } else if @today.is_clock_sure() {
     @notice = :refused("No sitting in {class} is ready.")
+  } else if @today.rival_estimate() is not none {
+    @notice = :refused("The logs disagree with the typed difference. Press c to mend or clear it.")
   } else {
     @notice = :refused("The clocks aren't lined up yet. Confirm one at a time, or press c.")
   }

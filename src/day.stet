@@ -3,12 +3,15 @@
 part day_rules
 
 import ./clocks { Estimate }
-import ./daytime
+import ./daytime { Millis }
 import ./decisions { CardChange, Change, Decisions }
 import ./lineup { Evidence }
 import ./logs { Scan, Shot }
 import ./roster { Roster }
 import ./sittings { Context, Limits, Sitting }
+
+// A typed difference that's further than this from a sure estimate is probably a slip.
+const max_disagreement = 10_000
 
 pub type Day {
   pub readonly roster: Roster,
@@ -101,14 +104,30 @@ pub fn Day.undo(edit self) -> Bool {
   true
 }
 
+// A typed difference that the logs disagree with stays in use, but only as a guess.
 pub fn Day.is_clock_sure(self) -> Bool {
   claim result == is_settled(@decisions, @estimate)
 
   is_sure(@decisions, @estimate)
 }
 
+// Returns the estimate if it's sure, and the typed difference is too far from it.
+pub fn Day.rival_estimate(self) -> Millis? {
+  estimate = try @estimate
+  if disagree(try @decisions.camera_ahead, estimate) { estimate.camera_ahead } else { none }
+}
+
 fn is_sure(decided: Decisions, estimate: Estimate?) -> Bool {
-  decided.camera_ahead is not none or estimate?.certainty == :sure
+  if decided.camera_ahead is some(typed) {
+    not (estimate is some(found) and disagree(typed, found))
+  } else {
+    estimate?.certainty == :sure
+  }
+}
+
+fn disagree(typed: Millis, estimate: Estimate) -> Bool {
+  estimate.certainty is :sure
+    and daytime.shorter_way(typed - estimate.camera_ahead).abs() > max_disagreement
 }
 
 fn estimate_from(scans: [Scan], shots: [Shot]) -> Estimate? {

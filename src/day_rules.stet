@@ -15,16 +15,22 @@ pub spec fn evidence_of(
 
 // Whether the clock difference is more than a guess.
 pub spec fn is_settled(decided: Decisions, estimate: Estimate?) -> Bool {
-  decided.camera_ahead is not none or (estimate is some(found) and found.certainty is :sure)
+  if estimate is some(found) and found.certainty is :sure {
+    not are_far_apart(decided.camera_ahead else found.camera_ahead, found.camera_ahead)
+  } else {
+    decided.camera_ahead is not none
+  }
 }
 
-// Whether the logs are sure of a difference that's more than 10 seconds from the one in use,
-// whichever way you go around the clock.
+// By more than 10 seconds, whichever way you go around the clock.
+spec fn are_far_apart(a: Int, b: Int) -> Bool { 10_000 < (a - b).abs() < daytime.full_day - 10_000 }
+
+// Whether the logs are sure of a difference that's far from the one in use.
 pub spec fn defies_the_logs(today: Day) -> Bool {
   evidence = evidence_of(today.scans, today.shots, today.decisions, today.estimate, today.limits)
   today.estimate is some(found)
     and found.certainty is :sure
-    and 10_000 < (evidence.camera_ahead - found.camera_ahead).abs() < daytime.full_day - 10_000
+    and are_far_apart(evidence.camera_ahead, found.camera_ahead)
 }
 
 // A confirmed shot is under its own child, and a doubtful one isn't suggested.

@@ -113,6 +113,7 @@ type Event =
 data Seen {
   bulk_confirmations: Int = 0,
   guesses_refused: Int = 0,
+  disputes_refused: Int = 0,
   sure_estimates_moved: Int = 0,
   decided_numbers_reused: Int = 0,
   restarts_with_splits: Int = 0,
@@ -181,6 +182,14 @@ fn is_near_other_card(today: Day, shot: Shot, card: Str) -> Bool {
   )
 }
 
+// The differences on these days are a few minutes, so neither goes around the clock.
+fn is_disputed(today: Day) -> Bool {
+  today.decisions.camera_ahead is some(typed)
+    and today.estimate is some(found)
+    and found.certainty is :sure
+    and (typed - found.camera_ahead).abs() > 10_000
+}
+
 fn Run.check(edit self, event: Event, edit seen: Seen) {
   before = copy @monitor.state.today.value
   @carry_out(event)
@@ -204,7 +213,9 @@ fn Run.check(edit self, event: Event, edit seen: Seen) {
   }
 
   // A guess is shown as one, and isn't confirmed in bulk.
-  is_guess = after.decisions.camera_ahead is none and after.estimate?.certainty != :sure
+  is_guess = is_disputed(after)
+    or (after.decisions.camera_ahead is none and after.estimate?.certainty != :sure)
+  expect is_disputed(after) == screen.contains("Logs say")
   expect is_guess != (screen.contains("Camera about") or screen.contains("set by hand"))
   if is_guess and event is :press(:confirm_class) { expect after.decisions == before.decisions }
 
@@ -224,6 +235,7 @@ fn Seen.note(edit self, event: Event, before: Day, after: Day) {
   if event is :press(:confirm_class) {
     if after.decisions != decided { @bulk_confirmations += 1 }
     if before.sittings.any(sitting => sitting.state is :guess) { @guesses_refused += 1 }
+    if is_disputed(before) { @disputes_refused += 1 }
   }
 
   if decided.camera_ahead is none
@@ -290,5 +302,5 @@ test "the rules hold on long runs, which reach each of the hard cases" {
 
   expect seen.bulk_confirmations >= 10 and seen.guesses_refused >= 10
   expect seen.sure_estimates_moved >= 10 and seen.restarts_with_splits >= 10
-  expect seen.decided_numbers_reused >= 5
+  expect seen.decided_numbers_reused >= 5 and seen.disputes_refused >= 5
 }

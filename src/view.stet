@@ -92,11 +92,7 @@ fn header(today: Day) {
   flags = today.sittings.count(sitting => sitting.state.is_flagged)
   ui.row(gap: 2, padding: (1, 0), () => {
     ui.label("Picture Day", style: Style { bold: true })
-    ui.label(
-      clock_text(today),
-      style: if today.is_clock_sure() { Style {} } else { doubtful },
-      width: :fill,
-    )
+    ui.label(clock_text(today), style: clock_style(today), width: :fill)
     if flags > 0 {
       ui.label(" {flags} to check ", style: Style { ..doubtful, reverse: true })
     } else {
@@ -105,8 +101,18 @@ fn header(today: Day) {
   })
 }
 
+fn clock_style(today: Day) -> Style {
+  if today.rival_estimate() is not none { return bad }
+  if today.is_clock_sure() { Style {} } else { doubtful }
+}
+
 fn clock_text(today: Day) -> Text {
   if today.decisions.camera_ahead is some(typed) {
+    // With the two longest differences, this only just fits in 80 columns.
+    if today.rival_estimate() is some(found) {
+      return "Typed {difference(typed)}? Logs say {difference(found)}"
+    }
+
     return "Camera {difference(typed)}, set by hand"
   }
 

@@ -1,4 +1,5 @@
-import ./helpers { follow_simulated, scans_at, shots_at, simulate_day, small_day }
+import ./helpers { follow_simulated, scans_at, second, shots_at, simulate_day, small_day }
+import ./logs { Scan }
 import ./session { Monitor }
 
 const up = "\x1b[A"
@@ -79,6 +80,35 @@ test "whatever is typed, the top line warns and a holds back just if the logs ar
       expect monitor.state.today.is_clock_sure()
     }
   }
+}
+
+test "the warning is whole at 80 columns, with the longest differences and a thousand flags" {
+  made = simulate_day(1, 50, -11h)
+  var today = follow_simulated(made, 50)
+  expect today.is_clock_sure()
+  today.apply(:set_clock(-43_199_000))
+
+  // These cards come too fast to count in the estimate.
+  today.follow(
+    made.scans + List.filled_by(1000, i => Scan { at: second(9000), card: "x{i}" }),
+    made.shots,
+  )
+  found = today.estimate?.camera_ahead else panic("both logs have lines")
+  var monitor = Monitor(today)
+  expect today.sittings.count(sitting => sitting.state.is_flagged) >= 1000
+  expect has_line(monitor.press(""), ["Typed 11:59:59 behind? Logs say {difference(found)}"])
+}
+
+test "while the logs disagree, the typed difference is a guess that Enter can confirm" {
+  var monitor = Monitor(follow_simulated(simulate_day(1, 50, 187s), 50))
+  _ = monitor.press("c2:55\r")
+  today = copy monitor.state.today.value
+  row = today.sittings.find_where(sitting => sitting.state is :guess) else panic("some fit")
+  monitor.state.select_row(row)
+  expect today.sittings[row].shots[0].time - today.sittings[row].time
+    == daytime.between(today.sittings[row].change.at, today.sittings[row].shots[0].shot.at)
+      - 175_000
+  expect monitor.press("\r").contains("Confirmed")
 }
 
 test "a new card moves the selection only if that's on the last row" {

@@ -84,8 +84,8 @@ fn clock_dialog(edit app: App) {
   )
 }
 
-// A difference that's typed in is trusted, so one that may be wrong isn't offered without a
-// warning.
+// While the estimate isn't sure, whatever is typed in is trusted. So a difference that may be wrong
+// isn't offered without a warning.
 fn estimate_advice(estimate: Estimate) -> Text {
   found = difference(estimate.camera_ahead)
   match estimate.certainty {
