@@ -495,3 +495,102 @@ test "whatever was decided is there after a crash" (presses: FewKeys, is_power_c
 fn saved_in(folder: Str) -> Decisions {
   json.decode_saved<Decisions>(read_file("{folder}/decisions.json") else panic("it was saved"))
 }
+
+const first_shots = "09:00:08 0001\n09:00:11 0002\n09:00:38 0003\n"
+const repeated_shots = "09:10:08 0001\n09:10:11 0002\n"
+
+const first_matches =
+  no_matches + "0001,09:00:08,1,Ann,A\r\n0002,09:00:11,1,Ann,A\r\n0003,09:00:38,2,Bo,A\r\n"
+
+// The memory card is changed between Bo and Chloé.
+fn with_new_card(scene: fn()) {
+  files: [(Str, [u8])] = [
+    ("roster.csv", "card,name,class\n1,Ann,A\n2,Bo,A\n3,Chloé,A\n4,Dev,A\n"),
+    ("scans.log", "09:00:00 1\n09:00:30 2\n09:10:00 3\n09:10:30 4\n"),
+    ("shots.log", first_shots),
+  ]
+
+  scenarios.run(main, autostart: false, files: files, scene)
+}
+
+fn start_with_clocks_agreed() -> HostProcess {
+  process = start_monitor()
+  process.type_text("c0\r")
+  expect shows(process, "set by hand")
+  process
+}
+
+// Whether a line of the screen has these words in a row, however they're spaced.
+fn shows_row(process: HostProcess, words: Str) -> Bool {
+  becomes_true(
+    2s,
+    () => screen(process).lines().any(line => line.words().list().join(" ").contains(words)),
+  )
+}
+
+test "after a new memory card, shots with the same numbers are matched" with scenarios {
+  with_new_card(() => {
+    process = start_with_clocks_agreed()
+    append("shots.log", repeated_shots)
+    expect shows_row(process, "Chloé A 2 · ready")
+    expect shows(process, "l lists 1") and shows(process, "numbers repeat from 09:10:08")
+    process.type_text("a")
+    expect shows(process, "Confirmed 5 shots")
+    process.type_text("w")
+    expect shows(process, "Saved 5 matched shots and 1 retake.")
+    expect shows(process, "tell those photos apart by camera time.")
+    expect read_file("out/matches.csv")
+      == first_matches + "0001,09:10:08,3,Chloé,A\r\n0002,09:10:11,3,Chloé,A\r\n"
+    expect read_file("out/retakes.csv") == "\u{feff}card,name,class,reason\r\n4,Dev,A,no shots\r\n"
+    quit(process)
+  })
+}
+
+test "shots that share a number are decided, undone and saved apart" with scenarios {
+  with_new_card(() => {
+    append("shots.log", repeated_shots)
+    first = start_with_clocks_agreed()
+    first.type_text("a\x1b[H\x1b[B\x1b[Bx")
+    expect shows_row(first, "0001✗ 0002✓") and shows_row(first, "Ann A 2 ✓ confirmed")
+    first.type_text("\x1b[Ho")
+    expect shows_row(first, "Ann A 2 · ready") and shows_row(first, "Chloé A 1 ✓ confirmed")
+    first.type_text("u")
+    quit(first)
+
+    second = start_monitor()
+    second.type_text("\x1b[H\x1b[B\x1b[B")
+    expect shows_row(second, "0001✗ 0002✓")
+    quit(second)
+    expect read_file("out/matches.csv") == first_matches + "0002,09:10:11,3,Chloé,A\r\n"
+  })
+}
+
+test "within 60 seconds, a number is the same photo logged twice" with scenarios {
+  with_new_card(() => {
+    process = start_with_clocks_agreed()
+    append("shots.log", "09:01:08 0001\n")
+    expect shows(process, "skipped 0001 at 09:01:08") and shows(process, "l lists 1")
+    expect shows_row(process, "Bo A 1")
+    write_file("shots.log", first_shots + "09:01:09 0001\n")
+    expect shows_row(process, "Bo A 2") and not screen(process).contains("skipped")
+    quit(process)
+  })
+}
+
+test "a number is skipped while the log has lost the line that was decided" with scenarios {
+  with_new_card(() => {
+    process = start_with_clocks_agreed()
+    process.type_text("a")
+    expect shows(process, "Confirmed 3 shots")
+    write_file("shots.log", "09:10:08 0001\n")
+    expect shows(process, "l lists 2") and shows_row(process, "Chloé A 0 ! no shots")
+    process.type_text("wl")
+    expect shows(process, "skipped 0001 at 09:10:08")
+    process.type_text("\x1b")
+    expect shows(process, "Saved 3") and not screen(process).contains("camera time")
+    expect read_file("out/matches.csv") == first_matches
+    write_file("shots.log", first_shots + "09:10:08 0001\n")
+    expect shows_row(process, "Chloé A 1 · ready")
+    quit(process)
+  })
+}
