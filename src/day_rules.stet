@@ -49,7 +49,7 @@ spec fn lists_no_shot_twice(all: [Sitting]) -> Bool {
 }
 
 // Each card has a sitting, and each confirmed shot is listed. Once a card has been scanned, so is
-// every shot in the log, unless it's set aside because its number is taken.
+// every shot in the log, unless it's set aside because it may be another shot's photo.
 spec fn leaves_nothing_out(all: [Sitting], reused: [Shot], evidence: Evidence) -> Bool {
   (every scan in evidence.scans {
     any sitting in all { sitting.child.card == scan.card }
@@ -65,7 +65,7 @@ spec fn leaves_nothing_out(all: [Sitting], reused: [Shot], evidence: Evidence) -
       }
     })
     and every shot in reused {
-      lineup.is_number_taken(shot, evidence.shots, evidence.decisions)
+      lineup.may_be_duplicate(shot, evidence.shots, evidence.decisions)
     }
 }
 

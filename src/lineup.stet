@@ -36,7 +36,7 @@ pub fn line_up(evidence: Evidence) -> (List<Group>, List<Shot>) {
     }
   }
 
-  claim every shot in result.1 { is_number_taken(shot, evidence.shots, evidence.decisions) }
+  claim every shot in result.1 { may_be_duplicate(shot, evidence.shots, evidence.decisions) }
   claim every number, decision in evidence.decisions.shots {
     if decision.verdict is :confirmed(_) {
       any group in result.0 {
@@ -112,10 +112,18 @@ spec fn is_known(change: CardChange, scans: [Scan], decisions: Decisions) -> Boo
     or any _, decision in decisions.shots { decision.verdict == :confirmed(change) }
 }
 
-// Whether the shot's number also stands for a shot at another time.
-pub spec fn is_number_taken(shot: Shot, logged: [Shot], decisions: Decisions) -> Bool {
-  (decisions.shots.get(shot.number) is some(decision) and decision.at != shot.at)
-    or any other in logged { other.number == shot.number and other.at != shot.at }
+// Whether the line may be another shot's photo, logged again or with its time rewritten.
+pub spec fn may_be_duplicate(shot: Shot, logged: [Shot], decisions: Decisions) -> Bool {
+  (any other in logged { other != shot and is_same_photo(other, shot) })
+    or (decisions.shots.get(shot.number) is some(decision)
+      and decision.at != shot.at
+      and not logged.has(Shot { at: decision.at, number: shot.number }))
+}
+
+// The two have one number, and are at most 60 seconds apart, whichever way you go around the clock.
+pub spec fn is_same_photo(a: Shot, b: Shot) -> Bool {
+  apart = (a.at.ms_since_midnight() - b.at.ms_since_midnight()).abs()
+  a.number == b.number and (apart <= 60_000 or apart >= full_day - 60_000)
 }
 
 fn camera_time(change: CardChange, camera_ahead: Millis) -> TimeOfDay {
@@ -169,7 +177,7 @@ fn distinct_shots(logged: [Shot], decisions: Decisions) -> (List<Shot>, List<Sho
   claim every number: Text { result.0.count(shot => shot.number == number) <= 1 }
   claim every shot in result.0 { logged.has(shot) or decisions.shots.has(shot.number) }
   claim every shot in logged { result.0.has(shot) or result.1.has(shot) }
-  claim every shot in result.1 { is_number_taken(shot, logged, decisions) }
+  claim every shot in result.1 { may_be_duplicate(shot, logged, decisions) }
   claim every number, _ in decisions.shots {
     any shot in result.0 { shot.number == number }
   }
