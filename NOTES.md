@@ -6,15 +6,14 @@
 - **How close is too close, and how long is too long?** Within 3 seconds of a card change; over 45 seconds, or with a pause of over 10 (or twice the limit before the first shot). These are guesses, so each is an option.
 - **Should the limit on pauses follow the pace?** It does, unless `--pause` is given, since 10 seconds let missed scans through on quick days. That costs some needless flags in a slow class that's next to a quick one.
 - **Do matches that nobody confirmed get saved?** No. Their children go on the retake list as "not confirmed", since a wrong photo sent home is worse than a second look.
-- **What if the camera uses a shot number twice,** as after a change of memory card? The later shot is skipped and reported, since a number can only go to one child. A child whose shots are all skipped is flagged as having no shots. If the camera starts again from 1, that can be every child for hours, and no key can match those shots. The alternative is to know a shot by its number and its time.
 - **Should `a` refuse a class that still has children to go?** It doesn't, since somebody is often absent. About one missed scan in 500 raised no flag on made-up days, and then the child who's "to go" is the only sign.
 - **Will anybody change a clock during the day?** It's assumed to be rare. A change in the first or the latest ten or so children is often missed, and `a` can then confirm wrong shots. Afterward, sittings that weren't confirmed before the new difference was typed are matched by the wrong one. The alternative is a difference for each part of the day.
 - **Can the logs hold lines from an earlier day?** They have no dates, so such a shot goes to whoever sat at that time today, and such a scan can be taken for the latest card. Start each day with empty logs, or they'll need dates.
 
 ## Rules that must always hold
-1. No shot is assigned to two children.
+1. No shot is assigned to two children, and deciding one shot never changes another that only shares its number.
 2. A shot too close to a card change waits for a person to decide.
-3. A confirmed match never moves when the clock estimate changes, when the logs do, or when they begin or cease to disagree with a typed difference.
+3. A confirmed match never moves when the clock estimate changes, when the logs do, when they begin or cease to disagree with a typed difference, or when its number is used again.
 4. No child is forgotten: each one has a confirmed shot or is on the retake list.
 5. The monitor says when it's only guessing at the clocks, and never confirms a guess in bulk.
 6. What I've decided is still there after a crash or a restart.
@@ -34,6 +33,7 @@
 - One clock difference applies to the whole day. If part of the day fits another, or a log goes back and covers the same time again, the estimate stays a guess. After a device's clock is changed, confirm the earlier sittings, and then type in the new difference. A typed difference stays until it's cleared.
 - Times have no dates. Either clock may pass midnight, but the day has to end within 12 hours of the first scan.
 - A log's blank lines and lines that begin with # are ignored. A damaged line is skipped and reported, and a last line isn't read until it has its line ending.
+- A line's 60 seconds are measured from the shots with its number, the shorter way around the clock, and not from lines that were skipped. A decided shot is never the one that's skipped, wherever its line is. A discarded shot counts as decided.
 - A log that's missing is reported, ahead of any other problem, and waited for. One that's rewritten is read afresh, but confirmed matches stay. The roster is read only at the start.
 - Undo goes back to when the program was started.
 - Both lists are also saved after Ctrl-C or a signal. They're saved one after the other, so after a crash, save again.

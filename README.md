@@ -43,6 +43,11 @@ Decisions are saved within a quarter of a second, so after a crash, run the same
 ## Missed scans
 A missed scan shows only as a pause or a long sitting. A pause is flagged if it's over 10 seconds, or at least half the usual time from one child's last shot to the next one's first. If a child whose scan was missed sits down faster than that, their shots look like the previous child's, and `a` confirms them for that child. The same can happen if the previous child had no shots at all. So check who's still "to go" before the class leaves. `--pause` sets a fixed limit whatever the pace, so keep it below the quickest change of child.
 
+## A new memory card
+The camera may start its numbers again, so a shot is known by its number and its camera time together. A line that's more than 60 seconds from every earlier shot with its number is another shot. At 60 seconds or less, it's the same photo logged twice, and is skipped and reported. An identical line counts once.
+
+**Keep one log for the whole day.** If the log has lost a decided shot's line, an undecided line with that number may be the same photo with its time rewritten. So it's skipped and reported until the lost line is put back.
+
 ## Keys
 | Key | What it does |
 |-|-|
@@ -63,12 +68,12 @@ Set the clocks before the first child, or leave them alone: one difference has t
 ## What's proved
 The proofs start from the roster, the log entries and the options as they were read, and from the action that a key calls. They end at the sittings that the screen draws, and at the rows of the two lists.
 
-- **No shot is assigned to two children.** No shot number is listed twice in the sittings, or in the matches. The matches are exactly the confirmed shots, each with the card that it was confirmed for. Once a card has been scanned, every logged shot is in a sitting, or is set aside because its number stands for another shot.
+- **No shot is assigned to two children.** No shot is listed twice in the sittings, or in the matches. An undecided shot is only listed if it's more than 60 seconds from every other listed or decided shot with its number, and the log still has those that are decided. The matches are exactly the confirmed shots, each with the card that it was confirmed for. Once a card has been scanned, every logged shot is in a sitting, or is skipped. It's only skipped if another line with its number is within 60 seconds, or the log has lost a decided shot with that number.
 - **A shot too close to a card change waits.** By the logged times and the clock difference in use, a suggested shot is more than the margin after its card, and no other child's card comes between them or within the margin after it. Enter and `a` confirm only such shots. A split takes no shot that waits, apart from the one that you chose. A sitting with a shot that waits is flagged.
-- **A confirmed match never moves.** New or rewritten logs, a new estimate, a typed difference and a mark for a retake change no shot's decision. Nor do Enter and `a`, once it has one. A confirmed shot is always listed under its own child. `[`, `k`, `]` and `x` change only the selected shot, and `o` only the selected sitting's. `s` takes shots from one sitting, and gives them only to the chosen child. `u` brings back the decisions from before the last change.
+- **A confirmed match never moves.** New or rewritten logs, a new estimate, a typed difference and a mark for a retake change no shot's decision. Nor do Enter and `a`, once it has one. A confirmed shot is always listed under its own child. `[`, `k`, `]` and `x` change only the selected shot, and not another with its number, and `o` only the selected sitting's. `s` takes shots from one sitting, and gives them only to the chosen child. `u` brings back the decisions from before the last change.
 - **A guess is never confirmed in bulk.** Until the estimate is sure or a difference is typed in, no sitting is ready and `a` changes nothing. The same goes while the estimate is sure of a difference more than 10 seconds from the typed one. `a` only ever confirms the ready sittings of the selected class, and Enter only the selected sitting.
 - **No child is forgotten.** Each card on the roster or in the scanner's log is in the matches or on the retake list, and each marked card is on the retake list.
-- **Saved decisions read back as they were.** That's proved of their JSON. That the file is written, and is still there at the next start, is only tested.
+- **Saved decisions read back as they were.** That's proved of their JSON. That the file is written, and is still there at the next start, is only tested. So is reading a file from before numbers could repeat.
 
 The proofs are about calls that return, so they don't rule out a crash, and they assume that the clock estimate returns. None of these rules relies on a check at run time.
 

@@ -1,5 +1,5 @@
 import ./day { Day }
-import ./helpers { Mishap, Pace, empty_day, follow_simulated, simulate_day, small_day }
+import ./helpers { Mishap, Pace, empty_day, follow_simulated, shots_at, simulate_day, small_day }
 import ./sittings { Limits }
 
 // Such as "Ann confirmed s8 s11".
@@ -84,8 +84,8 @@ fn confirm_days(paces: [Pace], mishaps: [Mishap], limits: Limits = Limits {}) ->
       today.apply(:rule(confirm_ready(today.sittings, "Class {class}")))
     }
 
-    for number, decision in today.decisions.shots {
-      is_right = decision.verdict is :confirmed(change) and change.card == made.subjects[number]
+    for shot, verdict in today.decisions.shots {
+      is_right = verdict is :confirmed(change) and change.card == made.subjects[shot.number]
       if is_right { tally.right += 1 } else { tally.wrong += 1 }
     }
   }
@@ -117,7 +117,7 @@ test "at a quick pace, a split stops at a pause that could hide a third child" {
   var today = small_day(cards, [4, 14, 24, 34, 44, 54, 61, 62, 69])
   split_off(edit today, 5, 1, "2")
   expect summary(today)[5..] == ["Ann ready s54", "Ben long s61 s62 s69"]
-  expect today.decisions.shots.keys() == ["s61", "s62"]
+  expect today.decisions.shots.keys() == shots_at([61, 62])
 }
 
 test "a clock that was changed after the first class doesn't get that class confirmed wrongly" {

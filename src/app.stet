@@ -3,6 +3,7 @@ import ./actions
 import ./day { Day }
 import ./daytime
 import ./decisions { Decisions, Ruling, Verdict }
+import ./logs { Shot }
 import ./progress { Class }
 import ./roster { Child }
 import ./sittings { Sitting }
@@ -44,8 +45,8 @@ pub type App {
     decisions.same_verdicts(@today.decisions, old @today.decisions)
   }
 
-// The logs are still followed under a dialog, so a split names its shot by number.
-pub type Dialog = split(number: Text, candidates: Frozen<List<Child>>) | clock | problems | keys
+// The logs are still followed under a dialog, so a split holds its shot and not a position.
+pub type Dialog = split(shot: Shot, candidates: Frozen<List<Child>>) | clock | problems | keys
 
 // The answer to the last action, which is shown for a few seconds.
 pub type Notice = done(Text) | refused(Text)
@@ -63,12 +64,12 @@ pub fn App.new(take today: Day) -> App {
 }
 
 fn find_conflicts(today: Day) -> List<Text> {
-  var conflicts = today.reused_numbers.map(shot => {
+  var conflicts = today.skipped.map(shot => {
     "Shots: skipped {shot.number} at {shot.at}, since that number is already used"
   })
 
-  logged = Set.of(today.shots.map(shot => (copy shot.number, shot.at)))
-  strays = today.decisions.shots.count((number, decision) => not logged.has((number, decision.at)))
+  logged = Set.of(today.shots)
+  strays = today.decisions.shots.count((shot, _) => not logged.has(shot))
   if strays > 0 {
     conflicts.push("The log lacks {strays} of the decided shots. Are these another day's results?")
   }
@@ -110,11 +111,10 @@ pub fn App.update(edit self, change: nonblocking fn(edit Day)) {
 
   if before.sittings.get(@row) is some(was)
       and @today.sittings.find_where(sitting => sitting.change == was.change) is some(row) {
-    number = was.shots.get(@shot)?.shot.number
+    shot = was.shots.get(@shot)?.shot
     sitting = @today.sittings[row]
     @row = row
-    @shot =
-      sitting.shots.find_where(placed => placed.shot.number == number) else sitting.first_doubt()
+    @shot = sitting.shots.find_where(placed => placed.shot == shot) else sitting.first_doubt()
   } else {
     (@row, @shot) = (@today.sittings.size, 0)
     if before.sittings.size != @today.sittings.size { @select_class_of_row() }
@@ -138,18 +138,18 @@ fn App.rule(edit self, take rulings: List<Ruling>, take notice: Text) {
   @notice = :done(notice)
 }
 
-// Whether a shot with this number is listed in the sitting.
-spec fn holds(sitting: Sitting, number: Text) -> Bool {
-  any placed in sitting.shots { placed.shot.number == number }
+// Whether the shot is listed in the sitting.
+spec fn holds(sitting: Sitting, shot: Shot) -> Bool {
+  any placed in sitting.shots { placed.shot == shot }
 }
 
 pub fn App.confirm(edit self) {
   claim day.confirms_only_clear_shots(old @today.value, @today.decisions)
 
   // This works on a guess too, so it has to keep to the sitting that the person is looking at.
-  claim every number: Text {
-    @today.decisions.verdict(number) == (old @today).decisions.verdict(number)
-      or ((old @today).sittings.get(old @row) is some(sitting) and holds(sitting, number))
+  claim every shot: Shot {
+    @today.decisions.verdict(shot) == (old @today).decisions.verdict(shot)
+      or ((old @today).sittings.get(old @row) is some(sitting) and holds(sitting, shot))
   }
 
   sitting = @selected() else return
@@ -173,12 +173,12 @@ pub fn App.confirm_class(edit self) {
   claim if day.defies_the_logs(old @today.value) { identical(@today, old @today) }
 
   // Nor is a sitting that's flagged, or another class's.
-  claim every number: Text {
-    @today.decisions.verdict(number) == (old @today).decisions.verdict(number)
+  claim every shot: Shot {
+    @today.decisions.verdict(shot) == (old @today).decisions.verdict(shot)
       or any sitting in (old @today).sittings {
         sitting.state is :ready
           and sitting.child.class == (old @classes)[old @class].name
-          and holds(sitting, number)
+          and holds(sitting, shot)
       }
   }
 
@@ -216,11 +216,11 @@ pub fn App.discard_shot(edit self) {
 }
 
 spec fn decides_only_selected(before: App, after: Decisions) -> Bool {
-  every number: Text {
-    after.verdict(number) == before.today.decisions.verdict(number)
+  every shot: Shot {
+    after.verdict(shot) == before.today.decisions.verdict(shot)
       or (before.today.sittings.get(before.row) is some(sitting)
         and sitting.shots.get(before.shot) is some(placed)
-        and placed.shot.number == number)
+        and placed.shot == shot)
   }
 }
 
@@ -233,11 +233,11 @@ fn App.decide_shot(edit self, take verdict: Verdict, outcome: Str) {
 }
 
 pub fn App.reopen(edit self) {
-  claim every number: Text {
-    @today.decisions.verdict(number) == (old @today).decisions.verdict(number)
-      or (@today.decisions.verdict(number) is none
+  claim every shot: Shot {
+    @today.decisions.verdict(shot) == (old @today).decisions.verdict(shot)
+      or (@today.decisions.verdict(shot) is none
         and (old @today).sittings.get(old @row) is some(sitting)
-        and holds(sitting, number))
+        and holds(sitting, shot))
   }
 
   sitting = @selected() else return
@@ -275,36 +275,36 @@ pub fn App.begin_split(edit self) {
     (attendee.stage is :unconfirmed | :confirmed, attendee.child.class != sitting.child.class)
   })
 
-  @open(:split(placed.shot.number, Frozen.of(likeliest.map(attendee => attendee.child))))
+  @open(:split(placed.shot, Frozen.of(likeliest.map(attendee => attendee.child))))
 }
 
-pub fn App.split(edit self, number: Str, child: Child) {
+pub fn App.split(edit self, shot: Shot, child: Child) {
   // Of the shots that wait, only the one that was chosen is decided, and none goes to another
   // child.
-  claim every other: Text {
+  claim every other: Shot {
     verdict = @today.decisions.verdict(other)
     verdict == (old @today).decisions.verdict(other)
       or (verdict is some(:confirmed(change))
         and change.card == child.card
-        and (other == number or day.is_matched(old @today.value, other)))
+        and (other == shot or day.is_matched(old @today.value, other)))
   }
 
   // It keeps to the sitting that the chosen shot is in.
-  claim every other: Text {
+  claim every other: Shot {
     @today.decisions.verdict(other) == (old @today).decisions.verdict(other)
-      or any sitting in (old @today).sittings { holds(sitting, number) and holds(sitting, other) }
+      or any sitting in (old @today).sittings { holds(sitting, shot) and holds(sitting, other) }
   }
 
   @dialog = none
   today = copy @today
   for sitting in today.sittings {
-    first = sitting.shots.find_where(placed => placed.shot.number == number) else continue
+    first = sitting.shots.find_where(placed => placed.shot == shot) else continue
     rulings = actions.split(sitting, first, child.card)
     notice = "Split off {rulings.size.with_noun("shot", "shots")} for {child.name}."
     return @rule(rulings, notice)
   }
 
-  @notice = :refused("Shot {number} is no longer in the log.")
+  @notice = :refused("Shot {shot.number} is no longer in the log.")
 }
 
 // With nothing typed, this goes back to the estimate.

@@ -21,8 +21,8 @@ pub type Day {
   pub readonly shots: List<Shot> = [],
   pub readonly estimate: Estimate? = none,
   pub readonly sittings: List<Sitting> = [],
-  // Shots that are left out, because their number already stands for a shot at another time.
-  pub readonly reused_numbers: List<Shot> = [],
+  // Lines of the camera's log that are left out, because they may be other shots' photos.
+  pub readonly skipped: List<Shot> = [],
   pub readonly is_chair_taken: Bool = false,
   undoing: List<Change> = [],
   // The decisions as they were before each change that can still be undone.
@@ -31,9 +31,10 @@ pub type Day {
   // Whatever has happened, the sittings agree with the logs, the clocks and the decisions.
   claim lists_rightly(@sittings, evidence_of(@scans, @shots, @decisions, @estimate, @limits))
   claim lists_no_shot_twice(@sittings)
+  claim offers_no_photo_twice(@sittings, @shots, @decisions)
   claim leaves_nothing_out(
     @sittings,
-    @reused_numbers,
+    @skipped,
     evidence_of(@scans, @shots, @decisions, @estimate, @limits),
   )
   claim judges_rightly(@sittings, is_settled(@decisions, @estimate))
@@ -52,8 +53,8 @@ pub fn Day.new(take roster: Roster, limits: Limits, take decisions: Decisions) -
   claim identical(result.roster, old roster) and result.limits == limits
 
   estimate = estimate_from([], [])
-  (found, reused_numbers) = work_out(roster, limits, decisions, [], [], estimate, false)
-  Day { roster, limits, decisions, estimate, sittings: found, reused_numbers }
+  (found, skipped) = work_out(roster, limits, decisions, [], [], estimate, false)
+  Day { roster, limits, decisions, estimate, sittings: found, skipped }
 }
 
 // Takes in all that the logs now hold.
@@ -64,14 +65,14 @@ pub fn Day.follow(edit self, take scans: List<Scan>, take shots: List<Shot>) {
   @scans = scans
   @shots = shots
   @estimate = estimate_from(@scans, @shots)
-  (@sittings, @reused_numbers) =
+  (@sittings, @skipped) =
     work_out(@roster, @limits, @decisions, @scans, @shots, @estimate, @is_chair_taken)
 }
 
 // No card follows the last child of a class, so the caller says when their time is up.
 pub fn Day.free_chair(edit self) {
   @is_chair_taken = false
-  (@sittings, @reused_numbers) =
+  (@sittings, @skipped) =
     work_out(@roster, @limits, @decisions, @scans, @shots, @estimate, @is_chair_taken)
 }
 
@@ -84,7 +85,7 @@ pub fn Day.apply(edit self, change: Change) {
 
   @history = proof_only(@history + [@decisions])
   @undoing.push(@decisions.apply(change))
-  (@sittings, @reused_numbers) =
+  (@sittings, @skipped) =
     work_out(@roster, @limits, @decisions, @scans, @shots, @estimate, @is_chair_taken)
 }
 
@@ -99,7 +100,7 @@ pub fn Day.undo(edit self) -> Bool {
 
   _ = @decisions.apply(@undoing.pop() else return false)
   @history = proof_only(@history[..@history.size - 1])
-  (@sittings, @reused_numbers) =
+  (@sittings, @skipped) =
     work_out(@roster, @limits, @decisions, @scans, @shots, @estimate, @is_chair_taken)
   true
 }
@@ -136,7 +137,7 @@ fn estimate_from(scans: [Scan], shots: [Shot]) -> Estimate? {
   clocks.estimate(cards.map(scan => scan.at), shots.map(shot => shot.at))
 }
 
-// Returns the sittings, and the shots whose numbers were reused. This takes a Day's fields, since
+// Returns the sittings, and the lines that are skipped. This takes a Day's fields, since
 // the Day itself breaks its rules until it has the result.
 fn work_out(
   roster: Roster,
@@ -150,12 +151,13 @@ fn work_out(
   spec known = evidence_of(scans, shots, decided, estimate, limits)
   claim lists_rightly(result.0, known)
   claim lists_no_shot_twice(result.0)
+  claim offers_no_photo_twice(result.0, shots, decided)
   claim leaves_nothing_out(result.0, result.1, known)
   claim judges_rightly(result.0, is_settled(decided, estimate))
 
   // There's no estimate while a log is empty, and then there's nothing to line up either.
   camera_ahead = decided.camera_ahead else estimate?.camera_ahead else 0
-  (groups, reused_numbers) = lineup.line_up(Evidence {
+  (groups, skipped) = lineup.line_up(Evidence {
     scans,
     shots,
     decisions: decided,
@@ -165,5 +167,5 @@ fn work_out(
 
   is_clock_sure = is_sure(decided, estimate)
   context = Context { roster, retakes: decided.retakes, limits, is_clock_sure, is_chair_taken }
-  (sittings.judge(groups, context), reused_numbers)
+  (sittings.judge(groups, context), skipped)
 }

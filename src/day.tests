@@ -74,11 +74,11 @@ test "a confirmed match outlasts its logs" {
   expect today.numbers() == ["s38"] and today.sittings[0].child.name == "Ben"
 }
 
-test "a number that the camera uses again isn't given to a second child" {
+test "a photo that's logged twice isn't given to a second child" {
   var today = small_day([(0, "1"), (30, "2")], [])
   again = Shot { at: second(38), number: "s8" }
   today.follow(today.scans, shots_at([8, 8]) + [again])
-  expect today.numbers() == ["s8", ""] and today.reused_numbers == [again]
+  expect today.numbers() == ["s8", ""] and today.skipped == [again]
 }
 
 test "the scanner's clock can pass midnight" {

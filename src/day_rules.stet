@@ -43,28 +43,46 @@ spec fn lists_rightly(all: [Sitting], evidence: Evidence) -> Bool {
 }
 
 spec fn lists_no_shot_twice(all: [Sitting]) -> Bool {
-  every number: Text {
-    all.sum(sitting => sitting.shots.count(placed => placed.shot.number == number)) <= 1
+  every shot: Shot {
+    all.sum(sitting => sitting.shots.count(placed => placed.shot == shot)) <= 1
+  }
+}
+
+// Nor is one photo offered under two times: an undecided shot can't be one that's listed or
+// decided.
+spec fn offers_no_photo_twice(all: [Sitting], logged: [Shot], decided: Decisions) -> Bool {
+  every a: Shot {
+    if is_listed(a, all) and not decided.shots.has(a) {
+      lineup.is_clear_of_decided(a, logged, decided) and every b: Shot {
+        a == b or not is_listed(b, all) or not lineup.is_same_photo(a, b)
+      }
+    }
+  }
+}
+
+spec fn is_listed(shot: Shot, all: [Sitting]) -> Bool {
+  any sitting in all {
+    any placed in sitting.shots { placed.shot == shot }
   }
 }
 
 // Each card has a sitting, and each confirmed shot is listed. Once a card has been scanned, so is
 // every shot in the log, unless it's set aside because it may be another shot's photo.
-spec fn leaves_nothing_out(all: [Sitting], reused: [Shot], evidence: Evidence) -> Bool {
+spec fn leaves_nothing_out(all: [Sitting], skipped: [Shot], evidence: Evidence) -> Bool {
   (every scan in evidence.scans {
     any sitting in all { sitting.child.card == scan.card }
   })
-    and (every number, decision in evidence.decisions.shots {
-      decision.verdict is :discarded or any sitting in all {
-        any placed in sitting.shots { placed.shot.number == number }
-      }
-    })
-    and (evidence.scans.is_empty() or every shot in evidence.shots {
-      reused.has(shot) or any sitting in all {
+    and (every shot, verdict in evidence.decisions.shots {
+      verdict is :discarded or any sitting in all {
         any placed in sitting.shots { placed.shot == shot }
       }
     })
-    and every shot in reused {
+    and (evidence.scans.is_empty() or every shot in evidence.shots {
+      skipped.has(shot) or any sitting in all {
+        any placed in sitting.shots { placed.shot == shot }
+      }
+    })
+    and every shot in skipped {
       lineup.may_be_duplicate(shot, evidence.shots, evidence.decisions)
     }
 }
@@ -75,30 +93,27 @@ spec fn judges_rightly(all: [Sitting], is_clock_sure: Bool) -> Bool {
   }
 }
 
-// Whether the camera logged a shot with this number that's clearly of the sitting that `own`
-// starts.
-spec fn is_clear(today: Day, number: Text, own: CardChange) -> Bool {
+// Whether the camera logged this shot, and it's clearly of the sitting that `own` starts.
+spec fn is_clear(today: Day, shot: Shot, own: CardChange) -> Bool {
   evidence = evidence_of(today.scans, today.shots, today.decisions, today.estimate, today.limits)
-  any shot in today.shots {
-    shot.number == number and lineup.is_clearly_after(shot, own, evidence)
-  }
+  today.shots.has(shot) and lineup.is_clearly_after(shot, own, evidence)
 }
 
 // Whether the shot is confirmed, or else undecided and clear of doubt.
-pub spec fn is_matched(today: Day, number: Text) -> Bool {
-  match today.decisions.verdict(number) {
+pub spec fn is_matched(today: Day, shot: Shot) -> Bool {
+  match today.decisions.verdict(shot) {
     some(verdict) => verdict is :confirmed(_)
-    none => any sitting in today.sittings { is_clear(today, number, sitting.change) }
+    none => any sitting in today.sittings { is_clear(today, shot, sitting.change) }
   }
 }
 
 // Whether `after` leaves every decided shot as it was, and confirms others only where they're
 // clear.
 pub spec fn confirms_only_clear_shots(before: Day, after: Decisions) -> Bool {
-  every number: Text {
-    after.verdict(number) == before.decisions.verdict(number)
-      or (before.decisions.verdict(number) is none
-        and after.verdict(number) is some(:confirmed(change))
-        and is_clear(before, number, change))
+  every shot: Shot {
+    after.verdict(shot) == before.decisions.verdict(shot)
+      or (before.decisions.verdict(shot) is none
+        and after.verdict(shot) is some(:confirmed(change))
+        and is_clear(before, shot, change))
   }
 }

@@ -13,12 +13,9 @@ pub type Source = scan | split
 
 pub type Verdict = confirmed(CardChange) | discarded
 
-// `at` is the camera's time for the shot, which is kept in case its log is cut short or replaced.
-pub data Decision { at: TimeOfDay, verdict: Verdict }
-
 pub type Decisions {
-  // The key is the shot's number, so a shot can't have two verdicts.
-  pub readonly shots: Map<Text, Decision> = Map(),
+  // A shot can't have two verdicts, and keeps its one even if its log is cut short or replaced.
+  pub readonly shots: Map<Shot, Verdict> = Map(),
   // The cards of the children who are marked for a retake.
   pub readonly retakes: Set<Text> = Set(),
   // A clock difference that was typed in, to use in place of the estimate.
@@ -27,6 +24,32 @@ pub type Decisions {
 
 pub Decisions is Json { is_saved = true }
 
+// What was saved while a shot was known by its number alone. This isn't an earlier `version` of
+// Decisions, since json doesn't claim that a type reads back if such a version holds a Map.
+data DecisionsByNumber {
+  shots: Map<Text, Decision> = Map(),
+  retakes: Set<Text> = Set(),
+  camera_ahead: Millis? = none,
+}
+
+data Decision { at: TimeOfDay, verdict: Verdict }
+
+DecisionsByNumber is Json { is_saved = true }
+
+// Reads either form. They can't be confused, since `shots` is a list in one and an object in the
+// other.
+pub fn decode(saved: [u8]) -> Decisions {
+  json.decode_saved<Decisions>(saved) catch problem {
+    earlier = json.decode_saved<DecisionsByNumber>(saved) catch _ { fail problem }
+    var shots = Map<Shot, Verdict>()
+    for number, decision in earlier.shots {
+      shots[Shot { at: decision.at, number }] = decision.verdict
+    }
+
+    Decisions { shots, retakes: earlier.retakes, camera_ahead: earlier.camera_ahead }
+  }
+}
+
 // A verdict of none takes back what was decided about the shot.
 pub data Ruling { shot: Shot, verdict: Verdict? }
 
@@ -34,7 +57,7 @@ pub type Change = rule(List<Ruling>) | mark_retake(card: Text, is_marked: Bool) 
 
 pub fn Decisions.new() -> Decisions { Decisions {} }
 
-pub fn Decisions.verdict(self, number: Str) -> Verdict? { @shots.get(number)?.verdict }
+pub fn Decisions.verdict(self, shot: Shot) -> Verdict? { @shots.get(shot) }
 
 // Whether `after` has what the change asks for, and is otherwise as `before` was.
 pub spec fn leads_to(before: Decisions, change: Change, after: Decisions) -> Bool {
@@ -56,16 +79,16 @@ pub spec fn leads_to(before: Decisions, change: Change, after: Decisions) -> Boo
 
 // Of two rulings on one shot, the later one counts.
 spec fn follows_rulings(before: Decisions, rulings: [Ruling], after: Decisions) -> Bool {
-  every number: Text {
-    after.verdict(number) == match rulings.last_where(ruling => ruling.shot.number == number) {
+  every shot: Shot {
+    after.verdict(shot) == match rulings.last_where(ruling => ruling.shot == shot) {
       some(ruling) => ruling.verdict
-      none => before.verdict(number)
+      none => before.verdict(shot)
     }
   }
 }
 
 pub spec fn same_verdicts(a: Decisions, b: Decisions) -> Bool {
-  every number: Text { a.verdict(number) == b.verdict(number) }
+  every shot: Shot { a.verdict(shot) == b.verdict(shot) }
 }
 
 spec fn same_marks(a: Decisions, b: Decisions) -> Bool {
@@ -80,9 +103,9 @@ pub spec fn are_alike(a: Decisions, b: Decisions) -> Bool {
 // Makes a change, and returns the one that would undo it.
 pub fn Decisions.apply(edit self, change: Change) -> Change {
   // Only a ruling on a shot changes whose it is. Setting the clock, for one, doesn't.
-  claim every number: Text {
-    (change is :rule(rulings) and any ruling in rulings { ruling.shot.number == number })
-      or @shots.get(number) == (old @shots).get(number)
+  claim every shot: Shot {
+    (change is :rule(rulings) and any ruling in rulings { ruling.shot == shot })
+      or @shots.get(shot) == (old @shots).get(shot)
   }
 
   claim leads_to(old self, change, self)
@@ -90,7 +113,7 @@ pub fn Decisions.apply(edit self, change: Change) -> Change {
 
   match change {
     :rule(rulings) => {
-      undoing = rulings.map(ruling => Ruling { ..ruling, verdict: @verdict(ruling.shot.number) })
+      undoing = rulings.map(ruling => Ruling { ..ruling, verdict: @verdict(ruling.shot) })
       for ruling in rulings { @record(ruling) }
       :rule(undoing)
     }
@@ -105,8 +128,8 @@ pub fn Decisions.apply(edit self, change: Change) -> Change {
 
 fn Decisions.record(edit self, ruling: Ruling) {
   if ruling.verdict is some(verdict) {
-    @shots[ruling.shot.number] = Decision { at: ruling.shot.at, verdict }
+    @shots[ruling.shot] = verdict
   } else {
-    _ = @shots.swap_remove(ruling.shot.number)
+    _ = @shots.swap_remove(ruling.shot)
   }
 }

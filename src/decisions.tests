@@ -1,13 +1,14 @@
-import ./helpers { second }
+import ./helpers { at, second }
 
 type Few = Int where 0 <= it <= 3
 type Step = rule(List<(Few, Verdict?)>) | mark_retake(Few, Bool) | set_clock(Millis?)
 
+// Each shares its number with another.
+fn shot(n: Few) -> Shot { Shot { at: second(100 * n), number: "{n % 2}" } }
+
 fn change_for(step: Step) -> Change {
   match step {
-    :rule(pairs) => :rule(pairs.map(((n, verdict)) => {
-      Ruling { shot: Shot { at: second(n), number: "{n}" }, verdict }
-    }))
+    :rule(pairs) => :rule(pairs.map(((n, verdict)) => { Ruling { shot: shot(n), verdict } }))
     :mark_retake(n, is_marked) => :mark_retake("{n}", is_marked)
     :set_clock(camera_ahead) => :set_clock(camera_ahead)
   }
@@ -20,7 +21,7 @@ test "giving a shot to a second child takes it from the first" {
   _ = decisions.apply(change_for(:rule([(1, ann), (2, ann)])))
   _ = decisions.apply(change_for(:rule([(2, ben)])))
   expect decisions.shots.size == 2
-  expect decisions.verdict("1") == ann and decisions.verdict("2") == ben
+  expect decisions.verdict(shot(1)) == ann and decisions.verdict(shot(2)) == ben
 }
 
 test "any changes can be undone, one by one" (steps: List<Step>) {
@@ -34,4 +35,20 @@ test "any changes can be undone, one by one" (steps: List<Step>) {
     _ = decisions.apply(undoing)
     expect decisions == before
   }
+}
+
+test "decisions that were saved by number alone mean the same" {
+  saved = `{"shots":{"0001":{"at":"09:00:08","verdict":{"confirmed":`
+    + `{"card":"1","at":"09:00:00","source":"scan"}}},`
+    + `"0002":{"at":"09:00:11.250","verdict":{"confirmed":`
+    + `{"card":"3","at":"09:00:09.625","source":"split"}}},`
+    + `"0003":{"at":"09:00:38","verdict":"discarded"}},"retakes":["2"],"camera_ahead":2000}`
+  var shots = Map<Shot, Verdict>()
+  shots[Shot { at: at("09:00:08"), number: "0001" }] =
+    :confirmed(CardChange { card: "1", at: at("09:00:00"), source: :scan })
+  shots[Shot { at: at("09:00:11.250"), number: "0002" }] =
+    :confirmed(CardChange { card: "3", at: at("09:00:09.625"), source: :split })
+  shots[Shot { at: at("09:00:38"), number: "0003" }] = :discarded
+  expect decode(saved) == Decisions { shots, retakes: Set.of(["2"]), camera_ahead: 2000 }
+  expect decode(`{"shots":{},"retakes":[]}`) == Decisions.new()
 }

@@ -7,6 +7,9 @@ import ./decisions { CardChange, Decisions }
 import ./logs { Scan, Shot }
 import ./matching { Group, PlacedShot, TimedCard, TimedShot }
 
+// A line that's at most this many milliseconds from a shot with its number is the same photo.
+const max_relog_gap = 60_000
+
 // What the groups are worked out from.
 pub data Evidence {
   scans: [Scan],
@@ -16,14 +19,22 @@ pub data Evidence {
   margin: Span,
 }
 
-// Returns the groups, and the shots that are left out because their numbers are taken.
+// Returns the groups, and the lines that are skipped because they may be other shots' photos.
 pub fn line_up(evidence: Evidence) -> (List<Group>, List<Shot>) {
   claim every group in result.0 {
     every placed in group.shots { is_rightly_listed(placed, group.card.change, evidence) }
   }
 
-  claim every number: Text {
-    result.0.sum(group => group.shots.count(placed => placed.shot.number == number)) <= 1
+  claim every shot: Shot {
+    result.0.sum(group => group.shots.count(placed => placed.shot == shot)) <= 1
+  }
+
+  claim every a: Shot {
+    if is_listed(a, result.0) and not evidence.decisions.shots.has(a) {
+      is_clear_of_decided(a, evidence.shots, evidence.decisions) and every b: Shot {
+        a == b or not is_listed(b, result.0) or not is_same_photo(a, b)
+      }
+    }
   }
 
   claim every scan in evidence.scans {
@@ -37,17 +48,17 @@ pub fn line_up(evidence: Evidence) -> (List<Group>, List<Shot>) {
   }
 
   claim every shot in result.1 { may_be_duplicate(shot, evidence.shots, evidence.decisions) }
-  claim every number, decision in evidence.decisions.shots {
-    if decision.verdict is :confirmed(_) {
+  claim every shot, verdict in evidence.decisions.shots {
+    if verdict is :confirmed(_) {
       any group in result.0 {
-        any placed in group.shots { placed.shot.number == number }
+        any placed in group.shots { placed.shot == shot }
       }
     }
   }
 
-  (shots, reused_numbers) = distinct_shots(evidence.shots, evidence.decisions)
+  (shots, skipped) = distinct_shots(evidence.shots, evidence.decisions)
   changes = card_changes(evidence.scans, evidence.decisions)
-  first = changes.first() else return ([], reused_numbers)
+  first = changes.first() else return ([], skipped)
 
   start = camera_time(first, evidence.camera_ahead)
   cards = time_cards(changes, start, evidence.camera_ahead)
@@ -61,13 +72,19 @@ pub fn line_up(evidence: Evidence) -> (List<Group>, List<Shot>) {
     clear_by_the_clocks(placed, group.card, cards, start, evidence)
   }
 
-  (groups, reused_numbers)
+  (groups, skipped)
+}
+
+spec fn is_listed(shot: Shot, groups: [Group]) -> Bool {
+  any group in groups {
+    any placed in group.shots { placed.shot == shot }
+  }
 }
 
 // A shot that's been decided shows as that, and under the child that it was confirmed for. Any
 // other is in the camera's log, and is only suggested if it's clearly this card's.
 pub spec fn is_rightly_listed(placed: PlacedShot, under: CardChange, evidence: Evidence) -> Bool {
-  verdict = evidence.decisions.verdict(placed.shot.number)
+  verdict = evidence.decisions.verdict(placed.shot)
   match placed.status {
     :decided(shown) => verdict == shown
       and (shown is :discarded or (shown is :confirmed(change) and change.card == under.card))
@@ -109,15 +126,22 @@ spec fn is_on_timeline(time: Int, ms_since_midnight: Int, start: TimeOfDay) -> B
 spec fn is_known(change: CardChange, scans: [Scan], decisions: Decisions) -> Bool {
   (change.source is :scan
       and any scan in scans { scan.card == change.card and scan.at == change.at })
-    or any _, decision in decisions.shots { decision.verdict == :confirmed(change) }
+    or any _, verdict in decisions.shots { verdict == :confirmed(change) }
 }
 
 // Whether the line may be another shot's photo, logged again or with its time rewritten.
 pub spec fn may_be_duplicate(shot: Shot, logged: [Shot], decisions: Decisions) -> Bool {
   (any other in logged { other != shot and is_same_photo(other, shot) })
-    or (decisions.shots.get(shot.number) is some(decision)
-      and decision.at != shot.at
-      and not logged.has(Shot { at: decision.at, number: shot.number }))
+    or any decided, _ in decisions.shots {
+      decided.number == shot.number and not logged.has(decided)
+    }
+}
+
+// Each decided shot that has this one's number is still in the log, and is another photo.
+pub spec fn is_clear_of_decided(shot: Shot, logged: [Shot], decisions: Decisions) -> Bool {
+  every decided, _ in decisions.shots {
+    decided.number != shot.number or (logged.has(decided) and not is_same_photo(decided, shot))
+  }
 }
 
 // The two have one number, and are at most 60 seconds apart, whichever way you go around the clock.
@@ -162,8 +186,8 @@ fn time_shots(shots: [Shot], start: TimeOfDay) -> List<TimedShot> {
     any timed in result { timed.shot == shot }
   }
 
-  claim every number: Text {
-    result.count(timed => timed.shot.number == number) == shots.count(shot => shot.number == number)
+  claim every shot: Shot {
+    result.count(timed => timed.shot == shot) == shots.count(given => given == shot)
   }
 
   shots
@@ -171,28 +195,74 @@ fn time_shots(shots: [Shot], start: TimeOfDay) -> List<TimedShot> {
     .sorted_by(timed => (timed.time, timed.shot.number[..]))
 }
 
-// Returns one shot for each number, and those that had to be left out for that. A decided shot
-// keeps its number, even if it's no longer in the log.
+// Returns each shot once, and the lines that are skipped. A decided shot is always among the shots,
+// even if it's no longer in the log.
 fn distinct_shots(logged: [Shot], decisions: Decisions) -> (List<Shot>, List<Shot>) {
-  claim every number: Text { result.0.count(shot => shot.number == number) <= 1 }
-  claim every shot in result.0 { logged.has(shot) or decisions.shots.has(shot.number) }
+  claim every shot: Shot { result.0.count(listed => listed == shot) <= 1 }
+  claim every shot in result.0 { logged.has(shot) or decisions.shots.has(shot) }
   claim every shot in logged { result.0.has(shot) or result.1.has(shot) }
   claim every shot in result.1 { may_be_duplicate(shot, logged, decisions) }
-  claim every number, _ in decisions.shots {
-    any shot in result.0 { shot.number == number }
+  claim every shot, _ in decisions.shots { result.0.has(shot) }
+  claim every shot in result.0 {
+    decisions.shots.has(shot) or is_clear_of_decided(shot, logged, decisions)
   }
 
-  var times = Map<Text, TimeOfDay>(), reused = List<Shot>()
-  for number, decision in decisions.shots { times[number] = decision.at }
-  for shot in logged {
-    invariant every number, at in times {
-      decisions.shots.get(number)?.at == at or logged.has(Shot { at, number })
+  claim every a in result.0 {
+    every b in result.0 { a == b or decisions.shots.has(a) or not is_same_photo(a, b) }
+  }
+
+  var shots = Set<Shot>(), skipped = List<Shot>()
+  var times = Map<Text, List<TimeOfDay>>(), lost_numbers = Set<Text>()
+  lines = Set.of(logged)
+  for shot, _ in decisions.shots {
+    invariant every done: Shot {
+      shots.has(done) == (decisions.shots.has(done) and not _rest.has(done))
     }
 
-    if times.get_or_insert(shot.number, shot.at) != shot.at { reused.push(shot) }
+    invariant indexes(times, shots)
+    invariant every number in lost_numbers {
+      any lost in shots { lost.number == number and not logged.has(lost) }
+    }
+
+    invariant every done in shots { logged.has(done) or lost_numbers.has(done.number) }
+
+    shots.add(shot)
+    times.get_or_insert(shot.number, []).push(shot.at)
+    if not lines.has(shot) { lost_numbers.add(shot.number) }
   }
 
-  (times.map((number, at) => Shot { at, number }), reused)
+  for index, shot in logged {
+    invariant indexes(times, shots)
+    invariant every decided, _ in decisions.shots { shots.has(decided) }
+    invariant every done in logged[..index] { shots.has(done) or skipped.has(done) }
+    invariant every line in skipped { may_be_duplicate(line, logged, decisions) }
+    invariant every a in shots {
+      decisions.shots.has(a)
+        or (logged.has(a)
+          and not lost_numbers.has(a.number)
+          and every b in shots { a == b or not is_same_photo(a, b) })
+    }
+
+    if shots.has(shot) { continue }
+    edit namesakes = times.get_or_insert(shot.number, [])
+    if lost_numbers.has(shot.number)
+        or namesakes.any(at => daytime.between(at, shot.at).abs() <= max_relog_gap) {
+      skipped.push(shot)
+    } else {
+      namesakes.push(shot.at)
+      shots.add(shot)
+    }
+  }
+
+  (shots.keys(), skipped)
+}
+
+// Whether `times` has just the times of these shots, by number.
+spec fn indexes(times: Map<Text, List<TimeOfDay>>, shots: Set<Shot>) -> Bool {
+  (every shot in shots { times.get(shot.number) is some(found) and found.has(shot.at) })
+    and every number, found in times {
+      every at in found { shots.has(Shot { at, number }) }
+    }
 }
 
 // The scans, and then the splits, and any scans that have confirmed shots but have left the log.
@@ -201,8 +271,8 @@ fn card_changes(scans: [Scan], decisions: Decisions) -> List<CardChange> {
 
   var changes =
     Set.of(scans.map(scan => CardChange { card: scan.card, at: scan.at, source: :scan }))
-  for _, decision in decisions.shots {
-    if decision.verdict is :confirmed(change) { changes.add(change) }
+  for _, verdict in decisions.shots {
+    if verdict is :confirmed(change) { changes.add(change) }
   }
 
   changes.keys()

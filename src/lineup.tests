@@ -91,7 +91,7 @@ fn check_steps(steps: [Step]) {
     today.follow(scans, model.lines)
     (shots, skipped) = model.sift()
     expect verdicts_on_screen(today) == Map.of(shots, shot => (copy shot, model.verdicts.get(shot)))
-    expect today.reused_numbers == skipped
+    expect today.skipped == skipped
 
     // So whatever was decided, one photo can't have gone to two children.
     for i, a in shots {

@@ -5,7 +5,8 @@ import ./daytime
 
 pub data Scan { at: TimeOfDay, card: Text }
 
-// A shot's number is kept as the camera wrote it, such as 0412 or IMG_0412.JPG.
+// A shot's number is kept as the camera wrote it, such as 0412 or IMG_0412.JPG. The numbers start
+// again on a new memory card, so it takes both fields to identify a shot.
 pub data Shot { at: TimeOfDay, number: Text }
 
 pub data Problem { line: Int, kind: ProblemKind }

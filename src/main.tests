@@ -68,8 +68,8 @@ test "a log that goes away is reported, and followed again when it's back" with 
     expect shows(process, "no such file") and shows(process, "1A: 1 to go")
     write_file("scans.log", "09:00:00 1\n09:00:47 2\n09:01:20 4\n")
     expect shows(process, "Di") and not screen(process).contains("no such file")
-    append("shots.log", "09:06:26 0001\n")
-    expect shows(process, "skipped 0001 at 09:06:26")
+    append("shots.log", "09:06:06 0001\n")
+    expect shows(process, "skipped 0001 at 09:06:06")
     quit(process)
   })
 }
@@ -90,7 +90,7 @@ test "a log that can't be read is on the screen, whatever else is wrong" with sc
     confirm_ann(process)
     append(
       each("scans.log", "shots.log"),
-      each("oops\n", "09:07", "08:00:00 3\n", "09:07:00 0001\n"),
+      each("oops\n", "09:07", "08:00:00 3\n", "09:06:00 0001\n", "09:07:00 0001\n"),
     )
     wait(500ms)
     remove_file(each("scans.log", "shots.log"))
@@ -250,7 +250,7 @@ test "decisions that can't be saved at the end are printed" with scenarios {
     confirm_ann(process)
     process.type_text("q")
     expect process.wait_for_exit(2s) == 1
-    expect process.terminal_output().contains(`"0002":{"at":"09:05:09"`)
+    expect process.terminal_output().contains(`{"at":"09:05:09","number":"0002"}`)
   })
 }
 

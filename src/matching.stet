@@ -68,9 +68,9 @@ pub fn group_shots(
     }
   }
 
-  claim cards.is_empty() or every number: Text {
-    result.sum(group => group.shots.count(placed => placed.shot.number == number))
-      == shots.count(timed => timed.shot.number == number)
+  claim cards.is_empty() or every shot: Shot {
+    result.sum(group => group.shots.count(placed => placed.shot == shot))
+      == shots.count(timed => timed.shot == shot)
   }
 
   (starts, positions) = find_starts(cards)
@@ -85,8 +85,7 @@ pub fn group_shots(
       }
     }
 
-    status =
-      status_of(timed.time, decisions.verdict(timed.shot.number), changes, margin, is_divided[i])
+    status = status_of(timed.time, decisions.verdict(timed.shot), changes, margin, is_divided[i])
     position = if status is :decided(:confirmed(change)) {
       positions.get(change) else panic("the caller passes each card that has a confirmed shot")
     } else {
@@ -108,7 +107,7 @@ spec fn is_rightly_placed(
   margin: Int,
   decisions: Decisions,
 ) -> Bool {
-  verdict = decisions.verdict(placed.shot.number)
+  verdict = decisions.verdict(placed.shot)
   match placed.status {
     :decided(shown) => verdict == shown
       and (shown is :discarded

@@ -1,13 +1,13 @@
 // The two lists that the day produces: the matches, and the children who need a retake.
 import csv
-import time { TimeOfDay }
 import ./day { Day }
 import ./daytime
 import ./decisions { Decisions }
+import ./logs { Shot }
 import ./progress { Attendee, Stage }
 import ./roster { Child }
 
-pub data Match { number: Text, at: TimeOfDay, card: Text }
+pub data Match { shot: Shot, card: Text }
 pub data Retake { child: Child, reason: Reason }
 
 pub table Reason | words: Str {
@@ -21,25 +21,23 @@ pub table Reason | words: Str {
 pub fn matches(decided: Decisions) -> List<Match> {
   // No shot is assigned to two children, or even listed twice.
   claim every i in 0..result.size {
-    every j in 0..i { result[i].number != result[j].number }
+    every j in 0..i { result[i].shot != result[j].shot }
   }
 
   // The matches are exactly what has been confirmed.
   claim every row in result {
-    decided.verdict(row.number) is some(:confirmed(change)) and change.card == row.card
+    decided.verdict(row.shot) is some(:confirmed(change)) and change.card == row.card
   }
 
-  claim every number, decision in decided.shots {
-    if decision.verdict is :confirmed(_) {
-      any row in result { row.number == number }
+  claim every shot, verdict in decided.shots {
+    if verdict is :confirmed(_) {
+      any row in result { row.shot == shot }
     }
   }
 
   var found = List<Match>()
-  for number, decision in decided.shots {
-    if decision.verdict is :confirmed(change) {
-      found.push(Match { number, at: decision.at, card: change.card })
-    }
+  for shot, verdict in decided.shots {
+    if verdict is :confirmed(change) { found.push(Match { shot, card: change.card }) }
   }
 
   found
@@ -95,17 +93,17 @@ fn reason_for(stage: Stage) -> Reason {
 fn list_rows(today: Day) -> (List<Match>, List<Retake>) {
   // No shot is assigned to two children.
   claim every i in 0..result.0.size {
-    every j in 0..i { result.0[i].number != result.0[j].number }
+    every j in 0..i { result.0[i].shot != result.0[j].shot }
   }
 
   // The matches are exactly what has been confirmed.
   claim every row in result.0 {
-    today.decisions.verdict(row.number) is some(:confirmed(change)) and change.card == row.card
+    today.decisions.verdict(row.shot) is some(:confirmed(change)) and change.card == row.card
   }
 
-  claim every number, decision in today.decisions.shots {
-    if decision.verdict is :confirmed(_) {
-      any row in result.0 { row.number == number }
+  claim every shot, verdict in today.decisions.shots {
+    if verdict is :confirmed(_) {
+      any row in result.0 { row.shot == shot }
     }
   }
 
@@ -117,8 +115,8 @@ fn list_rows(today: Day) -> (List<Match>, List<Retake>) {
   }
 
   var matched = matches(today.decisions)
-  if matched.first()?.at is some(start) {
-    matched.sort_by(row => (daytime.between(start, row.at), row.number[..]))
+  if matched.first()?.shot.at is some(start) {
+    matched.sort_by(row => (daytime.between(start, row.shot.at), row.shot.number[..]))
   }
 
   needed = retakes(progress.attendees(today), matched, today.decisions.retakes)
@@ -137,7 +135,13 @@ pub fn lists(today: Day) -> Lists {
   matches_csv.write_row(["shot", "camera_time", "card", "name", "class"])
   for row in matched {
     child = today.roster.child(row.card)
-    matches_csv.write_row([row.number, daytime.to_text(row.at), row.card, child.name, child.class])
+    matches_csv.write_row([
+      row.shot.number,
+      daytime.to_text(row.shot.at),
+      row.card,
+      child.name,
+      child.class,
+    ])
   }
 
   var retakes_csv = csv.Writer.for_people(',')

@@ -4,7 +4,7 @@ import random
 import ./day { Day }
 import ./daytime
 import ./decisions { CardChange, Decisions }
-import ./helpers { Pace, Simulated, empty_day, scans_at, shots_at, simulate_day, small_day }
+import ./helpers { Pace, Simulated, at, empty_day, scans_at, shots_at, simulate_day, small_day }
 import ./logs { Scan, Shot }
 import ./matching { PlacedShot }
 import ./results
@@ -31,18 +31,19 @@ type Few = Int where 0 <= it <= 12
 type Step = press(Key) | cut_logs(scans: Few, shots: Few) | set_clock(Few?)
 
 // Returns the card that each shot is confirmed for, going by the rows on the screen.
-fn confirmed_on_screen(today: Day) -> Map<Text, Text> {
-  var owners = Map<Text, Text>(), seen = Set<Text>()
+fn confirmed_on_screen(today: Day) -> Map<Shot, Text> {
+  var owners = Map<Shot, Text>(), seen = Set<Shot>()
   for sitting in today.sittings {
     for placed in sitting.shots {
-      expect seen.add(placed.shot.number)
-      if placed.status is :decided(:confirmed(_)) {
-        owners[placed.shot.number] = sitting.child.card
-      }
+      expect seen.add(placed.shot)
+      if placed.status is :decided(:confirmed(_)) { owners[placed.shot] = sitting.child.card }
     }
   }
 
-  expect today.sittings.is_empty() or today.shots.all(shot => seen.has(shot.number))
+  expect today.sittings.is_empty() or today.shots.all(shot => {
+    seen.has(shot) or (today.skipped.has(shot) and seen.any(other => other.number == shot.number))
+  })
+
   owners
 }
 
@@ -55,7 +56,8 @@ fn check_lists(today: Day) {
   lists = results.lists(today)
   matched = csv_rows(lists.matches_csv)
   retakes = csv_rows(lists.retakes_csv)
-  expect matched.size == owners.size and matched.all(row => owners.get(row[0]) == row[2])
+  expect matched.size == owners.size
+  expect matched.all(row => owners.get(Shot { at: at(row[1]), number: row[0] }) == row[2])
   for child in today.roster.children + today.sittings.map(sitting => sitting.child) {
     expect matched.any(row => row[2] == child.card) or retakes.any(row => row[0] == child.card)
   }
@@ -86,8 +88,7 @@ test "the rules hold whatever is pressed, and whatever the logs and clocks do" (
     if step is :press(:confirm | :confirm_class) {
       for placed in before.sittings.flat_map(sitting => copy sitting.shots) {
         if before.sittings.any(sitting => (sitting.time - placed.time).abs() <= 3000) {
-          number = placed.shot.number
-          expect after.decisions.verdict(number) == before.decisions.verdict(number)
+          expect after.decisions.verdict(placed.shot) == before.decisions.verdict(placed.shot)
         }
       }
     }
@@ -204,10 +205,9 @@ fn Run.check(edit self, event: Event, edit seen: Seen) {
   }
 
   if event is :press(:confirm | :confirm_class) {
-    expect was.all((number, card) => now.get(number) == card)
-    for number, card in now {
-      shot = Shot { at: after.decisions.shots[number].at, number }
-      expect was.has(number)
+    expect was.all((shot, card) => now.get(shot) == card)
+    for shot, card in now {
+      expect was.has(shot)
         or (before.shots.has(shot) and not is_near_other_card(before, shot, card))
     }
   }
@@ -244,8 +244,9 @@ fn Seen.note(edit self, event: Event, before: Day, after: Day) {
     if before.is_clock_sure() and after.is_clock_sure() { @sure_estimates_moved += 1 }
   }
 
-  is_reused = after.reused_numbers.any(shot => {
-    decided.shots.has(shot.number) and not before.reused_numbers.has(shot)
+  is_reused = after.shots.any(shot => {
+    not before.shots.has(shot)
+      and decided.shots.any((other, _) => other.number == shot.number and other != shot)
   })
 
   if event is :more_children(_) and is_reused { @decided_numbers_reused += 1 }

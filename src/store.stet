@@ -37,7 +37,7 @@ pub fn Store.load(edit self) -> Decisions {
     return Decisions.new()
   }
 
-  loaded = json.decode_saved<Decisions>(io.read("{@folder}/decisions.json"))
+  loaded = decisions.decode(io.read("{@folder}/decisions.json"))
   @saved = Frozen.of(loaded)
   loaded
 }
@@ -74,5 +74,5 @@ pub fn Store.save_all(edit self, today: Day) -> Text {
 
 // What's saved is what the next run reads.
 pub proof fn decisions_read_back(decided: Decisions) {
-  claim json.decode_saved<Decisions>(json.encode(decided)) == decided
+  claim decisions.decode(json.encode(decided)) == decided
 }

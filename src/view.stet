@@ -8,6 +8,7 @@ import ./app { App }
 import ./clocks { Estimate }
 import ./day { Day }
 import ./daytime
+import ./logs { Shot }
 import ./matching { PlacedShot }
 import ./progress { Class }
 import ./roster { Child }

@@ -128,7 +128,8 @@ test "a screen of any size can be drawn" (columns: u8, rows: u8) {
 }
 
 fn Monitor.owner(self, number: Str) -> Text {
-  match @state.today.decisions.verdict(number) {
+  seconds = number.trim_prefix("s").to_int() else panic("it's from shots_at")
+  match @state.today.decisions.verdict(shots_at([seconds])[0]) {
     some(:confirmed(change)) => @state.today.roster.child(change.card).name
     some(:discarded) => "discarded"
     none => "undecided"
@@ -168,7 +169,7 @@ test "a shot that waits is decided by one key" {
 test "the arrows choose which shot a key decides" {
   var monitor = Monitor(small_day([(0, "1")], [8, 11, 14]))
   _ = monitor.press("{up}\x1b[C\x1b[C\x1b[Dx")
-  expect monitor.state.today.decisions.shots.keys() == ["s11"]
+  expect monitor.state.today.decisions.shots.keys() == shots_at([11])
 }
 
 test "test shots are discarded one after another" {
@@ -245,4 +246,15 @@ test "the keys and the logs' problems can be listed" {
   expect has_line(monitor.press(""), ["Second problem", "l lists 2"])
   expect monitor.press("l").contains("First problem")
   expect monitor.press("\x1b?").contains("split the sitting at the shot")
+}
+
+test "the selection and a split keep to their shot, though another has its number" {
+  var today = small_day([(0, "1")], [8])
+  again = Shot { at: second(80), number: "s8" }
+  today.follow(today.scans, today.shots + [again])
+  var monitor = Monitor(today)
+  _ = monitor.press("nr")
+  expect monitor.state.shot == 1
+  _ = monitor.press("scy\r")
+  expect monitor.state.today.decisions.shots.keys() == [again]
 }

@@ -24,7 +24,7 @@ const key_list: [(Str, Str); 15] = [
 fn dialog(edit app: App) {
   match copy app.dialog {
     none => {}
-    some(:split(number, candidates)) => split_dialog(edit app, number, candidates.value)
+    some(:split(shot, candidates)) => split_dialog(edit app, shot, candidates.value)
     some(:clock) => clock_dialog(edit app)
     some(:problems) => problems_dialog(edit app)
     some(:keys) => keys_dialog(edit app)
@@ -36,29 +36,34 @@ fn closing_line(edit app: App) {
   ui.key_help()
 }
 
-fn split_dialog(edit app: App, number: Str, candidates: [Child]) {
-  ui.dialog("split", "Who is in shot {number} and those after it?", width: dialog_width, () => {
-    is_chosen = ui.text_input("search", edit app.typed, placeholder: "Type a name, class or card")
-    if ui.has_changed("query", app.typed) { app.choice = 0 }
-    found = roster.search(candidates, app.typed)
-    app.choice = ui.list(
-      "children",
-      found.size,
-      app.choice,
-      takes_focus: false,
-      height: :fixed(8),
-      i => {
-        child = found[i]
-        ui.row(gap: 2, () => {
-          ui.label(child.name, width: :fill)
-          ui.label("{child.class}, card {child.card}")
-        })
-      },
-    )
+fn split_dialog(edit app: App, shot: Shot, candidates: [Child]) {
+  ui.dialog(
+    "split",
+    "Who is in shot {shot.number} and those after it?",
+    width: dialog_width,
+    () => {
+      is_chosen = ui.text_input("search", edit app.typed, placeholder: "Type a name, class or card")
+      if ui.has_changed("query", app.typed) { app.choice = 0 }
+      found = roster.search(candidates, app.typed)
+      app.choice = ui.list(
+        "children",
+        found.size,
+        app.choice,
+        takes_focus: false,
+        height: :fixed(8),
+        i => {
+          child = found[i]
+          ui.row(gap: 2, () => {
+            ui.label(child.name, width: :fill)
+            ui.label("{child.class}, card {child.card}")
+          })
+        },
+      )
 
-    if is_chosen and found.get(app.choice) is some(child) { app.split(number, child) }
-    closing_line(edit app)
-  })
+      if is_chosen and found.get(app.choice) is some(child) { app.split(shot, child) }
+      closing_line(edit app)
+    },
+  )
 }
 
 fn clock_dialog(edit app: App) {
