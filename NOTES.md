@@ -34,6 +34,7 @@
 - Times have no dates. Either clock may pass midnight, but the day has to end within 12 hours of the first scan.
 - A log's blank lines and lines that begin with # are ignored. A damaged line is skipped and reported, and a last line isn't read until it has its line ending.
 - A line's 60 seconds are measured from the shots with its number, the shorter way around the clock, and not from lines that were skipped. A decided shot is never the one that's skipped, wherever its line is. A discarded shot counts as decided.
+- The first repeat that `l` gives goes by the order of the log, or by camera time if the log has lost a decided shot. Any other problem is shown ahead of it on the main screen.
 - A log that's missing is reported, ahead of any other problem, and waited for. One that's rewritten is read afresh, but confirmed matches stay. The roster is read only at the start.
 - Undo goes back to when the program was started.
 - Both lists are also saved after Ctrl-C or a signal. They're saved one after the other, so after a crash, save again.

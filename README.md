@@ -46,6 +46,8 @@ A missed scan shows only as a pause or a long sitting. A pause is flagged if it'
 ## A new memory card
 The camera may start its numbers again, so a shot is known by its number and its camera time together. A line that's more than 60 seconds from every earlier shot with its number is another shot. At 60 seconds or less, it's the same photo logged twice, and is skipped and reported. An identical line counts once.
 
+So `matches.csv` may list a number twice, and whoever fetches the photos has to tell them apart by `camera_time`. `l` gives the time of the first repeat, and the message after `w` or `q` says when the matches repeat a number.
+
 **Keep one log for the whole day.** If the log has lost a decided shot's line, an undecided line with that number may be the same photo with its time rewritten. So it's skipped and reported until the lost line is put back.
 
 ## Keys

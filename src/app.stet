@@ -1,4 +1,5 @@
 // The state of the screen, and what the assistant can do to it.
+import time { TimeOfDay }
 import ./actions
 import ./day { Day }
 import ./daytime
@@ -17,6 +18,7 @@ pub type App {
   pub row: Size,
   pub shot: Size = 0,
   pub class: Size = 0,
+  first_repeat: TimeOfDay?,
   // What's wrong with the logs' lines, where the logs and the decisions disagree, and why a log
   // can't be read.
   pub log_problems: List<Text> = [],
@@ -49,12 +51,13 @@ pub type App {
 pub type Dialog = split(shot: Shot, candidates: Frozen<List<Child>>) | clock | problems | keys
 
 // The answer to the last action, which is shown for a few seconds.
-pub type Notice = done(Text) | refused(Text)
+pub type Notice = done(Text) | refused(Text) | saved(summary: Text, warning: Text?)
 
 pub fn App.new(take today: Day) -> App {
   var app = App {
     row: today.sittings.size,
     classes: Frozen.of(progress.classes(today)),
+    first_repeat: today.first_repeat(),
     conflicts: find_conflicts(today),
     today: Frozen.of(today),
   }
@@ -78,7 +81,14 @@ fn find_conflicts(today: Day) -> List<Text> {
 }
 
 // Only the last of these is always on the screen, so the most pressing come last.
-pub fn App.problems(self) -> List<Text> { @log_problems + @conflicts + @read_failures }
+pub fn App.problems(self) -> List<Text> {
+  var problems = List<Text>()
+  if @first_repeat is some(at) {
+    problems.push("Shots: numbers repeat from {daytime.to_text(at)}, so go by camera time")
+  }
+
+  problems + @log_problems + @conflicts + @read_failures
+}
 
 pub fn App.selected(self) -> read Sitting? { @today.sittings.get(@row) }
 
@@ -106,6 +116,7 @@ pub fn App.update(edit self, change: nonblocking fn(edit Day)) {
   before = @today
   @today.edit_value((edit today) => change(edit today))
   @classes = Frozen.of(progress.classes(@today.value))
+  @first_repeat = @today.first_repeat()
   @conflicts = find_conflicts(@today.value)
   @class = min(@class, @classes.size - 1)
 

@@ -2,6 +2,7 @@
 // that follow from them. There are no ports here, and nothing about the screen.
 part day_rules
 
+import time { TimeOfDay }
 import ./clocks { Estimate }
 import ./daytime { Millis }
 import ./decisions { CardChange, Change, Decisions }
@@ -116,6 +117,26 @@ pub fn Day.is_clock_sure(self) -> Bool {
 pub fn Day.rival_estimate(self) -> Millis? {
   estimate = try @estimate
   if disagree(try @decisions.camera_ahead, estimate) { estimate.camera_ahead } else { none }
+}
+
+// The camera's time for the first shot that has an earlier one's number.
+pub fn Day.first_repeat(self) -> TimeOfDay? {
+  (logged, skipped) = (Set.of(@shots), Set.of(@skipped))
+  lost = @decisions.shots.keys().filter(shot => not logged.has(shot))
+  var shots = logged.keys().filter(shot => not skipped.has(shot)) + lost
+
+  // The log gives the order even if the clock was put back, but a lost shot has only its time.
+  if not lost.is_empty() {
+    middle = shots[shots.size / 2].at
+    shots.sort_by(shot => daytime.between(middle, shot.at))
+  }
+
+  var numbers = Set<Text>()
+  for shot in shots {
+    if not numbers.add(shot.number) { return shot.at }
+  }
+
+  none
 }
 
 fn is_sure(decided: Decisions, estimate: Estimate?) -> Bool {

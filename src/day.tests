@@ -111,3 +111,27 @@ test "a shot waits if it's too close to a card that's 12 hours from the first" {
   expect today.sittings.flat_map(sitting => sitting.shots.map(placed => placed.status))
     == [:suggested, :waiting(:too_close)]
 }
+
+fn numbered(shots: [(Int, Str)]) -> List<Shot> {
+  shots.map(((seconds, number)) => Shot { at: second(seconds), number })
+}
+
+test "the first repeat is the first other shot in the log with a used number" {
+  var today = small_day([], [])
+  today.follow([], numbered([(8, "1"), (8, "1"), (11, "2"), (40, "1")]))
+  expect today.first_repeat() is none
+
+  // The camera's clock is reset along with its numbers.
+  today.follow([], today.shots + numbered([(-5000, "2"), (-4990, "1")]))
+  expect today.first_repeat() == second(-5000)
+}
+
+test "a decided shot still counts as a repeat, or as repeated, when the log has lost it" {
+  var today = small_day([(0, "1"), (600, "2")], [])
+  shots = numbered([(8, "1"), (608, "1")])
+  today.follow(today.scans, shots)
+  for sitting in [1, 0] { today.confirm_shot(sitting, 0) }
+  (first, end) = each((0, 1), (1, 2), (0, 0))
+  today.follow(today.scans, copy shots[first..end])
+  expect today.first_repeat() == second(608)
+}

@@ -112,7 +112,8 @@ fn Monitor.save(edit self) {
   {
     @results.save_decisions(@app.today.decisions)
     if @app.wants_lists {
-      @app.notice = :done("Saved {@results.save_all(@app.today.value)}.")
+      lists = @results.save_all(@app.today.value)
+      @app.notice = :saved(lists.summary, lists.warning)
       @app.wants_lists = false
     }
 
@@ -138,12 +139,13 @@ fn run(options: Options) -> ui.Ending {
   // If a signal stopped the program, it exits by that signal once main has returned.
   if received is some(signal) { Signals.exit_with_signal(signal) }
 
-  summary = monitor.results.save_all(monitor.app.today.value) catch e {
+  lists = monitor.results.save_all(monitor.app.today.value) catch e {
     Console.print(json.encode(monitor.app.today.decisions))
     fail Failure { message: "can't save, so what belongs in decisions.json is printed above: {e}" }
   }
 
-  Console.print("Saved {summary}.")
+  Console.print("Saved {lists.summary}.")
+  if lists.warning is some(warning) { Console.print(warning) }
   ending
 }
 

@@ -543,6 +543,7 @@ test "after a new memory card, shots with the same numbers are matched" with sce
       == first_matches + "0001,09:10:08,3,Chloé,A\r\n0002,09:10:11,3,Chloé,A\r\n"
     expect read_file("out/retakes.csv") == "\u{feff}card,name,class,reason\r\n4,Dev,A,no shots\r\n"
     quit(process)
+    expect process.terminal_output().trim_end().ends_with("tell those photos apart by camera time.")
   })
 }
 
@@ -592,5 +593,15 @@ test "a number is skipped while the log has lost the line that was decided" with
     write_file("shots.log", first_shots + "09:10:08 0001\n")
     expect shows_row(process, "Chloé A 1 · ready")
     quit(process)
+  })
+}
+
+test "the entry for repeated numbers doesn't hide a damaged line" with scenarios {
+  with_new_card(() => {
+    append("shots.log", repeated_shots + "oops\n")
+    process = start_monitor()
+    expect shows(process, "Shots, line 6: skipped") and shows(process, "l lists 2")
+    process.type_text("l")
+    expect shows(process, "numbers repeat from 09:10:08")
   })
 }

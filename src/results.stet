@@ -127,7 +127,7 @@ spec fn is_listed(card: Text, matched: [Match], needed: [Retake]) -> Bool {
   (any row in matched { row.card == card }) or any row in needed { row.child.card == card }
 }
 
-pub data Lists { matches_csv: Text, retakes_csv: Text, summary: Text }
+pub data Lists { matches_csv: Text, retakes_csv: Text, summary: Text, warning: Text? }
 
 pub fn lists(today: Day) -> Lists {
   (matched, needed) = list_rows(today)
@@ -154,5 +154,16 @@ pub fn lists(today: Day) -> Lists {
   summary.add(" and {needed.size.with_noun("retake", "retakes")}")
   unconfirmed = needed.count(row => row.reason is :unconfirmed)
   if unconfirmed > 0 { summary.add(" ({unconfirmed} just not confirmed)") }
-  Lists { matches_csv: matches_csv.take_text(), retakes_csv: retakes_csv.take_text(), summary }
+  warning: Text? = if Set.of(matched.map(row => copy row.shot.number)).size < matched.size {
+    "Numbers repeat in matches.csv, so tell those photos apart by camera time."
+  } else {
+    none
+  }
+
+  Lists {
+    matches_csv: matches_csv.take_text(),
+    retakes_csv: retakes_csv.take_text(),
+    summary,
+    warning,
+  }
 }

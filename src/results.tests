@@ -1,5 +1,5 @@
 import ./actions
-import ./helpers { small_day }
+import ./helpers { second, small_day }
 import ./roster
 import ./sittings { Limits }
 
@@ -48,4 +48,13 @@ test "a marked card that isn't on the roster stays on the list when it leaves th
   today.apply(:mark_retake("9", true))
   today.follow([], [])
   expect lists(today).retakes_csv.contains("9,Card 9,Not on roster,marked for a retake")
+}
+
+test "there's a warning just when the matches repeat a number" {
+  var today = small_day([(0, "1"), (600, "2")], [8])
+  today.follow(today.scans, today.shots + [Shot { at: second(608), number: "s8" }])
+  today.apply(:rule(actions.confirm(today.sittings[0])))
+  expect lists(today).warning is none
+  today.apply(:rule(actions.confirm(today.sittings[1])))
+  expect lists(today).warning is some(text) and text.contains("camera time")
 }

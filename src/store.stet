@@ -4,7 +4,7 @@ import io
 import json
 import ./day { Day }
 import ./decisions { Decisions }
-import ./results
+import ./results { Lists }
 
 // `saved` is what the file of decisions last held. That isn't known after a save has failed.
 pub type Store { folder: Path, saved: Frozen<Decisions>? = none }
@@ -60,8 +60,8 @@ pub fn Store.save_decisions(edit self, decided: Decisions) {
   @saved = Frozen.of(decided)
 }
 
-// Returns a summary of the lists. The decisions go first, so that the lists can be made again.
-pub fn Store.save_all(edit self, today: Day) -> Text {
+// Returns the lists that it saved. The decisions go first, so that the lists can be made again.
+pub fn Store.save_all(edit self, today: Day) -> Lists {
   @saved = none  // Somebody may have removed the file, or the whole folder, since it was saved.
   @save_decisions(today.decisions)
   lists = results.lists(today)
@@ -69,7 +69,7 @@ pub fn Store.save_all(edit self, today: Day) -> Text {
 
   // This one is for the school office, and Excel needs the mark to read accented names.
   io.save("{@folder}/retakes.csv", "\u{feff}{lists.retakes_csv}")
-  lists.summary
+  lists
 }
 
 // What's saved is what the next run reads.

@@ -83,6 +83,10 @@ fn bottom_line(edit app: App) {
   match notice {
     :done(text) => ui.label(" {text}", style: good)
     :refused(text) => ui.label(" {text}", style: doubtful)
+    :saved(summary, warning) => {
+      ui.label(" Saved {summary}.", style: good)
+      if warning is some(text) { ui.label(" {text}", style: doubtful) }
+    }
   }
 
   // The timer is named after the notice, so a new one gets its full time.
