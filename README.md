@@ -70,7 +70,7 @@ Set the clocks before the first child, or leave them alone: one difference has t
 ## What's proved
 The proofs start from the roster, the log entries and the options as they were read, and from the action that a key calls. They end at the sittings that the screen draws, and at the rows of the two lists.
 
-- **No shot is assigned to two children.** No shot is listed twice in the sittings, or in the matches. An undecided shot is only listed if it's more than 60 seconds from every other listed or decided shot with its number, and the log still has those that are decided. The matches are exactly the confirmed shots, each with the card that it was confirmed for. Once a card has been scanned, every logged shot is in a sitting, or is skipped. It's only skipped if another line with its number is within 60 seconds, or the log has lost a decided shot with that number.
+- **No shot is assigned to two children.** No shot is listed twice in the sittings, or in the matches. An undecided shot is only listed if it's more than 60 seconds from every other listed or decided shot with its number, and the log still has those that are decided. So no key decides one photo under two times. The matches are exactly the confirmed shots, each with the card that it was confirmed for. Once a card has been scanned, every logged shot is in a sitting, or is skipped. It's only skipped if another line with its number is within 60 seconds, or the log has lost a decided shot with that number.
 - **A shot too close to a card change waits.** By the logged times and the clock difference in use, a suggested shot is more than the margin after its card, and no other child's card comes between them or within the margin after it. Enter and `a` confirm only such shots. A split takes no shot that waits, apart from the one that you chose. A sitting with a shot that waits is flagged.
 - **A confirmed match never moves.** New or rewritten logs, a new estimate, a typed difference and a mark for a retake change no shot's decision. Nor do Enter and `a`, once it has one. A confirmed shot is always listed under its own child. `[`, `k`, `]` and `x` change only the selected shot, and not another with its number, and `o` only the selected sitting's. `s` takes shots from one sitting, and gives them only to the chosen child. `u` brings back the decisions from before the last change.
 - **A guess is never confirmed in bulk.** Until the estimate is sure or a difference is typed in, no sitting is ready and `a` changes nothing. The same goes while the estimate is sure of a difference more than 10 seconds from the typed one. `a` only ever confirms the ready sittings of the selected class, and Enter only the selected sitting.

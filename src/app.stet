@@ -46,6 +46,12 @@ pub type App {
   ] {
     decisions.same_verdicts(@today.decisions, old @today.decisions)
   }
+  // No key decides one photo under two times, so it can't go to two children that way.
+  claim every pub method except [update, undo] {
+    if day.decides_no_photo_twice(old @today.decisions) {
+      day.decides_no_photo_twice(@today.decisions)
+    }
+  }
 
 // The logs are still followed under a dialog, so a split holds its shot and not a position.
 pub type Dialog = split(shot: Shot, candidates: Frozen<List<Child>>) | clock | problems | keys
@@ -143,7 +149,12 @@ pub fn App.select_next_flag(edit self) {
 }
 
 fn App.rule(edit self, take rulings: List<Ruling>, take notice: Text) {
+  proved require every ruling in rulings { day.is_listed(ruling.shot, @today.sittings) }
+
   claim decisions.leads_to(old @today.decisions, :rule(old rulings), @today.decisions)
+  claim if day.decides_no_photo_twice(old @today.decisions) {
+    day.decides_no_photo_twice(@today.decisions)
+  }
 
   @update((edit today) => today.apply(:rule(rulings)))
   @notice = :done(notice)

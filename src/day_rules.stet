@@ -60,7 +60,18 @@ spec fn offers_no_photo_twice(all: [Sitting], logged: [Shot], decided: Decisions
   }
 }
 
-spec fn is_listed(shot: Shot, all: [Sitting]) -> Bool {
+pub spec fn decides_no_photo_twice(decided: Decisions) -> Bool {
+  every a: Shot {
+    every b: Shot {
+      a == b
+        or decided.verdict(a) is none
+        or decided.verdict(b) is none
+        or not lineup.is_same_photo(a, b)
+    }
+  }
+}
+
+pub spec fn is_listed(shot: Shot, all: [Sitting]) -> Bool {
   any sitting in all {
     any placed in sitting.shots { placed.shot == shot }
   }
