@@ -451,6 +451,18 @@ test "the warning comes when the logs grow sure, and confirmed shots stay" with 
   })
 }
 
+test "the split dialog finds a name without its accents, and keeps them" with scenarios {
+  with_demo(() => {
+    (typed, name) =
+      each(("garcia", "Mateo García"), ("GARCÍA", "Mateo García"), ("zoe", "Zoë Bakker"))
+    process = start_monitor()
+    process.type_text("\x1b[Hs{typed}\r")
+    expect shows(process, "Split off 4 shots for {name}.")
+    quit(process)
+    expect read_file("out/matches.csv") is some(text) and text.count(name) == 4
+  })
+}
+
 table Keys      | text: Str {
   confirm       | "n\r"
   confirm_class | "na"

@@ -30,3 +30,20 @@ test "a search needs every word, in any case" {
   expect search(children, "2b émi") == [children[1]]
   expect search(children, "ann 2b").is_empty()
 }
+
+test "a search ignores accents, in the name and in what's typed" {
+  (a, b) = each(
+    ("García", "garcia"),
+    ("Zoe\u{308}", "ZOË"),
+    ("Chloé", "chloè"),
+    ("Yılmaz", "yilmaz"),
+    ("İpek", "ipek"),
+    ("Łukasz Sørensen", "lukasz sorensen"),
+    ("Nguyễn", "nguyen"),
+    ("한", "\u{1112}\u{1161}\u{11ab}"),
+  )
+  for (name, typed) in [(a, b), (b, a)] {
+    children = parse("card,name,class\n7,Ann,1A\n8,{name},1A\n").children
+    expect search(children, typed).map(child => child.name) == [name]
+  }
+}
