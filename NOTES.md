@@ -28,7 +28,7 @@
 - A card with no shots stops being flagged when its child has shots in another sitting, or is marked for a retake.
 - A child who's marked for a retake stays on that list until unmarked, even if their card leaves the log, and keeps any confirmed shots.
 - A card that isn't on the roster is flagged, and goes in a class called "Not on roster". Cards are compared as text, so 07 isn't 7.
-- The split dialog's search ignores case, but not accents.
+- The split dialog's search ignores case and accents, in the names and in what's typed. Names are shown and saved as the roster has them.
 - A split confirms the selected shot, and those that follow without a long pause, for the chosen child. Later undecided shots are only suggested for them.
 - One clock difference applies to the whole day. If part of the day fits another, or a log goes back and covers the same time again, the estimate stays a guess. After a device's clock is changed, confirm the earlier sittings, and then type in the new difference. A typed difference stays until it's cleared.
 - Times have no dates. Either clock may pass midnight, but the day has to end within 12 hours of the first scan.

@@ -1,5 +1,6 @@
 // The school's list of children, with the card and the class of each.
 import csv
+import text_search
 import unicode
 
 pub data Child { card: Text, name: Text, class: Text }
@@ -77,9 +78,12 @@ pub fn Roster.child(self, card: Str) -> Child {
 
 // Returns the children whose name, class and card contain all the words of `query`.
 pub fn search(children: [Child], query: Str) -> List<Child> {
-  wanted = unicode.name_key(query)
+  wanted = search_key(query)
   children.filter(child => {
-    key = unicode.name_key("{child.name} {child.class} {child.card}")
+    key = search_key("{child.name} {child.class} {child.card}")
     wanted.words().all(word => key.contains(word))
   })
 }
+
+// Drops case and accents. `fold` needs Korean and Japanese composed, which `name_key` sees to.
+fn search_key(text: Str) -> Text { text_search.fold(unicode.name_key(text)) }
