@@ -463,6 +463,15 @@ test "the split dialog finds a name without its accents, and keeps them" with sc
   })
 }
 
+test "it won't start with the scans as both logs" with scenarios {
+  with_demo(() => {
+    process = start_command("roster.csv scans.log scans.log out", has_terminal: true)
+    expect shows(process, "SCANS and SHOTS are the same file")
+    expect process.wait_for_exit(2s) == 1
+    expect read_file("out/matches.csv") is none and read_file("out/decisions.json") is none
+  })
+}
+
 table Keys      | text: Str {
   confirm       | "n\r"
   confirm_class | "na"
