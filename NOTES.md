@@ -40,4 +40,4 @@
 - Both lists are also saved after Ctrl-C or a signal. They're saved one after the other, so after a crash, save again.
 - If `decisions.json` is removed or changed while the monitor runs, the next decision, `w` or `q` writes it again.
 - A failed save is shown and tried again. If the last one fails, the decisions are printed.
-- It refuses to start if another monitor has the results folder, the saved decisions are damaged, there's a `matches.csv` without them, or a result would replace an input.
+- It refuses to start if another monitor has the results folder, the saved decisions are damaged, there's a `matches.csv` without them, a result would replace an input, or the two logs are one file, by whatever paths. If they only turn out to be one file later, that's reported, and neither is read until they differ.

@@ -19,6 +19,10 @@ pub fn Follower.catch_up(edit self, edit app: App) {
   @stats = stats
 
   (app.log_problems, app.read_failures) = ([], [])
+  if stats is (some(scans), some(shots)) and scans.is_same_file(shots) {
+    return app.read_failures.push("Scans and shots are now the same file, so neither is read")
+  }
+
   known = copy app.today
   scans = read_log("Scans", @scans, logs.read_scans, edit app) else known.scans
   shots = read_log("Shots", @shots, logs.read_shots, edit app) else known.shots

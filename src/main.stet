@@ -52,6 +52,20 @@ fn load_roster(path: Path) -> Roster {
   roster.parse(contents) catch e { fail Failure { message: "can't use the roster: {e}" } }
 }
 
+// Cards would be matched as photos, and would fit so well that the estimate would be sure.
+fn refuse_shared_log(options: Options) {
+  is_same_file = io.is_same_file(options.scans.path(), options.shots.path()) catch e {
+    fail Failure { message: "can't use the logs: {e}" }
+  }
+
+  // A log that isn't there yet has only its name. The Follower notices if two names become one
+  // file.
+  is_same_name = options.scans.text().trim_prefix("./") == options.shots.text().trim_prefix("./")
+  if is_same_file or is_same_name {
+    fail Failure { message: "SCANS and SHOTS are the same file, but each device has its own log" }
+  }
+}
+
 fn lock_results(results: Store, options: Options) -> io.Lock {
   {
     for input in [options.roster.path(), options.scans.path(), options.shots.path()] {
@@ -125,6 +139,7 @@ fn Monitor.save(edit self) {
 
 fn run(options: Options) -> ui.Ending {
   children = load_roster(options.roster.path())
+  refuse_shared_log(options)
   results = Store.new(options.results.path())
   _lock = lock_results(results, options)
   var monitor = Monitor.new(options, children, results)

@@ -10,11 +10,11 @@ import time
 
 
 class Monitor:
-    def __init__(self):
+    def __init__(self, scans="scans.log", shots="shots.log"):
         self.keyboard, self.terminal = pty.openpty()
         fcntl.ioctl(self.terminal, termios.TIOCSWINSZ, struct.pack("4H", 24, 80, 0, 0))
         self.settings = termios.tcgetattr(self.terminal)
-        command = [os.environ["PROGRAM"], "roster.csv", "scans.log", "shots.log", "out"]
+        command = [os.environ["PROGRAM"], "roster.csv", scans, shots, "out"]
         self.process = subprocess.Popen(command, stdin=self.terminal, stdout=self.terminal)
         self.wait_for("Picture Day")
 
