@@ -8,6 +8,7 @@ from pathlib import Path
 from monitor import Monitor
 
 CHILDREN, CLASS_SIZE, CAMERA_AHEAD = 2000, 40, -9 * 3600 - 187
+SHOTS_PER_MEMORY_CARD = 4000
 
 
 def clock(seconds):
@@ -15,7 +16,7 @@ def clock(seconds):
 
 
 rng = random.Random(1)
-roster, scans, shots, subjects, now = ["card,name,class\n"], [], [], {}, 7 * 3600
+roster, scans, shots, subjects, now = ["card,name,class\n"], [], [], [], 7 * 3600
 for card in range(CHILDREN):
     roster.append(f"{card},Child {card},Class {card // CLASS_SIZE}\n")
     # If every child took about as long, the monitor would rightly say that it's only guessing.
@@ -24,9 +25,9 @@ for card in range(CHILDREN):
     now += rng.randint(4, 7)
     for _ in range(rng.randint(3, 7)):
         now += 1
-        number = f"IMG_{len(shots):05}"
+        number = f"IMG_{len(shots) % SHOTS_PER_MEMORY_CARD:05}"
         shots.append(f"{clock(now + CAMERA_AHEAD)} {number}\n")
-        subjects[number] = str(card)
+        subjects.append((number, clock(now + CAMERA_AHEAD), str(card)))
 
 Path("roster.csv").write_text("".join(roster))
 Path("scans.log").write_text("".join(scans))
@@ -52,5 +53,6 @@ print(f"showed a new shot in {time.monotonic() - started:.2f} s")
 monitor.press("\t\x1b[A\rq")
 assert monitor.wait_for_exit() == 0
 with open("out/matches.csv") as file:
-    assert [(row["shot"], row["card"]) for row in csv.DictReader(file)] == list(subjects.items())
+    rows = list(csv.DictReader(file))
+assert [(row["shot"], row["camera_time"], row["card"]) for row in rows] == subjects
 assert len(Path("out/retakes.csv").read_text().splitlines()) == 1
