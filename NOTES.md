@@ -1,14 +1,7 @@
 # Notes
 
 ## Open questions about the spec
-- **What do the logs look like?** The spec doesn't say. Each line is a time of day and one word, a card or a shot number. Real devices may need their output converted.
-- **Where do names and classes come from?** Progress needs to know who hasn't come yet, so there's a third input, a roster in CSV.
-- **How close is too close, and how long is too long?** Within 3 seconds of a card change; over 45 seconds, or with a pause of over 10 (or twice the limit before the first shot). These are guesses, so each is an option.
-- **Should the limit on pauses follow the pace?** It does, unless `--pause` is given, since 10 seconds let missed scans through on quick days. That costs some needless flags in a slow class that's next to a quick one.
-- **Do matches that nobody confirmed get saved?** No. Their children go on the retake list as "not confirmed", since a wrong photo sent home is worse than a second look.
-- **Should `a` refuse a class that still has children to go?** It doesn't, since somebody is often absent. About one missed scan in 500 raised no flag on made-up days, and then the child who's "to go" is the only sign.
-- **Will anybody change a clock during the day?** It's assumed to be rare. A change in the first or the latest ten or so children is often missed, and `a` can then confirm wrong shots. Afterward, sittings that weren't confirmed before the new difference was typed are matched by the wrong one. The alternative is a difference for each part of the day.
-- **Can the logs hold lines from an earlier day?** They have no dates, so such a shot goes to whoever sat at that time today, and such a scan can be taken for the latest card. Start each day with empty logs, or they'll need dates.
+There are none.
 
 ## Rules that must always hold
 1. No shot is assigned to two children, and deciding one shot never changes another that only shares its number.
@@ -20,6 +13,9 @@
 7. `a` never confirms anything while the logs are sure of a difference more than 10 seconds from the one in use.
 
 ## Other rules
+- A sitting is also long if its first shot comes more than twice the pause limit after its card.
+- The pause limit follows the pace unless `--pause` is given, even though that costs some needless flags in a slow class that's next to a quick one.
+- A shot that nobody confirmed isn't saved as a match. A child who has only such shots goes on the retake list as "shots not confirmed".
 - A shot also waits if it comes before the first card, or is in a run of shots that a card change falls inside. A run's shots are at most twice the margin apart.
 - A sitting can't be confirmed while one of its shots waits. A shot that arrives after its sitting was confirmed needs confirming too.
 - The pace at a sitting is the median of the 12 changes of child before it or the 12 after, whichever is quicker. It isn't used until there have been 5.
@@ -30,7 +26,7 @@
 - A card that isn't on the roster is flagged, and goes in a class called "Not on roster". Cards are compared as text, so 07 isn't 7.
 - The split dialog's search ignores case and accents, in the names and in what's typed. Names are shown and saved as the roster has them.
 - A split confirms the selected shot, and those that follow without a long pause, for the chosen child. Later undecided shots are only suggested for them.
-- One clock difference applies to the whole day. If part of the day fits another, or a log goes back and covers the same time again, the estimate stays a guess. After a device's clock is changed, confirm the earlier sittings, and then type in the new difference. A typed difference stays until it's cleared.
+- One clock difference applies to the whole day. If part of the day fits another, or a log goes back and covers the same time again, the estimate stays a guess. After a device's clock is changed, confirm the earlier sittings, and then type in the new difference, since it applies to every sitting that isn't confirmed. A typed difference stays until it's cleared.
 - Times have no dates. Either clock may pass midnight, but the day has to end within 12 hours of the first scan.
 - A log's blank lines and lines that begin with # are ignored. A damaged line is skipped and reported, and a last line isn't read until it has its line ending.
 - A line's 60 seconds are measured from the shots with its number, the shorter way around the clock, and not from lines that were skipped. A decided shot is never the one that's skipped, wherever its line is. A discarded shot counts as decided.

@@ -38,10 +38,12 @@ To see it follow the logs, run `echo "09:19:30 1025" >> tmp/day/scans.log` in an
 | SHOTS | A line such as `09:03:41 0412` or `09:03:41.250 IMG_0412.JPG` for each shot, by the camera's |
 | RESULTS | A folder for this day. It gets `matches.csv` (confirmed shots), `retakes.csv` (who needs one, and why) and `decisions.json` |
 
+**Start each day with empty logs.** They have no dates, so a shot that's left from an earlier day goes to whoever sat at that time today, and such a scan can be taken for the latest card. The two logs have to be different files, and a device that writes another format needs its output converted.
+
 Decisions are saved within a quarter of a second, so after a crash, run the same command and carry on. `--margin 3s`, `--long 45s` and `--pause 10s` set what counts as too close or too long.
 
 ## Missed scans
-A missed scan shows only as a pause or a long sitting. A pause is flagged if it's over 10 seconds, or at least half the usual time from one child's last shot to the next one's first. If a child whose scan was missed sits down faster than that, their shots look like the previous child's, and `a` confirms them for that child. The same can happen if the previous child had no shots at all. So check who's still "to go" before the class leaves. `--pause` sets a fixed limit whatever the pace, so keep it below the quickest change of child.
+A missed scan shows only as a pause or a long sitting. A pause is flagged if it's over 10 seconds, or at least half the usual time from one child's last shot to the next one's first. If a child whose scan was missed sits down faster than that, their shots look like the previous child's, and `a` confirms them for that child. The same can happen if the previous child had no shots at all. On made-up days, about one missed scan in 500 raised no flag. `a` doesn't refuse a class with children to go, since somebody is often absent. So check who's still "to go" before the class leaves. `--pause` sets a fixed limit whatever the pace, so keep it below the quickest change of child.
 
 ## A new memory card
 The camera may start its numbers again, so a shot is known by its number and its camera time together. A line that's more than 60 seconds from every earlier shot with its number is another shot. At 60 seconds or less, it's the same photo logged twice, and is skipped and reported. An identical line counts once.
@@ -65,7 +67,7 @@ So `matches.csv` may list a number twice, and whoever fetches the photos has to 
 
 The estimate comes from the rhythm of the two logs, and usually takes 10 to 25 children to become sure. It takes longer, or never does, if every child takes about as long. Until then sittings say `~ guess`, and you can compare the two clocks and press `c`. While the estimate isn't sure, what you type is trusted, so check its sign. Whenever the estimate is sure and more than 10 seconds from what you typed, the top line warns and shows both. Your difference then stays in use, but as a guess, so `a` confirms nothing. Shots that you confirmed before the warning came stay where they are, so check them.
 
-Set the clocks before the first child, or leave them alone: one difference has to serve the whole day.
+Set the clocks before the first child, or leave them alone: one difference has to serve the whole day. A change in the first or the latest ten or so children is often missed, and `a` can then confirm wrong shots.
 
 ## What's proved
 The proofs start from the roster, the log entries and the options as they were read, and from the action that a key calls. They end at the sittings that the screen draws, and at the rows of the two lists.
@@ -84,5 +86,7 @@ The proofs are about calls that return, so they don't rule out a crash, and they
 - **The clock estimate,** on simulated days only. It's statistical, so "sure" isn't proved to be right: of 300 pairs of unrelated logs for a class, it took one for a match.
 - **Noticing a changed clock.** That usually takes about 25 children on each side of the change, and with fewer, `a` can confirm wrong shots. With 50 on each side, it's missed on at most 2 of 144 made-up days. A change of under about 30 seconds is missed more often.
 - Reading and following the files, which key calls which action, drawing the screen and writing the rows as CSV. The rules are checked after every step of random keys, log changes, clock changes, reused shot numbers and restarts.
+- That a line more than 60 seconds from every shot with its number counts, though a skipped line is nearer, and that deciding a shot leaves its namesakes listed. Those are compared with a plain model.
+- The warnings about a typed difference and repeated numbers, the search, and refusing one file as both logs.
 - That a shot which is clear of doubt does get suggested, and that the keys do decide it, for the child that they name. So are the flags for long and empty sittings, and holding back a run of shots that a card falls inside.
 - When decisions are saved and loaded, and that they outlast kills, power cuts and disk faults. A day of 2,000 children and 10,000 shots starts in about a tenth of a second.
