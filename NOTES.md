@@ -1,7 +1,8 @@
 # Notes
 
 ## Open questions about the spec
-There are none.
+- Does a discarded shot count toward a pause in the roll call? For now it does, as it does for the `┆` in the strip of shots. So the gap after a discarded test shot can be a class's longest pause, and be where Enter goes.
+- Whose undecided shot is one that waits between two classes? For now it only holds back the class of the sitting that lists it, though `[` or `]` could give it to the other. It's flagged either way.
 
 ## Rules that must always hold
 1. No shot is assigned to two children, and deciding one shot never changes another that only shares its number.
@@ -11,6 +12,9 @@ There are none.
 5. The monitor says when it's only guessing at the clocks, and never confirms a guess in bulk.
 6. What I've decided is still there after a crash or a restart.
 7. `a` never confirms anything while the logs are sure of a difference more than 10 seconds from the one in use.
+8. A class never shows `signed` while one of its children has an undecided shot, or has no confirmed shot and is neither absent nor marked for a retake.
+9. A child who has a sitting is never called absent, on the screen or in `retakes.csv`.
+10. Marking an absence or signing off changes no shot's decision, and takes nobody off the retake list.
 
 ## Other rules
 - A sitting is also long if its first shot comes more than twice the pause limit after its card.
@@ -23,8 +27,13 @@ There are none.
 - The latest card isn't flagged for having no shots, or confirmed with its class, until the `--long` time has passed.
 - A card with no shots stops being flagged when its child has shots in another sitting, or is marked for a retake.
 - A child who's marked for a retake stays on that list until unmarked, even if their card leaves the log, and keeps any confirmed shots.
+- An absence is kept while a sitting overrides it, and counts again if the sitting goes. A child who's both absent and marked for a retake stands as `retake`, but still leaves "to go" and is offered last in a split.
+- A card that's marked absent stays on the retake list until unmarked, even if it isn't on the roster.
+- A sign-off goes by the class's name, so it also covers a child who joins the class later. It can't be taken back by `f` while the class shows `recheck`.
+- If the roll call's selected child leaves "Not on roster", the first child is selected. If nobody is left, the roll call stays open and says so.
+- Of two equal pauses, the earliest is the one that was shot first, whatever the roster's order.
 - A card that isn't on the roster is flagged, and goes in a class called "Not on roster". Cards are compared as text, so 07 isn't 7.
-- The split dialog's search ignores case and accents, in the names and in what's typed. Names are shown and saved as the roster has them.
+- The search in the split dialog and after `/` ignores case and accents, in the names and in what's typed. Names are shown and saved as the roster has them.
 - A split confirms the selected shot, and those that follow without a long pause, for the chosen child. Later undecided shots are only suggested for them.
 - One clock difference applies to the whole day. If part of the day fits another, or a log goes back and covers the same time again, the estimate stays a guess. After a device's clock is changed, confirm the earlier sittings, and then type in the new difference, since it applies to every sitting that isn't confirmed. A typed difference stays until it's cleared.
 - Times have no dates. Either clock may pass midnight, but the day has to end within 12 hours of the first scan.
