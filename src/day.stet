@@ -81,7 +81,7 @@ pub fn Day.apply(edit self, change: Change) {
   claim decisions.leads_to(old @decisions, change, @decisions)
   claim identical(@history, old @history + [old @decisions])
 
-  // A typed difference or a mark for a retake moves no shot.
+  // A typed difference, a mark or a sign-off moves no shot.
   claim change is :rule(_) or decisions.same_verdicts(@decisions, old @decisions)
 
   @history = proof_only(@history + [@decisions])

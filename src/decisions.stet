@@ -20,6 +20,10 @@ pub type Decisions {
   pub readonly retakes: Set<Text> = Set(),
   // A clock difference that was typed in, to use in place of the estimate.
   pub readonly camera_ahead: Millis? = none,
+  // The cards of the children who are marked absent. A mark only counts while they have no sitting.
+  pub readonly absences: Set<Text> = Set(),
+  // The names of the classes that are signed off, whether or not they now need a recheck.
+  pub readonly sign_offs: Set<Text> = Set(),
 }
 
 pub Decisions is Json { is_saved = true }
@@ -53,7 +57,12 @@ pub fn decode(saved: [u8]) -> Decisions {
 // A verdict of none takes back what was decided about the shot.
 pub data Ruling { shot: Shot, verdict: Verdict? }
 
-pub type Change = rule(List<Ruling>) | mark_retake(card: Text, is_marked: Bool) | set_clock(Millis?)
+pub type Change =
+  | rule(List<Ruling>)
+  | mark_retake(card: Text, is_marked: Bool)
+  | mark_absent(card: Text, is_marked: Bool)
+  | sign_off(class: Text, is_signed: Bool)
+  | set_clock(Millis?)
 
 pub fn Decisions.new() -> Decisions { Decisions {} }
 
@@ -61,20 +70,27 @@ pub fn Decisions.verdict(self, shot: Shot) -> Verdict? { @shots.get(shot) }
 
 // Whether `after` has what the change asks for, and is otherwise as `before` was.
 pub spec fn leads_to(before: Decisions, change: Change, after: Decisions) -> Bool {
-  match change {
-    :rule(rulings) => follows_rulings(before, rulings, after)
-      and same_marks(before, after)
-      and after.camera_ahead == before.camera_ahead
-    :mark_retake(card, is_marked) => same_verdicts(before, after)
-      and after.camera_ahead == before.camera_ahead
-      and every other: Text {
-        after.retakes.has(other)
-          == if other == card { is_marked } else { before.retakes.has(other) }
-      }
-    :set_clock(camera_ahead) => same_verdicts(before, after)
-      and same_marks(before, after)
-      and after.camera_ahead == camera_ahead
-  }
+  (if change is :rule(rulings) {
+    follows_rulings(before, rulings, after)
+  } else {
+    same_verdicts(before, after)
+  })
+    and (if change is :mark_retake(card, is_marked) {
+      follows_mark(before.retakes, card, is_marked, after.retakes)
+    } else {
+      same_marks(before.retakes, after.retakes)
+    })
+    and (if change is :mark_absent(card, is_marked) {
+      follows_mark(before.absences, card, is_marked, after.absences)
+    } else {
+      same_marks(before.absences, after.absences)
+    })
+    and (if change is :sign_off(class, is_signed) {
+      follows_mark(before.sign_offs, class, is_signed, after.sign_offs)
+    } else {
+      same_marks(before.sign_offs, after.sign_offs)
+    })
+    and after.camera_ahead == if change is :set_clock(typed) { typed } else { before.camera_ahead }
 }
 
 // Of two rulings on one shot, the later one counts.
@@ -91,13 +107,23 @@ pub spec fn same_verdicts(a: Decisions, b: Decisions) -> Bool {
   every shot: Shot { a.verdict(shot) == b.verdict(shot) }
 }
 
-spec fn same_marks(a: Decisions, b: Decisions) -> Bool {
-  every card: Text { a.retakes.has(card) == b.retakes.has(card) }
+spec fn follows_mark(before: Set<Text>, key: Text, is_marked: Bool, after: Set<Text>) -> Bool {
+  every other: Text {
+    after.has(other) == if other == key { is_marked } else { before.has(other) }
+  }
 }
 
-// Whether every shot, every mark for a retake and the typed difference are decided alike.
+pub spec fn same_marks(a: Set<Text>, b: Set<Text>) -> Bool {
+  every key: Text { a.has(key) == b.has(key) }
+}
+
+// Whether every shot, mark and sign-off, and the typed difference, are decided alike.
 pub spec fn are_alike(a: Decisions, b: Decisions) -> Bool {
-  same_verdicts(a, b) and same_marks(a, b) and a.camera_ahead == b.camera_ahead
+  same_verdicts(a, b)
+    and same_marks(a.retakes, b.retakes)
+    and same_marks(a.absences, b.absences)
+    and same_marks(a.sign_offs, b.sign_offs)
+    and a.camera_ahead == b.camera_ahead
 }
 
 // Makes a change, and returns the one that would undo it.
@@ -117,13 +143,18 @@ pub fn Decisions.apply(edit self, change: Change) -> Change {
       for ruling in rulings { @record(ruling) }
       :rule(undoing)
     }
-    :mark_retake(card, is_marked) => {
-      was_marked = @retakes.has(card)
-      if is_marked { @retakes.add(card) } else { @retakes.swap_remove(card) }
-      :mark_retake(card, was_marked)
-    }
+    :mark_retake(card, is_marked) => :mark_retake(card, set_mark(edit @retakes, card, is_marked))
+    :mark_absent(card, is_marked) => :mark_absent(card, set_mark(edit @absences, card, is_marked))
+    :sign_off(class, is_signed) => :sign_off(class, set_mark(edit @sign_offs, class, is_signed))
     :set_clock(camera_ahead) => :set_clock(replace(edit @camera_ahead, camera_ahead))
   }
+}
+
+// Returns whether the key was marked before.
+fn set_mark(edit marks: Set<Text>, key: Text, is_marked: Bool) -> Bool {
+  was_marked = marks.has(key)
+  if is_marked { marks.add(key) } else { marks.swap_remove(key) }
+  was_marked
 }
 
 fn Decisions.record(edit self, ruling: Ruling) {

@@ -1,7 +1,13 @@
 import ./helpers { at, second }
 
 type Few = Int where 0 <= it <= 3
-type Step = rule(List<(Few, Verdict?)>) | mark_retake(Few, Bool) | set_clock(Millis?)
+
+type Step =
+  | rule(List<(Few, Verdict?)>)
+  | mark_retake(Few, Bool)
+  | mark_absent(Few, Bool)
+  | sign_off(Few, Bool)
+  | set_clock(Millis?)
 
 // Each shares its number with another.
 fn shot(n: Few) -> Shot { Shot { at: second(100 * n), number: "{n % 2}" } }
@@ -10,6 +16,8 @@ fn change_for(step: Step) -> Change {
   match step {
     :rule(pairs) => :rule(pairs.map(((n, verdict)) => { Ruling { shot: shot(n), verdict } }))
     :mark_retake(n, is_marked) => :mark_retake("{n}", is_marked)
+    :mark_absent(n, is_marked) => :mark_absent("{n}", is_marked)
+    :sign_off(n, is_signed) => :sign_off("{n}", is_signed)
     :set_clock(camera_ahead) => :set_clock(camera_ahead)
   }
 }
@@ -51,4 +59,18 @@ test "decisions that were saved by number alone mean the same" {
   shots[Shot { at: at("09:00:38"), number: "0003" }] = :discarded
   expect decode(saved) == Decisions { shots, retakes: Set.of(["2"]), camera_ahead: 2000 }
   expect decode(`{"shots":{},"retakes":[]}`) == Decisions.new()
+}
+
+test "decisions that were saved before the roll call have nobody absent and no class signed off" {
+  read_back = decode(`{"shots":[],"retakes":["2"],"camera_ahead":2000}`)
+  expect read_back == Decisions { retakes: Set.of(["2"]), camera_ahead: 2000 }
+  expect read_back.absences.is_empty() and read_back.sign_offs.is_empty()
+}
+
+test "absences and sign-offs are saved" {
+  var decisions = Decisions.new()
+  _ = decisions.apply(:mark_absent("5", true))
+  _ = decisions.apply(:sign_off("A", true))
+  expect decode(json.encode(decisions))
+    == Decisions { absences: Set.of(["5"]), sign_offs: Set.of(["A"]) }
 }
