@@ -290,11 +290,16 @@ pub fn App.open(edit self, take dialog: Dialog) {
 }
 
 // A missed scan is most likely a classmate who has no shots, so those are offered first.
+// Children who are absent come last.
 pub fn App.begin_split(edit self) {
   sitting = @selected() else return
   placed = sitting.shots.get(@shot) else return
   likeliest = progress.attendees(@today.value).sorted_by(attendee => {
-    (attendee.stage is :unconfirmed | :confirmed, attendee.child.class != sitting.child.class)
+    (
+      attendee.stage is :absent,
+      attendee.stage is :unconfirmed | :confirmed,
+      attendee.child.class != sitting.child.class,
+    )
   })
 
   @open(:split(placed.shot, Frozen.of(likeliest.map(attendee => attendee.child))))

@@ -2,8 +2,9 @@
 import ./day { Day }
 import ./roster { Child }
 
-// A child is in the last of these stages that one of their sittings has reached.
-pub type Stage = not_scanned | no_shots | unconfirmed | confirmed
+// A child is in the last of these stages that one of their sittings has reached. The first two are
+// for children who have no sitting.
+pub type Stage = absent | not_scanned | no_shots | unconfirmed | confirmed
 
 pub data Attendee { child: Child, stage: Stage }
 
@@ -11,8 +12,7 @@ pub data Class { name: Text, members: List<Attendee> = [], flags: Size = 0 }
 
 pub fn Class.count(self, stage: Stage) -> Size { @members.count(member => member.stage == stage) }
 
-// Everyone on the roster, in its order, and then anyone else whose card was scanned or is marked
-// for a retake.
+// Everyone on the roster, in its order, and then anyone else whose card was scanned or is marked.
 pub fn attendees(today: Day) -> List<Attendee> {
   claim result.size >= today.roster.children.size
   claim every i, child in today.roster.children { result[i].child == child }
@@ -38,6 +38,7 @@ pub fn attendees(today: Day) -> List<Attendee> {
     if Int(reached) > Int(stage) { stage = reached }
   }
 
+  for card in today.decisions.absences { _ = stages.get_or_insert(card, :absent) }
   for card in today.decisions.retakes { _ = stages.get_or_insert(card, :not_scanned) }
 
   var everyone = today.roster.children.map(child => {

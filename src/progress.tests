@@ -1,5 +1,5 @@
 import ./actions
-import ./helpers { small_day }
+import ./helpers { scans_at, small_day }
 
 test "each class counts its children by stage, and its flags" {
   var today = small_day([(0, "1"), (30, "2"), (60, "9"), (90, "1")], [8, 68])
@@ -16,4 +16,15 @@ test "each class counts its children by stage, and its flags" {
 test "a child who sits twice counts once" {
   today = small_day([(0, "1"), (30, "2"), (60, "1")], [8, 38, 68])
   expect classes(today)[0].count(:unconfirmed) == 2
+}
+
+test "an absence counts just while the child has no sitting" {
+  var today = small_day([(0, "1")], [8, 35])
+  today.apply(:mark_absent("2", true))
+  expect attendees(today)[1].stage is :absent
+  today.apply(:rule(actions.split(today.sittings[0], 1, "2")))
+  expect attendees(today)[1].stage is :confirmed
+  expect today.undo() and attendees(today)[1].stage is :absent
+  today.follow(scans_at([(0, "1"), (60, "2")]), today.shots)
+  expect attendees(today)[1].stage is :no_shots
 }

@@ -12,6 +12,7 @@ pub data Retake { child: Child, reason: Reason }
 
 pub table Reason | words: Str {
   marked         | "marked for a retake"
+  absent         | "absent"
   not_scanned    | "card not scanned"
   no_shots       | "no shots"
   unconfirmed    | "shots not confirmed"
@@ -82,6 +83,7 @@ pub fn retakes(everyone: [Attendee], matched: [Match], marked: Set<Text>) -> Lis
 
 fn reason_for(stage: Stage) -> Reason {
   match stage {
+    :absent => :absent
     :not_scanned => :not_scanned
     :no_shots => :no_shots
     :unconfirmed => :unconfirmed

@@ -58,3 +58,21 @@ test "there's a warning just when the matches repeat a number" {
   today.apply(:rule(actions.confirm(today.sittings[1])))
   expect lists(today).warning is some(text) and text.contains("camera time")
 }
+
+test "an absent child is listed as that, unless they're marked for a retake or have a sitting" {
+  var today = small_day([(0, "1")], [])
+  for card in ["1", "2", "3"] { today.apply(:mark_absent(card, true)) }
+  today.apply(:mark_retake("3", true))
+  expect lists(today).retakes_csv.lines()[1..] == [
+    "1,Ann,1A,no shots",
+    "2,Ben,1A,absent",
+    "3,Cy,1A,marked for a retake",
+    "4,Di,2B,card not scanned",
+  ]
+}
+
+test "an absent card stays on the list, though it isn't on the roster" {
+  var today = small_day([], [])
+  today.apply(:mark_absent("9", true))
+  expect lists(today).retakes_csv.contains("9,Card 9,Not on roster,absent")
+}

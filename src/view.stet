@@ -36,7 +36,7 @@ pub fn show(edit app: App) {
   ui.row(height: :fill, () => {
     ui.column(width: :percent(32), () => {
       class_list(edit app)
-      absent_list(app.classes[app.class])
+      to_go_list(app.classes[app.class])
     })
 
     sitting_list(edit app)
@@ -162,11 +162,17 @@ fn class_row(class: Class) {
   })
 }
 
-fn absent_list(class: Class) {
-  absent = class.members.filter(member => member.stage is :not_scanned | :no_shots)
-  ui.panel("{class.name}: {absent.size} to go", height: :fill, () => {
-    if absent.is_empty() { ui.label("Everyone has shots.", style: good) }
-    for member in absent {
+fn to_go_list(class: Class) {
+  to_go = class.members.filter(member => member.stage is :not_scanned | :no_shots)
+  ui.panel("{class.name}: {to_go.size} to go", height: :fill, () => {
+    if to_go.is_empty() {
+      ui.label(
+        if class.count(:absent) > 0 { "All here have shots." } else { "Everyone has shots." },
+        style: good,
+      )
+    }
+
+    for member in to_go {
       ui.label(
         member.child.name,
         style: if member.stage is :no_shots { doubtful } else { Style {} },

@@ -258,3 +258,15 @@ test "the selection and a split keep to their shot, though another has its numbe
   _ = monitor.press("scy\r")
   expect monitor.state.today.decisions.shots.keys() == [again]
 }
+
+test "an absent child isn't to go, and a split offers them last" {
+  var today = small_day([(0, "4"), (60, "1")], [8, 68])
+  today.apply(:mark_absent("2", true))
+  today.apply(:mark_retake("2", each(false, true)))
+  var monitor = Monitor(today)
+  screen = monitor.press(up)
+  expect screen.contains("1A: 1 to go") and screen.contains("Cy") and not screen.contains("Ben")
+  _ = monitor.press("s")
+  expect monitor.state.dialog is some(:split(_, offered))
+    and offered.value.map(child => child.name) == ["Cy", "Ann", "Di", "Ben"]
+}
