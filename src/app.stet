@@ -1,4 +1,6 @@
 // The state of the screen, and what the assistant can do to it.
+part app_roll
+
 import time { TimeOfDay }
 import ./actions
 import ./day { Day }
@@ -53,8 +55,14 @@ pub type App {
     }
   }
 
-// The logs are still followed under a dialog, so a split holds its shot and not a position.
-pub type Dialog = split(shot: Shot, candidates: Frozen<List<Child>>) | clock | problems | keys
+// The logs are still followed under a dialog, so a split holds its shot and not a position, and a
+// roll call holds its selected child.
+pub type Dialog =
+  | split(shot: Shot, candidates: Frozen<List<Child>>)
+  | roll_call(Child)
+  | clock
+  | problems
+  | keys
 
 // The answer to the last action, which is shown for a few seconds.
 pub type Notice = done(Text) | refused(Text) | saved(summary: Text, warning: Text?)

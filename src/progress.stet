@@ -6,7 +6,16 @@ import ./roster { Child }
 // for children who have no sitting.
 pub type Stage = absent | not_scanned | no_shots | unconfirmed | confirmed
 
-pub data Attendee { child: Child, stage: Stage }
+// In the roll call, a child has the first of these that applies.
+pub table Standing | label: Str | is_unsettled: Bool {
+  open             | "open"     | true
+  retake           | "retake"   | false
+  done             | "done"     | false
+  absent           | "absent"   | false
+  not_seen         | "not seen" | true
+}
+
+pub data Attendee { child: Child, stage: Stage, standing: Standing }
 
 pub data Class { name: Text, members: List<Attendee> = [], flags: Size = 0 }
 
@@ -24,7 +33,7 @@ pub fn attendees(today: Day) -> List<Attendee> {
     any attendee in result { attendee.child.card == card }
   }
 
-  var stages = Map<Text, Stage>()
+  var stages = Map<Text, Stage>(), open = Set<Text>()
   for sitting in today.sittings {
     reached: Stage = if sitting.shots.any(placed => placed.status is :decided(:confirmed(_))) {
       :confirmed
@@ -36,13 +45,14 @@ pub fn attendees(today: Day) -> List<Attendee> {
 
     edit stage = stages.get_or_insert(sitting.child.card, reached)
     if Int(reached) > Int(stage) { stage = reached }
+    if sitting.state.is_open() { open.add(sitting.child.card) }
   }
 
   for card in today.decisions.absences { _ = stages.get_or_insert(card, :absent) }
   for card in today.decisions.retakes { _ = stages.get_or_insert(card, :not_scanned) }
 
   var everyone = today.roster.children.map(child => {
-    Attendee { child, stage: stages.get(child.card) else :not_scanned }
+    Attendee.new(child, stages.get(child.card) else :not_scanned, open, today.decisions.retakes)
   })
 
   prove every sitting in today.sittings { stages.has(sitting.child.card) }
@@ -53,11 +63,25 @@ pub fn attendees(today: Day) -> List<Attendee> {
     }
 
     if not today.roster.has(card) {
-      everyone.push(Attendee { child: today.roster.child(card), stage })
+      everyone.push(Attendee.new(today.roster.child(card), stage, open, today.decisions.retakes))
     }
   }
 
   everyone
+}
+
+// `open` has the cards that have an open sitting.
+fn Attendee.new(take child: Child, stage: Stage, open: Set<Text>, retakes: Set<Text>) -> Attendee {
+  standing = standing_of(open.has(child.card), retakes.has(child.card), stage)
+  Attendee { child, stage, standing }
+}
+
+table standing_of(is_open: Bool, needs_retake: Bool, stage: Stage) -> Standing {
+  true | _    | _          => :open
+  _    | true | _          => :retake
+  _    | _    | :confirmed => :done
+  _    | _    | :absent    => :absent
+  _    | _    | _          => :not_seen
 }
 
 pub fn classes(today: Day) -> List<Class> {

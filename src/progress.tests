@@ -28,3 +28,14 @@ test "an absence counts just while the child has no sitting" {
   today.follow(scans_at([(0, "1"), (60, "2")]), today.shots)
   expect attendees(today)[1].stage is :no_shots
 }
+
+test "a child has the first standing that applies" {
+  var today = small_day([(0, "1"), (30, "2"), (60, "1"), (90, "9")], [38, 68])
+  for card in ["1", "2", "3", "9"] { today.apply(:mark_absent(card, true)) }
+  expect attendees(today).map(child => child.standing) == [:open, :open, :absent, :not_seen, :open]
+  today.apply(:rule(actions.confirm(today.sittings[2])))
+  expect attendees(today)[0].standing is :done
+  for card in ["1", "2", "3", "4", "9"] { today.apply(:mark_retake(card, true)) }
+  expect attendees(today).map(child => child.standing)
+    == [:retake, :open, :retake, :retake, :retake]
+}

@@ -28,6 +28,9 @@ pub table State  | label: Str        | is_flagged: Bool {
   ready          | "· ready"         | false
 }
 
+// Whether the sitting keeps its child from being settled in the roll call.
+pub fn State.is_open(self) -> Bool { self is not :confirmed | :retake | :shot_elsewhere }
+
 pub data Sitting {
   change: CardChange,
   time: Millis,

@@ -1,6 +1,6 @@
 // What the screen shows, and what each key does. The clocks are at the top, then the classes beside
 // the sittings, and below those the selected sitting's shots.
-part view_dialogs, view_shots
+part view_dialogs, view_roll, view_shots
 
 import extra/term_ui as ui
 import extra/tui { Frame, Run, Style }
@@ -10,7 +10,8 @@ import ./day { Day }
 import ./daytime
 import ./logs { Shot }
 import ./matching { PlacedShot }
-import ./progress { Class }
+import ./progress { Attendee, Class, Standing }
+import ./roll
 import ./roster { Child }
 import ./sittings { Sitting, State }
 
@@ -70,6 +71,7 @@ fn handle_keys(edit app: App) {
   if ui.is_pressed(:char('s')) { app.begin_split() }
   if ui.is_pressed(:char('r')) { app.toggle_retake() }
   if ui.is_pressed(:char('o')) { app.reopen() }
+  if ui.is_pressed(:char('p')) { app.open_roll_call() }
   if ui.is_pressed(:char('u'), help: "undo") { app.undo() }
   if ui.is_pressed(:char('w'), help: "save") { app.wants_lists = true }
   if ui.is_pressed(:char('c')) { app.open(:clock) }

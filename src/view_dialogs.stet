@@ -3,7 +3,7 @@ part of view
 
 const dialog_width: ui.Length = :fixed(66)
 
-const key_list: [(Str, Str); 15] = [
+const key_list: [(Str, Str); 16] = [
   ("↑ ↓", "select a sitting, or after Tab a class"),
   ("← →", "select a shot"),
   ("n", "go to the next sitting that's flagged"),
@@ -14,6 +14,7 @@ const key_list: [(Str, Str); 15] = [
   ("s", "split the sitting at the shot"),
   ("r", "mark or unmark the child for a retake"),
   ("o", "reopen the sitting, taking back what was decided"),
+  ("p", "call the roll of the class"),
   ("u", "undo"),
   ("c", "set the clock difference by hand"),
   ("l", "list the problems in the logs"),
@@ -25,6 +26,7 @@ fn dialog(edit app: App) {
   match copy app.dialog {
     none => {}
     some(:split(shot, candidates)) => split_dialog(edit app, shot, candidates.value)
+    some(:roll_call(child)) => roll_call_dialog(edit app, child)
     some(:clock) => clock_dialog(edit app)
     some(:problems) => problems_dialog(edit app)
     some(:keys) => keys_dialog(edit app)

@@ -1,0 +1,63 @@
+// The roll call, which lists a class's children and where each of them stands.
+part of view
+
+const roll_columns = [
+  ui.TableColumn { title: "Child" },
+  ui.TableColumn { title: "Confirmed", width: :fixed(9), align: :right },
+  ui.TableColumn { title: "Pause", width: :fixed(7), align: :right },
+  ui.TableColumn { title: "Standing", width: :fixed(8) },
+]
+
+// Its height leaves the top line and the notices in view.
+fn roll_call_dialog(edit app: App, called: Child) {
+  classes = app.classes
+  class: read Class? = classes.first_where(class => class.name == called.class)
+  ui.dialog(
+    "roll call",
+    "Roll call: {called.class}",
+    width: dialog_width,
+    height: :percent(75),
+    () => {
+      if class is some(found) {
+        roll_list(edit app, found, called)
+      } else {
+        // It stays open, or a key that was meant for it would act on the selected sitting.
+        ui.label("Nobody is in this class now.", style: muted)
+        ui.spacer()
+      }
+
+      closing_line(edit app)
+    },
+  )
+}
+
+fn roll_list(edit app: App, class: Class, called: Child) {
+  members = class.members
+  position = members.find_where(member => member.child.card == called.card) else 0
+  selected = ui.table_list("roll", roll_columns, members.size, position, (row, column) => {
+    roll_cell(app.today.sittings, members[row], column)
+  })
+
+  child = members[selected].child
+  if child != called { app.dialog = :roll_call(child) }
+}
+
+fn roll_cell(all: [Sitting], member: Attendee, column: Size) {
+  card = member.child.card
+  match column {
+    0 => ui.label(member.child.name)
+    1 => ui.label("{roll.confirmed_count(all, card)}", align: :right)
+    2 => {
+      pause = roll.longest_pause(all, sitting => sitting.child.card == card)
+      ui.label(pause.map(found => daytime.length_text(found.length)) else "–", align: :right)
+    }
+    else => ui.label(member.standing.label, style: standing_style(member.standing))
+  }
+}
+
+table standing_style(standing: Standing) -> Style {
+  :open or :not_seen => doubtful
+  :retake            => Style { color: :magenta }
+  :done              => good
+  :absent            => muted
+}
