@@ -65,7 +65,12 @@ pub type Dialog =
   | keys
 
 // The answer to the last action, which is shown for a few seconds.
-pub type Notice = done(Text) | refused(Text) | saved(summary: Text, warning: Text?)
+pub type Notice =
+  | done(Text)
+  // This kind goes as soon as the day changes, since a scan or a shot can make it untrue.
+  | status(Text)
+  | refused(Text)
+  | saved(summary: Text, warning: Text?)
 
 pub fn App.new(take today: Day) -> App {
   var app = App {
@@ -133,6 +138,7 @@ pub fn App.update(edit self, change: nonblocking fn(edit Day)) {
   @first_repeat = @today.first_repeat()
   @conflicts = find_conflicts(@today.value)
   @class = min(@class, @classes.size - 1)
+  if @notice is some(:status(_)) { @notice = none }
 
   if before.sittings.get(@row) is some(was)
       and @today.sittings.find_where(sitting => sitting.change == was.change) is some(row) {
@@ -277,8 +283,7 @@ pub fn App.reopen(edit self) {
   }
 }
 
-pub fn App.toggle_retake(edit self) {
-  child = copy (@selected() else return).child
+pub fn App.toggle_retake(edit self, child: Child) {
   is_marked = not @today.decisions.retakes.has(child.card)
   @update((edit today) => today.apply(:mark_retake(child.card, is_marked)))
   @notice =

@@ -7,3 +7,14 @@ pub fn App.open_roll_call(edit self) {
   first = class.members.first_where(member => member.standing.is_unsettled) else class.members[0]
   @open(:roll_call(first.child))
 }
+
+pub fn App.toggle_absent(edit self, child: Child) {
+  if @today.sittings.any(sitting => sitting.child.card == child.card) {
+    @notice = :refused("{child.name} has a sitting, and so can't be away.")
+    return
+  }
+
+  is_marked = not @today.decisions.absences.has(child.card)
+  @update((edit today) => today.apply(:mark_absent(child.card, is_marked)))
+  @notice = :status("{child.name} is {if is_marked { "now" } else { "no longer" }} marked absent.")
+}

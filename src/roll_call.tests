@@ -94,3 +94,37 @@ test "cards that aren't on the roster have a roll call, whose rows may come and 
   expect monitor.press("").contains("Nobody is in this class now")
   expect not monitor.press(escape).contains("Roll call")
 }
+
+test "b marks and unmarks an absence, r a retake, and u undoes them one at a time" {
+  var monitor = missed_scan()
+  expect has_row(monitor.press("p{end}b"), "Eli 0 – absent")
+  expect has_row(monitor.press("r"), "Eli 0 – retake")
+  expect has_row(monitor.press("br"), "Eli 0 – not seen")
+  for standing in ["retake", "retake", "absent", "not seen"] {
+    expect has_row(monitor.press("u"), "Eli 0 – {standing}")
+  }
+}
+
+test "b refuses a child who has a sitting, even one with no shots" {
+  var monitor = missed_scan()
+  _ = monitor.press("p{end}{each("", "b")}")
+  _ = monitor.log("09:04:00 5\n", "")
+  before = copy monitor.state.today.decisions
+  expect monitor.press("b").contains("Eli has a sitting")
+  expect monitor.state.today.decisions == before
+}
+
+test "a latecomer's scan overrides an absence at once, in the notice too" {
+  var monitor = missed_scan()
+  expect monitor.press("p{end}b").contains("Eli is now marked absent.")
+  screen = monitor.log("09:04:00 5\n", "")
+  expect has_row(screen, "Eli 0 – open") and not screen.contains("marked absent")
+}
+
+test "u works in a roll call that has lost its last child" {
+  var monitor = Monitor(small_day([(0, "9")], []))
+  _ = monitor.press("pr")
+  monitor.state.update((edit today) => today.follow([], []))
+  expect monitor.press("r").contains("Nobody is in this class now")
+  expect has_row(monitor.press("u"), "Card 9 0 – retake")
+}

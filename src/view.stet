@@ -69,7 +69,10 @@ fn handle_keys(edit app: App) {
   if ui.is_pressed(:char(']')) { app.give_shot(1) }
   if ui.is_pressed(:char('x')) { app.discard_shot() }
   if ui.is_pressed(:char('s')) { app.begin_split() }
-  if ui.is_pressed(:char('r')) { app.toggle_retake() }
+  if ui.is_pressed(:char('r')) and app.selected() is some(sitting) {
+    app.toggle_retake(copy sitting.child)
+  }
+
   if ui.is_pressed(:char('o')) { app.reopen() }
   if ui.is_pressed(:char('p')) { app.open_roll_call() }
   if ui.is_pressed(:char('u'), help: "undo") { app.undo() }
@@ -83,7 +86,7 @@ fn handle_keys(edit app: App) {
 fn bottom_line(edit app: App) {
   notice = app.notice else return ui.row(padding: (1, 0), () => ui.key_help())
   match notice {
-    :done(text) => ui.label(" {text}", style: good)
+    :done(text) | :status(text) => ui.label(" {text}", style: good)
     :refused(text) => ui.label(" {text}", style: doubtful)
     :saved(summary, warning) => {
       ui.label(" Saved {summary}.", style: good)

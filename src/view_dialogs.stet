@@ -3,7 +3,7 @@ part of view
 
 const dialog_width: ui.Length = :fixed(66)
 
-const key_list: [(Str, Str); 16] = [
+const key_list: [(Str, Str); 17] = [
   ("↑ ↓", "select a sitting, or after Tab a class"),
   ("← →", "select a shot"),
   ("n", "go to the next sitting that's flagged"),
@@ -15,6 +15,7 @@ const key_list: [(Str, Str); 16] = [
   ("r", "mark or unmark the child for a retake"),
   ("o", "reopen the sitting, taking back what was decided"),
   ("p", "call the roll of the class"),
+  ("b", "in the roll call, mark or unmark the child as absent"),
   ("u", "undo"),
   ("c", "set the clock difference by hand"),
   ("l", "list the problems in the logs"),

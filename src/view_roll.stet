@@ -26,6 +26,7 @@ fn roll_call_dialog(edit app: App, called: Child) {
         ui.spacer()
       }
 
+      if ui.is_pressed(:char('u'), help: "undo") { app.undo() }
       closing_line(edit app)
     },
   )
@@ -40,6 +41,8 @@ fn roll_list(edit app: App, class: Class, called: Child) {
 
   child = members[selected].child
   if child != called { app.dialog = :roll_call(child) }
+  if ui.is_pressed(:char('b'), help: "absent") { app.toggle_absent(child) }
+  if ui.is_pressed(:char('r'), help: "retake") { app.toggle_retake(child) }
 }
 
 fn roll_cell(all: [Sitting], member: Attendee, column: Size) {
