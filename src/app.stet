@@ -8,6 +8,7 @@ import ./daytime
 import ./decisions { Decisions, Ruling, Verdict }
 import ./logs { Shot }
 import ./progress { Class }
+import ./roll
 import ./roster { Child }
 import ./sittings { Sitting }
 

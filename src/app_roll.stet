@@ -18,3 +18,14 @@ pub fn App.toggle_absent(edit self, child: Child) {
   @update((edit today) => today.apply(:mark_absent(child.card, is_marked)))
   @notice = :status("{child.name} is {if is_marked { "now" } else { "no longer" }} marked absent.")
 }
+
+// Leaves the roll call for the shot to look at, if there is one.
+pub fn App.look_for(edit self, child: Child) {
+  place = roll.place_to_look(@today.sittings, child) else {
+    @notice = :refused("Nowhere to go: no sitting in {child.class} has a pause.")
+    return
+  }
+
+  (@dialog, @notice, @row, @shot) = (none, none, place.row, place.shot)
+  @select_class_of_row()
+}

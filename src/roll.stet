@@ -1,5 +1,6 @@
-// What the roll call says about a child's shots.
+// What the roll call says about a child's shots, and where it sends the assistant to look.
 import ./daytime { Millis }
+import ./roster { Child }
 import ./sittings { Sitting }
 
 // A shot, by its sitting's position and its own position in that.
@@ -27,4 +28,14 @@ pub fn longest_pause(all: [Sitting], is_included: fn(Sitting) -> Bool) -> Pause?
   }
 
   pauses.min_by(pause => (-pause.length, pause.time))
+}
+
+// A child who has no sitting may be hidden in a classmate's, after a missed scan.
+pub fn place_to_look(all: [Sitting], child: Child) -> Place? {
+  latest = all.find_last_where(sitting => sitting.child.card == child.card)
+    else return longest_pause(all, sitting => sitting.child.class == child.class)?.place
+  open = all.find_where(sitting => sitting.child.card == child.card and sitting.state.is_open())
+  if open is some(row) { return Place { row, shot: all[row].first_doubt() } }
+  longest_pause(all, sitting => sitting.child.card == child.card)?.place
+    else Place { row: latest, shot: 0 }
 }

@@ -15,7 +15,7 @@ fn roll_call_dialog(edit app: App, called: Child) {
   ui.dialog(
     "roll call",
     "Roll call: {called.class}",
-    width: dialog_width,
+    width: :fixed(74),
     height: :percent(75),
     () => {
       if class is some(found) {
@@ -43,6 +43,10 @@ fn roll_list(edit app: App, class: Class, called: Child) {
   if child != called { app.dialog = :roll_call(child) }
   if ui.is_pressed(:char('b'), help: "absent") { app.toggle_absent(child) }
   if ui.is_pressed(:char('r'), help: "retake") { app.toggle_retake(child) }
+  if ui.is_pressed(:enter, help: "show shots") {
+    app.look_for(child)
+    if app.dialog is none { ui.focus("sittings") }
+  }
 }
 
 fn roll_cell(all: [Sitting], member: Attendee, column: Size) {
