@@ -153,11 +153,17 @@ pub fn App.update(edit self, change: nonblocking fn(edit Day)) {
   }
 }
 
+// With no sitting flagged, this opens the roll call of the first class that needs a recheck.
 pub fn App.select_next_flag(edit self) {
   count = @today.sittings.size + 1
   for step in 1..=count {
     row = (@row + step) % count
     if @today.sittings.get(row)?.state.is_flagged == true { return @select_row(row) }
+  }
+
+  if @classes.find_where(class => class.sign_off() == :recheck) is some(class) {
+    @class = class
+    return @open_roll_call()
   }
 
   @notice = :done("Nothing needs checking.")

@@ -4,7 +4,7 @@ part of app
 // Opens it for the selected class, on the first child who's unsettled.
 pub fn App.open_roll_call(edit self) {
   class = @classes[@class]
-  first = class.members.first_where(member => member.standing.is_unsettled) else class.members[0]
+  first = class.first_unsettled() else class.members[0]
   @open(:roll_call(first.child))
 }
 
@@ -17,6 +17,24 @@ pub fn App.toggle_absent(edit self, child: Child) {
   is_marked = not @today.decisions.absences.has(child.card)
   @update((edit today) => today.apply(:mark_absent(child.card, is_marked)))
   @notice = :status("{child.name} is {if is_marked { "now" } else { "no longer" }} marked absent.")
+}
+
+pub fn App.toggle_sign_off(edit self, class: Class) {
+  if class.first_unsettled() is some(first) {
+    count = class.members.count(member => member.standing.is_unsettled)
+    @notice = :refused("Can't sign off: {count} unsettled, starting with {first.child.name}.")
+    return
+  }
+
+  is_signed = not class.is_signed_off
+  @update((edit today) => today.apply(:sign_off(class.name, is_signed)))
+  @notice = :status(
+    if is_signed {
+      "{class.name} is signed off."
+    } else {
+      "Took back the sign-off of {class.name}."
+    }
+  )
 }
 
 // Leaves the roll call for the shot to look at, if there is one.

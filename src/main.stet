@@ -36,7 +36,14 @@ Options is cli.Cli {
 }
 
 // The decisions only change through these, whose claims say how.
-claim never uses Day.apply except [App.rule, App.toggle_retake, App.toggle_absent, App.set_clock]
+claim never uses Day.apply except [
+  App.rule,
+  App.toggle_retake,
+  App.toggle_absent,
+  App.toggle_sign_off,
+  App.set_clock,
+]
+
 claim never uses Day.undo except [App.undo]
 
 const poll_interval = 250ms

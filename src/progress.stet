@@ -17,7 +17,19 @@ pub table Standing | label: Str | is_unsettled: Bool {
 
 pub data Attendee { child: Child, stage: Stage, standing: Standing }
 
-pub data Class { name: Text, members: List<Attendee> = [], flags: Size = 0 }
+pub data Class { name: Text, members: List<Attendee> = [], flags: Size = 0, is_signed_off: Bool }
+
+// What a class that has been signed off shows.
+pub type SignOff = signed | recheck
+
+pub fn Class.sign_off(self) -> SignOff? {
+  if not @is_signed_off { return none }
+  if @first_unsettled() is none { :signed } else { :recheck }
+}
+
+pub fn Class.first_unsettled(self) -> read Attendee? {
+  @members.first_where(member => member.standing.is_unsettled)
+}
 
 pub fn Class.count(self, stage: Stage) -> Size { @members.count(member => member.stage == stage) }
 
@@ -88,7 +100,8 @@ pub fn classes(today: Day) -> List<Class> {
   var by_name = Map<Text, Class>()
   for attendee in attendees(today) {
     name = attendee.child.class
-    by_name.get_or_insert(name, Class { name }).members.push(attendee)
+    is_signed_off = today.decisions.sign_offs.has(name)
+    by_name.get_or_insert(name, Class { name, is_signed_off }).members.push(attendee)
   }
 
   for sitting in today.sittings {

@@ -3,6 +3,7 @@ import ./day { Day }
 import ./decisions { Decisions }
 import ./helpers { empty_day, scans_at, small_day }
 import ./logs
+import ./results
 import ./roster
 import ./session { Monitor }
 import ./sittings { Limits }
@@ -146,4 +147,104 @@ test "with nowhere to go, Enter stays and says so" {
   var monitor = missed_scan()
   expect monitor.press("{end}p{down}\r").contains("Nowhere to go") and monitor.called() == "Ivy"
   expect monitor.state.today.decisions.shots.is_empty()
+}
+
+test "f refuses while anyone is unsettled, and gives their number and the first one's name" {
+  var monitor = missed_scan()
+  expect monitor.press("pf").contains("5 unsettled, starting with Ann.")
+  expect monitor.press("{escape}apf").contains("2 unsettled, starting with Dev.")
+  expect monitor.state.today.decisions.sign_offs.is_empty()
+}
+
+// Dev has his shot, Eli is absent, and A is signed off. The roll call is closed.
+fn signed_class() -> Monitor {
+  var monitor = missed_scan()
+  _ = monitor.press("ap\rs\rpbf{escape}")
+  monitor
+}
+
+fn Monitor.retakes(self) -> List<Text> {
+  results.lists(@state.today.value).retakes_csv.lines()[1..].map(line => copy line)
+}
+
+fn Monitor.match_count(self) -> Int { results.matches(@state.today.decisions).size }
+
+test "once the missed scan is split off and Eli is absent, the class can be signed off" {
+  var monitor = missed_scan()
+  expect monitor.press("ap\rs\rp{up}b").contains("Dev has a sitting")
+  expect monitor.press("{down}b{escape}").contains("A: 0 to go")
+  expect monitor.press("pf").contains("Roll call: A, signed")
+  expect has_row(monitor.press(escape), "A signed 4/5") and monitor.match_count() == 5
+  expect monitor.retakes()
+    == ["5,Eli,A,absent", "8,Hal,B,shots not confirmed", "9,Ivy,B,card not scanned"]
+}
+
+test "a latecomer makes the class need a recheck, which n finds" {
+  var monitor = signed_class()
+  late = monitor.log("09:04:00 5\n", "09:04:08 0007\n")
+  expect has_row(late, "A recheck") and late.contains("1 to check") and not late.contains("signed")
+  expect monitor.retakes().has("5,Eli,A,shots not confirmed")
+  expect has_row(monitor.press("{end}{up}{up}n"), "Eli 0 – open") and monitor.called() == "Eli"
+  expect monitor.press("\r").contains("Eli, A, card 5")
+  settled = monitor.press("\r")
+  expect has_row(settled, "A signed") and settled.contains("0 to check")
+  expect not monitor.retakes().any(row => row.contains("Eli"))
+}
+
+test "u takes back the sign-off, and then the absence" {
+  var monitor = signed_class()
+  first = monitor.press("pu")
+  expect not first.contains("signed") and has_row(first, "Eli 0 – absent")
+  expect has_row(monitor.press("u"), "Eli 0 – not seen")
+}
+
+test "f takes back a sign-off, but not while the class needs a recheck" {
+  var monitor = signed_class()
+  expect monitor.press("p{end}b").contains("Roll call: A, recheck")
+  expect monitor.press("f").contains("1 unsettled, starting with Eli.")
+  expect monitor.press("b").contains("Roll call: A, signed")
+  taken_back = monitor.press("f{escape}")
+  expect has_row(taken_back, "A ████·· 4/5") and not taken_back.contains("signed")
+}
+
+test "a late shot or a reopened sitting needs a recheck, until it's settled" {
+  var monitor = signed_class()
+  expect has_row(monitor.log("", "09:00:41 0008\n"), "A recheck")
+  expect has_row(monitor.press("p"), "Bo 1 0:03 open")
+  expect has_row(monitor.press("\r\x1b[Cx"), "A signed")
+  expect has_row(monitor.press("{home}o"), "A recheck") and has_row(monitor.press("u"), "A signed")
+}
+
+test "so does a difference that brings another class's shot, and n goes to the flags first" {
+  var monitor = signed_class()
+  screen = monitor.press("c0:30\r")
+  expect has_row(screen, "A !1 recheck 4/5") and screen.contains("2 to check")
+  expect has_row(monitor.press("n"), "Chloé A 2 ! long") and monitor.called() is none
+  expect has_row(monitor.press("p"), "Chloé 1 2:00 open") and monitor.match_count() == 5
+  expect has_row(monitor.press("{escape}c0\r"), "A signed")
+}
+
+test "a mark for a retake settles a child who has no sitting, and outranks an absence" {
+  var monitor = missed_scan()
+  _ = monitor.press("apb{escape}{down}{down}s")
+  expect monitor.state.dialog is some(:split(_, offered))
+    and offered.value.map(child => child.name) == ["Eli", "Ivy", "Ann", "Bo", "Chloé", "Hal", "Dev"]
+  expect monitor.press("{escape}prf").contains("Roll call: A, signed")
+  screen = monitor.press("{up}r")
+  expect has_row(screen, "Dev 0 – retake") and has_row(screen, "Eli 0 – retake")
+  expect monitor.retakes()[..2] == ["4,Dev,A,marked for a retake", "5,Eli,A,marked for a retake"]
+}
+
+test "n opens the first class that needs a recheck" {
+  var today = small_day([], [])
+  for class in ["2B", "1A"] { today.apply(:sign_off(class, true)) }
+  var monitor = Monitor(today)
+  expect monitor.press("\t{down}").contains("2 to check")
+  expect monitor.press("n").contains("Roll call: 1A, recheck")
+}
+
+test "the roll call lists its keys, whole, at 80 columns" {
+  var monitor = missed_scan()
+  expect monitor.press("p")
+    .contains("│ b absent  r retake  f sign off  enter show shots  u undo  escape close │")
 }

@@ -33,7 +33,7 @@ const sitting_columns = [
 
 // This runs again after every key or timer, so it changes the state only inside a handler.
 pub fn show(edit app: App) {
-  header(app.today.value)
+  header(app.today.value, app.classes.value)
   ui.row(height: :fill, () => {
     ui.column(width: :percent(32), () => {
       class_list(edit app)
@@ -98,8 +98,9 @@ fn bottom_line(edit app: App) {
   if ui.after("{notice}", notice_time) { app.notice = none }
 }
 
-fn header(today: Day) {
+fn header(today: Day, classes: [Class]) {
   flags = today.sittings.count(sitting => sitting.state.is_flagged)
+    + classes.count(class => class.sign_off() == :recheck)
   ui.row(gap: 2, padding: (1, 0), () => {
     ui.label("Picture Day", style: Style { bold: true })
     ui.label(clock_text(today), style: clock_style(today), width: :fill)
@@ -146,24 +147,27 @@ fn class_list(edit app: App) {
   })
 }
 
-// The bar is solid for children who are confirmed, and shaded for those who only have shots.
+// The bar is solid for children who are confirmed, and shaded for those who only have shots. A
+// sign-off takes its place, since there's no room for both at 80 columns.
 fn class_row(class: Class) {
   total = class.members.size
   confirmed = class.count(:confirmed)
   photographed = confirmed + class.count(:unconfirmed)
   solid = bar_width * confirmed / total
   filled = bar_width * photographed / total
+  bar: List<Run> = match class.sign_off() {
+    some(:signed) => [Run { text: "signed", style: good }]
+    some(:recheck) => [Run { text: "recheck", style: doubtful }]
+    none => [
+      Run { text: "█".repeat(solid) + "▒".repeat(filled - solid), style: good },
+      Run { text: "·".repeat(bar_width - filled), style: muted },
+    ]
+  }
+
   ui.row(gap: 1, () => {
     ui.label(class.name, width: :fill)
     if class.flags > 0 { ui.label("!{class.flags}", style: doubtful) }
-    ui.styled_text(
-      [
-        Run { text: "█".repeat(solid) + "▒".repeat(filled - solid), style: good },
-        Run { text: "·".repeat(bar_width - filled), style: muted },
-        Run { text: " {"{photographed}/{total}".pad_start(5)}" },
-      ],
-      wraps: false,
-    )
+    ui.styled_text(bar + [Run { text: " {"{photographed}/{total}".pad_start(5)}" }], wraps: false)
   })
 }
 

@@ -3,10 +3,10 @@ part of view
 
 const dialog_width: ui.Length = :fixed(66)
 
-const key_list: [(Str, Str); 17] = [
+const key_list: [(Str, Str); 18] = [
   ("↑ ↓", "select a sitting, or after Tab a class"),
   ("← →", "select a shot"),
-  ("n", "go to the next sitting that's flagged"),
+  ("n", "go to the next flag, or else a class to recheck"),
   ("Enter", "confirm the sitting"),
   ("a", "confirm all that are ready in the class"),
   ("[ k ]", "give the shot to the previous, this or the next child"),
@@ -16,6 +16,7 @@ const key_list: [(Str, Str); 17] = [
   ("o", "reopen the sitting, taking back what was decided"),
   ("p", "call the roll of the class"),
   ("b", "in the roll call, mark or unmark the child as absent"),
+  ("f", "in the roll call, sign the class off, or take that back"),
   ("u", "undo"),
   ("c", "set the clock difference by hand"),
   ("l", "list the problems in the logs"),

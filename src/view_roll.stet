@@ -12,24 +12,20 @@ const roll_columns = [
 fn roll_call_dialog(edit app: App, called: Child) {
   classes = app.classes
   class: read Class? = classes.first_where(class => class.name == called.class)
-  ui.dialog(
-    "roll call",
-    "Roll call: {called.class}",
-    width: :fixed(74),
-    height: :percent(75),
-    () => {
-      if class is some(found) {
-        roll_list(edit app, found, called)
-      } else {
-        // It stays open, or a key that was meant for it would act on the selected sitting.
-        ui.label("Nobody is in this class now.", style: muted)
-        ui.spacer()
-      }
+  var title = "Roll call: {called.class}"
+  if class is some(found) and found.sign_off() is some(sign_off) { title.add(", {sign_off.name}") }
+  ui.dialog("roll call", title, width: :fixed(74), height: :percent(75), () => {
+    if class is some(found) {
+      roll_list(edit app, found, called)
+    } else {
+      // It stays open, or a key that was meant for it would act on the selected sitting.
+      ui.label("Nobody is in this class now.", style: muted)
+      ui.spacer()
+    }
 
-      if ui.is_pressed(:char('u'), help: "undo") { app.undo() }
-      closing_line(edit app)
-    },
-  )
+    if ui.is_pressed(:char('u'), help: "undo") { app.undo() }
+    closing_line(edit app)
+  })
 }
 
 fn roll_list(edit app: App, class: Class, called: Child) {
@@ -43,6 +39,7 @@ fn roll_list(edit app: App, class: Class, called: Child) {
   if child != called { app.dialog = :roll_call(child) }
   if ui.is_pressed(:char('b'), help: "absent") { app.toggle_absent(child) }
   if ui.is_pressed(:char('r'), help: "retake") { app.toggle_retake(child) }
+  if ui.is_pressed(:char('f'), help: "sign off") { app.toggle_sign_off(class) }
   if ui.is_pressed(:enter, help: "show shots") {
     app.look_for(child)
     if app.dialog is none { ui.focus("sittings") }
