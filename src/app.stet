@@ -61,6 +61,7 @@ pub type App {
 pub type Dialog =
   | split(shot: Shot, candidates: Frozen<List<Child>>)
   | roll_call(Child)
+  | find(candidates: Frozen<List<Child>>)
   | clock
   | problems
   | keys

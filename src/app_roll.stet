@@ -8,6 +8,16 @@ pub fn App.open_roll_call(edit self) {
   @open(:roll_call(first.child))
 }
 
+pub fn App.begin_search(edit self) {
+  @open(:find(Frozen.of(progress.attendees(@today.value).map(attendee => attendee.child))))
+}
+
+// This selects the child's class too, unless "Not on roster" has emptied since the search began.
+pub fn App.open_roll_call_on(edit self, take child: Child) {
+  if @classes.find_where(class => class.name == child.class) is some(class) { @class = class }
+  @open(:roll_call(child))
+}
+
 pub fn App.toggle_absent(edit self, child: Child) {
   if @today.sittings.any(sitting => sitting.child.card == child.card) {
     @notice = :refused("{child.name} has a sitting, and so can't be away.")

@@ -626,3 +626,15 @@ test "the entry for repeated numbers doesn't hide a damaged line" with scenarios
     expect shows(process, "numbers repeat from 09:10:08")
   })
 }
+
+test "on the demo, a search for Mateo leads to his shots in Lena's sitting" with scenarios {
+  with_demo(() => {
+    process = start_monitor()
+    process.type_text("/garcia\r")
+    expect shows(process, "Roll call: 1B") and shows_row(process, "Mateo García 0 – not seen")
+    process.type_text("\r")
+    expect shows(process, "Lena Novak, 1B, card 1012")
+    process.type_text("s")
+    expect shows(process, "Who is in shot 0439")
+  })
+}

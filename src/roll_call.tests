@@ -248,3 +248,36 @@ test "the roll call lists its keys, whole, at 80 columns" {
   expect monitor.press("p")
     .contains("│ b absent  r retake  f sign off  enter show shots  u undo  escape close │")
 }
+
+test "/ finds a child in any class, and opens their roll call" {
+  (keys, name, class) = each(
+    ("chloe", "Chloé", "A"),
+    ("ivy", "Ivy", "B"),
+    ("b {down}{down}", "Ivy", "B"),
+    ("77", "Card 77", "Not on roster"),
+  )
+  var monitor = missed_scan()
+  _ = monitor.log("09:04:00 77\n", "")
+  expect monitor.press("/{keys}\r").contains("Roll call: {class}") and monitor.called() == name
+  expect monitor.press("{escape}p").contains("Roll call: {class}")
+  expect monitor.state.today.decisions.shots.is_empty()
+}
+
+test "a search that finds nobody stays open" {
+  var monitor = missed_scan()
+  expect monitor.press("/quux\r").contains("Find a child") and not monitor.session.has_quit()
+  expect not monitor.press(escape).contains("Find a child")
+}
+
+test "? lists all the keys at 80 by 24" {
+  var monitor = missed_scan()
+  screen = monitor.press("?")
+  for row in [
+    "↑ ↓ select", "p call the roll", "b in the roll call", "f in the roll call", "/ find", "q save",
+    "│ escape close",
+  ] {
+    expect has_row(screen, row)
+  }
+
+  expect not screen.contains("…")
+}

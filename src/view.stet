@@ -75,6 +75,7 @@ fn handle_keys(edit app: App) {
 
   if ui.is_pressed(:char('o')) { app.reopen() }
   if ui.is_pressed(:char('p')) { app.open_roll_call() }
+  if ui.is_pressed(:char('/')) { app.begin_search() }
   if ui.is_pressed(:char('u'), help: "undo") { app.undo() }
   if ui.is_pressed(:char('w'), help: "save") { app.wants_lists = true }
   if ui.is_pressed(:char('c')) { app.open(:clock) }

@@ -3,7 +3,7 @@ part of view
 
 const dialog_width: ui.Length = :fixed(66)
 
-const key_list: [(Str, Str); 18] = [
+const key_list: [(Str, Str); 19] = [
   ("↑ ↓", "select a sitting, or after Tab a class"),
   ("← →", "select a shot"),
   ("n", "go to the next flag, or else a class to recheck"),
@@ -16,7 +16,8 @@ const key_list: [(Str, Str); 18] = [
   ("o", "reopen the sitting, taking back what was decided"),
   ("p", "call the roll of the class"),
   ("b", "in the roll call, mark or unmark the child as absent"),
-  ("f", "in the roll call, sign the class off, or take that back"),
+  ("f", "in the roll call, sign the class off or take it back"),
+  ("/", "find a child, and open their roll call"),
   ("u", "undo"),
   ("c", "set the clock difference by hand"),
   ("l", "list the problems in the logs"),
@@ -29,6 +30,7 @@ fn dialog(edit app: App) {
     none => {}
     some(:split(shot, candidates)) => split_dialog(edit app, shot, candidates.value)
     some(:roll_call(child)) => roll_call_dialog(edit app, child)
+    some(:find(candidates)) => find_dialog(edit app, candidates.value)
     some(:clock) => clock_dialog(edit app)
     some(:problems) => problems_dialog(edit app)
     some(:keys) => keys_dialog(edit app)
@@ -46,28 +48,40 @@ fn split_dialog(edit app: App, shot: Shot, candidates: [Child]) {
     "Who is in shot {shot.number} and those after it?",
     width: dialog_width,
     () => {
-      is_chosen = ui.text_input("search", edit app.typed, placeholder: "Type a name, class or card")
-      if ui.has_changed("query", app.typed) { app.choice = 0 }
-      found = roster.search(candidates, app.typed)
-      app.choice = ui.list(
-        "children",
-        found.size,
-        app.choice,
-        takes_focus: false,
-        height: :fixed(8),
-        i => {
-          child = found[i]
-          ui.row(gap: 2, () => {
-            ui.label(child.name, width: :fill)
-            ui.label("{child.class}, card {child.card}")
-          })
-        },
-      )
-
-      if is_chosen and found.get(app.choice) is some(child) { app.split(shot, child) }
+      if choose_child(edit app, candidates) is some(child) { app.split(shot, child) }
       closing_line(edit app)
     },
   )
+}
+
+fn find_dialog(edit app: App, candidates: [Child]) {
+  ui.dialog("find", "Find a child", width: dialog_width, () => {
+    if choose_child(edit app, candidates) is some(child) { app.open_roll_call_on(child) }
+    closing_line(edit app)
+  })
+}
+
+// Draws a search and the children that it finds. Returns the selected one at Enter.
+fn choose_child(edit app: App, candidates: [Child]) -> Child? {
+  is_chosen = ui.text_input("search", edit app.typed, placeholder: "Type a name, class or card")
+  if ui.has_changed("query", app.typed) { app.choice = 0 }
+  found = roster.search(candidates, app.typed)
+  app.choice = ui.list(
+    "children",
+    found.size,
+    app.choice,
+    takes_focus: false,
+    height: :fixed(8),
+    i => {
+      child = found[i]
+      ui.row(gap: 2, () => {
+        ui.label(child.name, width: :fill)
+        ui.label("{child.class}, card {child.card}")
+      })
+    },
+  )
+
+  if is_chosen { found.get(app.choice) } else { none }
 }
 
 fn clock_dialog(edit app: App) {
