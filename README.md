@@ -24,9 +24,10 @@ On picture day, an assistant scans each child's name card while a photographer s
     tmp/main tmp/day/roster.csv tmp/day/scans.log tmp/day/shots.log tmp/day/results
 
 1. `n` finds Dev, who has no shots. `r` marks him for a retake, and `a` confirms the rest of his class.
-2. `n` finds Lena's long sitting. Mateo's scan was missed, so `s` and Enter split it.
-3. `n` finds a card that was scanned while Omar was still being photographed. `k` keeps one shot with him, `n` and `[` give him the other, and `a` confirms the class.
-4. `w` saves the lists, and `q` quits.
+2. `p` calls the roll of 1A, and opens on Hugo, who's away. `b` marks him absent, `f` signs the class off, and Escape leaves.
+3. `n` finds Lena's long sitting. Mateo's scan was missed, so `s` and Enter split it.
+4. `n` finds a card that was scanned while Omar was still being photographed. `k` keeps one shot with him, `n` and `[` give him the other, and `a` confirms the class.
+5. `w` saves the lists, and `q` quits.
 
 To see it follow the logs, run `echo "09:19:30 1025" >> tmp/day/scans.log` in another terminal.
 
@@ -42,8 +43,33 @@ To see it follow the logs, run `echo "09:19:30 1025" >> tmp/day/scans.log` in an
 
 Decisions are saved within a quarter of a second, so after a crash, run the same command and carry on. `--margin 3s`, `--long 45s` and `--pause 10s` set what counts as too close or too long.
 
+## The roll call
+A class may leave once it shows `signed`. `p` lists its children, and `/` finds one in any class and opens their roll call. Each row has the child's confirmed shots, their longest pause between two shots of one sitting, and the first of these standings that applies:
+
+| Standing | What it means |
+|-|-|
+| `open` | One of their sittings says anything but confirmed, retake or other sitting |
+| `retake` | They're marked for one |
+| `done` | They have a confirmed shot |
+| `absent` | They're marked absent |
+| `not seen` | None of those |
+
+A child who's open or not seen is *unsettled*.
+
+| Key | What it does in the roll call |
+|-|-|
+| `b` | Mark or unmark the child as absent, unless they have a sitting |
+| `r` | Mark or unmark them for a retake |
+| `f` | Sign the class off, if nobody is unsettled, or take that back |
+| Enter | Go to their first open sitting, or else the shot after their longest pause, or else their latest sitting. If they have no sitting, go to the shot after the class's longest pause, where a missed scan may hide, ready for `s` |
+| `u`, Escape | Undo, leave |
+
+Absent children leave "to go", come last in a split, and are in `retakes.csv` as `absent`, unless they're marked for a retake. A latecomer's scan, or a split for them, overrides the mark at once. A child whose scan was missed looks just like one who's away, so ask before you press `b`.
+
+`signed` takes the place of the class's bar, and locks nothing. While a child in that class is unsettled, it shows `recheck` and adds one to the number to check.
+
 ## Missed scans
-A missed scan shows only as a pause or a long sitting. A pause is flagged if it's over 10 seconds, or at least half the usual time from one child's last shot to the next one's first. If a child whose scan was missed sits down faster than that, their shots look like the previous child's, and `a` confirms them for that child. The same can happen if the previous child had no shots at all. On made-up days, about one missed scan in 500 raised no flag. `a` doesn't refuse a class with children to go, since somebody is often absent. So check who's still "to go" before the class leaves. `--pause` sets a fixed limit whatever the pace, so keep it below the quickest change of child.
+A missed scan shows only as a pause or a long sitting. A pause is flagged if it's over 10 seconds, or at least half the usual time from one child's last shot to the next one's first. If a child whose scan was missed sits down faster than that, their shots look like the previous child's, and `a` confirms them for that child. The same can happen if the previous child had no shots at all. On made-up days, about one missed scan in 500 raised no flag. `a` doesn't refuse a class with children to go, since somebody is often absent. So call the roll before the class leaves. `--pause` sets a fixed limit whatever the pace, so keep it below the quickest change of child.
 
 ## A new memory card
 The camera may start its numbers again, so a shot is known by its number and its camera time together. A line that's more than 60 seconds from every earlier shot with its number is another shot. At 60 seconds or less, it's the same photo logged twice, and is skipped and reported. An identical line counts once.
@@ -56,11 +82,12 @@ So `matches.csv` may list a number twice, and whoever fetches the photos has to 
 | Key | What it does |
 |-|-|
 | ↑ ↓, ← →, Tab | Select a sitting, select a shot, switch to the classes |
-| `n` | Go to the next flag |
+| `n` | Go to the next flag, or else the roll call of the first class to recheck |
 | Enter, `a` | Confirm the sitting, or all that are ready in the class |
 | `[` `k` `]`, `x` | Give the shot to the previous, this or the next child, or discard it |
 | `s` | Split the sitting at the shot |
 | `r`, `o`, `u` | Mark for a retake, reopen the sitting, undo |
+| `p`, `/` | Call the roll of the class, find a child |
 | `c` | Type in the clock difference |
 | `l`, `?` | List the logs' problems, or the keys |
 | `w`, `q` | Save the lists, or save them and quit |

@@ -199,7 +199,7 @@ test "Ctrl-C or a signal saves both lists, with a decision that was just made" w
 test "decisions are saved while a dialog is open" with scenarios {
   with_logs(() => {
     process = start_monitor()
-    process.type_text("\x1b[H\r{each("s", "c", "l", "?")}")
+    process.type_text("\x1b[H\r{each("s", "c", "l", "?", "p", "/")}")
     wait(500ms)
     expect shows(process, "close")
     process.signal(:kill)
@@ -367,12 +367,23 @@ fn with_demo(scene: fn()) {
   scenarios.run(main, autostart: false, files: files, scene)
 }
 
+// A key that came straight after Escape would be read as Alt and that key.
+fn leave_roll_call(process: HostProcess) {
+  expect shows(process, "Roll call")
+  process.type_text("\x1b")
+  expect becomes_true(2s, () => not screen(process).contains("Roll call"))
+}
+
 test "the demo goes as README.md says" with scenarios {
   with_demo(() => {
     process = start_monitor()
     expect shows(process, "Camera about 3:08 ahead") and shows(process, "4 to check")
-    process.type_text("nra" + "ns\r" + "nkn[a" + "w")
+    process.type_text("nra" + "pbf")
+    leave_roll_call(process)
+    expect shows_row(process, "1A signed 8/10")
+    process.type_text("ns\r" + "nkn[a" + "w")
     expect shows(process, "0 to check") and shows(process, "Saved 48 matched shots and 12 retakes")
+    expect read_file("out/retakes.csv") is some(text) and text.contains("Hugo Silva,1A,absent")
     quit(process)
   })
 }
@@ -480,6 +491,8 @@ table Keys      | text: Str {
   split         | "ns\r"
   retake        | "nr"
   reopen        | "\x1b[Ho"
+  absent        | "/yusuf\rb\x1b"
+  sign_off      | "/patel\rr\ra/hugo\rbf\x1b"
   undo          | "u"
   set_clock     | "c3:01\r"
   clear_clock   | "c\r"
@@ -636,5 +649,89 @@ test "on the demo, a search for Mateo leads to his shots in Lena's sitting" with
     expect shows(process, "Lena Novak, 1B, card 1012")
     process.type_text("s")
     expect shows(process, "Who is in shot 0439")
+  })
+}
+
+// Dev's scan was missed, so 0005 is in Chloé's sitting, and Eli is away.
+fn with_missed_scan(scene: fn()) {
+  files: [(Str, [u8])] = [
+    (
+      "roster.csv",
+      "card,name,class\n1,Ann,A\n2,Bo,A\n3,Chloé,A\n4,Dev,A\n5,Eli,A\n8,Hal,B\n9,Ivy,B\n",
+    ),
+    ("scans.log", "09:00:00 1\n09:00:30 2\n09:01:00 3\n09:03:00 8\n"),
+    ("shots.log", first_shots + "09:01:08 0004\n09:01:17 0005\n09:03:08 0006\n"),
+  ]
+
+  scenarios.run(main, autostart: false, files: files, scene)
+}
+
+// Splits off Dev's shot, marks Eli absent and signs A off. The roll call is still open.
+fn start_and_sign_off() -> HostProcess {
+  process = start_with_clocks_agreed()
+  process.type_text("\x1b[Hap\rs\rpbf")
+  expect shows(process, "Roll call: A, signed")
+  process
+}
+
+test "an absence and a sign-off outlast a kill or a power cut" with scenarios {
+  with_missed_scan(() => {
+    first = start_and_sign_off()
+    wait(1s)
+    if each(true, false) { first.signal(:kill) } else { power_loss() }
+    wait(1s)
+    second = start_monitor()
+    expect shows_row(second, "A signed 4/5")
+    second.type_text("/eli\r")
+    expect shows_row(second, "Eli 0 – absent")
+    second.type_text("b")
+    expect shows(second, "Roll call: A, recheck")
+  })
+}
+
+test "a latecomer needs a recheck with no key pressed, and isn't saved as absent" with scenarios {
+  with_missed_scan(() => {
+    process = start_and_sign_off()
+    leave_roll_call(process)
+    expect shows_row(process, "A signed 4/5")
+    process.type_text("w")
+    expect shows(process, "Saved 5 matched shots")
+    expect read_file("out/retakes.csv")
+      == "\u{feff}card,name,class,reason\r\n"
+        + "5,Eli,A,absent\r\n8,Hal,B,shots not confirmed\r\n9,Ivy,B,card not scanned\r\n"
+
+    append("scans.log", "09:04:00 5\n")
+    append("shots.log", "09:04:08 0007\n")
+    expect shows_row(process, "A recheck 5/5") and shows(process, "1 to check")
+    process.type_text("w")
+    expect shows(process, "(2 just not confirmed)")
+    expect read_file("out/retakes.csv") is some(text)
+      and text.contains("5,Eli,A,shots not confirmed")
+
+    process.type_text("n\r\rw")
+    expect shows(process, "Saved 6 matched shots") and shows(process, "0 to check")
+    expect shows_row(process, "A signed 5/5")
+    expect read_file("out/retakes.csv") is some(later) and not later.contains("Eli")
+  })
+}
+
+// The program wrote this before it had a roll call.
+const earlier_decisions = `{"shots":[[{"at":"09:11:57","number":"0439"},`
+  + `{"confirmed":{"card":"1013","at":"09:11:52","source":"split"}}],`
+  + `[{"at":"09:12:01","number":"0440"},`
+  + `{"confirmed":{"card":"1013","at":"09:11:52","source":"split"}}]],"retakes":["1004"]}`
+
+test "earlier results keep their matches and marks, with no absence or sign-off" with scenarios {
+  with_demo(() => {
+    quit(start_monitor())
+    write_file("out/decisions.json", earlier_decisions)
+    process = start_monitor()
+    expect not screen(process).contains("signed") and not screen(process).contains("recheck")
+    quit(process)
+    expect read_file("out/matches.csv")
+      == no_matches + "0439,09:11:57,1013,Mateo García,1B\r\n0440,09:12:01,1013,Mateo García,1B\r\n"
+    expect read_file("out/retakes.csv") is some(text)
+      and text.contains("1004,Dev Patel,1A,marked for a retake")
+      and not text.contains("absent")
   })
 }

@@ -1,6 +1,7 @@
 #!/usr/bin/env python3
 """Runs a day far larger than a real one, 2,000 children in under 12 hours, through $PROGRAM."""
 import csv
+import json
 import random
 import time
 from pathlib import Path
@@ -50,7 +51,18 @@ monitor.wait_for(shots[-1].split()[1])
 print(f"showed a new shot in {time.monotonic() - started:.2f} s")
 
 # The last child is still in the chair, so that sitting is confirmed by itself.
-monitor.press("\t\x1b[A\rq")
+monitor.press("\t\x1b[A\r")
+
+# Sign each class off, from the roll call of its last child. Enter leaves that.
+started = time.monotonic()
+for card in range(CLASS_SIZE - 1, CHILDREN, CLASS_SIZE):
+    monitor.press(f"/{card}\rf\r")
+monitor.press("w")
+monitor.wait_for("Saved")
+print(f"signed off and saved in {time.monotonic() - started:.2f} s")
+assert len(json.loads(Path("out/decisions.json").read_text())["sign_offs"]) == CHILDREN // CLASS_SIZE
+
+monitor.press("q")
 assert monitor.wait_for_exit() == 0
 with open("out/matches.csv") as file:
     rows = list(csv.DictReader(file))
