@@ -305,3 +305,134 @@ test "the rules hold on long runs, which reach each of the hard cases" {
   expect seen.sure_estimates_moved >= 10 and seen.restarts_with_splits >= 10
   expect seen.decided_numbers_reused >= 5 and seen.disputes_refused >= 5
 }
+
+// What can happen around a roll call. A visit is a key in the roll call of the child with a card.
+type RollStep = other(Step) | visit(card: Few, RollKey)
+
+table RollKey | text: Str {
+  absent      | "b"
+  retake      | "r"
+  sign_off    | "f"
+  look        | "\r"
+  undo        | "u"
+}
+
+// A plain model of who's settled, from the ticket's words.
+fn is_settled(today: Day, card: Text) -> Bool {
+  own = today.sittings.filter(sitting => sitting.child.card == card)
+  own.all(
+    sitting => ["confirmed", "retake", "other sitting"].any(
+      word => sitting.state.label.ends_with(word)
+    )
+  )
+    and (today.decisions.retakes.has(card)
+      or results.matches(today.decisions).any(row => row.card == card)
+      or (own.is_empty() and today.decisions.absences.has(card)))
+}
+
+fn retake_rows(today: Day) -> List<List<Text>> { csv_rows(results.lists(today).retakes_csv) }
+
+// Returns what the screen says of 1A's sign-off.
+fn check_sign_off(today: Day, screen: Str) -> Text? {
+  row = screen.lines().first_where(line => line.starts_with("│1A "))
+    else panic("it's always listed")
+  shown: Text? = ["signed", "recheck"].first_where(word => row.contains(word))
+  cards: List<Text> = ["1", "2", "3"]
+  expect (shown is not none) == today.decisions.sign_offs.has("1A")
+  if shown is not none {
+    expect (shown == "signed") == cards.all(card => is_settled(today, card))
+  }
+
+  for sitting in today.sittings {
+    if shown == "signed" and sitting.child.class == "1A" {
+      expect sitting.shots.all(placed => today.decisions.shots.has(placed.shot))
+    }
+
+    expect not retake_rows(today)
+      .any(listed => listed[0] == sitting.child.card and listed[3] == "absent")
+  }
+
+  shown
+}
+
+// Returns what 1A showed after each step.
+fn check_roll_call(steps: [RollStep]) -> List<Text?> {
+  scans = scans_at([(0, "1"), (30, "2"), (60, "9"), (90, "4"), (120, "3"), (150, "1")])
+  shots = shots_at([8, 11, 38, 68, 98, 128, 41, 149, 158])
+  var monitor = Monitor(small_day([(0, "1"), (30, "2")], [8, 11, 38])), shown = List<Text?>()
+  for step in steps {
+    before = copy monitor.state.today.value
+    match step {
+      :other(:press(key)) => _ = monitor.press(key.text)
+      :other(:cut_logs(scan_count, shot_count)) => monitor.state.update((edit today) => {
+        today.follow(copy scans.first_items(scan_count), copy shots.first_items(shot_count))
+      })
+      :other(:set_clock(tens)) =>
+        _ = monitor.press("c{tens.map(count => "{10 * count - 60}") else "0"}\r")
+      :visit(card, key) => {
+        monitor.state.open_roll_call_on(
+          before.roster.child("{if card == 0 { 9 } else { card % 4 + 1 }}")
+        )
+        screen = monitor.press("") + monitor.press(key.text)
+        for sitting in before.sittings {
+          is_called_absent = screen.lines()
+            .any(line => line.contains("│ {sitting.child.name} ") and line.contains("absent"))
+          expect key is :undo or not is_called_absent
+        }
+      }
+    }
+
+    after = copy monitor.state.today.value
+    if step is :visit(_, :absent | :sign_off | :look) {
+      expect after.decisions.shots == before.decisions.shots
+      listed = retake_rows(after).map(row => copy row[0])
+      for row in retake_rows(before) {
+        // Only taking back its last mark drops a card that's neither on the roster nor scanned.
+        was_unmarked =
+          before.decisions.absences.has(row[0]) and not after.decisions.absences.has(row[0])
+        expect listed.has(row[0]) or (was_unmarked and row[0] == "9")
+      }
+    }
+
+    shown.push(check_sign_off(after, monitor.press("\x1b")))
+    check_lists(after)
+  }
+
+  shown
+}
+
+// Confirms Ann's and Ben's shots, marks Cy absent and signs 1A off.
+const signing_off: List<RollStep> = [
+  :other(:press(:confirm_class)),
+  :visit(2, :absent),
+  :visit(2, :sign_off),
+]
+
+test "a sign-off and an absence only show while they're true, whatever comes after them" (
+  steps: List<RollStep>,
+) {
+  expect check_roll_call(signing_off + steps.first_items(30))[2] == "signed"
+}
+
+fn draw_roll_step(edit rng: random.Rng) -> RollStep {
+  few = Few(rng.between(0, 12))
+  match rng.below(12) {
+    0 => :other(:cut_logs(few, Few(rng.between(0, 12))))
+    1 => :other(:set_clock(if few < 6 { none } else { few }))
+    2..=6 => :other(:press(Key.all[rng.below(Key.all.size)]))
+    else => :visit(few, RollKey.all[rng.below(RollKey.all.size)])
+  }
+}
+
+test "that holds on long runs too, where the class goes to recheck and back" {
+  set_time_limit(120s)
+  var changes = List<(Text?, Text?)>()
+  for seed in 0..30 {
+    var rng = random.new(u64(seed))
+    shown = check_roll_call(signing_off + List.filled_by(60, _ => draw_roll_step(edit rng)))
+    for i in 1..shown.size { changes.push((shown[i - 1], shown[i])) }
+  }
+
+  expect changes.count(change => change.0 == "signed" and change.1 == "recheck") >= 10
+  expect changes.count(change => change.0 == "recheck" and change.1 == "signed") >= 10
+}
