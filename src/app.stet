@@ -36,6 +36,8 @@ pub type App {
   pub typed: Text = "",
   pub choice: Size = 0,
 }
+  // Whatever has happened, the sign-offs and the absences that are shown are true of the day.
+  claim progress.shows_rightly(@classes.value, @today.value)
   // Only these decide whose a shot is. Typing in a clock difference, for one, doesn't.
   claim every pub method except [
     update,

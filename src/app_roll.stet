@@ -19,6 +19,17 @@ pub fn App.open_roll_call_on(edit self, take child: Child) {
 }
 
 pub fn App.toggle_absent(edit self, child: Child) {
+  claim if day.has_sitting(old @today.value, child.card) {
+    identical(@today, old @today)
+  } else {
+    was_marked = (old @today).decisions.absences.has(child.card)
+    decisions.leads_to(
+      old @today.decisions,
+      :mark_absent(child.card, not was_marked),
+      @today.decisions,
+    )
+  }
+
   if @today.sittings.any(sitting => sitting.child.card == child.card) {
     @notice = :refused("{child.name} has a sitting, and so can't be away.")
     return
@@ -30,6 +41,16 @@ pub fn App.toggle_absent(edit self, child: Child) {
 }
 
 pub fn App.toggle_sign_off(edit self, class: Class) {
+  claim if any member in class.members { member.standing is :open | :not_seen } {
+    identical(@today, old @today)
+  } else {
+    decisions.leads_to(
+      old @today.decisions,
+      :sign_off(class.name, not class.is_signed_off),
+      @today.decisions,
+    )
+  }
+
   if class.first_unsettled() is some(first) {
     count = class.members.count(member => member.standing.is_unsettled)
     @notice = :refused("Can't sign off: {count} unsettled, starting with {first.child.name}.")

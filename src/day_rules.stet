@@ -104,6 +104,26 @@ spec fn judges_rightly(all: [Sitting], is_clock_sure: Bool) -> Bool {
   }
 }
 
+pub spec fn has_sitting(today: Day, card: Text) -> Bool {
+  any sitting in today.sittings { sitting.child.card == card }
+}
+
+pub spec fn is_absent(today: Day, card: Text) -> Bool {
+  today.decisions.absences.has(card) and not has_sitting(today, card)
+}
+
+pub spec fn has_match(today: Day, card: Text) -> Bool {
+  any _, verdict in today.decisions.shots { verdict is :confirmed(change) and change.card == card }
+}
+
+// The child has no undecided shot, and has a confirmed one, is absent or is marked for a retake.
+pub spec fn may_leave(today: Day, card: Text) -> Bool {
+  (every sitting in today.sittings {
+    sitting.child.card != card
+      or every placed in sitting.shots { today.decisions.verdict(placed.shot) is not none }
+  }) and (has_match(today, card) or is_absent(today, card) or today.decisions.retakes.has(card))
+}
+
 // Whether the camera logged this shot, and it's clearly of the sitting that `own` starts.
 spec fn is_clear(today: Day, shot: Shot, own: CardChange) -> Bool {
   evidence = evidence_of(today.scans, today.shots, today.decisions, today.estimate, today.limits)

@@ -64,6 +64,11 @@ pub fn retakes(everyone: [Attendee], matched: [Match], marked: Set<Text>) -> Lis
     marked.has(retake.child.card) or every row in matched { row.card != retake.child.card }
   }
 
+  claim every retake in result {
+    retake.reason is not :absent
+      or any attendee in everyone { attendee.child == retake.child and attendee.stage is :absent }
+  }
+
   photographed = Set.of(matched.map(row => copy row.card))
   prove every card in photographed {
     any row in matched { row.card == card }
@@ -114,6 +119,13 @@ fn list_rows(today: Day) -> (List<Match>, List<Retake>) {
   claim every scan in today.scans { is_listed(scan.card, result.0, result.1) }
   claim every card in today.decisions.retakes {
     any row in result.1 { row.child.card == card }
+  }
+
+  claim every card in today.decisions.absences { is_listed(card, result.0, result.1) }
+
+  // A child who has a sitting is never called absent.
+  claim every row in result.1 {
+    row.reason is not :absent or day.is_absent(today, row.child.card)
   }
 
   var matched = matches(today.decisions)

@@ -93,12 +93,12 @@ pub fn judge(take groups: List<Group>, context: Context) -> List<Sitting> {
 }
 
 // A guess is never ready to be confirmed in bulk, a shot that waits always raises a flag, and a
-// sitting only says that it's confirmed once all its shots are decided.
+// sitting only says confirmed, retake or other sitting once all its shots are decided.
 pub spec fn is_rightly_judged(state: State, shots: [PlacedShot], is_clock_sure: Bool) -> Bool {
   (is_clock_sure or state is not :ready) and every placed in shots {
     match placed.status {
       :waiting(_) => state is :undecided and state.is_flagged
-      :suggested => state is not :confirmed | :retake
+      :suggested => state is not :confirmed | :retake | :shot_elsewhere
       :decided(_) => true
     }
   }
