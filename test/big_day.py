@@ -57,13 +57,11 @@ monitor.press("\t\x1b[A\r")
 started = time.monotonic()
 for card in range(CLASS_SIZE - 1, CHILDREN, CLASS_SIZE):
     monitor.press(f"/{card}\rf\r")
-monitor.press("w")
-monitor.wait_for("Saved")
-print(f"signed off and saved in {time.monotonic() - started:.2f} s")
-assert len(json.loads(Path("out/decisions.json").read_text())["sign_offs"]) == CHILDREN // CLASS_SIZE
-
 monitor.press("q")
 assert monitor.wait_for_exit() == 0
+print(f"signed off and quit in {time.monotonic() - started:.2f} s")
+decisions = json.loads(Path("out/decisions.json").read_text())
+assert len(decisions["sign_offs"]) == CHILDREN // CLASS_SIZE
 with open("out/matches.csv") as file:
     rows = list(csv.DictReader(file))
 assert [(row["shot"], row["camera_time"], row["card"]) for row in rows] == subjects
