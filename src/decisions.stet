@@ -113,7 +113,7 @@ spec fn follows_mark(before: Set<Text>, key: Text, is_marked: Bool, after: Set<T
   }
 }
 
-pub spec fn same_marks(a: Set<Text>, b: Set<Text>) -> Bool {
+spec fn same_marks(a: Set<Text>, b: Set<Text>) -> Bool {
   every key: Text { a.has(key) == b.has(key) }
 }
 
