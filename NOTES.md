@@ -1,8 +1,8 @@
 # Notes
 
 ## Open questions about the spec
-- Does a discarded shot count toward a pause in the roll call? For now it does, as it does for the `┆` in the strip of shots. So the gap after a discarded test shot can be a class's longest pause, and be where Enter goes.
-- Whose undecided shot is one that waits between two classes? For now it only holds back the class of the sitting that lists it, though `[` or `]` could give it to the other. It's flagged either way.
+- Should `g` confirm a shot that waits? The ticket has it confirm the shots of every open sitting, but rule 2 outranks that. For now it confirms the sitting's other shots and leaves that one, so the child stays open and there's no new sign-off.
+- Should `g` confirm anything while the clock difference is a guess, or is typed and the logs disagree? Rule 5 outranks the ticket there, so for now it confirms nothing, and says why. It still marks the children who have no shots by that guess, and signs off a class that's then settled.
 
 ## Rules that must always hold
 1. No shot is assigned to two children, and deciding one shot never changes another that only shares its number.
@@ -15,6 +15,8 @@
 8. A class never shows `signed` while one of its children has an undecided shot, or has no confirmed shot and is neither absent nor marked for a retake.
 9. A child who has a sitting is never called absent, on the screen or in `retakes.csv`.
 10. Marking an absence or signing off changes no shot's decision, and takes nobody off the retake list.
+11. `g` changes nothing in another class, and no shot that's already confirmed or discarded. It never marks anybody absent.
+12. One `u` takes back all that one `g` did, and nothing else.
 
 ## Other rules
 - A sitting is also long if its first shot comes more than twice the pause limit after its card.
@@ -24,13 +26,17 @@
 - A sitting can't be confirmed while one of its shots waits. A shot that arrives after its sitting was confirmed needs confirming too.
 - The pace at a sitting is the median of the 12 changes of child before it or the 12 after, whichever is quicker. It isn't used until there have been 5.
 - Scanning the same card twice in a row is one sitting.
-- The latest card isn't flagged for having no shots, or confirmed with its class, until the `--long` time has passed.
+- The latest card isn't flagged for having no shots, or confirmed by `a`, until the `--long` time has passed.
 - A card with no shots stops being flagged when its child has shots in another sitting, or is marked for a retake.
 - A child who's marked for a retake stays on that list until unmarked, even if their card leaves the log, and keeps any confirmed shots.
 - An absence is kept while a sitting overrides it, and counts again if the sitting goes. A child who's both absent and marked for a retake stands as `retake`, but still leaves "to go" and is offered last in a split.
 - A card that's marked absent stays on the retake list until unmarked, even if it isn't on the roster.
 - A sign-off goes by the class's name, so it also covers a child who joins the class later. It can't be taken back by `f` while the class shows `recheck`.
 - If the roll call's selected child leaves "Not on roster", the first child is selected. If nobody is left, the roll call stays open and says so.
+- `g` doesn't wait for the child in the chair. It confirms the shots that they have so far, or marks them for a retake if they have none in any sitting. That mark stays if their shots arrive later.
+- In "Not on roster", `g` confirms the sittings that are flagged as unknown cards.
+- A shot that waits between two classes only holds back the class of the sitting that lists it, though `[` or `]` could give it to the other.
+- A discarded shot counts toward a pause in the roll call, as it does for the `┆` in the strip of shots.
 - Of two equal pauses, the earliest is the one that was shot first, whatever the roster's order.
 - A card that isn't on the roster is flagged, and goes in a class called "Not on roster". Cards are compared as text, so 07 isn't 7.
 - The search in the split dialog and after `/` ignores case and accents, in the names and in what's typed. Names are shown and saved as the roster has them.
