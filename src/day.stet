@@ -82,7 +82,7 @@ pub fn Day.apply(edit self, change: Change) {
   claim identical(@history, old @history + [old @decisions])
 
   // A typed difference, a mark or a sign-off moves no shot.
-  claim change is :rule(_) or decisions.same_verdicts(@decisions, old @decisions)
+  claim change is :rule(_) | :finish(_) or decisions.same_verdicts(@decisions, old @decisions)
 
   @history = proof_only(@history + [@decisions])
   @undoing.push(@decisions.apply(change))

@@ -57,11 +57,21 @@ pub fn decode(saved: [u8]) -> Decisions {
 // A verdict of none takes back what was decided about the shot.
 pub data Ruling { shot: Shot, verdict: Verdict? }
 
+// All that finishing a class decides. It's one change, so that it's undone as one.
+pub data Finish {
+  class: Text,
+  rulings: List<Ruling>,
+  // Whether each of these cards is to be marked for a retake.
+  retakes: Map<Text, Bool>,
+  is_signed: Bool,
+}
+
 pub type Change =
   | rule(List<Ruling>)
   | mark_retake(card: Text, is_marked: Bool)
   | mark_absent(card: Text, is_marked: Bool)
   | sign_off(class: Text, is_signed: Bool)
+  | finish(Finish)
   | set_clock(Millis?)
 
 pub fn Decisions.new() -> Decisions { Decisions {} }
@@ -72,11 +82,15 @@ pub fn Decisions.verdict(self, shot: Shot) -> Verdict? { @shots.get(shot) }
 pub spec fn leads_to(before: Decisions, change: Change, after: Decisions) -> Bool {
   (if change is :rule(rulings) {
     follows_rulings(before, rulings, after)
+  } else if change is :finish(finish) {
+    follows_rulings(before, finish.rulings, after)
   } else {
     same_verdicts(before, after)
   })
     and (if change is :mark_retake(card, is_marked) {
       follows_mark(before.retakes, card, is_marked, after.retakes)
+    } else if change is :finish(finish) {
+      follows_marks(before.retakes, finish.retakes, after.retakes)
     } else {
       same_marks(before.retakes, after.retakes)
     })
@@ -87,6 +101,8 @@ pub spec fn leads_to(before: Decisions, change: Change, after: Decisions) -> Boo
     })
     and (if change is :sign_off(class, is_signed) {
       follows_mark(before.sign_offs, class, is_signed, after.sign_offs)
+    } else if change is :finish(finish) {
+      follows_mark(before.sign_offs, finish.class, finish.is_signed, after.sign_offs)
     } else {
       same_marks(before.sign_offs, after.sign_offs)
     })
@@ -113,6 +129,10 @@ spec fn follows_mark(before: Set<Text>, key: Text, is_marked: Bool, after: Set<T
   }
 }
 
+spec fn follows_marks(before: Set<Text>, wanted: Map<Text, Bool>, after: Set<Text>) -> Bool {
+  every key: Text { after.has(key) == (wanted.get(key) else before.has(key)) }
+}
+
 spec fn same_marks(a: Set<Text>, b: Set<Text>) -> Bool {
   every key: Text { a.has(key) == b.has(key) }
 }
@@ -131,6 +151,7 @@ pub fn Decisions.apply(edit self, change: Change) -> Change {
   // Only a ruling on a shot changes whose it is. Setting the clock, for one, doesn't.
   claim every shot: Shot {
     (change is :rule(rulings) and any ruling in rulings { ruling.shot == shot })
+      or (change is :finish(finish) and any ruling in finish.rulings { ruling.shot == shot })
       or @shots.get(shot) == (old @shots).get(shot)
   }
 
@@ -138,14 +159,16 @@ pub fn Decisions.apply(edit self, change: Change) -> Change {
   claim leads_to(self, result, old self)
 
   match change {
-    :rule(rulings) => {
-      undoing = rulings.map(ruling => Ruling { ..ruling, verdict: @verdict(ruling.shot) })
-      for ruling in rulings { @record(ruling) }
-      :rule(undoing)
-    }
+    :rule(rulings) => :rule(@record_all(rulings))
     :mark_retake(card, is_marked) => :mark_retake(card, set_mark(edit @retakes, card, is_marked))
     :mark_absent(card, is_marked) => :mark_absent(card, set_mark(edit @absences, card, is_marked))
     :sign_off(class, is_signed) => :sign_off(class, set_mark(edit @sign_offs, class, is_signed))
+    :finish(finish) => :finish(Finish {
+      class: finish.class,
+      rulings: @record_all(finish.rulings),
+      retakes: set_marks(edit @retakes, finish.retakes),
+      is_signed: set_mark(edit @sign_offs, finish.class, finish.is_signed),
+    })
     :set_clock(camera_ahead) => :set_clock(replace(edit @camera_ahead, camera_ahead))
   }
 }
@@ -155,6 +178,20 @@ fn set_mark(edit marks: Set<Text>, key: Text, is_marked: Bool) -> Bool {
   was_marked = marks.has(key)
   if is_marked { marks.add(key) } else { marks.swap_remove(key) }
   was_marked
+}
+
+// Returns whether each of the keys was marked before.
+fn set_marks(edit marks: Set<Text>, wanted: Map<Text, Bool>) -> Map<Text, Bool> {
+  var undoing = Map<Text, Bool>()
+  for key, is_marked in wanted { undoing[key] = set_mark(edit marks, key, is_marked) }
+  undoing
+}
+
+// Returns the rulings that would undo these.
+fn Decisions.record_all(edit self, rulings: [Ruling]) -> List<Ruling> {
+  undoing = rulings.map(ruling => Ruling { ..ruling, verdict: @verdict(ruling.shot) })
+  for ruling in rulings { @record(ruling) }
+  undoing
 }
 
 fn Decisions.record(edit self, ruling: Ruling) {

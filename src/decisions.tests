@@ -7,17 +7,28 @@ type Step =
   | mark_retake(Few, Bool)
   | mark_absent(Few, Bool)
   | sign_off(Few, Bool)
+  | finish(class: Few, List<(Few, Verdict?)>, retakes: List<(Few, Bool)>, is_signed: Bool)
   | set_clock(Millis?)
 
 // Each shares its number with another.
 fn shot(n: Few) -> Shot { Shot { at: second(100 * n), number: "{n % 2}" } }
 
+fn rulings_for(pairs: [(Few, Verdict?)]) -> List<Ruling> {
+  pairs.map(((n, verdict)) => Ruling { shot: shot(n), verdict })
+}
+
 fn change_for(step: Step) -> Change {
   match step {
-    :rule(pairs) => :rule(pairs.map(((n, verdict)) => { Ruling { shot: shot(n), verdict } }))
+    :rule(pairs) => :rule(rulings_for(pairs))
     :mark_retake(n, is_marked) => :mark_retake("{n}", is_marked)
     :mark_absent(n, is_marked) => :mark_absent("{n}", is_marked)
     :sign_off(n, is_signed) => :sign_off("{n}", is_signed)
+    :finish(class, pairs, retakes, is_signed) => :finish(Finish {
+      class: "{class}",
+      rulings: rulings_for(pairs),
+      retakes: Map.of(retakes, ((n, is_marked)) => ("{n}", is_marked)),
+      is_signed,
+    })
     :set_clock(camera_ahead) => :set_clock(camera_ahead)
   }
 }
