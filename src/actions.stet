@@ -55,6 +55,19 @@ pub fn confirm_ready(all: [Sitting], class: Str) -> List<Ruling> {
   rulings
 }
 
+// Confirms what's suggested in each of a class's open sittings, even if it's flagged. A shot that
+// waits is left for a person. A flag hides a guess, so the caller has to check the clocks.
+pub fn confirm_open(all: [Sitting], class: Str) -> List<Ruling> {
+  var rulings = List<Ruling>()
+  for sitting in all {
+    if sitting.child.class == class and sitting.state.is_open() {
+      rulings.append(confirm_suggested(sitting))
+    }
+  }
+
+  rulings
+}
+
 // So the ruling isn't about a shot that waits, or one that's already decided.
 spec fn confirms_suggestion(ruling: Ruling, sitting: Sitting) -> Bool {
   ruling.verdict is some(:confirmed(change))

@@ -6,8 +6,9 @@ import ./actions
 import ./day { Day }
 import ./daytime
 import ./decisions { Decisions, Ruling, Verdict }
+import ./finishing { Plan }
 import ./logs { Shot }
-import ./progress { Class }
+import ./progress { Attendee, Class }
 import ./roll
 import ./roster { Child }
 import ./sittings { Sitting }
@@ -43,6 +44,7 @@ pub type App {
     update,
     confirm,
     confirm_class,
+    finish_class,
     give_shot,
     discard_shot,
     reopen,
@@ -71,8 +73,9 @@ pub type Dialog =
 // The answer to the last action, which is shown for a few seconds.
 pub type Notice =
   | done(Text)
-  // This kind goes as soon as the day changes, since a scan or a shot can make it untrue.
+  // These two kinds go as soon as the day changes, since a scan or a shot can make them untrue.
   | status(Text)
+  | unfinished(summary: Text, obstacle: Text)
   | refused(Text)
   | saved(summary: Text, warning: Text?)
 
@@ -142,7 +145,7 @@ pub fn App.update(edit self, change: nonblocking fn(edit Day)) {
   @first_repeat = @today.first_repeat()
   @conflicts = find_conflicts(@today.value)
   @class = min(@class, @classes.size - 1)
-  if @notice is some(:status(_)) { @notice = none }
+  if @notice is some(:status(_) | :unfinished(_, _)) { @notice = none }
 
   if before.sittings.get(@row) is some(was)
       and @today.sittings.find_where(sitting => sitting.change == was.change) is some(row) {

@@ -53,7 +53,7 @@ pub fn App.toggle_sign_off(edit self, class: Class) {
 
   if class.first_unsettled() is some(first) {
     count = class.members.count(member => member.standing.is_unsettled)
-    @notice = :refused("Can't sign off: {count} unsettled, starting with {first.child.name}.")
+    @notice = :refused(cannot_sign_off(count, first))
     return
   }
 
@@ -66,6 +66,41 @@ pub fn App.toggle_sign_off(edit self, class: Class) {
       "Took back the sign-off of {class.name}."
     }
   )
+}
+
+fn cannot_sign_off(unsettled: Int, first: Attendee) -> Text {
+  "Can't sign off: {unsettled} unsettled, starting with {first.child.name}."
+}
+
+// Confirms the class's open sittings, marks those who have no shots for a retake, and signs it off
+// if that settles everyone.
+pub fn App.finish_class(edit self, class: Class) {
+  if class.sign_off() == :signed {
+    @notice = :status("{class.name} is already signed off.")
+    return
+  }
+
+  unseen = class.members.filter(member => member.standing is :not_seen)
+  if unseen.first() is some(first) {
+    @notice = :refused("Can't finish: {unseen.size} not seen, starting with {first.child.name}.")
+    return
+  }
+
+  plan = finishing.plan(@today.value, class)
+  finish = plan.finish
+  changes_anything =
+    finish.rulings.size > 0 or finish.retakes.size > 0 or finish.is_signed != class.is_signed_off
+  if changes_anything { @update((edit today) => today.apply(:finish(finish))) }
+  @notice = finish_notice(plan, @today.is_clock_sure())
+}
+
+fn finish_notice(plan: Plan, is_clock_sure: Bool) -> Notice {
+  confirmed = "Confirmed {plan.finish.rulings.size.with_noun("shot", "shots")}"
+  marked = "Marked {plan.finish.retakes.size.with_noun("child", "children")} for a retake."
+  first = plan.unsettled.first()
+    else return :status("{confirmed}. {marked} {plan.finish.class} is signed off.")
+  reason = if is_clock_sure { "" } else { ": the clocks are a guess" }
+  :unfinished("{confirmed}{reason}. {marked}", cannot_sign_off(plan.unsettled.size, first))
 }
 
 // Leaves the roll call for the shot to look at, if there is one.

@@ -41,6 +41,7 @@ claim never uses Day.apply except [
   App.toggle_retake,
   App.toggle_absent,
   App.toggle_sign_off,
+  App.finish_class,
   App.set_clock,
 ]
 

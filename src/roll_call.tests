@@ -36,18 +36,22 @@ fn Monitor.log(edit self, scans: Str, shots: Str) -> Text {
   @press("")
 }
 
-// Dev's scan was missed, so 0005 is in Chloé's sitting, and Eli is away. Ann's sitting is selected.
-fn missed_scan() -> Monitor {
+// The typed difference is 0, and the first sitting is selected.
+fn two_classes(scans: Str, shots: Str) -> Monitor {
   rows = "card,name,class\n1,Ann,A\n2,Bo,A\n3,Chloé,A\n4,Dev,A\n5,Eli,A\n8,Hal,B\n9,Ivy,B\n"
   listed = roster.parse(rows) catch _ { panic("it's valid") }
   var monitor = Monitor(Day.new(listed, Limits {}, Decisions.new()))
-  _ = monitor.log(
+  _ = monitor.log(scans, shots)
+  _ = monitor.press("c0\r{home}")
+  monitor
+}
+
+// Dev's scan was missed, so 0005 is in Chloé's sitting, and Eli is away. Ann's sitting is selected.
+fn missed_scan() -> Monitor {
+  two_classes(
     "09:00:00 1\n09:00:30 2\n09:01:00 3\n09:03:00 8\n",
     "09:00:08 0001\n09:00:11 0002\n09:00:38 0003\n09:01:08 0004\n09:01:17 0005\n09:03:08 0006\n",
   )
-
-  _ = monitor.press("c0\r{home}")
-  monitor
 }
 
 test "the roll call gives each child's shots, pause and standing, and opens on the first unsettled" {
@@ -280,4 +284,139 @@ test "? lists all the keys at 80 by 24" {
   }
 
   expect not screen.contains("…")
+}
+
+// Hal and Ann are ready, Bo is long, Chloé has no shots, Dev is in the chair and Eli is away.
+fn slow_class() -> Monitor {
+  two_classes(
+    "09:00:00 8\n09:01:00 1\n09:01:30 2\n09:02:30 3\n09:03:00 4\n",
+    "09:00:08 0001\n09:01:08 0002\n09:01:11 0003\n09:01:38 0004\n09:02:00 0005\n09:03:08 0006\n",
+  )
+}
+
+// These keys leave A's roll call open.
+const eli_absent = "/eli\rb"
+
+// Such as "0002 Ann".
+fn Monitor.matches(self) -> List<Text> {
+  results.matches(@state.today.decisions)
+    .map(row => "{row.shot.number} {@state.today.roster.child(row.card).name}")
+    .sorted()
+}
+
+test "g refuses while anyone is not seen, and gives their number and the first one's name" {
+  var monitor = slow_class()
+  before = copy monitor.state.today.decisions
+  screen = monitor.press("/ann\rg")
+  expect screen.contains("1 not seen, starting with Eli.") and screen.contains("2 to check")
+  expect monitor.state.today.decisions == before and monitor.match_count() == 0
+
+  var other = missed_scan()
+  expect other.press("pg").contains("2 not seen, starting with Dev.")
+}
+
+test "g confirms the open sittings, marks a child who has no shots and signs the class off" {
+  var monitor = slow_class()
+  screen = monitor.press("{eli_absent}g")
+  for row in [
+    "Confirmed 5 shots. Marked 1 child for a retake. A is signed off.",
+    "Roll call: A, signed",
+    "Ann 2 0:03 done",
+    "Bo 2 0:22 done",
+    "Chloé 0 – retake",
+    "Dev 1 – done",
+    "Eli 0 – absent",
+    "0 to check",
+  ] {
+    expect has_row(screen, row)
+  }
+
+  expect has_row(monitor.press(escape), "Hal B 1 · ready")
+  expect monitor.matches() == ["0002 Ann", "0003 Ann", "0004 Bo", "0005 Bo", "0006 Dev"]
+  expect monitor.retakes() == [
+    "3,Chloé,A,marked for a retake",
+    "5,Eli,A,absent",
+    "8,Hal,B,shots not confirmed",
+    "9,Ivy,B,card not scanned",
+  ]
+}
+
+test "a second g changes nothing, and one u takes back all of the first" {
+  var monitor = slow_class()
+  again = monitor.press("{eli_absent}gg")
+  expect again.contains("A is already signed off.") and again.contains("Roll call: A, signed")
+  undone = monitor.press("u")
+  for row in [
+    "Ann 0 0:03 open", "Bo 0 0:22 open", "Chloé 0 – open", "Dev 0 – open", "Eli 0 – absent",
+  ] {
+    expect has_row(undone, row)
+  }
+
+  expect not undone.contains("signed") and not undone.contains("recheck")
+  expect monitor.state.today.decisions.retakes.is_empty()
+  expect has_row(monitor.press("u"), "Eli 0 – not seen")
+}
+
+test "g settles a recheck, and u then keeps the earlier sign-off and mark" {
+  var monitor = slow_class()
+  _ = monitor.press("{eli_absent}g")
+  expect monitor.log("09:04:00 5\n", "09:04:08 0007\n").contains("Roll call: A, recheck")
+  screen = monitor.press("g")
+  expect screen.contains("Confirmed 1 shot. Marked 0 children")
+  expect screen.contains("Roll call: A, signed") and has_row(screen, "Chloé 0 – retake")
+  undone = monitor.press("u")
+  expect undone.contains("Roll call: A, recheck") and has_row(undone, "Chloé 0 – retake")
+  expect monitor.match_count() == 5
+}
+
+test "g's first two steps stand while a child is in the chair again" {
+  var monitor = slow_class()
+  _ = monitor.log("09:04:00 1\n", "")
+  screen = monitor.press("{eli_absent}g")
+  expect screen.contains("Confirmed 5 shots. Marked 1 child for a retake.")
+  expect screen.contains("1 unsettled, starting with Ann.") and not screen.contains("signed")
+  expect has_row(screen, "Ann 2 0:03 open") and not screen.contains("recheck")
+  expect monitor.state.today.decisions.retakes.keys() == ["3"]
+
+  expect not monitor.log("", "09:04:08 0007\n").contains("unsettled")
+  finished = monitor.press("g")
+  expect finished.contains("Confirmed 1 shot.") and has_row(finished, "Ann 3 0:03 done")
+  expect finished.contains("Roll call: A, signed")
+}
+
+test "a g that can do no more leaves nothing to undo" {
+  var monitor = slow_class()
+  _ = monitor.log("09:04:00 1\n", "")
+  expect monitor.press("{eli_absent}gg").contains("Confirmed 0 shots. Marked 0 children")
+  expect has_row(monitor.press("u"), "Eli 0 – absent") and monitor.match_count() == 0
+}
+
+test "g leaves a shot that waits, and doesn't mark a child who has only that" {
+  var monitor = slow_class()
+  _ = monitor.log("", "09:01:28 0007\n09:02:31 0008\n")
+  screen = monitor.press("{eli_absent}g")
+  expect screen.contains("Confirmed 5 shots. Marked 0 children")
+  expect screen.contains("2 unsettled, starting with Ann.") and screen.contains("2 to check")
+  expect monitor.matches() == ["0002 Ann", "0003 Ann", "0004 Bo", "0005 Bo", "0006 Dev"]
+  expect monitor.state.today.decisions.sign_offs.is_empty()
+}
+
+test "g confirms nothing on a guess, even in a sitting that's long or in the chair" {
+  var monitor = slow_class()
+  expect monitor.press("c\r").contains("Only a guess")
+  states = monitor.state.today.sittings.map(sitting => sitting.state)
+  expect states.has(:long) and states.has(:in_chair)
+  screen = monitor.press("{eli_absent}g")
+  expect screen.contains("Confirmed 0 shots: the clocks are a guess. Marked 1 child for a retake.")
+  expect screen.contains("3 unsettled, starting with Ann.") and monitor.match_count() == 0
+  expect monitor.press("{escape}c0\rpg").contains("Roll call: A, signed")
+}
+
+test "g finishes the cards that aren't on the roster, and does nothing outside the roll call" {
+  var monitor = Monitor(small_day([(0, "1"), (30, "7"), (60, "8")], [8, 38]))
+  _ = monitor.press("g")
+  expect monitor.match_count() == 0
+  expect monitor.press("pg").contains("Roll call: Not on roster, signed")
+  expect monitor.matches() == ["s38 Card 7"]
+    and monitor.state.today.decisions.retakes.keys() == ["8"]
 }

@@ -89,6 +89,10 @@ fn bottom_line(edit app: App) {
   match notice {
     :done(text) | :status(text) => ui.label(" {text}", style: good)
     :refused(text) => ui.label(" {text}", style: doubtful)
+    :unfinished(summary, obstacle) => {
+      ui.label(" {summary}")
+      ui.label(" {obstacle}", style: doubtful)
+    }
     :saved(summary, warning) => {
       ui.label(" Saved {summary}.", style: good)
       if warning is some(text) { ui.label(" {text}", style: doubtful) }
