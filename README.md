@@ -61,12 +61,24 @@ A child who's open or not seen is *unsettled*.
 | `b` | Mark or unmark the child as absent, unless they have a sitting |
 | `r` | Mark or unmark them for a retake |
 | `f` | Sign the class off, if nobody is unsettled, or take that back |
+| `g` | Good to go: finish the class, as below |
 | Enter | Go to their first open sitting, or else the shot after their longest pause, or else their latest sitting. If they have no sitting, go to the shot after the class's longest pause, where a missed scan may hide, ready for `s` |
 | `u`, Escape | Undo, leave |
 
 Absent children leave "to go", come last in a split, and are in `retakes.csv` as `absent`, unless they're marked for a retake. A latecomer's scan, or a split for them, overrides the mark at once. A child whose scan was missed looks just like one who's away, so ask before you press `b`.
 
 `signed` takes the place of the class's bar, and locks nothing. While a child in that class is unsettled, it shows `recheck` and adds one to the number to check.
+
+## Finishing a class
+Once every child is accounted for, a long sitting was only a slow one. So `g` in the roll call refuses while anyone is not seen, and otherwise:
+
+1. Confirms the shots of the class's open sittings, each for the child whose sitting it is, even if it's long or they're still in the chair.
+2. Marks for a retake each child who has a sitting, but no shots, or only discarded ones.
+3. Signs the class off, unless somebody is still unsettled. Then the first two steps stand, and it gives their number and the first one's name.
+
+`g` leaves two things to you: a shot that waits, and every shot while the clock difference is a guess. Decide the shot, or set the difference with `c`, and press `g` again. On a guess, check whom it marked, since the guess decides who has no shots.
+
+It works the same on a class that shows `recheck`, and changes nothing on one that shows `signed`. One `u` takes back all that it did. It never marks anybody absent, but it trusts your marks: if a child whose scan was missed is marked absent or for a retake, `g` confirms their shots for the child before them. It does that too if the missed child is in another class, so look at a long sitting that comes just before another class's.
 
 ## Missed scans
 A missed scan shows only as a pause or a long sitting. A pause is flagged if it's over 10 seconds, or at least half the usual time from one child's last shot to the next one's first. If a child whose scan was missed sits down faster than that, their shots look like the previous child's, and `a` confirms them for that child. The same can happen if the previous child had no shots at all. On made-up days, about one missed scan in 500 raised no flag. `a` doesn't refuse a class with children to go, since somebody is often absent. So call the roll before the class leaves. `--pause` sets a fixed limit whatever the pace, so keep it below the quickest change of child.

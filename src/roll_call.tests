@@ -249,8 +249,11 @@ test "n opens the first class that needs a recheck" {
 
 test "the roll call lists its keys, whole, at 80 columns" {
   var monitor = missed_scan()
-  expect monitor.press("p")
-    .contains("│ b absent  r retake  f sign off  enter show shots  u undo  escape close │")
+  screen = monitor.press("p")
+  expect screen.contains(
+    "│ b absent  r retake  f sign off  g good to go  enter show shots  u undo │"
+  )
+  expect screen.contains("│ escape close ")
 }
 
 test "/ finds a child in any class, and opens their roll call" {
@@ -277,8 +280,8 @@ test "? lists all the keys at 80 by 24" {
   var monitor = missed_scan()
   screen = monitor.press("?")
   for row in [
-    "↑ ↓ select", "p call the roll", "b in the roll call", "f in the roll call", "/ find", "q save",
-    "│ escape close",
+    "↑ ↓ select", "p call the roll", "b in the roll call", "f in the roll call",
+    "g in the roll call", "/ find", "q save", "│ escape close",
   ] {
     expect has_row(screen, row)
   }

@@ -3,7 +3,7 @@ part of view
 
 const dialog_width: ui.Length = :fixed(66)
 
-const key_list: [(Str, Str); 19] = [
+const key_list: [(Str, Str); 20] = [
   ("↑ ↓", "select a sitting, or after Tab a class"),
   ("← →", "select a shot"),
   ("n", "go to the next flag, or else a class to recheck"),
@@ -17,6 +17,7 @@ const key_list: [(Str, Str); 19] = [
   ("p", "call the roll of the class"),
   ("b", "in the roll call, mark or unmark the child as absent"),
   ("f", "in the roll call, sign the class off or take it back"),
+  ("g", "in the roll call, finish a class that's good to go"),
   ("/", "find a child, and open their roll call"),
   ("u", "undo"),
   ("c", "set the clock difference by hand"),

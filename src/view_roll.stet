@@ -40,7 +40,7 @@ fn roll_list(edit app: App, class: Class, called: Child) {
   if ui.is_pressed(:char('b'), help: "absent") { app.toggle_absent(child) }
   if ui.is_pressed(:char('r'), help: "retake") { app.toggle_retake(child) }
   if ui.is_pressed(:char('f'), help: "sign off") { app.toggle_sign_off(class) }
-  if ui.is_pressed(:char('g')) { app.finish_class(class) }
+  if ui.is_pressed(:char('g'), help: "good to go") { app.finish_class(class) }
   if ui.is_pressed(:enter, help: "show shots") {
     app.look_for(child)
     if app.dialog is none { ui.focus("sittings") }
