@@ -493,6 +493,7 @@ table Keys      | text: Str {
   reopen        | "\x1b[Ho"
   absent        | "/yusuf\rb\x1b"
   sign_off      | "/patel\rr\ra/hugo\rbf\x1b"
+  finish        | "/hugo\rbg\x1b"
   undo          | "u"
   set_clock     | "c3:01\r"
   clear_clock   | "c\r"
@@ -652,13 +653,13 @@ test "on the demo, a search for Mateo leads to his shots in Lena's sitting" with
   })
 }
 
+const two_classes =
+  "card,name,class\n1,Ann,A\n2,Bo,A\n3,Chloé,A\n4,Dev,A\n5,Eli,A\n8,Hal,B\n9,Ivy,B\n"
+
 // Dev's scan was missed, so 0005 is in Chloé's sitting, and Eli is away.
 fn with_missed_scan(scene: fn()) {
   files: [(Str, [u8])] = [
-    (
-      "roster.csv",
-      "card,name,class\n1,Ann,A\n2,Bo,A\n3,Chloé,A\n4,Dev,A\n5,Eli,A\n8,Hal,B\n9,Ivy,B\n",
-    ),
+    ("roster.csv", two_classes),
     ("scans.log", "09:00:00 1\n09:00:30 2\n09:01:00 3\n09:03:00 8\n"),
     ("shots.log", first_shots + "09:01:08 0004\n09:01:17 0005\n09:03:08 0006\n"),
   ]
@@ -733,5 +734,75 @@ test "earlier results keep their matches and marks, with no absence or sign-off"
     expect read_file("out/retakes.csv") is some(text)
       and text.contains("1004,Dev Patel,1A,marked for a retake")
       and not text.contains("absent")
+  })
+}
+
+// Hal and Ann are ready, Bo is long, Chloé has no shots, Dev is in the chair and Eli is away.
+fn with_slow_class(scene: fn()) {
+  files: [(Str, [u8])] = [
+    ("roster.csv", two_classes),
+    ("scans.log", "09:00:00 8\n09:01:00 1\n09:01:30 2\n09:02:30 3\n09:03:00 4\n"),
+    (
+      "shots.log",
+      "09:00:08 0001\n09:01:08 0002\n09:01:11 0003\n09:01:38 0004\n09:02:00 0005\n09:03:08 0006\n",
+    ),
+  ]
+
+  scenarios.run(main, autostart: false, files: files, scene)
+}
+
+test "w saves nothing from a g that was refused, and all from one that wasn't" with scenarios {
+  with_slow_class(() => {
+    process = start_with_clocks_agreed()
+    process.type_text("/eli\rg")
+    expect shows(process, "1 not seen, starting with Eli.")
+    leave_roll_call(process)
+    process.type_text("w")
+    expect shows(process, "Saved 0") and read_file("out/matches.csv") == no_matches
+
+    process.type_text("/eli\rbg")
+    leave_roll_call(process)
+    process.type_text("w")
+    expect shows(process, "Saved 5") and shows_row(process, "A signed 3/5")
+    expect read_file("out/matches.csv")
+      == no_matches
+        + "0002,09:01:08,1,Ann,A\r\n0003,09:01:11,1,Ann,A\r\n0004,09:01:38,2,Bo,A\r\n"
+        + "0005,09:02:00,2,Bo,A\r\n0006,09:03:08,4,Dev,A\r\n"
+    expect read_file("out/retakes.csv")
+      == "\u{feff}card,name,class,reason\r\n3,Chloé,A,marked for a retake\r\n5,Eli,A,absent\r\n"
+        + "8,Hal,B,shots not confirmed\r\n9,Ivy,B,card not scanned\r\n"
+  })
+}
+
+test "g leaves discarded shots alone, and what it did outlasts a kill" with scenarios {
+  with_slow_class(() => {
+    first = start_with_clocks_agreed()
+    first.type_text("/ann\r\r\x1b[Cx" + "/dev\r\rx" + "/eli\rbg")
+    expect shows(first, "Confirmed 3 shots. Marked 2 children for a retake.")
+    wait(1s)
+    first.signal(:kill)
+    wait(1s)
+
+    second = start_monitor()
+    expect shows_row(second, "A signed 2/5")
+    second.type_text("/ann\r\r")
+    expect shows_row(second, "0002✓ 0003✗")
+    second.type_text("/dev\r\r")
+    expect shows(second, "0006✗")
+    quit(second)
+    expect read_file("out/matches.csv")
+      == no_matches + "0002,09:01:08,1,Ann,A\r\n0004,09:01:38,2,Bo,A\r\n0005,09:02:00,2,Bo,A\r\n"
+    expect saved_in("out").retakes == Set.of(["3", "4"])
+  })
+}
+
+test "g confirms nothing while the logs disagree with the typed difference" with scenarios {
+  with_demo(() => {
+    process = start_monitor()
+    process.type_text("c{each("-3:08", "2:57")}\r/hugo\rbg")
+    expect shows(process, "Confirmed 0 shots: the clocks are a guess.")
+    leave_roll_call(process)
+    quit(process)
+    expect read_file("out/matches.csv") == no_matches and saved_in("out").sign_offs.is_empty()
   })
 }

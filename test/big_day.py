@@ -3,6 +3,7 @@
 import csv
 import json
 import random
+import shutil
 import time
 from pathlib import Path
 
@@ -14,6 +15,15 @@ SHOTS_PER_MEMORY_CARD = 4000
 
 def clock(seconds):
     return time.strftime("%H:%M:%S", time.gmtime(seconds % 86400))
+
+
+def check_results():
+    decisions = json.loads(Path("out/decisions.json").read_text())
+    assert len(decisions["sign_offs"]) == CHILDREN // CLASS_SIZE
+    with open("out/matches.csv") as file:
+        rows = list(csv.DictReader(file))
+    assert [(row["shot"], row["camera_time"], row["card"]) for row in rows] == subjects
+    assert len(Path("out/retakes.csv").read_text().splitlines()) == 1
 
 
 rng = random.Random(1)
@@ -60,9 +70,15 @@ for card in range(CLASS_SIZE - 1, CHILDREN, CLASS_SIZE):
 monitor.press("q")
 assert monitor.wait_for_exit() == 0
 print(f"signed off and quit in {time.monotonic() - started:.2f} s")
-decisions = json.loads(Path("out/decisions.json").read_text())
-assert len(decisions["sign_offs"]) == CHILDREN // CLASS_SIZE
-with open("out/matches.csv") as file:
-    rows = list(csv.DictReader(file))
-assert [(row["shot"], row["camera_time"], row["card"]) for row in rows] == subjects
-assert len(Path("out/retakes.csv").read_text().splitlines()) == 1
+check_results()
+
+# Start again, and get the same from g alone.
+shutil.rmtree("out")
+monitor = Monitor()
+started = time.monotonic()
+for card in range(CLASS_SIZE - 1, CHILDREN, CLASS_SIZE):
+    monitor.press(f"/{card}\rg\r")
+monitor.press("q")
+assert monitor.wait_for_exit() == 0
+print(f"finished each class and quit in {time.monotonic() - started:.2f} s")
+check_results()
