@@ -3,11 +3,12 @@ import json
 import random
 import ./day { Day }
 import ./daytime
-import ./decisions { CardChange, Decisions }
+import ./decisions { CardChange, Decisions, Ruling }
 import ./helpers { Pace, Simulated, at, empty_day, scans_at, shots_at, simulate_day, small_day }
 import ./logs { Scan, Shot }
 import ./matching { PlacedShot }
 import ./results
+import ./roster { Child }
 import ./session { Monitor }
 
 table Key       | text: Str {
@@ -307,12 +308,13 @@ test "the rules hold on long runs, which reach each of the hard cases" {
 }
 
 // What can happen around a roll call. A visit is a key in the roll call of the child with a card.
-type RollStep = other(Step) | visit(card: Few, RollKey)
+type RollStep = other(Step) | visit(card: Few, RollKey) | clear_clock
 
 table RollKey | text: Str {
   absent      | "b"
   retake      | "r"
   sign_off    | "f"
+  finish      | "g"
   look        | "\r"
   undo        | "u"
 }
@@ -355,6 +357,60 @@ fn check_sign_off(today: Day, screen: Str) -> Text? {
   shown
 }
 
+// A plain model of g, which takes the ticket's steps one at a time.
+fn finish_by_hand(take today: Day, class: Text) -> Decisions {
+  (sittings, was) = (copy today.sittings, copy today.decisions)
+  known = today.roster.children.map(child => copy child.card)
+    + sittings.map(sitting => copy sitting.child.card)
+    + was.retakes.keys()
+    + was.absences.keys()
+  cards = known.filter(card => today.roster.child(card).class == class)
+  seated = cards.filter(card => sittings.any(sitting => sitting.child.card == card))
+  is_signed = was.sign_offs.has(class) and cards.all(card => is_settled(today, card))
+  are_all_seen =
+    cards.all(card => seated.has(card) or was.retakes.has(card) or was.absences.has(card))
+  if cards.is_empty() or is_signed or not are_all_seen { return was }
+
+  for card in seated {
+    own = sittings.filter(sitting => sitting.child.card == card)
+    for sitting in own {
+      for placed in sitting.shots {
+        if placed.status is :suggested and today.is_clock_sure() {
+          today.apply(:rule([Ruling { shot: placed.shot, verdict: :confirmed(sitting.change) }]))
+        }
+      }
+    }
+
+    if own.all(sitting => sitting.shots.all(placed => was.verdict(placed.shot) == :discarded)) {
+      today.apply(:mark_retake(card, true))
+    }
+  }
+
+  if cards.all(card => is_settled(today, card)) { today.apply(:sign_off(class, true)) }
+  today.decisions
+}
+
+// The decisions that each undo would bring back.
+fn undo_all(take today: Day) -> List<Decisions> {
+  var earlier = List<Decisions>()
+  while today.undo() { earlier.push(today.decisions) }
+  earlier
+}
+
+fn check_finish(before: Day, class: Text, after: Day) {
+  expect after.decisions == finish_by_hand(before, class)
+  expect after.sittings.filter(sitting => sitting.child.class != class)
+    == before.sittings.filter(sitting => sitting.child.class != class)
+
+  var earlier = undo_all(before)
+  if after.decisions != before.decisions { earlier.insert(0, before.decisions) }
+  expect undo_all(after) == earlier
+}
+
+fn visited(today: Day, card: Few) -> Child {
+  today.roster.child("{if card == 0 { 9 } else { card % 4 + 1 }}")
+}
+
 // Returns what 1A showed after each step.
 fn check_roll_call(steps: [RollStep]) -> List<Text?> {
   scans = scans_at([(0, "1"), (30, "2"), (60, "9"), (90, "4"), (120, "3"), (150, "1")])
@@ -369,10 +425,9 @@ fn check_roll_call(steps: [RollStep]) -> List<Text?> {
       })
       :other(:set_clock(tens)) =>
         _ = monitor.press("c{tens.map(count => "{10 * count - 60}") else "0"}\r")
+      :clear_clock => _ = monitor.press("c\r")
       :visit(card, key) => {
-        monitor.state.open_roll_call_on(
-          before.roster.child("{if card == 0 { 9 } else { card % 4 + 1 }}")
-        )
+        monitor.state.open_roll_call_on(visited(before, card))
         screen = monitor.press("") + monitor.press(key.text)
         for sitting in before.sittings {
           is_called_absent = screen.lines()
@@ -383,6 +438,7 @@ fn check_roll_call(steps: [RollStep]) -> List<Text?> {
     }
 
     after = copy monitor.state.today.value
+    if step is :visit(card, :finish) { check_finish(before, visited(before, card).class, after) }
     if step is :visit(_, :absent | :sign_off | :look) {
       expect after.decisions.shots == before.decisions.shots
       listed = retake_rows(after).map(row => copy row[0])
@@ -435,4 +491,24 @@ test "that holds on long runs too, where the class goes to recheck and back" {
 
   expect changes.count(change => change.0 == "signed" and change.1 == "recheck") >= 10
   expect changes.count(change => change.0 == "recheck" and change.1 == "signed") >= 10
+}
+
+test "g does as its plain model does, whatever came before it" {
+  set_time_limit(120s)
+  var outcomes = List<(Text?, Text?)>()
+  for seed in 0..60 {
+    var rng = random.new(u64(seed)), steps = List<RollStep>()
+    for _ in 0..4 {
+      steps.push(:other(:cut_logs(Few(rng.between(2, 6)), Few(rng.between(0, 9)))))
+      steps.push(if rng.below(8) == 0 { :clear_clock } else { draw_roll_step(edit rng) })
+      steps.push(draw_roll_step(edit rng))
+      steps.push(:visit(Few(rng.between(0, 4)), :finish))
+    }
+
+    shown = check_roll_call(steps)
+    for i in 3..shown.size by 4 { outcomes.push((shown[i - 1], shown[i])) }
+  }
+
+  expect outcomes.count(outcome => outcome.0 is none and outcome.1 == "signed") >= 10
+  expect outcomes.count(outcome => outcome.0 == "recheck" and outcome.1 == "signed") >= 3
 }
