@@ -104,7 +104,7 @@ So `matches.csv` may list a number twice, and whoever fetches the photos has to 
 | `l`, `?` | List the logs' problems, or the keys |
 | `w`, `q` | Save the lists, or save them and quit |
 
-The estimate comes from the rhythm of the two logs, and usually takes 10 to 25 children to become sure. It takes longer, or never does, if every child takes about as long. Until then sittings say `~ guess`, and you can compare the two clocks and press `c`. While the estimate isn't sure, what you type is trusted, so check its sign. Whenever the estimate is sure and more than 10 seconds from what you typed, the top line warns and shows both. Your difference then stays in use, but as a guess, so `a` confirms nothing. Shots that you confirmed before the warning came stay where they are, so check them.
+The estimate comes from the rhythm of the two logs, and usually takes 10 to 25 children to become sure. It takes longer, or never does, if every child takes about as long. Until then sittings say `~ guess`, and you can compare the two clocks and press `c`. While the estimate isn't sure, what you type is trusted, so check its sign. Whenever the estimate is sure and more than 10 seconds from what you typed, the top line warns and shows both. Your difference then stays in use, but as a guess, so `a` and `g` confirm nothing. Shots that you confirmed before the warning came stay where they are, so check them.
 
 Set the clocks before the first child, or leave them alone: one difference has to serve the whole day. A change in the first or the latest ten or so children is often missed, and `a` can then confirm wrong shots.
 
@@ -112,12 +112,13 @@ Set the clocks before the first child, or leave them alone: one difference has t
 The proofs start from the roster, the log entries and the options as they were read, and from the action that a key calls. They end at the sittings and classes that the screen draws, and at the rows of the two lists.
 
 - **No shot is assigned to two children.** No shot is listed twice in the sittings, or in the matches. An undecided shot is only listed if it's more than 60 seconds from every other listed or decided shot with its number, and the log still has those that are decided. So no key decides one photo under two times. The matches are exactly the confirmed shots, each with the card that it was confirmed for. Once a card has been scanned, every logged shot is in a sitting, or is skipped. It's only skipped if another line with its number is within 60 seconds, or the log has lost a decided shot with that number.
-- **A shot too close to a card change waits.** By the logged times and the clock difference in use, a suggested shot is more than the margin after its card, and no other child's card comes between them or within the margin after it. Enter and `a` confirm only such shots. A split takes no shot that waits, apart from the one that you chose. A sitting with a shot that waits is flagged.
-- **A confirmed match never moves.** New or rewritten logs, a new estimate, a typed difference, a mark for a retake, an absence and a sign-off change no shot's decision. Nor do Enter and `a`, once it has one. A confirmed shot is always listed under its own child. `[`, `k`, `]` and `x` change only the selected shot, and not another with its number, and `o` only the selected sitting's. `s` takes shots from one sitting, and gives them only to the chosen child. `u` brings back the decisions from before the last change.
-- **A guess is never confirmed in bulk.** Until the estimate is sure or a difference is typed in, no sitting is ready and `a` changes nothing. The same goes while the estimate is sure of a difference more than 10 seconds from the typed one. `a` only ever confirms the ready sittings of the selected class, and Enter only the selected sitting.
+- **A shot too close to a card change waits.** By the logged times and the clock difference in use, a suggested shot is more than the margin after its card, and no other child's card comes between them or within the margin after it. Enter, `a` and `g` confirm only such shots. A split takes no shot that waits, apart from the one that you chose. A sitting with a shot that waits is flagged.
+- **A confirmed match never moves.** New or rewritten logs, a new estimate, a typed difference, a mark for a retake, an absence and a sign-off change no shot's decision. Nor do Enter, `a` and `g`, once it has one. A confirmed shot is always listed under its own child. `[`, `k`, `]` and `x` change only the selected shot, and not another with its number, and `o` only the selected sitting's. `s` takes shots from one sitting, and gives them only to the chosen child. `u` brings back the decisions from before the last change.
+- **A guess is never confirmed in bulk.** Until the estimate is sure or a difference is typed in, no sitting is ready, `a` changes nothing and `g` confirms nothing. The same goes while the estimate is sure of a difference more than 10 seconds from the typed one. `a` only ever confirms the ready sittings of the selected class, and Enter only the selected sitting.
 - **No child is forgotten.** Each card that's on the roster, in the scanner's log or marked absent is in the matches or on the retake list, and each card that's marked for a retake is on the retake list.
 - **A class only shows `signed` when its children may leave.** It has been signed off, none of its children's sittings has an undecided shot, and each child has a confirmed shot, is marked for a retake, or is marked absent and has no sitting. That holds after any key and any change to the logs or the clocks. In "Not on roster", it covers the cards that have a sitting.
 - **A child who has a sitting is never called absent,** in their standing or on the retake list, and `b` changes nothing for them. Otherwise `b` changes that child's absence and no other decision, and `f` likewise that class's sign-off.
+- **`g` keeps to its class.** It only confirms shots in that class's sittings, each for its own sitting. It only marks children whom the roll call lists, and unmarks nobody. It changes no absence and no other class's sign-off, and nothing at all if the roll call shows `signed` or a child who's not seen. One `u` brings back the decisions from just before it, and a `g` that changes none leaves nothing to undo.
 - **Saved decisions read back as they were.** That's proved of their JSON. That the file is written, and is still there at the next start, is only tested. So is reading a file from before numbers could repeat.
 
 The proofs are about calls that return, so they don't rule out a crash, and they assume that the clock estimate returns. None of these rules relies on a check at run time.
@@ -129,6 +130,7 @@ The proofs are about calls that return, so they don't rule out a crash, and they
 - Reading and following the files, which key calls which action, drawing the screen and writing the rows as CSV. The rules are checked after every step of random keys, log changes, clock changes, reused shot numbers and restarts.
 - That a line more than 60 seconds from every shot with its number counts, though a skipped line is nearer, and that deciding a shot leaves its namesakes listed. Those are compared with a plain model.
 - The rest of the roll call: its other standings, counts and pauses, where Enter and `n` go, who's "to go", and that a class does go back to `signed`. That last is compared with a plain model under random keys and log changes, which also check that marking an absence or signing off takes nobody off the retake list.
+- That `g` confirms all that it should, marks just those of its class who have no shots, signs off just when everyone is settled, and leaves other classes' sittings as they were. Those are compared with a plain model. Its messages are tested by example.
 - The warnings about a typed difference and repeated numbers, the search, and refusing one file as both logs.
 - That a shot which is clear of doubt does get suggested, and that the keys do decide it, for the child that they name. So are the flags for long and empty sittings, and holding back a run of shots that a card falls inside.
 - When decisions are saved and loaded, and that they outlast kills, power cuts and disk faults. A day of 2,000 children and 10,000 shots starts in about a tenth of a second.

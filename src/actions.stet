@@ -58,6 +58,12 @@ pub fn confirm_ready(all: [Sitting], class: Str) -> List<Ruling> {
 // Confirms what's suggested in each of a class's open sittings, even if it's flagged. A shot that
 // waits is left for a person. A flag hides a guess, so the caller has to check the clocks.
 pub fn confirm_open(all: [Sitting], class: Str) -> List<Ruling> {
+  claim every ruling in result {
+    any sitting in all {
+      sitting.child.class == class and confirms_suggestion(ruling, sitting)
+    }
+  }
+
   var rulings = List<Ruling>()
   for sitting in all {
     if sitting.child.class == class and sitting.state.is_open() {
@@ -69,7 +75,7 @@ pub fn confirm_open(all: [Sitting], class: Str) -> List<Ruling> {
 }
 
 // So the ruling isn't about a shot that waits, or one that's already decided.
-spec fn confirms_suggestion(ruling: Ruling, sitting: Sitting) -> Bool {
+pub spec fn confirms_suggestion(ruling: Ruling, sitting: Sitting) -> Bool {
   ruling.verdict is some(:confirmed(change))
     and change == sitting.change
     and any placed in sitting.shots { placed.shot == ruling.shot and placed.status is :suggested }

@@ -5,7 +5,7 @@ import time { TimeOfDay }
 import ./actions
 import ./day { Day }
 import ./daytime
-import ./decisions { Decisions, Ruling, Verdict }
+import ./decisions { Decisions, Finish, Ruling, Verdict }
 import ./finishing { Plan }
 import ./logs { Shot }
 import ./progress { Attendee, Class }

@@ -75,6 +75,27 @@ fn cannot_sign_off(unsettled: Int, first: Attendee) -> Text {
 // Confirms the class's open sittings, marks those who have no shots for a retake, and signs it off
 // if that settles everyone.
 pub fn App.finish_class(edit self, class: Class) {
+  claim if class.sign_off() == :signed
+      or any member in class.members { member.standing is :not_seen } {
+    identical(@today, old @today)
+  }
+
+  // It leaves a shot that's decided or waits, and never confirms a guess.
+  claim day.confirms_only_clear_shots(old @today.value, @today.decisions)
+  claim if not day.is_settled(old @today.decisions, old @today.estimate)
+      or day.defies_the_logs(old @today.value) {
+    decisions.same_verdicts(@today.decisions, old @today.decisions)
+  }
+
+  claim keeps_to_class(old @today.value, class, @today.decisions)
+
+  // There's one step to undo if it changed anything, and otherwise none.
+  claim if decisions.are_alike(@today.decisions, old @today.decisions) {
+    identical(@today, old @today)
+  } else {
+    identical(@today.history, old @today.history + [old @today.decisions])
+  }
+
   if class.sign_off() == :signed {
     @notice = :status("{class.name} is already signed off.")
     return
@@ -87,11 +108,58 @@ pub fn App.finish_class(edit self, class: Class) {
   }
 
   plan = finishing.plan(@today.value, class)
-  finish = plan.finish
-  changes_anything =
-    finish.rulings.size > 0 or finish.retakes.size > 0 or finish.is_signed != class.is_signed_off
-  if changes_anything { @update((edit today) => today.apply(:finish(finish))) }
+  @record_finish(plan.finish)
+
+  // The first ruling or mark shows that something has changed.
+  prove if plan.finish.rulings.first() is some(ruling) {
+    @today.decisions.verdict(ruling.shot) is not none
+  }
+
+  prove if plan.finish.retakes.keys().first() is some(card) { @today.decisions.retakes.has(card) }
+
   @notice = finish_notice(plan, @today.is_clock_sure())
+}
+
+// One that has nothing new isn't recorded, so that it leaves nothing to undo.
+fn App.record_finish(edit self, finish: Finish) {
+  proved require every ruling in finish.rulings { day.is_listed(ruling.shot, @today.sittings) }
+
+  claim decisions.leads_to(old @today.decisions, :finish(finish), @today.decisions)
+  claim if day.decides_no_photo_twice(old @today.decisions) {
+    day.decides_no_photo_twice(@today.decisions)
+  }
+
+  claim if finishing.changes_nothing(finish, old @today.decisions) {
+    identical(@today, old @today)
+  } else {
+    identical(@today.history, old @today.history + [old @today.decisions])
+  }
+
+  if finishing.changes_nothing(finish, @today.decisions) { return }
+  @update((edit today) => today.apply(:finish(finish)))
+}
+
+// Whether all that has changed is that the class's shots are confirmed for their own sittings, its
+// children are marked for a retake, or its sign-off is set.
+spec fn keeps_to_class(before: Day, class: Class, after: Decisions) -> Bool {
+  was = before.decisions
+  (every shot: Shot {
+    after.verdict(shot) == was.verdict(shot) or any sitting in before.sittings {
+      sitting.child.class == class.name
+        and holds(sitting, shot)
+        and after.verdict(shot) is some(:confirmed(change))
+        and change == sitting.change
+    }
+  })
+    and (every card: Text {
+      after.retakes.has(card) == was.retakes.has(card)
+        or (after.retakes.has(card) and any member in class.members { member.child.card == card })
+    })
+    and (every card: Text { after.absences.has(card) == was.absences.has(card) })
+    and (every name: Text {
+      name == class.name or after.sign_offs.has(name) == was.sign_offs.has(name)
+    })
+    and after.camera_ahead == was.camera_ahead
 }
 
 fn finish_notice(plan: Plan, is_clock_sure: Bool) -> Notice {

@@ -125,7 +125,7 @@ pub spec fn may_leave(today: Day, card: Text) -> Bool {
 }
 
 // Whether the camera logged this shot, and it's clearly of the sitting that `own` starts.
-spec fn is_clear(today: Day, shot: Shot, own: CardChange) -> Bool {
+pub spec fn is_clear(today: Day, shot: Shot, own: CardChange) -> Bool {
   evidence = evidence_of(today.scans, today.shots, today.decisions, today.estimate, today.limits)
   today.shots.has(shot) and lineup.is_clearly_after(shot, own, evidence)
 }

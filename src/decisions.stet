@@ -182,13 +182,30 @@ fn set_mark(edit marks: Set<Text>, key: Text, is_marked: Bool) -> Bool {
 
 // Returns whether each of the keys was marked before.
 fn set_marks(edit marks: Set<Text>, wanted: Map<Text, Bool>) -> Map<Text, Bool> {
+  claim follows_marks(old marks, wanted, marks)
+  claim follows_marks(marks, result, old marks)
+
   var undoing = Map<Text, Bool>()
-  for key, is_marked in wanted { undoing[key] = set_mark(edit marks, key, is_marked) }
+  for key, is_marked in wanted {
+    invariant every other: Text {
+      if wanted.has(other) and not _rest.has(other) {
+        wanted.get(other) == marks.has(other) and undoing.get(other) == (old marks).has(other)
+      } else {
+        marks.has(other) == (old marks).has(other) and not undoing.has(other)
+      }
+    }
+
+    undoing[key] = set_mark(edit marks, key, is_marked)
+  }
+
   undoing
 }
 
 // Returns the rulings that would undo these.
 fn Decisions.record_all(edit self, rulings: [Ruling]) -> List<Ruling> {
+  claim follows_rulings(old self, rulings, self)
+  claim follows_rulings(self, result, old self)
+
   undoing = rulings.map(ruling => Ruling { ..ruling, verdict: @verdict(ruling.shot) })
   for ruling in rulings { @record(ruling) }
   undoing

@@ -1,7 +1,7 @@
 // Works out what finishing a class decides. `Day.apply` records that.
 import ./actions
 import ./day { Day }
-import ./decisions { Finish }
+import ./decisions { Decisions, Finish }
 import ./progress { Attendee, Class }
 
 // `unsettled` has the children who will still keep the class from being signed off.
@@ -9,6 +9,26 @@ pub data Plan { finish: Finish, unsettled: List<Attendee> }
 
 // The plan's rulings and marks are all new, so they can be counted for the notice.
 pub fn plan(today: Day, class: Class) -> Plan {
+  claim result.finish.class == class.name
+  claim day.is_settled(today.decisions, today.estimate) or result.finish.rulings.is_empty()
+  claim every ruling in result.finish.rulings {
+    any sitting in today.sittings {
+      sitting.child.class == class.name and actions.confirms_suggestion(ruling, sitting)
+    }
+  }
+
+  claim every ruling in result.finish.rulings {
+    today.decisions.verdict(ruling.shot) is none
+      and ruling.verdict is some(:confirmed(change))
+      and day.is_clear(today, ruling.shot, change)
+  }
+
+  claim every card, is_marked in result.finish.retakes {
+    is_marked
+      and not today.decisions.retakes.has(card)
+      and any member in class.members { member.child.card == card }
+  }
+
   var finish = Finish {
     class: class.name,
     rulings: if today.is_clock_sure() {
@@ -17,12 +37,18 @@ pub fn plan(today: Day, class: Class) -> Plan {
       []
     },
     retakes: new_retakes(today, class),
-    is_signed: class.is_signed_off,
+    is_signed: today.decisions.sign_offs.has(class.name),
   }
 
   unsettled = unsettled_after(today, finish)
   if unsettled.is_empty() { finish.is_signed = true }
   Plan { finish, unsettled }
+}
+
+pub fn changes_nothing(finish: Finish, decided: Decisions) -> Bool {
+  finish.rulings.is_empty()
+    and finish.retakes.is_empty()
+    and finish.is_signed == decided.sign_offs.has(finish.class)
 }
 
 fn new_retakes(today: Day, class: Class) -> Map<Text, Bool> {
