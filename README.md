@@ -109,17 +109,29 @@ The estimate comes from the rhythm of the two logs, and usually takes 10 to 25 c
 Set the clocks before the first child, or leave them alone: one difference has to serve the whole day. A change in the first or the latest ten or so children is often missed, and `a` can then confirm wrong shots.
 
 ## What's proved
-The proofs start from the roster, the log entries and the options as they were read, and from the action that a key calls. They end at the sittings and classes that the screen draws, and at the rows of the two lists.
+The proofs start from the roster, the log entries and the options as they were read, and from the action that a key calls. They end at the sittings and classes that the screen draws, and at the rows of the two lists. Two gaps run through the rules below:
 
-- **No shot is assigned to two children.** No shot is listed twice in the sittings, or in the matches. An undecided shot is only listed if it's more than 60 seconds from every other listed or decided shot with its number, and the log still has those that are decided. So no key decides one photo under two times. The matches are exactly the confirmed shots, each with the card that it was confirmed for. Once a card has been scanned, every logged shot is in a sitting, or is skipped. It's only skipped if another line with its number is within 60 seconds, or the log has lost a decided shot with that number.
-- **A shot too close to a card change waits.** By the logged times and the clock difference in use, a suggested shot is more than the margin after its card, and no other child's card comes between them or within the margin after it. Enter, `a` and `g` confirm only such shots. A split takes no shot that waits, apart from the one that you chose. A sitting with a shot that waits is flagged.
-- **A confirmed match never moves.** New or rewritten logs, a new estimate, a typed difference, a mark for a retake, an absence and a sign-off change no shot's decision. Nor do Enter, `a` and `g`, once it has one. A confirmed shot is always listed under its own child. `[`, `k`, `]` and `x` change only the selected shot, and not another with its number, and `o` only the selected sitting's. `s` takes shots from one sitting, and gives them only to the chosen child. `u` brings back the decisions from before the last change.
-- **A guess is never confirmed in bulk.** Until the estimate is sure or a difference is typed in, no sitting is ready, `a` changes nothing and `g` confirms nothing. The same goes while the estimate is sure of a difference more than 10 seconds from the typed one. `a` only ever confirms the ready sittings of the selected class, and Enter only the selected sitting.
+- They go by the clock difference in use, which may be wrong even when the estimate is sure. So they don't prove that a shot shows the child that it's matched to.
+- They know a child by their card. That a sitting or a saved row has that card's name and class, and that a roll call lists only its own class, is only tested.
+
+The rules are:
+
+- **No shot is assigned to two children.** No shot is listed twice in the sittings, or in the matches. The matches are exactly the confirmed shots, each with the card that it was confirmed for. Two lines with the same number, within 60 seconds of each other, are never both decided. Further apart, they can count as two shots, even if they're one photo.
+- **No shot is lost.** Once a card has been scanned, every logged shot is in a sitting, or is skipped. It's only skipped if another line with its number is within 60 seconds, or the log has lost a decided shot with that number.
+- **A shot too close to a card change waits.** A suggested shot is more than the margin after its card, and no other child's card comes between them or within the margin after it. Enter, `a` and `g` confirm only such shots. A split takes no shot that waits, apart from the one that you chose. A sitting with a shot that waits is flagged.
+- **A confirmed match never moves unless you move it.** It's always listed under its own child, whatever happens to the logs or the clock difference. Only these keys can change a shot that's already confirmed or discarded:
+  - `[`, `k`, `]` and `x` change only the selected shot, and not another with its number.
+  - `o` reopens only the selected sitting's shots.
+  - `s` takes shots from one sitting, even confirmed ones, and gives them only to the chosen child.
+  - `u` brings back the decisions from before the last change.
+- **A guess is never confirmed for a whole class.** The difference is a guess until the estimate is sure or you type one in. It's also a guess while the estimate is sure and more than 10 seconds from what you typed. On a guess, no sitting is ready, `a` changes nothing and `g` confirms nothing. That doesn't stop Enter or `s` from confirming shots, or `g` from marking children and signing off.
+- **Enter confirms only the selected sitting,** and `a` only the ready sittings of the selected class.
 - **No child is forgotten.** Each card that's on the roster, in the scanner's log or marked absent is in the matches or on the retake list, and each card that's marked for a retake is on the retake list.
-- **A class only shows `signed` when its children may leave.** It has been signed off, none of its children's sittings has an undecided shot, and each child has a confirmed shot, is marked for a retake, or is marked absent and has no sitting. That holds after any key and any change to the logs or the clocks. In "Not on roster", it covers the cards that have a sitting.
-- **A child who has a sitting is never called absent,** in their standing or on the retake list, and `b` changes nothing for them. Otherwise `b` changes that child's absence and no other decision, and `f` likewise that class's sign-off.
+- **A class only shows `signed` while its children are accounted for.** It has been signed off, and none of its children's sittings has an undecided shot. Each child has a confirmed shot, is marked for a retake, or is marked absent and has no sitting. In "Not on roster", that covers the cards that have a sitting. A skipped line, or a shot that waits in another class's sitting, doesn't hold a class back.
+- **A child who has a sitting is never called absent,** in their standing or on the retake list, and `b` changes nothing for them.
+- **`b` changes only that child's absence,** and `f` only that class's sign-off.
 - **`g` keeps to its class.** It only confirms shots in that class's sittings, each for its own sitting. It only marks children whom the roll call lists, and unmarks nobody. It changes no absence and no other class's sign-off, and nothing at all if the roll call shows `signed` or a child who's not seen. One `u` brings back the decisions from just before it, and a `g` that changes none leaves nothing to undo.
-- **Saved decisions read back as they were.** That's proved of their JSON. That the file is written, and is still there at the next start, is only tested. So is reading a file from before numbers could repeat.
+- **Saved decisions read back as they were.** That's proved of their JSON. That the file is written, and is still there at the next start, is only tested. So is reading a file that an earlier version saved.
 
 The proofs are about calls that return, so they don't rule out a crash, and they assume that the clock estimate returns. None of these rules relies on a check at run time.
 
