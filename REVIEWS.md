@@ -36,3 +36,34 @@ I saw each of these. README.md or NOTES.md names them, or the ticket allows them
 2. **Should a mark that `g` made stay once the child has shots?** It does if their shots were held up, even when `g` was pressed while the camera's log was reported missing. It also does if their only shot waits in the sitting before: with Bo's card at 09:00:30 and his shot at 09:00:29, `g` marks him, and after `]` and another `g` he's in both lists.
 3. **Should `g` confirm a long sitting that's followed by an empty one?** That's how a late scan looks, and README.md doesn't warn of it. With Ann's card at 09:00:00, Bo's shots at 09:00:38 and 09:00:41, and his card at 09:00:48, `g` confirms his shots for Ann, marks him, and signs off.
 4. **Should `g` confirm a shot that comes long after the class was signed off?** Hal's scan is missed 20 minutes after A has left, so A shows `recheck`. `g` there confirms Hal's photo for Bo, and leaves 0 to check.
+
+## 2027-01-07, second review, at b14797f
+The code hasn't changed since the review above, so I looked elsewhere, with the built program at 80 by 24 and the same two classes. I tried changing a split afterward, a clock that changes under a typed difference, a scan between two keys, held and pasted keys, 25 odd rosters, odd times and 10,000 damaged lines. I also tried logs and results that were cut short, replaced, linked or unwritable. On 300 made-up days of 100 to 500 children, some with clock drift or staff photos that have no card, the estimate was sure and `a` confirmed no wrong shot.
+
+### Bugs, worst first
+**1. Once a difference has been typed, the main screen never reports a changed clock, and `a` confirms photos for the wrong children.**
+- Input: cards 1 to 50 in class A, and 51 to 100 in B. Type the true `0` before the first scan. Card 1 is scanned at 09:00:00, and card n + 1 comes 25 + (n² mod 31) seconds after card n. Shot n comes 8 seconds after card n. Finish A with `g`. The camera's clock is then put forward by 60 seconds, without the assistant knowing. Add B's lines, and press `a`.
+- Right: the monitor warns, and `a` confirms nothing (rule 5). NOTES.md says that the estimate stays a guess if part of the day fits another difference, and README.md says that with 50 children on each side, a change is "missed on at most 2 of 144 made-up days". README.md does say that a typed difference is trusted while the estimate isn't sure. But this one was typed before the change, as README.md suggests for the first children, and nothing tells the assistant to type a new one.
+- Seen: the top line says "Camera 0:00 ahead, set by hand" all day, and `l` says "There are none." There are 33 ordinary flags, but `a` confirms 17 shots, all for the wrong child, starting with 0051 for card 52. The monitor has noticed the change, but says so only inside `c`. With nothing typed, the top line warns from card 74 on, and `a` refuses.
+- How often: I made 50 days of 100 children, with 2 to 4 shots each and that change halfway. With `0` typed, `a` confirmed wrong shots on all 50, with a median of 34. With nothing typed, it confirmed no wrong shot. Putting the camera back by 60 seconds was as bad.
+
+**2. Discarding a split's only confirmed shot silently takes the split away, and the child's other photos go to the child before.**
+- Input: a typed difference of 0, the scan `09:00:00 1` and the shot `09:00:08 0001`. It's Bo who sat down, so split at 0001 for him. Add the shots `09:00:12 0002` and `09:00:15 0003`, and the scan `09:00:40 8`. Bo's sitting now has all three. He blinked in 0001, so press `x` on it. Select class A, and press `a`.
+- Right: 0002 and 0003 are still Bo's, and Ann is still flagged for having no shots. `x` is only meant to discard one shot.
+- Seen: the message is just "Shot 0001 is discarded." Bo's sitting is gone, Ann's has his two shots and says `ready`, and there's 0 to check. matches.csv gives both to Ann. She was never photographed, but isn't on the retake list, and Bo is there as `card not scanned`.
+- It also keeps `g` from marking a child who has only discarded shots, as the ticket's step 2 asks. Begin with the scan `09:00:00 1`, the shots `09:00:08 0001` and `09:00:40 0002`, and Bo marked absent. He came late, so split 0002 off for him, discard it, and press `g`. It marks nobody and signs A off, and retakes.csv calls Bo `absent`.
+
+**3. After the results folder is replaced by a copy, a second monitor can start in it, and confirmed matches are lost.**
+- Input: a typed difference of 0, and cards 1, 2, 8 and 9 scanned 30 seconds apart, each with a shot 8 seconds later. Press `w`. With the monitor still running, rename `out` to `old`, and copy `old` to `out`. Start a second monitor with the same arguments, finish B with `g`, and quit. In the first, finish A with `g`, and quit.
+- Right: the second refuses to start, as NOTES.md says, and as it does before the folder is replaced.
+- Seen: both say "Saved 2 matched shots" and exit with 0. B's matches are gone, and Hal and Ivy are on the retake list.
+
+### Gaps for the owner to decide
+I saw each of these. The first five have a typed difference of 0.
+
+1. **Should it warn when the scanner's log loses lines?** It does when the camera's loses a decided shot. With bug 3's logs, finish A and then empty the scanner's log. No problem is reported, A shows `recheck`, and `g` confirms Hal's and Ivy's photos for Bo.
+2. **Should a scan move the selection off a class that was chosen by hand?** It does while "(next card)" is selected. With Hal in the chair, press Tab and choose A. If Ivy's card is scanned just before `p` and `g`, they sign off B instead, and mark Ivy for a retake.
+3. **Should `g` mark a child whose shot was skipped?** With bug 3's logs, but before Ivy's shot, finish A. Then start a new camera log with only `09:01:38 0001`. That's reported, but `g` on B marks Ivy for a retake, and Hal too, whose line was lost.
+4. **Should a no-break space be trimmed from the roster, as a space is?** With one after Bo's class, there are two classes that both show as A. If his scan is missed, `g` confirms his photo for Ann and signs her A off. A composed and a decomposed `é` also make two classes.
+5. **Should a second `x` on a shot leave something to undo?** After `x`, `x` and `u`, it says "Undone.", and the shot is still discarded.
+6. **Should a class's name have more room?** "Reception Red" and "Reception Blue" both show as "Receptio…" in the list that says which class may leave.
