@@ -806,3 +806,57 @@ test "g confirms nothing while the logs disagree with the typed difference" with
     expect read_file("out/matches.csv") == no_matches and saved_in("out").sign_offs.is_empty()
   })
 }
+
+const two_pairs = "card,name,class\n1,Ann,A\n2,Bo,A\n8,Hal,B\n9,Ivy,B\n"
+
+fn with_day(children: Str, scans: Str, shots: Str, scene: fn()) {
+  files: [(Str, [u8])] = [("roster.csv", children), ("scans.log", scans), ("shots.log", shots)]
+  scenarios.run(main, autostart: false, files: files, scene)
+}
+
+fn crash_and_restart(process: HostProcess) -> HostProcess {
+  wait(1s)
+  process.signal(:kill)
+  wait(1s)
+  start_monitor()
+}
+
+// The rows of retakes.csv for class A.
+fn retakes_in_a() -> List<Text> {
+  saved = read_file("out/retakes.csv") else panic("it was saved")
+  saved.lines().filter(line => line.contains(",A,")).map(line => copy line)
+}
+
+test "a split outlasts a discarded blink, and a restart" with scenarios {
+  with_day(two_pairs, "09:00:00 1\n", "09:00:08 0001\n", () => {
+    first = start_with_clocks_agreed()
+    first.type_text("\x1b[Hsbo\r")
+    expect shows(first, "Split off 1 shot for Bo.")
+    append("shots.log", "09:00:12 0002\n09:00:15 0003\n")
+    append("scans.log", "09:00:40 8\n")
+    expect shows_row(first, "split Bo A 3")
+    first.type_text("\x1b[Bx")
+    expect shows_row(first, "0001✗ 0002 0003") and shows_row(first, "split Bo A 2 · ready")
+    expect shows_row(first, "Ann A 0 ! no shots")
+
+    second = crash_and_restart(first)
+    expect shows_row(second, "split Bo A 2 · ready") and shows_row(second, "Ann A 0 ! no shots")
+    second.type_text("\x1b[Ha")
+    quit(second)
+    expect read_file("out/matches.csv")
+      == no_matches + "0002,09:00:12,2,Bo,A\r\n0003,09:00:15,2,Bo,A\r\n"
+    expect retakes_in_a() == ["1,Ann,A,no shots"]
+  })
+}
+
+test "g marks a latecomer whose split has only a discarded shot" with scenarios {
+  with_day(two_pairs, "09:00:00 1\n", "09:00:08 0001\n09:00:40 0002\n", () => {
+    process = start_with_clocks_agreed()
+    process.type_text("/bo\rb\rsbo\r\x1b[Bxpg")
+    expect shows(process, "Confirmed 1 shot. Marked 1 child for a retake. A is signed off.")
+    leave_roll_call(process)
+    quit(process)
+    expect read_file("out/matches.csv") == no_matches + "0001,09:00:08,1,Ann,A\r\n"
+    expect retakes_in_a() == ["2,Bo,A,marked for a retake"]
+  })
+}
