@@ -5,8 +5,9 @@ import time { TimeOfDay }
 import ./actions
 import ./day { Day }
 import ./daytime
-import ./decisions { Decisions, Finish, Ruling, Verdict }
+import ./decisions { CardChange, Decisions, Finish, Ruling, Verdict }
 import ./finishing { Plan }
+import ./lineup
 import ./logs { Shot }
 import ./progress { Attendee, Class }
 import ./roll
@@ -260,6 +261,12 @@ pub fn App.give_shot(edit self, step: Int) {
 
 pub fn App.discard_shot(edit self) {
   claim decides_only_selected(old self, @today.decisions)
+
+  // No scan or split comes or goes, so the other shots fall between the same ones as before.
+  claim every change: CardChange {
+    lineup.is_known(change, @today.scans, @today.decisions)
+      == lineup.is_known(change, old @today.scans, old @today.decisions)
+  }
 
   @decide_shot(:discarded, "is discarded")
 }

@@ -123,7 +123,7 @@ spec fn is_on_timeline(time: Int, ms_since_midnight: Int, start: TimeOfDay) -> B
 }
 
 // Whether the change is in the scanner's log, or has a shot confirmed for it.
-spec fn is_known(change: CardChange, scans: [Scan], decisions: Decisions) -> Bool {
+pub spec fn is_known(change: CardChange, scans: [Scan], decisions: Decisions) -> Bool {
   (change.source is :scan
       and any scan in scans { scan.card == change.card and scan.at == change.at })
     or any _, verdict in decisions.shots { verdict == :confirmed(change) }

@@ -1,6 +1,7 @@
 // Checks the rules in NOTES.md after every step of random keys, log changes and clock changes.
 import json
 import random
+import ./app { App }
 import ./day { Day }
 import ./daytime
 import ./decisions { CardChange, Decisions, Ruling }
@@ -96,6 +97,62 @@ test "the rules hold whatever is pressed, and whatever the logs and clocks do" (
 
     check_lists(after)
   }
+}
+
+// Each sitting's start, and its shots apart from this one.
+fn layout_without(today: Day, shot: Shot) -> List<(CardChange, List<Shot>)> {
+  today.sittings.map(sitting => {
+    (sitting.change, sitting.shots.map(placed => placed.shot).filter(other => other != shot))
+  })
+}
+
+// Discards all the shots, each of them twice, in a random order.
+fn check_discards(take state: App, edit rng: random.Rng) {
+  var shots = state.today.sittings.flat_map(sitting => sitting.shots.map(placed => placed.shot))
+  rng.shuffle(edit shots)
+  for shot in shots + shots {
+    before = copy state.today.value
+    for row, sitting in before.sittings {
+      if sitting.shots.find_where(placed => placed.shot == shot) is some(index) {
+        (state.row, state.shot) = (row, index)
+      }
+    }
+
+    state.discard_shot()
+    expect layout_without(state.today.value, shot) == layout_without(before, shot)
+  }
+
+  expect state.today.sittings.all(sitting => sitting.matched_count() == 0)
+}
+
+test "discarding a shot takes no sitting away and moves no other shot, whatever came before" {
+  set_time_limit(120s)
+  scans = scans_at([(0, "1"), (30, "2"), (31, "2"), (60, "9"), (120, "4"), (150, "1")])
+  shots = shots_at([-20, 8, 11, 28, 33, 41, 68, 95, 98, 149, 158])
+  var splits = 0, lost_scans = 0
+  for seed in 0..150 {
+    var rng = random.new(u64(seed)), monitor = Monitor(small_day([], []))
+    monitor.state.update((edit today) => today.follow(scans, shots))
+    for _ in 0..12 {
+      monitor.state.select_row(rng.below(monitor.state.today.sittings.size))
+      _ = monitor.press(Key.all[rng.below(Key.all.size)].text)
+    }
+
+    kept = scans.filter(_ => rng.below(3) > 0)
+    monitor.state.update((edit today) => today.follow(kept, shots))
+    _ = monitor.press("c{10 * rng.between(-2, 2)}\r")
+    for sitting in monitor.state.today.sittings {
+      if sitting.change.source is :split {
+        splits += 1
+      } else if not kept.any(scan => scan.at == sitting.change.at) {
+        lost_scans += 1
+      }
+    }
+
+    check_discards(monitor.state, edit rng)
+  }
+
+  expect splits >= 30 and lost_scans >= 30
 }
 
 const children = 50
