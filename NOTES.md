@@ -17,6 +17,7 @@
 10. Marking an absence or signing off changes no shot's decision, and takes nobody off the retake list.
 11. `g` changes nothing in another class, and no shot that's already confirmed or discarded. It never marks anybody absent.
 12. One `u` takes back all that one `g` did, and nothing else.
+13. Discarding a shot never changes which child another shot is listed under.
 
 ## Other rules
 - A sitting is also long if its first shot comes more than twice the pause limit after its card.
@@ -41,6 +42,7 @@
 - A card that isn't on the roster is flagged, and goes in a class called "Not on roster". Cards are compared as text, so 07 isn't 7.
 - The search in the split dialog and after `/` ignores case and accents, in the names and in what's typed. Names are shown and saved as the roster has them.
 - A split confirms the selected shot, and those that follow without a long pause, for the chosen child. Later undecided shots are only suggested for them.
+- A split stays while it has a shot that was confirmed for it, even one that's since been discarded. So does a scan that had already left the log. `o`, `u`, `[`, `]` or another split of those shots can take the last one away, and `[` and `]` say so if that removes a split.
 - One clock difference applies to the whole day. If part of the day fits another, or a log goes back and covers the same time again, the estimate stays a guess. After a device's clock is changed, confirm the earlier sittings, and then type in the new difference, since it applies to every sitting that isn't confirmed. A typed difference stays until it's cleared.
 - Times have no dates. Either clock may pass midnight, but the day has to end within 12 hours of the first scan.
 - A log's blank lines and lines that begin with # are ignored. A damaged line is skipped and reported, and a last line isn't read until it has its line ending.

@@ -1,6 +1,7 @@
 // The rulings that follow from each of the assistant's actions on a sitting. `Day.apply` records
 // them.
 import ./decisions { CardChange, Ruling, Verdict }
+import ./logs { Scan }
 import ./sittings { Sitting }
 
 pub table Refusal    | message: Str {
@@ -95,6 +96,16 @@ fn confirm_suggested(sitting: Sitting) -> List<Ruling> {
     .map(placed => Ruling { shot: placed.shot, verdict: :confirmed(sitting.change) })
 }
 
+// The verdict that discards a shot whose verdict is now `was`. A sitting that has no scan would go
+// with its last confirmed shot, so the new verdict still names it. One that has a scan isn't named,
+// so that correcting the scanner's log can still take it away.
+pub fn discard(was: Verdict?, scans: [Scan]) -> Verdict {
+  change = was?.sitting() else return :discarded
+  is_logged =
+    change.source is :scan and scans.any(scan => scan.card == change.card and scan.at == change.at)
+  if is_logged { :discarded } else { :discarded_in(change) }
+}
+
 // Takes back every decision about the sitting's shots.
 pub fn reopen(sitting: Sitting) -> List<Ruling> {
   claim every ruling in result {
@@ -156,6 +167,6 @@ pub spec fn is_split_off(sitting: Sitting, first: Int, index: Int) -> Bool {
   shots = sitting.shots
   index == first
     or (0 <= first < index < shots.size
-      and shots[index].status is not :waiting(_) | :decided(:discarded)
+      and shots[index].status is not :waiting(_) | :decided(:discarded | :discarded_in(_))
       and every i in first..index { shots[i + 1].time - shots[i].time <= sitting.long_pause })
 }

@@ -74,6 +74,7 @@ pub type Dialog =
 // The answer to the last action, which is shown for a few seconds.
 pub type Notice =
   | done(Text)
+  | warned(summary: Text, warning: Text)
   // These two kinds go as soon as the day changes, since a scan or a shot can make them untrue.
   | status(Text)
   | unfinished(summary: Text, obstacle: Text)
@@ -118,6 +119,8 @@ pub fn App.problems(self) -> List<Text> {
 }
 
 pub fn App.selected(self) -> read Sitting? { @today.sittings.get(@row) }
+
+pub fn App.selected_shot(self) -> Shot? { (try (try @selected()).shots.get(@shot)).shot }
 
 pub fn App.select_row(edit self, row: Size) {
   if row == @row { return }
@@ -256,7 +259,13 @@ pub fn App.give_shot(edit self, step: Int) {
     return
   }
 
-  @decide_shot(:confirmed(sitting.change), "is confirmed for {sitting.child.name}")
+  shot = @selected_shot() else return
+  source = @today.decisions.verdict(shot)?.sitting()
+  notice = "Shot {shot.number} is confirmed for {sitting.child.name}."
+  @decide_shot(shot, :confirmed(sitting.change), notice)
+  if source is some(change) and change.source is :split and not @today.decisions.keeps(change) {
+    @notice = :warned(notice, "That removed the split for {@today.roster.child(change.card).name}.")
+  }
 }
 
 pub fn App.discard_shot(edit self) {
@@ -268,7 +277,9 @@ pub fn App.discard_shot(edit self) {
       == lineup.is_known(change, old @today.scans, old @today.decisions)
   }
 
-  @decide_shot(:discarded, "is discarded")
+  shot = @selected_shot() else return
+  verdict = actions.discard(@today.decisions.verdict(shot), @today.scans)
+  @decide_shot(shot, verdict, "Shot {shot.number} is discarded.")
 }
 
 spec fn decides_only_selected(before: App, after: Decisions) -> Bool {
@@ -281,10 +292,10 @@ spec fn decides_only_selected(before: App, after: Decisions) -> Bool {
 }
 
 // Afterward, the next shot in the sitting that waits is selected.
-fn App.decide_shot(edit self, take verdict: Verdict, outcome: Str) {
-  sitting = @selected() else return
-  shot = copy (sitting.shots.get(@shot) else return).shot
-  @rule([Ruling { shot, verdict }], "Shot {shot.number} {outcome}.")
+fn App.decide_shot(edit self, take shot: Shot, take verdict: Verdict, take notice: Text) {
+  proved require day.is_listed(shot, @today.sittings)
+
+  @rule([Ruling { shot, verdict }], notice)
   if @selected() is some(after) and after.state is :undecided { @shot = after.first_doubt() }
 }
 

@@ -11,7 +11,19 @@ pub data CardChange { card: Text, at: TimeOfDay, source: Source }
 
 pub type Source = scan | split
 
-pub type Verdict = confirmed(CardChange) | discarded
+pub type Verdict =
+  | confirmed(CardChange)
+  | discarded
+  // It had been confirmed for a sitting that isn't in the scanner's log, such as a split.
+  | discarded_in(CardChange)
+
+// The sitting that the shot stays in. Even with no scan, a sitting lasts while a verdict names it.
+pub fn Verdict.sitting(self) -> CardChange? {
+  match self {
+    :confirmed(change) | :discarded_in(change) => change
+    :discarded => none
+  }
+}
 
 pub type Decisions {
   // A shot can't have two verdicts, and keeps its one even if its log is cut short or replaced.
@@ -77,6 +89,11 @@ pub type Change =
 pub fn Decisions.new() -> Decisions { Decisions {} }
 
 pub fn Decisions.verdict(self, shot: Shot) -> Verdict? { @shots.get(shot) }
+
+// Whether a verdict names the sitting that starts with this change.
+pub fn Decisions.keeps(self, change: CardChange) -> Bool {
+  @shots.any((_, verdict) => verdict.sitting() == change)
+}
 
 // Whether `after` has what the change asks for, and is otherwise as `before` was.
 pub spec fn leads_to(before: Decisions, change: Change, after: Decisions) -> Bool {

@@ -87,7 +87,7 @@ pub spec fn is_rightly_listed(placed: PlacedShot, under: CardChange, evidence: E
   verdict = evidence.decisions.verdict(placed.shot)
   match placed.status {
     :decided(shown) => verdict == shown
-      and (shown is :discarded or (shown is :confirmed(change) and change.card == under.card))
+      and (shown is :discarded or (shown.sitting() is some(change) and change.card == under.card))
     :waiting(_) => verdict is none and evidence.shots.has(placed.shot)
     :suggested => verdict is none
       and evidence.shots.has(placed.shot)
@@ -122,11 +122,11 @@ spec fn is_on_timeline(time: Int, ms_since_midnight: Int, start: TimeOfDay) -> B
   (start.ms_since_midnight() + time - ms_since_midnight).floor_mod(full_day) == 0
 }
 
-// Whether the change is in the scanner's log, or has a shot confirmed for it.
+// Whether the change is in the scanner's log, or a verdict names it.
 pub spec fn is_known(change: CardChange, scans: [Scan], decisions: Decisions) -> Bool {
   (change.source is :scan
       and any scan in scans { scan.card == change.card and scan.at == change.at })
-    or any _, verdict in decisions.shots { verdict == :confirmed(change) }
+    or any _, verdict in decisions.shots { verdict.sitting() == change }
 }
 
 // Whether the line may be another shot's photo, logged again or with its time rewritten.
@@ -265,14 +265,14 @@ spec fn indexes(times: Map<Text, List<TimeOfDay>>, shots: Set<Shot>) -> Bool {
     }
 }
 
-// The scans, and then the splits, and any scans that have confirmed shots but have left the log.
+// The scans, and then the splits, and any scans that verdicts name but that have left the log.
 fn card_changes(scans: [Scan], decisions: Decisions) -> List<CardChange> {
   claim every change: CardChange { result.has(change) == is_known(change, scans, decisions) }
 
   var changes =
     Set.of(scans.map(scan => CardChange { card: scan.card, at: scan.at, source: :scan }))
   for _, verdict in decisions.shots {
-    if verdict is :confirmed(change) { changes.add(change) }
+    if verdict.sitting() is some(change) { changes.add(change) }
   }
 
   changes.keys()

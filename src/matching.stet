@@ -86,8 +86,8 @@ pub fn group_shots(
     }
 
     status = status_of(timed.time, decisions.verdict(timed.shot), changes, margin, is_divided[i])
-    position = if status is :decided(:confirmed(change)) {
-      positions.get(change) else panic("the caller passes each card that has a confirmed shot")
+    position = if status is :decided(verdict) and verdict.sitting() is some(change) {
+      positions.get(change) else panic("the caller passes each card that a verdict names")
     } else {
       max(count_until(changes, timed.time) - 1, 0)
     }
@@ -111,7 +111,7 @@ spec fn is_rightly_placed(
   match placed.status {
     :decided(shown) => verdict == shown
       and (shown is :discarded
-        or (shown is :confirmed(change) and change.card == under.change.card))
+        or (shown.sitting() is some(change) and change.card == under.change.card))
     :waiting(_) => verdict is none
     :suggested => verdict is none and under.time <= placed.time and every i in 0..cards.size {
       if is_card_change(cards, i) {

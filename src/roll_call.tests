@@ -134,14 +134,10 @@ test "u works in a roll call that has lost its last child" {
   expect has_row(monitor.press("u"), "Card 9 0 – retake")
 }
 
-fn Monitor.selected_shot(self) -> Text? {
-  (try (try @state.selected()).shots.get(@state.shot)).shot.number
-}
-
 test "Enter on a child with no sitting goes to where their scan may have been missed" {
   var monitor = missed_scan()
   screen = monitor.press("a{each("", down + down, "\t")}p\r")
-  expect screen.contains("Chloé, A, card 3") and monitor.selected_shot() == "0005"
+  expect screen.contains("Chloé, A, card 3") and monitor.state.selected_shot()?.number == "0005"
   expect monitor.session.focused_name() == "sittings"
   screen_after = monitor.press("s\rp")
   expect has_row(screen_after, "Chloé 1 – done") and has_row(screen_after, "Dev 1 – done")

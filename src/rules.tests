@@ -438,7 +438,8 @@ fn finish_by_hand(take today: Day, class: Text) -> Decisions {
       }
     }
 
-    if own.all(sitting => sitting.shots.all(placed => was.verdict(placed.shot) == :discarded)) {
+    shots = own.flat_map(sitting => copy sitting.shots)
+    if shots.all(placed => was.verdict(placed.shot) is some(:discarded | :discarded_in(_))) {
       today.apply(:mark_retake(card, true))
     }
   }

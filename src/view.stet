@@ -89,9 +89,9 @@ fn bottom_line(edit app: App) {
   match notice {
     :done(text) | :status(text) => ui.label(" {text}", style: good)
     :refused(text) => ui.label(" {text}", style: doubtful)
-    :unfinished(summary, obstacle) => {
+    :warned(summary, warning) | :unfinished(summary, warning) => {
       ui.label(" {summary}")
-      ui.label(" {obstacle}", style: doubtful)
+      ui.label(" {warning}", style: doubtful)
     }
     :saved(summary, warning) => {
       ui.label(" Saved {summary}.", style: good)

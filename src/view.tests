@@ -131,7 +131,7 @@ fn Monitor.owner(self, number: Str) -> Text {
   seconds = number.trim_prefix("s").to_int() else panic("it's from shots_at")
   match @state.today.decisions.verdict(shots_at([seconds])[0]) {
     some(:confirmed(change)) => @state.today.roster.child(change.card).name
-    some(:discarded) => "discarded"
+    some(:discarded | :discarded_in(_)) => "discarded"
     none => "undecided"
   }
 }
@@ -230,6 +230,31 @@ test "a split is refused if its shot leaves the log under the dialog" {
   monitor.state.update((edit today) => today.follow(today.scans, shots_at([8, 38])))
   expect monitor.press("\r").contains("Shot s35 is no longer in the log")
   expect monitor.state.today.decisions.shots.is_empty()
+}
+
+test "[ and ] say so if they remove a split, and only then" {
+  (key, name) = each(("[", "Ann"), ("]", "Ben"))
+  var monitor = Monitor(small_day([(0, "1"), (90, "2")], [8, 35, 38, 98]))
+  first = monitor.press("ns\r\x1b[B{key}")
+  expect has_line(first, ["split", "Cy"]) and not first.contains("removed")
+  expect not monitor.press("k").contains("removed")
+  last = monitor.press(each("", "x") + key)
+  expect last.contains("Shot s38 is confirmed for {name}.")
+  expect last.contains("That removed the split for Cy.") and monitor.state.today.sittings.size == 2
+}
+
+test "o and u still remove a split whose shots are discarded" {
+  var monitor = Monitor(small_day([(0, "1"), (90, "2")], [8, 35, 98]))
+  expect has_line(monitor.press("ns\r\x1b[Bx"), ["split", "Cy", "! no shots"])
+  _ = monitor.press(each("o", "uu"))
+  expect monitor.state.today.sittings.size == 2 and monitor.owner("s35") == "undecided"
+}
+
+test "a scan can still be corrected after its confirmed shot is discarded" {
+  var monitor = Monitor(small_day([(0, "1")], [8, 11]))
+  _ = monitor.press("{up}kx")
+  monitor.state.update((edit today) => today.follow(scans_at([(0, "2")]), today.shots))
+  expect monitor.state.today.sittings.map(sitting => sitting.child.name) == ["Ben"]
 }
 
 test "the clock difference can be typed in, and handed back to the estimate" {
