@@ -860,3 +860,64 @@ test "g marks a latecomer whose split has only a discarded shot" with scenarios 
     expect retakes_in_a() == ["2,Bo,A,marked for a retake"]
   })
 }
+
+// Child n has card n. The first `size_of_a` are in class A, and the rest in B.
+fn numbered_roster(count: Size, size_of_a: Size) -> Text {
+  rows = List.filled_by(count, i => {
+    "{i + 1},Child {i + 1},{if i < size_of_a { "A" } else { "B" }}\n"
+  })
+
+  "card,name,class\n{rows.join("")}"
+}
+
+// Such as "0001 7", for a shot and its card.
+fn saved_matches() -> List<Text> {
+  saved = read_file("out/matches.csv") else panic("it was saved")
+  saved.lines()[1..].map(line => {
+    cells = line.split(',').list()
+    "{cells[0]} {cells[2]}"
+  })
+}
+
+// The camera is put forward by a minute after card 50.
+fn log_changed_day(last_card: Int) {
+  var scans = "", shots = "", now = 0
+  for card in 1..=last_card {
+    scans.add("{helpers.second(now)} {card}\n")
+    shots.add("{helpers.second(now + if card <= 50 { 8 } else { 68 })} {card.zero_pad(4)}\n")
+    now += 25 + card * card % 31
+  }
+
+  write_file("scans.log", scans)
+  write_file("shots.log", shots)
+  wait(500ms)
+}
+
+test "a clock that changes under a typed difference is warned of until another is typed"
+    with scenarios {
+  with_day(numbered_roster(100, 50), "", "", () => {
+    var process = start_with_clocks_agreed()
+    log_changed_day(50)
+    process.type_text("pg")
+    expect shows(process, "A is signed off.")
+    leave_roll_call(process)
+    log_changed_day(100)
+    for _ in 0..2 {
+      expect top_line(process).contains("A clock seems to have been changed")
+      process.type_text("apg")
+      expect shows(process, "Roll call: B") and shows(process, "the clocks are a guess")
+      process = crash_and_restart(process)
+      expect saved_in("out").shots.size == 50 and saved_in("out").sign_offs == Set.of(["A"])
+    }
+
+    process.type_text("c1:00\r")
+    expect top_line(process).contains("Camera 1:00 ahead, set by hand")
+    process = crash_and_restart(process)
+    expect top_line(process).contains("Camera 1:00 ahead, set by hand")
+    process.type_text("pg")
+    expect shows(process, "Confirmed 50 shots. Marked 0 children for a retake. B is signed off.")
+    leave_roll_call(process)
+    quit(process)
+    expect saved_matches() == List.filled_by(100, i => "{(i + 1).zero_pad(4)} {i + 1}")
+  })
+}
