@@ -18,6 +18,7 @@
 11. `g` changes nothing in another class, and no shot that's already confirmed or discarded. It never marks anybody absent.
 12. One `u` takes back all that one `g` did, and nothing else.
 13. Discarding a shot never changes which child another shot is listed under.
+14. `a` and `g` confirm nothing while the top line warns about the clocks.
 
 ## Other rules
 - A sitting is also long if its first shot comes more than twice the pause limit after its card.
@@ -44,6 +45,8 @@
 - A split confirms the selected shot, and those that follow without a long pause, for the chosen child. Later undecided shots are only suggested for them.
 - A split stays while it has a shot that was confirmed for it, even one that's since been discarded. So does a scan that had already left the log. `o`, `u`, `[`, `]` or another split of those shots can take the last one away, and `[` and `]` say so if that removes a split.
 - One clock difference applies to the whole day. If part of the day fits another, or a log goes back and covers the same time again, the estimate stays a guess. After a device's clock is changed, confirm the earlier sittings, and then type in the new difference, since it applies to every sitting that isn't confirmed. A typed difference stays until it's cleared.
+- The warning that a clock changed after a difference was typed stays even if the estimate stops showing the change, and `u` doesn't clear it by going back to an earlier difference. If the logs also dispute the difference, the top line shows that instead.
+- A difference counts as typed after a change only if the estimate showed the change at that moment. Otherwise, as with one that an earlier version saved, the warning can come again.
 - Times have no dates. Either clock may pass midnight, but the day has to end within 12 hours of the first scan.
 - A log's blank lines and lines that begin with # are ignored. A damaged line is skipped and reported, and a last line isn't read until it has its line ending.
 - A line's 60 seconds are measured from the shots with its number, the shorter way around the clock, and not from lines that were skipped. A decided shot is never the one that's skipped, wherever its line is. A discarded shot counts as decided.

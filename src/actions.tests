@@ -30,7 +30,7 @@ test "a sitting can't be confirmed while a shot in it waits" {
 test "confirming a class leaves out doubts, guesses and other classes" {
   var today = small_day([(0, "1"), (30, "2"), (70, "3"), (100, "4")], [8, 38, 60, 71, 108])
   expect confirm_ready(today.sittings, "1A").map(ruling => ruling.shot.number) == ["s8"]
-  today.apply(:set_clock(none))
+  today.apply(today.typing(none))
   expect confirm_ready(today.sittings, "1A").is_empty()
 }
 
@@ -64,7 +64,7 @@ test "a card that was scanned after its child's shots joins their sitting" {
 test "a split stays with its shots when the clock difference changes" {
   var today = small_day([(0, "1"), (100, "3")], [8, 35, 50, 108])
   split_off(edit today, 0, 1, "2")
-  today.apply(:set_clock(-30_000))
+  today.apply(today.typing(-30_000))
   expect summary(today) == ["Ann long s8", "Ben long s35 s50", "Cy long s108"]
 }
 

@@ -387,5 +387,5 @@ pub fn App.set_clock(edit self) {
   }
 
   (@dialog, @notice) = (none, none)
-  @update((edit today) => today.apply(:set_clock(camera_ahead)))
+  @update((edit today) => today.apply(today.typing(camera_ahead)))
 }

@@ -159,7 +159,7 @@ spec fn keeps_to_class(before: Day, class: Class, after: Decisions) -> Bool {
     and (every name: Text {
       name == class.name or after.sign_offs.has(name) == was.sign_offs.has(name)
     })
-    and after.camera_ahead == was.camera_ahead
+    and decisions.has_typed(after, was.camera_ahead, was.trust)
 }
 
 fn finish_notice(plan: Plan, is_clock_sure: Bool) -> Notice {

@@ -5,7 +5,7 @@ part day_rules
 import time { TimeOfDay }
 import ./clocks { Estimate }
 import ./daytime { Millis }
-import ./decisions { CardChange, Change, Decisions }
+import ./decisions { CardChange, Change, Decisions, Trust }
 import ./lineup { Evidence }
 import ./logs { Scan, Shot }
 import ./roster { Roster }
@@ -43,7 +43,13 @@ pub type Day {
   claim every method { identical(@roster, old @roster) and @limits == old @limits }
   // New lines in the logs, and the new estimate that they bring, change no decision.
   claim every method except [apply, undo] {
-    identical(@decisions, old @decisions) and identical(@history, old @history)
+    decisions.are_alike(@decisions, old @decisions) and identical(@history, old @history)
+  }
+  // A changed clock makes a guess of a difference that was typed before it showed.
+  claim if @estimate?.certainty == :clock_changed { heeds_changed_clock(@decisions) }
+  // That lasts, whatever the logs say next, and whatever is undone.
+  claim every method except [apply] {
+    if (old @decisions).trust.is_outdated { heeds_changed_clock(@decisions) }
   }
   claim @undoing.size == @history.size and every i, change in @undoing {
     decisions.leads_to(@history.get(i + 1) else @decisions, change, @history[i])
@@ -66,6 +72,7 @@ pub fn Day.follow(edit self, take scans: List<Scan>, take shots: List<Shot>) {
   @scans = scans
   @shots = shots
   @estimate = estimate_from(@scans, @shots)
+  if shows_change(@estimate) { @decisions.notice_changed_clock() }
   (@sittings, @skipped) =
     work_out(@roster, @limits, @decisions, @scans, @shots, @estimate, @is_chair_taken)
 }
@@ -86,6 +93,7 @@ pub fn Day.apply(edit self, change: Change) {
 
   @history = proof_only(@history + [@decisions])
   @undoing.push(@decisions.apply(change))
+  if shows_change(@estimate) { @decisions.notice_changed_clock() }
   (@sittings, @skipped) =
     work_out(@roster, @limits, @decisions, @scans, @shots, @estimate, @is_chair_taken)
 }
@@ -99,14 +107,22 @@ pub fn Day.undo(edit self) -> Bool {
     identical(self, old self)
   }
 
+  has_clock_changed = @decisions.trust.is_outdated or shows_change(@estimate)
   _ = @decisions.apply(@undoing.pop() else return false)
+  if has_clock_changed { @decisions.notice_changed_clock() }
   @history = proof_only(@history[..@history.size - 1])
   (@sittings, @skipped) =
     work_out(@roster, @limits, @decisions, @scans, @shots, @estimate, @is_chair_taken)
   true
 }
 
-// A typed difference that the logs disagree with stays in use, but only as a guess.
+// The change that types this difference in, or clears it.
+pub fn Day.typing(self, camera_ahead: Millis?) -> Change {
+  if camera_ahead is none { return :set_clock(none, Trust {}) }
+  :set_clock(camera_ahead, Trust { knew_of_change: shows_change(@estimate) })
+}
+
+// A typed difference that's outdated, or that the logs disagree with, stays in use as a guess.
 pub fn Day.is_clock_sure(self) -> Bool {
   claim result == is_settled(@decisions, @estimate)
 
@@ -141,11 +157,13 @@ pub fn Day.first_repeat(self) -> TimeOfDay? {
 
 fn is_sure(decided: Decisions, estimate: Estimate?) -> Bool {
   if decided.camera_ahead is some(typed) {
-    not (estimate is some(found) and disagree(typed, found))
+    not decided.trust.is_outdated and not (estimate is some(found) and disagree(typed, found))
   } else {
     estimate?.certainty == :sure
   }
 }
+
+fn shows_change(estimate: Estimate?) -> Bool { estimate?.certainty == :clock_changed }
 
 fn disagree(typed: Millis, estimate: Estimate) -> Bool {
   estimate.certainty is :sure

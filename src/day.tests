@@ -48,14 +48,14 @@ test "a card with no shots stops being flagged when its child comes back, or is 
 
 test "matches are guesses until the clock is known" {
   var today = small_day([(0, "1"), (30, "2")], [508, 538])
-  today.apply(:set_clock(none))
+  today.apply(today.typing(none))
   expect today.numbers() == ["s508", "s538"] and today.states() == [:guess, :guess]
 }
 
 test "a new clock difference moves only what isn't confirmed" {
   var today = small_day([(0, "1"), (30, "2"), (60, "3")], [38, 41, 68])
   today.confirm_shot(1, 0)
-  today.apply(:set_clock(30_000))
+  today.apply(today.typing(30_000))
   expect today.numbers() == ["s41", "s38 s68", ""]
 }
 

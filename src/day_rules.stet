@@ -15,11 +15,16 @@ pub spec fn evidence_of(
 
 // Whether the clock difference is more than a guess.
 pub spec fn is_settled(decided: Decisions, estimate: Estimate?) -> Bool {
+  if decided.camera_ahead is not none and decided.trust.is_outdated { return false }
   if estimate is some(found) and found.certainty is :sure {
     not are_far_apart(decided.camera_ahead else found.camera_ahead, found.camera_ahead)
   } else {
     decided.camera_ahead is not none
   }
+}
+
+spec fn heeds_changed_clock(decided: Decisions) -> Bool {
+  decided.camera_ahead is none or decided.trust.knew_of_change or decided.trust.is_outdated
 }
 
 // By more than 10 seconds, whichever way you go around the clock.

@@ -25,6 +25,15 @@ pub fn Verdict.sitting(self) -> CardChange? {
   }
 }
 
+// What the logs have said against a typed difference, and how much of that the assistant knew.
+pub data Trust {
+  // Whether the estimate showed a changed clock when the difference was typed.
+  knew_of_change: Bool = false,
+  // If not, whether it has shown one since. That's remembered, because a real change often stops
+  // showing for a few children.
+  is_outdated: Bool = false,
+}
+
 pub type Decisions {
   // A shot can't have two verdicts, and keeps its one even if its log is cut short or replaced.
   pub readonly shots: Map<Shot, Verdict> = Map(),
@@ -36,6 +45,7 @@ pub type Decisions {
   pub readonly absences: Set<Text> = Set(),
   // The names of the classes that are signed off, whether or not they now need a recheck.
   pub readonly sign_offs: Set<Text> = Set(),
+  pub readonly trust: Trust = Trust {},
 }
 
 pub Decisions is Json { is_saved = true }
@@ -84,7 +94,7 @@ pub type Change =
   | mark_absent(card: Text, is_marked: Bool)
   | sign_off(class: Text, is_signed: Bool)
   | finish(Finish)
-  | set_clock(Millis?)
+  | set_clock(Millis?, Trust)
 
 pub fn Decisions.new() -> Decisions { Decisions {} }
 
@@ -123,7 +133,16 @@ pub spec fn leads_to(before: Decisions, change: Change, after: Decisions) -> Boo
     } else {
       same_marks(before.sign_offs, after.sign_offs)
     })
-    and after.camera_ahead == if change is :set_clock(typed) { typed } else { before.camera_ahead }
+    and (if change is :set_clock(typed, trust) {
+      has_typed(after, typed, trust)
+    } else {
+      has_typed(after, before.camera_ahead, before.trust)
+    })
+}
+
+// This leaves out `is_outdated`, which the assistant doesn't decide.
+pub spec fn has_typed(decided: Decisions, camera_ahead: Millis?, trust: Trust) -> Bool {
+  decided.camera_ahead == camera_ahead and decided.trust.knew_of_change == trust.knew_of_change
 }
 
 // Of two rulings on one shot, the later one counts.
@@ -160,7 +179,14 @@ pub spec fn are_alike(a: Decisions, b: Decisions) -> Bool {
     and same_marks(a.retakes, b.retakes)
     and same_marks(a.absences, b.absences)
     and same_marks(a.sign_offs, b.sign_offs)
-    and a.camera_ahead == b.camera_ahead
+    and has_typed(a, b.camera_ahead, b.trust)
+}
+
+// Makes the typed difference a guess, unless it was typed with a changed clock in mind.
+pub fn Decisions.notice_changed_clock(edit self) {
+  claim identical(self, Decisions { ..old self, trust: @trust }) and are_alike(self, old self)
+
+  if @camera_ahead is not none and not @trust.knew_of_change { @trust.is_outdated = true }
 }
 
 // Makes a change, and returns the one that would undo it.
@@ -186,7 +212,8 @@ pub fn Decisions.apply(edit self, change: Change) -> Change {
       retakes: set_marks(edit @retakes, finish.retakes),
       is_signed: set_mark(edit @sign_offs, finish.class, finish.is_signed),
     })
-    :set_clock(camera_ahead) => :set_clock(replace(edit @camera_ahead, camera_ahead))
+    :set_clock(camera_ahead, trust) =>
+      :set_clock(replace(edit @camera_ahead, camera_ahead), replace(edit @trust, trust))
   }
 }
 

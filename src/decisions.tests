@@ -8,7 +8,7 @@ type Step =
   | mark_absent(Few, Bool)
   | sign_off(Few, Bool)
   | finish(class: Few, List<(Few, Verdict?)>, retakes: List<(Few, Bool)>, is_signed: Bool)
-  | set_clock(Millis?)
+  | set_clock(Millis?, Trust)
 
 // Each shares its number with another.
 fn shot(n: Few) -> Shot { Shot { at: second(100 * n), number: "{n % 2}" } }
@@ -29,7 +29,7 @@ fn change_for(step: Step) -> Change {
       retakes: Map.of(retakes, ((n, is_marked)) => ("{n}", is_marked)),
       is_signed,
     })
-    :set_clock(camera_ahead) => :set_clock(camera_ahead)
+    :set_clock(camera_ahead, trust) => :set_clock(camera_ahead, trust)
   }
 }
 

@@ -2,6 +2,7 @@
 // way a line that somebody corrects is picked up too.
 import io
 import ./app { App }
+import ./decisions
 import ./logs { Entries }
 
 // `stats` is how the two files looked just before they were last read.
@@ -11,7 +12,7 @@ pub fn Follower.new(take scans: Path, take shots: Path) -> Follower { Follower {
 
 // If a log can't be read, what it last held stays on the screen, and the next call tries again.
 pub fn Follower.catch_up(edit self, edit app: App) {
-  claim identical(app.today.decisions, old app.today.decisions)
+  claim decisions.are_alike(app.today.decisions, old app.today.decisions)
 
   // Whatever makes a stat fail is reported by the read below.
   stats = (io.stat(@scans) catch _ { none }, io.stat(@shots) catch _ { none })

@@ -2,7 +2,7 @@
 import random
 import time { TimeOfDay }
 import ./day { Day }
-import ./decisions { Decisions }
+import ./decisions { Decisions, Trust }
 import ./logs { Scan, Shot }
 import ./roster
 import ./sittings { Limits }
@@ -109,7 +109,7 @@ pub fn shots_at(times: [Int]) -> List<Shot> {
 // A day on which the two clocks are known to agree, and the last child has left the chair.
 pub fn small_day(cards: [(Int, Str)], shots: [Int]) -> Day {
   var known = Decisions.new()
-  _ = known.apply(:set_clock(0))
+  _ = known.apply(:set_clock(0, Trust {}))
   var today = Day.new(roster.parse(small_roster) catch _ { panic("it's valid") }, Limits {}, known)
   today.follow(scans_at(cards), shots_at(shots))
   today.free_chair()

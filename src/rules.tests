@@ -79,7 +79,7 @@ test "the rules hold whatever is pressed, and whatever the logs and clocks do" (
         today.follow(copy scans.first_items(scan_count), copy shots.first_items(shot_count))
       })
       :set_clock(tens) => monitor.state.update((edit today) => {
-        today.apply(:set_clock(tens.map(count => daytime.shorter_way((count - 6) * 10_000))))
+        today.apply(today.typing(tens.map(count => daytime.shorter_way((count - 6) * 10_000))))
       })
     }
 

@@ -114,6 +114,11 @@ fn check_day(seed: u64) -> List<(TopLine, Model, Estimate?)> {
     expect monitor.press("").lines()[0].contains(expected.words)
     if expected.warns { check_holds_back(monitor.state) }
     expect monitor.state.today.is_clock_sure() != expected.warns
+    if expected is :changed {
+      expect not monitor.press("c").contains("From the logs, it seems")
+      _ = monitor.press("\x1b")
+    }
+
     seen.push((expected, model, estimate))
   }
 

@@ -5,7 +5,7 @@ part view_dialogs, view_roll, view_shots
 import extra/term_ui as ui
 import extra/tui { Frame, Run, Style }
 import ./app { App }
-import ./clocks { Estimate }
+import ./clocks { Certainty, Estimate }
 import ./day { Day }
 import ./daytime
 import ./logs { Shot }
@@ -22,6 +22,7 @@ const bad = Style { color: :red, bold: true }
 
 const bar_width = 6
 const notice_time = 5s
+const changed_clock_warning = "A clock seems to have been changed: c sets it"
 
 const sitting_columns = [
   ui.TableColumn { title: "Time", width: :fixed(5) },
@@ -129,6 +130,7 @@ fn clock_text(today: Day) -> Text {
       return "Typed {difference(typed)}? Logs say {difference(found)}"
     }
 
+    if today.decisions.trust.is_outdated { return changed_clock_warning }
     return "Camera {difference(typed)}, set by hand"
   }
 
@@ -138,7 +140,7 @@ fn clock_text(today: Day) -> Text {
   match estimate.certainty {
     :sure => "Camera about {difference(estimate.camera_ahead)}"
     :ambiguous => "Camera {difference(estimate.camera_ahead)}? Only a guess: c sets it"
-    :clock_changed => "A clock seems to have been changed: c sets it"
+    :clock_changed => changed_clock_warning
   }
 }
 

@@ -24,7 +24,7 @@ test "the screen shows each class's progress, who's missing, and the flags" {
 
 test "the header says when the clock is only a guess" {
   var today = small_day([(0, "1")], [-100])
-  today.apply(:set_clock(none))
+  today.apply(today.typing(none))
   var monitor = Monitor(today)
   expect monitor.press("").contains("Camera 1:45 behind? Only a guess")
 }
@@ -86,7 +86,7 @@ test "the warning is whole at 80 columns, with the longest differences and a tho
   made = simulate_day(1, 50, -11h)
   var today = follow_simulated(made, 50)
   expect today.is_clock_sure()
-  today.apply(:set_clock(-43_199_000))
+  today.apply(today.typing(-43_199_000))
 
   // These cards come too fast to count in the estimate.
   today.follow(
@@ -189,7 +189,7 @@ test "a acts on the class that's selected, and not on a guess" {
   var monitor = Monitor(troubled_day())
   expect monitor.press("a").contains("No sitting in 2B is ready")
   expect monitor.press("\t{up}a").contains("Confirmed 2 shots in 1A")
-  monitor.state.update((edit today) => today.apply(:set_clock(none)))
+  monitor.state.update((edit today) => today.apply(today.typing(none)))
   expect monitor.press("a").contains("aren't lined up")
 }
 
@@ -219,7 +219,7 @@ test "a split's child can be found by typing or by the arrows, and Escape leaves
 test "a split goes by its shot, even if the sittings change under the dialog" {
   var monitor = Monitor(small_day([(0, "1"), (90, "2")], [8, 35, 98]))
   _ = monitor.press("ns")
-  monitor.state.update((edit today) => today.apply(:set_clock(-60_000)))
+  monitor.state.update((edit today) => today.apply(today.typing(-60_000)))
   _ = monitor.press("cy\r")
   expect monitor.owner("s35") == "Cy" and monitor.owner("s8") == "undecided"
 }
