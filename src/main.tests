@@ -921,3 +921,39 @@ test "a clock that changes under a typed difference is warned of until another i
     expect saved_matches() == List.filled_by(100, i => "{(i + 1).zero_pad(4)} {i + 1}")
   })
 }
+
+// The clocks agree, but only card 6's child is photographed promptly, so the estimate is 0:35.
+fn with_slow_photographer(scene: fn()) {
+  var scans = "", shots = ""
+  for i, time in [0, 65, 155, 230, 330, 398, 480, 590, 662, 757, 835, 940] {
+    first = time + if i == 5 { 6 } else { 40 }
+    scans.add("{helpers.second(time)} {i + 1}\n")
+    for n in 0..2 {
+      shots.add("{helpers.second(first + 3 * n)} {(2 * i + n + 1).zero_pad(4)}\n")
+    }
+  }
+
+  with_day(numbered_roster(12, 12), scans, shots, scene)
+}
+
+const two_shots_each = List.filled_by(24, i => "{(i + 1).zero_pad(4)} {i / 2 + 1}")
+
+test "with a slow photographer, g leaves a long sitting and the empty one after it" with scenarios {
+  with_slow_photographer(() => {
+    process = start_monitor()
+    expect top_line(process).contains("Camera about 0:35 ahead")
+    process.type_text("pg")
+    expect shows(process, "Confirmed 20 shots. Marked 0 children")
+    expect shows(process, "2 unsettled, starting with Child 5.")
+    leave_roll_call(process)
+    process.type_text("w")
+    expect shows(process, "Saved 20") and saved_in("out").sign_offs.is_empty()
+    expect saved_matches() == two_shots_each[..8] + two_shots_each[12..]
+
+    process.type_text("p\rs\rpg")
+    expect shows(process, "Confirmed 2 shots. Marked 0 children for a retake. A is signed off.")
+    leave_roll_call(process)
+    quit(process)
+    expect saved_matches() == two_shots_each
+  })
+}

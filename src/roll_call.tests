@@ -37,8 +37,8 @@ fn Monitor.log(edit self, scans: Str, shots: Str) -> Text {
 }
 
 // The typed difference is 0, and the first sitting is selected.
-fn two_classes(scans: Str, shots: Str) -> Monitor {
-  rows = "card,name,class\n1,Ann,A\n2,Bo,A\n3,Chloé,A\n4,Dev,A\n5,Eli,A\n8,Hal,B\n9,Ivy,B\n"
+fn two_classes(scans: Str, shots: Str, others: Str = "3,Chloé,A\n4,Dev,A\n5,Eli,A\n") -> Monitor {
+  rows = "card,name,class\n1,Ann,A\n2,Bo,A\n{others}8,Hal,B\n9,Ivy,B\n"
   listed = roster.parse(rows) catch _ { panic("it's valid") }
   var monitor = Monitor(Day.new(listed, Limits {}, Decisions.new()))
   _ = monitor.log(scans, shots)
@@ -418,4 +418,28 @@ test "g finishes the cards that aren't on the roster, and does nothing outside t
   expect monitor.press("pg").contains("Roll call: Not on roster, signed")
   expect monitor.matches() == ["s38 Card 7"]
     and monitor.state.today.decisions.retakes.keys() == ["8"]
+}
+
+// Bo's card was scanned after his two shots, so they're in Ann's sitting.
+fn late_scan() -> Monitor {
+  two_classes(
+    "09:00:00 1\n09:00:48 2\n",
+    "09:00:08 0001\n09:00:38 0002\n09:00:41 0003\n",
+    others: "",
+  )
+}
+
+test "g leaves both children of a late scan, until either is settled" {
+  var monitor = late_scan()
+  before = copy monitor.state.today.decisions
+  expect monitor.press("pg").contains("2 unsettled, starting with Ann.")
+  expect monitor.state.today.decisions == before
+
+  (keys, outcome) = each(
+    ("{escape}\rp", "Confirmed 0 shots. Marked 1 child"),
+    ("{down}r", "Confirmed 3 shots. Marked 0 children"),
+  )
+  expect monitor.press("{keys}g").contains("{outcome} for a retake. A is signed off.")
+  expect monitor.matches() == ["0001 Ann", "0002 Ann", "0003 Ann"]
+  expect monitor.state.today.decisions.retakes.keys() == ["2"]
 }
