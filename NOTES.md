@@ -3,6 +3,7 @@
 ## Open questions about the spec
 - Should `g` confirm a shot that waits? The ticket has it confirm the shots of every open sitting, but rule 2 outranks that. For now it confirms the sitting's other shots and leaves that one, so the child stays open and there's no new sign-off.
 - Should `g` confirm anything while the clock difference is a guess, or is typed and the logs disagree? Rule 5 outranks the ticket there, so for now it confirms nothing, and says why. It still marks the children who have no shots by that guess, and signs off a class that's then settled.
+- Should `g` mark a child who has no shots if a shot waits just before their card? It may be theirs, after a late scan. Shots that wait don't make a sitting long, so that's no pair, and for now `g` marks them.
 
 ## Rules that must always hold
 1. No shot is assigned to two children, and deciding one shot never changes another that only shares its number.
@@ -35,7 +36,8 @@
 - A card that's marked absent stays on the retake list until unmarked, even if it isn't on the roster.
 - A sign-off goes by the class's name, so it also covers a child who joins the class later. It can't be taken back by `f` while the class shows `recheck`.
 - If the roll call's selected child leaves "Not on roster", the first child is selected. If nobody is left, the roll call stays open and says so.
-- `g` doesn't wait for the child in the chair. It confirms the shots that they have so far, or marks them for a retake if they have none in any sitting. That mark stays if their shots arrive later.
+- Apart from the pair that it leaves, `g` doesn't wait for the child in the chair. It confirms the shots that they have so far, or marks them for a retake if they have none in any sitting. That mark stays if their shots arrive later.
+- For the pair that `g` leaves, a sitting counts as long even while it says `decide`, and the child with no shots may still be in the chair.
 - In "Not on roster", `g` confirms the sittings that are flagged as unknown cards.
 - A shot that waits between two classes only holds back the class of the sitting that lists it, though `[` or `]` could give it to the other.
 - A discarded shot counts toward a pause in the roll call, as it does for the `┆` in the strip of shots.

@@ -57,8 +57,9 @@ pub fn confirm_ready(all: [Sitting], class: Str) -> List<Ruling> {
 }
 
 // Confirms what's suggested in each of a class's open sittings, even if it's flagged. A shot that
-// waits is left for a person. A flag hides a guess, so the caller has to check the clocks.
-pub fn confirm_open(all: [Sitting], class: Str) -> List<Ruling> {
+// waits is left for a person, and so are the sittings at `left_rows`. A flag hides a guess, so the
+// caller has to check the clocks.
+pub fn confirm_open(all: [Sitting], class: Str, left_rows: Set<Size>) -> List<Ruling> {
   claim every ruling in result {
     any sitting in all {
       sitting.child.class == class and confirms_suggestion(ruling, sitting)
@@ -66,8 +67,8 @@ pub fn confirm_open(all: [Sitting], class: Str) -> List<Ruling> {
   }
 
   var rulings = List<Ruling>()
-  for sitting in all {
-    if sitting.child.class == class and sitting.state.is_open() {
+  for row, sitting in all {
+    if sitting.child.class == class and sitting.state.is_open() and not left_rows.has(row) {
       rulings.append(confirm_suggested(sitting))
     }
   }

@@ -29,14 +29,15 @@ pub fn plan(today: Day, class: Class) -> Plan {
       and any member in class.members { member.child.card == card }
   }
 
+  pairs = find_pairs(today)
   var finish = Finish {
     class: class.name,
     rulings: if today.is_clock_sure() {
-      actions.confirm_open(today.sittings, class.name)
+      actions.confirm_open(today.sittings, class.name, pairs.long_rows)
     } else {
       []
     },
-    retakes: new_retakes(today, class),
+    retakes: new_retakes(today, class, pairs.cards),
     is_signed: today.decisions.sign_offs.has(class.name),
   }
 
@@ -51,10 +52,33 @@ pub fn changes_nothing(finish: Finish, decided: Decisions) -> Bool {
     and finish.is_signed == decided.sign_offs.has(finish.class)
 }
 
-fn new_retakes(today: Day, class: Class) -> Map<Text, Bool> {
+// The open long sittings that are directly followed by a child who has no shots at all, and those
+// children's cards. A late scan or a wrong difference looks like that, so a person has to settle
+// one of the two.
+data Pairs { long_rows: Set<Size> = Set(), cards: Set<Text> = Set() }
+
+fn find_pairs(today: Day) -> Pairs {
+  with_shots = Set.of(today.sittings.filter_map(sitting => {
+    if sitting.shots.is_empty() { none } else { copy sitting.child.card }
+  }))
+
+  var pairs = Pairs {}
+  for row, sitting in today.sittings {
+    if not sitting.is_long or not sitting.state.is_open() { continue }
+    card = today.sittings.get(row + 1)?.child.card else continue
+    if with_shots.has(card) or today.decisions.retakes.has(card) { continue }
+    pairs.long_rows.add(row)
+    pairs.cards.add(card)
+  }
+
+  pairs
+}
+
+fn new_retakes(today: Day, class: Class, left_cards: Set<Text>) -> Map<Text, Bool> {
   var retakes = Map<Text, Bool>()
   for member in class.members {
     card = member.child.card
+    if left_cards.has(card) { continue }
     if member.stage is :no_shots and not today.decisions.retakes.has(card) { retakes[card] = true }
   }
 

@@ -24,7 +24,7 @@ fn scan_late(edit made: Simulated, edit rng: random.Rng) -> Int {
   count
 }
 
-test "with late scans, g gives no shot to the wrong child, marks nobody and settles all the rest" {
+test "with late scans, g gives no shot to the wrong child, and settles all but the pairs" {
   pace = each(Pace.usual, Pace.brisk, Pace.slow)
   for seed in 0..20 {
     var rng = random.new(u64(seed)), made = simulate_day(u64(seed), children, 0s, paces: [pace])
@@ -37,7 +37,16 @@ test "with late scans, g gives no shot to the wrong child, marks nobody and sett
       expect verdict.sitting()?.card == made.subjects[shot.number]
     }
 
-    expect today.decisions.retakes.is_empty()
-    expect progress.attendees(today).count(attendee => attendee.standing.is_unsettled) == 2 * late
+    // Shots that wait don't make a sitting long, so a child who has no others is in no pair.
+    var unpaired = Set.of(made.subjects.values())
+    for placed in today.sittings.flat_map(sitting => copy sitting.shots) {
+      if placed.status is not :waiting(_) {
+        unpaired.swap_remove(made.subjects[placed.shot.number])
+      }
+    }
+
+    expect today.decisions.retakes == unpaired
+    expect progress.attendees(today).count(attendee => attendee.standing.is_unsettled)
+      == if today.rival_estimate() is none { 2 * late - unpaired.size } else { children }
   }
 }

@@ -737,14 +737,14 @@ test "earlier results keep their matches and marks, with no absence or sign-off"
   })
 }
 
-// Hal and Ann are ready, Bo is long, Chloé has no shots, Dev is in the chair and Eli is away.
-fn with_slow_class(scene: fn()) {
+// Hal, Ann and Bo are ready, Chloé has no shots, Dev is in the chair and Eli is away.
+fn with_leaving_class(scene: fn()) {
   files: [(Str, [u8])] = [
     ("roster.csv", two_classes),
     ("scans.log", "09:00:00 8\n09:01:00 1\n09:01:30 2\n09:02:30 3\n09:03:00 4\n"),
     (
       "shots.log",
-      "09:00:08 0001\n09:01:08 0002\n09:01:11 0003\n09:01:38 0004\n09:02:00 0005\n09:03:08 0006\n",
+      "09:00:08 0001\n09:01:08 0002\n09:01:11 0003\n09:01:38 0004\n09:01:41 0005\n09:03:08 0006\n",
     ),
   ]
 
@@ -752,7 +752,7 @@ fn with_slow_class(scene: fn()) {
 }
 
 test "w saves nothing from a g that was refused, and all from one that wasn't" with scenarios {
-  with_slow_class(() => {
+  with_leaving_class(() => {
     process = start_with_clocks_agreed()
     process.type_text("/eli\rg")
     expect shows(process, "1 not seen, starting with Eli.")
@@ -767,7 +767,7 @@ test "w saves nothing from a g that was refused, and all from one that wasn't" w
     expect read_file("out/matches.csv")
       == no_matches
         + "0002,09:01:08,1,Ann,A\r\n0003,09:01:11,1,Ann,A\r\n0004,09:01:38,2,Bo,A\r\n"
-        + "0005,09:02:00,2,Bo,A\r\n0006,09:03:08,4,Dev,A\r\n"
+        + "0005,09:01:41,2,Bo,A\r\n0006,09:03:08,4,Dev,A\r\n"
     expect read_file("out/retakes.csv")
       == "\u{feff}card,name,class,reason\r\n3,Chloé,A,marked for a retake\r\n5,Eli,A,absent\r\n"
         + "8,Hal,B,shots not confirmed\r\n9,Ivy,B,card not scanned\r\n"
@@ -775,7 +775,7 @@ test "w saves nothing from a g that was refused, and all from one that wasn't" w
 }
 
 test "g leaves discarded shots alone, and what it did outlasts a kill" with scenarios {
-  with_slow_class(() => {
+  with_leaving_class(() => {
     first = start_with_clocks_agreed()
     first.type_text("/ann\r\r\x1b[Cx" + "/dev\r\rx" + "/eli\rbg")
     expect shows(first, "Confirmed 3 shots. Marked 2 children for a retake.")
@@ -791,7 +791,7 @@ test "g leaves discarded shots alone, and what it did outlasts a kill" with scen
     expect shows(second, "0006✗")
     quit(second)
     expect read_file("out/matches.csv")
-      == no_matches + "0002,09:01:08,1,Ann,A\r\n0004,09:01:38,2,Bo,A\r\n0005,09:02:00,2,Bo,A\r\n"
+      == no_matches + "0002,09:01:08,1,Ann,A\r\n0004,09:01:38,2,Bo,A\r\n0005,09:01:41,2,Bo,A\r\n"
     expect saved_in("out").retakes == Set.of(["3", "4"])
   })
 }

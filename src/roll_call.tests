@@ -285,11 +285,11 @@ test "? lists all the keys at 80 by 24" {
   expect not screen.contains("…")
 }
 
-// Hal and Ann are ready, Bo is long, Chloé has no shots, Dev is in the chair and Eli is away.
-fn slow_class() -> Monitor {
+// Hal, Ann and Bo are ready, Chloé has no shots, Dev is in the chair and Eli is away.
+fn leaving_class() -> Monitor {
   two_classes(
     "09:00:00 8\n09:01:00 1\n09:01:30 2\n09:02:30 3\n09:03:00 4\n",
-    "09:00:08 0001\n09:01:08 0002\n09:01:11 0003\n09:01:38 0004\n09:02:00 0005\n09:03:08 0006\n",
+    "09:00:08 0001\n09:01:08 0002\n09:01:11 0003\n09:01:38 0004\n09:01:41 0005\n09:03:08 0006\n",
   )
 }
 
@@ -304,10 +304,10 @@ fn Monitor.matches(self) -> List<Text> {
 }
 
 test "g refuses while anyone is not seen, and gives their number and the first one's name" {
-  var monitor = slow_class()
+  var monitor = leaving_class()
   before = copy monitor.state.today.decisions
   screen = monitor.press("/ann\rg")
-  expect screen.contains("1 not seen, starting with Eli.") and screen.contains("2 to check")
+  expect screen.contains("1 not seen, starting with Eli.") and screen.contains("1 to check")
   expect monitor.state.today.decisions == before and monitor.match_count() == 0
 
   var other = missed_scan()
@@ -315,13 +315,13 @@ test "g refuses while anyone is not seen, and gives their number and the first o
 }
 
 test "g confirms the open sittings, marks a child who has no shots and signs the class off" {
-  var monitor = slow_class()
+  var monitor = leaving_class()
   screen = monitor.press("{eli_absent}g")
   for row in [
     "Confirmed 5 shots. Marked 1 child for a retake. A is signed off.",
     "Roll call: A, signed",
     "Ann 2 0:03 done",
-    "Bo 2 0:22 done",
+    "Bo 2 0:03 done",
     "Chloé 0 – retake",
     "Dev 1 – done",
     "Eli 0 – absent",
@@ -341,12 +341,12 @@ test "g confirms the open sittings, marks a child who has no shots and signs the
 }
 
 test "a second g changes nothing, and one u takes back all of the first" {
-  var monitor = slow_class()
+  var monitor = leaving_class()
   again = monitor.press("{eli_absent}gg")
   expect again.contains("A is already signed off.") and again.contains("Roll call: A, signed")
   undone = monitor.press("u")
   for row in [
-    "Ann 0 0:03 open", "Bo 0 0:22 open", "Chloé 0 – open", "Dev 0 – open", "Eli 0 – absent",
+    "Ann 0 0:03 open", "Bo 0 0:03 open", "Chloé 0 – open", "Dev 0 – open", "Eli 0 – absent",
   ] {
     expect has_row(undone, row)
   }
@@ -357,7 +357,7 @@ test "a second g changes nothing, and one u takes back all of the first" {
 }
 
 test "g settles a recheck, and u then keeps the earlier sign-off and mark" {
-  var monitor = slow_class()
+  var monitor = leaving_class()
   _ = monitor.press("{eli_absent}g")
   expect monitor.log("09:04:00 5\n", "09:04:08 0007\n").contains("Roll call: A, recheck")
   screen = monitor.press("g")
@@ -369,7 +369,7 @@ test "g settles a recheck, and u then keeps the earlier sign-off and mark" {
 }
 
 test "g's first two steps stand while a child is in the chair again" {
-  var monitor = slow_class()
+  var monitor = leaving_class()
   _ = monitor.log("09:04:00 1\n", "")
   screen = monitor.press("{eli_absent}g")
   expect screen.contains("Confirmed 5 shots. Marked 1 child for a retake.")
@@ -384,14 +384,14 @@ test "g's first two steps stand while a child is in the chair again" {
 }
 
 test "a g that can do no more leaves nothing to undo" {
-  var monitor = slow_class()
+  var monitor = leaving_class()
   _ = monitor.log("09:04:00 1\n", "")
   expect monitor.press("{eli_absent}gg").contains("Confirmed 0 shots. Marked 0 children")
   expect has_row(monitor.press("u"), "Eli 0 – absent") and monitor.match_count() == 0
 }
 
 test "g leaves a shot that waits, and doesn't mark a child who has only that" {
-  var monitor = slow_class()
+  var monitor = leaving_class()
   _ = monitor.log("", "09:01:28 0007\n09:02:31 0008\n")
   screen = monitor.press("{eli_absent}g")
   expect screen.contains("Confirmed 5 shots. Marked 0 children")
@@ -401,7 +401,8 @@ test "g leaves a shot that waits, and doesn't mark a child who has only that" {
 }
 
 test "g confirms nothing on a guess, even in a sitting that's long or in the chair" {
-  var monitor = slow_class()
+  var monitor = leaving_class()
+  _ = monitor.log("", "09:01:23 0007\n")
   expect monitor.press("c\r").contains("Only a guess")
   states = monitor.state.today.sittings.map(sitting => sitting.state)
   expect states.has(:long) and states.has(:in_chair)
@@ -442,4 +443,22 @@ test "g leaves both children of a late scan, until either is settled" {
   expect monitor.press("{keys}g").contains("{outcome} for a retake. A is signed off.")
   expect monitor.matches() == ["0001 Ann", "0002 Ann", "0003 Ann"]
   expect monitor.state.today.decisions.retakes.keys() == ["2"]
+}
+
+test "g leaves just the pair, and does the rest" {
+  var monitor = leaving_class()
+  _ = monitor.log("", "09:02:00 0007\n")
+  screen = monitor.press("{eli_absent}g")
+  expect screen.contains("Marked 0 children") and screen.contains("2 unsettled, starting with Bo.")
+  expect monitor.matches() == ["0002 Ann", "0003 Ann", "0006 Dev"]
+}
+
+test "there's no pair if the child has a discarded shot, or a shot in another sitting" {
+  var discarded = late_scan()
+  _ = discarded.log("", "09:00:56 0004\n")
+  expect discarded.press("{down}xpg").contains("Confirmed 3 shots. Marked 1 child")
+
+  var returned = late_scan()
+  _ = returned.log("09:01:00 8\n09:01:30 2\n", "09:01:38 0004\n")
+  expect returned.press("pg").contains("Confirmed 4 shots. Marked 0 children")
 }

@@ -428,9 +428,21 @@ fn finish_by_hand(take today: Day, class: Text) -> Decisions {
     cards.all(card => seated.has(card) or was.retakes.has(card) or was.absences.has(card))
   if cards.is_empty() or is_signed or not are_all_seen { return was }
 
+  var pairs = List<(CardChange, Text)>()
+  for row in 1..sittings.size {
+    (before, card) = (sittings[row - 1], sittings[row].child.card)
+    if (before.state is :long or (before.state is :undecided and before.is_long))
+        and sittings.all(sitting => sitting.child.card != card or sitting.shots.is_empty())
+        and not was.retakes.has(card) {
+      pairs.push((before.change, card))
+    }
+  }
+
   for card in seated {
+    if pairs.any(pair => pair.1 == card) { continue }
     own = sittings.filter(sitting => sitting.child.card == card)
     for sitting in own {
+      if pairs.any(pair => pair.0 == sitting.change) { continue }
       for placed in sitting.shots {
         if placed.status is :suggested and today.is_clock_sure() {
           today.apply(:rule([Ruling { shot: placed.shot, verdict: :confirmed(sitting.change) }]))

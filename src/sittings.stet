@@ -38,6 +38,8 @@ pub data Sitting {
   shots: List<PlacedShot>,
   // A longer pause than this may hide a change of child.
   long_pause: Millis,
+  // Its state doesn't say this once it's confirmed, or while a shot in it waits.
+  is_long: Bool,
   state: State,
 }
 
@@ -77,7 +79,8 @@ pub fn judge(take groups: List<Group>, context: Context) -> List<Sitting> {
     card = group.card
     long_pause = context.limits.long_pause else paced[sittings.size]
     is_latest = sittings.size == count - 1
-    state = state_of(group, context, long_pause, is_latest, photographed.has(card.change.card))
+    is_long = took_long(group, context.limits.long_sitting, long_pause)
+    state = state_of(group, context, is_long, is_latest, photographed.has(card.change.card))
     child = context.roster.child(card.change.card)
     sittings.push(Sitting {
       change: card.change,
@@ -85,6 +88,7 @@ pub fn judge(take groups: List<Group>, context: Context) -> List<Sitting> {
       child,
       shots: group.shots,
       long_pause,
+      is_long,
       state,
     })
   }
@@ -107,7 +111,7 @@ pub spec fn is_rightly_judged(state: State, shots: [PlacedShot], is_clock_sure: 
 fn state_of(
   group: Group,
   context: Context,
-  long_pause: Millis,
+  is_long: Bool,
   is_latest: Bool,
   is_photographed: Bool,
 ) -> State {
@@ -121,7 +125,7 @@ fn state_of(
     if has_shots { return :confirmed }
   }
 
-  if is_long(group, context.limits.long_sitting, long_pause) { return :long }
+  if is_long { return :long }
   if not context.roster.has(card) { return :unknown_card }
   if is_latest and context.is_chair_taken { return :in_chair }
   if not has_shots {
@@ -136,7 +140,7 @@ pub fn is_matched(placed: PlacedShot) -> Bool {
   placed.status is :suggested | :decided(:confirmed(_))
 }
 
-fn is_long(group: Group, long_sitting: Millis, long_pause: Millis) -> Bool {
+fn took_long(group: Group, long_sitting: Millis, long_pause: Millis) -> Bool {
   times = group.shots.filter_map(placed => if is_matched(placed) { placed.time } else { none })
   last = times.last() else return false
 
