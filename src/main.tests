@@ -957,3 +957,29 @@ test "with a slow photographer, g leaves a long sitting and the empty one after 
     expect saved_matches() == two_shots_each
   })
 }
+
+test "typing a disputed difference again overrules the logs, until it's changed" with scenarios {
+  with_slow_photographer(() => {
+    first = start_monitor()
+    first.type_text("c0\r")
+    expect top_line(first).contains("Typed 0:00 ahead? Logs say 0:35 ahead")
+    before = saved_in("out")
+    first.type_text("pg")
+    leave_roll_call(first)
+    first.type_text("c")
+    wait(500ms)
+    expect saved_in("out") == before and shows(first, "type it again to overrule the logs")
+    first.type_text("0\r")
+    expect top_line(first).contains("Camera 0:00 ahead, set by hand")
+
+    second = crash_and_restart(first)
+    expect top_line(second).contains("Camera 0:00 ahead, set by hand")
+    second.type_text("pg")
+    expect shows(second, "Confirmed 24 shots. Marked 0 children for a retake. A is signed off.")
+    leave_roll_call(second)
+    second.type_text("c0:05\r")
+    expect top_line(second).contains("Typed 0:05 ahead? Logs say 0:35 ahead")
+    quit(second)
+    expect saved_matches() == two_shots_each
+  })
+}
