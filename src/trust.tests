@@ -20,8 +20,13 @@ table TopLine | words: Str                           | warns: Bool {
   trusted     | "set by hand"                        | false
 }
 
-// What was typed, and whether the monitor noticed a changed clock then, or at any time since.
-data Model { typed: Int? = none, noticed_then: Bool = false, noticed_since: Bool = false }
+data Model {
+  typed: Int? = none,
+  overruled: Int? = none,
+  // Whether the monitor noticed a changed clock when that was typed, or at any time since.
+  noticed_then: Bool = false,
+  noticed_since: Bool = false,
+}
 
 fn Model.top_line(self, estimate: Estimate?) -> TopLine {
   typed = @typed else return match estimate?.certainty {
@@ -32,14 +37,17 @@ fn Model.top_line(self, estimate: Estimate?) -> TopLine {
   }
 
   if estimate is some(found) and found.certainty is :sure {
-    if (typed - found.camera_ahead).abs() > 10_000 { return :disputed }
+    accepted = [typed, @overruled else typed]
+    if accepted.all(ms => (ms - found.camera_ahead).abs() > 10_000) { return :disputed }
   }
 
   if @noticed_since { :changed } else { :trusted }
 }
 
 fn Model.type_in(edit self, typed: Int?, estimate: Estimate?) {
-  self = Model { typed, noticed_then: estimate?.certainty == :clock_changed }
+  if @top_line(estimate) is :disputed { @overruled = estimate?.camera_ahead }
+  if typed != @typed { @overruled = none }
+  (@typed, @noticed_then, @noticed_since) = (typed, estimate?.certainty == :clock_changed, false)
 }
 
 // Undoing doesn't take away a warning about a changed clock.
@@ -134,4 +142,7 @@ test "the top line warns about the clocks as its plain model does, and then a an
   // The estimate often stops showing a change for a while, though the clock is still changed.
   expect seen.count(step => step.0 is :changed and step.2?.certainty != :clock_changed) >= 10
   expect seen.count(step => step.0 is :trusted and step.1.noticed_then) >= 10
+  for line in [TopLine.trusted, TopLine.disputed, TopLine.changed] {
+    expect seen.count(step => step.0 == line and step.1.overruled is not none) >= 10
+  }
 }

@@ -82,6 +82,18 @@ test "whatever is typed, the top line warns and a holds back just if the logs ar
   }
 }
 
+test "an overruled dispute returns only if the estimate is over 10 seconds from both" {
+  (shift, is_disputed) =
+    each((10s, false), (11s, true), (-10s, false), (-11s, true), (-29s, true), (-30s, false))
+  var made = simulate_day(1, 50, each(187s, 12h - 4s))
+  var monitor = Monitor(follow_simulated(made, 50))
+  found = monitor.state.today.estimate?.camera_ahead else panic("both logs have lines")
+  expect monitor.press("c{found / 1000 - 40}\r".repeat(each(2, 3))).contains("set by hand")
+  made.change_clock(:camera, 0, shift)
+  monitor.state.update((edit today) => today.follow(made.scans, made.shots))
+  expect monitor.press("").contains("Logs say") == is_disputed
+}
+
 test "the warning is whole at 80 columns, with the longest differences and a thousand flags" {
   made = simulate_day(1, 50, -11h)
   var today = follow_simulated(made, 50)
