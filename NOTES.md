@@ -12,7 +12,7 @@
 4. No child is forgotten: each one has a confirmed shot or is on the retake list.
 5. The monitor says when it's only guessing at the clocks, and never confirms a guess in bulk.
 6. What I've decided is still there after a crash or a restart.
-7. `a` never confirms anything while the logs are sure of a difference more than 10 seconds from the one in use.
+7. `a` never confirms anything while the logs are sure of a difference more than 10 seconds from the one in use, unless it's within 10 seconds of the estimate that I overruled by typing mine again.
 8. A class never shows `signed` while one of its children has an undecided shot, or has no confirmed shot and is neither absent nor marked for a retake.
 9. A child who has a sitting is never called absent, on the screen or in `retakes.csv`.
 10. Marking an absence or signing off changes no shot's decision, and takes nobody off the retake list.
@@ -49,6 +49,7 @@
 - One clock difference applies to the whole day. If part of the day fits another, or a log goes back and covers the same time again, the estimate stays a guess. After a device's clock is changed, confirm the earlier sittings, and then type in the new difference, since it applies to every sitting that isn't confirmed. A typed difference stays until it's cleared.
 - The warning that a clock changed after a difference was typed stays even if the estimate stops showing the change, and `u` doesn't clear it by going back to an earlier difference. If the logs also dispute the difference, the top line shows that instead.
 - A difference counts as typed after a change only if the estimate showed the change at that moment. Otherwise, as with one that an earlier version saved, the warning can come again.
+- Only the latest overruling counts. Typing the same difference again while it isn't disputed keeps that overruling, and `u` takes one back.
 - Times have no dates. Either clock may pass midnight, but the day has to end within 12 hours of the first scan.
 - A log's blank lines and lines that begin with # are ignored. A damaged line is skipped and reported, and a last line isn't read until it has its line ending.
 - A line's 60 seconds are measured from the shots with its number, the shorter way around the clock, and not from lines that were skipped. A decided shot is never the one that's skipped, wherever its line is. A discarded shot counts as decided.

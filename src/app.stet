@@ -54,6 +54,11 @@ pub type App {
   ] {
     decisions.same_verdicts(@today.decisions, old @today.decisions)
   }
+  // No other key changes the typed difference, or what it overrules.
+  claim every pub method except [update, set_clock, undo] {
+    was = old @today.decisions
+    decisions.has_typed(@today.decisions, was.camera_ahead, was.trust)
+  }
   // No key decides one photo under two times, so it can't go to two children that way.
   claim every pub method except [update, undo] {
     if day.decides_no_photo_twice(old @today.decisions) {
@@ -380,6 +385,14 @@ pub fn App.split(edit self, shot: Shot, child: Child) {
 
 // With nothing typed, this goes back to the estimate.
 pub fn App.set_clock(edit self) {
+  // An estimate is only overruled while it disputes the difference, and until that changes.
+  claim if @today.decisions.trust.overruled is some(overruled) {
+    was = old @today.value
+    @today.decisions.camera_ahead == was.decisions.camera_ahead
+      and (overruled == was.decisions.trust.overruled
+        or (day.defies_the_logs(was) and overruled == was.estimate?.camera_ahead))
+  }
+
   camera_ahead = daytime.parse_difference(@typed.trim())
   if camera_ahead is none and not @typed.is_blank() {
     @notice = :refused("That isn't a difference such as 3:07 or -0:45.")

@@ -116,10 +116,15 @@ pub fn Day.undo(edit self) -> Bool {
   true
 }
 
-// The change that types this difference in, or clears it.
+// The change that types this difference in, or clears it. Typing a disputed one again overrules the
+// estimate.
 pub fn Day.typing(self, camera_ahead: Millis?) -> Change {
   if camera_ahead is none { return :set_clock(none, Trust {}) }
-  :set_clock(camera_ahead, Trust { knew_of_change: shows_change(@estimate) })
+  is_same = camera_ahead == @decisions.camera_ahead
+  :set_clock(camera_ahead, Trust {
+    knew_of_change: shows_change(@estimate),
+    overruled: if is_same { @rival_estimate() else @decisions.trust.overruled } else { none },
+  })
 }
 
 // A typed difference that's outdated, or that the logs disagree with, stays in use as a guess.
@@ -129,10 +134,10 @@ pub fn Day.is_clock_sure(self) -> Bool {
   is_sure(@decisions, @estimate)
 }
 
-// Returns the estimate if it's sure, and the typed difference is too far from it.
+// Returns the estimate if it disputes the typed difference.
 pub fn Day.rival_estimate(self) -> Millis? {
   estimate = try @estimate
-  if disagree(try @decisions.camera_ahead, estimate) { estimate.camera_ahead } else { none }
+  if disputes(estimate, @decisions) { estimate.camera_ahead } else { none }
 }
 
 // The camera's time for the first shot that has an earlier one's number.
@@ -156,8 +161,8 @@ pub fn Day.first_repeat(self) -> TimeOfDay? {
 }
 
 fn is_sure(decided: Decisions, estimate: Estimate?) -> Bool {
-  if decided.camera_ahead is some(typed) {
-    not decided.trust.is_outdated and not (estimate is some(found) and disagree(typed, found))
+  if decided.camera_ahead is not none {
+    not decided.trust.is_outdated and not (estimate is some(found) and disputes(found, decided))
   } else {
     estimate?.certainty == :sure
   }
@@ -165,10 +170,14 @@ fn is_sure(decided: Decisions, estimate: Estimate?) -> Bool {
 
 fn shows_change(estimate: Estimate?) -> Bool { estimate?.certainty == :clock_changed }
 
-fn disagree(typed: Millis, estimate: Estimate) -> Bool {
+fn disputes(estimate: Estimate, decided: Decisions) -> Bool {
+  typed = decided.camera_ahead else return false
   estimate.certainty is :sure
-    and daytime.shorter_way(typed - estimate.camera_ahead).abs() > max_disagreement
+    and disagree(estimate.camera_ahead, typed)
+    and disagree(estimate.camera_ahead, decided.trust.overruled else typed)
 }
+
+fn disagree(a: Millis, b: Millis) -> Bool { daytime.shorter_way(a - b).abs() > max_disagreement }
 
 fn estimate_from(scans: [Scan], shots: [Shot]) -> Estimate? {
   var cards = copy scans

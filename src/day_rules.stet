@@ -18,9 +18,14 @@ pub spec fn is_settled(decided: Decisions, estimate: Estimate?) -> Bool {
   if decided.camera_ahead is not none and decided.trust.is_outdated { return false }
   if estimate is some(found) and found.certainty is :sure {
     not are_far_apart(decided.camera_ahead else found.camera_ahead, found.camera_ahead)
+      or is_overruled(found, decided)
   } else {
     decided.camera_ahead is not none
   }
+}
+
+spec fn is_overruled(estimate: Estimate, decided: Decisions) -> Bool {
+  decided.trust.overruled is some(earlier) and not are_far_apart(earlier, estimate.camera_ahead)
 }
 
 spec fn heeds_changed_clock(decided: Decisions) -> Bool {
@@ -30,12 +35,13 @@ spec fn heeds_changed_clock(decided: Decisions) -> Bool {
 // By more than 10 seconds, whichever way you go around the clock.
 spec fn are_far_apart(a: Int, b: Int) -> Bool { 10_000 < (a - b).abs() < daytime.full_day - 10_000 }
 
-// Whether the logs are sure of a difference that's far from the one in use.
+// Whether the logs are sure of a difference that's far from the one in use, and aren't overruled.
 pub spec fn defies_the_logs(today: Day) -> Bool {
   evidence = evidence_of(today.scans, today.shots, today.decisions, today.estimate, today.limits)
   today.estimate is some(found)
     and found.certainty is :sure
     and are_far_apart(evidence.camera_ahead, found.camera_ahead)
+    and not is_overruled(found, today.decisions)
 }
 
 // A confirmed shot is under its own child, and a doubtful one isn't suggested.

@@ -32,6 +32,8 @@ pub data Trust {
   // If not, whether it has shown one since. That's remembered, because a real change often stops
   // showing for a few children.
   is_outdated: Bool = false,
+  // A sure estimate that disputed the difference, until the same one was typed again.
+  overruled: Millis? = none,
 }
 
 pub type Decisions {
@@ -142,7 +144,9 @@ pub spec fn leads_to(before: Decisions, change: Change, after: Decisions) -> Boo
 
 // This leaves out `is_outdated`, which the assistant doesn't decide.
 pub spec fn has_typed(decided: Decisions, camera_ahead: Millis?, trust: Trust) -> Bool {
-  decided.camera_ahead == camera_ahead and decided.trust.knew_of_change == trust.knew_of_change
+  decided.camera_ahead == camera_ahead
+    and decided.trust.knew_of_change == trust.knew_of_change
+    and decided.trust.overruled == trust.overruled
 }
 
 // Of two rulings on one shot, the later one counts.

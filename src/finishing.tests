@@ -32,6 +32,7 @@ test "with late scans, g gives no shot to the wrong child, and settles all but t
     var today = empty_day(children)
     today.apply(today.typing(0))
     today.follow(made.scans, made.shots)
+    today.apply(today.typing(0))  // So many late scans can make the estimate dispute it.
     finish_every_class(edit today)
     for shot, verdict in today.decisions.shots {
       expect verdict.sitting()?.card == made.subjects[shot.number]
@@ -47,6 +48,6 @@ test "with late scans, g gives no shot to the wrong child, and settles all but t
 
     expect today.decisions.retakes == unpaired
     expect progress.attendees(today).count(attendee => attendee.standing.is_unsettled)
-      == if today.rival_estimate() is none { 2 * late - unpaired.size } else { children }
+      == 2 * late - unpaired.size
   }
 }

@@ -247,6 +247,7 @@ fn is_disputed(today: Day) -> Bool {
     and today.estimate is some(found)
     and found.certainty is :sure
     and (typed - found.camera_ahead).abs() > 10_000
+    and ((today.decisions.trust.overruled else typed) - found.camera_ahead).abs() > 10_000
 }
 
 fn Run.check(edit self, event: Event, edit seen: Seen) {

@@ -98,6 +98,10 @@ fn clock_dialog(edit app: App) {
         ui.text(estimate_advice(estimate, app.today.decisions.trust.is_outdated))
       }
 
+      if app.today.rival_estimate() is not none {
+        ui.text("If yours is right, type it again to overrule the logs.")
+      }
+
       if ui.text_input(
         "difference",
         edit app.typed,
