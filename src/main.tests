@@ -983,3 +983,22 @@ test "typing a disputed difference again overrules the logs, until it's changed"
     expect saved_matches() == two_shots_each
   })
 }
+
+test "before the camera's log has arrived, g changes nothing and says why" with scenarios {
+  with_day(two_pairs, "09:00:00 1\n09:00:30 2\n09:01:00 8\n", "", () => {
+    process = start_monitor()
+    process.type_text("/ann\rg")
+    expect shows(process, "the clocks are a guess")
+    process.type_text("u")
+    expect shows(process, "There's nothing to undo.")
+    leave_roll_call(process)
+
+    append("shots.log", "09:00:08 0001\n09:00:38 0002\n")
+    wait(500ms)
+    process.type_text("c0\r/ann\rg")
+    expect shows(process, "Confirmed 2 shots. Marked 0 children for a retake. A is signed off.")
+    leave_roll_call(process)
+    quit(process)
+    expect retakes_in_a().is_empty()
+  })
+}
