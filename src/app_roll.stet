@@ -80,11 +80,12 @@ pub fn App.finish_class(edit self, class: Class) {
     identical(@today, old @today)
   }
 
-  // It leaves a shot that's decided or waits, and never confirms a guess.
+  // It leaves a shot that's decided or waits. On a guess, it confirms nothing and marks nobody.
   claim day.confirms_only_clear_shots(old @today.value, @today.decisions)
   claim if not day.is_settled(old @today.decisions, old @today.estimate)
       or day.defies_the_logs(old @today.value) {
     decisions.same_verdicts(@today.decisions, old @today.decisions)
+      and decisions.same_marks(@today.decisions.retakes, old @today.decisions.retakes)
   }
 
   claim keeps_to_class(old @today.value, class, @today.decisions)

@@ -173,7 +173,7 @@ spec fn follows_marks(before: Set<Text>, wanted: Map<Text, Bool>, after: Set<Tex
   every key: Text { after.has(key) == (wanted.get(key) else before.has(key)) }
 }
 
-spec fn same_marks(a: Set<Text>, b: Set<Text>) -> Bool {
+pub spec fn same_marks(a: Set<Text>, b: Set<Text>) -> Bool {
   every key: Text { a.has(key) == b.has(key) }
 }
 

@@ -70,6 +70,7 @@ fn check_holds_back(take state: App) {
   }
 
   expect state.today.decisions.shots == before.shots
+  expect state.today.decisions.retakes == before.retakes
 }
 
 // Returns what the top line said after each step, with the model and the estimate behind that.
