@@ -1,8 +1,6 @@
 # Notes
 
 ## Open questions about the spec
-- Should `g` confirm a shot that waits? The ticket has it confirm the shots of every open sitting, but rule 2 outranks that. For now it confirms the sitting's other shots and leaves that one, so the child stays open and there's no new sign-off.
-- Should `g` confirm anything while the clock difference is a guess, or is typed and the logs disagree? Rule 5 outranks the ticket there, so for now it confirms nothing, and says why. It still marks the children who have no shots by that guess, and signs off a class that's then settled.
 - Should `g` mark a child who has no shots if a shot waits just before their card? It may be theirs, after a late scan. Shots that wait don't make a sitting long, so that's no pair, and for now `g` marks them.
 
 ## Rules that must always hold
@@ -20,6 +18,7 @@
 12. One `u` takes back all that one `g` did, and nothing else.
 13. Discarding a shot never changes which child another shot is listed under.
 14. `a` and `g` confirm nothing while the top line warns about the clocks.
+15. `g` marks nobody on a guess.
 
 ## Other rules
 - A sitting is also long if its first shot comes more than twice the pause limit after its card.
@@ -37,6 +36,8 @@
 - A sign-off goes by the class's name, so it also covers a child who joins the class later. It can't be taken back by `f` while the class shows `recheck`.
 - If the roll call's selected child leaves "Not on roster", the first child is selected. If nobody is left, the roll call stays open and says so.
 - Apart from the pair that it leaves, `g` doesn't wait for the child in the chair. It confirms the shots that they have so far, or marks them for a retake if they have none in any sitting. That mark stays if their shots arrive later.
+- `g` leaves a shot that waits, and confirms the sitting's others. So the child stays open, and there's no new sign-off.
+- If somebody is not seen and the difference is a guess too, `g` gives the first as its reason.
 - For the pair that `g` leaves, a sitting counts as long even while it says `decide`, and the child with no shots may still be in the chair.
 - In "Not on roster", `g` confirms the sittings that are flagged as unknown cards.
 - A shot that waits between two classes only holds back the class of the sitting that lists it, though `[` or `]` could give it to the other.

@@ -10,7 +10,8 @@ pub data Plan { finish: Finish, unsettled: List<Attendee> }
 // The plan's rulings and marks are all new, so they can be counted for the notice.
 pub fn plan(today: Day, class: Class) -> Plan {
   claim result.finish.class == class.name
-  claim day.is_settled(today.decisions, today.estimate) or result.finish.rulings.is_empty()
+  claim day.is_settled(today.decisions, today.estimate)
+    or (result.finish.rulings.is_empty() and result.finish.retakes.is_empty())
   claim every ruling in result.finish.rulings {
     any sitting in today.sittings {
       sitting.child.class == class.name and actions.confirms_suggestion(ruling, sitting)
@@ -29,16 +30,12 @@ pub fn plan(today: Day, class: Class) -> Plan {
       and any member in class.members { member.child.card == card }
   }
 
-  pairs = find_pairs(today)
-  var finish = Finish {
-    class: class.name,
-    rulings: if today.is_clock_sure() {
-      actions.confirm_open(today.sittings, class.name, pairs.long_rows)
-    } else {
-      []
-    },
-    retakes: new_retakes(today, class, pairs.cards),
-    is_signed: today.decisions.sign_offs.has(class.name),
+  is_signed = today.decisions.sign_offs.has(class.name)
+  var finish = Finish { class: class.name, rulings: [], retakes: Map(), is_signed }
+  if today.is_clock_sure() {
+    pairs = find_pairs(today)
+    finish.rulings = actions.confirm_open(today.sittings, class.name, pairs.long_rows)
+    finish.retakes = new_retakes(today, class, pairs.cards)
   }
 
   unsettled = unsettled_after(today, finish)

@@ -400,16 +400,24 @@ test "g leaves a shot that waits, and doesn't mark a child who has only that" {
   expect monitor.state.today.decisions.sign_offs.is_empty()
 }
 
-test "g confirms nothing on a guess, even in a sitting that's long or in the chair" {
+test "on a guess, g confirms nothing and marks nobody, even in a sitting that's long or in the chair" {
   var monitor = leaving_class()
   _ = monitor.log("", "09:01:23 0007\n")
   expect monitor.press("c\r").contains("Only a guess")
   states = monitor.state.today.sittings.map(sitting => sitting.state)
   expect states.has(:long) and states.has(:in_chair)
   screen = monitor.press("{eli_absent}g")
-  expect screen.contains("Confirmed 0 shots: the clocks are a guess. Marked 1 child for a retake.")
-  expect screen.contains("3 unsettled, starting with Ann.") and monitor.match_count() == 0
+  expect screen.contains(
+    "Confirmed 0 shots: the clocks are a guess. Marked 0 children for a retake."
+  )
+  expect screen.contains("4 unsettled, starting with Ann.") and monitor.match_count() == 0
   expect monitor.press("{escape}c0\rpg").contains("Roll call: A, signed")
+}
+
+test "on a guess, g still signs off a class that's already settled" {
+  var monitor = two_classes("09:00:00 1\n09:00:30 2\n", "09:00:08 0001\n", others: "")
+  expect monitor.press("\r{down}rc\r").contains("Only a guess")
+  expect monitor.press("pg").contains("Roll call: A, signed")
 }
 
 test "g finishes the cards that aren't on the roster, and does nothing outside the roll call" {

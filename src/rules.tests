@@ -440,12 +440,12 @@ fn finish_by_hand(take today: Day, class: Text) -> Decisions {
   }
 
   for card in seated {
-    if pairs.any(pair => pair.1 == card) { continue }
+    if not today.is_clock_sure() or pairs.any(pair => pair.1 == card) { continue }
     own = sittings.filter(sitting => sitting.child.card == card)
     for sitting in own {
       if pairs.any(pair => pair.0 == sitting.change) { continue }
       for placed in sitting.shots {
-        if placed.status is :suggested and today.is_clock_sure() {
+        if placed.status is :suggested {
           today.apply(:rule([Ruling { shot: placed.shot, verdict: :confirmed(sitting.change) }]))
         }
       }
