@@ -1002,3 +1002,52 @@ test "before the camera's log has arrived, g changes nothing and says why" with 
     expect retakes_in_a().is_empty()
   })
 }
+
+const anns_match = no_matches + "0001,09:00:08,1,Ann,A\r\n"
+const folder_is_taken = "picture-day: another monitor is using that folder\n"
+
+// Ann is confirmed, and both lists have just been saved.
+fn with_saved_results(scene: fn(HostProcess)) {
+  with_day(two_pairs, "09:00:00 1\n", "09:00:08 0001\n", () => {
+    process = start_with_clocks_agreed()
+    process.type_text("\x1b[H\rw")
+    expect shows(process, "Saved 1 matched shot")
+    scene(process)
+  })
+}
+
+fn remove_results() {
+  scenarios.main_host().edit_disk(disk => {
+    disk.files.retain((path, _) => not path.starts_with("out/"))
+    expect disk.folders.swap_remove("out") is not none
+  })
+}
+
+fn result_files() -> List<Text?> {
+  ["decisions.json", "matches.csv", "retakes.csv"].map(name => read_file("out/{name}"))
+}
+
+test "w makes the results folder again, and keeps a second monitor out" with scenarios {
+  with_saved_results(process => {
+    saved = result_files()
+    remove_results()
+    process.type_text("w")
+    expect becomes_true(2s, () => result_files() == saved)
+    expect run_command(arguments).stderr == folder_is_taken
+    quit(process)
+    quit(start_monitor())
+    expect read_file("out/matches.csv") == anns_match
+  })
+}
+
+test "w writes nothing in a folder that a second monitor has made" with scenarios {
+  with_saved_results(first => {
+    remove_results()
+    _ = start_monitor()
+    wait(500ms)
+    theirs = result_files()
+    first.type_text("w")
+    expect shows(first, "NOT SAVED: another monitor") and not screen(first).contains("Saved")
+    expect result_files() == theirs
+  })
+}
