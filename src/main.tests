@@ -1051,3 +1051,68 @@ test "w writes nothing in a folder that a second monitor has made" with scenario
     expect result_files() == theirs
   })
 }
+
+test "whatever became of the folder, the next save is kept there, and keeps others out"
+    with scenarios {
+  with_saved_results(process => {
+    decided = read_file("out/decisions.json") else panic("it was saved")
+    remove_results()
+    match each("removed", "made by hand", "copied", "opened by mistake") {
+      "made by hand" => write_file("out/notes.txt", "")
+      "copied" => write_file("out/decisions.json", decided)
+      "opened by mistake" => quit(start_monitor())
+      else => {}
+    }
+
+    keys = each("r", "w", "q", "rq")
+    process.type_text(keys)
+    if keys.ends_with("q") {
+      expect process.wait_for_exit(2s) == 0
+    } else {
+      wait(500ms)
+      expect not screen(process).contains("NOT SAVED")
+      expect run_command(arguments).stderr == folder_is_taken
+      power_loss()
+      wait(1s)
+    }
+
+    quit(start_monitor())
+    expect read_file("out/matches.csv") == anns_match
+    expect saved_in("out").retakes.has("1") == keys.starts_with("r")
+  })
+}
+
+test "no save overwrites what a second monitor decided, even after it has quit" with scenarios {
+  with_saved_results(first => {
+    remove_results()
+    second = start_monitor()
+    second.type_text("\x1b[Hxw")
+    expect shows(second, "Saved 0")
+    if each(true, false) { quit(second) }
+    theirs = result_files()
+
+    key = each("r", "w", "q")
+    first.type_text(key)
+    if key == "q" {
+      expect first.wait_for_exit(2s) == 1 and first.terminal_output().contains(`"number":"0001"`)
+    } else {
+      expect shows(first, "NOT SAVED") and not screen(first).contains("Saved")
+    }
+
+    wait(1s)
+    expect result_files() == theirs
+    if key != "q" {
+      remove_results()
+      quit(first)
+      expect read_file("out/matches.csv") == anns_match
+    }
+  })
+}
+
+test "a disk fault doesn't leave Saved on the screen either" with scenarios {
+  with_saved_results(process => {
+    set_disk_fault(each(:full, :error))
+    process.type_text("w")
+    expect shows(process, "NOT SAVED") and not screen(process).contains("Saved")
+  })
+}
