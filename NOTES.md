@@ -59,5 +59,6 @@
 - Undo goes back to when the program was started.
 - Both lists are also saved after Ctrl-C or a signal. They're saved one after the other, so after a crash, save again.
 - If `decisions.json` is removed or changed while the monitor runs, the next decision, `w` or `q` writes it again.
+- A results folder that's moved away or replaced is treated as one that was removed. Saving in its replacement fails if that holds decisions other than this monitor's last save, even once the monitor that made them has quit. Moving that folder away lets the save through.
 - A failed save is shown and tried again. If the last one fails, the decisions are printed.
 - It refuses to start if another monitor has the results folder, the saved decisions are damaged, there's a `matches.csv` without them, a result would replace an input, or the two logs are one file, by whatever paths. If they only turn out to be one file later, that's reported, and neither is read until they differ.

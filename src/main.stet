@@ -2,6 +2,7 @@
 //
 // Pairs name card scans with camera shots, as the two logs grow.
 import cli
+import error
 import io
 import json
 import screen_io { ScreenIo }
@@ -74,7 +75,7 @@ fn refuse_shared_log(options: Options) {
   }
 }
 
-fn lock_results(results: Store, options: Options) -> io.Lock {
+fn lock_results(results: Store, options: Options) {
   {
     for input in [options.roster.path(), options.scans.path(), options.shots.path()] {
       if results.would_replace(input) {
@@ -83,12 +84,12 @@ fn lock_results(results: Store, options: Options) -> io.Lock {
     }
 
     results.lock()
-  } catch io.Error(e) {
-    if e.reason is :busy {
-      fail Failure { message: "another monitor is using that folder" }
+  } catch e {
+    fail match e {
+      Failure(failure) => failure
+      error.Error(refusal) => Failure { message: "{refusal}" }
+      io.Error(fault) => Failure { message: "can't use the results folder: {fault}" }
     }
-
-    fail Failure { message: "can't use the results folder: {e}" }
   }
 }
 
@@ -142,6 +143,7 @@ fn Monitor.save(edit self) {
     @app.save_problem = none
   } catch e {
     @app.save_problem = "{e}"
+    if @app.notice is some(:saved(_, _)) { @app.notice = none }
   }
 }
 
@@ -149,7 +151,7 @@ fn run(options: Options) -> ui.Ending {
   children = load_roster(options.roster.path())
   refuse_shared_log(options)
   results = Store.new(options.results.path())
-  _lock = lock_results(results, options)
+  lock_results(results, options)
   var monitor = Monitor.new(options, children, results)
   (ending, received) = terminal.full_screen(time_to_stop, screen => with ScreenIo = screen.io() {
     ui.run(edit monitor, (edit draft, edit provider) => with ui.View = edit provider {
