@@ -19,6 +19,9 @@ pub type Verdict =
 
 // The sitting that the shot stays in. Even with no scan, a sitting lasts while a verdict names it.
 pub fn Verdict.sitting(self) -> CardChange? {
+  // The rules about confirmed matches are stated through this.
+  claim if self is :confirmed(change) { result == change }
+
   match self {
     :confirmed(change) | :discarded_in(change) => change
     :discarded => none
