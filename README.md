@@ -41,7 +41,7 @@ To see it follow the logs, run `echo "09:19:30 1025" >> tmp/day/scans.log` in an
 
 **Start each day with empty logs.** They have no dates, so a shot that's left from an earlier day goes to whoever sat at that time today, and such a scan can be taken for the latest card. The two logs have to be different files, and a device that writes another format needs its output converted.
 
-Decisions are saved within a quarter of a second, so after a crash, run the same command and carry on. `--margin 3s`, `--long 45s` and `--pause 10s` set what counts as too close or too long.
+Decisions are saved within a quarter of a second, so after a crash, run the same command and carry on. If the results folder is removed, the next decision, `w` or `q` makes it again. If another monitor has taken it meanwhile, this one shows `NOT SAVED` and leaves that one's decisions alone. `--margin 3s`, `--long 45s` and `--pause 10s` set what counts as too close or too long.
 
 ## The roll call
 A class may leave once it shows `signed`. `p` lists its children, and `/` finds one in any class and opens their roll call. Each row has the child's confirmed shots, their longest pause between two shots of one sitting, and the first of these standings that applies:
@@ -76,7 +76,13 @@ Once every child is accounted for, a long sitting was only a slow one. So `g` in
 2. Marks for a retake each child who has a sitting, but no shots, or only discarded ones.
 3. Signs the class off, unless somebody is still unsettled. Then the first two steps stand, and it gives their number and the first one's name.
 
-`g` leaves two things to you: a shot that waits, and every shot while the clock difference is a guess. Decide the shot, or set the difference with `c`, and press `g` again. On a guess, check whom it marked, since the guess decides who has no shots.
+`g` leaves three things to you. Deal with them, and press it again:
+
+- **A shot that waits.**
+- **A long sitting that's directly followed by a child with no shots at all,** in any class. That's how a late scan or a wrong difference looks, so `g` confirms nothing in that sitting and doesn't mark the child. Split or confirm the sitting, or mark the child, and `g` finishes the other.
+- **Every shot and mark while the clock difference is a guess,** or there's none yet. It then only signs off a class that's already settled. `c` sets the difference.
+
+A mark stays until you unmark it. So with a difference typed, wait for the camera's log before you press `g`.
 
 It works the same on a class that shows `recheck`, and changes nothing on one that shows `signed`. One `u` takes back all that it did. It never marks anybody absent, but it trusts your marks: if a child whose scan was missed is marked absent or for a retake, `g` confirms their shots for the child before them. It does that too if the missed child is in another class, so look at a long sitting that comes just before another class's.
 
@@ -97,16 +103,18 @@ So `matches.csv` may list a number twice, and whoever fetches the photos has to 
 | `n` | Go to the next flag, or else the roll call of the first class to recheck |
 | Enter, `a` | Confirm the sitting, or all that are ready in the class |
 | `[` `k` `]`, `x` | Give the shot to the previous, this or the next child, or discard it |
-| `s` | Split the sitting at the shot |
+| `s` | Split the sitting at the shot. The split stays even if all its shots are discarded |
 | `r`, `o`, `u` | Mark for a retake, reopen the sitting, undo |
 | `p`, `/` | Call the roll of the class, find a child |
 | `c` | Type in the clock difference |
 | `l`, `?` | List the logs' problems, or the keys |
 | `w`, `q` | Save the lists, or save them and quit |
 
-The estimate comes from the rhythm of the two logs, and usually takes 10 to 25 children to become sure. It takes longer, or never does, if every child takes about as long. Until then sittings say `~ guess`, and you can compare the two clocks and press `c`. While the estimate isn't sure, what you type is trusted, so check its sign. Whenever the estimate is sure and more than 10 seconds from what you typed, the top line warns and shows both. Your difference then stays in use, but as a guess, so `a` and `g` confirm nothing. Shots that you confirmed before the warning came stay where they are, so check them.
+The estimate comes from the rhythm of the two logs, and usually takes 10 to 25 children to become sure. It takes longer, or never does, if every child takes about as long. Until then sittings say `~ guess`, and you can compare the two clocks and press `c`. While the estimate isn't sure, what you type is trusted, so check its sign. Whenever the estimate is sure and more than 10 seconds from what you typed, the top line warns and shows both. Your difference then stays in use, but as a guess, so `a` and `g` confirm nothing. Shots that you confirmed before the warning came stay where they are, so check them. If your difference is right, type it again to overrule the logs. The warning then returns only if the estimate is sure, and more than 10 seconds from both yours and the one that you overruled. Clearing or changing your difference ends that.
 
-Set the clocks before the first child, or leave them alone: one difference has to serve the whole day. A change in the first or the latest ten or so children is often missed, and `a` can then confirm wrong shots.
+**With a slow photographer, the estimate can be sure and wrong.** It takes the quickest children's first shots to come about 5 seconds after their cards, and looks no further than 30. If nearly everyone waits 40 seconds, it puts the camera 35 seconds too far ahead, and a quick child's shots go to the child before. `g` leaves that pair only if the quick child is left with no shots at all. So if first shots usually take more than about 15 seconds, compare the clocks and type the difference, twice if it's disputed.
+
+Set the clocks before the first child, or leave them alone: one difference has to serve the whole day. A change in the first or the latest ten or so children is often missed, and `a` can then confirm wrong shots. When a change is noticed, the top line says so, even if you'd typed a difference before then. Yours stays in use, but as a guess, until you type one again, even the same one. **A second change isn't noticed** after that, since the monitor can only tell that a clock was changed, and not how often.
 
 ## What's proved
 The proofs start from the roster, the log entries and the options as they were read, and from the action that a key calls. They end at the sittings and classes that the screen draws, and at the rows of the two lists. Two gaps run through the rules below:
@@ -124,7 +132,10 @@ The rules are:
   - `o` reopens only the selected sitting's shots.
   - `s` takes shots from one sitting, even confirmed ones, and gives them only to the chosen child.
   - `u` brings back the decisions from before the last change.
-- **A guess is never confirmed for a whole class.** The difference is a guess until the estimate is sure or you type one in. It's also a guess while the estimate is sure and more than 10 seconds from what you typed. On a guess, no sitting is ready, `a` changes nothing and `g` confirms nothing. That doesn't stop Enter or `s` from confirming shots, or `g` from marking children and signing off.
+- **A guess is never confirmed for a whole class.** The difference is a guess until the estimate is sure or you type one in. It's also a guess while the estimate is sure and more than 10 seconds from both what you typed and any estimate that you overruled. On a guess, no sitting is ready, `a` changes nothing, and `g` confirms nothing and marks nobody. That doesn't stop Enter or `s` from confirming shots, or `g` from signing off.
+- **A changed clock makes a typed difference a guess,** once the estimate shows the change, unless the difference is recorded as typed after it. No later line in the logs ends that. That typing one makes the right record is only tested.
+- **Only you overrule the logs.** An estimate is only overruled by `c`, with the same difference, while it disputes that. Typing another, or clearing it, ends the overruling, though `u` brings it back.
+- **`x` takes no split away,** nor a sitting whose scan has left the log. That every other shot then stays in its sitting is only tested, on random days.
 - **Enter confirms only the selected sitting,** and `a` only the ready sittings of the selected class.
 - **No child is forgotten.** Each card that's on the roster, in the scanner's log or marked absent is in the matches or on the retake list, and each card that's marked for a retake is on the retake list.
 - **A class only shows `signed` while its children are accounted for.** It has been signed off, and none of its children's sittings has an undecided shot. Each child has a confirmed shot, is marked for a retake, or is marked absent and has no sitting. In "Not on roster", that covers the cards that have a sitting. A skipped line, or a shot that waits in another class's sitting, doesn't hold a class back.
@@ -142,7 +153,8 @@ The proofs are about calls that return, so they don't rule out a crash, and they
 - Reading and following the files, which key calls which action, drawing the screen and writing the rows as CSV. The rules are checked after every step of random keys, log changes, clock changes, reused shot numbers and restarts.
 - That a line more than 60 seconds from every shot with its number counts, though a skipped line is nearer, and that deciding a shot leaves its namesakes listed. Those are compared with a plain model.
 - The rest of the roll call: its other standings, counts and pauses, where Enter and `n` go, who's "to go", and that a class does go back to `signed`. That last is compared with a plain model under random keys and log changes, which also check that marking an absence or signing off takes nobody off the retake list.
-- That `g` confirms all that it should, marks just those of its class who have no shots, signs off just when everyone is settled, and leaves other classes' sittings as they were. Those are compared with a plain model. Its messages are tested by example.
-- The warnings about a typed difference and repeated numbers, the search, and refusing one file as both logs.
+- That `g` confirms all that it should, leaves just the pairs, marks just the others of its class who have no shots, signs off just when everyone is settled, and leaves other classes' sittings as they were. Those are compared with a plain model. Its messages are tested by example. On 60 made-up days with late scans, never two in a row, it gave no shot to the wrong child.
+- That the top line warns just when the difference is a guess. That's compared with a plain model, while a clock changes and differences are typed, overruled and undone, across restarts.
+- The warnings about a removed split and repeated numbers, the search, and refusing one file as both logs.
 - That a shot which is clear of doubt does get suggested, and that the keys do decide it, for the child that they name. So are the flags for long and empty sittings, and holding back a run of shots that a card falls inside.
-- When decisions are saved and loaded, and that they outlast kills, power cuts and disk faults. A day of 2,000 children and 10,000 shots starts in about a tenth of a second.
+- When decisions are saved and loaded, and that they outlast kills, power cuts, disk faults and a results folder that's removed, replaced or taken by another monitor. A day of 2,000 children and 10,000 shots starts in about a tenth of a second.
