@@ -1,24 +1,17 @@
 # Notes
 
-## Open questions about the spec
-- Should `g` mark a child who has no shots if a shot waits just before their card? It may be theirs, after a late scan. Shots that wait don't make a sitting long, so that's no pair, and for now `g` marks them.
-
 ## Rules that must always hold
-1. No shot is assigned to two children, and deciding one shot never changes another that only shares its number.
-2. A shot too close to a card change waits for a person to decide.
-3. A confirmed match never moves when the clock estimate changes, when the logs do, when they begin or cease to disagree with a typed difference, or when its number is used again.
-4. No child is forgotten: each one has a confirmed shot or is on the retake list.
-5. The monitor says when it's only guessing at the clocks, and never confirms a guess in bulk.
-6. What I've decided is still there after a crash or a restart.
-7. `a` never confirms anything while the logs are sure of a difference more than 10 seconds from the one in use, unless it's within 10 seconds of the estimate that I overruled by typing mine again.
+1. No shot is assigned to two children.
+2. Deciding a shot never changes another that only shares its number, and discarding one never changes which child another is listed under.
+3. A shot too close to a card change waits for a person to decide.
+4. A confirmed match moves only when the assistant moves it, whatever happens to the logs, the clock difference or the shot's number.
+5. The top line warns whenever the clock difference is a guess, and then `a` and `g` confirm nothing and `g` marks nobody. It's always a guess while the estimate is sure, and more than 10 seconds from both the difference in use and any estimate that the assistant overruled.
+6. No child is forgotten: each one has a confirmed shot or is on the retake list.
+7. A child who has a sitting is never called absent, on the screen or in `retakes.csv`.
 8. A class never shows `signed` while one of its children has an undecided shot, or has no confirmed shot and is neither absent nor marked for a retake.
-9. A child who has a sitting is never called absent, on the screen or in `retakes.csv`.
-10. Marking an absence or signing off changes no shot's decision, and takes nobody off the retake list.
-11. `g` changes nothing in another class, and no shot that's already confirmed or discarded. It never marks anybody absent.
-12. One `u` takes back all that one `g` did, and nothing else.
-13. Discarding a shot never changes which child another shot is listed under.
-14. `a` and `g` confirm nothing while the top line warns about the clocks.
-15. `g` marks nobody on a guess.
+9. Marking an absence or signing off changes no shot's decision, and takes nobody off the retake list.
+10. `g` changes nothing in another class, and no shot that's already confirmed or discarded. It never marks anybody absent. One `u` takes back all that one `g` did, and nothing else.
+11. What the assistant has decided is still there after a crash or a restart.
 
 ## Other rules
 - A sitting is also long if its first shot comes more than twice the pause limit after its card.
@@ -36,6 +29,7 @@
 - A sign-off goes by the class's name, so it also covers a child who joins the class later. It can't be taken back by `f` while the class shows `recheck`.
 - If the roll call's selected child leaves "Not on roster", the first child is selected. If nobody is left, the roll call stays open and says so.
 - Apart from the pair that it leaves, `g` doesn't wait for the child in the chair. It confirms the shots that they have so far, or marks them for a retake if they have none in any sitting. That mark stays if their shots arrive later.
+- `g` marks a child whose only shot is held up, was skipped or waits just before their card, and the mark stays.
 - `g` leaves a shot that waits, and confirms the sitting's others. So the child stays open, and there's no new sign-off.
 - If somebody is not seen and the difference is a guess too, `g` gives the first as its reason.
 - For the pair that `g` leaves, a sitting counts as long even while it says `decide`, and the child with no shots may still be in the chair.
