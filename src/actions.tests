@@ -1,5 +1,7 @@
 import ./day { Day }
-import ./helpers { Mishap, Pace, empty_day, follow_simulated, shots_at, simulate_day, small_day }
+import ./testing/days {
+  Mishap, Pace, empty_day, follow_simulated, shots_at, simulate_day, small_day,
+}
 import ./sittings { Limits }
 
 // Such as "Ann confirmed s8 s11".

@@ -1,4 +1,4 @@
-import ./helpers { Device, Pace, Simulated, second, simulate_day }
+import ./testing/days { Device, Pace, Simulated, second, simulate_day }
 import ./logs { Scan, Shot }
 
 fn estimate_day(day: Simulated) -> Estimate {

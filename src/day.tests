@@ -1,5 +1,5 @@
 import ./decisions { Ruling }
-import ./helpers { follow_simulated, scans_at, second, shots_at, simulate_day, small_day }
+import ./testing/days { follow_simulated, scans_at, second, shots_at, simulate_day, small_day }
 import ./sittings { State }
 
 fn Day.states(self) -> List<State> { @sittings.map(sitting => sitting.state) }

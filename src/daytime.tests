@@ -1,4 +1,4 @@
-import ./helpers { at }
+import ./testing/days { at }
 
 test "a difference takes the shorter way around midnight" {
   expect between(at("09:00:00"), at("09:00:05.250")) == 5250

@@ -1,4 +1,4 @@
-import ./helpers { at, second }
+import ./testing/days { at, second }
 
 type Few = Int where 0 <= it <= 3
 

@@ -1,6 +1,6 @@
 // Compares what g decides with who was really in each shot.
 import random
-import ./helpers { Pace, Simulated, empty_day, simulate_day }
+import ./testing/days { Pace, Simulated, empty_day, simulate_day }
 
 const children = 75
 

@@ -4,7 +4,7 @@ import json
 import random
 import ./day { Day }
 import ./decisions { Ruling, Verdict }
-import ./helpers { scans_at, second, small_day }
+import ./testing/days { scans_at, second, small_day }
 
 type Few = Int where 0 <= it <= 12
 

@@ -1,4 +1,4 @@
-import ./helpers { at }
+import ./testing/days { at }
 
 test "a line is a time and a word" {
   log = "\u{feff}# Scanner 2\r\n09:00:01 1042\r\n\r\n  09:00:31.250\tA-7 \n"

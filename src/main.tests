@@ -5,7 +5,7 @@ import server/scenarios {
   start_command, wait, write_file,
 }
 import ./decisions { Decisions }
-import ./helpers { small_roster }
+import ./testing/days { small_roster }
 
 const arguments = "roster.csv scans.log shots.log out"
 
@@ -883,8 +883,8 @@ fn saved_matches() -> List<Text> {
 fn log_changed_day(last_card: Int) {
   var scans = "", shots = "", now = 0
   for card in 1..=last_card {
-    scans.add("{helpers.second(now)} {card}\n")
-    shots.add("{helpers.second(now + if card <= 50 { 8 } else { 68 })} {card.zero_pad(4)}\n")
+    scans.add("{days.second(now)} {card}\n")
+    shots.add("{days.second(now + if card <= 50 { 8 } else { 68 })} {card.zero_pad(4)}\n")
     now += 25 + card * card % 31
   }
 
@@ -927,9 +927,9 @@ fn with_slow_photographer(scene: fn()) {
   var scans = "", shots = ""
   for i, time in [0, 65, 155, 230, 330, 398, 480, 590, 662, 757, 835, 940] {
     first = time + if i == 5 { 6 } else { 40 }
-    scans.add("{helpers.second(time)} {i + 1}\n")
+    scans.add("{days.second(time)} {i + 1}\n")
     for n in 0..2 {
-      shots.add("{helpers.second(first + 3 * n)} {(2 * i + n + 1).zero_pad(4)}\n")
+      shots.add("{days.second(first + 3 * n)} {(2 * i + n + 1).zero_pad(4)}\n")
     }
   }
 

@@ -1,5 +1,5 @@
 import ./decisions { Ruling }
-import ./helpers { second }
+import ./testing/days { second }
 
 fn card(name: Str, ms: Millis) -> TimedCard {
   TimedCard { time: ms, change: CardChange { card: name, at: second(ms / 1000), source: :scan } }

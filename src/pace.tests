@@ -1,5 +1,5 @@
 import ./day { Day }
-import ./helpers { small_day }
+import ./testing/days { small_day }
 
 // Ann and Ben take turns, with one shot each, at these changeovers in seconds.
 fn paced_day(changeovers: [Int]) -> Day {

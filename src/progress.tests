@@ -1,5 +1,5 @@
 import ./actions
-import ./helpers { scans_at, small_day }
+import ./testing/days { scans_at, small_day }
 
 test "each class counts its children by stage, and its flags" {
   var today = small_day([(0, "1"), (30, "2"), (60, "9"), (90, "1")], [8, 68])

@@ -1,5 +1,5 @@
 import ./actions
-import ./helpers { second, small_day }
+import ./testing/days { second, small_day }
 import ./roster
 import ./sittings { Limits }
 

@@ -1,5 +1,5 @@
 import ./actions
-import ./helpers { small_day }
+import ./testing/days { small_day }
 
 test "a child's confirmed shots are counted over all their sittings" {
   var today =

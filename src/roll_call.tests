@@ -1,11 +1,11 @@
 // The roll call, as the assistant uses it.
 import ./day { Day }
 import ./decisions { Decisions }
-import ./helpers { empty_day, scans_at, small_day }
+import ./testing/days { empty_day, scans_at, small_day }
 import ./logs
 import ./results
 import ./roster
-import ./session { Monitor }
+import ./testing/session { Monitor }
 import ./sittings { Limits }
 
 const up = "\x1b[A"

@@ -5,12 +5,14 @@ import ./app { App }
 import ./day { Day }
 import ./daytime
 import ./decisions { CardChange, Decisions, Ruling }
-import ./helpers { Pace, Simulated, at, empty_day, scans_at, shots_at, simulate_day, small_day }
+import ./testing/days {
+  Pace, Simulated, at, empty_day, scans_at, shots_at, simulate_day, small_day,
+}
 import ./logs { Scan, Shot }
 import ./matching { PlacedShot }
 import ./results
 import ./roster { Child }
-import ./session { Monitor }
+import ./testing/session { Monitor }
 
 table Key       | text: Str {
   up            | "\x1b[A"

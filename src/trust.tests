@@ -6,8 +6,8 @@ import ./app { App }
 import ./clocks { Estimate }
 import ./day { Day }
 import ./decisions
-import ./helpers { empty_day, simulate_day }
-import ./session { Monitor }
+import ./testing/days { empty_day, simulate_day }
+import ./testing/session { Monitor }
 
 const children = 75
 

@@ -1,6 +1,6 @@
-import ./helpers { follow_simulated, scans_at, second, shots_at, simulate_day, small_day }
+import ./testing/days { follow_simulated, scans_at, second, shots_at, simulate_day, small_day }
 import ./logs { Scan }
-import ./session { Monitor }
+import ./testing/session { Monitor }
 
 const up = "\x1b[A"
 

@@ -1,11 +1,11 @@
-// Helpers that the tests share.
+// Builds days for the tests: small ones from a few times, and large ones at random.
 import random
 import time { TimeOfDay }
-import ./day { Day }
-import ./decisions { Decisions, Trust }
-import ./logs { Scan, Shot }
-import ./roster
-import ./sittings { Limits }
+import /src/day { Day }
+import /src/decisions { Decisions, Trust }
+import /src/logs { Scan, Shot }
+import /src/roster
+import /src/sittings { Limits }
 
 pub fn at(text: Str) -> TimeOfDay { TimeOfDay.parse(text) else panic("that isn't a time") }
 

@@ -1,8 +1,8 @@
 // A Session runs the view with no terminal.
 import extra/term_ui as ui
-import ./app { App }
-import ./day { Day }
-import ./view
+import /src/app { App }
+import /src/day { Day }
+import /src/view
 
 pub data Monitor { state: App, session: ui.Session }
 
