@@ -5,18 +5,21 @@ import server/scenarios {
   start_command, wait, write_file,
 }
 import ./decisions { Decisions }
-import ./testing/days { small_roster }
+import ./testing/days { numbered_roster }
+import ./testing/samples {
+  Sample, demo, leaving_class, missed_scan, slow_photographer, two_shots_each, two_sittings,
+}
+import ./testing/session { has_row }
 
 const arguments = "roster.csv scans.log shots.log out"
 
-// The camera is about five minutes ahead.
-fn with_logs(scene: fn()) {
+// Runs the scene on a machine that has the sample's three files.
+fn with_day(sample: Sample, scene: fn()) {
   files: [(Str, [u8])] = [
-    ("roster.csv", small_roster),
-    ("scans.log", "09:00:00 1\n09:00:47 2\n"),
-    ("shots.log", "09:05:06 0001\n09:05:09 0002\n09:05:53 0003\n"),
+    ("roster.csv", sample.roster),
+    ("scans.log", sample.scans),
+    ("shots.log", sample.shots),
   ]
-
   scenarios.run(main, autostart: false, files: files, scene)
 }
 
@@ -47,7 +50,7 @@ fn quit(process: HostProcess) {
 }
 
 test "it follows the logs, and flags the last card once its child has had time" with scenarios {
-  with_logs(() => {
+  with_day(two_sittings, () => {
     process = start_monitor()
     append("scans.log", "09:01:20 ")
     expect shows(process, "Scans, line 3: not read yet")
@@ -62,7 +65,7 @@ test "it follows the logs, and flags the last card once its child has had time" 
 }
 
 test "a log that goes away is reported, and followed again when it's back" with scenarios {
-  with_logs(() => {
+  with_day(two_sittings, () => {
     process = start_monitor()
     remove_file("scans.log")
     expect shows(process, "no such file") and shows(process, "1A: 1 to go")
@@ -75,7 +78,7 @@ test "a log that goes away is reported, and followed again when it's back" with 
 }
 
 test "a log that goes away is reported, though the other has a damaged line" with scenarios {
-  with_logs(() => {
+  with_day(two_sittings, () => {
     append("shots.log", "oops\n")
     process = start_monitor()
     remove_file("scans.log")
@@ -85,7 +88,7 @@ test "a log that goes away is reported, though the other has a damaged line" wit
 }
 
 test "a log that can't be read is on the screen, whatever else is wrong" with scenarios {
-  with_logs(() => {
+  with_day(two_sittings, () => {
     process = start_monitor()
     confirm_ann(process)
     append(
@@ -101,7 +104,7 @@ test "a log that can't be read is on the screen, whatever else is wrong" with sc
 }
 
 test "a corrected log is read afresh, and confirmed matches stay" with scenarios {
-  with_logs(() => {
+  with_day(two_sittings, () => {
     process = start_monitor()
     confirm_ann(process)
     write_file("scans.log", "09:00:00 3\n09:00:47 4\n")
@@ -113,7 +116,7 @@ test "a corrected log is read afresh, and confirmed matches stay" with scenarios
 }
 
 test "the options change what's flagged" with scenarios {
-  with_logs(() => {
+  with_day(two_sittings, () => {
     process = start_monitor(each(" --margin 8s", " --long 6s", " --pause 1s"))
     expect shows(process, "to check") and not screen(process).contains("0 to check")
     quit(process)
@@ -121,7 +124,7 @@ test "the options change what's flagged" with scenarios {
 }
 
 test "Ctrl-C isn't a success" with scenarios {
-  with_logs(() => {
+  with_day(two_sittings, () => {
     process = start_monitor()
     process.type_text("\x03")
     expect process.wait_for_exit(2s) == 130
@@ -129,7 +132,7 @@ test "Ctrl-C isn't a success" with scenarios {
 }
 
 test "it says why it can't start" with scenarios {
-  with_logs(() => {
+  with_day(two_sittings, () => {
     expect run_command(arguments).stderr.contains("can't use the terminal")
     expect run_command("{arguments} --margin 13h").exit_code == 2
     write_file("roster.csv", "card,name,class\n")
@@ -150,7 +153,7 @@ const anns_matches =
   "shot,camera_time,card,name,class\r\n0001,09:05:06,1,Ann,1A\r\n0002,09:05:09,1,Ann,1A\r\n"
 
 test "w saves both lists, and so does quitting" with scenarios {
-  with_logs(() => {
+  with_day(two_sittings, () => {
     process = start_monitor()
     confirm_ann(process)
     process.type_text("w")
@@ -164,7 +167,7 @@ test "w saves both lists, and so does quitting" with scenarios {
 }
 
 test "decisions outlast a kill, a signal or a power cut" with scenarios {
-  with_logs(() => {
+  with_day(two_sittings, () => {
     process = start_monitor()
     confirm_ann(process)
     wait(500ms)
@@ -181,7 +184,7 @@ test "decisions outlast a kill, a signal or a power cut" with scenarios {
 }
 
 test "Ctrl-C or a signal saves both lists, with a decision that was just made" with scenarios {
-  with_logs(() => {
+  with_day(two_sittings, () => {
     process = start_monitor()
     confirm_ann(process)
     match each("ctrl-c", "term", "hup") {
@@ -197,7 +200,7 @@ test "Ctrl-C or a signal saves both lists, with a decision that was just made" w
 }
 
 test "decisions are saved while a dialog is open" with scenarios {
-  with_logs(() => {
+  with_day(two_sittings, () => {
     process = start_monitor()
     process.type_text("\x1b[H\r{each("s", "c", "l", "?", "p", "/")}")
     wait(500ms)
@@ -211,7 +214,7 @@ test "decisions are saved while a dialog is open" with scenarios {
 
 test "whatever fails during a save, the earlier decisions are kept" with scenarios {
   set_time_limit(120s)
-  with_logs(() => {
+  with_day(two_sittings, () => {
     first = start_monitor()
     confirm_ann(first)
     quit(first)
@@ -230,7 +233,7 @@ test "whatever fails during a save, the earlier decisions are kept" with scenari
 }
 
 test "a full disk is shown, and the save is tried until it works" with scenarios {
-  with_logs(() => {
+  with_day(two_sittings, () => {
     process = start_monitor()
     set_disk_fault(:full)
     confirm_ann(process)
@@ -244,7 +247,7 @@ test "a full disk is shown, and the save is tried until it works" with scenarios
 }
 
 test "decisions that can't be saved at the end are printed" with scenarios {
-  with_logs(() => {
+  with_day(two_sittings, () => {
     process = start_monitor()
     set_disk_fault(:full)
     confirm_ann(process)
@@ -255,7 +258,7 @@ test "decisions that can't be saved at the end are printed" with scenarios {
 }
 
 test "a second monitor can't use the same results" with scenarios {
-  with_logs(() => {
+  with_day(two_sittings, () => {
     first = start_monitor()
     expect run_command(arguments).stderr == "picture-day: another monitor is using that folder\n"
     quit(first)
@@ -263,7 +266,7 @@ test "a second monitor can't use the same results" with scenarios {
 }
 
 test "neither damaged decisions nor an input are overwritten" with scenarios {
-  with_logs(() => {
+  with_day(two_sittings, () => {
     quit(start_monitor())
     expect run_command("out/retakes.csv scans.log shots.log out").stderr
       .contains("replace an input")
@@ -274,7 +277,7 @@ test "neither damaged decisions nor an input are overwritten" with scenarios {
 }
 
 test "quitting saves the decisions again if their file has gone" with scenarios {
-  with_logs(() => {
+  with_day(two_sittings, () => {
     process = start_monitor()
     confirm_ann(process)
     wait(500ms)
@@ -287,7 +290,7 @@ test "quitting saves the decisions again if their file has gone" with scenarios 
 
 test "whichever result is lost, and whenever, the next run doesn't wipe the matches"
     with scenarios {
-  with_logs(() => {
+  with_day(two_sittings, () => {
     name = each("decisions.json", "matches.csv", "retakes.csv")
     (is_running, is_emptied) = (each(true, false), each(true, false))
     first = start_monitor()
@@ -310,7 +313,7 @@ test "whichever result is lost, and whenever, the next run doesn't wipe the matc
 }
 
 test "another day's decisions are pointed out" with scenarios {
-  with_logs(() => {
+  with_day(two_sittings, () => {
     first = start_monitor()
     confirm_ann(first)
     quit(first)
@@ -322,7 +325,7 @@ test "another day's decisions are pointed out" with scenarios {
 }
 
 test "a shot that an undo leaves out again is reported" with scenarios {
-  with_logs(() => {
+  with_day(two_sittings, () => {
     process = start_monitor()
     confirm_ann(process)
     process.type_text("o")
@@ -340,7 +343,7 @@ fn problems_shown(process: HostProcess) -> List<Text> {
 }
 
 test "after any keys, the problems are those that a fresh start would find" with scenarios {
-  with_logs(() => {
+  with_day(two_sittings, () => {
     process = start_monitor()
     confirm_ann(process)
     process.type_text(each("", "o"))
@@ -353,20 +356,6 @@ test "after any keys, the problems are those that a fresh start would find" with
   })
 }
 
-const demo_roster: [u8] = embed "../demo/roster.csv"
-const demo_scans: [u8] = embed "../demo/scans.log"
-const demo_shots: [u8] = embed "../demo/shots.log"
-
-fn with_demo(scene: fn()) {
-  files: [(Str, [u8])] = [
-    ("roster.csv", demo_roster),
-    ("scans.log", demo_scans),
-    ("shots.log", demo_shots),
-  ]
-
-  scenarios.run(main, autostart: false, files: files, scene)
-}
-
 // A key that came straight after Escape would be read as Alt and that key.
 fn leave_roll_call(process: HostProcess) {
   expect shows(process, "Roll call")
@@ -375,7 +364,7 @@ fn leave_roll_call(process: HostProcess) {
 }
 
 test "the demo goes as README.md says" with scenarios {
-  with_demo(() => {
+  with_day(demo, () => {
     process = start_monitor()
     expect shows(process, "Camera about 3:08 ahead") and shows(process, "4 to check")
     process.type_text("nra" + "pbf")
@@ -396,7 +385,7 @@ fn top_line(process: HostProcess) -> Text {
 const no_matches = "shot,camera_time,card,name,class\r\n"
 
 test "a difference with the wrong sign is warned of, and a confirms nothing" with scenarios {
-  with_demo(() => {
+  with_day(demo, () => {
     first = start_monitor()
     first.type_text("c-3:08\r")
     expect top_line(first).contains("Typed 3:08 behind? Logs say 3:08 ahead")
@@ -421,7 +410,7 @@ test "a difference with the wrong sign is warned of, and a confirms nothing" wit
 }
 
 test "a typed difference may be 10 seconds from the estimate, and no more" with scenarios {
-  with_demo(() => {
+  with_day(demo, () => {
     (typed, is_trusted) = each(("3:18", true), ("2:58", true), ("3:19", false), ("2:57", false))
     process = start_monitor()
     process.type_text("c{typed}\r")
@@ -443,7 +432,7 @@ fn keep_first_lines(path: Str, count: Size) {
 }
 
 test "the warning comes when the logs grow sure, and confirmed shots stay" with scenarios {
-  with_demo(() => {
+  with_day(demo, () => {
     keep_first_lines("scans.log", 3)
     keep_first_lines("shots.log", 10)
     process = start_monitor()
@@ -454,8 +443,8 @@ test "the warning comes when the logs grow sure, and confirmed shots stay" with 
 
     process.type_text("c-3:08\r")
     expect top_line(process).contains("Camera 3:08 behind, set by hand")
-    write_file("scans.log", demo_scans)
-    write_file("shots.log", demo_shots)
+    write_file("scans.log", demo.scans)
+    write_file("shots.log", demo.shots)
     expect top_line(process).contains("Typed 3:08 behind? Logs say 3:08 ahead")
     quit(process)
     expect read_file("out/matches.csv") == matches
@@ -463,7 +452,7 @@ test "the warning comes when the logs grow sure, and confirmed shots stay" with 
 }
 
 test "the split dialog finds a name without its accents, and keeps them" with scenarios {
-  with_demo(() => {
+  with_day(demo, () => {
     (typed, name) =
       each(("garcia", "Mateo García"), ("GARCÍA", "Mateo García"), ("zoe", "Zoë Bakker"))
     process = start_monitor()
@@ -475,7 +464,7 @@ test "the split dialog finds a name without its accents, and keeps them" with sc
 }
 
 test "it won't start with the scans as both logs" with scenarios {
-  with_demo(() => {
+  with_day(demo, () => {
     process = start_command("roster.csv scans.log scans.log out", has_terminal: true)
     expect shows(process, "SCANS and SHOTS are the same file")
     expect process.wait_for_exit(2s) == 1
@@ -505,7 +494,7 @@ type FewKeys = List<Keys> where it.size <= 8
 test "whatever was decided is there after a crash" (presses: FewKeys, is_power_cut: Bool)
     with scenarios {
   set_time_limit(120s)
-  with_demo(() => {
+  with_day(demo, () => {
     crashing = start_monitor()
     steady = start_command("roster.csv scans.log shots.log steady", has_terminal: true)
     expect shows(steady, "Picture Day")
@@ -538,14 +527,10 @@ const first_matches =
   no_matches + "0001,09:00:08,1,Ann,A\r\n0002,09:00:11,1,Ann,A\r\n0003,09:00:38,2,Bo,A\r\n"
 
 // The memory card is changed between Bo and Chloé.
-fn with_new_card(scene: fn()) {
-  files: [(Str, [u8])] = [
-    ("roster.csv", "card,name,class\n1,Ann,A\n2,Bo,A\n3,Chloé,A\n4,Dev,A\n"),
-    ("scans.log", "09:00:00 1\n09:00:30 2\n09:10:00 3\n09:10:30 4\n"),
-    ("shots.log", first_shots),
-  ]
-
-  scenarios.run(main, autostart: false, files: files, scene)
+const new_memory_card = Sample {
+  roster: "card,name,class\n1,Ann,A\n2,Bo,A\n3,Chloé,A\n4,Dev,A\n",
+  scans: "09:00:00 1\n09:00:30 2\n09:10:00 3\n09:10:30 4\n",
+  shots: first_shots,
 }
 
 fn start_with_clocks_agreed() -> HostProcess {
@@ -555,16 +540,12 @@ fn start_with_clocks_agreed() -> HostProcess {
   process
 }
 
-// Whether a line of the screen has these words in a row, however they're spaced.
 fn shows_row(process: HostProcess, words: Str) -> Bool {
-  becomes_true(
-    2s,
-    () => screen(process).lines().any(line => line.words().list().join(" ").contains(words)),
-  )
+  becomes_true(2s, () => has_row(screen(process), words))
 }
 
 test "after a new memory card, shots with the same numbers are matched" with scenarios {
-  with_new_card(() => {
+  with_day(new_memory_card, () => {
     process = start_with_clocks_agreed()
     append("shots.log", repeated_shots)
     expect shows_row(process, "Chloé A 2 · ready")
@@ -583,7 +564,7 @@ test "after a new memory card, shots with the same numbers are matched" with sce
 }
 
 test "shots that share a number are decided, undone and saved apart" with scenarios {
-  with_new_card(() => {
+  with_day(new_memory_card, () => {
     append("shots.log", repeated_shots)
     first = start_with_clocks_agreed()
     first.type_text("a\x1b[H\x1b[B\x1b[Bx")
@@ -602,7 +583,7 @@ test "shots that share a number are decided, undone and saved apart" with scenar
 }
 
 test "within 60 seconds, a number is the same photo logged twice" with scenarios {
-  with_new_card(() => {
+  with_day(new_memory_card, () => {
     process = start_with_clocks_agreed()
     append("shots.log", "09:01:08 0001\n")
     expect shows(process, "skipped 0001 at 09:01:08") and shows(process, "l lists 1")
@@ -614,7 +595,7 @@ test "within 60 seconds, a number is the same photo logged twice" with scenarios
 }
 
 test "a number is skipped while the log has lost the line that was decided" with scenarios {
-  with_new_card(() => {
+  with_day(new_memory_card, () => {
     process = start_with_clocks_agreed()
     process.type_text("a")
     expect shows(process, "Confirmed 3 shots")
@@ -632,7 +613,7 @@ test "a number is skipped while the log has lost the line that was decided" with
 }
 
 test "the entry for repeated numbers doesn't hide a damaged line" with scenarios {
-  with_new_card(() => {
+  with_day(new_memory_card, () => {
     append("shots.log", repeated_shots + "oops\n")
     process = start_monitor()
     expect shows(process, "Shots, line 6: skipped") and shows(process, "l lists 2")
@@ -642,7 +623,7 @@ test "the entry for repeated numbers doesn't hide a damaged line" with scenarios
 }
 
 test "on the demo, a search for Mateo leads to his shots in Lena's sitting" with scenarios {
-  with_demo(() => {
+  with_day(demo, () => {
     process = start_monitor()
     process.type_text("/garcia\r")
     expect shows(process, "Roll call: 1B") and shows_row(process, "Mateo García 0 – not seen")
@@ -651,20 +632,6 @@ test "on the demo, a search for Mateo leads to his shots in Lena's sitting" with
     process.type_text("s")
     expect shows(process, "Who is in shot 0439")
   })
-}
-
-const two_classes =
-  "card,name,class\n1,Ann,A\n2,Bo,A\n3,Chloé,A\n4,Dev,A\n5,Eli,A\n8,Hal,B\n9,Ivy,B\n"
-
-// Dev's scan was missed, so 0005 is in Chloé's sitting, and Eli is away.
-fn with_missed_scan(scene: fn()) {
-  files: [(Str, [u8])] = [
-    ("roster.csv", two_classes),
-    ("scans.log", "09:00:00 1\n09:00:30 2\n09:01:00 3\n09:03:00 8\n"),
-    ("shots.log", first_shots + "09:01:08 0004\n09:01:17 0005\n09:03:08 0006\n"),
-  ]
-
-  scenarios.run(main, autostart: false, files: files, scene)
 }
 
 // Splits off Dev's shot, marks Eli absent and signs A off. The roll call is still open.
@@ -676,7 +643,7 @@ fn start_and_sign_off() -> HostProcess {
 }
 
 test "an absence and a sign-off outlast a kill or a power cut" with scenarios {
-  with_missed_scan(() => {
+  with_day(missed_scan, () => {
     first = start_and_sign_off()
     wait(1s)
     if each(true, false) { first.signal(:kill) } else { power_loss() }
@@ -691,7 +658,7 @@ test "an absence and a sign-off outlast a kill or a power cut" with scenarios {
 }
 
 test "a latecomer needs a recheck with no key pressed, and isn't saved as absent" with scenarios {
-  with_missed_scan(() => {
+  with_day(missed_scan, () => {
     process = start_and_sign_off()
     leave_roll_call(process)
     expect shows_row(process, "A signed 4/5")
@@ -723,7 +690,7 @@ const earlier_decisions = `{"shots":[[{"at":"09:11:57","number":"0439"},`
   + `{"confirmed":{"card":"1013","at":"09:11:52","source":"split"}}]],"retakes":["1004"]}`
 
 test "earlier results keep their matches and marks, with no absence or sign-off" with scenarios {
-  with_demo(() => {
+  with_day(demo, () => {
     quit(start_monitor())
     write_file("out/decisions.json", earlier_decisions)
     process = start_monitor()
@@ -737,22 +704,8 @@ test "earlier results keep their matches and marks, with no absence or sign-off"
   })
 }
 
-// Hal, Ann and Bo are ready, Chloé has no shots, Dev is in the chair and Eli is away.
-fn with_leaving_class(scene: fn()) {
-  files: [(Str, [u8])] = [
-    ("roster.csv", two_classes),
-    ("scans.log", "09:00:00 8\n09:01:00 1\n09:01:30 2\n09:02:30 3\n09:03:00 4\n"),
-    (
-      "shots.log",
-      "09:00:08 0001\n09:01:08 0002\n09:01:11 0003\n09:01:38 0004\n09:01:41 0005\n09:03:08 0006\n",
-    ),
-  ]
-
-  scenarios.run(main, autostart: false, files: files, scene)
-}
-
 test "w saves nothing from a g that was refused, and all from one that wasn't" with scenarios {
-  with_leaving_class(() => {
+  with_day(leaving_class, () => {
     process = start_with_clocks_agreed()
     process.type_text("/eli\rg")
     expect shows(process, "1 not seen, starting with Eli.")
@@ -775,7 +728,7 @@ test "w saves nothing from a g that was refused, and all from one that wasn't" w
 }
 
 test "g leaves discarded shots alone, and what it did outlasts a kill" with scenarios {
-  with_leaving_class(() => {
+  with_day(leaving_class, () => {
     first = start_with_clocks_agreed()
     first.type_text("/ann\r\r\x1b[Cx" + "/dev\r\rx" + "/eli\rbg")
     expect shows(first, "Confirmed 3 shots. Marked 2 children for a retake.")
@@ -797,7 +750,7 @@ test "g leaves discarded shots alone, and what it did outlasts a kill" with scen
 }
 
 test "g confirms nothing while the logs disagree with the typed difference" with scenarios {
-  with_demo(() => {
+  with_day(demo, () => {
     process = start_monitor()
     process.type_text("c{each("-3:08", "2:57")}\r/hugo\rbg")
     expect shows(process, "Confirmed 0 shots: the clocks are a guess.")
@@ -805,13 +758,6 @@ test "g confirms nothing while the logs disagree with the typed difference" with
     quit(process)
     expect read_file("out/matches.csv") == no_matches and saved_in("out").sign_offs.is_empty()
   })
-}
-
-const two_pairs = "card,name,class\n1,Ann,A\n2,Bo,A\n8,Hal,B\n9,Ivy,B\n"
-
-fn with_day(children: Str, scans: Str, shots: Str, scene: fn()) {
-  files: [(Str, [u8])] = [("roster.csv", children), ("scans.log", scans), ("shots.log", shots)]
-  scenarios.run(main, autostart: false, files: files, scene)
 }
 
 fn crash_and_restart(process: HostProcess) -> HostProcess {
@@ -828,7 +774,7 @@ fn retakes_in_a() -> List<Text> {
 }
 
 test "a split outlasts a discarded blink, and a restart" with scenarios {
-  with_day(two_pairs, "09:00:00 1\n", "09:00:08 0001\n", () => {
+  with_day(Sample { scans: "09:00:00 1\n", shots: "09:00:08 0001\n" }, () => {
     first = start_with_clocks_agreed()
     first.type_text("\x1b[Hsbo\r")
     expect shows(first, "Split off 1 shot for Bo.")
@@ -850,7 +796,7 @@ test "a split outlasts a discarded blink, and a restart" with scenarios {
 }
 
 test "g marks a latecomer whose split has only a discarded shot" with scenarios {
-  with_day(two_pairs, "09:00:00 1\n", "09:00:08 0001\n09:00:40 0002\n", () => {
+  with_day(Sample { scans: "09:00:00 1\n", shots: "09:00:08 0001\n09:00:40 0002\n" }, () => {
     process = start_with_clocks_agreed()
     process.type_text("/bo\rb\rsbo\r\x1b[Bxpg")
     expect shows(process, "Confirmed 1 shot. Marked 1 child for a retake. A is signed off.")
@@ -859,15 +805,6 @@ test "g marks a latecomer whose split has only a discarded shot" with scenarios 
     expect read_file("out/matches.csv") == no_matches + "0001,09:00:08,1,Ann,A\r\n"
     expect retakes_in_a() == ["2,Bo,A,marked for a retake"]
   })
-}
-
-// Child n has card n. The first `size_of_a` are in class A, and the rest in B.
-fn numbered_roster(count: Size, size_of_a: Size) -> Text {
-  rows = List.filled_by(count, i => {
-    "{i + 1},Child {i + 1},{if i < size_of_a { "A" } else { "B" }}\n"
-  })
-
-  "card,name,class\n{rows.join("")}"
 }
 
 // Such as "0001 7", for a shot and its card.
@@ -895,7 +832,8 @@ fn log_changed_day(last_card: Int) {
 
 test "a clock that changes under a typed difference is warned of until another is typed"
     with scenarios {
-  with_day(numbered_roster(100, 50), "", "", () => {
+  children = numbered_roster(100, i => if i < 50 { "A" } else { "B" })
+  with_day(Sample { roster: children }, () => {
     var process = start_with_clocks_agreed()
     log_changed_day(50)
     process.type_text("pg")
@@ -922,24 +860,8 @@ test "a clock that changes under a typed difference is warned of until another i
   })
 }
 
-// The clocks agree, but only card 6's child is photographed promptly, so the estimate is 0:35.
-fn with_slow_photographer(scene: fn()) {
-  var scans = "", shots = ""
-  for i, time in [0, 65, 155, 230, 330, 398, 480, 590, 662, 757, 835, 940] {
-    first = time + if i == 5 { 6 } else { 40 }
-    scans.add("{days.second(time)} {i + 1}\n")
-    for n in 0..2 {
-      shots.add("{days.second(first + 3 * n)} {(2 * i + n + 1).zero_pad(4)}\n")
-    }
-  }
-
-  with_day(numbered_roster(12, 12), scans, shots, scene)
-}
-
-const two_shots_each = List.filled_by(24, i => "{(i + 1).zero_pad(4)} {i / 2 + 1}")
-
 test "with a slow photographer, g leaves a long sitting and the empty one after it" with scenarios {
-  with_slow_photographer(() => {
+  with_day(slow_photographer, () => {
     process = start_monitor()
     expect top_line(process).contains("Camera about 0:35 ahead")
     process.type_text("pg")
@@ -959,7 +881,7 @@ test "with a slow photographer, g leaves a long sitting and the empty one after 
 }
 
 test "typing a disputed difference again overrules the logs, until it's changed" with scenarios {
-  with_slow_photographer(() => {
+  with_day(slow_photographer, () => {
     first = start_monitor()
     first.type_text("c0\r")
     expect top_line(first).contains("Typed 0:00 ahead? Logs say 0:35 ahead")
@@ -985,7 +907,7 @@ test "typing a disputed difference again overrules the logs, until it's changed"
 }
 
 test "before the camera's log has arrived, g changes nothing and says why" with scenarios {
-  with_day(two_pairs, "09:00:00 1\n09:00:30 2\n09:01:00 8\n", "", () => {
+  with_day(Sample { scans: "09:00:00 1\n09:00:30 2\n09:01:00 8\n" }, () => {
     process = start_monitor()
     process.type_text("/ann\rg")
     expect shows(process, "the clocks are a guess")
@@ -1008,7 +930,7 @@ const folder_is_taken = "picture-day: another monitor is using that folder\n"
 
 // Ann is confirmed, and both lists have just been saved.
 fn with_saved_results(scene: fn(HostProcess)) {
-  with_day(two_pairs, "09:00:00 1\n", "09:00:08 0001\n", () => {
+  with_day(Sample { scans: "09:00:00 1\n", shots: "09:00:08 0001\n" }, () => {
     process = start_with_clocks_agreed()
     process.type_text("\x1b[H\rw")
     expect shows(process, "Saved 1 matched shot")

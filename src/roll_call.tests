@@ -1,12 +1,8 @@
 // The roll call, as the assistant uses it.
-import ./day { Day }
-import ./decisions { Decisions }
-import ./testing/days { empty_day, scans_at, small_day }
-import ./logs
 import ./results
-import ./roster
-import ./testing/session { Monitor }
-import ./sittings { Limits }
+import ./testing/days { empty_day, scans_at, small_day }
+import ./testing/samples { Sample, late_scan, leaving_class, missed_scan }
+import ./testing/session { Monitor, has_row, monitor_of }
 
 const up = "\x1b[A"
 const down = "\x1b[B"
@@ -14,48 +10,13 @@ const home = "\x1b[H"
 const end = "\x1b[F"
 const escape = "\x1b"
 
-// Whether a line of the screen has these words in a row, however they're spaced.
-fn has_row(screen: Str, words: Str) -> Bool {
-  screen.lines().any(line => line.words().list().join(" ").contains(words))
-}
-
 // The name of the child who's selected in the roll call.
 fn Monitor.called(self) -> Text? {
   if @state.dialog is some(:roll_call(child)) { child.name } else { none }
 }
 
-// Adds lines to the two logs, and returns the screen.
-fn Monitor.log(edit self, scans: Str, shots: Str) -> Text {
-  @state.update((edit today) => {
-    today.follow(
-      today.scans + logs.read_scans(scans).items,
-      today.shots + logs.read_shots(shots).items,
-    )
-  })
-
-  @press("")
-}
-
-// The typed difference is 0, and the first sitting is selected.
-fn two_classes(scans: Str, shots: Str, others: Str = "3,Chloé,A\n4,Dev,A\n5,Eli,A\n") -> Monitor {
-  rows = "card,name,class\n1,Ann,A\n2,Bo,A\n{others}8,Hal,B\n9,Ivy,B\n"
-  listed = roster.parse(rows) catch _ { panic("it's valid") }
-  var monitor = Monitor(Day.new(listed, Limits {}, Decisions.new()))
-  _ = monitor.log(scans, shots)
-  _ = monitor.press("c0\r{home}")
-  monitor
-}
-
-// Dev's scan was missed, so 0005 is in Chloé's sitting, and Eli is away. Ann's sitting is selected.
-fn missed_scan() -> Monitor {
-  two_classes(
-    "09:00:00 1\n09:00:30 2\n09:01:00 3\n09:03:00 8\n",
-    "09:00:08 0001\n09:00:11 0002\n09:00:38 0003\n09:01:08 0004\n09:01:17 0005\n09:03:08 0006\n",
-  )
-}
-
 test "the roll call gives each child's shots, pause and standing, and opens on the first unsettled" {
-  var monitor = missed_scan()
+  var monitor = monitor_of(missed_scan)
   before = monitor.press("p")
   for row in [
     "Ann 0 0:03 open", "Bo 0 – open", "Chloé 0 0:09 open", "Dev 0 – not seen", "Eli 0 – not seen",
@@ -82,7 +43,7 @@ test "it scrolls" {
 }
 
 test "it follows the logs, and keeps to its class and its child" {
-  var monitor = missed_scan()
+  var monitor = monitor_of(missed_scan)
   _ = monitor.press("{end}\t{up}p{end}")
   screen = monitor.log("09:04:00 5\n09:05:00 9\n", "09:04:08 0007\n09:04:12 0008\n")
   expect has_row(screen, "Eli 0 0:04 open") and monitor.called() == "Eli"
@@ -101,7 +62,7 @@ test "cards that aren't on the roster have a roll call, whose rows may come and 
 }
 
 test "b marks and unmarks an absence, r a retake, and u undoes them one at a time" {
-  var monitor = missed_scan()
+  var monitor = monitor_of(missed_scan)
   expect has_row(monitor.press("p{end}b"), "Eli 0 – absent")
   expect has_row(monitor.press("r"), "Eli 0 – retake")
   expect has_row(monitor.press("br"), "Eli 0 – not seen")
@@ -111,7 +72,7 @@ test "b marks and unmarks an absence, r a retake, and u undoes them one at a tim
 }
 
 test "b refuses a child who has a sitting, even one with no shots" {
-  var monitor = missed_scan()
+  var monitor = monitor_of(missed_scan)
   _ = monitor.press("p{end}{each("", "b")}")
   _ = monitor.log("09:04:00 5\n", "")
   before = copy monitor.state.today.decisions
@@ -120,7 +81,7 @@ test "b refuses a child who has a sitting, even one with no shots" {
 }
 
 test "a latecomer's scan overrides an absence at once, in the notice too" {
-  var monitor = missed_scan()
+  var monitor = monitor_of(missed_scan)
   expect monitor.press("p{end}b").contains("Eli is now marked absent.")
   screen = monitor.log("09:04:00 5\n", "")
   expect has_row(screen, "Eli 0 – open") and not screen.contains("marked absent")
@@ -135,7 +96,7 @@ test "u works in a roll call that has lost its last child" {
 }
 
 test "Enter on a child with no sitting goes to where their scan may have been missed" {
-  var monitor = missed_scan()
+  var monitor = monitor_of(missed_scan)
   screen = monitor.press("a{each("", down + down, "\t")}p\r")
   expect screen.contains("Chloé, A, card 3") and monitor.state.selected_shot()?.number == "0005"
   expect monitor.session.focused_name() == "sittings"
@@ -144,13 +105,13 @@ test "Enter on a child with no sitting goes to where their scan may have been mi
 }
 
 test "with nowhere to go, Enter stays and says so" {
-  var monitor = missed_scan()
+  var monitor = monitor_of(missed_scan)
   expect monitor.press("{end}p{down}\r").contains("Nowhere to go") and monitor.called() == "Ivy"
   expect monitor.state.today.decisions.shots.is_empty()
 }
 
 test "f refuses while anyone is unsettled, and gives their number and the first one's name" {
-  var monitor = missed_scan()
+  var monitor = monitor_of(missed_scan)
   expect monitor.press("pf").contains("5 unsettled, starting with Ann.")
   expect monitor.press("{escape}apf").contains("2 unsettled, starting with Dev.")
   expect monitor.state.today.decisions.sign_offs.is_empty()
@@ -158,7 +119,7 @@ test "f refuses while anyone is unsettled, and gives their number and the first 
 
 // Dev has his shot, Eli is absent, and A is signed off. The roll call is closed.
 fn signed_class() -> Monitor {
-  var monitor = missed_scan()
+  var monitor = monitor_of(missed_scan)
   _ = monitor.press("ap\rs\rpbf{escape}")
   monitor
 }
@@ -170,7 +131,7 @@ fn Monitor.retakes(self) -> List<Text> {
 fn Monitor.match_count(self) -> Int { results.matches(@state.today.decisions).size }
 
 test "once the missed scan is split off and Eli is absent, the class can be signed off" {
-  var monitor = missed_scan()
+  var monitor = monitor_of(missed_scan)
   expect monitor.press("ap\rs\rp{up}b").contains("Dev has a sitting")
   expect monitor.press("{down}b{escape}").contains("A: 0 to go")
   expect monitor.press("pf").contains("Roll call: A, signed")
@@ -225,7 +186,7 @@ test "so does a difference that brings another class's shot, and n goes to the f
 }
 
 test "a mark for a retake settles a child who has no sitting, and outranks an absence" {
-  var monitor = missed_scan()
+  var monitor = monitor_of(missed_scan)
   _ = monitor.press("apb{escape}{down}{down}s")
   expect monitor.state.dialog is some(:split(_, offered))
     and offered.value.map(child => child.name) == ["Eli", "Ivy", "Ann", "Bo", "Chloé", "Hal", "Dev"]
@@ -244,7 +205,7 @@ test "n opens the first class that needs a recheck" {
 }
 
 test "the roll call lists its keys, whole, at 80 columns" {
-  var monitor = missed_scan()
+  var monitor = monitor_of(missed_scan)
   screen = monitor.press("p")
   expect screen.contains(
     "│ b absent  r retake  f sign off  g good to go  enter show shots  u undo │"
@@ -259,7 +220,7 @@ test "/ finds a child in any class, and opens their roll call" {
     ("b {down}{down}", "Ivy", "B"),
     ("77", "Card 77", "Not on roster"),
   )
-  var monitor = missed_scan()
+  var monitor = monitor_of(missed_scan)
   _ = monitor.log("09:04:00 77\n", "")
   expect monitor.press("/{keys}\r").contains("Roll call: {class}") and monitor.called() == name
   expect monitor.press("{escape}p").contains("Roll call: {class}")
@@ -267,13 +228,13 @@ test "/ finds a child in any class, and opens their roll call" {
 }
 
 test "a search that finds nobody stays open" {
-  var monitor = missed_scan()
+  var monitor = monitor_of(missed_scan)
   expect monitor.press("/quux\r").contains("Find a child") and not monitor.session.has_quit()
   expect not monitor.press(escape).contains("Find a child")
 }
 
 test "? lists all the keys at 80 by 24" {
-  var monitor = missed_scan()
+  var monitor = monitor_of(missed_scan)
   screen = monitor.press("?")
   for row in [
     "↑ ↓ select", "p call the roll", "b in the roll call", "f in the roll call",
@@ -283,14 +244,6 @@ test "? lists all the keys at 80 by 24" {
   }
 
   expect not screen.contains("…")
-}
-
-// Hal, Ann and Bo are ready, Chloé has no shots, Dev is in the chair and Eli is away.
-fn leaving_class() -> Monitor {
-  two_classes(
-    "09:00:00 8\n09:01:00 1\n09:01:30 2\n09:02:30 3\n09:03:00 4\n",
-    "09:00:08 0001\n09:01:08 0002\n09:01:11 0003\n09:01:38 0004\n09:01:41 0005\n09:03:08 0006\n",
-  )
 }
 
 // These keys leave A's roll call open.
@@ -304,18 +257,18 @@ fn Monitor.matches(self) -> List<Text> {
 }
 
 test "g refuses while anyone is not seen, and gives their number and the first one's name" {
-  var monitor = leaving_class()
+  var monitor = monitor_of(leaving_class)
   before = copy monitor.state.today.decisions
   screen = monitor.press("/ann\rg")
   expect screen.contains("1 not seen, starting with Eli.") and screen.contains("1 to check")
   expect monitor.state.today.decisions == before and monitor.match_count() == 0
 
-  var other = missed_scan()
+  var other = monitor_of(missed_scan)
   expect other.press("pg").contains("2 not seen, starting with Dev.")
 }
 
 test "g confirms the open sittings, marks a child who has no shots and signs the class off" {
-  var monitor = leaving_class()
+  var monitor = monitor_of(leaving_class)
   screen = monitor.press("{eli_absent}g")
   for row in [
     "Confirmed 5 shots. Marked 1 child for a retake. A is signed off.",
@@ -341,7 +294,7 @@ test "g confirms the open sittings, marks a child who has no shots and signs the
 }
 
 test "a second g changes nothing, and one u takes back all of the first" {
-  var monitor = leaving_class()
+  var monitor = monitor_of(leaving_class)
   again = monitor.press("{eli_absent}gg")
   expect again.contains("A is already signed off.") and again.contains("Roll call: A, signed")
   undone = monitor.press("u")
@@ -357,7 +310,7 @@ test "a second g changes nothing, and one u takes back all of the first" {
 }
 
 test "g settles a recheck, and u then keeps the earlier sign-off and mark" {
-  var monitor = leaving_class()
+  var monitor = monitor_of(leaving_class)
   _ = monitor.press("{eli_absent}g")
   expect monitor.log("09:04:00 5\n", "09:04:08 0007\n").contains("Roll call: A, recheck")
   screen = monitor.press("g")
@@ -369,7 +322,7 @@ test "g settles a recheck, and u then keeps the earlier sign-off and mark" {
 }
 
 test "g's first two steps stand while a child is in the chair again" {
-  var monitor = leaving_class()
+  var monitor = monitor_of(leaving_class)
   _ = monitor.log("09:04:00 1\n", "")
   screen = monitor.press("{eli_absent}g")
   expect screen.contains("Confirmed 5 shots. Marked 1 child for a retake.")
@@ -384,14 +337,14 @@ test "g's first two steps stand while a child is in the chair again" {
 }
 
 test "a g that can do no more leaves nothing to undo" {
-  var monitor = leaving_class()
+  var monitor = monitor_of(leaving_class)
   _ = monitor.log("09:04:00 1\n", "")
   expect monitor.press("{eli_absent}gg").contains("Confirmed 0 shots. Marked 0 children")
   expect has_row(monitor.press("u"), "Eli 0 – absent") and monitor.match_count() == 0
 }
 
 test "g leaves a shot that waits, and doesn't mark a child who has only that" {
-  var monitor = leaving_class()
+  var monitor = monitor_of(leaving_class)
   _ = monitor.log("", "09:01:28 0007\n09:02:31 0008\n")
   screen = monitor.press("{eli_absent}g")
   expect screen.contains("Confirmed 5 shots. Marked 0 children")
@@ -401,7 +354,7 @@ test "g leaves a shot that waits, and doesn't mark a child who has only that" {
 }
 
 test "on a guess, g confirms nothing and marks nobody, even in a sitting that's long or in the chair" {
-  var monitor = leaving_class()
+  var monitor = monitor_of(leaving_class)
   _ = monitor.log("", "09:01:23 0007\n")
   expect monitor.press("c\r").contains("Only a guess")
   states = monitor.state.today.sittings.map(sitting => sitting.state)
@@ -415,7 +368,7 @@ test "on a guess, g confirms nothing and marks nobody, even in a sitting that's 
 }
 
 test "on a guess, g still signs off a class that's already settled" {
-  var monitor = two_classes("09:00:00 1\n09:00:30 2\n", "09:00:08 0001\n", others: "")
+  var monitor = monitor_of(Sample { scans: "09:00:00 1\n09:00:30 2\n", shots: "09:00:08 0001\n" })
   expect monitor.press("\r{down}rc\r").contains("Only a guess")
   expect monitor.press("pg").contains("Roll call: A, signed")
 }
@@ -429,17 +382,8 @@ test "g finishes the cards that aren't on the roster, and does nothing outside t
     and monitor.state.today.decisions.retakes.keys() == ["8"]
 }
 
-// Bo's card was scanned after his two shots, so they're in Ann's sitting.
-fn late_scan() -> Monitor {
-  two_classes(
-    "09:00:00 1\n09:00:48 2\n",
-    "09:00:08 0001\n09:00:38 0002\n09:00:41 0003\n",
-    others: "",
-  )
-}
-
 test "g leaves both children of a late scan, until either is settled" {
-  var monitor = late_scan()
+  var monitor = monitor_of(late_scan)
   before = copy monitor.state.today.decisions
   expect monitor.press("pg").contains("2 unsettled, starting with Ann.")
   expect monitor.state.today.decisions == before
@@ -454,7 +398,7 @@ test "g leaves both children of a late scan, until either is settled" {
 }
 
 test "g leaves just the pair, and does the rest" {
-  var monitor = leaving_class()
+  var monitor = monitor_of(leaving_class)
   _ = monitor.log("", "09:02:00 0007\n")
   screen = monitor.press("{eli_absent}g")
   expect screen.contains("Marked 0 children") and screen.contains("2 unsettled, starting with Bo.")
@@ -462,11 +406,11 @@ test "g leaves just the pair, and does the rest" {
 }
 
 test "there's no pair if the child has a discarded shot, or a shot in another sitting" {
-  var discarded = late_scan()
+  var discarded = monitor_of(late_scan)
   _ = discarded.log("", "09:00:56 0004\n")
   expect discarded.press("{down}xpg").contains("Confirmed 3 shots. Marked 1 child")
 
-  var returned = late_scan()
+  var returned = monitor_of(late_scan)
   _ = returned.log("09:01:00 8\n09:01:30 2\n", "09:01:38 0004\n")
   expect returned.press("pg").contains("Confirmed 4 shots. Marked 0 children")
 }

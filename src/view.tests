@@ -1,12 +1,8 @@
 import ./testing/days { follow_simulated, scans_at, second, shots_at, simulate_day, small_day }
 import ./logs { Scan }
-import ./testing/session { Monitor }
+import ./testing/session { Monitor, has_row }
 
 const up = "\x1b[A"
-
-fn has_line(screen: Str, parts: [Str]) -> Bool {
-  screen.lines().any(line => parts.all(part => line.contains(part)))
-}
 
 // Ann is ready, Ben has no shots, and Di's sitting holds Cy's shots too.
 fn troubled_day() -> Day {
@@ -16,10 +12,10 @@ fn troubled_day() -> Day {
 test "the screen shows each class's progress, who's missing, and the flags" {
   var monitor = Monitor(troubled_day())
   screen = monitor.press(up + up)
-  expect has_line(screen, ["Camera 0:00 ahead, set by hand", "2 to check"])
-  expect has_line(screen, ["1A", "!1", "▒▒····", "1/3"]) and screen.contains("1A: 2 to go")
-  expect has_line(screen, ["09:00", "Ben", "1A", "! no shots"])
-  expect has_line(screen, ["09:01", "Di", "2B", "4", "! long"])
+  expect has_row(screen, "Camera 0:00 ahead, set by hand 2 to check")
+  expect has_row(screen, "1A !1 ▒▒···· 1/3") and screen.contains("1A: 2 to go")
+  expect has_row(screen, "09:00 Ben 1A 0 ! no shots")
+  expect has_row(screen, "09:01 Di 2B 4 ! long")
 }
 
 test "the header says when the clock is only a guess" {
@@ -70,14 +66,14 @@ test "whatever is typed, the top line warns and a holds back just if the logs ar
     typed = daytime.shorter_way(estimate.camera_ahead + 1000 * slip)
     var monitor = Monitor(today)
     screen = monitor.press("c{typed / 1000}\r")
-    shows_both = has_line(screen, ["Typed {difference(typed)}", difference(estimate.camera_ahead)])
-    expect shows_both == (slip.abs() > 10)
     if slip.abs() > 10 {
+      found = difference(estimate.camera_ahead)
+      expect screen.contains("Typed {difference(typed)}? Logs say {found}")
       expect monitor.state.today.sittings.all(sitting => sitting.state is not :ready)
       _ = monitor.press("a\t{up}a")
       expect monitor.state.today.decisions.shots.is_empty()
     } else {
-      expect monitor.state.today.is_clock_sure()
+      expect monitor.state.today.is_clock_sure() and not screen.contains("Typed")
     }
   }
 }
@@ -108,7 +104,7 @@ test "the warning is whole at 80 columns, with the longest differences and a tho
   found = today.estimate?.camera_ahead else panic("both logs have lines")
   var monitor = Monitor(today)
   expect today.sittings.count(sitting => sitting.state.is_flagged) >= 1000
-  expect has_line(monitor.press(""), ["Typed 11:59:59 behind? Logs say {difference(found)}"])
+  expect has_row(monitor.press(""), "Typed 11:59:59 behind? Logs say {difference(found)}")
 }
 
 test "while the logs disagree, the typed difference is a guess that Enter can confirm" {
@@ -152,7 +148,7 @@ test "n goes around the flags, and stops at the shot to look at" {
   var monitor = Monitor(troubled_day())
   expect monitor.press("n").contains("No shots follow this card")
   screen = monitor.press("n")
-  expect has_line(screen, ["s68", "s71", "┆ s95"]) and has_line(screen, ["+0:08", "+0:35"])
+  expect has_row(screen, "s68 s71 ┆ s95") and has_row(screen, "+0:08 +0:11 ┆ +0:35")
   expect monitor.state.shot == 2
   expect monitor.press("n").contains("Ben, 1A, card 2")
 }
@@ -161,7 +157,7 @@ test "Enter confirms a sitting, o reopens it, and u undoes either" {
   var monitor = Monitor(small_day([(0, "1")], [8, 11]))
   expect monitor.press("\rn").contains("Nothing needs checking")
     and monitor.owner("s8") == "undecided"
-  expect has_line(monitor.press("{up}\r"), ["s8✓", "s11✓"]) and monitor.owner("s8") == "Ann"
+  expect has_row(monitor.press("{up}\r"), "s8✓ s11✓") and monitor.owner("s8") == "Ann"
   expect monitor.press("o").contains("ready") and monitor.owner("s8") == "undecided"
   expect monitor.press("u").contains("Undone") and monitor.owner("s8") == "Ann"
   expect monitor.press("uu").contains("nothing to undo") and monitor.owner("s8") == "undecided"
@@ -193,7 +189,7 @@ test "test shots are discarded one after another" {
 test "r marks a child for a retake, which settles a card with no shots" {
   var monitor = Monitor(troubled_day())
   screen = monitor.press("nr")
-  expect has_line(screen, ["Ben", "retake"]) and screen.contains("1 to check")
+  expect has_row(screen, "Ben 1A 0 ↻ retake") and screen.contains("1 to check")
   expect monitor.press("r").contains("2 to check")
 }
 
@@ -207,8 +203,8 @@ test "a acts on the class that's selected, and not on a guess" {
 
 test "the strip scrolls to the selected shot" {
   var monitor = Monitor(small_day([(0, "1")], List.filled_by(30, i => 10 + i)))
-  expect has_line(monitor.press(up), ["s10", "›"])
-  expect has_line(monitor.press("\x1b[C".repeat(40)), ["‹", "s39"])
+  expect has_row(monitor.press(up), "s10 s11 s12 s13 s14 s15 s16 s17 ›")
+  expect has_row(monitor.press("\x1b[C".repeat(40)), "‹ s32 s33 s34 s35 s36 s37 s38 s39")
 }
 
 test "a split offers classmates without shots first" {
@@ -216,7 +212,7 @@ test "a split offers classmates without shots first" {
   expect monitor.press("ns").contains("Who is in shot s35")
   screen = monitor.press("\r")
   expect screen.contains("Split off 2 shots for Cy")
-    and has_line(screen, ["split", "Cy", "confirmed"])
+    and has_row(screen, "split Cy 1A 2 ✓ confirmed")
   expect monitor.owner("s38") == "Cy" and monitor.owner("s11") == "undecided"
 }
 
@@ -248,7 +244,7 @@ test "[ and ] say so if they remove a split, and only then" {
   (key, name) = each(("[", "Ann"), ("]", "Ben"))
   var monitor = Monitor(small_day([(0, "1"), (90, "2")], [8, 35, 38, 98]))
   first = monitor.press("ns\r\x1b[B{key}")
-  expect has_line(first, ["split", "Cy"]) and not first.contains("removed")
+  expect has_row(first, "split Cy") and not first.contains("removed")
   expect not monitor.press("k").contains("removed")
   last = monitor.press(each("", "x") + key)
   expect last.contains("Shot s38 is confirmed for {name}.")
@@ -257,7 +253,7 @@ test "[ and ] say so if they remove a split, and only then" {
 
 test "o and u still remove a split whose shots are discarded" {
   var monitor = Monitor(small_day([(0, "1"), (90, "2")], [8, 35, 98]))
-  expect has_line(monitor.press("ns\r\x1b[Bx"), ["split", "Cy", "! no shots"])
+  expect has_row(monitor.press("ns\r\x1b[Bx"), "split Cy 1A 0 ! no shots")
   _ = monitor.press(each("o", "uu"))
   expect monitor.state.today.sittings.size == 2 and monitor.owner("s35") == "undecided"
 }
@@ -273,14 +269,14 @@ test "the clock difference can be typed in, and handed back to the estimate" {
   var monitor = Monitor(small_day([(0, "1"), (30, "2")], [508, 538]))
   expect monitor.press("c8:2\r").contains("That isn't a difference")
   screen = monitor.press("0\r")
-  expect screen.contains("Camera 8:20 ahead, set by hand") and has_line(screen, ["Ben", "ready"])
+  expect screen.contains("Camera 8:20 ahead, set by hand") and has_row(screen, "Ben 1A 1 · ready")
   expect monitor.press("c\r").contains("Only a guess")
 }
 
 test "the keys and the logs' problems can be listed" {
   var monitor = Monitor(troubled_day())
   monitor.state.log_problems = ["First problem", "Second problem"]
-  expect has_line(monitor.press(""), ["Second problem", "l lists 2"])
+  expect has_row(monitor.press(""), "Second problem l lists 2")
   expect monitor.press("l").contains("First problem")
   expect monitor.press("\x1b?").contains("split the sitting at the shot")
 }

@@ -4,7 +4,7 @@ import time { TimeOfDay }
 import /src/day { Day }
 import /src/decisions { Decisions, Trust }
 import /src/logs { Scan, Shot }
-import /src/roster
+import /src/roster { Roster }
 import /src/sittings { Limits }
 
 pub fn at(text: Str) -> TimeOfDay { TimeOfDay.parse(text) else panic("that isn't a time") }
@@ -97,6 +97,10 @@ pub fn simulate_day(
 
 pub const small_roster = "card,name,class\n1,Ann,1A\n2,Ben,1A\n3,Cy,1A\n4,Di,2B\n"
 
+pub fn valid_roster(text: Str) -> Roster {
+  roster.parse(text) catch _ { panic("it's valid") }
+}
+
 pub fn scans_at(cards: [(Int, Str)]) -> List<Scan> {
   cards.map(((seconds, card)) => Scan { at: second(seconds), card })
 }
@@ -110,16 +114,21 @@ pub fn shots_at(times: [Int]) -> List<Shot> {
 pub fn small_day(cards: [(Int, Str)], shots: [Int]) -> Day {
   var known = Decisions.new()
   _ = known.apply(:set_clock(0, Trust {}))
-  var today = Day.new(roster.parse(small_roster) catch _ { panic("it's valid") }, Limits {}, known)
+  var today = Day.new(valid_roster(small_roster), Limits {}, known)
   today.follow(scans_at(cards), shots_at(shots))
   today.free_chair()
   today
 }
 
+// Child n has card n. `class_at` gives the class at each position on the roster, from 0.
+pub fn numbered_roster(children: Int, class_at: fn(Int) -> Text) -> Text {
+  rows = List.filled_by(children, i => "{i + 1},Child {i + 1},{class_at(i)}\n")
+  "card,name,class\n{rows.join("")}"
+}
+
 // The start of a made-up day, whose children are in classes of 25.
 pub fn empty_day(children: Int, limits: Limits = Limits {}) -> Day {
-  rows = List.filled_by(children, i => "{i + 1},Child {i + 1},Class {i / 25 + 1}\n")
-  listed = roster.parse("card,name,class\n{rows.join("")}") catch _ { panic("it's valid") }
+  listed = valid_roster(numbered_roster(children, i => "Class {i / 25 + 1}"))
   Day.new(listed, limits, Decisions.new())
 }
 

@@ -2,7 +2,12 @@
 import extra/term_ui as ui
 import /src/app { App }
 import /src/day { Day }
+import /src/decisions { Decisions }
+import /src/logs
+import /src/sittings { Limits }
 import /src/view
+import ./days { valid_roster }
+import ./samples { Sample }
 
 pub data Monitor { state: App, session: ui.Session }
 
@@ -12,8 +17,33 @@ pub fn Monitor.new(take today: Day) -> Monitor {
   monitor
 }
 
+// A monitor of the sample, with 0 as the typed difference and the first sitting selected.
+pub fn monitor_of(sample: Sample) -> Monitor {
+  var monitor = Monitor(Day.new(valid_roster(sample.roster), Limits {}, Decisions.new()))
+  _ = monitor.log(sample.scans, sample.shots)
+  _ = monitor.press("c0\r\x1b[H")
+  monitor
+}
+
 // Types the keys, and returns the text on the screen.
 pub fn Monitor.press(edit self, keys: Str) -> Text {
   @session.send_keys(keys, uses_alt: false)
   @session.render((edit provider) => with ui.View = edit provider { view.show(edit @state) }).text()
+}
+
+// Adds lines to the two logs, and returns the screen.
+pub fn Monitor.log(edit self, scans: Str, shots: Str) -> Text {
+  @state.update((edit today) => {
+    today.follow(
+      today.scans + logs.read_scans(scans).items,
+      today.shots + logs.read_shots(shots).items,
+    )
+  })
+
+  @press("")
+}
+
+// Whether a line of the screen has these words in a row, however they're spaced.
+pub fn has_row(screen: Str, words: Str) -> Bool {
+  screen.lines().any(line => line.words().list().join(" ").contains(words))
 }
