@@ -6,6 +6,12 @@ import server/scenarios {
 }
 import ./decisions { Decisions }
 import ./testing/days { numbered_roster }
+import ./testing/keys {
+  absent, call_roll, clear_difference, confirm, confirm_ready, ctrl_c, discard, down, end, enter,
+  escape, find, give_to_next, give_to_previous, good_to_go, home, keep, list_keys, list_problems,
+  next_flag, open_clock, open_search, open_split, reopen, retake, right, save, save_and_quit,
+  show_shots, sign_off, split_for, split_for_likeliest, tab, type_difference, undo,
+}
 import ./testing/samples {
   Sample, demo, leaving_class, missed_scan, slow_photographer, two_shots_each, two_sittings,
 }
@@ -45,7 +51,7 @@ fn append(path: Str, text: Str) {
 }
 
 fn quit(process: HostProcess) {
-  process.type_text("q")
+  process.type_text(save_and_quit)
   expect process.wait_for_exit(2s) == 0
 }
 
@@ -126,7 +132,7 @@ test "the options change what's flagged" with scenarios {
 test "Ctrl-C isn't a success" with scenarios {
   with_day(two_sittings, () => {
     process = start_monitor()
-    process.type_text("\x03")
+    process.type_text(ctrl_c)
     expect process.wait_for_exit(2s) == 130
   })
 }
@@ -145,7 +151,7 @@ test "it says why it can't start" with scenarios {
 
 // Selects Ann, who is the first, and confirms her shots.
 fn confirm_ann(process: HostProcess) {
-  process.type_text("\x1b[H\r")
+  process.type_text(home + confirm)
   expect shows(process, "Confirmed 2 shots for Ann")
 }
 
@@ -156,10 +162,10 @@ test "w saves both lists, and so does quitting" with scenarios {
   with_day(two_sittings, () => {
     process = start_monitor()
     confirm_ann(process)
-    process.type_text("w")
+    process.type_text(save)
     expect shows(process, "Saved 2 matched shots and 3 retakes (1 just not confirmed)")
     expect read_file("out/matches.csv") == anns_matches
-    process.type_text("r")
+    process.type_text(retake)
     quit(process)
     expect read_file("out/retakes.csv") is some(text)
       and text.contains("1,Ann,1A,marked for a retake")
@@ -188,7 +194,7 @@ test "Ctrl-C or a signal saves both lists, with a decision that was just made" w
     process = start_monitor()
     confirm_ann(process)
     match each("ctrl-c", "term", "hup") {
-      "ctrl-c" => process.type_text("\x03")
+      "ctrl-c" => process.type_text(ctrl_c)
       "term" => process.signal(:term)
       else => process.signal(:hup)
     }
@@ -202,7 +208,8 @@ test "Ctrl-C or a signal saves both lists, with a decision that was just made" w
 test "decisions are saved while a dialog is open" with scenarios {
   with_day(two_sittings, () => {
     process = start_monitor()
-    process.type_text("\x1b[H\r{each("s", "c", "l", "?", "p", "/")}")
+    open_dialog = each(open_split, open_clock, list_problems, list_keys, call_roll, open_search)
+    process.type_text(home + confirm + open_dialog)
     wait(500ms)
     expect shows(process, "close")
     process.signal(:kill)
@@ -221,7 +228,7 @@ test "whatever fails during a save, the earlier decisions are kept" with scenari
 
     simulate(() => {
       process = start_command(arguments, has_terminal: true)
-      process.type_text("\x1b[Hrw")
+      process.type_text(home + retake + save)
       wait(1s)
       process.signal(:kill)
       _ = process.wait_for_exit(1m)
@@ -237,7 +244,7 @@ test "a full disk is shown, and the save is tried until it works" with scenarios
     process = start_monitor()
     set_disk_fault(:full)
     confirm_ann(process)
-    process.type_text("w")
+    process.type_text(save)
     expect shows(process, "NOT SAVED")
     set_disk_fault(:ok)
     expect shows(process, "Saved 2") and not screen(process).contains("NOT SAVED")
@@ -251,7 +258,7 @@ test "decisions that can't be saved at the end are printed" with scenarios {
     process = start_monitor()
     set_disk_fault(:full)
     confirm_ann(process)
-    process.type_text("q")
+    process.type_text(save_and_quit)
     expect process.wait_for_exit(2s) == 1
     expect process.terminal_output().contains(`{"at":"09:05:09","number":"0002"}`)
   })
@@ -295,7 +302,7 @@ test "whichever result is lost, and whenever, the next run doesn't wipe the matc
     (is_running, is_emptied) = (each(true, false), each(true, false))
     first = start_monitor()
     confirm_ann(first)
-    first.type_text("w")
+    first.type_text(save)
     expect shows(first, "Saved 2")
     if not is_running { quit(first) }
     if is_emptied { write_file("out/{name}", "") } else { remove_file("out/{name}") }
@@ -328,10 +335,10 @@ test "a shot that an undo leaves out again is reported" with scenarios {
   with_day(two_sittings, () => {
     process = start_monitor()
     confirm_ann(process)
-    process.type_text("o")
+    process.type_text(reopen)
     write_file("shots.log", "09:05:06 0001\n09:05:53 0002\n")
     wait(500ms)
-    process.type_text("u")
+    process.type_text(undo)
     expect shows(process, "l lists 2")
     quit(process)
   })
@@ -346,10 +353,10 @@ test "after any keys, the problems are those that a fresh start would find" with
   with_day(two_sittings, () => {
     process = start_monitor()
     confirm_ann(process)
-    process.type_text(each("", "o"))
+    process.type_text(each("", reopen))
     write_file("shots.log", each("09:05:06 0001\n", "09:05:06 0001\n09:05:53 0002\n"))
     wait(500ms)
-    process.type_text(each("o", "u", "ou", "x"))
+    process.type_text(each(reopen, undo, reopen + undo, discard))
     problems = problems_shown(process)
     quit(process)
     expect problems_shown(start_monitor()) == problems
@@ -359,7 +366,7 @@ test "after any keys, the problems are those that a fresh start would find" with
 // A key that came straight after Escape would be read as Alt and that key.
 fn leave_roll_call(process: HostProcess) {
   expect shows(process, "Roll call")
-  process.type_text("\x1b")
+  process.type_text(escape)
   expect becomes_true(2s, () => not screen(process).contains("Roll call"))
 }
 
@@ -367,10 +374,13 @@ test "the demo goes as README.md says" with scenarios {
   with_day(demo, () => {
     process = start_monitor()
     expect shows(process, "Camera about 3:08 ahead") and shows(process, "4 to check")
-    process.type_text("nra" + "pbf")
+    process.type_text(next_flag + retake + confirm_ready)
+    process.type_text(call_roll + absent + sign_off)
     leave_roll_call(process)
     expect shows_row(process, "1A signed 8/10")
-    process.type_text("ns\r" + "nkn[a" + "w")
+    process.type_text(next_flag + split_for_likeliest)
+    process.type_text(next_flag + keep + next_flag + give_to_previous + confirm_ready)
+    process.type_text(save)
     expect shows(process, "0 to check") and shows(process, "Saved 48 matched shots and 12 retakes")
     expect read_file("out/retakes.csv") is some(text) and text.contains("Hugo Silva,1A,absent")
     quit(process)
@@ -387,23 +397,23 @@ const no_matches = "shot,camera_time,card,name,class\r\n"
 test "a difference with the wrong sign is warned of, and a confirms nothing" with scenarios {
   with_day(demo, () => {
     first = start_monitor()
-    first.type_text("c-3:08\r")
+    first.type_text(type_difference("-3:08"))
     expect top_line(first).contains("Typed 3:08 behind? Logs say 3:08 ahead")
-    for end in ["\x1b[F", "\x1b[H"] {
-      first.type_text(end)
+    for key in [end, home] {
+      first.type_text(key)
       wait(500ms)
       expect not screen(first).contains("· ready")
     }
 
-    first.type_text("\t" + "a\x1b[B".repeat(3))
+    first.type_text(tab + (confirm_ready + down).repeat(3))
     expect shows(first, "The logs disagree with the typed difference")
-    first.type_text("w")
+    first.type_text(save)
     expect shows(first, "Saved 0") and read_file("out/matches.csv") == no_matches
     quit(first)
 
     second = start_monitor()
     expect top_line(second).contains("Typed 3:08 behind? Logs say 3:08 ahead")
-    second.type_text("c\r")
+    second.type_text(clear_difference)
     expect top_line(second).contains("Camera about 3:08 ahead")
     quit(second)
   })
@@ -413,7 +423,7 @@ test "a typed difference may be 10 seconds from the estimate, and no more" with 
   with_day(demo, () => {
     (typed, is_trusted) = each(("3:18", true), ("2:58", true), ("3:19", false), ("2:57", false))
     process = start_monitor()
-    process.type_text("c{typed}\r")
+    process.type_text(type_difference(typed))
     expect top_line(process).contains(
       if is_trusted {
         "Camera {typed} ahead, set by hand"
@@ -436,12 +446,12 @@ test "the warning comes when the logs grow sure, and confirmed shots stay" with 
     keep_first_lines("scans.log", 3)
     keep_first_lines("shots.log", 10)
     process = start_monitor()
-    process.type_text("c3:08\raw")
+    process.type_text(type_difference("3:08") + confirm_ready + save)
     expect shows(process, "Saved 6 matched shots")
     matches = read_file("out/matches.csv") else panic("it was saved")
     expect matches.count("Amara") == 4 and matches.count("Ben") == 2
 
-    process.type_text("c-3:08\r")
+    process.type_text(type_difference("-3:08"))
     expect top_line(process).contains("Camera 3:08 behind, set by hand")
     write_file("scans.log", demo.scans)
     write_file("shots.log", demo.shots)
@@ -456,7 +466,7 @@ test "the split dialog finds a name without its accents, and keeps them" with sc
     (typed, name) =
       each(("garcia", "Mateo García"), ("GARCÍA", "Mateo García"), ("zoe", "Zoë Bakker"))
     process = start_monitor()
-    process.type_text("\x1b[Hs{typed}\r")
+    process.type_text(home + split_for(typed))
     expect shows(process, "Split off 4 shots for {name}.")
     quit(process)
     expect read_file("out/matches.csv") is some(text) and text.count(name) == 4
@@ -472,34 +482,34 @@ test "it won't start with the scans as both logs" with scenarios {
   })
 }
 
-table Keys      | text: Str {
-  confirm       | "n\r"
-  confirm_class | "na"
-  give          | "n]"
-  discard       | "nx"
-  split         | "ns\r"
-  retake        | "nr"
-  reopen        | "\x1b[Ho"
-  absent        | "/yusuf\rb\x1b"
-  sign_off      | "/patel\rr\ra/hugo\rbf\x1b"
-  finish        | "/hugo\rbg\x1b"
-  undo          | "u"
-  set_clock     | "c3:01\r"
-  clear_clock   | "c\r"
+table Action    | keys: Str {
+  confirm       | next_flag + confirm
+  confirm_class | next_flag + confirm_ready
+  give          | next_flag + give_to_next
+  discard       | next_flag + discard
+  split         | next_flag + split_for_likeliest
+  retake        | next_flag + retake
+  reopen        | home + reopen
+  absent        | find("yusuf") + absent + escape
+  sign_off      | find("patel") + retake + show_shots + confirm_ready + find("hugo") + absent + sign_off + escape
+  finish        | find("hugo") + absent + good_to_go + escape
+  undo          | undo
+  set_clock     | type_difference("3:01")
+  clear_clock   | clear_difference
 }
 
-type FewKeys = List<Keys> where it.size <= 8
+type FewActions = List<Action> where it.size <= 8
 
 // Two monitors get the same keys, and one quits properly. The other has to end up with the same.
-test "whatever was decided is there after a crash" (presses: FewKeys, is_power_cut: Bool)
+test "whatever was decided is there after a crash" (actions: FewActions, is_power_cut: Bool)
     with scenarios {
   set_time_limit(120s)
   with_day(demo, () => {
     crashing = start_monitor()
     steady = start_command("roster.csv scans.log shots.log steady", has_terminal: true)
     expect shows(steady, "Picture Day")
-    for keys in presses {
-      for process in [crashing, steady] { process.type_text(keys.text) }
+    for action in actions {
+      for process in [crashing, steady] { process.type_text(action.keys) }
       wait(200ms)
     }
 
@@ -535,7 +545,7 @@ const new_memory_card = Sample {
 
 fn start_with_clocks_agreed() -> HostProcess {
   process = start_monitor()
-  process.type_text("c0\r")
+  process.type_text(type_difference("0"))
   expect shows(process, "set by hand")
   process
 }
@@ -550,9 +560,9 @@ test "after a new memory card, shots with the same numbers are matched" with sce
     append("shots.log", repeated_shots)
     expect shows_row(process, "Chloé A 2 · ready")
     expect shows(process, "l lists 1") and shows(process, "numbers repeat from 09:10:08")
-    process.type_text("a")
+    process.type_text(confirm_ready)
     expect shows(process, "Confirmed 5 shots")
-    process.type_text("w")
+    process.type_text(save)
     expect shows(process, "Saved 5 matched shots and 1 retake.")
     expect shows(process, "tell those photos apart by camera time.")
     expect read_file("out/matches.csv")
@@ -567,15 +577,15 @@ test "shots that share a number are decided, undone and saved apart" with scenar
   with_day(new_memory_card, () => {
     append("shots.log", repeated_shots)
     first = start_with_clocks_agreed()
-    first.type_text("a\x1b[H\x1b[B\x1b[Bx")
+    first.type_text(confirm_ready + home + down + down + discard)
     expect shows_row(first, "0001✗ 0002✓") and shows_row(first, "Ann A 2 ✓ confirmed")
-    first.type_text("\x1b[Ho")
+    first.type_text(home + reopen)
     expect shows_row(first, "Ann A 2 · ready") and shows_row(first, "Chloé A 1 ✓ confirmed")
-    first.type_text("u")
+    first.type_text(undo)
     quit(first)
 
     second = start_monitor()
-    second.type_text("\x1b[H\x1b[B\x1b[B")
+    second.type_text(home + down + down)
     expect shows_row(second, "0001✗ 0002✓")
     quit(second)
     expect read_file("out/matches.csv") == first_matches + "0002,09:10:11,3,Chloé,A\r\n"
@@ -597,13 +607,13 @@ test "within 60 seconds, a number is the same photo logged twice" with scenarios
 test "a number is skipped while the log has lost the line that was decided" with scenarios {
   with_day(new_memory_card, () => {
     process = start_with_clocks_agreed()
-    process.type_text("a")
+    process.type_text(confirm_ready)
     expect shows(process, "Confirmed 3 shots")
     write_file("shots.log", "09:10:08 0001\n")
     expect shows(process, "l lists 2") and shows_row(process, "Chloé A 0 ! no shots")
-    process.type_text("wl")
+    process.type_text(save + list_problems)
     expect shows(process, "skipped 0001 at 09:10:08")
-    process.type_text("\x1b")
+    process.type_text(escape)
     expect shows(process, "Saved 3") and not screen(process).contains("camera time")
     expect read_file("out/matches.csv") == first_matches
     write_file("shots.log", first_shots + "09:10:08 0001\n")
@@ -617,7 +627,7 @@ test "the entry for repeated numbers doesn't hide a damaged line" with scenarios
     append("shots.log", repeated_shots + "oops\n")
     process = start_monitor()
     expect shows(process, "Shots, line 6: skipped") and shows(process, "l lists 2")
-    process.type_text("l")
+    process.type_text(list_problems)
     expect shows(process, "numbers repeat from 09:10:08")
   })
 }
@@ -625,11 +635,11 @@ test "the entry for repeated numbers doesn't hide a damaged line" with scenarios
 test "on the demo, a search for Mateo leads to his shots in Lena's sitting" with scenarios {
   with_day(demo, () => {
     process = start_monitor()
-    process.type_text("/garcia\r")
+    process.type_text(find("garcia"))
     expect shows(process, "Roll call: 1B") and shows_row(process, "Mateo García 0 – not seen")
-    process.type_text("\r")
+    process.type_text(confirm)
     expect shows(process, "Lena Novak, 1B, card 1012")
-    process.type_text("s")
+    process.type_text(open_split)
     expect shows(process, "Who is in shot 0439")
   })
 }
@@ -637,7 +647,16 @@ test "on the demo, a search for Mateo leads to his shots in Lena's sitting" with
 // Splits off Dev's shot, marks Eli absent and signs A off. The roll call is still open.
 fn start_and_sign_off() -> HostProcess {
   process = start_with_clocks_agreed()
-  process.type_text("\x1b[Hap\rs\rpbf")
+  process.type_text(
+    home
+      + confirm_ready
+      + call_roll
+      + show_shots
+      + split_for_likeliest
+      + call_roll
+      + absent
+      + sign_off
+  )
   expect shows(process, "Roll call: A, signed")
   process
 }
@@ -650,9 +669,9 @@ test "an absence and a sign-off outlast a kill or a power cut" with scenarios {
     wait(1s)
     second = start_monitor()
     expect shows_row(second, "A signed 4/5")
-    second.type_text("/eli\r")
+    second.type_text(find("eli"))
     expect shows_row(second, "Eli 0 – absent")
-    second.type_text("b")
+    second.type_text(absent)
     expect shows(second, "Roll call: A, recheck")
   })
 }
@@ -662,7 +681,7 @@ test "a latecomer needs a recheck with no key pressed, and isn't saved as absent
     process = start_and_sign_off()
     leave_roll_call(process)
     expect shows_row(process, "A signed 4/5")
-    process.type_text("w")
+    process.type_text(save)
     expect shows(process, "Saved 5 matched shots")
     expect read_file("out/retakes.csv")
       == "\u{feff}card,name,class,reason\r\n"
@@ -671,12 +690,12 @@ test "a latecomer needs a recheck with no key pressed, and isn't saved as absent
     append("scans.log", "09:04:00 5\n")
     append("shots.log", "09:04:08 0007\n")
     expect shows_row(process, "A recheck 5/5") and shows(process, "1 to check")
-    process.type_text("w")
+    process.type_text(save)
     expect shows(process, "(2 just not confirmed)")
     expect read_file("out/retakes.csv") is some(text)
       and text.contains("5,Eli,A,shots not confirmed")
 
-    process.type_text("n\r\rw")
+    process.type_text(next_flag + confirm + confirm + save)
     expect shows(process, "Saved 6 matched shots") and shows(process, "0 to check")
     expect shows_row(process, "A signed 5/5")
     expect read_file("out/retakes.csv") is some(later) and not later.contains("Eli")
@@ -707,15 +726,15 @@ test "earlier results keep their matches and marks, with no absence or sign-off"
 test "w saves nothing from a g that was refused, and all from one that wasn't" with scenarios {
   with_day(leaving_class, () => {
     process = start_with_clocks_agreed()
-    process.type_text("/eli\rg")
+    process.type_text(find("eli") + good_to_go)
     expect shows(process, "1 not seen, starting with Eli.")
     leave_roll_call(process)
-    process.type_text("w")
+    process.type_text(save)
     expect shows(process, "Saved 0") and read_file("out/matches.csv") == no_matches
 
-    process.type_text("/eli\rbg")
+    process.type_text(find("eli") + absent + good_to_go)
     leave_roll_call(process)
-    process.type_text("w")
+    process.type_text(save)
     expect shows(process, "Saved 5") and shows_row(process, "A signed 3/5")
     expect read_file("out/matches.csv")
       == no_matches
@@ -730,7 +749,9 @@ test "w saves nothing from a g that was refused, and all from one that wasn't" w
 test "g leaves discarded shots alone, and what it did outlasts a kill" with scenarios {
   with_day(leaving_class, () => {
     first = start_with_clocks_agreed()
-    first.type_text("/ann\r\r\x1b[Cx" + "/dev\r\rx" + "/eli\rbg")
+    first.type_text(find("ann") + show_shots + right + discard)
+    first.type_text(find("dev") + show_shots + discard)
+    first.type_text(find("eli") + absent + good_to_go)
     expect shows(first, "Confirmed 3 shots. Marked 2 children for a retake.")
     wait(1s)
     first.signal(:kill)
@@ -738,9 +759,9 @@ test "g leaves discarded shots alone, and what it did outlasts a kill" with scen
 
     second = start_monitor()
     expect shows_row(second, "A signed 2/5")
-    second.type_text("/ann\r\r")
+    second.type_text(find("ann") + show_shots)
     expect shows_row(second, "0002✓ 0003✗")
-    second.type_text("/dev\r\r")
+    second.type_text(find("dev") + show_shots)
     expect shows(second, "0006✗")
     quit(second)
     expect read_file("out/matches.csv")
@@ -752,7 +773,7 @@ test "g leaves discarded shots alone, and what it did outlasts a kill" with scen
 test "g confirms nothing while the logs disagree with the typed difference" with scenarios {
   with_day(demo, () => {
     process = start_monitor()
-    process.type_text("c{each("-3:08", "2:57")}\r/hugo\rbg")
+    process.type_text(type_difference(each("-3:08", "2:57")) + find("hugo") + absent + good_to_go)
     expect shows(process, "Confirmed 0 shots: the clocks are a guess.")
     leave_roll_call(process)
     quit(process)
@@ -776,18 +797,18 @@ fn retakes_in_a() -> List<Text> {
 test "a split outlasts a discarded blink, and a restart" with scenarios {
   with_day(Sample { scans: "09:00:00 1\n", shots: "09:00:08 0001\n" }, () => {
     first = start_with_clocks_agreed()
-    first.type_text("\x1b[Hsbo\r")
+    first.type_text(home + split_for("bo"))
     expect shows(first, "Split off 1 shot for Bo.")
     append("shots.log", "09:00:12 0002\n09:00:15 0003\n")
     append("scans.log", "09:00:40 8\n")
     expect shows_row(first, "split Bo A 3")
-    first.type_text("\x1b[Bx")
+    first.type_text(down + discard)
     expect shows_row(first, "0001✗ 0002 0003") and shows_row(first, "split Bo A 2 · ready")
     expect shows_row(first, "Ann A 0 ! no shots")
 
     second = crash_and_restart(first)
     expect shows_row(second, "split Bo A 2 · ready") and shows_row(second, "Ann A 0 ! no shots")
-    second.type_text("\x1b[Ha")
+    second.type_text(home + confirm_ready)
     quit(second)
     expect read_file("out/matches.csv")
       == no_matches + "0002,09:00:12,2,Bo,A\r\n0003,09:00:15,2,Bo,A\r\n"
@@ -798,7 +819,9 @@ test "a split outlasts a discarded blink, and a restart" with scenarios {
 test "g marks a latecomer whose split has only a discarded shot" with scenarios {
   with_day(Sample { scans: "09:00:00 1\n", shots: "09:00:08 0001\n09:00:40 0002\n" }, () => {
     process = start_with_clocks_agreed()
-    process.type_text("/bo\rb\rsbo\r\x1b[Bxpg")
+    process.type_text(
+      find("bo") + absent + show_shots + split_for("bo") + down + discard + call_roll + good_to_go
+    )
     expect shows(process, "Confirmed 1 shot. Marked 1 child for a retake. A is signed off.")
     leave_roll_call(process)
     quit(process)
@@ -836,23 +859,23 @@ test "a clock that changes under a typed difference is warned of until another i
   with_day(Sample { roster: children }, () => {
     var process = start_with_clocks_agreed()
     log_changed_day(50)
-    process.type_text("pg")
+    process.type_text(call_roll + good_to_go)
     expect shows(process, "A is signed off.")
     leave_roll_call(process)
     log_changed_day(100)
     for _ in 0..2 {
       expect top_line(process).contains("A clock seems to have been changed")
-      process.type_text("apg")
+      process.type_text(confirm_ready + call_roll + good_to_go)
       expect shows(process, "Roll call: B") and shows(process, "the clocks are a guess")
       process = crash_and_restart(process)
       expect saved_in("out").shots.size == 50 and saved_in("out").sign_offs == Set.of(["A"])
     }
 
-    process.type_text("c1:00\r")
+    process.type_text(type_difference("1:00"))
     expect top_line(process).contains("Camera 1:00 ahead, set by hand")
     process = crash_and_restart(process)
     expect top_line(process).contains("Camera 1:00 ahead, set by hand")
-    process.type_text("pg")
+    process.type_text(call_roll + good_to_go)
     expect shows(process, "Confirmed 50 shots. Marked 0 children for a retake. B is signed off.")
     leave_roll_call(process)
     quit(process)
@@ -864,15 +887,15 @@ test "with a slow photographer, g leaves a long sitting and the empty one after 
   with_day(slow_photographer, () => {
     process = start_monitor()
     expect top_line(process).contains("Camera about 0:35 ahead")
-    process.type_text("pg")
+    process.type_text(call_roll + good_to_go)
     expect shows(process, "Confirmed 20 shots. Marked 0 children")
     expect shows(process, "2 unsettled, starting with Child 5.")
     leave_roll_call(process)
-    process.type_text("w")
+    process.type_text(save)
     expect shows(process, "Saved 20") and saved_in("out").sign_offs.is_empty()
     expect saved_matches() == two_shots_each[..8] + two_shots_each[12..]
 
-    process.type_text("p\rs\rpg")
+    process.type_text(call_roll + show_shots + split_for_likeliest + call_roll + good_to_go)
     expect shows(process, "Confirmed 2 shots. Marked 0 children for a retake. A is signed off.")
     leave_roll_call(process)
     quit(process)
@@ -883,23 +906,23 @@ test "with a slow photographer, g leaves a long sitting and the empty one after 
 test "typing a disputed difference again overrules the logs, until it's changed" with scenarios {
   with_day(slow_photographer, () => {
     first = start_monitor()
-    first.type_text("c0\r")
+    first.type_text(type_difference("0"))
     expect top_line(first).contains("Typed 0:00 ahead? Logs say 0:35 ahead")
     before = saved_in("out")
-    first.type_text("pg")
+    first.type_text(call_roll + good_to_go)
     leave_roll_call(first)
-    first.type_text("c")
+    first.type_text(open_clock)
     wait(500ms)
     expect saved_in("out") == before and shows(first, "type it again to overrule the logs")
-    first.type_text("0\r")
+    first.type_text("0" + enter)
     expect top_line(first).contains("Camera 0:00 ahead, set by hand")
 
     second = crash_and_restart(first)
     expect top_line(second).contains("Camera 0:00 ahead, set by hand")
-    second.type_text("pg")
+    second.type_text(call_roll + good_to_go)
     expect shows(second, "Confirmed 24 shots. Marked 0 children for a retake. A is signed off.")
     leave_roll_call(second)
-    second.type_text("c0:05\r")
+    second.type_text(type_difference("0:05"))
     expect top_line(second).contains("Typed 0:05 ahead? Logs say 0:35 ahead")
     quit(second)
     expect saved_matches() == two_shots_each
@@ -909,15 +932,15 @@ test "typing a disputed difference again overrules the logs, until it's changed"
 test "before the camera's log has arrived, g changes nothing and says why" with scenarios {
   with_day(Sample { scans: "09:00:00 1\n09:00:30 2\n09:01:00 8\n" }, () => {
     process = start_monitor()
-    process.type_text("/ann\rg")
+    process.type_text(find("ann") + good_to_go)
     expect shows(process, "the clocks are a guess")
-    process.type_text("u")
+    process.type_text(undo)
     expect shows(process, "There's nothing to undo.")
     leave_roll_call(process)
 
     append("shots.log", "09:00:08 0001\n09:00:38 0002\n")
     wait(500ms)
-    process.type_text("c0\r/ann\rg")
+    process.type_text(type_difference("0") + find("ann") + good_to_go)
     expect shows(process, "Confirmed 2 shots. Marked 0 children for a retake. A is signed off.")
     leave_roll_call(process)
     quit(process)
@@ -932,7 +955,7 @@ const folder_is_taken = "picture-day: another monitor is using that folder\n"
 fn with_saved_results(scene: fn(HostProcess)) {
   with_day(Sample { scans: "09:00:00 1\n", shots: "09:00:08 0001\n" }, () => {
     process = start_with_clocks_agreed()
-    process.type_text("\x1b[H\rw")
+    process.type_text(home + confirm + save)
     expect shows(process, "Saved 1 matched shot")
     scene(process)
   })
@@ -953,7 +976,7 @@ test "w makes the results folder again, and keeps a second monitor out" with sce
   with_saved_results(process => {
     saved = result_files()
     remove_results()
-    process.type_text("w")
+    process.type_text(save)
     expect becomes_true(2s, () => result_files() == saved)
     expect run_command(arguments).stderr == folder_is_taken
     quit(process)
@@ -968,7 +991,7 @@ test "w writes nothing in a folder that a second monitor has made" with scenario
     _ = start_monitor()
     wait(500ms)
     theirs = result_files()
-    first.type_text("w")
+    first.type_text(save)
     expect shows(first, "NOT SAVED: another monitor") and not screen(first).contains("Saved")
     expect result_files() == theirs
   })
@@ -986,9 +1009,9 @@ test "whatever became of the folder, the next save is kept there, and keeps othe
       else => {}
     }
 
-    keys = each("r", "w", "q", "rq")
-    process.type_text(keys)
-    if keys.ends_with("q") {
+    pressed = each(retake, save, save_and_quit, retake + save_and_quit)
+    process.type_text(pressed)
+    if pressed.ends_with(save_and_quit) {
       expect process.wait_for_exit(2s) == 0
     } else {
       wait(500ms)
@@ -1000,7 +1023,7 @@ test "whatever became of the folder, the next save is kept there, and keeps othe
 
     quit(start_monitor())
     expect read_file("out/matches.csv") == anns_match
-    expect saved_in("out").retakes.has("1") == keys.starts_with("r")
+    expect saved_in("out").retakes.has("1") == pressed.starts_with(retake)
   })
 }
 
@@ -1008,14 +1031,14 @@ test "no save overwrites what a second monitor decided, even after it has quit" 
   with_saved_results(first => {
     remove_results()
     second = start_monitor()
-    second.type_text("\x1b[Hxw")
+    second.type_text(home + discard + save)
     expect shows(second, "Saved 0")
     if each(true, false) { quit(second) }
     theirs = result_files()
 
-    key = each("r", "w", "q")
+    key = each(retake, save, save_and_quit)
     first.type_text(key)
-    if key == "q" {
+    if key == save_and_quit {
       expect first.wait_for_exit(2s) == 1 and first.terminal_output().contains(`"number":"0001"`)
     } else {
       expect shows(first, "NOT SAVED") and not screen(first).contains("Saved")
@@ -1023,7 +1046,7 @@ test "no save overwrites what a second monitor decided, even after it has quit" 
 
     wait(1s)
     expect result_files() == theirs
-    if key != "q" {
+    if key != save_and_quit {
       remove_results()
       quit(first)
       expect read_file("out/matches.csv") == anns_match
@@ -1034,7 +1057,7 @@ test "no save overwrites what a second monitor decided, even after it has quit" 
 test "a disk fault doesn't leave Saved on the screen either" with scenarios {
   with_saved_results(process => {
     set_disk_fault(each(:full, :error))
-    process.type_text("w")
+    process.type_text(save)
     expect shows(process, "NOT SAVED") and not screen(process).contains("Saved")
   })
 }

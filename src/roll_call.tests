@@ -1,14 +1,13 @@
 // The roll call, as the assistant uses it.
 import ./results
 import ./testing/days { empty_day, scans_at, small_day }
+import ./testing/keys {
+  absent, call_roll, clear_difference, confirm, confirm_ready, discard, down, end, escape, find,
+  good_to_go, home, list_keys, next_flag, open_split, reopen, retake, right, show_shots, sign_off,
+  split_for_likeliest, tab, type_difference, undo, up,
+}
 import ./testing/samples { Sample, late_scan, leaving_class, missed_scan }
 import ./testing/session { Monitor, has_row, monitor_of }
-
-const up = "\x1b[A"
-const down = "\x1b[B"
-const home = "\x1b[H"
-const end = "\x1b[F"
-const escape = "\x1b"
 
 // The name of the child who's selected in the roll call.
 fn Monitor.called(self) -> Text? {
@@ -17,7 +16,7 @@ fn Monitor.called(self) -> Text? {
 
 test "the roll call gives each child's shots, pause and standing, and opens on the first unsettled" {
   var monitor = monitor_of(missed_scan)
-  before = monitor.press("p")
+  before = monitor.press(call_roll)
   for row in [
     "Ann 0 0:03 open", "Bo 0 – open", "Chloé 0 0:09 open", "Dev 0 – not seen", "Eli 0 – not seen",
   ] {
@@ -25,102 +24,107 @@ test "the roll call gives each child's shots, pause and standing, and opens on t
   }
 
   expect monitor.called() == "Ann"
-  after = monitor.press("{escape}ap")
+  after = monitor.press(escape + confirm_ready + call_roll)
   for row in ["Ann 2 0:03 done", "Bo 1 – done", "Chloé 2 0:09 done"] { expect has_row(after, row) }
   expect monitor.called() == "Dev"
 }
 
 test "with everyone settled, it opens on the first child" {
   var monitor = Monitor(small_day([(0, "3"), (30, "2"), (60, "1")], [8, 38, 68]))
-  _ = monitor.press("{home}ap")
+  _ = monitor.press(home + confirm_ready + call_roll)
   expect monitor.called() == "Ann"
 }
 
 test "it scrolls" {
   var monitor = Monitor(empty_day(25))
-  expect not monitor.press("p").contains("Child 25")
+  expect not monitor.press(call_roll).contains("Child 25")
   expect has_row(monitor.press(end), "Child 25 0 – not seen") and monitor.called() == "Child 25"
 }
 
 test "it follows the logs, and keeps to its class and its child" {
   var monitor = monitor_of(missed_scan)
-  _ = monitor.press("{end}\t{up}p{end}")
+  _ = monitor.press(end + tab + up + call_roll + end)
   screen = monitor.log("09:04:00 5\n09:05:00 9\n", "09:04:08 0007\n09:04:12 0008\n")
   expect has_row(screen, "Eli 0 0:04 open") and monitor.called() == "Eli"
 }
 
 test "cards that aren't on the roster have a roll call, whose rows may come and go" {
   var monitor = Monitor(small_day([(30, "7"), (60, "8")], []))
-  expect monitor.press("p{down}").contains("Roll call: Not on roster")
+  expect monitor.press(call_roll + down).contains("Roll call: Not on roster")
   monitor.state.update((edit today) => today.follow(scans_at([(0, "6"), (30, "7"), (60, "8")]), []))
-  expect has_row(monitor.press(""), "Card 6 0 – open") and monitor.called() == "Card 8"
+  expect has_row(monitor.screen(), "Card 6 0 – open") and monitor.called() == "Card 8"
   monitor.state.update((edit today) => today.follow(scans_at([(0, "6"), (30, "7")]), []))
-  expect not monitor.press("").contains("Card 8") and monitor.called() == "Card 6"
+  expect not monitor.screen().contains("Card 8") and monitor.called() == "Card 6"
   monitor.state.update((edit today) => today.follow([], []))
-  expect monitor.press("").contains("Nobody is in this class now")
+  expect monitor.screen().contains("Nobody is in this class now")
   expect not monitor.press(escape).contains("Roll call")
 }
 
 test "b marks and unmarks an absence, r a retake, and u undoes them one at a time" {
   var monitor = monitor_of(missed_scan)
-  expect has_row(monitor.press("p{end}b"), "Eli 0 – absent")
-  expect has_row(monitor.press("r"), "Eli 0 – retake")
-  expect has_row(monitor.press("br"), "Eli 0 – not seen")
+  expect has_row(monitor.press(call_roll + end + absent), "Eli 0 – absent")
+  expect has_row(monitor.press(retake), "Eli 0 – retake")
+  expect has_row(monitor.press(absent + retake), "Eli 0 – not seen")
   for standing in ["retake", "retake", "absent", "not seen"] {
-    expect has_row(monitor.press("u"), "Eli 0 – {standing}")
+    expect has_row(monitor.press(undo), "Eli 0 – {standing}")
   }
 }
 
 test "b refuses a child who has a sitting, even one with no shots" {
   var monitor = monitor_of(missed_scan)
-  _ = monitor.press("p{end}{each("", "b")}")
+  _ = monitor.press(call_roll + end + each("", absent))
   _ = monitor.log("09:04:00 5\n", "")
   before = copy monitor.state.today.decisions
-  expect monitor.press("b").contains("Eli has a sitting")
+  expect monitor.press(absent).contains("Eli has a sitting")
   expect monitor.state.today.decisions == before
 }
 
 test "a latecomer's scan overrides an absence at once, in the notice too" {
   var monitor = monitor_of(missed_scan)
-  expect monitor.press("p{end}b").contains("Eli is now marked absent.")
+  expect monitor.press(call_roll + end + absent).contains("Eli is now marked absent.")
   screen = monitor.log("09:04:00 5\n", "")
   expect has_row(screen, "Eli 0 – open") and not screen.contains("marked absent")
 }
 
 test "u works in a roll call that has lost its last child" {
   var monitor = Monitor(small_day([(0, "9")], []))
-  _ = monitor.press("pr")
+  _ = monitor.press(call_roll + retake)
   monitor.state.update((edit today) => today.follow([], []))
-  expect monitor.press("r").contains("Nobody is in this class now")
-  expect has_row(monitor.press("u"), "Card 9 0 – retake")
+  expect monitor.press(retake).contains("Nobody is in this class now")
+  expect has_row(monitor.press(undo), "Card 9 0 – retake")
 }
 
 test "Enter on a child with no sitting goes to where their scan may have been missed" {
   var monitor = monitor_of(missed_scan)
-  screen = monitor.press("a{each("", down + down, "\t")}p\r")
+  screen = monitor.press(confirm_ready + each("", down + down, tab) + call_roll + show_shots)
   expect screen.contains("Chloé, A, card 3") and monitor.state.selected_shot()?.number == "0005"
   expect monitor.session.focused_name() == "sittings"
-  screen_after = monitor.press("s\rp")
+  screen_after = monitor.press(split_for_likeliest + call_roll)
   expect has_row(screen_after, "Chloé 1 – done") and has_row(screen_after, "Dev 1 – done")
 }
 
 test "with nowhere to go, Enter stays and says so" {
   var monitor = monitor_of(missed_scan)
-  expect monitor.press("{end}p{down}\r").contains("Nowhere to go") and monitor.called() == "Ivy"
+  expect monitor.press(end + call_roll + down + show_shots).contains("Nowhere to go")
+    and monitor.called() == "Ivy"
   expect monitor.state.today.decisions.shots.is_empty()
 }
 
 test "f refuses while anyone is unsettled, and gives their number and the first one's name" {
   var monitor = monitor_of(missed_scan)
-  expect monitor.press("pf").contains("5 unsettled, starting with Ann.")
-  expect monitor.press("{escape}apf").contains("2 unsettled, starting with Dev.")
+  expect monitor.press(call_roll + sign_off).contains("5 unsettled, starting with Ann.")
+  expect monitor.press(escape + confirm_ready + call_roll + sign_off)
+    .contains("2 unsettled, starting with Dev.")
   expect monitor.state.today.decisions.sign_offs.is_empty()
 }
+
+// Confirms the class, and splits off Dev's shot from where the roll call says to look.
+const mend_missed_scan = confirm_ready + call_roll + show_shots + split_for_likeliest
 
 // Dev has his shot, Eli is absent, and A is signed off. The roll call is closed.
 fn signed_class() -> Monitor {
   var monitor = monitor_of(missed_scan)
-  _ = monitor.press("ap\rs\rpbf{escape}")
+  _ = monitor.press(mend_missed_scan + call_roll + absent + sign_off + escape)
   monitor
 }
 
@@ -132,9 +136,9 @@ fn Monitor.match_count(self) -> Int { results.matches(@state.today.decisions).si
 
 test "once the missed scan is split off and Eli is absent, the class can be signed off" {
   var monitor = monitor_of(missed_scan)
-  expect monitor.press("ap\rs\rp{up}b").contains("Dev has a sitting")
-  expect monitor.press("{down}b{escape}").contains("A: 0 to go")
-  expect monitor.press("pf").contains("Roll call: A, signed")
+  expect monitor.press(mend_missed_scan + call_roll + up + absent).contains("Dev has a sitting")
+  expect monitor.press(down + absent + escape).contains("A: 0 to go")
+  expect monitor.press(call_roll + sign_off).contains("Roll call: A, signed")
   expect has_row(monitor.press(escape), "A signed 4/5") and monitor.match_count() == 5
   expect monitor.retakes()
     == ["5,Eli,A,absent", "8,Hal,B,shots not confirmed", "9,Ivy,B,card not scanned"]
@@ -145,53 +149,55 @@ test "a latecomer makes the class need a recheck, which n finds" {
   late = monitor.log("09:04:00 5\n", "09:04:08 0007\n")
   expect has_row(late, "A recheck") and late.contains("1 to check") and not late.contains("signed")
   expect monitor.retakes().has("5,Eli,A,shots not confirmed")
-  expect has_row(monitor.press("{end}{up}{up}n"), "Eli 0 – open") and monitor.called() == "Eli"
-  expect monitor.press("\r").contains("Eli, A, card 5")
-  settled = monitor.press("\r")
+  expect has_row(monitor.press(end + up + up + next_flag), "Eli 0 – open")
+    and monitor.called() == "Eli"
+  expect monitor.press(show_shots).contains("Eli, A, card 5")
+  settled = monitor.press(confirm)
   expect has_row(settled, "A signed") and settled.contains("0 to check")
   expect not monitor.retakes().any(row => row.contains("Eli"))
 }
 
 test "u takes back the sign-off, and then the absence" {
   var monitor = signed_class()
-  first = monitor.press("pu")
+  first = monitor.press(call_roll + undo)
   expect not first.contains("signed") and has_row(first, "Eli 0 – absent")
-  expect has_row(monitor.press("u"), "Eli 0 – not seen")
+  expect has_row(monitor.press(undo), "Eli 0 – not seen")
 }
 
 test "f takes back a sign-off, but not while the class needs a recheck" {
   var monitor = signed_class()
-  expect monitor.press("p{end}b").contains("Roll call: A, recheck")
-  expect monitor.press("f").contains("1 unsettled, starting with Eli.")
-  expect monitor.press("b").contains("Roll call: A, signed")
-  taken_back = monitor.press("f{escape}")
+  expect monitor.press(call_roll + end + absent).contains("Roll call: A, recheck")
+  expect monitor.press(sign_off).contains("1 unsettled, starting with Eli.")
+  expect monitor.press(absent).contains("Roll call: A, signed")
+  taken_back = monitor.press(sign_off + escape)
   expect has_row(taken_back, "A ████·· 4/5") and not taken_back.contains("signed")
 }
 
 test "a late shot or a reopened sitting needs a recheck, until it's settled" {
   var monitor = signed_class()
   expect has_row(monitor.log("", "09:00:41 0008\n"), "A recheck")
-  expect has_row(monitor.press("p"), "Bo 1 0:03 open")
-  expect has_row(monitor.press("\r\x1b[Cx"), "A signed")
-  expect has_row(monitor.press("{home}o"), "A recheck") and has_row(monitor.press("u"), "A signed")
+  expect has_row(monitor.press(call_roll), "Bo 1 0:03 open")
+  expect has_row(monitor.press(show_shots + right + discard), "A signed")
+  expect has_row(monitor.press(home + reopen), "A recheck")
+    and has_row(monitor.press(undo), "A signed")
 }
 
 test "so does a difference that brings another class's shot, and n goes to the flags first" {
   var monitor = signed_class()
-  screen = monitor.press("c0:30\r")
+  screen = monitor.press(type_difference("0:30"))
   expect has_row(screen, "A !1 recheck 4/5") and screen.contains("2 to check")
-  expect has_row(monitor.press("n"), "Chloé A 2 ! long") and monitor.called() is none
-  expect has_row(monitor.press("p"), "Chloé 1 2:00 open") and monitor.match_count() == 5
-  expect has_row(monitor.press("{escape}c0\r"), "A signed")
+  expect has_row(monitor.press(next_flag), "Chloé A 2 ! long") and monitor.called() is none
+  expect has_row(monitor.press(call_roll), "Chloé 1 2:00 open") and monitor.match_count() == 5
+  expect has_row(monitor.press(escape + type_difference("0")), "A signed")
 }
 
 test "a mark for a retake settles a child who has no sitting, and outranks an absence" {
   var monitor = monitor_of(missed_scan)
-  _ = monitor.press("apb{escape}{down}{down}s")
+  _ = monitor.press(confirm_ready + call_roll + absent + escape + down + down + open_split)
   expect monitor.state.dialog is some(:split(_, offered))
     and offered.value.map(child => child.name) == ["Eli", "Ivy", "Ann", "Bo", "Chloé", "Hal", "Dev"]
-  expect monitor.press("{escape}prf").contains("Roll call: A, signed")
-  screen = monitor.press("{up}r")
+  expect monitor.press(escape + call_roll + retake + sign_off).contains("Roll call: A, signed")
+  screen = monitor.press(up + retake)
   expect has_row(screen, "Dev 0 – retake") and has_row(screen, "Eli 0 – retake")
   expect monitor.retakes()[..2] == ["4,Dev,A,marked for a retake", "5,Eli,A,marked for a retake"]
 }
@@ -200,13 +206,13 @@ test "n opens the first class that needs a recheck" {
   var today = small_day([], [])
   for class in ["2B", "1A"] { today.apply(:sign_off(class, true)) }
   var monitor = Monitor(today)
-  expect monitor.press("\t{down}").contains("2 to check")
-  expect monitor.press("n").contains("Roll call: 1A, recheck")
+  expect monitor.press(tab + down).contains("2 to check")
+  expect monitor.press(next_flag).contains("Roll call: 1A, recheck")
 }
 
 test "the roll call lists its keys, whole, at 80 columns" {
   var monitor = monitor_of(missed_scan)
-  screen = monitor.press("p")
+  screen = monitor.press(call_roll)
   expect screen.contains(
     "│ b absent  r retake  f sign off  g good to go  enter show shots  u undo │"
   )
@@ -214,28 +220,28 @@ test "the roll call lists its keys, whole, at 80 columns" {
 }
 
 test "/ finds a child in any class, and opens their roll call" {
-  (keys, name, class) = each(
+  (query, name, class) = each(
     ("chloe", "Chloé", "A"),
     ("ivy", "Ivy", "B"),
-    ("b {down}{down}", "Ivy", "B"),
+    ("b " + down + down, "Ivy", "B"),
     ("77", "Card 77", "Not on roster"),
   )
   var monitor = monitor_of(missed_scan)
   _ = monitor.log("09:04:00 77\n", "")
-  expect monitor.press("/{keys}\r").contains("Roll call: {class}") and monitor.called() == name
-  expect monitor.press("{escape}p").contains("Roll call: {class}")
+  expect monitor.press(find(query)).contains("Roll call: {class}") and monitor.called() == name
+  expect monitor.press(escape + call_roll).contains("Roll call: {class}")
   expect monitor.state.today.decisions.shots.is_empty()
 }
 
 test "a search that finds nobody stays open" {
   var monitor = monitor_of(missed_scan)
-  expect monitor.press("/quux\r").contains("Find a child") and not monitor.session.has_quit()
+  expect monitor.press(find("quux")).contains("Find a child") and not monitor.session.has_quit()
   expect not monitor.press(escape).contains("Find a child")
 }
 
 test "? lists all the keys at 80 by 24" {
   var monitor = monitor_of(missed_scan)
-  screen = monitor.press("?")
+  screen = monitor.press(list_keys)
   for row in [
     "↑ ↓ select", "p call the roll", "b in the roll call", "f in the roll call",
     "g in the roll call", "/ find", "q save", "│ escape close",
@@ -247,7 +253,7 @@ test "? lists all the keys at 80 by 24" {
 }
 
 // These keys leave A's roll call open.
-const eli_absent = "/eli\rb"
+const eli_absent = find("eli") + absent
 
 // Such as "0002 Ann".
 fn Monitor.matches(self) -> List<Text> {
@@ -259,17 +265,17 @@ fn Monitor.matches(self) -> List<Text> {
 test "g refuses while anyone is not seen, and gives their number and the first one's name" {
   var monitor = monitor_of(leaving_class)
   before = copy monitor.state.today.decisions
-  screen = monitor.press("/ann\rg")
+  screen = monitor.press(find("ann") + good_to_go)
   expect screen.contains("1 not seen, starting with Eli.") and screen.contains("1 to check")
   expect monitor.state.today.decisions == before and monitor.match_count() == 0
 
   var other = monitor_of(missed_scan)
-  expect other.press("pg").contains("2 not seen, starting with Dev.")
+  expect other.press(call_roll + good_to_go).contains("2 not seen, starting with Dev.")
 }
 
 test "g confirms the open sittings, marks a child who has no shots and signs the class off" {
   var monitor = monitor_of(leaving_class)
-  screen = monitor.press("{eli_absent}g")
+  screen = monitor.press(eli_absent + good_to_go)
   for row in [
     "Confirmed 5 shots. Marked 1 child for a retake. A is signed off.",
     "Roll call: A, signed",
@@ -295,9 +301,9 @@ test "g confirms the open sittings, marks a child who has no shots and signs the
 
 test "a second g changes nothing, and one u takes back all of the first" {
   var monitor = monitor_of(leaving_class)
-  again = monitor.press("{eli_absent}gg")
+  again = monitor.press(eli_absent + good_to_go + good_to_go)
   expect again.contains("A is already signed off.") and again.contains("Roll call: A, signed")
-  undone = monitor.press("u")
+  undone = monitor.press(undo)
   for row in [
     "Ann 0 0:03 open", "Bo 0 0:03 open", "Chloé 0 – open", "Dev 0 – open", "Eli 0 – absent",
   ] {
@@ -306,17 +312,17 @@ test "a second g changes nothing, and one u takes back all of the first" {
 
   expect not undone.contains("signed") and not undone.contains("recheck")
   expect monitor.state.today.decisions.retakes.is_empty()
-  expect has_row(monitor.press("u"), "Eli 0 – not seen")
+  expect has_row(monitor.press(undo), "Eli 0 – not seen")
 }
 
 test "g settles a recheck, and u then keeps the earlier sign-off and mark" {
   var monitor = monitor_of(leaving_class)
-  _ = monitor.press("{eli_absent}g")
+  _ = monitor.press(eli_absent + good_to_go)
   expect monitor.log("09:04:00 5\n", "09:04:08 0007\n").contains("Roll call: A, recheck")
-  screen = monitor.press("g")
+  screen = monitor.press(good_to_go)
   expect screen.contains("Confirmed 1 shot. Marked 0 children")
   expect screen.contains("Roll call: A, signed") and has_row(screen, "Chloé 0 – retake")
-  undone = monitor.press("u")
+  undone = monitor.press(undo)
   expect undone.contains("Roll call: A, recheck") and has_row(undone, "Chloé 0 – retake")
   expect monitor.match_count() == 5
 }
@@ -324,14 +330,14 @@ test "g settles a recheck, and u then keeps the earlier sign-off and mark" {
 test "g's first two steps stand while a child is in the chair again" {
   var monitor = monitor_of(leaving_class)
   _ = monitor.log("09:04:00 1\n", "")
-  screen = monitor.press("{eli_absent}g")
+  screen = monitor.press(eli_absent + good_to_go)
   expect screen.contains("Confirmed 5 shots. Marked 1 child for a retake.")
   expect screen.contains("1 unsettled, starting with Ann.") and not screen.contains("signed")
   expect has_row(screen, "Ann 2 0:03 open") and not screen.contains("recheck")
   expect monitor.state.today.decisions.retakes.keys() == ["3"]
 
   expect not monitor.log("", "09:04:08 0007\n").contains("unsettled")
-  finished = monitor.press("g")
+  finished = monitor.press(good_to_go)
   expect finished.contains("Confirmed 1 shot.") and has_row(finished, "Ann 3 0:03 done")
   expect finished.contains("Roll call: A, signed")
 }
@@ -339,14 +345,15 @@ test "g's first two steps stand while a child is in the chair again" {
 test "a g that can do no more leaves nothing to undo" {
   var monitor = monitor_of(leaving_class)
   _ = monitor.log("09:04:00 1\n", "")
-  expect monitor.press("{eli_absent}gg").contains("Confirmed 0 shots. Marked 0 children")
-  expect has_row(monitor.press("u"), "Eli 0 – absent") and monitor.match_count() == 0
+  expect monitor.press(eli_absent + good_to_go + good_to_go)
+    .contains("Confirmed 0 shots. Marked 0 children")
+  expect has_row(monitor.press(undo), "Eli 0 – absent") and monitor.match_count() == 0
 }
 
 test "g leaves a shot that waits, and doesn't mark a child who has only that" {
   var monitor = monitor_of(leaving_class)
   _ = monitor.log("", "09:01:28 0007\n09:02:31 0008\n")
-  screen = monitor.press("{eli_absent}g")
+  screen = monitor.press(eli_absent + good_to_go)
   expect screen.contains("Confirmed 5 shots. Marked 0 children")
   expect screen.contains("2 unsettled, starting with Ann.") and screen.contains("2 to check")
   expect monitor.matches() == ["0002 Ann", "0003 Ann", "0004 Bo", "0005 Bo", "0006 Dev"]
@@ -356,28 +363,29 @@ test "g leaves a shot that waits, and doesn't mark a child who has only that" {
 test "on a guess, g confirms nothing and marks nobody, even in a sitting that's long or in the chair" {
   var monitor = monitor_of(leaving_class)
   _ = monitor.log("", "09:01:23 0007\n")
-  expect monitor.press("c\r").contains("Only a guess")
+  expect monitor.press(clear_difference).contains("Only a guess")
   states = monitor.state.today.sittings.map(sitting => sitting.state)
   expect states.has(:long) and states.has(:in_chair)
-  screen = monitor.press("{eli_absent}g")
+  screen = monitor.press(eli_absent + good_to_go)
   expect screen.contains(
     "Confirmed 0 shots: the clocks are a guess. Marked 0 children for a retake."
   )
   expect screen.contains("4 unsettled, starting with Ann.") and monitor.match_count() == 0
-  expect monitor.press("{escape}c0\rpg").contains("Roll call: A, signed")
+  expect monitor.press(escape + type_difference("0") + call_roll + good_to_go)
+    .contains("Roll call: A, signed")
 }
 
 test "on a guess, g still signs off a class that's already settled" {
   var monitor = monitor_of(Sample { scans: "09:00:00 1\n09:00:30 2\n", shots: "09:00:08 0001\n" })
-  expect monitor.press("\r{down}rc\r").contains("Only a guess")
-  expect monitor.press("pg").contains("Roll call: A, signed")
+  expect monitor.press(confirm + down + retake + clear_difference).contains("Only a guess")
+  expect monitor.press(call_roll + good_to_go).contains("Roll call: A, signed")
 }
 
 test "g finishes the cards that aren't on the roster, and does nothing outside the roll call" {
   var monitor = Monitor(small_day([(0, "1"), (30, "7"), (60, "8")], [8, 38]))
-  _ = monitor.press("g")
+  _ = monitor.press(good_to_go)
   expect monitor.match_count() == 0
-  expect monitor.press("pg").contains("Roll call: Not on roster, signed")
+  expect monitor.press(call_roll + good_to_go).contains("Roll call: Not on roster, signed")
   expect monitor.matches() == ["s38 Card 7"]
     and monitor.state.today.decisions.retakes.keys() == ["8"]
 }
@@ -385,14 +393,14 @@ test "g finishes the cards that aren't on the roster, and does nothing outside t
 test "g leaves both children of a late scan, until either is settled" {
   var monitor = monitor_of(late_scan)
   before = copy monitor.state.today.decisions
-  expect monitor.press("pg").contains("2 unsettled, starting with Ann.")
+  expect monitor.press(call_roll + good_to_go).contains("2 unsettled, starting with Ann.")
   expect monitor.state.today.decisions == before
 
-  (keys, outcome) = each(
-    ("{escape}\rp", "Confirmed 0 shots. Marked 1 child"),
-    ("{down}r", "Confirmed 3 shots. Marked 0 children"),
+  (settling, outcome) = each(
+    (escape + confirm + call_roll, "Confirmed 0 shots. Marked 1 child"),
+    (down + retake, "Confirmed 3 shots. Marked 0 children"),
   )
-  expect monitor.press("{keys}g").contains("{outcome} for a retake. A is signed off.")
+  expect monitor.press(settling + good_to_go).contains("{outcome} for a retake. A is signed off.")
   expect monitor.matches() == ["0001 Ann", "0002 Ann", "0003 Ann"]
   expect monitor.state.today.decisions.retakes.keys() == ["2"]
 }
@@ -400,7 +408,7 @@ test "g leaves both children of a late scan, until either is settled" {
 test "g leaves just the pair, and does the rest" {
   var monitor = monitor_of(leaving_class)
   _ = monitor.log("", "09:02:00 0007\n")
-  screen = monitor.press("{eli_absent}g")
+  screen = monitor.press(eli_absent + good_to_go)
   expect screen.contains("Marked 0 children") and screen.contains("2 unsettled, starting with Bo.")
   expect monitor.matches() == ["0002 Ann", "0003 Ann", "0006 Dev"]
 }
@@ -408,9 +416,10 @@ test "g leaves just the pair, and does the rest" {
 test "there's no pair if the child has a discarded shot, or a shot in another sitting" {
   var discarded = monitor_of(late_scan)
   _ = discarded.log("", "09:00:56 0004\n")
-  expect discarded.press("{down}xpg").contains("Confirmed 3 shots. Marked 1 child")
+  expect discarded.press(down + discard + call_roll + good_to_go)
+    .contains("Confirmed 3 shots. Marked 1 child")
 
   var returned = monitor_of(late_scan)
   _ = returned.log("09:01:00 8\n09:01:30 2\n", "09:01:38 0004\n")
-  expect returned.press("pg").contains("Confirmed 4 shots. Marked 0 children")
+  expect returned.press(call_roll + good_to_go).contains("Confirmed 4 shots. Marked 0 children")
 }

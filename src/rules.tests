@@ -5,30 +5,35 @@ import ./app { App }
 import ./day { Day }
 import ./daytime
 import ./decisions { CardChange, Decisions, Ruling }
-import ./testing/days {
-  Pace, Simulated, at, empty_day, scans_at, shots_at, simulate_day, small_day,
-}
 import ./logs { Scan, Shot }
 import ./matching { PlacedShot }
 import ./results
 import ./roster { Child }
+import ./testing/days {
+  Pace, Simulated, at, empty_day, scans_at, shots_at, simulate_day, small_day,
+}
+import ./testing/keys {
+  absent, clear_difference, confirm, confirm_ready, discard, down, escape, give_to_next,
+  give_to_previous, good_to_go, keep, next_flag, reopen, retake, right, show_shots, sign_off,
+  split_for_likeliest, type_difference, undo, up,
+}
 import ./testing/session { Monitor }
 
 table Key       | text: Str {
-  up            | "\x1b[A"
-  down          | "\x1b[B"
-  right         | "\x1b[C"
-  next_flag     | "n"
-  confirm       | "\r"
-  confirm_class | "a"
-  to_previous   | "["
-  keep          | "k"
-  to_next       | "]"
-  discard       | "x"
-  split         | "s\r\x1b"
-  retake        | "r"
-  reopen        | "o"
-  undo          | "u"
+  up            | up
+  down          | down
+  right         | right
+  next_flag     | next_flag
+  confirm       | confirm
+  confirm_class | confirm_ready
+  to_previous   | give_to_previous
+  keep          | keep
+  to_next       | give_to_next
+  discard       | discard
+  split         | split_for_likeliest + escape
+  retake        | retake
+  reopen        | reopen
+  undo          | undo
 }
 
 type Few = Int where 0 <= it <= 12
@@ -72,7 +77,7 @@ test "the rules hold whatever is pressed, and whatever the logs and clocks do" (
   shots = shots_at([-20, 8, 11, 28, 33, 41, 68, 95, 98, 149, 158])
   var monitor = Monitor(small_day([], []))
   monitor.state.update((edit today) => today.follow(scans, shots))
-  _ = monitor.press("n")
+  _ = monitor.press(next_flag)
   for step in steps.first_items(40) {
     before = copy monitor.state.today.value
     match step {
@@ -85,7 +90,7 @@ test "the rules hold whatever is pressed, and whatever the logs and clocks do" (
       })
     }
 
-    _ = monitor.press("")
+    _ = monitor.screen()
     after = copy monitor.state.today.value
     owners = confirmed_on_screen(after)
     if step is not :press(_) { expect owners == confirmed_on_screen(before) }
@@ -142,7 +147,7 @@ test "discarding a shot takes no sitting away and moves no other shot, whatever 
 
     kept = scans.filter(_ => rng.below(3) > 0)
     monitor.state.update((edit today) => today.follow(kept, shots))
-    _ = monitor.press("c{10 * rng.between(-2, 2)}\r")
+    _ = monitor.press(type_difference("{10 * rng.between(-2, 2)}"))
     for sitting in monitor.state.today.sittings {
       if sitting.change.source is :split {
         splits += 1
@@ -222,7 +227,7 @@ fn Run.carry_out(edit self, event: Event) {
       }
     }
     :type_difference(seconds) =>
-      _ = @monitor.press("c{seconds.map(count => "{157 + 5 * count}") else ""}\r")
+      _ = @monitor.press(type_difference(seconds.map(count => "{157 + 5 * count}") else ""))
     :restart => {
       was = copy @monitor.state.today.value
       saved = json.decode_saved<Decisions>(json.encode(was.decisions))
@@ -255,7 +260,7 @@ fn is_disputed(today: Day) -> Bool {
 fn Run.check(edit self, event: Event, edit seen: Seen) {
   before = copy @monitor.state.today.value
   @carry_out(event)
-  screen = @monitor.press("")
+  screen = @monitor.screen()
   after = copy @monitor.state.today.value
   (was, now) = (confirmed_on_screen(before), confirmed_on_screen(after))
   check_lists(after)
@@ -371,12 +376,12 @@ test "the rules hold on long runs, which reach each of the hard cases" {
 type RollStep = other(Step) | visit(card: Few, RollKey) | clear_clock
 
 table RollKey | text: Str {
-  absent      | "b"
-  retake      | "r"
-  sign_off    | "f"
-  finish      | "g"
-  look        | "\r"
-  undo        | "u"
+  absent      | absent
+  retake      | retake
+  sign_off    | sign_off
+  finish      | good_to_go
+  look        | show_shots
+  undo        | undo
 }
 
 // A plain model of who's settled, from the ticket's words.
@@ -497,11 +502,11 @@ fn check_roll_call(steps: [RollStep]) -> List<Text?> {
         today.follow(copy scans.first_items(scan_count), copy shots.first_items(shot_count))
       })
       :other(:set_clock(tens)) =>
-        _ = monitor.press("c{tens.map(count => "{10 * count - 60}") else "0"}\r")
-      :clear_clock => _ = monitor.press("c\r")
+        _ = monitor.press(type_difference(tens.map(count => "{10 * count - 60}") else "0"))
+      :clear_clock => _ = monitor.press(clear_difference)
       :visit(card, key) => {
         monitor.state.open_roll_call_on(visited(before, card))
-        screen = monitor.press("") + monitor.press(key.text)
+        screen = monitor.screen() + monitor.press(key.text)
         for sitting in before.sittings {
           is_called_absent = screen.lines()
             .any(line => line.contains("│ {sitting.child.name} ") and line.contains("absent"))
@@ -523,7 +528,7 @@ fn check_roll_call(steps: [RollStep]) -> List<Text?> {
       }
     }
 
-    shown.push(check_sign_off(after, monitor.press("\x1b")))
+    shown.push(check_sign_off(after, monitor.press(escape)))
     check_lists(after)
   }
 

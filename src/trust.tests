@@ -7,6 +7,7 @@ import ./clocks { Estimate }
 import ./day { Day }
 import ./decisions
 import ./testing/days { empty_day, simulate_day }
+import ./testing/keys { escape, open_clock, type_difference, undo }
 import ./testing/session { Monitor }
 
 const children = 75
@@ -89,7 +90,7 @@ fn check_day(seed: u64) -> List<(TopLine, Model, Estimate?)> {
       0 | 1 => {
         choices: List<Int?> = [model.typed, model.typed, none, 0, 0, 20_000, 60_000]
         typed = choices[rng.below(choices.size)]
-        _ = monitor.press("c{typed.map(ms => "{ms / 1000}") else ""}\r")
+        _ = monitor.press(type_difference(typed.map(ms => "{ms / 1000}") else ""))
         earlier.push(model)
         model.type_in(typed, was.estimate)
       }
@@ -98,7 +99,7 @@ fn check_day(seed: u64) -> List<(TopLine, Model, Estimate?)> {
         earlier.push(model)
       }
       3 => {
-        _ = monitor.press("u")
+        _ = monitor.press(undo)
         if earlier.pop() is some(last) { model.go_back(last) }
       }
       4 => {
@@ -120,12 +121,12 @@ fn check_day(seed: u64) -> List<(TopLine, Model, Estimate?)> {
     if estimate?.certainty == :clock_changed { model.notice() }
 
     expected = model.top_line(estimate)
-    expect monitor.press("").lines()[0].contains(expected.words)
+    expect monitor.screen().lines()[0].contains(expected.words)
     if expected.warns { check_holds_back(monitor.state) }
     expect monitor.state.today.is_clock_sure() != expected.warns
     if expected is :changed {
-      expect not monitor.press("c").contains("From the logs, it seems")
-      _ = monitor.press("\x1b")
+      expect not monitor.press(open_clock).contains("From the logs, it seems")
+      _ = monitor.press(escape)
     }
 
     seen.push((expected, model, estimate))

@@ -7,13 +7,14 @@ import /src/logs
 import /src/sittings { Limits }
 import /src/view
 import ./days { valid_roster }
+import ./keys { home, type_difference }
 import ./samples { Sample }
 
 pub data Monitor { state: App, session: ui.Session }
 
 pub fn Monitor.new(take today: Day) -> Monitor {
   var monitor = Monitor { state: App.new(today), session: ui.Session.new((80, 24)) }
-  _ = monitor.press("")
+  _ = monitor.screen()
   monitor
 }
 
@@ -21,15 +22,17 @@ pub fn Monitor.new(take today: Day) -> Monitor {
 pub fn monitor_of(sample: Sample) -> Monitor {
   var monitor = Monitor(Day.new(valid_roster(sample.roster), Limits {}, Decisions.new()))
   _ = monitor.log(sample.scans, sample.shots)
-  _ = monitor.press("c0\r\x1b[H")
+  _ = monitor.press(type_difference("0") + home)
   monitor
 }
 
 // Types the keys, and returns the text on the screen.
-pub fn Monitor.press(edit self, keys: Str) -> Text {
-  @session.send_keys(keys, uses_alt: false)
+pub fn Monitor.press(edit self, typed: Str) -> Text {
+  @session.send_keys(typed, uses_alt: false)
   @session.render((edit provider) => with ui.View = edit provider { view.show(edit @state) }).text()
 }
+
+pub fn Monitor.screen(edit self) -> Text { @press("") }
 
 // Adds lines to the two logs, and returns the screen.
 pub fn Monitor.log(edit self, scans: Str, shots: Str) -> Text {
@@ -40,7 +43,7 @@ pub fn Monitor.log(edit self, scans: Str, shots: Str) -> Text {
     )
   })
 
-  @press("")
+  @screen()
 }
 
 // Whether a line of the screen has these words in a row, however they're spaced.
