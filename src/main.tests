@@ -1,10 +1,8 @@
 // These tests run the real main on a simulated machine, where waiting takes no time.
-import extra/tui
 import server/scenarios {
-  HostProcess, power_loss, set_disk_fault, becomes_true, read_file, remove_file, run_command,
+  HostProcess, becomes_true, power_loss, read_file, remove_file, run_command, set_disk_fault,
   start_command, wait, write_file,
 }
-import ./decisions { Decisions }
 import ./testing/days { numbered_roster }
 import ./testing/keys {
   absent, call_roll, clear_difference, confirm, confirm_ready, ctrl_c, discard, down, end, enter,
@@ -12,47 +10,23 @@ import ./testing/keys {
   next_flag, open_clock, open_search, open_split, reopen, retake, right, save, save_and_quit,
   show_shots, sign_off, split_for, split_for_likeliest, tab, type_difference, undo,
 }
+import ./testing/machine {
+  anns_matches, append, arguments, confirm_ann, crash_and_restart, leave_roll_call, no_matches,
+  quit, retakes_in_a, saved_in, saved_matches, screen, shows, shows_row, start_monitor,
+  start_with_clocks_agreed, top_line,
+}
 import ./testing/samples {
   Sample, demo, leaving_class, missed_scan, slow_photographer, two_shots_each, two_sittings,
 }
-import ./testing/session { has_row }
-
-const arguments = "roster.csv scans.log shots.log out"
 
 // Runs the scene on a machine that has the sample's three files.
-fn with_day(sample: Sample, scene: fn()) {
+pub fn with_day(sample: Sample, scene: fn()) {
   files: [(Str, [u8])] = [
     ("roster.csv", sample.roster),
     ("scans.log", sample.scans),
     ("shots.log", sample.shots),
   ]
   scenarios.run(main, autostart: false, files: files, scene)
-}
-
-fn screen(process: HostProcess) -> Text {
-  var pane = tui.Pane.new(80, 24, 0)
-  _ = pane.push(process.terminal_output().bytes)
-  pane.frame(0).text()
-}
-
-fn shows(process: HostProcess, text: Str) -> Bool {
-  becomes_true(2s, () => screen(process).contains(text))
-}
-
-fn start_monitor(options: Str = "") -> HostProcess {
-  process = start_command(arguments + options, has_terminal: true)
-  expect shows(process, "Picture Day")
-  process
-}
-
-fn append(path: Str, text: Str) {
-  before = read_file(path) else panic("the log exists")
-  write_file(path, "{before}{text}")
-}
-
-fn quit(process: HostProcess) {
-  process.type_text(save_and_quit)
-  expect process.wait_for_exit(2s) == 0
 }
 
 test "it follows the logs, and flags the last card once its child has had time" with scenarios {
@@ -148,15 +122,6 @@ test "it says why it can't start" with scenarios {
       == "picture-day: can't use the roster: it lists no children\n"
   })
 }
-
-// Selects Ann, who is the first, and confirms her shots.
-fn confirm_ann(process: HostProcess) {
-  process.type_text(home + confirm)
-  expect shows(process, "Confirmed 2 shots for Ann")
-}
-
-const anns_matches =
-  "shot,camera_time,card,name,class\r\n0001,09:05:06,1,Ann,1A\r\n0002,09:05:09,1,Ann,1A\r\n"
 
 test "w saves both lists, and so does quitting" with scenarios {
   with_day(two_sittings, () => {
@@ -363,13 +328,6 @@ test "after any keys, the problems are those that a fresh start would find" with
   })
 }
 
-// A key that came straight after Escape would be read as Alt and that key.
-fn leave_roll_call(process: HostProcess) {
-  expect shows(process, "Roll call")
-  process.type_text(escape)
-  expect becomes_true(2s, () => not screen(process).contains("Roll call"))
-}
-
 test "the demo goes as README.md says" with scenarios {
   with_day(demo, () => {
     process = start_monitor()
@@ -386,13 +344,6 @@ test "the demo goes as README.md says" with scenarios {
     quit(process)
   })
 }
-
-fn top_line(process: HostProcess) -> Text {
-  wait(500ms)
-  screen(process).lines()[0]
-}
-
-const no_matches = "shot,camera_time,card,name,class\r\n"
 
 test "a difference with the wrong sign is warned of, and a confirms nothing" with scenarios {
   with_day(demo, () => {
@@ -526,38 +477,23 @@ test "whatever was decided is there after a crash" (actions: FewActions, is_powe
   })
 }
 
-fn saved_in(folder: Str) -> Decisions {
-  json.decode_saved<Decisions>(read_file("{folder}/decisions.json") else panic("it was saved"))
-}
+const first_card_shots = "09:00:08 0001\n09:00:11 0002\n09:00:38 0003\n"
+const second_card_shots = "09:10:08 0001\n09:10:11 0002\n"
 
-const first_shots = "09:00:08 0001\n09:00:11 0002\n09:00:38 0003\n"
-const repeated_shots = "09:10:08 0001\n09:10:11 0002\n"
-
-const first_matches =
+const first_card_matches =
   no_matches + "0001,09:00:08,1,Ann,A\r\n0002,09:00:11,1,Ann,A\r\n0003,09:00:38,2,Bo,A\r\n"
 
 // The memory card is changed between Bo and Chloé.
 const new_memory_card = Sample {
   roster: "card,name,class\n1,Ann,A\n2,Bo,A\n3,Chloé,A\n4,Dev,A\n",
   scans: "09:00:00 1\n09:00:30 2\n09:10:00 3\n09:10:30 4\n",
-  shots: first_shots,
-}
-
-fn start_with_clocks_agreed() -> HostProcess {
-  process = start_monitor()
-  process.type_text(type_difference("0"))
-  expect shows(process, "set by hand")
-  process
-}
-
-fn shows_row(process: HostProcess, words: Str) -> Bool {
-  becomes_true(2s, () => has_row(screen(process), words))
+  shots: first_card_shots,
 }
 
 test "after a new memory card, shots with the same numbers are matched" with scenarios {
   with_day(new_memory_card, () => {
     process = start_with_clocks_agreed()
-    append("shots.log", repeated_shots)
+    append("shots.log", second_card_shots)
     expect shows_row(process, "Chloé A 2 · ready")
     expect shows(process, "l lists 1") and shows(process, "numbers repeat from 09:10:08")
     process.type_text(confirm_ready)
@@ -566,7 +502,7 @@ test "after a new memory card, shots with the same numbers are matched" with sce
     expect shows(process, "Saved 5 matched shots and 1 retake.")
     expect shows(process, "tell those photos apart by camera time.")
     expect read_file("out/matches.csv")
-      == first_matches + "0001,09:10:08,3,Chloé,A\r\n0002,09:10:11,3,Chloé,A\r\n"
+      == first_card_matches + "0001,09:10:08,3,Chloé,A\r\n0002,09:10:11,3,Chloé,A\r\n"
     expect read_file("out/retakes.csv") == "\u{feff}card,name,class,reason\r\n4,Dev,A,no shots\r\n"
     quit(process)
     expect process.terminal_output().trim_end().ends_with("tell those photos apart by camera time.")
@@ -575,7 +511,7 @@ test "after a new memory card, shots with the same numbers are matched" with sce
 
 test "shots that share a number are decided, undone and saved apart" with scenarios {
   with_day(new_memory_card, () => {
-    append("shots.log", repeated_shots)
+    append("shots.log", second_card_shots)
     first = start_with_clocks_agreed()
     first.type_text(confirm_ready + home + down + down + discard)
     expect shows_row(first, "0001✗ 0002✓") and shows_row(first, "Ann A 2 ✓ confirmed")
@@ -588,7 +524,7 @@ test "shots that share a number are decided, undone and saved apart" with scenar
     second.type_text(home + down + down)
     expect shows_row(second, "0001✗ 0002✓")
     quit(second)
-    expect read_file("out/matches.csv") == first_matches + "0002,09:10:11,3,Chloé,A\r\n"
+    expect read_file("out/matches.csv") == first_card_matches + "0002,09:10:11,3,Chloé,A\r\n"
   })
 }
 
@@ -598,7 +534,7 @@ test "within 60 seconds, a number is the same photo logged twice" with scenarios
     append("shots.log", "09:01:08 0001\n")
     expect shows(process, "skipped 0001 at 09:01:08") and shows(process, "l lists 1")
     expect shows_row(process, "Bo A 1")
-    write_file("shots.log", first_shots + "09:01:09 0001\n")
+    write_file("shots.log", first_card_shots + "09:01:09 0001\n")
     expect shows_row(process, "Bo A 2") and not screen(process).contains("skipped")
     quit(process)
   })
@@ -615,8 +551,8 @@ test "a number is skipped while the log has lost the line that was decided" with
     expect shows(process, "skipped 0001 at 09:10:08")
     process.type_text(escape)
     expect shows(process, "Saved 3") and not screen(process).contains("camera time")
-    expect read_file("out/matches.csv") == first_matches
-    write_file("shots.log", first_shots + "09:10:08 0001\n")
+    expect read_file("out/matches.csv") == first_card_matches
+    write_file("shots.log", first_card_shots + "09:10:08 0001\n")
     expect shows_row(process, "Chloé A 1 · ready")
     quit(process)
   })
@@ -624,7 +560,7 @@ test "a number is skipped while the log has lost the line that was decided" with
 
 test "the entry for repeated numbers doesn't hide a damaged line" with scenarios {
   with_day(new_memory_card, () => {
-    append("shots.log", repeated_shots + "oops\n")
+    append("shots.log", second_card_shots + "oops\n")
     process = start_monitor()
     expect shows(process, "Shots, line 6: skipped") and shows(process, "l lists 2")
     process.type_text(list_problems)
@@ -695,7 +631,7 @@ test "a latecomer needs a recheck with no key pressed, and isn't saved as absent
     expect read_file("out/retakes.csv") is some(text)
       and text.contains("5,Eli,A,shots not confirmed")
 
-    process.type_text(next_flag + confirm + confirm + save)
+    process.type_text(next_flag + show_shots + confirm + save)
     expect shows(process, "Saved 6 matched shots") and shows(process, "0 to check")
     expect shows_row(process, "A signed 5/5")
     expect read_file("out/retakes.csv") is some(later) and not later.contains("Eli")
@@ -753,11 +689,8 @@ test "g leaves discarded shots alone, and what it did outlasts a kill" with scen
     first.type_text(find("dev") + show_shots + discard)
     first.type_text(find("eli") + absent + good_to_go)
     expect shows(first, "Confirmed 3 shots. Marked 2 children for a retake.")
-    wait(1s)
-    first.signal(:kill)
-    wait(1s)
 
-    second = start_monitor()
+    second = crash_and_restart(first)
     expect shows_row(second, "A signed 2/5")
     second.type_text(find("ann") + show_shots)
     expect shows_row(second, "0002✓ 0003✗")
@@ -779,19 +712,6 @@ test "g confirms nothing while the logs disagree with the typed difference" with
     quit(process)
     expect read_file("out/matches.csv") == no_matches and saved_in("out").sign_offs.is_empty()
   })
-}
-
-fn crash_and_restart(process: HostProcess) -> HostProcess {
-  wait(1s)
-  process.signal(:kill)
-  wait(1s)
-  start_monitor()
-}
-
-// The rows of retakes.csv for class A.
-fn retakes_in_a() -> List<Text> {
-  saved = read_file("out/retakes.csv") else panic("it was saved")
-  saved.lines().filter(line => line.contains(",A,")).map(line => copy line)
 }
 
 test "a split outlasts a discarded blink, and a restart" with scenarios {
@@ -827,15 +747,6 @@ test "g marks a latecomer whose split has only a discarded shot" with scenarios 
     quit(process)
     expect read_file("out/matches.csv") == no_matches + "0001,09:00:08,1,Ann,A\r\n"
     expect retakes_in_a() == ["2,Bo,A,marked for a retake"]
-  })
-}
-
-// Such as "0001 7", for a shot and its card.
-fn saved_matches() -> List<Text> {
-  saved = read_file("out/matches.csv") else panic("it was saved")
-  saved.lines()[1..].map(line => {
-    cells = line.split(',').list()
-    "{cells[0]} {cells[2]}"
   })
 }
 
@@ -948,7 +859,7 @@ test "before the camera's log has arrived, g changes nothing and says why" with 
   })
 }
 
-const anns_match = no_matches + "0001,09:00:08,1,Ann,A\r\n"
+const matches_at_first_save = no_matches + "0001,09:00:08,1,Ann,A\r\n"
 const folder_is_taken = "picture-day: another monitor is using that folder\n"
 
 // Ann is confirmed, and both lists have just been saved.
@@ -981,7 +892,7 @@ test "w makes the results folder again, and keeps a second monitor out" with sce
     expect run_command(arguments).stderr == folder_is_taken
     quit(process)
     quit(start_monitor())
-    expect read_file("out/matches.csv") == anns_match
+    expect read_file("out/matches.csv") == matches_at_first_save
   })
 }
 
@@ -1022,7 +933,7 @@ test "whatever became of the folder, the next save is kept there, and keeps othe
     }
 
     quit(start_monitor())
-    expect read_file("out/matches.csv") == anns_match
+    expect read_file("out/matches.csv") == matches_at_first_save
     expect saved_in("out").retakes.has("1") == pressed.starts_with(retake)
   })
 }
@@ -1049,7 +960,7 @@ test "no save overwrites what a second monitor decided, even after it has quit" 
     if key != save_and_quit {
       remove_results()
       quit(first)
-      expect read_file("out/matches.csv") == anns_match
+      expect read_file("out/matches.csv") == matches_at_first_save
     }
   })
 }

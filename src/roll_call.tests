@@ -1,5 +1,4 @@
 // The roll call, as the assistant uses it.
-import ./results
 import ./testing/days { empty_day, scans_at, small_day }
 import ./testing/keys {
   absent, call_roll, clear_difference, confirm, confirm_ready, discard, down, end, escape, find,
@@ -128,12 +127,6 @@ fn signed_class() -> Monitor {
   monitor
 }
 
-fn Monitor.retakes(self) -> List<Text> {
-  results.lists(@state.today.value).retakes_csv.lines()[1..].map(line => copy line)
-}
-
-fn Monitor.match_count(self) -> Int { results.matches(@state.today.decisions).size }
-
 test "once the missed scan is split off and Eli is absent, the class can be signed off" {
   var monitor = monitor_of(missed_scan)
   expect monitor.press(mend_missed_scan + call_roll + up + absent).contains("Dev has a sitting")
@@ -254,13 +247,6 @@ test "? lists all the keys at 80 by 24" {
 
 // These keys leave A's roll call open.
 const eli_absent = find("eli") + absent
-
-// Such as "0002 Ann".
-fn Monitor.matches(self) -> List<Text> {
-  results.matches(@state.today.decisions)
-    .map(row => "{row.shot.number} {@state.today.roster.child(row.card).name}")
-    .sorted()
-}
 
 test "g refuses while anyone is not seen, and gives their number and the first one's name" {
   var monitor = monitor_of(leaving_class)

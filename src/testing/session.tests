@@ -4,6 +4,7 @@ import /src/app { App }
 import /src/day { Day }
 import /src/decisions { Decisions }
 import /src/logs
+import /src/results
 import /src/sittings { Limits }
 import /src/view
 import ./days { valid_roster }
@@ -44,6 +45,19 @@ pub fn Monitor.log(edit self, scans: Str, shots: Str) -> Text {
   })
 
   @screen()
+}
+
+// Such as "0002 Ann".
+pub fn Monitor.matches(self) -> List<Text> {
+  results.matches(@state.today.decisions)
+    .map(row => "{row.shot.number} {@state.today.roster.child(row.card).name}")
+    .sorted()
+}
+
+pub fn Monitor.match_count(self) -> Int { results.matches(@state.today.decisions).size }
+
+pub fn Monitor.retakes(self) -> List<Text> {
+  results.lists(@state.today.value).retakes_csv.lines()[1..].map(line => copy line)
 }
 
 // Whether a line of the screen has these words in a row, however they're spaced.
