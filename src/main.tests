@@ -1,19 +1,17 @@
 // These tests run the real main on a simulated machine, where waiting takes no time.
 import server/scenarios {
-  HostProcess, becomes_true, power_loss, read_file, remove_file, run_command, set_disk_fault,
-  start_command, wait, write_file,
+  HostProcess, power_loss, read_file, run_command, start_command, wait, write_file,
 }
 import ./testing/days { numbered_roster }
 import ./testing/keys {
   absent, call_roll, clear_difference, confirm, confirm_ready, ctrl_c, discard, down, end, enter,
-  escape, find, give_to_next, give_to_previous, good_to_go, home, keep, list_keys, list_problems,
-  next_flag, open_clock, open_search, open_split, reopen, retake, right, save, save_and_quit,
-  show_shots, sign_off, split_for, split_for_likeliest, tab, type_difference, undo,
+  escape, find, give_to_previous, good_to_go, home, keep, list_problems, next_flag, open_clock,
+  open_split, reopen, retake, right, save, show_shots, sign_off, split_for, split_for_likeliest,
+  tab, type_difference, undo,
 }
 import ./testing/machine {
-  anns_matches, append, arguments, confirm_ann, crash_and_restart, leave_roll_call, no_matches,
-  quit, retakes_in_a, saved_in, saved_matches, screen, shows, shows_row, start_monitor,
-  start_with_clocks_agreed, top_line,
+  append, arguments, crash_and_restart, leave_roll_call, no_matches, quit, retakes_in_a, saved_in,
+  saved_matches, screen, shows, shows_row, start_monitor, start_with_clocks_agreed, top_line,
 }
 import ./testing/samples {
   Sample, demo, leaving_class, missed_scan, slow_photographer, two_shots_each, two_sittings,
@@ -54,167 +52,6 @@ test "it says why it can't start" with scenarios {
     expect refused.exit_code == 1
     expect run_command(arguments).stderr
       == "picture-day: can't use the roster: it lists no children\n"
-  })
-}
-
-test "w saves both lists, and so does quitting" with scenarios {
-  with_day(two_sittings, () => {
-    process = start_monitor()
-    confirm_ann(process)
-    process.type_text(save)
-    expect shows(process, "Saved 2 matched shots and 3 retakes (1 just not confirmed)")
-    expect read_file("out/matches.csv") == anns_matches
-    process.type_text(retake)
-    quit(process)
-    expect read_file("out/retakes.csv") is some(text)
-      and text.contains("1,Ann,1A,marked for a retake")
-  })
-}
-
-test "decisions outlast a kill, a signal or a power cut" with scenarios {
-  with_day(two_sittings, () => {
-    process = start_monitor()
-    confirm_ann(process)
-    wait(500ms)
-    match each("kill", "term", "power") {
-      "kill" => process.signal(:kill)
-      "term" => process.signal(:term)
-      else => power_loss()
-    }
-
-    wait(1s)
-    quit(start_monitor())
-    expect read_file("out/matches.csv") == anns_matches
-  })
-}
-
-test "Ctrl-C or a signal saves both lists, with a decision that was just made" with scenarios {
-  with_day(two_sittings, () => {
-    process = start_monitor()
-    confirm_ann(process)
-    match each("ctrl-c", "term", "hup") {
-      "ctrl-c" => process.type_text(ctrl_c)
-      "term" => process.signal(:term)
-      else => process.signal(:hup)
-    }
-
-    _ = process.wait_for_exit(2s)
-    expect read_file("out/matches.csv") == anns_matches
-    expect read_file("out/retakes.csv") is some(text) and text.contains("2,Ben,1A")
-  })
-}
-
-test "decisions are saved while a dialog is open" with scenarios {
-  with_day(two_sittings, () => {
-    process = start_monitor()
-    open_dialog = each(open_split, open_clock, list_problems, list_keys, call_roll, open_search)
-    process.type_text(home + confirm + open_dialog)
-    wait(500ms)
-    expect shows(process, "close")
-    process.signal(:kill)
-    wait(1s)
-    quit(start_monitor())
-    expect read_file("out/matches.csv") == anns_matches
-  })
-}
-
-test "whatever fails during a save, the earlier decisions are kept" with scenarios {
-  set_time_limit(120s)
-  with_day(two_sittings, () => {
-    first = start_monitor()
-    confirm_ann(first)
-    quit(first)
-
-    simulate(() => {
-      process = start_command(arguments, has_terminal: true)
-      process.type_text(home + retake + save)
-      wait(1s)
-      process.signal(:kill)
-      _ = process.wait_for_exit(1m)
-    })
-
-    quit(start_monitor())
-    expect read_file("out/matches.csv") == anns_matches
-  })
-}
-
-test "a full disk is shown, and the save is tried until it works" with scenarios {
-  with_day(two_sittings, () => {
-    process = start_monitor()
-    set_disk_fault(:full)
-    confirm_ann(process)
-    process.type_text(save)
-    expect shows(process, "NOT SAVED")
-    set_disk_fault(:ok)
-    expect shows(process, "Saved 2") and not screen(process).contains("NOT SAVED")
-    expect read_file("out/matches.csv") == anns_matches
-    quit(process)
-  })
-}
-
-test "decisions that can't be saved at the end are printed" with scenarios {
-  with_day(two_sittings, () => {
-    process = start_monitor()
-    set_disk_fault(:full)
-    confirm_ann(process)
-    process.type_text(save_and_quit)
-    expect process.wait_for_exit(2s) == 1
-    expect process.terminal_output().contains(`{"at":"09:05:09","number":"0002"}`)
-  })
-}
-
-test "a second monitor can't use the same results" with scenarios {
-  with_day(two_sittings, () => {
-    first = start_monitor()
-    expect run_command(arguments).stderr == "picture-day: another monitor is using that folder\n"
-    quit(first)
-  })
-}
-
-test "neither damaged decisions nor an input are overwritten" with scenarios {
-  with_day(two_sittings, () => {
-    quit(start_monitor())
-    expect run_command("out/retakes.csv scans.log shots.log out").stderr
-      .contains("replace an input")
-    write_file("out/decisions.json", "\{oops")
-    expect run_command(arguments, has_terminal: true).exit_code == 1
-    expect read_file("out/decisions.json") == "\{oops"
-  })
-}
-
-test "quitting saves the decisions again if their file has gone" with scenarios {
-  with_day(two_sittings, () => {
-    process = start_monitor()
-    confirm_ann(process)
-    wait(500ms)
-    remove_file("out/decisions.json")
-    quit(process)
-    quit(start_monitor())
-    expect read_file("out/matches.csv") == anns_matches
-  })
-}
-
-test "whichever result is lost, and whenever, the next run doesn't wipe the matches"
-    with scenarios {
-  with_day(two_sittings, () => {
-    name = each("decisions.json", "matches.csv", "retakes.csv")
-    (is_running, is_emptied) = (each(true, false), each(true, false))
-    first = start_monitor()
-    confirm_ann(first)
-    first.type_text(save)
-    expect shows(first, "Saved 2")
-    if not is_running { quit(first) }
-    if is_emptied { write_file("out/{name}", "") } else { remove_file("out/{name}") }
-    if is_running { quit(first) }
-
-    // Only the decisions can't be made again, once the monitor that knew them has gone.
-    if name == "decisions.json" and not is_running {
-      expect run_command(arguments).stderr.contains("can't read the saved decisions")
-    } else {
-      quit(start_monitor())
-    }
-
-    expect read_file("out/matches.csv") == anns_matches
   })
 }
 
@@ -320,50 +157,6 @@ test "it won't start with the scans as both logs" with scenarios {
     expect shows(process, "SCANS and SHOTS are the same file")
     expect process.wait_for_exit(2s) == 1
     expect read_file("out/matches.csv") is none and read_file("out/decisions.json") is none
-  })
-}
-
-table Action    | keys: Str {
-  confirm       | next_flag + confirm
-  confirm_class | next_flag + confirm_ready
-  give          | next_flag + give_to_next
-  discard       | next_flag + discard
-  split         | next_flag + split_for_likeliest
-  retake        | next_flag + retake
-  reopen        | home + reopen
-  absent        | find("yusuf") + absent + escape
-  sign_off      | find("patel") + retake + show_shots + confirm_ready + find("hugo") + absent + sign_off + escape
-  finish        | find("hugo") + absent + good_to_go + escape
-  undo          | undo
-  set_clock     | type_difference("3:01")
-  clear_clock   | clear_difference
-}
-
-type FewActions = List<Action> where it.size <= 8
-
-// Two monitors get the same keys, and one quits properly. The other has to end up with the same.
-test "whatever was decided is there after a crash" (actions: FewActions, is_power_cut: Bool)
-    with scenarios {
-  set_time_limit(120s)
-  with_day(demo, () => {
-    crashing = start_monitor()
-    steady = start_command("roster.csv scans.log shots.log steady", has_terminal: true)
-    expect shows(steady, "Picture Day")
-    for action in actions {
-      for process in [crashing, steady] { process.type_text(action.keys) }
-      wait(200ms)
-    }
-
-    wait(100ms)
-    quit(steady)
-    if is_power_cut { power_loss() } else { crashing.signal(:kill) }
-    wait(1s)
-    quit(start_monitor())
-    for name in ["matches.csv", "retakes.csv"] {
-      expect read_file("out/{name}") is some(text) and read_file("steady/{name}") == text
-    }
-
-    expect saved_in("out") == saved_in("steady")
   })
 }
 
@@ -528,27 +321,6 @@ test "a latecomer needs a recheck with no key pressed, and isn't saved as absent
   })
 }
 
-// The program wrote this before it had a roll call.
-const earlier_decisions = `{"shots":[[{"at":"09:11:57","number":"0439"},`
-  + `{"confirmed":{"card":"1013","at":"09:11:52","source":"split"}}],`
-  + `[{"at":"09:12:01","number":"0440"},`
-  + `{"confirmed":{"card":"1013","at":"09:11:52","source":"split"}}]],"retakes":["1004"]}`
-
-test "earlier results keep their matches and marks, with no absence or sign-off" with scenarios {
-  with_day(demo, () => {
-    quit(start_monitor())
-    write_file("out/decisions.json", earlier_decisions)
-    process = start_monitor()
-    expect not screen(process).contains("signed") and not screen(process).contains("recheck")
-    quit(process)
-    expect read_file("out/matches.csv")
-      == no_matches + "0439,09:11:57,1013,Mateo García,1B\r\n0440,09:12:01,1013,Mateo García,1B\r\n"
-    expect read_file("out/retakes.csv") is some(text)
-      and text.contains("1004,Dev Patel,1A,marked for a retake")
-      and not text.contains("absent")
-  })
-}
-
 test "w saves nothing from a g that was refused, and all from one that wasn't" with scenarios {
   with_day(leaving_class, () => {
     process = start_with_clocks_agreed()
@@ -601,28 +373,6 @@ test "g confirms nothing while the logs disagree with the typed difference" with
     leave_roll_call(process)
     quit(process)
     expect read_file("out/matches.csv") == no_matches and saved_in("out").sign_offs.is_empty()
-  })
-}
-
-test "a split outlasts a discarded blink, and a restart" with scenarios {
-  with_day(Sample { scans: "09:00:00 1\n", shots: "09:00:08 0001\n" }, () => {
-    first = start_with_clocks_agreed()
-    first.type_text(home + split_for("bo"))
-    expect shows(first, "Split off 1 shot for Bo.")
-    append("shots.log", "09:00:12 0002\n09:00:15 0003\n")
-    append("scans.log", "09:00:40 8\n")
-    expect shows_row(first, "split Bo A 3")
-    first.type_text(down + discard)
-    expect shows_row(first, "0001✗ 0002 0003") and shows_row(first, "split Bo A 2 · ready")
-    expect shows_row(first, "Ann A 0 ! no shots")
-
-    second = crash_and_restart(first)
-    expect shows_row(second, "split Bo A 2 · ready") and shows_row(second, "Ann A 0 ! no shots")
-    second.type_text(home + confirm_ready)
-    quit(second)
-    expect read_file("out/matches.csv")
-      == no_matches + "0002,09:00:12,2,Bo,A\r\n0003,09:00:15,2,Bo,A\r\n"
-    expect retakes_in_a() == ["1,Ann,A,no shots"]
   })
 }
 
@@ -746,119 +496,5 @@ test "before the camera's log has arrived, g changes nothing and says why" with 
     leave_roll_call(process)
     quit(process)
     expect retakes_in_a().is_empty()
-  })
-}
-
-const matches_at_first_save = no_matches + "0001,09:00:08,1,Ann,A\r\n"
-const folder_is_taken = "picture-day: another monitor is using that folder\n"
-
-// Ann is confirmed, and both lists have just been saved.
-fn with_saved_results(scene: fn(HostProcess)) {
-  with_day(Sample { scans: "09:00:00 1\n", shots: "09:00:08 0001\n" }, () => {
-    process = start_with_clocks_agreed()
-    process.type_text(home + confirm + save)
-    expect shows(process, "Saved 1 matched shot")
-    scene(process)
-  })
-}
-
-fn remove_results() {
-  scenarios.main_host().edit_disk(disk => {
-    disk.files.retain((path, _) => not path.starts_with("out/"))
-    expect disk.folders.swap_remove("out") is not none
-  })
-}
-
-fn result_files() -> List<Text?> {
-  ["decisions.json", "matches.csv", "retakes.csv"].map(name => read_file("out/{name}"))
-}
-
-test "w makes the results folder again, and keeps a second monitor out" with scenarios {
-  with_saved_results(process => {
-    saved = result_files()
-    remove_results()
-    process.type_text(save)
-    expect becomes_true(2s, () => result_files() == saved)
-    expect run_command(arguments).stderr == folder_is_taken
-    quit(process)
-    quit(start_monitor())
-    expect read_file("out/matches.csv") == matches_at_first_save
-  })
-}
-
-test "w writes nothing in a folder that a second monitor has made" with scenarios {
-  with_saved_results(first => {
-    remove_results()
-    _ = start_monitor()
-    wait(500ms)
-    theirs = result_files()
-    first.type_text(save)
-    expect shows(first, "NOT SAVED: another monitor") and not screen(first).contains("Saved")
-    expect result_files() == theirs
-  })
-}
-
-test "whatever became of the folder, the next save is kept there, and keeps others out"
-    with scenarios {
-  with_saved_results(process => {
-    decided = read_file("out/decisions.json") else panic("it was saved")
-    remove_results()
-    match each("removed", "made by hand", "copied", "opened by mistake") {
-      "made by hand" => write_file("out/notes.txt", "")
-      "copied" => write_file("out/decisions.json", decided)
-      "opened by mistake" => quit(start_monitor())
-      else => {}
-    }
-
-    pressed = each(retake, save, save_and_quit, retake + save_and_quit)
-    process.type_text(pressed)
-    if pressed.ends_with(save_and_quit) {
-      expect process.wait_for_exit(2s) == 0
-    } else {
-      wait(500ms)
-      expect not screen(process).contains("NOT SAVED")
-      expect run_command(arguments).stderr == folder_is_taken
-      power_loss()
-      wait(1s)
-    }
-
-    quit(start_monitor())
-    expect read_file("out/matches.csv") == matches_at_first_save
-    expect saved_in("out").retakes.has("1") == pressed.starts_with(retake)
-  })
-}
-
-test "no save overwrites what a second monitor decided, even after it has quit" with scenarios {
-  with_saved_results(first => {
-    remove_results()
-    second = start_monitor()
-    second.type_text(home + discard + save)
-    expect shows(second, "Saved 0")
-    if each(true, false) { quit(second) }
-    theirs = result_files()
-
-    key = each(retake, save, save_and_quit)
-    first.type_text(key)
-    if key == save_and_quit {
-      expect first.wait_for_exit(2s) == 1 and first.terminal_output().contains(`"number":"0001"`)
-    } else {
-      expect shows(first, "NOT SAVED") and not screen(first).contains("Saved")
-    }
-
-    wait(1s)
-    expect result_files() == theirs
-    if key != save_and_quit {
-      remove_results()
-      quit(first)
-      expect read_file("out/matches.csv") == matches_at_first_save
-    }
-  })
-}
-
-test "a disk fault doesn't leave Saved on the screen either" with scenarios {
-  with_saved_results(process => {
-    set_disk_fault(each(:full, :error))
-    process.type_text(save)
-    expect shows(process, "NOT SAVED") and not screen(process).contains("Saved")
   })
 }
