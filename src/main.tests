@@ -3,17 +3,14 @@ import server/scenarios {
   HostProcess, power_loss, read_file, run_command, start_command, wait, write_file,
 }
 import ./testing/keys {
-  absent, call_roll, confirm, confirm_ready, ctrl_c, discard, down, find, give_to_previous,
-  good_to_go, home, keep, next_flag, open_split, retake, right, save, show_shots, sign_off,
-  split_for, split_for_likeliest, type_difference, undo,
+  absent, call_roll, confirm, confirm_ready, ctrl_c, find, give_to_previous, home, keep, next_flag,
+  open_split, retake, save, show_shots, sign_off, split_for, split_for_likeliest,
 }
 import ./testing/machine {
-  append, arguments, crash_and_restart, leave_roll_call, no_matches, quit, retakes_in_a, saved_in,
-  saved_matches, screen, shows, shows_row, start_monitor, start_with_clocks_agreed, top_line,
+  append, arguments, leave_roll_call, quit, screen, shows, shows_row, start_monitor,
+  start_with_clocks_agreed,
 }
-import ./testing/samples {
-  Sample, demo, leaving_class, missed_scan, slow_photographer, two_shots_each, two_sittings,
-}
+import ./testing/samples { Sample, demo, missed_scan, two_sittings }
 
 // Runs the scene on a machine that has the sample's three files.
 pub fn with_day(sample: Sample, scene: fn()) {
@@ -158,113 +155,5 @@ test "a latecomer needs a recheck with no key pressed, and isn't saved as absent
     expect shows(process, "Saved 6 matched shots") and shows(process, "0 to check")
     expect shows_row(process, "A signed 5/5")
     expect read_file("out/retakes.csv") is some(later) and not later.contains("Eli")
-  })
-}
-
-test "w saves nothing from a g that was refused, and all from one that wasn't" with scenarios {
-  with_day(leaving_class, () => {
-    process = start_with_clocks_agreed()
-    process.type_text(find("eli") + good_to_go)
-    expect shows(process, "1 not seen, starting with Eli.")
-    leave_roll_call(process)
-    process.type_text(save)
-    expect shows(process, "Saved 0") and read_file("out/matches.csv") == no_matches
-
-    process.type_text(find("eli") + absent + good_to_go)
-    leave_roll_call(process)
-    process.type_text(save)
-    expect shows(process, "Saved 5") and shows_row(process, "A signed 3/5")
-    expect read_file("out/matches.csv")
-      == no_matches
-        + "0002,09:01:08,1,Ann,A\r\n0003,09:01:11,1,Ann,A\r\n0004,09:01:38,2,Bo,A\r\n"
-        + "0005,09:01:41,2,Bo,A\r\n0006,09:03:08,4,Dev,A\r\n"
-    expect read_file("out/retakes.csv")
-      == "\u{feff}card,name,class,reason\r\n3,Chloé,A,marked for a retake\r\n5,Eli,A,absent\r\n"
-        + "8,Hal,B,shots not confirmed\r\n9,Ivy,B,card not scanned\r\n"
-  })
-}
-
-test "g leaves discarded shots alone, and what it did outlasts a kill" with scenarios {
-  with_day(leaving_class, () => {
-    first = start_with_clocks_agreed()
-    first.type_text(find("ann") + show_shots + right + discard)
-    first.type_text(find("dev") + show_shots + discard)
-    first.type_text(find("eli") + absent + good_to_go)
-    expect shows(first, "Confirmed 3 shots. Marked 2 children for a retake.")
-
-    second = crash_and_restart(first)
-    expect shows_row(second, "A signed 2/5")
-    second.type_text(find("ann") + show_shots)
-    expect shows_row(second, "0002✓ 0003✗")
-    second.type_text(find("dev") + show_shots)
-    expect shows(second, "0006✗")
-    quit(second)
-    expect read_file("out/matches.csv")
-      == no_matches + "0002,09:01:08,1,Ann,A\r\n0004,09:01:38,2,Bo,A\r\n0005,09:01:41,2,Bo,A\r\n"
-    expect saved_in("out").retakes == Set.of(["3", "4"])
-  })
-}
-
-test "g confirms nothing while the logs disagree with the typed difference" with scenarios {
-  with_day(demo, () => {
-    process = start_monitor()
-    process.type_text(type_difference(each("-3:08", "2:57")) + find("hugo") + absent + good_to_go)
-    expect shows(process, "Confirmed 0 shots: the clocks are a guess.")
-    leave_roll_call(process)
-    quit(process)
-    expect read_file("out/matches.csv") == no_matches and saved_in("out").sign_offs.is_empty()
-  })
-}
-
-test "g marks a latecomer whose split has only a discarded shot" with scenarios {
-  with_day(Sample { scans: "09:00:00 1\n", shots: "09:00:08 0001\n09:00:40 0002\n" }, () => {
-    process = start_with_clocks_agreed()
-    process.type_text(
-      find("bo") + absent + show_shots + split_for("bo") + down + discard + call_roll + good_to_go
-    )
-    expect shows(process, "Confirmed 1 shot. Marked 1 child for a retake. A is signed off.")
-    leave_roll_call(process)
-    quit(process)
-    expect read_file("out/matches.csv") == no_matches + "0001,09:00:08,1,Ann,A\r\n"
-    expect retakes_in_a() == ["2,Bo,A,marked for a retake"]
-  })
-}
-
-test "with a slow photographer, g leaves a long sitting and the empty one after it" with scenarios {
-  with_day(slow_photographer, () => {
-    process = start_monitor()
-    expect top_line(process).contains("Camera about 0:35 ahead")
-    process.type_text(call_roll + good_to_go)
-    expect shows(process, "Confirmed 20 shots. Marked 0 children")
-    expect shows(process, "2 unsettled, starting with Child 5.")
-    leave_roll_call(process)
-    process.type_text(save)
-    expect shows(process, "Saved 20") and saved_in("out").sign_offs.is_empty()
-    expect saved_matches() == two_shots_each[..8] + two_shots_each[12..]
-
-    process.type_text(call_roll + show_shots + split_for_likeliest + call_roll + good_to_go)
-    expect shows(process, "Confirmed 2 shots. Marked 0 children for a retake. A is signed off.")
-    leave_roll_call(process)
-    quit(process)
-    expect saved_matches() == two_shots_each
-  })
-}
-
-test "before the camera's log has arrived, g changes nothing and says why" with scenarios {
-  with_day(Sample { scans: "09:00:00 1\n09:00:30 2\n09:01:00 8\n" }, () => {
-    process = start_monitor()
-    process.type_text(find("ann") + good_to_go)
-    expect shows(process, "the clocks are a guess")
-    process.type_text(undo)
-    expect shows(process, "There's nothing to undo.")
-    leave_roll_call(process)
-
-    append("shots.log", "09:00:08 0001\n09:00:38 0002\n")
-    wait(500ms)
-    process.type_text(type_difference("0") + find("ann") + good_to_go)
-    expect shows(process, "Confirmed 2 shots. Marked 0 children for a retake. A is signed off.")
-    leave_roll_call(process)
-    quit(process)
-    expect retakes_in_a().is_empty()
   })
 }

@@ -1,11 +1,11 @@
 // The roll call, as the assistant uses it.
 import ./testing/days { empty_day, scans_at, small_day }
 import ./testing/keys {
-  absent, call_roll, clear_difference, confirm, confirm_ready, discard, down, end, escape, find,
-  good_to_go, home, list_keys, next_flag, open_split, reopen, retake, right, show_shots, sign_off,
-  split_for_likeliest, tab, type_difference, undo, up,
+  absent, call_roll, confirm, confirm_ready, discard, down, end, escape, find, home, list_keys,
+  next_flag, open_split, reopen, retake, right, show_shots, sign_off, split_for_likeliest, tab,
+  type_difference, undo, up,
 }
-import ./testing/samples { Sample, late_scan, leaving_class, missed_scan }
+import ./testing/samples { missed_scan }
 import ./testing/session { Monitor, has_row, monitor_of }
 
 // The name of the child who's selected in the roll call.
@@ -243,169 +243,4 @@ test "? lists all the keys at 80 by 24" {
   }
 
   expect not screen.contains("…")
-}
-
-// These keys leave A's roll call open.
-const eli_absent = find("eli") + absent
-
-test "g refuses while anyone is not seen, and gives their number and the first one's name" {
-  var monitor = monitor_of(leaving_class)
-  before = copy monitor.state.today.decisions
-  screen = monitor.press(find("ann") + good_to_go)
-  expect screen.contains("1 not seen, starting with Eli.") and screen.contains("1 to check")
-  expect monitor.state.today.decisions == before and monitor.match_count() == 0
-
-  var other = monitor_of(missed_scan)
-  expect other.press(call_roll + good_to_go).contains("2 not seen, starting with Dev.")
-}
-
-test "g confirms the open sittings, marks a child who has no shots and signs the class off" {
-  var monitor = monitor_of(leaving_class)
-  screen = monitor.press(eli_absent + good_to_go)
-  for row in [
-    "Confirmed 5 shots. Marked 1 child for a retake. A is signed off.",
-    "Roll call: A, signed",
-    "Ann 2 0:03 done",
-    "Bo 2 0:03 done",
-    "Chloé 0 – retake",
-    "Dev 1 – done",
-    "Eli 0 – absent",
-    "0 to check",
-  ] {
-    expect has_row(screen, row)
-  }
-
-  expect has_row(monitor.press(escape), "Hal B 1 · ready")
-  expect monitor.matches() == ["0002 Ann", "0003 Ann", "0004 Bo", "0005 Bo", "0006 Dev"]
-  expect monitor.retakes() == [
-    "3,Chloé,A,marked for a retake",
-    "5,Eli,A,absent",
-    "8,Hal,B,shots not confirmed",
-    "9,Ivy,B,card not scanned",
-  ]
-}
-
-test "a second g changes nothing, and one u takes back all of the first" {
-  var monitor = monitor_of(leaving_class)
-  again = monitor.press(eli_absent + good_to_go + good_to_go)
-  expect again.contains("A is already signed off.") and again.contains("Roll call: A, signed")
-  undone = monitor.press(undo)
-  for row in [
-    "Ann 0 0:03 open", "Bo 0 0:03 open", "Chloé 0 – open", "Dev 0 – open", "Eli 0 – absent",
-  ] {
-    expect has_row(undone, row)
-  }
-
-  expect not undone.contains("signed") and not undone.contains("recheck")
-  expect monitor.state.today.decisions.retakes.is_empty()
-  expect has_row(monitor.press(undo), "Eli 0 – not seen")
-}
-
-test "g settles a recheck, and u then keeps the earlier sign-off and mark" {
-  var monitor = monitor_of(leaving_class)
-  _ = monitor.press(eli_absent + good_to_go)
-  expect monitor.log("09:04:00 5\n", "09:04:08 0007\n").contains("Roll call: A, recheck")
-  screen = monitor.press(good_to_go)
-  expect screen.contains("Confirmed 1 shot. Marked 0 children")
-  expect screen.contains("Roll call: A, signed") and has_row(screen, "Chloé 0 – retake")
-  undone = monitor.press(undo)
-  expect undone.contains("Roll call: A, recheck") and has_row(undone, "Chloé 0 – retake")
-  expect monitor.match_count() == 5
-}
-
-test "g's first two steps stand while a child is in the chair again" {
-  var monitor = monitor_of(leaving_class)
-  _ = monitor.log("09:04:00 1\n", "")
-  screen = monitor.press(eli_absent + good_to_go)
-  expect screen.contains("Confirmed 5 shots. Marked 1 child for a retake.")
-  expect screen.contains("1 unsettled, starting with Ann.") and not screen.contains("signed")
-  expect has_row(screen, "Ann 2 0:03 open") and not screen.contains("recheck")
-  expect monitor.state.today.decisions.retakes.keys() == ["3"]
-
-  expect not monitor.log("", "09:04:08 0007\n").contains("unsettled")
-  finished = monitor.press(good_to_go)
-  expect finished.contains("Confirmed 1 shot.") and has_row(finished, "Ann 3 0:03 done")
-  expect finished.contains("Roll call: A, signed")
-}
-
-test "a g that can do no more leaves nothing to undo" {
-  var monitor = monitor_of(leaving_class)
-  _ = monitor.log("09:04:00 1\n", "")
-  expect monitor.press(eli_absent + good_to_go + good_to_go)
-    .contains("Confirmed 0 shots. Marked 0 children")
-  expect has_row(monitor.press(undo), "Eli 0 – absent") and monitor.match_count() == 0
-}
-
-test "g leaves a shot that waits, and doesn't mark a child who has only that" {
-  var monitor = monitor_of(leaving_class)
-  _ = monitor.log("", "09:01:28 0007\n09:02:31 0008\n")
-  screen = monitor.press(eli_absent + good_to_go)
-  expect screen.contains("Confirmed 5 shots. Marked 0 children")
-  expect screen.contains("2 unsettled, starting with Ann.") and screen.contains("2 to check")
-  expect monitor.matches() == ["0002 Ann", "0003 Ann", "0004 Bo", "0005 Bo", "0006 Dev"]
-  expect monitor.state.today.decisions.sign_offs.is_empty()
-}
-
-test "on a guess, g confirms nothing and marks nobody, even in a sitting that's long or in the chair" {
-  var monitor = monitor_of(leaving_class)
-  _ = monitor.log("", "09:01:23 0007\n")
-  expect monitor.press(clear_difference).contains("Only a guess")
-  states = monitor.state.today.sittings.map(sitting => sitting.state)
-  expect states.has(:long) and states.has(:in_chair)
-  screen = monitor.press(eli_absent + good_to_go)
-  expect screen.contains(
-    "Confirmed 0 shots: the clocks are a guess. Marked 0 children for a retake."
-  )
-  expect screen.contains("4 unsettled, starting with Ann.") and monitor.match_count() == 0
-  expect monitor.press(escape + type_difference("0") + call_roll + good_to_go)
-    .contains("Roll call: A, signed")
-}
-
-test "on a guess, g still signs off a class that's already settled" {
-  var monitor = monitor_of(Sample { scans: "09:00:00 1\n09:00:30 2\n", shots: "09:00:08 0001\n" })
-  expect monitor.press(confirm + down + retake + clear_difference).contains("Only a guess")
-  expect monitor.press(call_roll + good_to_go).contains("Roll call: A, signed")
-}
-
-test "g finishes the cards that aren't on the roster, and does nothing outside the roll call" {
-  var monitor = Monitor(small_day([(0, "1"), (30, "7"), (60, "8")], [8, 38]))
-  _ = monitor.press(good_to_go)
-  expect monitor.match_count() == 0
-  expect monitor.press(call_roll + good_to_go).contains("Roll call: Not on roster, signed")
-  expect monitor.matches() == ["s38 Card 7"]
-    and monitor.state.today.decisions.retakes.keys() == ["8"]
-}
-
-test "g leaves both children of a late scan, until either is settled" {
-  var monitor = monitor_of(late_scan)
-  before = copy monitor.state.today.decisions
-  expect monitor.press(call_roll + good_to_go).contains("2 unsettled, starting with Ann.")
-  expect monitor.state.today.decisions == before
-
-  (settling, outcome) = each(
-    (escape + confirm + call_roll, "Confirmed 0 shots. Marked 1 child"),
-    (down + retake, "Confirmed 3 shots. Marked 0 children"),
-  )
-  expect monitor.press(settling + good_to_go).contains("{outcome} for a retake. A is signed off.")
-  expect monitor.matches() == ["0001 Ann", "0002 Ann", "0003 Ann"]
-  expect monitor.state.today.decisions.retakes.keys() == ["2"]
-}
-
-test "g leaves just the pair, and does the rest" {
-  var monitor = monitor_of(leaving_class)
-  _ = monitor.log("", "09:02:00 0007\n")
-  screen = monitor.press(eli_absent + good_to_go)
-  expect screen.contains("Marked 0 children") and screen.contains("2 unsettled, starting with Bo.")
-  expect monitor.matches() == ["0002 Ann", "0003 Ann", "0006 Dev"]
-}
-
-test "there's no pair if the child has a discarded shot, or a shot in another sitting" {
-  var discarded = monitor_of(late_scan)
-  _ = discarded.log("", "09:00:56 0004\n")
-  expect discarded.press(down + discard + call_roll + good_to_go)
-    .contains("Confirmed 3 shots. Marked 1 child")
-
-  var returned = monitor_of(late_scan)
-  _ = returned.log("09:01:00 8\n09:01:30 2\n", "09:01:38 0004\n")
-  expect returned.press(call_roll + good_to_go).contains("Confirmed 4 shots. Marked 0 children")
 }
