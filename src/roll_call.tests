@@ -1,11 +1,16 @@
 // The roll call, as the assistant uses it.
+import server/scenarios { HostProcess, power_loss, read_file, wait }
+import ./main { with_day }
 import ./testing/days { empty_day, scans_at, small_day }
 import ./testing/keys {
   absent, call_roll, confirm, confirm_ready, discard, down, end, escape, find, home, list_keys,
-  next_flag, open_split, reopen, retake, right, show_shots, sign_off, split_for_likeliest, tab,
-  type_difference, undo, up,
+  next_flag, open_split, reopen, retake, right, save, show_shots, sign_off, split_for_likeliest,
+  tab, type_difference, undo, up,
 }
-import ./testing/samples { missed_scan }
+import ./testing/machine {
+  append, leave_roll_call, shows, shows_row, start_monitor, start_with_clocks_agreed,
+}
+import ./testing/samples { demo, missed_scan }
 import ./testing/session { Monitor, has_row, monitor_of }
 
 // The name of the child who's selected in the roll call.
@@ -150,6 +155,55 @@ test "a latecomer makes the class need a recheck, which n finds" {
   expect not monitor.retakes().any(row => row.contains("Eli"))
 }
 
+// Splits off Dev's shot, marks Eli absent and signs A off. The roll call is still open.
+fn start_and_sign_off() -> HostProcess {
+  process = start_with_clocks_agreed()
+  process.type_text(home + mend_missed_scan + call_roll + absent + sign_off)
+  expect shows(process, "Roll call: A, signed")
+  process
+}
+
+test "a latecomer needs a recheck with no key pressed, and isn't saved as absent" with scenarios {
+  with_day(missed_scan, () => {
+    process = start_and_sign_off()
+    leave_roll_call(process)
+    expect shows_row(process, "A signed 4/5")
+    process.type_text(save)
+    expect shows(process, "Saved 5 matched shots")
+    expect read_file("out/retakes.csv")
+      == "\u{feff}card,name,class,reason\r\n"
+        + "5,Eli,A,absent\r\n8,Hal,B,shots not confirmed\r\n9,Ivy,B,card not scanned\r\n"
+
+    append("scans.log", "09:04:00 5\n")
+    append("shots.log", "09:04:08 0007\n")
+    expect shows_row(process, "A recheck 5/5") and shows(process, "1 to check")
+    process.type_text(save)
+    expect shows(process, "(2 just not confirmed)")
+    expect read_file("out/retakes.csv") is some(text)
+      and text.contains("5,Eli,A,shots not confirmed")
+
+    process.type_text(next_flag + show_shots + confirm + save)
+    expect shows(process, "Saved 6 matched shots") and shows(process, "0 to check")
+    expect shows_row(process, "A signed 5/5")
+    expect read_file("out/retakes.csv") is some(later) and not later.contains("Eli")
+  })
+}
+
+test "an absence and a sign-off outlast a kill or a power cut" with scenarios {
+  with_day(missed_scan, () => {
+    first = start_and_sign_off()
+    wait(1s)
+    if each(true, false) { first.signal(:kill) } else { power_loss() }
+    wait(1s)
+    second = start_monitor()
+    expect shows_row(second, "A signed 4/5")
+    second.type_text(find("eli"))
+    expect shows_row(second, "Eli 0 – absent")
+    second.type_text(absent)
+    expect shows(second, "Roll call: A, recheck")
+  })
+}
+
 test "u takes back the sign-off, and then the absence" {
   var monitor = signed_class()
   first = monitor.press(call_roll + undo)
@@ -203,15 +257,6 @@ test "n opens the first class that needs a recheck" {
   expect monitor.press(next_flag).contains("Roll call: 1A, recheck")
 }
 
-test "the roll call lists its keys, whole, at 80 columns" {
-  var monitor = monitor_of(missed_scan)
-  screen = monitor.press(call_roll)
-  expect screen.contains(
-    "│ b absent  r retake  f sign off  g good to go  enter show shots  u undo │"
-  )
-  expect screen.contains("│ escape close ")
-}
-
 test "/ finds a child in any class, and opens their roll call" {
   (query, name, class) = each(
     ("chloe", "Chloé", "A"),
@@ -232,6 +277,18 @@ test "a search that finds nobody stays open" {
   expect not monitor.press(escape).contains("Find a child")
 }
 
+test "on the demo, a search for Mateo leads to his shots in Lena's sitting" with scenarios {
+  with_day(demo, () => {
+    process = start_monitor()
+    process.type_text(find("garcia"))
+    expect shows(process, "Roll call: 1B") and shows_row(process, "Mateo García 0 – not seen")
+    process.type_text(confirm)
+    expect shows(process, "Lena Novak, 1B, card 1012")
+    process.type_text(open_split)
+    expect shows(process, "Who is in shot 0439")
+  })
+}
+
 test "? lists all the keys at 80 by 24" {
   var monitor = monitor_of(missed_scan)
   screen = monitor.press(list_keys)
@@ -243,4 +300,13 @@ test "? lists all the keys at 80 by 24" {
   }
 
   expect not screen.contains("…")
+}
+
+test "the roll call lists its keys, whole, at 80 columns" {
+  var monitor = monitor_of(missed_scan)
+  screen = monitor.press(call_roll)
+  expect screen.contains(
+    "│ b absent  r retake  f sign off  g good to go  enter show shots  u undo │"
+  )
+  expect screen.contains("│ escape close ")
 }

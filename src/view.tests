@@ -12,6 +12,15 @@ fn troubled_day() -> Day {
   small_day([(0, "1"), (30, "2"), (60, "4")], [8, 11, 68, 71, 95, 98])
 }
 
+fn Monitor.owner(self, number: Str) -> Text {
+  seconds = number.trim_prefix("s").to_int() else panic("it's from shots_at")
+  match @state.today.decisions.verdict(shots_at([seconds])[0]) {
+    some(:confirmed(change)) => @state.today.roster.child(change.card).name
+    some(:discarded | :discarded_in(_)) => "discarded"
+    none => "undecided"
+  }
+}
+
 test "the screen shows each class's progress, who's missing, and the flags" {
   var monitor = Monitor(troubled_day())
   screen = monitor.press(up + up)
@@ -19,6 +28,22 @@ test "the screen shows each class's progress, who's missing, and the flags" {
   expect has_row(screen, "1A !1 ▒▒···· 1/3") and screen.contains("1A: 2 to go")
   expect has_row(screen, "09:00 Ben 1A 0 ! no shots")
   expect has_row(screen, "09:01 Di 2B 4 ! long")
+}
+
+test "a screen of any size can be drawn" (columns: u8, rows: u8) {
+  var monitor = Monitor(troubled_day())
+  monitor.session.resize((Int(columns), Int(rows)))
+  _ = monitor.press(up)
+}
+
+test "a new card moves the selection only if that's on the last row" {
+  var monitor = Monitor(small_day([(0, "1")], [8]))
+  monitor.state.update((edit today) => today.follow(scans_at([(0, "1"), (30, "4")]), shots_at([8])))
+  expect monitor.screen().contains("2B: 1 to go") and monitor.state.selected() is none
+  _ = monitor.press(up)
+  more = scans_at([(-30, "3"), (0, "1"), (30, "4"), (60, "2")])
+  monitor.state.update((edit today) => today.follow(more, shots_at([8])))
+  expect monitor.state.selected()?.child.name == "Di"
 }
 
 test "the header says when the clock is only a guess" {
@@ -123,31 +148,6 @@ test "while the logs disagree, the typed difference is a guess that Enter can co
   expect monitor.press(confirm).contains("Confirmed")
 }
 
-test "a new card moves the selection only if that's on the last row" {
-  var monitor = Monitor(small_day([(0, "1")], [8]))
-  monitor.state.update((edit today) => today.follow(scans_at([(0, "1"), (30, "4")]), shots_at([8])))
-  expect monitor.screen().contains("2B: 1 to go") and monitor.state.selected() is none
-  _ = monitor.press(up)
-  more = scans_at([(-30, "3"), (0, "1"), (30, "4"), (60, "2")])
-  monitor.state.update((edit today) => today.follow(more, shots_at([8])))
-  expect monitor.state.selected()?.child.name == "Di"
-}
-
-test "a screen of any size can be drawn" (columns: u8, rows: u8) {
-  var monitor = Monitor(troubled_day())
-  monitor.session.resize((Int(columns), Int(rows)))
-  _ = monitor.press(up)
-}
-
-fn Monitor.owner(self, number: Str) -> Text {
-  seconds = number.trim_prefix("s").to_int() else panic("it's from shots_at")
-  match @state.today.decisions.verdict(shots_at([seconds])[0]) {
-    some(:confirmed(change)) => @state.today.roster.child(change.card).name
-    some(:discarded | :discarded_in(_)) => "discarded"
-    none => "undecided"
-  }
-}
-
 test "n goes around the flags, and stops at the shot to look at" {
   var monitor = Monitor(troubled_day())
   expect monitor.press(next_flag).contains("No shots follow this card")
@@ -222,6 +222,18 @@ test "a split offers classmates without shots first" {
   expect monitor.owner("s38") == "Cy" and monitor.owner("s11") == "undecided"
 }
 
+test "an absent child isn't to go, and a split offers them last" {
+  var today = small_day([(0, "4"), (60, "1")], [8, 68])
+  today.apply(:mark_absent("2", true))
+  today.apply(:mark_retake("2", each(false, true)))
+  var monitor = Monitor(today)
+  screen = monitor.press(up)
+  expect screen.contains("1A: 1 to go") and screen.contains("Cy") and not screen.contains("Ben")
+  _ = monitor.press(open_split)
+  expect monitor.state.dialog is some(:split(_, offered))
+    and offered.value.map(child => child.name) == ["Cy", "Ann", "Di", "Ben"]
+}
+
 test "a split's child can be found by typing or by the arrows, and Escape leaves it" {
   (typed, owner) = each(
     (down + enter, "Di"),
@@ -240,6 +252,17 @@ test "a split goes by its shot, even if the sittings change under the dialog" {
   monitor.state.update((edit today) => today.apply(today.typing(-60_000)))
   _ = monitor.press("cy" + enter)
   expect monitor.owner("s35") == "Cy" and monitor.owner("s8") == "undecided"
+}
+
+test "the selection and a split keep to their shot, though another has its number" {
+  var today = small_day([(0, "1")], [8])
+  again = Shot { at: second(80), number: "s8" }
+  today.follow(today.scans, today.shots + [again])
+  var monitor = Monitor(today)
+  _ = monitor.press(next_flag + retake)
+  expect monitor.state.shot == 1
+  _ = monitor.press(split_for("cy"))
+  expect monitor.state.today.decisions.shots.keys() == [again]
 }
 
 test "a split is refused if its shot leaves the log under the dialog" {
@@ -292,27 +315,4 @@ test "the keys and the logs' problems can be listed" {
   expect has_row(monitor.screen(), "Second problem l lists 2")
   expect monitor.press(list_problems).contains("First problem")
   expect monitor.press(escape + list_keys).contains("split the sitting at the shot")
-}
-
-test "the selection and a split keep to their shot, though another has its number" {
-  var today = small_day([(0, "1")], [8])
-  again = Shot { at: second(80), number: "s8" }
-  today.follow(today.scans, today.shots + [again])
-  var monitor = Monitor(today)
-  _ = monitor.press(next_flag + retake)
-  expect monitor.state.shot == 1
-  _ = monitor.press(split_for("cy"))
-  expect monitor.state.today.decisions.shots.keys() == [again]
-}
-
-test "an absent child isn't to go, and a split offers them last" {
-  var today = small_day([(0, "4"), (60, "1")], [8, 68])
-  today.apply(:mark_absent("2", true))
-  today.apply(:mark_retake("2", each(false, true)))
-  var monitor = Monitor(today)
-  screen = monitor.press(up)
-  expect screen.contains("1A: 1 to go") and screen.contains("Cy") and not screen.contains("Ben")
-  _ = monitor.press(open_split)
-  expect monitor.state.dialog is some(:split(_, offered))
-    and offered.value.map(child => child.name) == ["Cy", "Ann", "Di", "Ben"]
 }
