@@ -3,8 +3,9 @@ import server/scenarios { read_file, wait }
 import ./main { with_day }
 import ./testing/days { small_day }
 import ./testing/keys {
-  absent, call_roll, clear_difference, confirm, discard, down, escape, find, good_to_go, retake,
-  right, save, show_shots, split_for, split_for_likeliest, type_difference, undo,
+  absent, call_roll, clear_difference, confirm, discard, down, escape, find, give_to_next,
+  good_to_go, retake, right, save, show_shots, split_for, split_for_likeliest, type_difference,
+  undo,
 }
 import ./testing/machine {
   append, crash_and_restart, leave_roll_call, no_matches, quit, retakes_in_a, saved_in,
@@ -148,6 +149,21 @@ test "g leaves a shot that waits, and doesn't mark a child who has only that" {
   expect monitor.state.today.decisions.sign_offs.is_empty()
 }
 
+test "g marks a child whose only shot waits just before their card, and the mark stays" {
+  var monitor = monitor_of(Sample {
+    scans: "09:00:00 1\n09:00:30 2\n09:01:00 8\n",
+    shots: "09:00:08 0001\n09:00:29 0002\n",
+  })
+
+  first = monitor.press(call_roll + good_to_go)
+  expect first.contains("Confirmed 1 shot. Marked 1 child for a retake.")
+  expect first.contains("Can't sign off: 1 unsettled, starting with Ann.")
+  _ = monitor.press(show_shots + give_to_next)
+  expect monitor.press(call_roll + good_to_go).contains("A is signed off.")
+  expect monitor.matches() == ["0001 Ann", "0002 Bo"]
+  expect monitor.retakes().has("2,Bo,A,marked for a retake")
+}
+
 test "g leaves discarded shots alone, and what it did outlasts a kill" with scenarios {
   with_day(leaving_class, () => {
     first = start_with_clocks_agreed()
@@ -255,6 +271,23 @@ test "g leaves just the pair, and does the rest" {
   screen = monitor.press(eli_absent + good_to_go)
   expect screen.contains("Marked 0 children") and screen.contains("2 unsettled, starting with Bo.")
   expect monitor.matches() == ["0002 Ann", "0003 Ann", "0006 Dev"]
+}
+
+test "a pair may span two classes, and its long sitting may say decide" {
+  var monitor = monitor_of(Sample {
+    scans: "09:00:00 1\n09:00:48 8\n",
+    shots: "09:00:08 0001\n09:00:38 0002\n09:00:47 0003\n",
+  })
+
+  expect has_row(monitor.screen(), "Ann A 2 ? decide")
+  for name in ["Bo", "Ivy"] { _ = monitor.press(find(name) + absent + escape) }
+  before = copy monitor.state.today.decisions
+  for name in ["Hal", "Ann"] {
+    screen = monitor.press(find(name) + good_to_go + escape)
+    expect screen.contains("Confirmed 0 shots. Marked 0 children for a retake.")
+    expect screen.contains("Can't sign off: 1 unsettled, starting with {name}.")
+    expect monitor.state.today.decisions == before
+  }
 }
 
 test "there's no pair if the child has a discarded shot, or a shot in another sitting" {

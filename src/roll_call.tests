@@ -10,7 +10,7 @@ import ./testing/keys {
 import ./testing/machine {
   append, leave_roll_call, shows, shows_row, start_monitor, start_with_clocks_agreed,
 }
-import ./testing/samples { demo, missed_scan }
+import ./testing/samples { Sample, demo, missed_scan }
 import ./testing/session { Monitor, has_row, monitor_of }
 
 // The name of the child who's selected in the roll call.
@@ -120,6 +120,20 @@ test "f refuses while anyone is unsettled, and gives their number and the first 
   expect monitor.press(escape + confirm_ready + call_roll + sign_off)
     .contains("2 unsettled, starting with Dev.")
   expect monitor.state.today.decisions.sign_offs.is_empty()
+}
+
+test "a class with nobody to go says so, and f says what it did" {
+  var monitor = monitor_of(Sample {
+    scans: "09:00:00 1\n09:00:30 8\n09:01:00 9\n",
+    shots: "09:00:08 0001\n09:00:38 0002\n09:01:08 0003\n",
+  })
+
+  class_a = monitor.press(confirm + find("bo") + absent + escape)
+  expect class_a.contains("A: 0 to go") and class_a.contains("All here have shots.")
+  expect monitor.press(call_roll + sign_off).contains("A is signed off.")
+  expect monitor.press(sign_off).contains("Took back the sign-off of A.")
+  class_b = monitor.press(escape + down)
+  expect class_b.contains("B: 0 to go") and class_b.contains("Everyone has shots.")
 }
 
 // Confirms the class, and splits off Dev's shot from where the roll call says to look.

@@ -1,11 +1,16 @@
+import ./decisions { Decisions }
 import ./logs { Scan }
-import ./testing/days { follow_simulated, scans_at, second, shots_at, simulate_day, small_day }
+import ./sittings { Limits }
+import ./testing/days {
+  at, follow_simulated, scans_at, second, shots_at, simulate_day, small_day, valid_roster,
+}
 import ./testing/keys {
-  clear_difference, confirm, confirm_ready, discard, down, enter, escape, give_to_next,
+  clear_difference, confirm, confirm_ready, discard, down, end, enter, escape, give_to_next,
   give_to_previous, home, keep, left, list_keys, list_problems, next_flag, open_clock, open_split,
   reopen, retake, right, split_for, split_for_likeliest, tab, type_difference, undo, up,
 }
-import ./testing/session { Monitor, has_row }
+import ./testing/samples { Sample, four_children }
+import ./testing/session { Monitor, has_row, monitor_of }
 
 // Ann is ready, Ben has no shots, and Di's sitting holds Cy's shots too.
 fn troubled_day() -> Day {
@@ -28,6 +33,22 @@ test "the screen shows each class's progress, who's missing, and the flags" {
   expect has_row(screen, "1A !1 ▒▒···· 1/3") and screen.contains("1A: 2 to go")
   expect has_row(screen, "09:00 Ben 1A 0 ! no shots")
   expect has_row(screen, "09:01 Di 2B 4 ! long")
+}
+
+test "at the start of the day, the screen says what it's waiting for" {
+  var monitor = Monitor(Day.new(valid_roster(four_children), Limits {}, Decisions.new()))
+  for text in ["Waiting for the first card", "No card has been scanned yet.", "0 to check"] {
+    expect monitor.screen().contains(text)
+  }
+
+  expect monitor.press(list_problems).contains("There are none.")
+  _ = monitor.press(escape)
+  scanned = monitor.log("09:00:00 1\n", "")
+  expect scanned.contains("Waiting for the first shot")
+  expect scanned.contains("Latest: Ann, A, card 1")
+  refused = monitor.press(home + confirm)
+  expect refused.contains("More shots may be on their way.")
+  expect refused.contains("There's nothing to confirm here.")
 }
 
 test "a screen of any size can be drawn" (columns: u8, rows: u8) {
@@ -180,6 +201,24 @@ test "a shot that waits is decided by one key" {
   expect monitor.press(key).contains("0 to check") and monitor.owner("s31") == owner
 }
 
+test "each shot that waits says why" {
+  var monitor = monitor_of(Sample {
+    scans: "09:00:00 1\n09:00:30 2\n",
+    shots: "08:59:00 0001\n09:00:25 0002\n09:00:29 0003\n09:00:35 0004\n",
+  })
+
+  early = monitor.press(end + next_flag)
+  expect early.contains("This shot was taken before the first card. Whose is it?")
+  refused = monitor.press(confirm)
+  expect refused.contains("A shot here is still waiting for you to decide whose it is.")
+  divided = monitor.press(discard)
+  expect divided.contains("Shot 0001 is discarded.")
+  expect divided.contains("The card changed in the middle of this run of shots. Whose is this one?")
+  expect monitor.press(keep).contains("This shot is too close to a card change. Whose is it?")
+  last = monitor.press(down + give_to_next)
+  expect last.contains("There's no sitting after this one.") and last.contains("0004?")
+}
+
 test "the arrows choose which shot a key decides" {
   var monitor = Monitor(small_day([(0, "1")], [8, 11, 14]))
   _ = monitor.press(up + right + right + left + discard)
@@ -197,6 +236,17 @@ test "r marks a child for a retake, which settles a card with no shots" {
   screen = monitor.press(next_flag + retake)
   expect has_row(screen, "Ben 1A 0 ↻ retake") and screen.contains("1 to check")
   expect monitor.press(retake).contains("2 to check")
+}
+
+test "r says what it did, and a scan doesn't take that away" {
+  var monitor = monitor_of(Sample { scans: "09:00:00 1\n09:00:30 2\n", shots: "09:00:38 0001\n" })
+  marked = monitor.press(retake)
+  expect marked.contains("Ann is now marked for a retake.")
+  expect marked.contains("Ann, A, card 1, marked for a retake")
+  expect marked.contains("This child is on the list for retakes.")
+  scanned = monitor.log("09:01:00 8\n", "")
+  expect has_row(scanned, "09:01 Hal B") and scanned.contains("Ann is now marked for a retake.")
+  expect monitor.press(retake).contains("Ann is no longer marked for a retake.")
 }
 
 test "a acts on the class that's selected, and not on a guess" {

@@ -1,7 +1,7 @@
 // The rosters and logs that several tests start from, as the text of their files.
 import ./days { numbered_roster, second, small_roster }
 
-const four_children = "card,name,class\n1,Ann,A\n2,Bo,A\n8,Hal,B\n9,Ivy,B\n"
+pub const four_children = "card,name,class\n1,Ann,A\n2,Bo,A\n8,Hal,B\n9,Ivy,B\n"
 
 const seven_children =
   "card,name,class\n1,Ann,A\n2,Bo,A\n3,Chloé,A\n4,Dev,A\n5,Eli,A\n8,Hal,B\n9,Ivy,B\n"
