@@ -7,7 +7,7 @@ import shutil
 import time
 from pathlib import Path
 
-from monitor import Monitor
+from monitor import ENTER, TAB, UP, Monitor
 
 CHILDREN, CLASS_SIZE, CAMERA_AHEAD = 2000, 40, -9 * 3600 - 187
 SHOTS_PER_MEMORY_CARD = 4000
@@ -50,7 +50,7 @@ print(f"started in {time.monotonic() - started:.2f} s")
 
 # Confirm each class, from the last one up.
 started = time.monotonic()
-monitor.press("\t" + "a\x1b[A" * (CHILDREN // CLASS_SIZE) + "w")
+monitor.press(TAB + ("a" + UP) * (CHILDREN // CLASS_SIZE) + "w")
 monitor.wait_for("Saved")
 print(f"confirmed and saved in {time.monotonic() - started:.2f} s")
 
@@ -61,12 +61,12 @@ monitor.wait_for(shots[-1].split()[1])
 print(f"showed a new shot in {time.monotonic() - started:.2f} s")
 
 # The last child is still in the chair, so that sitting is confirmed by itself.
-monitor.press("\t\x1b[A\r")
+monitor.press(TAB + UP + ENTER)
 
 # Sign each class off, from the roll call of its last child. Enter leaves that.
 started = time.monotonic()
 for card in range(CLASS_SIZE - 1, CHILDREN, CLASS_SIZE):
-    monitor.press(f"/{card}\rf\r")
+    monitor.press(f"/{card}" + ENTER + "f" + ENTER)
 monitor.press("q")
 assert monitor.wait_for_exit() == 0
 print(f"signed off and quit in {time.monotonic() - started:.2f} s")
@@ -77,7 +77,7 @@ shutil.rmtree("out")
 monitor = Monitor()
 started = time.monotonic()
 for card in range(CLASS_SIZE - 1, CHILDREN, CLASS_SIZE):
-    monitor.press(f"/{card}\rg\r")
+    monitor.press(f"/{card}" + ENTER + "g" + ENTER)
 monitor.press("q")
 assert monitor.wait_for_exit() == 0
 print(f"finished each class and quit in {time.monotonic() - started:.2f} s")

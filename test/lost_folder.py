@@ -6,7 +6,7 @@ import subprocess
 import time
 from pathlib import Path
 
-from monitor import Monitor
+from monitor import ENTER, HOME, Monitor
 
 Path("roster.csv").write_text("card,name,class\n1,Ann,A\n")
 Path("scans.log").write_text("09:00:00 1\n")
@@ -40,7 +40,7 @@ for mishap in [remove, move, replace_by_copy]:
             os.mkdir("out")
         monitor = Monitor()
         try:
-            monitor.press("\x1b[H\r")
+            monitor.press(HOME + ENTER)
             save(monitor)
             mishap()
             save(monitor)

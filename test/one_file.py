@@ -4,7 +4,7 @@ import os
 import subprocess
 from pathlib import Path
 
-from monitor import Monitor
+from monitor import ENTER, HOME, Monitor
 
 Path("roster.csv").write_text("card,name,class\n1,Ann,1A\n")
 Path("there.log").write_text("09:00:00 1\n")
@@ -32,7 +32,7 @@ for other in other_paths("missing.log"):
     try:
         os.link("there.log", "missing.log")
         monitor.wait_for("same")
-        monitor.press("c-5\r\x1b[H\raq")
+        monitor.press("c-5" + ENTER + HOME + ENTER + "a" + "q")
         assert monitor.wait_for_exit() == 0
     finally:
         monitor.process.kill()

@@ -2,7 +2,7 @@
 """Types into the built program, $PROGRAM, on a pseudo-terminal, while its logs grow."""
 from pathlib import Path
 
-from monitor import Monitor
+from monitor import ENTER, HOME, Monitor
 
 Path("roster.csv").write_text("card,name,class\n1,Ann,1A\n2,Ben,1A\n3,Cy,2B\n")
 Path("scans.log").write_text("09:00:00 1\n")
@@ -11,7 +11,7 @@ monitor = Monitor()
 with open("scans.log", "a") as log:
     log.write("09:00:47 3\n")
 monitor.wait_for("Cy")
-monitor.press("\x1b[H\r")
+monitor.press(HOME + ENTER)
 monitor.wait_for("Confirmed 2 shots")
 monitor.process.terminate()
 assert monitor.wait_for_exit() == -15
