@@ -3,6 +3,7 @@ part app_roll
 
 import time { TimeOfDay }
 import ./actions
+import ./clock_difference { ClockDifference }
 import ./day { Day }
 import ./daytime
 import ./decisions { CardChange, Decisions, Finish, Ruling, Verdict }
@@ -242,15 +243,20 @@ pub fn App.confirm_class(edit self) {
 
   class = copy @classes[@class].name
   rulings = actions.confirm_ready(@today.sittings, class)
-  if not rulings.is_empty() {
+  if rulings.is_empty() {
+    @notice = :refused(why_none_ready(class, @today.difference()))
+  } else {
     notice = "Confirmed {rulings.size.with_noun("shot", "shots")} in {class}."
     @rule(rulings, notice)
-  } else if @today.is_clock_sure() {
-    @notice = :refused("No sitting in {class} is ready.")
-  } else if @today.rival_estimate() is not none {
-    @notice = :refused("The logs disagree with the typed difference. Press c to mend or clear it.")
-  } else {
-    @notice = :refused("The clocks aren't lined up yet. Confirm one at a time, or press c.")
+  }
+}
+
+fn why_none_ready(class: Str, difference: ClockDifference) -> Text {
+  match difference.status {
+    :estimated | :trusted => "No sitting in {class} is ready."
+    :disputed(_) => "The logs disagree with the typed difference. Press c to mend or clear it."
+    :unknown | :guessed | :clock_changed =>
+      "The clocks aren't lined up yet. Confirm one at a time, or press c."
   }
 }
 

@@ -118,7 +118,7 @@ pub fn App.finish_class(edit self, class: Class) {
 
   prove if plan.finish.retakes.keys().first() is some(card) { @today.decisions.retakes.has(card) }
 
-  @notice = finish_notice(plan, @today.is_clock_sure())
+  @notice = finish_notice(plan, @today.difference().is_sure())
 }
 
 // One that has nothing new isn't recorded, so that it leaves nothing to undo.

@@ -3,16 +3,14 @@
 part day_rules
 
 import time { TimeOfDay }
+import ./clock_difference { ClockDifference }
 import ./clocks { Estimate }
 import ./daytime { Millis }
-import ./decisions { CardChange, Change, Decisions, Trust }
+import ./decisions { CardChange, Change, Decisions }
 import ./lineup { Evidence }
 import ./logs { Scan, Shot }
 import ./roster { Roster }
 import ./sittings { Context, Limits, Sitting }
-
-// A typed difference that's further than this from a sure estimate is probably a slip.
-const max_disagreement = 10_000
 
 pub type Day {
   pub readonly roster: Roster,
@@ -72,7 +70,7 @@ pub fn Day.follow(edit self, take scans: List<Scan>, take shots: List<Shot>) {
   @scans = scans
   @shots = shots
   @estimate = estimate_from(@scans, @shots)
-  if shows_change(@estimate) { @decisions.notice_changed_clock() }
+  @decisions.heed_changed_clock(@estimate, false)
   (@sittings, @skipped) =
     work_out(@roster, @limits, @decisions, @scans, @shots, @estimate, @is_chair_taken)
 }
@@ -93,7 +91,7 @@ pub fn Day.apply(edit self, change: Change) {
 
   @history = proof_only(@history + [@decisions])
   @undoing.push(@decisions.apply(change))
-  if shows_change(@estimate) { @decisions.notice_changed_clock() }
+  @decisions.heed_changed_clock(@estimate, false)
   (@sittings, @skipped) =
     work_out(@roster, @limits, @decisions, @scans, @shots, @estimate, @is_chair_taken)
 }
@@ -107,37 +105,24 @@ pub fn Day.undo(edit self) -> Bool {
     identical(self, old self)
   }
 
-  has_clock_changed = @decisions.trust.is_outdated or shows_change(@estimate)
+  was_outdated = @decisions.trust.is_outdated
   _ = @decisions.apply(@undoing.pop() else return false)
-  if has_clock_changed { @decisions.notice_changed_clock() }
+  @decisions.heed_changed_clock(@estimate, was_outdated)
   @history = proof_only(@history[..@history.size - 1])
   (@sittings, @skipped) =
     work_out(@roster, @limits, @decisions, @scans, @shots, @estimate, @is_chair_taken)
   true
 }
 
-// The change that types this difference in, or clears it. Typing a disputed one again overrules the
-// estimate.
-pub fn Day.typing(self, camera_ahead: Millis?) -> Change {
-  if camera_ahead is none { return :set_clock(none, Trust {}) }
-  is_same = camera_ahead == @decisions.camera_ahead
-  :set_clock(camera_ahead, Trust {
-    knew_of_change: shows_change(@estimate),
-    overruled: if is_same { @rival_estimate() else @decisions.trust.overruled } else { none },
-  })
+// The change that types this difference in, or clears it.
+pub fn Day.typing(self, typed: Millis?) -> Change {
+  :set_clock(typed, @decisions.trust.after_typing(typed, @decisions.camera_ahead, @estimate))
 }
 
-// A typed difference that's outdated, or that the logs disagree with, stays in use as a guess.
-pub fn Day.is_clock_sure(self) -> Bool {
-  claim result == is_settled(@decisions, @estimate)
+pub fn Day.difference(self) -> ClockDifference {
+  claim result.is_sure() == is_settled(@decisions, @estimate)
 
-  is_sure(@decisions, @estimate)
-}
-
-// Returns the estimate if it disputes the typed difference.
-pub fn Day.rival_estimate(self) -> Millis? {
-  estimate = try @estimate
-  if disputes(estimate, @decisions) { estimate.camera_ahead } else { none }
+  ClockDifference(@decisions.camera_ahead, @decisions.trust, @estimate)
 }
 
 // The camera's time for the first shot that has an earlier one's number.
@@ -159,25 +144,6 @@ pub fn Day.first_repeat(self) -> TimeOfDay? {
 
   none
 }
-
-fn is_sure(decided: Decisions, estimate: Estimate?) -> Bool {
-  if decided.camera_ahead is not none {
-    not decided.trust.is_outdated and not (estimate is some(found) and disputes(found, decided))
-  } else {
-    estimate?.certainty == :sure
-  }
-}
-
-fn shows_change(estimate: Estimate?) -> Bool { estimate?.certainty == :clock_changed }
-
-fn disputes(estimate: Estimate, decided: Decisions) -> Bool {
-  typed = decided.camera_ahead else return false
-  estimate.certainty is :sure
-    and disagree(estimate.camera_ahead, typed)
-    and disagree(estimate.camera_ahead, decided.trust.overruled else typed)
-}
-
-fn disagree(a: Millis, b: Millis) -> Bool { daytime.shorter_way(a - b).abs() > max_disagreement }
 
 fn estimate_from(scans: [Scan], shots: [Shot]) -> Estimate? {
   var cards = copy scans
@@ -203,17 +169,16 @@ fn work_out(
   claim leaves_nothing_out(result.0, result.1, known)
   claim judges_rightly(result.0, is_settled(decided, estimate))
 
-  // There's no estimate while a log is empty, and then there's nothing to line up either.
-  camera_ahead = decided.camera_ahead else estimate?.camera_ahead else 0
+  difference = ClockDifference(decided.camera_ahead, decided.trust, estimate)
   (groups, skipped) = lineup.line_up(Evidence {
     scans,
     shots,
     decisions: decided,
-    camera_ahead,
+    camera_ahead: difference.camera_ahead,
     margin: limits.margin,
   })
 
-  is_clock_sure = is_sure(decided, estimate)
+  is_clock_sure = difference.is_sure()
   context = Context { roster, retakes: decided.retakes, limits, is_clock_sure, is_chair_taken }
   (sittings.judge(groups, context), skipped)
 }

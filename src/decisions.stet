@@ -1,7 +1,10 @@
 // What the assistant has decided. Everything else on the screen is worked out from this and the
-// logs. Nothing here depends on the clock estimate, which is why a confirmed match can't move.
+// logs. The clock estimate can change the trust in a typed difference, but never a verdict, which
+// is why a confirmed match can't move.
 import json { Json }
 import time { TimeOfDay }
+import ./clock_difference { Trust }
+import ./clocks { Estimate }
 import ./daytime { Millis }
 import ./logs { Shot }
 
@@ -26,17 +29,6 @@ pub fn Verdict.sitting(self) -> CardChange? {
     :confirmed(change) | :discarded_in(change) => change
     :discarded => none
   }
-}
-
-// What the logs have said against a typed difference, and how much of that the assistant knew.
-pub data Trust {
-  // Whether the estimate showed a changed clock when the difference was typed.
-  knew_of_change: Bool = false,
-  // If not, whether it has shown one since. That's remembered, because a real change often stops
-  // showing for a few children.
-  is_outdated: Bool = false,
-  // A sure estimate that disputed the difference, until the same one was typed again.
-  overruled: Millis? = none,
 }
 
 pub type Decisions {
@@ -189,11 +181,11 @@ pub spec fn are_alike(a: Decisions, b: Decisions) -> Bool {
     and has_typed(a, b.camera_ahead, b.trust)
 }
 
-// Makes the typed difference a guess, unless it was typed with a changed clock in mind.
-pub fn Decisions.notice_changed_clock(edit self) {
+// This is the only change that the logs can make to the decisions.
+pub fn Decisions.heed_changed_clock(edit self, estimate: Estimate?, was_outdated: Bool) {
   claim identical(self, Decisions { ..old self, trust: @trust }) and are_alike(self, old self)
 
-  if @camera_ahead is not none and not @trust.knew_of_change { @trust.is_outdated = true }
+  @trust.heed_changed_clock(@camera_ahead, estimate, was_outdated)
 }
 
 // Makes a change, and returns the one that would undo it.

@@ -32,7 +32,7 @@ pub fn plan(today: Day, class: Class) -> Plan {
 
   is_signed = today.decisions.sign_offs.has(class.name)
   var finish = Finish { class: class.name, rulings: [], retakes: Map(), is_signed }
-  if today.is_clock_sure() {
+  if today.difference().is_sure() {
     pairs = find_pairs(today)
     finish.rulings = actions.confirm_open(today.sittings, class.name, pairs.long_rows)
     finish.retakes = new_retakes(today, class, pairs.cards)

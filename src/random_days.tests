@@ -156,7 +156,7 @@ fn Seen.note(edit self, event: Event, before: Day, after: Day) {
   if decided.camera_ahead is none
       and not decided.shots.is_empty()
       and before.estimate != after.estimate {
-    if before.is_clock_sure() and after.is_clock_sure() { @sure_estimates_moved += 1 }
+    if before.difference().is_sure() and after.difference().is_sure() { @sure_estimates_moved += 1 }
   }
 
   is_reused = after.shots.any(shot => {

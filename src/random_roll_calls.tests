@@ -86,7 +86,7 @@ fn finish_by_hand(take today: Day, class: Text) -> Decisions {
   }
 
   for card in seated {
-    if not today.is_clock_sure() or pairs.any(pair => pair.1 == card) { continue }
+    if not today.difference().is_sure() or pairs.any(pair => pair.1 == card) { continue }
     own = sittings.filter(sitting => sitting.child.card == card)
     for sitting in own {
       if pairs.any(pair => pair.0 == sitting.change) { continue }

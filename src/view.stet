@@ -5,7 +5,8 @@ part view_dialogs, view_roll, view_shots
 import extra/term_ui as ui
 import extra/tui { Frame, Run, Style }
 import ./app { App }
-import ./clocks { Certainty, Estimate }
+import ./clock_difference { ClockDifference }
+import ./clocks { Estimate }
 import ./day { Day }
 import ./daytime
 import ./logs { Shot }
@@ -22,7 +23,6 @@ const bad = Style { color: :red, bold: true }
 
 const bar_width = 6
 const notice_time = 5s
-const changed_clock_warning = "A clock seems to have been changed: c sets it"
 
 const sitting_columns = [
   ui.TableColumn { title: "Time", width: :fixed(5) },
@@ -109,7 +109,7 @@ fn header(today: Day, classes: [Class]) {
     + classes.count(class => class.sign_off() == :recheck)
   ui.row(gap: 2, padding: (1, 0), () => {
     ui.label("Picture Day", style: Style { bold: true })
-    ui.label(clock_text(today), style: clock_style(today), width: :fill)
+    ui.label(clock_text(today), style: clock_style(today.difference()), width: :fill)
     if flags > 0 {
       ui.label(" {flags} to check ", style: Style { ..doubtful, reverse: true })
     } else {
@@ -118,33 +118,26 @@ fn header(today: Day, classes: [Class]) {
   })
 }
 
-fn clock_style(today: Day) -> Style {
-  if today.rival_estimate() is not none { return bad }
-  if today.is_clock_sure() { Style {} } else { doubtful }
+fn clock_style(difference: ClockDifference) -> Style {
+  if difference.status is :disputed(_) { return bad }
+  if difference.is_sure() { Style {} } else { doubtful }
 }
 
 fn clock_text(today: Day) -> Text {
-  if today.decisions.camera_ahead is some(typed) {
+  difference = today.difference()
+  in_use = difference_text(difference.camera_ahead)
+  match difference.status {
+    :unknown => "Waiting for the first {if today.scans.is_empty() { "card" } else { "shot" }}"
+    :guessed => "Camera {in_use}? Only a guess: c sets it"
+    :estimated => "Camera about {in_use}"
+    :trusted => "Camera {in_use}, set by hand"
     // With the two longest differences, this only just fits in 80 columns.
-    if today.rival_estimate() is some(found) {
-      return "Typed {difference(typed)}? Logs say {difference(found)}"
-    }
-
-    if today.decisions.trust.is_outdated { return changed_clock_warning }
-    return "Camera {difference(typed)}, set by hand"
-  }
-
-  estimate = today.estimate
-    else return "Waiting for the first {if today.scans.is_empty() { "card" } else { "shot" }}"
-
-  match estimate.certainty {
-    :sure => "Camera about {difference(estimate.camera_ahead)}"
-    :ambiguous => "Camera {difference(estimate.camera_ahead)}? Only a guess: c sets it"
-    :clock_changed => changed_clock_warning
+    :disputed(rival) => "Typed {in_use}? Logs say {difference_text(rival)}"
+    :clock_changed => "A clock seems to have been changed: c sets it"
   }
 }
 
-fn difference(camera_ahead: Int) -> Text {
+fn difference_text(camera_ahead: Int) -> Text {
   "{daytime.length_text(camera_ahead)} {if camera_ahead < 0 { "behind" } else { "ahead" }}"
 }
 

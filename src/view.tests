@@ -99,9 +99,9 @@ test "c gives a difference without a warning only if it's the one between the cl
     screen = monitor.press(open_clock)
     offered = monitor.state.today.estimate?.camera_ahead else continue
     is_right = (offered - (187s + change).ms()).abs() <= 8000
-    is_plain = screen.contains("it seems to be {difference(offered)}.")
+    is_plain = screen.contains("it seems to be {difference_text(offered)}.")
     expect is_right or not is_plain
-    expect is_plain == monitor.state.today.is_clock_sure()
+    expect is_plain == monitor.state.today.difference().is_sure()
   }
 }
 
@@ -116,13 +116,13 @@ test "whatever is typed, the top line warns and a holds back just if the logs ar
     var monitor = Monitor(today)
     screen = monitor.press(type_difference("{typed / 1000}"))
     if slip.abs() > 10 {
-      found = difference(estimate.camera_ahead)
-      expect screen.contains("Typed {difference(typed)}? Logs say {found}")
+      found = difference_text(estimate.camera_ahead)
+      expect screen.contains("Typed {difference_text(typed)}? Logs say {found}")
       expect monitor.state.today.sittings.all(sitting => sitting.state is not :ready)
       _ = monitor.press(confirm_ready + tab + up + confirm_ready)
       expect monitor.state.today.decisions.shots.is_empty()
     } else {
-      expect monitor.state.today.is_clock_sure() and not screen.contains("Typed")
+      expect monitor.state.today.difference().is_sure() and not screen.contains("Typed")
     }
   }
 }
@@ -143,7 +143,7 @@ test "an overruled dispute returns only if the estimate is over 10 seconds from 
 test "the warning is whole at 80 columns, with the longest differences and a thousand flags" {
   made = simulate_day(1, 50, -11h)
   var today = follow_simulated(made, 50)
-  expect today.is_clock_sure()
+  expect today.difference().is_sure()
   today.apply(today.typing(-43_199_000))
 
   // These cards come too fast to count in the estimate.
@@ -154,7 +154,7 @@ test "the warning is whole at 80 columns, with the longest differences and a tho
   found = today.estimate?.camera_ahead else panic("both logs have lines")
   var monitor = Monitor(today)
   expect today.sittings.count(sitting => sitting.state.is_flagged) >= 1000
-  expect has_row(monitor.screen(), "Typed 11:59:59 behind? Logs say {difference(found)}")
+  expect has_row(monitor.screen(), "Typed 11:59:59 behind? Logs say {difference_text(found)}")
 }
 
 test "while the logs disagree, the typed difference is a guess that Enter can confirm" {

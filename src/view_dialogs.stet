@@ -94,11 +94,10 @@ fn clock_dialog(edit app: App) {
       ui.text(
         "Type 3:07 if it's ahead by that much, or -0:45 if it's behind. Confirmed shots won't move."
       )
-      if app.today.estimate is some(estimate) {
-        ui.text(estimate_advice(estimate, app.today.decisions.trust.is_outdated))
-      }
 
-      if app.today.rival_estimate() is not none {
+      difference = app.today.difference()
+      if difference.hint is some(estimate) { ui.text(estimate_advice(estimate)) }
+      if difference.status is :disputed(_) {
         ui.text("If yours is right, type it again to overrule the logs.")
       }
 
@@ -117,10 +116,9 @@ fn clock_dialog(edit app: App) {
 
 // While the estimate isn't sure, whatever is typed in is trusted. So a difference that may be wrong
 // isn't offered without a warning.
-fn estimate_advice(estimate: Estimate, has_clock_changed: Bool) -> Text {
-  found = difference(estimate.camera_ahead)
-  certainty: Certainty = if has_clock_changed { :clock_changed } else { estimate.certainty }
-  match certainty {
+fn estimate_advice(estimate: Estimate) -> Text {
+  found = difference_text(estimate.camera_ahead)
+  match estimate.certainty {
     :sure => "From the logs, it seems to be {found}."
     :ambiguous => "The logs' best fit is {found}, but that's only a guess. Compare the two clocks."
     :clock_changed => "A clock seems to have been changed, so {found} fits only part of the day. "

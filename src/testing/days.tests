@@ -1,8 +1,9 @@
 // Builds days for the tests: small ones from a few times, and large ones at random.
 import random
 import time { TimeOfDay }
+import /src/clock_difference { Trust }
 import /src/day { Day }
-import /src/decisions { Decisions, Trust }
+import /src/decisions { Decisions }
 import /src/logs { Scan, Shot }
 import /src/roster { Roster }
 import /src/sittings { Limits }

@@ -3,7 +3,6 @@
 import json
 import random
 import ./app { App }
-import ./clocks { Estimate }
 import ./day { Day }
 import ./decisions
 import ./testing/days { empty_day, simulate_day }
@@ -123,7 +122,7 @@ fn check_day(seed: u64) -> List<(TopLine, Model, Estimate?)> {
     expected = model.top_line(estimate)
     expect monitor.screen().lines()[0].contains(expected.words)
     if expected.warns { check_holds_back(monitor.state) }
-    expect monitor.state.today.is_clock_sure() != expected.warns
+    expect monitor.state.today.difference().is_sure() != expected.warns
     if expected is :changed {
       expect not monitor.press(open_clock).contains("From the logs, it seems")
       _ = monitor.press(escape)
