@@ -40,13 +40,13 @@ pub type Day {
   claim @estimate == estimate_from(@scans, @shots)
   claim every method { identical(@roster, old @roster) and @limits == old @limits }
   // New lines in the logs, and the new estimate that they bring, change no decision.
-  claim every method except [apply, undo] {
+  claim every pub method except [apply, undo] {
     decisions.are_alike(@decisions, old @decisions) and identical(@history, old @history)
   }
   // A changed clock makes a guess of a difference that was typed before it showed.
   claim if @estimate?.certainty == :clock_changed { heeds_changed_clock(@decisions) }
   // That lasts, whatever the logs say next, and whatever is undone.
-  claim every method except [apply] {
+  claim every pub method except [apply] {
     if (old @decisions).trust.is_outdated { heeds_changed_clock(@decisions) }
   }
   claim @undoing.size == @history.size and every i, change in @undoing {
@@ -66,21 +66,11 @@ pub fn Day.new(take roster: Roster, limits: Limits, take decisions: Decisions) -
 pub fn Day.follow(edit self, take scans: List<Scan>, take shots: List<Shot>) {
   claim @scans == old scans and @shots == old shots
 
-  if scans.last() != @scans.last() { @is_chair_taken = true }
-  @scans = scans
-  @shots = shots
-  @estimate = estimate_from(@scans, @shots)
-  @decisions.heed_changed_clock(@estimate, false)
-  (@sittings, @skipped) =
-    work_out(@roster, @limits, @decisions, @scans, @shots, @estimate, @is_chair_taken)
+  @advance(:logged(scans, shots))
 }
 
 // No card follows the last child of a class, so the caller says when their time is up.
-pub fn Day.free_chair(edit self) {
-  @is_chair_taken = false
-  (@sittings, @skipped) =
-    work_out(@roster, @limits, @decisions, @scans, @shots, @estimate, @is_chair_taken)
-}
+pub fn Day.free_chair(edit self) { @advance(:chair_freed) }
 
 pub fn Day.apply(edit self, change: Change) {
   claim decisions.leads_to(old @decisions, change, @decisions)
@@ -89,11 +79,7 @@ pub fn Day.apply(edit self, change: Change) {
   // A typed difference, a mark or a sign-off moves no shot.
   claim change is :rule(_) | :finish(_) or decisions.same_verdicts(@decisions, old @decisions)
 
-  @history = proof_only(@history + [@decisions])
-  @undoing.push(@decisions.apply(change))
-  @decisions.heed_changed_clock(@estimate, false)
-  (@sittings, @skipped) =
-    work_out(@roster, @limits, @decisions, @scans, @shots, @estimate, @is_chair_taken)
+  @advance(:decided(change))
 }
 
 // Returns false if there's nothing left to undo.
@@ -105,13 +91,36 @@ pub fn Day.undo(edit self) -> Bool {
     identical(self, old self)
   }
 
-  was_outdated = @decisions.trust.is_outdated
-  _ = @decisions.apply(@undoing.pop() else return false)
+  if @undoing.is_empty() { return false }
+  @advance(:undone)
+  true
+}
+
+type Event = logged(List<Scan>, List<Shot>) | chair_freed | decided(read Change) | undone
+
+// Every change to a Day goes through here. It's inline so that its callers' claims can see into it.
+inline fn Day.advance(edit self, take event: Event) {
+  was_outdated = event is :undone and @decisions.trust.is_outdated
+  match take event {
+    :logged(scans, shots) => {
+      if scans.last() != @scans.last() { @is_chair_taken = true }
+      (@scans, @shots) = (scans, shots)
+      @estimate = estimate_from(@scans, @shots)
+    }
+    :chair_freed => @is_chair_taken = false
+    :decided(change) => {
+      @history = proof_only(@history + [@decisions])
+      @undoing.push(@decisions.apply(change))
+    }
+    :undone => {
+      _ = @decisions.apply(@undoing.pop() else panic("the caller found something to undo"))
+      @history = proof_only(@history[..@history.size - 1])
+    }
+  }
+
   @decisions.heed_changed_clock(@estimate, was_outdated)
-  @history = proof_only(@history[..@history.size - 1])
   (@sittings, @skipped) =
     work_out(@roster, @limits, @decisions, @scans, @shots, @estimate, @is_chair_taken)
-  true
 }
 
 // The change that types this difference in, or clears it.
