@@ -10,7 +10,9 @@ import ./decisions { CardChange, Decisions, Finish, Ruling, Verdict }
 import ./finishing { Plan }
 import ./lineup
 import ./logs { Shot }
+import ./notices { Notice }
 import ./progress { Attendee, Class }
+import ./results { Lists }
 import ./roll
 import ./roster { Child }
 import ./sittings { Sitting }
@@ -76,16 +78,6 @@ pub type Dialog =
   | clock
   | problems
   | keys
-
-// The answer to the last action, which is shown for a few seconds.
-pub type Notice =
-  | done(Text)
-  | warned(summary: Text, warning: Text)
-  // These two kinds go as soon as the day changes, since a scan or a shot can make them untrue.
-  | status(Text)
-  | unfinished(summary: Text, obstacle: Text)
-  | refused(Text)
-  | saved(summary: Text, warning: Text?)
 
 pub fn App.new(take today: Day) -> App {
   var app = App {
@@ -155,7 +147,7 @@ pub fn App.update(edit self, change: nonblocking fn(edit Day)) {
   @first_repeat = @today.first_repeat()
   @conflicts = find_conflicts(@today.value)
   @class = min(@class, @classes.size - 1)
-  if @notice is some(:status(_) | :unfinished(_, _)) { @notice = none }
+  @end_notice_on(:change_to_day)
 
   if before.sittings.get(@row) is some(was)
       and @today.sittings.find_where(sitting => sitting.change == was.change) is some(row) {
@@ -167,6 +159,24 @@ pub fn App.update(edit self, change: nonblocking fn(edit Day)) {
     (@row, @shot) = (@today.sittings.size, 0)
     if before.sittings.size != @today.sittings.size { @select_class_of_row() }
   }
+}
+
+fn App.end_notice_on(edit self, event: notices.Event) {
+  if @notice?.ended_by == event { @notice = none }
+}
+
+pub fn App.report_saved_lists(edit self, lists: Lists) {
+  @wants_lists = false
+  @notice = Notice {
+    text: "Saved {lists.summary}.",
+    warning: lists.warning,
+    ended_by: :failed_save,
+  }
+}
+
+pub fn App.report_failed_save(edit self, take reason: Text) {
+  @save_problem = reason
+  @end_notice_on(:failed_save)
 }
 
 // With no sitting flagged, this opens the roll call of the first class that needs a recheck.
@@ -182,7 +192,7 @@ pub fn App.select_next_flag(edit self) {
     return @open_roll_call()
   }
 
-  @notice = :done("Nothing needs checking.")
+  @notice = notices.success("Nothing needs checking.")
 }
 
 fn App.rule(edit self, take rulings: List<Ruling>, take notice: Text) {
@@ -194,7 +204,7 @@ fn App.rule(edit self, take rulings: List<Ruling>, take notice: Text) {
   }
 
   @update((edit today) => today.apply(:rule(rulings)))
-  @notice = :done(notice)
+  @notice = notices.success(notice)
 }
 
 // Whether the shot is listed in the sitting.
@@ -214,7 +224,7 @@ pub fn App.confirm(edit self) {
   sitting = @selected() else return
   rulings = actions.confirm(sitting) catch refusal {
     @shot = sitting.first_doubt()
-    @notice = :refused(refusal.message)
+    @notice = notices.refusal(refusal.message)
     return
   }
 
@@ -244,7 +254,7 @@ pub fn App.confirm_class(edit self) {
   class = copy @classes[@class].name
   rulings = actions.confirm_ready(@today.sittings, class)
   if rulings.is_empty() {
-    @notice = :refused(why_none_ready(class, @today.difference()))
+    @notice = notices.refusal(why_none_ready(class, @today.difference()))
   } else {
     notice = "Confirmed {rulings.size.with_noun("shot", "shots")} in {class}."
     @rule(rulings, notice)
@@ -266,7 +276,8 @@ pub fn App.give_shot(edit self, step: Int) {
 
   if @selected() is none { return }
   sitting = @today.sittings.get(@row + step) else {
-    @notice = :refused("There's no sitting {if step < 0 { "before" } else { "after" }} this one.")
+    @notice =
+      notices.refusal("There's no sitting {if step < 0 { "before" } else { "after" }} this one.")
     return
   }
 
@@ -275,7 +286,10 @@ pub fn App.give_shot(edit self, step: Int) {
   notice = "Shot {shot.number} is confirmed for {sitting.child.name}."
   @decide_shot(shot, :confirmed(sitting.change), notice)
   if source is some(change) and change.source is :split and not @today.decisions.keeps(change) {
-    @notice = :warned(notice, "That removed the split for {@today.roster.child(change.card).name}.")
+    @notice = notices.with_warning(
+      notice,
+      "That removed the split for {@today.roster.child(change.card).name}.",
+    )
   }
 }
 
@@ -328,8 +342,9 @@ pub fn App.reopen(edit self) {
 pub fn App.toggle_retake(edit self, child: Child) {
   is_marked = not @today.decisions.retakes.has(child.card)
   @update((edit today) => today.apply(:mark_retake(child.card, is_marked)))
-  @notice =
-    :done("{child.name} is {if is_marked { "now" } else { "no longer" }} marked for a retake.")
+  @notice = notices.success(
+    "{child.name} is {if is_marked { "now" } else { "no longer" }} marked for a retake."
+  )
 }
 
 pub fn App.undo(edit self) {
@@ -337,7 +352,11 @@ pub fn App.undo(edit self) {
 
   var was_undone = false
   @update((edit today) => was_undone = today.undo())
-  @notice = if was_undone { :done("Undone.") } else { :refused("There's nothing to undo.") }
+  @notice = if was_undone {
+    notices.success("Undone.")
+  } else {
+    notices.refusal("There's nothing to undo.")
+  }
 }
 
 pub fn App.open(edit self, take dialog: Dialog) {
@@ -386,7 +405,7 @@ pub fn App.split(edit self, shot: Shot, child: Child) {
     return @rule(rulings, notice)
   }
 
-  @notice = :refused("Shot {shot.number} is no longer in the log.")
+  @notice = notices.refusal("Shot {shot.number} is no longer in the log.")
 }
 
 // With nothing typed, this goes back to the estimate.
@@ -401,7 +420,7 @@ pub fn App.set_clock(edit self) {
 
   camera_ahead = daytime.parse_difference(@typed.trim())
   if camera_ahead is none and not @typed.is_blank() {
-    @notice = :refused("That isn't a difference such as 3:07 or -0:45.")
+    @notice = notices.refusal("That isn't a difference such as 3:07 or -0:45.")
     return
   }
 

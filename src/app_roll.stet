@@ -31,13 +31,14 @@ pub fn App.toggle_absent(edit self, child: Child) {
   }
 
   if @today.sittings.any(sitting => sitting.child.card == child.card) {
-    @notice = :refused("{child.name} has a sitting, and so can't be away.")
+    @notice = notices.refusal("{child.name} has a sitting, and so can't be away.")
     return
   }
 
   is_marked = not @today.decisions.absences.has(child.card)
   @update((edit today) => today.apply(:mark_absent(child.card, is_marked)))
-  @notice = :status("{child.name} is {if is_marked { "now" } else { "no longer" }} marked absent.")
+  text = "{child.name} is {if is_marked { "now" } else { "no longer" }} marked absent."
+  @notice = notices.success(text, ended_by: :change_to_day)
 }
 
 pub fn App.toggle_sign_off(edit self, class: Class) {
@@ -53,19 +54,19 @@ pub fn App.toggle_sign_off(edit self, class: Class) {
 
   if class.first_unsettled() is some(first) {
     count = class.members.count(member => member.standing.is_unsettled)
-    @notice = :refused(cannot_sign_off(count, first))
+    @notice = notices.refusal(cannot_sign_off(count, first))
     return
   }
 
   is_signed = not class.is_signed_off
   @update((edit today) => today.apply(:sign_off(class.name, is_signed)))
-  @notice = :status(
-    if is_signed {
-      "{class.name} is signed off."
-    } else {
-      "Took back the sign-off of {class.name}."
-    }
-  )
+  text = if is_signed {
+    "{class.name} is signed off."
+  } else {
+    "Took back the sign-off of {class.name}."
+  }
+
+  @notice = notices.success(text, ended_by: :change_to_day)
 }
 
 fn cannot_sign_off(unsettled: Int, first: Attendee) -> Text {
@@ -98,13 +99,14 @@ pub fn App.finish_class(edit self, class: Class) {
   }
 
   if class.sign_off() == :signed {
-    @notice = :status("{class.name} is already signed off.")
+    @notice = notices.success("{class.name} is already signed off.", ended_by: :change_to_day)
     return
   }
 
   unseen = class.members.filter(member => member.standing is :not_seen)
   if unseen.first() is some(first) {
-    @notice = :refused("Can't finish: {unseen.size} not seen, starting with {first.child.name}.")
+    @notice =
+      notices.refusal("Can't finish: {unseen.size} not seen, starting with {first.child.name}.")
     return
   }
 
@@ -166,16 +168,20 @@ spec fn keeps_to_class(before: Day, class: Class, after: Decisions) -> Bool {
 fn finish_notice(plan: Plan, is_clock_sure: Bool) -> Notice {
   confirmed = "Confirmed {plan.finish.rulings.size.with_noun("shot", "shots")}"
   marked = "Marked {plan.finish.retakes.size.with_noun("child", "children")} for a retake."
-  first = plan.unsettled.first()
-    else return :status("{confirmed}. {marked} {plan.finish.class} is signed off.")
+  first = plan.unsettled.first() else {
+    text = "{confirmed}. {marked} {plan.finish.class} is signed off."
+    return notices.success(text, ended_by: :change_to_day)
+  }
+
   reason = if is_clock_sure { "" } else { ": the clocks are a guess" }
-  :unfinished("{confirmed}{reason}. {marked}", cannot_sign_off(plan.unsettled.size, first))
+  obstacle = cannot_sign_off(plan.unsettled.size, first)
+  notices.with_warning("{confirmed}{reason}. {marked}", obstacle, ended_by: :change_to_day)
 }
 
 // Leaves the roll call for the shot to look at, if there is one.
 pub fn App.look_for(edit self, child: Child) {
   place = roll.place_to_look(@today.sittings, child) else {
-    @notice = :refused("Nowhere to go: no sitting in {child.class} has a pause.")
+    @notice = notices.refusal("Nowhere to go: no sitting in {child.class} has a pause.")
     return
   }
 

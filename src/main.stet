@@ -134,16 +134,10 @@ fn Monitor.show(edit self) {
 fn Monitor.save(edit self) {
   {
     @results.save_decisions(@app.today.decisions)
-    if @app.wants_lists {
-      lists = @results.save_all(@app.today.value)
-      @app.notice = :saved(lists.summary, lists.warning)
-      @app.wants_lists = false
-    }
-
+    if @app.wants_lists { @app.report_saved_lists(@results.save_all(@app.today.value)) }
     @app.save_problem = none
   } catch e {
-    @app.save_problem = "{e}"
-    if @app.notice is some(:saved(_, _)) { @app.notice = none }
+    @app.report_failed_save("{e}")
   }
 }
 

@@ -11,6 +11,7 @@ import ./day { Day }
 import ./daytime
 import ./logs { Shot }
 import ./matching { PlacedShot }
+import ./notices { Tone }
 import ./progress { Attendee, Class, Standing }
 import ./roll
 import ./roster { Child }
@@ -87,21 +88,17 @@ fn handle_keys(edit app: App) {
 
 fn bottom_line(edit app: App) {
   notice = app.notice else return ui.row(padding: (1, 0), () => ui.key_help())
-  match notice {
-    :done(text) | :status(text) => ui.label(" {text}", style: good)
-    :refused(text) => ui.label(" {text}", style: doubtful)
-    :warned(summary, warning) | :unfinished(summary, warning) => {
-      ui.label(" {summary}")
-      ui.label(" {warning}", style: doubtful)
-    }
-    :saved(summary, warning) => {
-      ui.label(" Saved {summary}.", style: good)
-      if warning is some(text) { ui.label(" {text}", style: doubtful) }
-    }
-  }
+  ui.label(" {notice.text}", style: tone_style(notice.tone))
+  if notice.warning is some(warning) { ui.label(" {warning}", style: doubtful) }
 
   // The timer is named after the notice, so a new one gets its full time.
   if ui.after("{notice}", notice_time) { app.notice = none }
+}
+
+table tone_style(tone: Tone) -> Style {
+  :success => good
+  :neutral => Style {}
+  :refusal => doubtful
 }
 
 fn header(today: Day, classes: [Class]) {
