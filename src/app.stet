@@ -1,7 +1,6 @@
 // The state of the screen, and what the assistant can do to it.
 part app_roll
 
-import time { TimeOfDay }
 import ./actions
 import ./clock_difference { ClockDifference }
 import ./day { Day }
@@ -9,6 +8,7 @@ import ./daytime
 import ./decisions { CardChange, Decisions, Finish, Ruling, Verdict }
 import ./finishing { Plan }
 import ./lineup
+import ./log_problems { LogProblems }
 import ./logs { Shot }
 import ./notices { Notice }
 import ./progress { Attendee, Class }
@@ -26,12 +26,7 @@ pub type App {
   pub row: Size,
   pub shot: Size = 0,
   pub class: Size = 0,
-  first_repeat: TimeOfDay?,
-  // What's wrong with the logs' lines, where the logs and the decisions disagree, and why a log
-  // can't be read.
-  pub log_problems: List<Text> = [],
-  conflicts: List<Text>,
-  pub read_failures: List<Text> = [],
+  pub problems: LogProblems,
   // Whether the lists have been asked for and not yet saved, and why the last save failed.
   pub wants_lists: Bool = false,
   pub save_problem: Text? = none,
@@ -83,37 +78,12 @@ pub fn App.new(take today: Day) -> App {
   var app = App {
     row: today.sittings.size,
     classes: Frozen.of(progress.classes(today)),
-    first_repeat: today.first_repeat(),
-    conflicts: find_conflicts(today),
+    problems: LogProblems(today),
     today: Frozen.of(today),
   }
 
   app.select_class_of_row()
   app
-}
-
-fn find_conflicts(today: Day) -> List<Text> {
-  var conflicts = today.skipped.map(shot => {
-    "Shots: skipped {shot.number} at {shot.at}, since that number is already used"
-  })
-
-  logged = Set.of(today.shots)
-  strays = today.decisions.shots.count((shot, _) => not logged.has(shot))
-  if strays > 0 {
-    conflicts.push("The log lacks {strays} of the decided shots. Are these another day's results?")
-  }
-
-  conflicts
-}
-
-// Only the last of these is always on the screen, so the most pressing come last.
-pub fn App.problems(self) -> List<Text> {
-  var problems = List<Text>()
-  if @first_repeat is some(at) {
-    problems.push("Shots: numbers repeat from {daytime.to_text(at)}, so go by camera time")
-  }
-
-  problems + @log_problems + @conflicts + @read_failures
 }
 
 pub fn App.selected(self) -> read Sitting? { @today.sittings.get(@row) }
@@ -144,8 +114,7 @@ pub fn App.update(edit self, change: nonblocking fn(edit Day)) {
   before = @today
   @today.edit_value((edit today) => change(edit today))
   @classes = Frozen.of(progress.classes(@today.value))
-  @first_repeat = @today.first_repeat()
-  @conflicts = find_conflicts(@today.value)
+  @problems.note_day(@today.value)
   @class = min(@class, @classes.size - 1)
   @end_notice_on(:change_to_day)
 

@@ -3,6 +3,7 @@
 import io
 import ./app { App }
 import ./decisions
+import ./log_problems { LogProblem }
 import ./logs { Entries }
 
 // `stats` is how the two files looked just before they were last read.
@@ -19,15 +20,17 @@ pub fn Follower.catch_up(edit self, edit app: App) {
   if @stats == stats { return }
   @stats = stats
 
-  (app.log_problems, app.read_failures) = ([], [])
   if stats is (some(scans), some(shots)) and scans.is_same_file(shots) {
-    return app.read_failures.push("Scans and shots are now the same file, so neither is read")
+    message = "Scans and shots are now the same file, so neither is read"
+    return app.problems.note_reading([LogProblem { kind: :unread_log, message }])
   }
 
   known = copy app.today
-  scans = read_log("Scans", @scans, logs.read_scans, edit app) else known.scans
-  shots = read_log("Shots", @shots, logs.read_shots, edit app) else known.shots
-  if not app.read_failures.is_empty() { @stats = none }
+  var found = List<LogProblem>()
+  scans = read_log("Scans", @scans, logs.read_scans, edit found) else known.scans
+  shots = read_log("Shots", @shots, logs.read_shots, edit found) else known.shots
+  if found.any(problem => problem.kind is :unread_log) { @stats = none }
+  app.problems.note_reading(found)
   if scans != known.scans or shots != known.shots {
     app.update((edit today) => today.follow(scans, shots))
   }
@@ -37,16 +40,17 @@ fn read_log<T: Owned>(
   title: Str,
   path: Path,
   parse: fn([u8]) -> Entries<T>,
-  edit app: App,
+  edit found: List<LogProblem>,
 ) -> List<T>? {
   contents = read_regular_file(path) catch e {
-    app.read_failures.push("{title}: {e}")
+    found.push(LogProblem { kind: :unread_log, message: "{title}: {e}" })
     return none
   }
 
   entries = parse(contents)
   for problem in entries.problems {
-    app.log_problems.push("{title}, line {problem.line}: {problem.kind.message}")
+    message = "{title}, line {problem.line}: {problem.kind.message}"
+    found.push(LogProblem { kind: :bad_line, message })
   }
 
   entries.items

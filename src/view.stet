@@ -46,10 +46,10 @@ pub fn show(edit app: App) {
   })
 
   shots_panel(app)
-  problems = app.problems()
+  problems = app.problems.all
   if problems.last() is some(problem) {
     ui.row(gap: 2, padding: (1, 0), () => {
-      ui.label(problem, style: bad, width: :fill)
+      ui.label(problem.message, style: bad, width: :fill)
       ui.label("l lists {problems.size}", style: muted)
     })
   }

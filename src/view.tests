@@ -1,4 +1,5 @@
 import ./decisions { Decisions }
+import ./log_problems { LogProblem }
 import ./logs { Scan }
 import ./sittings { Limits }
 import ./testing/days {
@@ -361,7 +362,11 @@ test "the clock difference can be typed in, and handed back to the estimate" {
 
 test "the keys and the logs' problems can be listed" {
   var monitor = Monitor(troubled_day())
-  monitor.state.log_problems = ["First problem", "Second problem"]
+  monitor.state.problems.note_reading([
+    LogProblem { kind: :bad_line, message: "First problem" },
+    LogProblem { kind: :bad_line, message: "Second problem" },
+  ])
+
   expect has_row(monitor.screen(), "Second problem l lists 2")
   expect monitor.press(list_problems).contains("First problem")
   expect monitor.press(escape + list_keys).contains("split the sitting at the shot")

@@ -128,9 +128,9 @@ fn estimate_advice(estimate: Estimate) -> Text {
 
 fn problems_dialog(edit app: App) {
   ui.dialog("problems", "Problems in the logs", width: dialog_width, () => {
-    problems = app.problems()
+    problems = app.problems.all
     if problems.is_empty() { ui.label("There are none.") }
-    ui.scroll_list("lines", problems.size, height: :fixed(10), i => ui.text(problems[i]))
+    ui.scroll_list("lines", problems.size, height: :fixed(10), i => ui.text(problems[i].message))
     closing_line(edit app)
   })
 }
