@@ -101,10 +101,10 @@ fn confirm_suggested(sitting: Sitting) -> List<Ruling> {
 // with its last confirmed shot, so the new verdict still names it. One that has a scan isn't named,
 // so that correcting the scanner's log can still take it away.
 pub fn discard(was: Verdict?, scans: [Scan]) -> Verdict {
-  change = was?.sitting() else return :discarded
+  change = was?.sitting() else return :discarded(none)
   is_logged =
     change.source is :scan and scans.any(scan => scan.card == change.card and scan.at == change.at)
-  if is_logged { :discarded } else { :discarded_in(change) }
+  :discarded(if is_logged { none } else { change })
 }
 
 // Takes back every decision about the sitting's shots.
@@ -168,6 +168,6 @@ pub spec fn is_split_off(sitting: Sitting, first: Int, index: Int) -> Bool {
   shots = sitting.shots
   index == first
     or (0 <= first < index < shots.size
-      and shots[index].status is not :waiting(_) | :decided(:discarded | :discarded_in(_))
+      and shots[index].status is not :waiting(_) | :decided(:discarded(_))
       and every i in first..index { shots[i + 1].time - shots[i].time <= sitting.long_pause })
 }

@@ -88,14 +88,15 @@ pub spec fn is_listed(shot: Shot, all: [Sitting]) -> Bool {
   }
 }
 
-// Each card has a sitting, and each confirmed shot is listed. Once a card has been scanned, so is
-// every shot in the log, unless it's set aside because it may be another shot's photo.
+// Each card has a sitting, and each decided shot is listed, unless its verdict names no sitting.
+// Once a card has been scanned, so is every shot in the log, unless it's set aside because it may
+// be another shot's photo.
 spec fn leaves_nothing_out(all: [Sitting], skipped: [Shot], evidence: Evidence) -> Bool {
   (every scan in evidence.scans {
     any sitting in all { sitting.child.card == scan.card }
   })
     and (every shot, verdict in evidence.decisions.shots {
-      verdict is :discarded or any sitting in all {
+      verdict is :discarded(none) or any sitting in all {
         any placed in sitting.shots { placed.shot == shot }
       }
     })

@@ -16,9 +16,9 @@ pub type Source = scan | split
 
 pub type Verdict =
   | confirmed(CardChange)
-  | discarded
-  // It had been confirmed for a sitting that isn't in the scanner's log, such as a split.
-  | discarded_in(CardChange)
+  // It only names a sitting if it had been confirmed for one that isn't in the scanner's log, such
+  // as a split.
+  | discarded(sitting: CardChange?)
 
 // The sitting that the shot stays in. Even with no scan, a sitting lasts while a verdict names it.
 pub fn Verdict.sitting(self) -> CardChange? {
@@ -26,8 +26,8 @@ pub fn Verdict.sitting(self) -> CardChange? {
   claim if self is :confirmed(change) { result == change }
 
   match self {
-    :confirmed(change) | :discarded_in(change) => change
-    :discarded => none
+    :confirmed(change) => change
+    :discarded(sitting) => sitting
   }
 }
 
@@ -46,6 +46,27 @@ pub type Decisions {
 }
 
 pub Decisions is Json { is_saved = true }
+
+// A verdict as decisions.json spells it.
+pub type SavedVerdict = confirmed(CardChange) | discarded | discarded_in(CardChange)
+
+pub Verdict is StandIn {
+  fn stand_in(self) -> SavedVerdict {
+    match self {
+      :confirmed(change) => :confirmed(change)
+      :discarded(none) => :discarded
+      :discarded(some(change)) => :discarded_in(change)
+    }
+  }
+
+  fn from_stand_in(take saved: SavedVerdict) -> Verdict? {
+    match take saved {
+      :confirmed(change) => :confirmed(change)
+      :discarded => :discarded(none)
+      :discarded_in(change) => :discarded(change)
+    }
+  }
+}
 
 // What was saved while a shot was known by its number alone. This isn't an earlier `version` of
 // Decisions, since json doesn't claim that a type reads back if such a version holds a Map.

@@ -67,7 +67,7 @@ test "decisions that were saved by number alone mean the same" {
     :confirmed(CardChange { card: "1", at: at("09:00:00"), source: :scan })
   shots[Shot { at: at("09:00:11.250"), number: "0002" }] =
     :confirmed(CardChange { card: "3", at: at("09:00:09.625"), source: :split })
-  shots[Shot { at: at("09:00:38"), number: "0003" }] = :discarded
+  shots[Shot { at: at("09:00:38"), number: "0003" }] = :discarded(none)
   expect decode(saved) == Decisions { shots, retakes: Set.of(["2"]), camera_ahead: 2000 }
   expect decode(`{"shots":{},"retakes":[]}`) == Decisions.new()
 }
@@ -84,4 +84,16 @@ test "absences and sign-offs are saved" {
   _ = decisions.apply(:sign_off("A", true))
   expect decode(json.encode(decisions))
     == Decisions { absences: Set.of(["5"]), sign_offs: Set.of(["A"]) }
+}
+
+test "each kind of verdict, and the trust in a difference, keep their spelling in the file" {
+  saved = `{"shots":[[{"at":"09:00:08","number":"0001"},`
+    + `{"confirmed":{"card":"1","at":"09:00:00","source":"scan"}}],`
+    + `[{"at":"09:00:11","number":"0002"},"discarded"],[{"at":"09:00:38","number":"0003"},`
+    + `{"discarded_in":{"card":"2","at":"09:00:33","source":"split"}}]],`
+    + `"retakes":[],"camera_ahead":0,"absences":[],"sign_offs":[],`
+    + `"trust":{"knew_of_change":false,"is_outdated":true,"overruled":35000}}`
+  decided = decode(saved)
+  expect decided.shots.values().map(verdict => verdict.sitting()?.card else "") == ["1", "", "2"]
+  expect json.encode(decided) == saved
 }

@@ -81,13 +81,14 @@ spec fn is_listed(shot: Shot, groups: [Group]) -> Bool {
   }
 }
 
-// A shot that's been decided shows as that, and under the child that it was confirmed for. Any
+// A shot that's been decided shows as that, and under any child that its verdict names. Any
 // other is in the camera's log, and is only suggested if it's clearly this card's.
 pub spec fn is_rightly_listed(placed: PlacedShot, under: CardChange, evidence: Evidence) -> Bool {
   verdict = evidence.decisions.verdict(placed.shot)
   match placed.status {
     :decided(shown) => verdict == shown
-      and (shown is :discarded or (shown.sitting() is some(change) and change.card == under.card))
+      and (shown is :discarded(none)
+        or (shown.sitting() is some(change) and change.card == under.card))
     :waiting(_) => verdict is none and evidence.shots.has(placed.shot)
     :suggested => verdict is none
       and evidence.shots.has(placed.shot)

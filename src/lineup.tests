@@ -77,7 +77,7 @@ fn check_steps(steps: [Step]) {
         verdict: Verdict = :confirmed(today.sittings[sitting % scans.size].change)
         model.rule(edit today, shot, verdict)
       }
-      :discard(shot) => model.rule(edit today, shot, :discarded)
+      :discard(shot) => model.rule(edit today, shot, :discarded(none))
       :reopen(shot) => model.rule(edit today, shot, none)
       :undo => if today.undo() {
         model.verdicts = model.earlier.pop() else panic("it's in step")

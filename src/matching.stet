@@ -98,7 +98,7 @@ pub fn group_shots(
   groups
 }
 
-// A shot that's been decided shows as that, and under the child that it was confirmed for, whatever
+// A shot that's been decided shows as that, and under any child that its verdict names, whatever
 // the times are. A shot is only suggested if it follows the card and is clear of every card change.
 spec fn is_rightly_placed(
   placed: PlacedShot,
@@ -110,7 +110,7 @@ spec fn is_rightly_placed(
   verdict = decisions.verdict(placed.shot)
   match placed.status {
     :decided(shown) => verdict == shown
-      and (shown is :discarded
+      and (shown is :discarded(none)
         or (shown.sitting() is some(change) and change.card == under.change.card))
     :waiting(_) => verdict is none
     :suggested => verdict is none and under.time <= placed.time and every i in 0..cards.size {

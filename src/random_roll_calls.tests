@@ -98,7 +98,7 @@ fn finish_by_hand(take today: Day, class: Text) -> Decisions {
     }
 
     shots = own.flat_map(sitting => copy sitting.shots)
-    if shots.all(placed => was.verdict(placed.shot) is some(:discarded | :discarded_in(_))) {
+    if shots.all(placed => was.verdict(placed.shot) is some(:discarded(_))) {
       today.apply(:mark_retake(card, true))
     }
   }

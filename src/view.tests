@@ -22,7 +22,7 @@ fn Monitor.owner(self, number: Str) -> Text {
   seconds = number.trim_prefix("s").to_int() else panic("it's from shots_at")
   match @state.today.decisions.verdict(shots_at([seconds])[0]) {
     some(:confirmed(change)) => @state.today.roster.child(change.card).name
-    some(:discarded | :discarded_in(_)) => "discarded"
+    some(:discarded(_)) => "discarded"
     none => "undecided"
   }
 }

@@ -67,7 +67,7 @@ fn draw_strip(edit frame: Frame, sitting: Sitting, cursor: Size?) {
 fn shot_mark(placed: PlacedShot) -> (Str, Style) {
   match placed.status {
     :decided(:confirmed(_)) => ("✓", good)
-    :decided(:discarded | :discarded_in(_)) => ("✗", Style { dim: true, strike: true })
+    :decided(:discarded(_)) => ("✗", Style { dim: true, strike: true })
     :suggested => ("", Style {})
     :waiting(_) => ("?", doubtful)
   }
