@@ -205,7 +205,8 @@ pub fn App.confirm_class(edit self) {
   claim day.confirms_only_clear_shots(old @today.value, @today.decisions)
 
   // A guess is never confirmed in bulk.
-  claim day.is_settled(old @today.decisions, old @today.estimate) or identical(@today, old @today)
+  claim day.is_difference_sure(old @today.decisions, old @today.estimate)
+    or identical(@today, old @today)
 
   // Nor is anything while the logs are sure of another difference, wherever this one came from.
   claim if day.defies_the_logs(old @today.value) { identical(@today, old @today) }

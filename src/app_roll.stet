@@ -83,7 +83,7 @@ pub fn App.finish_class(edit self, class: Class) {
 
   // It leaves a shot that's decided or waits. On a guess, it confirms nothing and marks nobody.
   claim day.confirms_only_clear_shots(old @today.value, @today.decisions)
-  claim if not day.is_settled(old @today.decisions, old @today.estimate)
+  claim if not day.is_difference_sure(old @today.decisions, old @today.estimate)
       or day.defies_the_logs(old @today.value) {
     decisions.same_verdicts(@today.decisions, old @today.decisions)
       and decisions.same_marks(@today.decisions.retakes, old @today.decisions.retakes)

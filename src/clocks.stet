@@ -126,7 +126,7 @@ fn fits_another_shift(cards: [Mark], pauses: [Mark], shift: Int) -> Bool {
   fits = count_fits(cards, pauses, any_lead)
   peak = find_peak(fits)
   other = Pairing {
-    shift: settle(fits, peak),
+    shift: choose_shift(fits, peak),
     fits: peak.fits,
     advantage: peak.fits - fits.at(shift),
   }
@@ -188,12 +188,12 @@ fn best_pairing(cards: [Mark], pauses: [Mark], max_lead: Int) -> Pairing {
   fits = count_fits(cards, pauses, max_lead)
   peak = find_peak(fits)
   rival = find_peak(count_fits(cards, pauses, max_lead, without: peak.last_shift))
-  Pairing { shift: settle(fits, peak), fits: peak.fits, advantage: peak.fits - rival.fits }
+  Pairing { shift: choose_shift(fits, peak), fits: peak.fits, advantage: peak.fits - rival.fits }
 }
 
 // A few cards that were scanned early can pull the peak to where everyone else's first shot is too
 // close to their card. So this picks the last shift near it whose neighbors fit best too.
-fn settle(fits: Fits, peak: Peak) -> Int {
+fn choose_shift(fits: Fits, peak: Peak) -> Int {
   var best = peak.last_shift, best_score = 0
   for shift in peak.last_shift - peak.width - usual_slack..=peak.last_shift {
     var score = 0

@@ -36,7 +36,7 @@ pub type Day {
     @skipped,
     evidence_of(@scans, @shots, @decisions, @estimate, @limits),
   )
-  claim judges_rightly(@sittings, is_settled(@decisions, @estimate))
+  claim judges_rightly(@sittings, is_difference_sure(@decisions, @estimate))
   claim @estimate == estimate_from(@scans, @shots)
   claim every method { identical(@roster, old @roster) and @limits == old @limits }
   // New lines in the logs, and the new estimate that they bring, change no decision.
@@ -129,7 +129,7 @@ pub fn Day.typing(self, typed: Millis?) -> Change {
 }
 
 pub fn Day.difference(self) -> ClockDifference {
-  claim result.is_sure() == is_settled(@decisions, @estimate)
+  claim result.is_sure() == is_difference_sure(@decisions, @estimate)
 
   ClockDifference(@decisions.camera_ahead, @decisions.trust, @estimate)
 }
@@ -176,7 +176,7 @@ fn work_out(
   claim lists_no_shot_twice(result.0)
   claim offers_no_photo_twice(result.0, shots, decided)
   claim leaves_nothing_out(result.0, result.1, known)
-  claim judges_rightly(result.0, is_settled(decided, estimate))
+  claim judges_rightly(result.0, is_difference_sure(decided, estimate))
 
   difference = ClockDifference(decided.camera_ahead, decided.trust, estimate)
   (groups, skipped) = lineup.line_up(Evidence {

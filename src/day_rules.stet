@@ -14,7 +14,7 @@ pub spec fn evidence_of(
 }
 
 // Whether the clock difference is more than a guess.
-pub spec fn is_settled(decided: Decisions, estimate: Estimate?) -> Bool {
+pub spec fn is_difference_sure(decided: Decisions, estimate: Estimate?) -> Bool {
   if decided.camera_ahead is not none and decided.trust.is_outdated { return false }
   if estimate is some(found) and found.certainty is :sure {
     not are_far_apart(decided.camera_ahead else found.camera_ahead, found.camera_ahead)

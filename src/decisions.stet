@@ -101,7 +101,8 @@ pub data Ruling { shot: Shot, verdict: Verdict? }
 pub data Finish {
   class: Text,
   rulings: List<Ruling>,
-  // Whether each of these cards is to be marked for a retake.
+  // Whether each of these cards is to be marked for a retake. `g` only ever marks, but the change
+  // that undoes it is a Finish too, and has to put each mark back as it was.
   retakes: Map<Text, Bool>,
   is_signed: Bool,
 }

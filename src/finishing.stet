@@ -10,7 +10,7 @@ pub data Plan { finish: Finish, unsettled: List<Attendee> }
 // The plan's rulings and marks are all new, so they can be counted for the notice.
 pub fn plan(today: Day, class: Class) -> Plan {
   claim result.finish.class == class.name
-  claim day.is_settled(today.decisions, today.estimate)
+  claim day.is_difference_sure(today.decisions, today.estimate)
     or (result.finish.rulings.is_empty() and result.finish.retakes.is_empty())
   claim every ruling in result.finish.rulings {
     any sitting in today.sittings {

@@ -30,9 +30,9 @@ pub fn line_up(evidence: Evidence) -> (List<Group>, List<Shot>) {
   }
 
   claim every a: Shot {
-    if is_listed(a, result.0) and not evidence.decisions.shots.has(a) {
+    if is_grouped(a, result.0) and not evidence.decisions.shots.has(a) {
       is_clear_of_decided(a, evidence.shots, evidence.decisions) and every b: Shot {
-        a == b or not is_listed(b, result.0) or not is_same_photo(a, b)
+        a == b or not is_grouped(b, result.0) or not is_same_photo(a, b)
       }
     }
   }
@@ -75,7 +75,7 @@ pub fn line_up(evidence: Evidence) -> (List<Group>, List<Shot>) {
   (groups, skipped)
 }
 
-spec fn is_listed(shot: Shot, groups: [Group]) -> Bool {
+spec fn is_grouped(shot: Shot, groups: [Group]) -> Bool {
   any group in groups {
     any placed in group.shots { placed.shot == shot }
   }

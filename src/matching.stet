@@ -1,5 +1,5 @@
-// Puts each shot in a sitting. All times here are on one timeline: milliseconds from the start of
-// the day, by the scanner's clock. It goes once around the clock, so its two ends meet.
+// Puts each shot in a sitting. All times here are on one timeline: milliseconds from the first card
+// change, by the camera's clock. It goes once around the clock, so its two ends meet.
 import ./daytime { Millis, Span, full_day }
 import ./decisions { CardChange, Decisions, Verdict }
 import ./logs { Shot }

@@ -115,13 +115,13 @@ fn list_rows(today: Day) -> (List<Match>, List<Retake>) {
   }
 
   // Nobody who's on the roster, was scanned or is marked for a retake is forgotten.
-  claim every child in today.roster.children { is_listed(child.card, result.0, result.1) }
-  claim every scan in today.scans { is_listed(scan.card, result.0, result.1) }
+  claim every child in today.roster.children { has_saved_row(child.card, result.0, result.1) }
+  claim every scan in today.scans { has_saved_row(scan.card, result.0, result.1) }
   claim every card in today.decisions.retakes {
     any row in result.1 { row.child.card == card }
   }
 
-  claim every card in today.decisions.absences { is_listed(card, result.0, result.1) }
+  claim every card in today.decisions.absences { has_saved_row(card, result.0, result.1) }
 
   // A child who has a sitting is never called absent.
   claim every row in result.1 {
@@ -137,7 +137,8 @@ fn list_rows(today: Day) -> (List<Match>, List<Retake>) {
   (matched, needed.sorted_by(row => row.child.class[..]))
 }
 
-spec fn is_listed(card: Text, matched: [Match], needed: [Retake]) -> Bool {
+// Whether the card is in the matches or on the retake list.
+spec fn has_saved_row(card: Text, matched: [Match], needed: [Retake]) -> Bool {
   (any row in matched { row.card == card }) or any row in needed { row.child.card == card }
 }
 
