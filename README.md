@@ -1,5 +1,5 @@
 # Picture Day Match Monitor
-On picture day, an assistant scans each child's name card while a photographer shoots, and their devices keep different times. This full-screen terminal program follows both logs, estimates the clock difference and gives each shot to a child. It shows each class's progress, and flags doubtful sittings while the class is still there.
+On picture day, an assistant scans each child's name card while a photographer shoots, and their devices keep different times. This full-screen terminal program follows both logs and estimates the clock difference. It gathers each card and its shots into a *sitting*, and flags the doubtful ones while the class is still there. It saves the matches that you confirm, and a list of who needs a retake.
 
 ```
  Picture Day  Camera about 3:08 ahead                               4 to check
@@ -23,138 +23,126 @@ On picture day, an assistant scans each child's name card while a photographer s
     cp -r demo tmp/day
     tmp/main tmp/day/roster.csv tmp/day/scans.log tmp/day/shots.log tmp/day/results
 
-1. `n` finds Dev, who has no shots. `r` marks him for a retake, and `a` confirms the rest of his class.
+1. Press `n` to find Dev, who has no shots. `r` marks him for a retake, and `a` confirms the rest of his class.
 2. `p` calls the roll of 1A, and opens on Hugo, who's away. `b` marks him absent, `f` signs the class off, and Escape leaves.
-3. `n` finds Lena's long sitting. Mateo's scan was missed, so `s` and Enter split it.
+3. `n` finds Lena's long sitting. Mateo's scan was missed, so press `s` and Enter to split it.
 4. `n` finds a card that was scanned while Omar was still being photographed. `k` keeps one shot with him, `n` and `[` give him the other, and `a` confirms the class.
-5. `w` saves the lists, and `q` quits.
+5. `w` saves 48 matched shots and 12 retakes in `tmp/day/results`, and `q` quits.
 
-To see it follow the logs, run `echo "09:19:30 1025" >> tmp/day/scans.log` in another terminal.
+To see it follow the logs, run `echo "09:19:30 1025" >> tmp/day/scans.log` in another terminal before you quit.
 
-## Files
-| Argument | What it holds |
+## The assistant's day
+### 1. Start the monitor
+Start each day with empty logs, and leave both clocks alone from then on. The program takes four paths:
+
+1. **The roster** is CSV with the columns `card`, `name` and `class`.
+2. **The scanner's log** has a line such as `09:00:26 1001` for each card.
+3. **The camera's log** has a line such as `09:03:41 0412` or `09:03:41.250 IMG_0412.JPG` for each shot. Keep the same log if a new memory card starts the numbers again.
+4. **The results folder** is for this day alone.
+
+A shot within 3 seconds of a card change waits for you to decide whose it is, and `--margin` changes that time. `--long 45s` and `--pause 10s` set how long a sitting, or a pause in one, may be. Keep `--pause` below the quickest change of child.
+
+On the screen, `?` lists the keys, and `l` lists any problems in the logs.
+
+### 2. Line up the clocks
+The top line shows the clock difference. The estimate comes from the rhythm of the two logs, and usually takes 10 to 25 children to become sure. Until then sittings say `~ guess`, and you can only confirm one at a time. To get on sooner, compare the two clocks, press `c` and type the difference. Check its sign, since it's trusted while the estimate isn't sure.
+
+What you typed stays in use, but becomes a guess if the top line gives either of these warnings:
+
+- **"Logs say"** means that the estimate is sure, and more than 10 seconds from yours. Mend yours, or type it again to overrule the logs.
+- **"A clock seems to have been changed"** can also come with nothing typed. Confirm the earlier sittings, and then type the new difference, even if it's the same.
+
+Shots that you confirmed before a warning stay where they are, so check them.
+
+### 3. Check the sittings
+A sitting is flagged if it has no shots, a shot that waits or an unknown card. It's also flagged if it's long, since it may hide a child whose scan was missed.
+
+| Key | What it does |
 |-|-|
-| ROSTER | CSV with the columns `card`, `name` and `class` |
-| SCANS | A line such as `09:00:26 1001` for each card, by the scanner's clock |
-| SHOTS | A line such as `09:03:41 0412` or `09:03:41.250 IMG_0412.JPG` for each shot, by the camera's |
-| RESULTS | A folder for this day. It gets `matches.csv` (confirmed shots), `retakes.csv` (who needs one, and why) and `decisions.json` |
+| ↑ ↓, ← →, Tab | Select a sitting, select a shot, or switch to the classes. |
+| `n` | Go to the next flag, or else to the first class that needs a recheck. |
+| Enter, `a` | Confirm the sitting, or all that are ready in the class. |
+| `[` `k` `]`, `x` | Give the shot to the previous, this or the next child, or discard it. |
+| `s` | Split the sitting at the shot, for another child. |
+| `r`, `o`, `u` | Mark or unmark a retake, reopen the sitting, or undo. |
 
-**Start each day with empty logs.** They have no dates, so a shot that's left from an earlier day goes to whoever sat at that time today, and such a scan can be taken for the latest card. The two logs have to be different files, and a device that writes another format needs its output converted.
-
-Decisions are saved within a quarter of a second, so after a crash, run the same command and carry on. If the results folder is removed, the next decision, `w` or `q` makes it again. If another monitor has taken it meanwhile, this one shows `NOT SAVED` and leaves that one's decisions alone. `--margin 3s`, `--long 45s` and `--pause 10s` set what counts as too close or too long.
-
-## The roll call
-A class may leave once it shows `signed`. `p` lists its children, and `/` finds one in any class and opens their roll call. Each row has the child's confirmed shots, their longest pause between two shots of one sitting, and the first of these standings that applies:
+### 4. Call the roll before the class leaves
+`p` lists the class's children, and `/` finds a child in any class. Each has the first of these standings that applies:
 
 | Standing | What it means |
 |-|-|
-| `open` | One of their sittings says anything but confirmed, retake or other sitting |
-| `retake` | They're marked for one |
-| `done` | They have a confirmed shot |
-| `absent` | They're marked absent |
-| `not seen` | None of those |
+| `open` | One of their sittings says anything but confirmed, retake or other sitting. |
+| `retake` | They're marked for one. |
+| `done` | They have a confirmed shot. |
+| `absent` | They're marked absent, and have no sitting. |
+| `not seen` | None of those is true. |
 
-A child who's open or not seen is *unsettled*.
+A child who's open or not seen is *unsettled*. Enter goes to their shots, or to where their missed scan may hide. `r` marks a retake, and `b` an absence. A missed scan looks just like an absence, so ask first.
 
-| Key | What it does in the roll call |
-|-|-|
-| `b` | Mark or unmark the child as absent, unless they have a sitting |
-| `r` | Mark or unmark them for a retake |
-| `f` | Sign the class off, if nobody is unsettled, or take that back |
-| `g` | Good to go: finish the class, as below |
-| Enter | Go to their first open sitting, or else the shot after their longest pause, or else their latest sitting. If they have no sitting, go to the shot after the class's longest pause, where a missed scan may hide, ready for `s` |
-| `u`, Escape | Undo, leave |
+Once everyone is settled, `f` signs the class off, and it may leave. That locks nothing, and another `f` takes it back. If a child becomes unsettled again, as a latecomer does, `signed` turns to `recheck`.
 
-Absent children leave "to go", come last in a split, and are in `retakes.csv` as `absent`, unless they're marked for a retake. A latecomer's scan, or a split for them, overrides the mark at once. A child whose scan was missed looks just like one who's away, so ask before you press `b`.
+`g`, for "good to go", finishes a class in one step. It refuses while anyone is not seen, and otherwise does this:
 
-`signed` takes the place of the class's bar, and locks nothing. While a child in that class is unsettled, it shows `recheck` and adds one to the number to check.
+1. It confirms the class's open sittings, even if they're long or the child is still in the chair.
+2. It marks for a retake each child who has a sitting but no shots, or only discarded ones.
+3. It signs the class off, or else says who's still unsettled.
 
-## Finishing a class
-Once every child is accounted for, a long sitting was only a slow one. So `g` in the roll call refuses while anyone is not seen, and otherwise:
+`g` leaves three things to you. Deal with them, and press it again.
 
-1. Confirms the shots of the class's open sittings, each for the child whose sitting it is, even if it's long or they're still in the chair.
-2. Marks for a retake each child who has a sitting, but no shots, or only discarded ones.
-3. Signs the class off, unless somebody is still unsettled. Then the first two steps stand, and it gives their number and the first one's name.
+- It leaves a shot that waits.
+- It leaves a long sitting and the child directly after it, in any class, if that child has no shots at all. A late scan looks like such a *pair*. Split or confirm the sitting, or mark the child.
+- It leaves every shot and mark while the clock difference is a guess.
 
-`g` leaves three things to you. Deal with them, and press it again:
+### 5. Save the lists
+`w` saves `matches.csv`, which has the confirmed shots, and `retakes.csv`, which says who needs a retake and why. `q` saves them and quits. Both warn you if the matches repeat a number, since those photos have to be told apart by `camera_time`.
 
-- **A shot that waits.**
-- **A long sitting that's directly followed by a child with no shots at all,** in any class. That's how a late scan or a wrong difference looks, so `g` confirms nothing in that sitting and doesn't mark the child. Split or confirm the sitting, or mark the child, and `g` finishes the other.
-- **Every shot and mark while the clock difference is a guess,** or there's none yet. It then only signs off a class that's already settled. `c` sets the difference.
+Your decisions are saved in `decisions.json` within a quarter of a second, so after a crash, run the same command and carry on. If a save fails, the screen says `NOT SAVED`, and it's tried again.
 
-A mark stays until you unmark it. So with a difference typed, wait for the camera's log before you press `g`.
+## Limits
+### The clocks
+- The estimate may never become sure if every child takes about as long.
+- With a slow photographer, the estimate can be sure and wrong, since it takes the quickest first shots to come about 5 seconds after their cards. If first shots usually take over 15 seconds, type the difference, twice if it's disputed.
+- Noticing a changed clock usually takes about 25 children on each side of the change, and until then `a` can confirm wrong shots. A change of under 30 seconds is missed more often. Once you've typed a difference after one change, a second isn't noticed.
+- After a clock is put back, a child who has left can get a later child's photos, even once the new difference is typed.
 
-It works the same on a class that shows `recheck`, and changes nothing on one that shows `signed`. One `u` takes back all that it did. It never marks anybody absent, but it trusts your marks: if a child whose scan was missed is marked absent or for a retake, `g` confirms their shots for the child before them. It does that too if the missed child is in another class, so look at a long sitting that comes just before another class's.
+### The logs and the roster
+- A missed scan may raise no flag if that child sat down very quickly, or the previous child had no shots. `a` then confirms their shots for the previous child. On made-up days, that was about one missed scan in 500.
+- If first shots come 2 to 6 seconds after their cards, about a third of the sittings have a shot that waits.
+- The logs have no dates, so a line that's left from an earlier day counts as today's.
+- Lines that the scanner's log loses aren't reported, so `g` can confirm those children's shots for an earlier child.
+- An unknown card's empty sitting needs a retake mark, even if the card has shots elsewhere.
+- Class names that only look alike are two classes, and long ones are cut on the screen.
 
-## Missed scans
-A missed scan shows only as a pause or a long sitting. A pause is flagged if it's over 10 seconds, or at least half the usual time from one child's last shot to the next one's first. If a child whose scan was missed sits down faster than that, their shots look like the previous child's, and `a` confirms them for that child. The same can happen if the previous child had no shots at all. On made-up days, about one missed scan in 500 raised no flag. `a` doesn't refuse a class with children to go, since somebody is often absent. So call the roll before the class leaves. `--pause` sets a fixed limit whatever the pace, so keep it below the quickest change of child.
-
-## A new memory card
-The camera may start its numbers again, so a shot is known by its number and its camera time together. A line that's more than 60 seconds from every earlier shot with its number is another shot. At 60 seconds or less, it's the same photo logged twice, and is skipped and reported. An identical line counts once.
-
-So `matches.csv` may list a number twice, and whoever fetches the photos has to tell them apart by `camera_time`. `l` gives the time of the first repeat, and the message after `w` or `q` says when the matches repeat a number.
-
-**Keep one log for the whole day.** If the log has lost a decided shot's line, an undecided line with that number may be the same photo with its time rewritten. So it's skipped and reported until the lost line is put back.
-
-## Keys
-| Key | What it does |
-|-|-|
-| ↑ ↓, ← →, Tab | Select a sitting, select a shot, switch to the classes |
-| `n` | Go to the next flag, or else the roll call of the first class to recheck |
-| Enter, `a` | Confirm the sitting, or all that are ready in the class |
-| `[` `k` `]`, `x` | Give the shot to the previous, this or the next child, or discard it |
-| `s` | Split the sitting at the shot. The split stays even if all its shots are discarded |
-| `r`, `o`, `u` | Mark for a retake, reopen the sitting, undo |
-| `p`, `/` | Call the roll of the class, find a child |
-| `c` | Type in the clock difference |
-| `l`, `?` | List the logs' problems, or the keys |
-| `w`, `q` | Save the lists, or save them and quit |
-
-The estimate comes from the rhythm of the two logs, and usually takes 10 to 25 children to become sure. It takes longer, or never does, if every child takes about as long. Until then sittings say `~ guess`, and you can compare the two clocks and press `c`. While the estimate isn't sure, what you type is trusted, so check its sign. Whenever the estimate is sure and more than 10 seconds from what you typed, the top line warns and shows both. Your difference then stays in use, but as a guess, so `a` and `g` confirm nothing. Shots that you confirmed before the warning came stay where they are, so check them. If your difference is right, type it again to overrule the logs. The warning then returns only if the estimate is sure, and more than 10 seconds from both yours and the one that you overruled. Clearing or changing your difference ends that.
-
-**With a slow photographer, the estimate can be sure and wrong.** It takes the quickest children's first shots to come about 5 seconds after their cards, and looks no further than 30. If nearly everyone waits 40 seconds, it puts the camera 35 seconds too far ahead, and a quick child's shots go to the child before. `g` leaves that pair only if the quick child is left with no shots at all. So if first shots usually take more than about 15 seconds, compare the clocks and type the difference, twice if it's disputed.
-
-Set the clocks before the first child, or leave them alone: one difference has to serve the whole day. A change in the first or the latest ten or so children is often missed, and `a` can then confirm wrong shots. When a change is noticed, the top line says so, even if you'd typed a difference before then. Yours stays in use, but as a guess, until you type one again, even the same one. **A second change isn't noticed** after that, since the monitor can only tell that a clock was changed, and not how often.
+### The keys
+- If a child whose scan was missed is marked absent or for a retake, or is in another class, `g` confirms their shots for the child before them.
+- `g` confirms a shot that comes long after a sign-off.
+- `g` marks a child whose only shot is held up, was skipped or waits just before their card. The mark stays until you unmark it.
+- While "(next card)" is selected, a scan moves the selection off a class that was chosen by hand.
+- A second `x` on a shot leaves a step to undo.
 
 ## What's proved
-The proofs start from the roster, the log entries and the options as they were read, and from the action that a key calls. They end at the sittings and classes that the screen draws, and at the rows of the two lists. Two gaps run through the rules below:
+`stet prove` proves the rules below. The proofs start from the files and options as they were read, and from the action that a key calls. They end at the sittings, the classes and the rows of the two lists. They know a child by their card and go by the clock difference in use, so **they don't prove that a shot shows the child that it's matched to.** They don't rule out a crash either, and they assume that the clock estimate returns.
 
-- They go by the clock difference in use, which may be wrong even when the estimate is sure. So they don't prove that a shot shows the child that it's matched to.
-- They know a child by their card. That a sitting or a saved row has that card's name and class, and that a roll call lists only its own class, is only tested.
-
-The rules are:
-
-- **No shot is assigned to two children.** No shot is listed twice in the sittings, or in the matches. The matches are exactly the confirmed shots, each with the card that it was confirmed for. Two lines with the same number, within 60 seconds of each other, are never both decided. Further apart, they can count as two shots, even if they're one photo.
-- **No shot is lost.** Once a card has been scanned, every logged shot is in a sitting, or is skipped. It's only skipped if another line with its number is within 60 seconds, or the log has lost a decided shot with that number.
-- **A shot too close to a card change waits.** A suggested shot is more than the margin after its card, and no other child's card comes between them or within the margin after it. Enter, `a` and `g` confirm only such shots. A split takes no shot that waits, apart from the one that you chose. A sitting with a shot that waits is flagged.
-- **A confirmed match never moves unless you move it.** It's always listed under its own child, whatever happens to the logs or the clock difference. Only these keys can change a shot that's already confirmed or discarded:
-  - `[`, `k`, `]` and `x` change only the selected shot, and not another with its number.
-  - `o` reopens only the selected sitting's shots.
-  - `s` takes shots from one sitting, even confirmed ones, and gives them only to the chosen child.
-  - `u` brings back the decisions from before the last change.
-- **A guess is never confirmed for a whole class.** The difference is a guess until the estimate is sure or you type one in. It's also a guess while the estimate is sure and more than 10 seconds from both what you typed and any estimate that you overruled. On a guess, no sitting is ready, `a` changes nothing, and `g` confirms nothing and marks nobody. That doesn't stop Enter or `s` from confirming shots, or `g` from signing off.
-- **A changed clock makes a typed difference a guess,** once the estimate shows the change, unless the difference is recorded as typed after it. No later line in the logs ends that. That typing one makes the right record is only tested.
-- **Only you overrule the logs.** An estimate is only overruled by `c`, with the same difference, while it disputes that. Typing another, or clearing it, ends the overruling, though `u` brings it back.
-- **`x` takes no split away,** nor a sitting whose scan has left the log. That every other shot then stays in its sitting is only tested, on random days.
-- **Enter confirms only the selected sitting,** and `a` only the ready sittings of the selected class.
-- **No child is forgotten.** Each card that's on the roster, in the scanner's log or marked absent is in the matches or on the retake list, and each card that's marked for a retake is on the retake list.
-- **A class only shows `signed` while its children are accounted for.** It has been signed off, and none of its children's sittings has an undecided shot. Each child has a confirmed shot, is marked for a retake, or is marked absent and has no sitting. In "Not on roster", that covers the cards that have a sitting. A skipped line, or a shot that waits in another class's sitting, doesn't hold a class back.
-- **A child who has a sitting is never called absent,** in their standing or on the retake list, and `b` changes nothing for them.
-- **`b` changes only that child's absence,** and `f` only that class's sign-off.
-- **`g` keeps to its class.** It only confirms shots in that class's sittings, each for its own sitting. It only marks children whom the roll call lists, and unmarks nobody. It changes no absence and no other class's sign-off, and nothing at all if the roll call shows `signed` or a child who's not seen. One `u` brings back the decisions from just before it, and a `g` that changes none leaves nothing to undo.
-- **Saved decisions read back as they were.** That's proved of their JSON. That the file is written, and is still there at the next start, is only tested. So is reading a file that an earlier version saved.
-
-The proofs are about calls that return, so they don't rule out a crash, and they assume that the clock estimate returns. None of these rules relies on a check at run time.
+- **No shot is assigned to two children.** None is listed twice, and the matches are exactly the confirmed shots. No key decides two lines that have one number and are within 60 seconds.
+- **No shot is lost.** Once a card has been scanned, every logged shot is in a sitting or is skipped. It's only skipped if another line with its number is within 60 seconds, or the log has lost a decided shot with that number.
+- **A shot too close to a card change waits,** and its sitting is flagged. Enter, `a` and `g` never confirm it, and a split only takes it if you chose that shot.
+- **A confirmed match never moves unless you move it,** whatever the logs or the clocks do.
+- **A guess is never confirmed for a whole class.** `a` then changes nothing, and `g` confirms nothing and marks nobody.
+- **A disputed difference is a guess until you overrule the logs,** which only typing the same one again can do.
+- **A changed clock makes a typed difference a guess** once the estimate shows the change, unless it's recorded as typed after that. No later line in the logs ends this.
+- **No child is forgotten.** Each card that's on the roster, scanned or marked absent is on one of the two lists, and each that's marked for a retake is on the retake list.
+- **A child who has a sitting is never called absent.**
+- **A class only shows `signed` while its children are accounted for.** It has been signed off, its sittings have no undecided shot, and each child has a confirmed shot, is marked for a retake or is absent. In "Not on roster", that covers the cards that have a sitting.
+- **The keys keep to what's selected.** `[`, `k`, `]` and `x` decide only one shot, and `x` takes no split away. Enter, `o` and `s` change only one sitting's shots, and `a` only those of the class's ready sittings. `b` changes only that absence, and `f` only that sign-off. `u` brings back the decisions from before the last change.
+- **`g` keeps to its class.** It only confirms that class's shots for their own sittings, marks children whom its roll call lists, and sets its sign-off. It changes nothing if the class shows `signed` or a child is not seen. One `u` takes it all back.
+- **Decisions read back from their JSON as they were.**
 
 ## What's only tested
-- **That a suggested shot really shows that child.** On 20 made-up days at each of four paces, with missed and early scans, `a` gave no shot to the wrong child. A missed scan can still get through, as "Missed scans" explains. At the quickest pace, 2 to 6 seconds from card to first shot, about a third of the sittings have a shot that waits.
-- **The clock estimate,** on simulated days only. It's statistical, so "sure" isn't proved to be right: of 300 pairs of unrelated logs for a class, it took one for a match.
-- **Noticing a changed clock.** That usually takes about 25 children on each side of the change, and with fewer, `a` can confirm wrong shots. With 50 on each side, it's missed on at most 2 of 144 made-up days. A change of under about 30 seconds is missed more often.
-- Reading and following the files, which key calls which action, drawing the screen and writing the rows as CSV. The rules are checked after every step of random keys, log changes, clock changes, reused shot numbers and restarts.
-- That a line more than 60 seconds from every shot with its number counts, though a skipped line is nearer, and that deciding a shot leaves its namesakes listed. Those are compared with a plain model.
-- The rest of the roll call: its other standings, counts and pauses, where Enter and `n` go, who's "to go", and that a class does go back to `signed`. That last is compared with a plain model under random keys and log changes, which also check that marking an absence or signing off takes nobody off the retake list.
-- That `g` confirms all that it should, leaves just the pairs, marks just the others of its class who have no shots, signs off just when everyone is settled, and leaves other classes' sittings as they were. Those are compared with a plain model. Its messages are tested by example. On 60 made-up days with late scans, never two in a row, it gave no shot to the wrong child.
-- That the top line warns just when the difference is a guess. That's compared with a plain model, while a clock changes and differences are typed, overruled and undone, across restarts.
-- The warnings about a removed split and repeated numbers, the search, and refusing one file as both logs.
-- That a shot which is clear of doubt does get suggested, and that the keys do decide it, for the child that they name. So are the flags for long and empty sittings, and holding back a run of shots that a card falls inside.
-- When decisions are saved and loaded, and that they outlast kills, power cuts, disk faults and a results folder that's removed, replaced or taken by another monitor. A day of 2,000 children and 10,000 shots starts in about a tenth of a second.
+`stet test --scripts` tests the rest:
+
+- **The clock estimate is tested on made-up days only.** It's statistical: of 300 pairs of unrelated logs, it took one for a match. With 50 children on each side, it misses a changed clock on at most 2 of 144 days.
+- **So is whether a shot really shows its child.** `a` gave no shot to the wrong child on 80 days with missed and early scans, and nor did `g` on 60 days with late scans, never two in a row.
+- **Plain models check** that `g` does all that it should and leaves just the pairs, that a class goes back to `signed`, and that just the right lines are skipped. They also check that typing a difference makes the right record, and that the top line warns just when it's a guess.
+- **Random runs check** the main rules again from the keys to the screen and the lists. They also check that a discard moves no other shot, and that an absence or a sign-off takes nobody off the retake list.
+- **Simulated faults check** that decisions outlast kills, power cuts, disk faults and a lost results folder.
+- **Examples check** everything else, such as reading the files, opening earlier versions' results, the flags, the messages and that each key does its job. That includes each card's name and class, and who's in a roll call. A day of 2,000 children and 10,000 shots starts in about a tenth of a second.
